@@ -1,0 +1,19 @@
+# Notes
+
+## Open questions
+- **What if an order has only some of the parts that must be changed together?** The service adds
+  nothing that wasn't ordered. The line gets old stock, or waits and names the other parts to order.
+  The owner may prefer to have those added, at a price for the sales engineer to approve.
+- **How far does "never a mix" reach?** It covers all the shipments of one order. And once a machine
+  has been sent a new part of a set, no later order gets it an old one. Old parts from an earlier
+  order don't stop a later one from changing over, since the service can't know what's installed.
+- **Are serial numbers whole numbers, unique across all models?** They're taken to be.
+
+## Rules that must always hold
+1. I'm only offered a replacement that fits my machine.
+2. Parts that must be changed together never reach me as a mix of old and new.
+3. A unit that I ordered counts as filled only when every piece of its replacement has shipped.
+4. Nothing ships at a higher price than I ordered it for, unless a sales engineer approved that price.
+5. My order always shows what I ordered, and each piece on a packing list says which line it answers.
+6. No piece is promised or shipped twice.
+7. Other customers can't see or change my machines, orders or packing lists.
