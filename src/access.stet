@@ -1,0 +1,83 @@
+// Who is calling, and which rows they may reach. A statement takes each table from one of these
+// functions, apart from the catalog's tables, which belong to no customer.
+
+import error
+import json { Json }
+import keys
+import sql { Row }
+import server/auth
+import server/http { SignedIn, Staff }
+import server/tables
+import server/verbs
+
+// ## Callers
+
+// The library knows a role by its number. Every role from `warehouse` on is staff.
+pub type Role = customer | warehouse | engineer | sales | admin
+pub Role is Json
+pub Role is Row
+
+// The first migration adds this account.
+const admin_id: Str = "1"
+
+data TokenOwner is Row { id: Int, role: Role }
+
+// The admin's token is a setting. Every other is stored, as its hash.
+pub fn sign_in(request: http.SignInRequest, admin_token: keys.Key) -> auth.SignIn<Text> {
+  proof = auth.verify_key("ADMIN_TOKEN", request.bearer(), admin_token) catch e {
+    return auth.key_unavailable(e)
+  }
+
+  if proof is not none {
+    return auth.by_proof_lookup(proof, _ => :found(copy admin_id, Int(Role.admin)))
+  }
+
+  auth.by_hash(request.bearer(), hash => {
+    owner = Accounts.whole().find_by_token<TokenOwner>("token_hash", hash) else return :unknown
+    :found("{owner.id}", Int(owner.role))
+  })
+}
+
+// Roles are jobs and not ranks, so that even an admin can't do a sales engineer's.
+fn require_role(role: Int, wanted: Role) {
+  if role != Int(wanted) { fail error.forbidden("This needs the role {wanted}.") }
+}
+
+fn roles_other_than(allowed: Role) -> List<Str> {
+  Role.all.filter(role => role != allowed).map(role => role.name)
+}
+
+pub check Admin { staff: Staff<Text> }
+
+pub Admin is verbs.Caller<Text> {
+  checks = roles_other_than(:admin)
+  fn admit(take by: Staff<Text>, _given: (), edit _tx: verbs.NoDatabase) -> Admin {
+    require_role(by.role, :admin)
+    Admin { staff: by }
+  }
+}
+
+pub check Engineer {}
+
+pub Engineer is verbs.Caller<Text> {
+  checks = roles_other_than(:engineer)
+  fn admit(take by: SignedIn<Text>, _given: (), edit _tx: verbs.NoDatabase) -> Engineer {
+    require_role(by.role, :engineer)
+    Engineer {}
+  }
+}
+
+// ## Tables
+
+pub type Accounts {}
+
+Accounts is tables.OfMember {
+  name = "account"
+  member_column = "id"
+}
+
+pub fn accounts_for(admin: Admin) -> sql.Writable<Accounts, sql.Everyone> {
+  Accounts.whole().for_staff(admin.staff)
+}
+
+pub const catalog_tables = tables.plain(["part"])
