@@ -67,6 +67,38 @@ pub Engineer is verbs.Caller<Text> {
   }
 }
 
+pub check Sales { pub account_id: Int, staff: Staff<Text> }
+
+pub Sales is verbs.Caller<Text> {
+  checks = roles_other_than(:sales)
+  fn admit(take by: Staff<Text>, _given: (), edit _tx: verbs.NoDatabase) -> Sales {
+    require_role(by.role, :sales)
+    Sales { account_id: account_number(by.id), staff: by }
+  }
+}
+
+pub check Warehouse {}
+
+pub Warehouse is verbs.Caller<Text> {
+  checks = roles_other_than(:warehouse)
+  fn admit(take by: SignedIn<Text>, _given: (), edit _tx: verbs.NoDatabase) -> Warehouse {
+    require_role(by.role, :warehouse)
+    Warehouse {}
+  }
+}
+
+// Anyone who's signed in. `customer_id` is none for staff, who see every customer's rows.
+pub check Viewer { customer_id: Int? }
+
+pub Viewer is verbs.Caller<Text> {
+  checks = []
+  fn admit(take by: SignedIn<Text>, _given: (), edit _tx: verbs.NoDatabase) -> Viewer {
+    Viewer { customer_id: if by.role == Int(Role.customer) { account_number(by.id) } else { none } }
+  }
+}
+
+fn account_number(id: Str) -> Int { id.to_int() else panic("sign_in gives an account's number") }
+
 // ## Tables
 
 pub type Accounts {}
@@ -79,5 +111,23 @@ Accounts is tables.OfMember {
 pub fn accounts_for(admin: Admin) -> sql.Writable<Accounts, sql.Everyone> {
   Accounts.whole().for_staff(admin.staff)
 }
+
+pub fn customers_for(sales: Sales) -> sql.Rows<Accounts> {
+  Accounts.whole().for_staff(sales.staff).where("role = 'customer'").read_only()
+}
+
+pub type Machines {}
+
+Machines is tables.Shared {
+  name = "machine"
+  fixed = ["serial", "customer_id"]
+}
+
+pub fn Viewer.machines(self) -> sql.Rows<Machines> {
+  customer_id = @customer_id else return Machines.rows().read_only()
+  Machines.rows().where("customer_id = {customer_id}").read_only()
+}
+
+pub fn machines_for(_: Sales) -> sql.Writable<Machines, sql.Everyone> { Machines.rows() }
 
 pub const catalog_tables = tables.plain(["part"])

@@ -13,3 +13,5 @@ fn is_part_number(text: Str) -> Bool {
 
 pub type Money = Decimal(2)
 pub type ListPrice = Money where 0 <= it <= 10_000_000
+
+pub type Serial = Int where 0 <= it <= 999_999_999_999_999

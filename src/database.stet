@@ -36,5 +36,14 @@ pub Migrations is db.Schema {
           stock bigint not null default 0 check (stock >= 0))
         """,
     ),
+    db.step(
+      "create_machine",
+      """
+        create table machine (
+          serial bigint primary key,
+          customer_id bigint not null references account);
+        create index machine_by_customer on machine (customer_id, serial)
+        """,
+    ),
   ]
 }

@@ -2,14 +2,21 @@
 import error
 import json { Json }
 import sql { Row }
-import server/db { Tx }
+import server/db { Page, Tx }
 import server/http { Created }
+import server/owned
 import server/row_ids
 import server/verbs { Verbs }
-import ./access { Engineer }
+import ./access { Engineer, Sales, Viewer, Warehouse }
 import ./catalog { ListPrice, PartNumber }
 
-pub fn add_routes(edit router: http.Router<Text>) { router.change("POST /parts", add_part) }
+pub fn add_routes(edit router: http.Router<Text>) {
+  router.read("GET /parts", list_parts)
+  router.read("GET /parts/:number", show_part)
+  router.change("POST /parts", add_part)
+  router.change("PUT /parts/:number/price", set_price)
+  router.change("POST /parts/:number/stock", change_stock)
+}
 
 type Name = Text where 1 <= it.char_count() <= 200
 
@@ -22,6 +29,15 @@ Part is row_ids.Searchable {
   skip name
 }
 
+fn list_parts(_: Viewer, paging: owned.Wanted<100>) -> Page<Part> {
+  all: sql.Rows<Part> = "select * from part"
+  db.page<Part>(all, "number", paging.page())
+}
+
+fn show_part(_: Viewer, number: PartNumber) -> Part {
+  error.found(db.one<Part>("select * from part where number = {number}"))
+}
+
 fn add_part(_: Engineer, edit tx: Tx, new: NewPart) -> Created<Part> {
   added = tx.execute_one<Part>("""
     insert into part (number, name, price) values ({new.number}, {new.name}, {new.price})
@@ -29,4 +45,28 @@ fn add_part(_: Engineer, edit tx: Tx, new: NewPart) -> Created<Part> {
     """)
 
   Created(added else fail error.conflict("That part number is taken.", code: "number_taken"))
+}
+
+data NewPrice is Json { price: ListPrice }
+
+fn set_price(_: Sales, edit tx: Tx, number: PartNumber, new: NewPrice) -> Part {
+  error.found(
+    tx.execute_one<Part>("update part set price = {new.price} where number = {number} returning *")
+  )
+}
+
+type StockDifference = Int where -1_000_000_000 <= it <= 1_000_000_000
+
+// It's a difference and not a count, so that it can't undo a shipment that's made at the same time.
+data StockChange is Json { change: StockDifference }
+
+fn change_stock(_: Warehouse, edit tx: Tx, number: PartNumber, body: StockChange) -> Part {
+  part = error.found(tx.one<Part>("select * from part where number = {number}"))
+  stock = part.stock + body.change
+  if stock < 0 {
+    fail error.conflict("Only {part.stock} are in stock.", code: "not_in_stock")
+  }
+
+  tx.must_change("update part set stock = {stock} where number = {number}")
+  Part { ..part, stock }
 }

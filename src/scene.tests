@@ -22,3 +22,40 @@ pub fn add_account(name: Str, role: Role) -> (Int, TestClient) {
   id = admin().post("/accounts", body).int_at("id")
   (id, with_token(name, admin().post("/accounts/{id}/token", "").text_at("token")))
 }
+
+// Someone in each role. The customer, ann, has the machines 100 and 200.
+pub data Shop { engineer: TestClient, sales: TestClient, warehouse: TestClient, ann: TestClient }
+
+pub fn open_shop() -> Shop {
+  sales = add_account("sam", :sales).1
+  Shop {
+    engineer: add_account("eve", :engineer).1,
+    warehouse: add_account("wes", :warehouse).1,
+    ann: add_customer(sales, "ann", [100, 200]),
+    sales,
+  }
+}
+
+pub fn add_customer(sales: TestClient, name: Str, serials: [Int]) -> TestClient {
+  (id, customer) = add_account(name, :customer)
+  for serial in serials {
+    body = json.object().int("serial", serial).int("customer_id", id).finish()
+    expect sales.post("/machines", body).status() == 201
+  }
+
+  customer
+}
+
+pub fn Shop.add_part(self, number: Str, price: Int, stock: Int = 0) {
+  body = json.object().text("number", number).text("name", "Part {number}").int("price", price)
+  expect @engineer.post("/parts", body.finish()).status() == 201
+  if stock > 0 { expect @change_stock(number, stock).status() == 200 }
+}
+
+pub fn Shop.change_stock(self, number: Str, change: Int) -> Reply {
+  @warehouse.post("/parts/{number}/stock", json.object().int("change", change).finish())
+}
+
+pub fn Shop.set_price(self, number: Str, price: Int) -> Reply {
+  @sales.put("/parts/{number}/price", json.object().int("price", price).finish())
+}
