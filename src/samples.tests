@@ -1,0 +1,31 @@
+// A short way to write replacements in tests.
+import ./catalog { PieceCount, Replacement, Serial, SerialRange, Successor, Swap }
+
+// Reads swaps such as "A > X, 2 Y, ~BOLT; B > Z", where ~ marks a common part.
+pub fn swaps(text: Str) -> List<Swap> {
+  text.split(';').map(swap => {
+    (part, becomes) = swap.cut('>')
+    Swap {
+      part: part.trim(),
+      becomes: (becomes else panic("a swap has a >")).split(',').map(successor),
+    }
+  })
+}
+
+fn successor(text: Str) -> Successor {
+  (count, name) = match text.words().list() {
+    [name] => (1, name)
+    [count, name] => (count.to_int() else panic("a count comes first"), name)
+    else => panic("a successor is a count and a part")
+  }
+
+  Successor {
+    part: name.trim_prefix("~"),
+    quantity: PieceCount(count),
+    is_common: name.starts_with("~"),
+  }
+}
+
+pub fn replacement(id: Int, text: Str, from: Serial = 0, to: Serial = 999) -> Replacement {
+  Replacement { id, serials: [SerialRange { from, to }], swaps: swaps(text) }
+}
