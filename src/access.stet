@@ -130,4 +130,5 @@ pub fn Viewer.machines(self) -> sql.Rows<Machines> {
 
 pub fn machines_for(_: Sales) -> sql.Writable<Machines, sql.Everyone> { Machines.rows() }
 
-pub const catalog_tables = tables.plain(["part"])
+pub const catalog_tables =
+  tables.plain(["part", "replacement", "replacement_piece", "replacement_serials"])

@@ -45,5 +45,29 @@ pub Migrations is db.Schema {
         create index machine_by_customer on machine (customer_id, serial)
         """,
     ),
+    db.step(
+      "create_replacement",
+      """
+        create table replacement (
+          id bigserial primary key,
+          recorded_at timestamptz not null default now());
+        create table replacement_serials (
+          replacement_id bigint not null references replacement,
+          position bigint not null,
+          first_serial bigint not null,
+          last_serial bigint not null check (last_serial >= first_serial),
+          primary key (replacement_id, position));
+        create table replacement_piece (
+          replacement_id bigint not null references replacement,
+          position bigint not null,
+          old_part text not null references part,
+          new_part text not null references part,
+          quantity bigint not null check (quantity > 0),
+          is_common boolean not null,
+          primary key (replacement_id, position));
+        create index piece_by_old_part on replacement_piece (old_part);
+        create index piece_by_new_part on replacement_piece (new_part)
+        """,
+    ),
   ]
 }

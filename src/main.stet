@@ -12,12 +12,14 @@ import ./access { Role }
 import ./accounts
 import ./database
 import ./parts
+import ./replacements
 import ./machines
 
 fn add_routes(edit router: http.Router<Text>) {
   accounts.add_routes(edit router)
   parts.add_routes(edit router)
   machines.add_routes(edit router)
+  replacements.add_routes(edit router)
   router.health("/healthz", () => true)
 }
 

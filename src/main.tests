@@ -1,8 +1,10 @@
 // These tests run the real server beside an empty database, on a simulated network and clock.
 import json
+import tasks
 import server/db { Schema }
 import server/scenarios { anonymous }
 import server/test_db
+import ./catalog { SerialRange }
 import ./scene { add_account, add_customer, admin, open_shop }
 
 with scenarios
@@ -62,5 +64,54 @@ test "a machine has one customer, who sees only their own" {
     expect shop.sales.post("/machines", taken).text_at("code") == "serial_taken"
     expect bo.post("/machines", taken).status() == 403
     expect shop.sales.post("/machines", `{"serial":7,"customer_id":1}`).status() == 400
+  })
+}
+
+// ## Replacements
+
+test "an engineer records a replacement, and anyone can look it up" {
+  with_server(() => {
+    shop = open_shop()
+    for part in ["A", "B", "X", "Y", "Z"] { shop.add_part(part, 10) }
+    recorded = shop.replace("B > Z; A > X, 2 ~Y", [SerialRange { from: 100, to: 150 }])
+    expect recorded.status() == 201
+    expect recorded.json_at("swaps.1.becomes.1") == `{"part":"Y","quantity":2,"is_common":true}`
+    expect shop.replace("X > Y").status() == 201
+
+    expect shop.ann.get("/replacements").int_at("items.size") == 2
+    expect shop.ann.get("/replacements?part=Z").json_at("items") == "[{recorded.body}]"
+    expect shop.sales.post("/replacements", "\{}").status() == 403
+  })
+}
+
+test "a replacement that makes no sense is refused" {
+  with_server(() => {
+    shop = open_shop()
+    for part in ["A", "B", "C", "D"] { shop.add_part(part, 10) }
+    for swaps in ["A > 1000 B", "B > C"] { expect shop.replace(swaps).status() == 201 }
+
+    expect shop.replace("A > D", [SerialRange { to: 5 }]).text_at("code") == "overlaps"
+    expect shop.replace("C > A").text_at("code") == "circular"
+    expect shop.replace("C > 101 D").text_at("code") == "too_large"
+    expect shop.replace("C > NONE").text_at("code") == "unknown_part"
+    for swaps in ["C > D; C > D", "C > D, D", "C > ~D"] {
+      expect shop.replace(swaps).status() == 400
+    }
+
+    swaps = `"swaps":[{"part":"C","becomes":[{"part":"D"}]}]`
+    for serials in ["[]", `[{"from":2,"to":1}]`] {
+      expect shop.engineer.post("/replacements", "\{{swaps},\"serials\":{serials}}").status() == 400
+    }
+
+    expect shop.ann.get("/replacements").int_at("items.size") == 2
+  })
+}
+
+test "two engineers can't close a circle by acting at once" {
+  with_server(() => {
+    shop = open_shop()
+    for part in ["A", "B"] { shop.add_part(part, 10) }
+    statuses = tasks.map(["A > B", "B > A"], swaps => shop.replace(swaps).status())
+    expect statuses.sorted() == [201, 409]
   })
 }

@@ -3,6 +3,8 @@ import json
 import keys { FakeKeys }
 import server/scenarios { Reply, TestClient, as_user }
 import ./access { Role }
+import ./catalog { SerialRange }
+import ./samples
 
 const admin_token: Str = "the admin's token for tests"
 
@@ -58,4 +60,11 @@ pub fn Shop.change_stock(self, number: Str, change: Int) -> Reply {
 
 pub fn Shop.set_price(self, number: Str, price: Int) -> Reply {
   @sales.put("/parts/{number}/price", json.object().int("price", price).finish())
+}
+
+// `swaps` is in the form that samples.swaps reads.
+pub fn Shop.replace(self, swaps: Str, serials: [SerialRange] = []) -> Reply {
+  var body = json.object().put("swaps", samples.swaps(swaps))
+  if not serials.is_empty() { body = body.put("serials", serials) }
+  @engineer.post("/replacements", body.finish())
 }

@@ -1,0 +1,112 @@
+// The routes by which engineers record replacements.
+import error
+import json { Json }
+import sql { Row }
+import server/db { Page, Tx }
+import server/http { Created }
+import server/owned
+import server/row
+import server/row_ids
+import server/verbs { Verbs }
+import ./access { Engineer, Viewer }
+import ./catalog { PartNumber, Refusal, Replacement, SerialRange, Swap }
+import ./family
+
+pub fn add_routes(edit router: http.Router<Text>) {
+  router.query("GET /replacements", list_replacements)
+  router.change("POST /replacements", record)
+}
+
+data ReplacementView is Json {
+  id: Int,
+  serials: List<SerialRange>,
+  swaps: List<Swap>,
+  recorded_at: Moment,
+}
+
+// A replacement is never deleted, so a repeated request may always be shown its first reply.
+ReplacementView is row_ids.Searchable { skip swaps }
+
+data Heading is Row { id: Int, recorded_at: Moment }
+
+fn Heading.view(self, replacement: Replacement) -> ReplacementView {
+  ReplacementView {
+    id: @id,
+    serials: replacement.serials,
+    swaps: replacement.swaps,
+    recorded_at: @recorded_at,
+  }
+}
+
+data Filter is http.Query { part: PartNumber? = none }
+
+fn list_replacements(
+  _: Viewer,
+  edit tx: Tx,
+  filter: Filter,
+  paging: owned.Wanted<100>,
+) -> Page<ReplacementView> {
+  var rows: sql.Rows<Heading> = "select * from replacement"
+  if filter.part is some(part) {
+    rows = rows.where(
+      "id in (select p.replacement_id from replacement_piece p where p.old_part = {part} or p.new_part = {part})"
+    )
+  }
+
+  page = tx.page<Heading>(rows, "id", paging.page())
+  details = family.load_replacements(edit tx, page.items.map(heading => heading.id))
+  Page {
+    items: List.filled_by(page.items.size, at => page.items[at].view(details[at])),
+    next: page.next,
+  }
+}
+
+type Ranges = List<SerialRange> where 1 <= it.size <= 100, "must have 1 to 100 ranges"
+type Swaps = List<Swap> where 1 <= it.size <= 50, "must have 1 to 50 swaps"
+data NewReplacement is Json { swaps: Swaps, serials: Ranges = [SerialRange {}] }
+
+fn record(_: Engineer, edit tx: Tx, new: NewReplacement) -> Created<ReplacementView> {
+  check_swaps(new.swaps)
+  heading =
+    row.required(tx.execute_one<Heading>("insert into replacement default values returning *"))
+  replacement = Replacement { id: heading.id, serials: new.serials, swaps: new.swaps }
+  named = replacement.old_parts() + replacement.new_parts()
+  if tx.all<Text>("select number from part where number = any({named})").size < Set.of(named).size {
+    fail error.bad_request("A swap names a part that isn't in the catalog.", code: "unknown_part")
+  }
+
+  var related = family.load(edit tx, named)
+  related.catalog.record(replacement) catch refusal { fail explain(refusal) }
+  family.save_replacement(edit tx, replacement)
+  Created(heading.view(replacement))
+}
+
+fn check_swaps(swaps: [Swap]) {
+  if Set.of(swaps.map(swap => swap.part[..])).size < swaps.size {
+    fail error.bad_request("A part is replaced twice.")
+  }
+
+  for swap in swaps {
+    if swap.becomes.all(successor => successor.is_common) {
+      fail error.bad_request("Each swap needs a successor that isn't a common part.")
+    }
+
+    if Set.of(swap.becomes.map(successor => successor.part[..])).size < swap.becomes.size {
+      fail error.bad_request("A swap lists a successor twice.")
+    }
+  }
+}
+
+fn explain(refusal: Refusal) -> error.Error {
+  match refusal {
+    :overlaps(id) => error.conflict(
+      "Replacement {id} already replaces one of these parts on one of these machines.",
+      code: "overlaps",
+    )
+    :circular => error.conflict("A part would end up replacing itself.", code: "circular")
+    :too_large => error.conflict(
+      "One part would become over {catalog.max_pieces} pieces, or have over {catalog.max_entries} entries in its tree of successors.",
+      code: "too_large",
+    )
+  }
+}
