@@ -93,7 +93,22 @@ pub check Viewer { customer_id: Int? }
 pub Viewer is verbs.Caller<Text> {
   checks = []
   fn admit(take by: SignedIn<Text>, _given: (), edit _tx: verbs.NoDatabase) -> Viewer {
-    Viewer { customer_id: if by.role == Int(Role.customer) { account_number(by.id) } else { none } }
+    viewer_of(by)
+  }
+}
+
+fn viewer_of(by: SignedIn<Text>) -> Viewer {
+  Viewer { customer_id: if by.role == Int(Role.customer) { account_number(by.id) } else { none } }
+}
+
+// A customer, or a sales engineer who acts for any customer.
+pub check Buyer { pub viewer: Viewer }
+
+pub Buyer is verbs.Caller<Text> {
+  checks = roles_other_than(:customer).filter(name => name != Role.sales.name)
+  fn admit(take by: SignedIn<Text>, _given: (), edit _tx: verbs.NoDatabase) -> Buyer {
+    if by.role != Int(Role.sales) { require_role(by.role, :customer) }
+    Buyer { viewer: viewer_of(by) }
   }
 }
 
@@ -129,6 +144,38 @@ pub fn Viewer.machines(self) -> sql.Rows<Machines> {
 }
 
 pub fn machines_for(_: Sales) -> sql.Writable<Machines, sql.Everyone> { Machines.rows() }
+
+pub type Orders {}
+
+Orders is tables.Shared {
+  name = "spare_order"
+  fixed = ["serial", "customer_id", "reference"]
+}
+
+fn Viewer.reachable_orders(self) -> sql.Writable<Orders, sql.Everyone> {
+  customer_id = @customer_id else return Orders.rows()
+  Orders.rows().where("customer_id = {customer_id}")
+}
+
+pub fn Viewer.orders(self) -> sql.Rows<Orders> { @reachable_orders().read_only() }
+
+pub fn Buyer.orders(self) -> sql.Writable<Orders, sql.Everyone> { @viewer.reachable_orders() }
+
+pub type Lines {}
+
+Lines is tables.Shared {
+  name = "order_line"
+  fixed = ["order_id", "number", "part", "quantity", "ordered_price"]
+}
+
+fn Viewer.reachable_lines(self) -> sql.Writable<Lines, sql.Everyone> {
+  if @customer_id is none { return Lines.rows() }
+  Lines.rows().where("order_id in (select spare_order.id from {@orders()})")
+}
+
+pub fn Viewer.lines(self) -> sql.Rows<Lines> { @reachable_lines().read_only() }
+
+pub fn Buyer.lines(self) -> sql.Writable<Lines, sql.Everyone> { @viewer.reachable_lines() }
 
 pub const catalog_tables =
   tables.plain(["part", "replacement", "replacement_piece", "replacement_serials"])

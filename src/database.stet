@@ -1,5 +1,6 @@
 // The tables. Every statement in the program is checked against them.
 import server/db
+import server/db_rules
 import server/idempotency_sql
 import ./access
 
@@ -68,6 +69,37 @@ pub Migrations is db.Schema {
         create index piece_by_old_part on replacement_piece (old_part);
         create index piece_by_new_part on replacement_piece (new_part)
         """,
+    ),
+    db.step(
+      "create_order",
+      """
+        create table spare_order (
+          id bigserial primary key,
+          serial bigint not null references machine,
+          customer_id bigint not null references account,
+          reference text not null,
+          placed_at timestamptz not null default now());
+        create index order_by_customer on spare_order (customer_id, id);
+        create index order_by_machine on spare_order (serial);
+        create table order_line (
+          order_id bigint not null references spare_order,
+          number bigint not null,
+          part text not null references part,
+          quantity bigint not null check (quantity > 0),
+          ordered_price numeric(10, 2) not null,
+          supply jsonb not null,
+          is_open boolean not null,
+          has_ready boolean not null,
+          primary key (order_id, number));
+        create index open_line_by_part on order_line (part) where is_open;
+        create index open_line_by_order on order_line (order_id) where is_open;
+        create index ready_line_by_order on order_line (order_id) where has_ready
+        """,
+    ),
+    db_rules.on_update(
+      "original_line_is_kept",
+      "order_line",
+      "(new.part, new.quantity, new.ordered_price) = (old.part, old.quantity, old.ordered_price)",
     ),
   ]
 }

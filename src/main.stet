@@ -12,6 +12,7 @@ import ./access { Role }
 import ./accounts
 import ./database
 import ./parts
+import ./orders
 import ./replacements
 import ./machines
 
@@ -20,6 +21,7 @@ fn add_routes(edit router: http.Router<Text>) {
   parts.add_routes(edit router)
   machines.add_routes(edit router)
   replacements.add_routes(edit router)
+  orders.add_routes(edit router)
   router.health("/healthz", () => true)
 }
 

@@ -1,11 +1,11 @@
 // These tests run the real server beside an empty database, on a simulated network and clock.
 import json
 import tasks
-import server/db { Schema }
+import server/db { Db, Schema }
 import server/scenarios { anonymous }
 import server/test_db
 import ./catalog { SerialRange }
-import ./scene { add_account, add_customer, admin, open_shop }
+import ./scene { add_account, add_customer, admin, open_shop, order }
 
 with scenarios
 with Keys, KeyChecks = scene.fake_keys()
@@ -113,5 +113,52 @@ test "two engineers can't close a circle by acting at once" {
     for part in ["A", "B"] { shop.add_part(part, 10) }
     statuses = tasks.map(["A > B", "B > A"], swaps => shop.replace(swaps).status())
     expect statuses.sorted() == [201, 409]
+  })
+}
+
+// ## Orders
+
+test "an order keeps the price of the day that it was placed" {
+  with_server(() => {
+    shop = open_shop()
+    shop.add_part("A", 10)
+    placed = order(shop.ann, [("A", 3)])
+    expect placed.status() == 201 and placed.text_at("reference") == "PO 7"
+    expect shop.set_price("A", 99).status() == 200
+
+    shown = shop.ann.get("/orders/{placed.int_at("id")}")
+    expect shown.json_at("lines.0.ordered") == `{"part":"A","quantity":3,"unit_price":10.00}`
+    expect shown.json_at("lines.0.supply.0.unit_price") == "10.00"
+    expect shown.text_at("lines.0.status") == "waiting" and shown.int_at("lines.0.filled") == 0
+    expect shop.ann.get("/orders?having=open_lines").int_at("items.size") == 1
+    expect shop.ann.get("/orders?having=ready_pieces").int_at("items.size") == 0
+  })
+}
+
+test "a customer orders only for their own machines, and sales for anyone's" {
+  with_server(() => {
+    shop = open_shop()
+    shop.add_part("A", 10)
+    bo = add_customer(shop.sales, "bo", [300])
+    expect order(bo, [("A", 1)], serial: 100).status() == 404
+    expect order(shop.warehouse, [("A", 1)]).status() == 403
+    expect order(bo, [("A", 1), ("NONE", 1)], serial: 300).text_at("code") == "unknown_part"
+    expect order(bo, [("A", 0)], serial: 300).status() == 400
+
+    id = order(shop.sales, [("A", 1)], serial: 100).int_at("id")
+    expect shop.ann.get("/orders/{id}").status() == 200 and bo.get("/orders/{id}").status() == 404
+    expect bo.get("/orders").int_at("items.size") == 0
+  })
+}
+
+// This runs many times, and loses a different reply each time.
+test "a retry doesn't order twice, even if a reply is lost" {
+  with_server(() => {
+    shop = open_shop()
+    shop.add_part("A", 10)
+    ann = shop.ann.with_header("idempotency-key", "k")
+    _ = simulate(only: [:lost_reply], () => order(ann, [("A", 1)]))
+    expect order(ann, [("A", 1)]).status() == 201
+    expect ann.get("/orders").int_at("items.size") == 1
   })
 }

@@ -68,3 +68,18 @@ pub fn Shop.replace(self, swaps: Str, serials: [SerialRange] = []) -> Reply {
   if not serials.is_empty() { body = body.put("serials", serials) }
   @engineer.post("/replacements", body.finish())
 }
+
+pub fn order(buyer: TestClient, lines: [(Str, Int)], serial: Int = 100) -> Reply {
+  wanted = lines.map(
+    ((part, quantity)) => json.object().text("part", part).int("quantity", quantity).finish()
+  )
+  buyer.post(
+    "/orders",
+    "\{\"serial\":{serial},\"reference\":\"PO 7\",\"lines\":[{wanted.join(",")}]}",
+  )
+}
+
+// Places an order for ann, and returns its id.
+pub fn Shop.order(self, lines: [(Str, Int)], serial: Int = 100) -> Int {
+  order(@ann, lines, serial).int_at("id")
+}

@@ -1,0 +1,43 @@
+// How an order line is stored.
+import json { Json }
+import sql { Row }
+import ./catalog { ListPrice }
+import ./line { Batch, Line, Ordered, Quantity }
+
+pub data Supply { batches: List<Batch> }
+pub Supply is Json { is_saved = true }
+
+// `is_open` and `has_ready` follow from the rest, and are stored so that lists can use an index.
+pub data LineRow {
+  order_id: Int,
+  number: Int,
+  part: Text,
+  quantity: Quantity,
+  ordered_price: ListPrice,
+  supply: json.AsText<Supply>,
+  is_open: Bool,
+  has_ready: Bool,
+}
+
+pub LineRow is Row { keyed_by = ["order_id", "number"] }
+
+pub fn LineRow.new(order_id: Int, line: Line) -> LineRow {
+  LineRow {
+    order_id,
+    number: line.number,
+    part: line.ordered.part,
+    quantity: line.ordered.quantity,
+    ordered_price: line.ordered.unit_price,
+    supply: json.AsText(Supply { batches: line.batches }),
+    is_open: line.is_open(),
+    has_ready: line.has_ready(),
+  }
+}
+
+pub fn LineRow.line(self) -> Line {
+  Line {
+    number: @number,
+    ordered: Ordered { part: @part, quantity: @quantity, unit_price: @ordered_price },
+    batches: @supply.value.batches,
+  }
+}

@@ -1,0 +1,70 @@
+// What a caller is shown of an order.
+import format
+import json { Json }
+import sql { Row }
+import server/db { Tx }
+import server/row_ids
+import ./access { Viewer }
+import ./catalog { Money }
+import ./line { Batch, Line, Ordered, Piece, Status }
+import ./line_rows { LineRow }
+
+// `reference` is the customer's own, such as a purchase order's number.
+pub data Heading is Json, Row {
+  id: Int,
+  serial: Int,
+  customer_id: Int,
+  reference: Text,
+  placed_at: Moment,
+}
+
+pub data OrderView is Json { heading: format.Flat<Heading>, lines: List<LineView> }
+
+// An order is never deleted, so a repeated request may always be shown its first reply.
+pub OrderView is row_ids.Searchable {
+  skip heading
+  skip lines
+}
+
+pub data LineView is Json {
+  number: Int,
+  ordered: Ordered,
+  status: Status,
+  filled: Int,
+  supply: List<BatchView>,
+}
+
+// The pieces are those of each unit.
+pub data BatchView is Json {
+  units: Int,
+  unit_price: Money,
+  shipped: List<Piece>,
+  ready: List<Piece>,
+  waiting: List<Piece>,
+}
+
+pub fn find(edit tx: Tx, viewer: Viewer, id: Int) -> OrderView? {
+  heading = try tx.find<Heading>(viewer.orders(), id)
+  rows = tx.all<LineRow>("select * from {viewer.lines()} where order_id = {id} order by number")
+  OrderView { heading: format.Flat(heading), lines: rows.map(row => of_line(row.line())) }
+}
+
+pub fn of_line(line: Line) -> LineView {
+  LineView {
+    number: line.number,
+    ordered: line.ordered,
+    status: line.status(),
+    filled: line.filled(),
+    supply: line.batches.map(of_batch),
+  }
+}
+
+fn of_batch(batch: Batch) -> BatchView {
+  BatchView {
+    units: batch.units,
+    unit_price: batch.unit_price(),
+    shipped: batch.shipped,
+    ready: batch.ready,
+    waiting: batch.waiting,
+  }
+}

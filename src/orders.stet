@@ -1,0 +1,100 @@
+// The routes for placing and following orders.
+import error
+import json { Json }
+import sql { Row }
+import server/db { Page, Tx }
+import server/http { Created }
+import server/owned
+import server/row
+import server/verbs { Verbs }
+import ./access { Buyer, Viewer }
+import ./catalog { ListPrice, PartNumber, Serial }
+import ./line { Line, Ordered, Quantity }
+import ./line_rows { LineRow }
+import ./order_view { Heading, OrderView }
+
+pub fn add_routes(edit router: http.Router<Text>) {
+  router.read("GET /orders", list_orders)
+  router.query("GET /orders/:id", show_order)
+  router.change("POST /orders", place)
+}
+
+type Having = open_lines | ready_pieces
+data Filter is http.Query { having: Having? = none }
+
+fn list_orders(viewer: Viewer, filter: Filter, paging: owned.Wanted<100>) -> Page<Heading> {
+  var rows = viewer.orders()
+  if filter.having is some(having) {
+    lines = viewer.lines().where(match having {
+      :open_lines => "is_open"
+      :ready_pieces => "has_ready"
+    })
+
+    rows = rows.where("id in (select order_line.order_id from {lines})")
+  }
+
+  db.page<Heading>(rows, "id", paging.page())
+}
+
+fn show_order(viewer: Viewer, edit tx: Tx, id: Int) -> OrderView {
+  error.found(order_view.find(edit tx, viewer, id))
+}
+
+const max_lines = 200
+const max_open_lines_per_customer = 5000
+
+data NewLine is Json { part: PartNumber, quantity: Quantity }
+type NewLines = List<NewLine> where 1 <= it.size <= max_lines, "must have 1 to 200 lines"
+type Reference = Text where it.char_count() <= 100
+data NewOrder is Json { serial: Serial, reference: Reference = "", lines: NewLines }
+
+fn place(buyer: Buyer, edit tx: Tx, new: NewOrder) -> Created<OrderView> {
+  customer_id = tx.one<Int>(
+    "select customer_id from {buyer.viewer.machines()} where serial = {new.serial}"
+  ) else fail error.not_found("There's no such machine.")
+
+  heading = row.required(tx.execute_one<Heading>("""
+    insert into {buyer.orders()} (serial, customer_id, reference)
+    values ({new.serial}, {customer_id}, {new.reference}) returning *
+    """))
+
+  append_lines(edit tx, buyer, heading, new.lines, first_number: 1)
+  Created(show_order(buyer.viewer, edit tx, heading.id))
+}
+
+data PriceRow is Row { number: Text, price: ListPrice }
+
+fn append_lines(edit tx: Tx, buyer: Buyer, order: Heading, new: [NewLine], first_number: Int) {
+  check_quota(edit tx, buyer, order.customer_id, new.size)
+  parts: List<Text> = new.map(wanted => copy wanted.part)
+  found = tx.all<PriceRow>("select number, price from part where number = any({parts})")
+  prices = Map.of(found, part => (part.number, part.price))
+
+  var rows = List<LineRow>()
+  for at, wanted in new {
+    number = first_number + at
+    unit_price = prices.get(wanted.part) else fail error.bad_request(
+      "Line {number} names a part that isn't in the catalog.",
+      code: "unknown_part",
+    )
+    ordered = Ordered { part: wanted.part, quantity: wanted.quantity, unit_price }
+    rows.push(LineRow(order.id, Line(number, ordered)))
+  }
+
+  _ = tx.insert_all(buyer.lines(), rows)
+}
+
+// Every change plans all the open lines of a family, so one customer mustn't add them without end.
+fn check_quota(edit tx: Tx, buyer: Buyer, customer_id: Int, adding: Int) {
+  open = row.required(tx.one<Int>("""
+    select count(*) from {buyer.viewer.lines()} where is_open and order_id in
+      (select spare_order.id from {buyer.viewer.orders()} where spare_order.customer_id = {customer_id})
+    """))
+
+  if open + adding > max_open_lines_per_customer {
+    fail error.conflict(
+      "A customer may have {max_open_lines_per_customer} open lines.",
+      code: "too_many_lines",
+    )
+  }
+}
