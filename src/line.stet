@@ -24,6 +24,10 @@ pub data Batch {
 
 pub Piece is Json
 
+pub fn count_of(pieces: [Piece], part: Str) -> Int {
+  pieces.sum(piece => if piece.part == part { piece.quantity } else { 0 })
+}
+
 pub fn Batch.is_filled(self) -> Bool { @owed.is_empty() }
 
 pub fn Batch.planned(self) -> List<Piece> { @ready + @waiting }
@@ -55,6 +59,20 @@ pub fn Line.filled(self) -> Int {
 pub fn Line.is_open(self) -> Bool { @batches.any(batch => not batch.is_filled()) }
 
 pub fn Line.has_ready(self) -> Bool { @batches.any(batch => not batch.ready.is_empty()) }
+
+// Returns the batches without their plans, joined where their facts are the same. Units that have
+// started to ship come first, so that they're the first to get stock.
+pub fn Line.unplanned_batches(self) -> List<Batch> {
+  var units = Map<(List<Piece>, List<Piece>), Int>()
+  for batch in @batches {
+    units.get_or_insert((batch.shipped, batch.owed), 0) += batch.units
+  }
+
+  var batches = List<Batch>()
+  for (shipped, owed), count in units { batches.push(Batch { units: count, shipped, owed }) }
+  batches.sort_by(batch => batch.shipped.is_empty())
+  batches
+}
 
 pub type Status = waiting | ready | filled
 pub Status is Json

@@ -1,5 +1,6 @@
-// A short way to write replacements in tests.
+// A short way to write replacements and lines in tests.
 import ./catalog { PieceCount, Replacement, Serial, SerialRange, Successor, Swap }
+import ./line { Line, Piece }
 
 // Reads swaps such as "A > X, 2 Y, ~BOLT; B > Z", where ~ marks a common part.
 pub fn swaps(text: Str) -> List<Swap> {
@@ -28,4 +29,20 @@ fn successor(text: Str) -> Successor {
 
 pub fn replacement(id: Int, text: Str, from: Serial = 0, to: Serial = 999) -> Replacement {
   Replacement { id, serials: [SerialRange { from, to }], swaps: swaps(text) }
+}
+
+// "2x(X!, Y, 3 Z?)" is two units that each have X shipped and Y ready, and wait for three Z.
+pub fn describe(line: Line) -> Text {
+  line.batches
+    .map(batch => {
+      pieces = marked(batch.shipped, "!") + marked(batch.ready, "") + marked(batch.waiting, "?")
+      "{batch.units}x({pieces.join(", ")})"
+    })
+    .join(" ")
+}
+
+fn marked(pieces: [Piece], mark: Str) -> List<Text> {
+  pieces.map(piece => {
+    if piece.quantity == 1 { "{piece.part}{mark}" } else { "{piece.quantity} {piece.part}{mark}" }
+  })
 }

@@ -1,0 +1,113 @@
+// Chooses old stock or successors for the open lines of an order.
+import ./catalog { Catalog, ListPrice }
+import ./line { Batch, Count, Line, Piece, Step }
+
+// `free` is the stock that no earlier order holds.
+pub data Listing { price: ListPrice, free: Size }
+
+// It has a listing for every part that its orders and its catalog name.
+pub data Depot { catalog: Catalog, listings: Map<Text, Listing> }
+
+fn Depot.listing(self, part: Str) -> Listing {
+  @listings.get(part) else panic("a family is loaded whole")
+}
+
+pub data Order { serial: Int, lines: List<Line> }
+
+// Plans an order, and holds the stock that it's promised. So whichever order is planned first gets
+// the old stock.
+pub fn Depot.allocate(edit self, edit order: Order) {
+  order.lines = plan(self, order)
+  for line in order.lines {
+    for batch in line.batches {
+      for piece in batch.ready {
+        edit listing = @listings.get(piece.part) else panic("a family is loaded whole")
+        listing.free = Size.of(listing.free - piece.quantity * batch.units)
+          else panic("a plan promises no more than is free")
+      }
+    }
+  }
+}
+
+// What a plan is being made for.
+data Scope { depot: read Depot, serial: Int }
+
+// How many of each part the plan has promised so far.
+type Taken = Map<Text, Int>
+
+fn Scope.left(self, part: Str, taken: Taken) -> Int {
+  @depot.listing(part).free - (taken.get(part) else 0)
+}
+
+fn plan(depot: Depot, order: Order) -> List<Line> {
+  scope = Scope { depot, serial: order.serial }
+  var taken = Taken(), lines = List<Line>()
+  for line in order.lines { lines.push(scope.plan_line(line, edit taken)) }
+  lines
+}
+
+fn Scope.plan_line(self, line: Line, edit taken: Taken) -> Line {
+  var batches = List<Batch>()
+  for unplanned in line.unplanned_batches() {
+    var units_left = Int(unplanned.units)
+    while units_left > 0 {
+      var batch = @plan_unit(unplanned, taken)
+      batch.units = @repeats(batch, units_left, taken)
+      for piece in batch.ready {
+        taken.get_or_insert(piece.part, 0) += piece.quantity * batch.units
+      }
+
+      units_left -= batch.units
+      batches.push(batch)
+    }
+  }
+
+  Line { ..line, batches }
+}
+
+// Returns how many units can be supplied just as this one is, before some part runs short.
+fn Scope.repeats(self, unit: Batch, most: Count, taken: Taken) -> Count {
+  var units = Int(most)
+  for piece in unit.ready {
+    units = min(units, @left(piece.part, taken) / line.count_of(unit.ready, piece.part))
+  }
+
+  Count.of(units) else panic("there's stock for the unit that was planned")
+}
+
+fn Scope.plan_unit(self, unplanned: Batch, taken: Taken) -> Batch {
+  var unit = unplanned
+  for piece in unplanned.owed { @supply(edit unit, piece, taken) }
+  unit
+}
+
+// Takes what stock there is of this piece, and supplies the rest by its successors, if it has any
+// for this machine. The catalog's limits bound the depth and the quantities.
+fn Scope.supply(self, edit unit: Batch, piece: Piece, taken: Taken) {
+  available = @left(piece.part, taken) - line.count_of(unit.ready, piece.part)
+  in_stock = min(piece.quantity, available)
+  if in_stock > 0 { unit.ready.push(Piece { ..piece, quantity: in_stock }) }
+
+  short = Count.of(piece.quantity - in_stock) else return
+  offer = @depot.catalog.offer(piece.part, @serial) else {
+    unit.waiting.push(Piece { ..piece, quantity: short })
+    return
+  }
+
+  for successor in offer.becomes {
+    step = Step {
+      replacement: offer.replacement,
+      replaces: piece.part,
+      quantity: successor.quantity,
+    }
+
+    next = Piece {
+      part: successor.part,
+      quantity: short * successor.quantity,
+      price: @depot.listing(successor.part).price,
+      via: piece.via + [step],
+    }
+
+    @supply(edit unit, next, taken)
+  }
+}

@@ -1,0 +1,64 @@
+import ./catalog { Replacement }
+import ./line { Ordered, Quantity }
+import ./samples { replacement }
+
+// Every part costs 10.
+fn depot_with(replacements: [Replacement], stock: [(Str, Size)]) -> Depot {
+  var listings = Map<Text, Listing>()
+  for part in "A B C D K X Y Z A2 B2 C2 A3 B3 BOLT".words() {
+    listings[part] = Listing { price: 10, free: 0 }
+  }
+
+  for (part, free) in stock { listings[part] = Listing { price: 10, free } }
+  Depot { catalog: Catalog(replacements), listings }
+}
+
+// Each line is ordered at a price that no replacement here exceeds.
+fn order_of(wanted: [(Str, Quantity)], serial: Int = 100) -> Order {
+  var lines = List<Line>()
+  for at, (part, quantity) in wanted {
+    lines.push(Line(at + 1, Ordered { part, quantity, unit_price: 1000 }))
+  }
+
+  Order { serial, lines }
+}
+
+fn planned(edit depot: Depot, take order: Order) -> List<Text> {
+  depot.allocate(edit order)
+  order.lines.map(samples.describe)
+}
+
+test "old stock goes first, to the first order, and a kit covers the rest" {
+  var depot =
+    depot_with([replacement(1, "A > X, 2 Y, Z")], [("A", 3), ("X", 9), ("Y", 5), ("Z", 9)])
+  expect planned(edit depot, order_of([("A", 2)])) == ["2x(A)"]
+  expect planned(edit depot, order_of([("A", 5)]))
+    == ["1x(A) 2x(X, 2 Y, Z) 1x(X, Y, Z, Y?) 1x(X, Z, 2 Y?)"]
+  expect depot.listing("X").free == 5
+}
+
+test "a line waits for its own part if no replacement fits the machine" {
+  var depot = depot_with([replacement(1, "A > B", 101, 200)], [("B", 9)])
+  expect planned(edit depot, order_of([("A", 2)], serial: 100)) == ["2x(A?)"]
+  expect planned(edit depot, order_of([("A", 2)], serial: 101)) == ["2x(B)"]
+}
+
+test "a chain is followed only as far as it fits, and uses up each generation" {
+  chain = [replacement(1, "A > 2 B"), replacement(2, "B > 3 C"), replacement(3, "C > D", 500, 600)]
+  var depot = depot_with(chain, [("B", 3), ("D", 99)])
+  expect planned(edit depot, order_of([("A", 3)])) == ["1x(2 B) 1x(B, 3 C?) 1x(6 C?)"]
+  expect planned(edit depot, order_of([("A", 1)], serial: 500)) == ["1x(6 D)"]
+}
+
+test "two lines, or two pieces of a kit, can't both have the last one" {
+  kit = [replacement(1, "A > X, Y"), replacement(2, "X > Z"), replacement(3, "Y > Z")]
+  var depot = depot_with(kit, [("Z", 3)])
+  expect planned(edit depot, order_of([("A", 2), ("Z", 1)])) == ["1x(Z, Z) 1x(Z, Z?)", "1x(Z?)"]
+}
+
+test "a rewritten line goes back to old stock if some turns up" {
+  var depot = depot_with([replacement(1, "A > B")], []), order = order_of([("A", 2)])
+  depot.allocate(edit order)
+  depot.listings["A"] = Listing { price: 10, free: 2 }
+  expect planned(edit depot, order) == ["2x(A)"]
+}
