@@ -17,3 +17,11 @@
 5. My order always shows what I ordered, and each piece on a packing list says which line it answers.
 6. No piece is promised or shipped twice.
 7. Other customers can't see or change my machines, orders or packing lists.
+
+## Other rules that a user would notice
+- A part has at most one replacement for any one machine, and replacements can't go in a circle, even
+  on different machines. So a kit can't contain the part that it replaces.
+- Old stock goes first, then each newer generation's, and what's still short waits for the newest.
+- Stock goes to the oldest order first, and a plan can change until it ships.
+- An ordered part keeps the price of the day that it was ordered. A successor costs its present list
+  price, so a cheaper replacement lowers the unit's price.

@@ -177,5 +177,10 @@ pub fn Viewer.lines(self) -> sql.Rows<Lines> { @reachable_lines().read_only() }
 
 pub fn Buyer.lines(self) -> sql.Writable<Lines, sql.Everyone> { @viewer.reachable_lines() }
 
+// Everyone's, since one customer's order changes what's left for another's. package.stet lets only
+// backlog.stet call these.
+pub fn all_orders() -> sql.Rows<Orders> { Orders.rows().read_only() }
+pub fn all_lines() -> sql.Writable<Lines, sql.Everyone> { Lines.rows() }
+
 pub const catalog_tables =
   tables.plain(["part", "replacement", "replacement_piece", "replacement_serials"])

@@ -35,7 +35,8 @@ fn main() {
     fail config.invalid("ADMIN_TOKEN", "it's under 16 bytes, so it could be guessed")
   }
 
-  http_config = http.Config { max_body: 65_536, staff_role: Int(Role.warehouse) }
+  // A change may plan thousands of waiting lines, which takes more than the usual CPU time.
+  http_config = http.Config { max_body: 262_144, cpu: 5s, staff_role: Int(Role.warehouse) }
 
   // Check the settings first, since a migration can't be undone.
   http_config.validate(host)

@@ -162,3 +162,51 @@ test "a retry doesn't order twice, even if a reply is lost" {
     expect ann.get("/orders").int_at("items.size") == 1
   })
 }
+
+// ## Rewriting
+
+test "a waiting line is rewritten when its part is replaced, on the machines that it fits" {
+  with_server(() => {
+    shop = open_shop()
+    shop.add_part("A", 100, stock: 1)
+    for part in ["X", "Y", "Z"] { shop.add_part(part, 20, stock: 10) }
+    (first, second) = (shop.order([("A", 3)], serial: 100), shop.order([("A", 1)], serial: 200))
+    expect shop.plan(first) == ["1x(A) 2x(A?)"]
+
+    expect shop.replace("A > X, 2 Y, Z", [SerialRange { to: 199 }]).status() == 201
+    expect shop.plan(first) == ["1x(A) 2x(X, 2 Y, Z)"] and shop.plan(second) == ["1x(A?)"]
+
+    shown = shop.ann.get("/orders/{first}")
+    expect shown.json_at("lines.0.ordered") == `{"part":"A","quantity":3,"unit_price":100.00}`
+    expect shown.json_at("lines.0.supply.1.unit_price") == "80.00"
+    expect shown.json_at("lines.0.supply.1.ready.1.via")
+      == `[{"replacement":1,"replaces":"A","quantity":2}]`
+  })
+}
+
+test "plans follow the stock and the prices, all along a chain" {
+  with_server(() => {
+    shop = open_shop()
+    for part in ["A", "B", "C"] { shop.add_part(part, 10) }
+    for swaps in ["B > C", "A > B"] { expect shop.replace(swaps).status() == 201 }
+    (first, second) = (shop.order([("A", 2)]), shop.order([("C", 1)]))
+
+    _ = shop.change_stock("C", 2)
+    expect shop.plan(first) == ["2x(C)"] and shop.plan(second) == ["1x(C?)"]
+    _ = shop.change_stock("A", 1)
+    expect shop.plan(first) == ["1x(A) 1x(C)"] and shop.plan(second) == ["1x(C)"]
+    _ = shop.change_stock("C", -2)
+    expect shop.plan(first) == ["1x(A) 1x(C?)"] and shop.plan(second) == ["1x(C?)"]
+    _ = shop.set_price("C", 7)
+    expect shop.view(first).lines[0].supply[1].unit_price == 7
+  })
+}
+
+test "when several order the last piece at once, only one is promised it" {
+  with_server(() => {
+    shop = open_shop()
+    shop.add_part("A", 10, stock: 1)
+    ids = tasks.map_index(3, _ => shop.order([("A", 1)]))
+    expect ids.flat_map(id => shop.plan(id)).sorted() == ["1x(A)", "1x(A?)", "1x(A?)"]
+  })
+}

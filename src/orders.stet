@@ -8,6 +8,7 @@ import server/owned
 import server/row
 import server/verbs { Verbs }
 import ./access { Buyer, Viewer }
+import ./backlog
 import ./catalog { ListPrice, PartNumber, Serial }
 import ./line { Line, Ordered, Quantity }
 import ./line_rows { LineRow }
@@ -82,6 +83,7 @@ fn append_lines(edit tx: Tx, buyer: Buyer, order: Heading, new: [NewLine], first
   }
 
   _ = tx.insert_all(buyer.lines(), rows)
+  backlog.replan(edit tx, parts)
 }
 
 // Every change plans all the open lines of a family, so one customer mustn't add them without end.

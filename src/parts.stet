@@ -8,6 +8,7 @@ import server/owned
 import server/row_ids
 import server/verbs { Verbs }
 import ./access { Engineer, Sales, Viewer, Warehouse }
+import ./backlog
 import ./catalog { ListPrice, PartNumber }
 
 pub fn add_routes(edit router: http.Router<Text>) {
@@ -50,9 +51,11 @@ fn add_part(_: Engineer, edit tx: Tx, new: NewPart) -> Created<Part> {
 data NewPrice is Json { price: ListPrice }
 
 fn set_price(_: Sales, edit tx: Tx, number: PartNumber, new: NewPrice) -> Part {
-  error.found(
+  part = error.found(
     tx.execute_one<Part>("update part set price = {new.price} where number = {number} returning *")
   )
+  backlog.replan(edit tx, [part.number])
+  part
 }
 
 type StockDifference = Int where -1_000_000_000 <= it <= 1_000_000_000
@@ -68,5 +71,6 @@ fn change_stock(_: Warehouse, edit tx: Tx, number: PartNumber, body: StockChange
   }
 
   tx.must_change("update part set stock = {stock} where number = {number}")
+  backlog.replan(edit tx, [part.number])
   Part { ..part, stock }
 }

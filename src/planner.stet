@@ -105,7 +105,7 @@ fn Scope.supply(self, edit unit: Batch, piece: Piece, taken: Taken) {
       part: successor.part,
       quantity: short * successor.quantity,
       price: @depot.listing(successor.part).price,
-      via: piece.via + [step],
+      via: copy piece.via + [step],
     }
 
     @supply(edit unit, next, taken)

@@ -9,6 +9,7 @@ import server/row
 import server/row_ids
 import server/verbs { Verbs }
 import ./access { Engineer, Viewer }
+import ./backlog
 import ./catalog { PartNumber, Refusal, Replacement, SerialRange, Swap }
 import ./family
 
@@ -78,6 +79,7 @@ fn record(_: Engineer, edit tx: Tx, new: NewReplacement) -> Created<ReplacementV
   var related = family.load(edit tx, named)
   related.catalog.record(replacement) catch refusal { fail explain(refusal) }
   family.save_replacement(edit tx, replacement)
+  backlog.replan(edit tx, named)
   Created(heading.view(replacement))
 }
 

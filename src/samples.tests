@@ -1,6 +1,7 @@
 // A short way to write replacements and lines in tests.
 import ./catalog { PieceCount, Replacement, Serial, SerialRange, Successor, Swap }
 import ./line { Line, Piece }
+import ./order_view { LineView }
 
 // Reads swaps such as "A > X, 2 Y, ~BOLT; B > Z", where ~ marks a common part.
 pub fn swaps(text: Str) -> List<Swap> {
@@ -32,8 +33,10 @@ pub fn replacement(id: Int, text: Str, from: Serial = 0, to: Serial = 999) -> Re
 }
 
 // "2x(X!, Y, 3 Z?)" is two units that each have X shipped and Y ready, and wait for three Z.
-pub fn describe(line: Line) -> Text {
-  line.batches
+pub fn describe(line: Line) -> Text { describe_view(order_view.of_line(line)) }
+
+pub fn describe_view(line: LineView) -> Text {
+  line.supply
     .map(batch => {
       pieces = marked(batch.shipped, "!") + marked(batch.ready, "") + marked(batch.waiting, "?")
       "{batch.units}x({pieces.join(", ")})"

@@ -4,6 +4,7 @@ import keys { FakeKeys }
 import server/scenarios { Reply, TestClient, as_user }
 import ./access { Role }
 import ./catalog { SerialRange }
+import ./order_view { OrderView }
 import ./samples
 
 const admin_token: Str = "the admin's token for tests"
@@ -82,4 +83,13 @@ pub fn order(buyer: TestClient, lines: [(Str, Int)], serial: Int = 100) -> Reply
 // Places an order for ann, and returns its id.
 pub fn Shop.order(self, lines: [(Str, Int)], serial: Int = 100) -> Int {
   order(@ann, lines, serial).int_at("id")
+}
+
+pub fn Shop.view(self, order_id: Int) -> OrderView {
+  json.decode<OrderView>(@sales.get("/orders/{order_id}").body)
+}
+
+// Each line, as samples.describe writes it.
+pub fn Shop.plan(self, order_id: Int) -> List<Text> {
+  @view(order_id).lines.map(samples.describe_view)
 }
