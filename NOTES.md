@@ -25,3 +25,5 @@
 - Stock goes to the oldest order first, and a plan can change until it ships.
 - An ordered part keeps the price of the day that it was ordered. A successor costs its present list
   price, so a cheaper replacement lowers the unit's price.
+- A unit that waits for approval holds no stock. An approval covers that unit price and any lower one,
+  on that line. After a decline the line waits for old stock, and only a lower price is asked again.

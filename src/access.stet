@@ -177,6 +177,15 @@ pub fn Viewer.lines(self) -> sql.Rows<Lines> { @reachable_lines().read_only() }
 
 pub fn Buyer.lines(self) -> sql.Writable<Lines, sql.Everyone> { @viewer.reachable_lines() }
 
+pub fn Sales.viewer(self) -> Viewer { Viewer { customer_id: none } }
+
+pub fn Sales.lines(self) -> sql.Writable<Lines, sql.Everyone> { Lines.rows() }
+
+pub type Decisions {}
+Decisions is tables.Shared { name = "price_decision" }
+
+pub fn Sales.decisions(self) -> sql.Writable<Decisions, sql.Everyone> { Decisions.rows() }
+
 // Everyone's, since one customer's order changes what's left for another's. package.stet lets only
 // backlog.stet call these.
 pub fn all_orders() -> sql.Rows<Orders> { Orders.rows().read_only() }

@@ -101,5 +101,35 @@ pub Migrations is db.Schema {
       "order_line",
       "(new.part, new.quantity, new.ordered_price) = (old.part, old.quantity, old.ordered_price)",
     ),
+    db.step(
+      "create_price_decision",
+      """
+        alter table order_line
+          add approved_price numeric(20, 2) not null,
+          add declined_price numeric(20, 2) check (declined_price > approved_price),
+          add needs_approval boolean not null;
+        create index line_to_approve on order_line (order_id, number) where needs_approval;
+        create table price_decision (
+          id bigserial primary key,
+          order_id bigint not null,
+          line_number bigint not null,
+          verdict text not null,
+          unit_price numeric(20, 2) not null,
+          account_id bigint not null references account,
+          decided_at timestamptz not null default now(),
+          foreign key (order_id, line_number) references order_line);
+        create index decision_by_line on price_decision (order_id, line_number)
+        """,
+    ),
+    db_rules.always(
+      "higher_price_is_approved",
+      "order_line",
+      """
+        approved_price = ordered_price or exists (
+          select 1 from price_decision d
+          where d.order_id = order_line.order_id and d.line_number = order_line.number
+            and d.verdict = 'approve' and d.unit_price = order_line.approved_price)
+        """,
+    ),
   ]
 }

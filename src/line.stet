@@ -1,5 +1,6 @@
 // An order line: what was ordered, and how each of its units is being supplied.
 import json { Json }
+import sql { Row }
 import ./catalog { ListPrice, Money }
 
 pub type Count = Int where it >= 1
@@ -9,6 +10,9 @@ pub data Step { replacement: Int, replaces: Text, quantity: Count }
 
 // `via` leads from the ordered part to this one, and is empty for the ordered part itself.
 pub data Piece { part: Text, quantity: Count, price: ListPrice, via: List<Step> }
+
+// Why units can't ship, whatever is in stock.
+pub type Hold = approval
 
 // Ordered units that are in the same state. Each list holds the pieces of just one of those units.
 //
@@ -20,6 +24,7 @@ pub data Batch {
   owed: List<Piece>,
   ready: List<Piece> = [],
   waiting: List<Piece> = [],
+  hold: Hold? = none,
 }
 
 pub Piece is Json
@@ -30,10 +35,19 @@ pub fn count_of(pieces: [Piece], part: Str) -> Int {
 
 pub fn Batch.is_filled(self) -> Bool { @owed.is_empty() }
 
+pub fn Batch.owes(self, part: Str) -> Bool { @owed.any(piece => piece.part == part) }
+
 pub fn Batch.planned(self) -> List<Piece> { @ready + @waiting }
 
 pub fn Batch.unit_price(self) -> Money {
   (@shipped + @planned()).sum(piece => Money(piece.price) * piece.quantity)
+}
+
+// Units that are held leave their stock to others.
+pub fn Batch.put_on_hold(edit self, reason: Hold) {
+  @waiting = @planned()
+  @ready = []
+  @hold = reason
 }
 
 pub type Quantity = Int where 1 <= it <= 10_000
@@ -41,13 +55,22 @@ pub type Quantity = Int where 1 <= it <= 10_000
 // What the customer asked for, which never changes.
 pub data Ordered is Json { part: Text, quantity: Quantity, unit_price: ListPrice }
 
-pub data Line { number: Int, ordered: Ordered, batches: List<Batch> }
+// A unit may ship at up to `approved_price`, which starts as the ordered price. Nothing is offered
+// at `declined_price` or above.
+pub data Line {
+  number: Int,
+  ordered: Ordered,
+  approved_price: Money,
+  declined_price: Money? = none,
+  batches: List<Batch>,
+}
 
 pub fn Line.new(number: Int, ordered: Ordered) -> Line {
   piece = Piece { part: ordered.part, quantity: 1, price: ordered.unit_price, via: [] }
   Line {
     number,
     ordered,
+    approved_price: ordered.unit_price,
     batches: [Batch { units: ordered.quantity, owed: [piece], waiting: [piece] }],
   }
 }
@@ -74,9 +97,40 @@ pub fn Line.unplanned_batches(self) -> List<Batch> {
   batches
 }
 
-pub type Status = waiting | ready | filled
+pub type Status = waiting | ready | needs_approval | filled
 pub Status is Json
 
 pub fn Line.status(self) -> Status {
-  if not @is_open() { :filled } else if @has_ready() { :ready } else { :waiting }
+  if not @is_open() { return :filled }
+  if @asked_price() is not none { return :needs_approval }
+  if @has_ready() { :ready } else { :waiting }
+}
+
+// ## Prices
+
+// The unit price that a sales engineer is being asked to approve.
+pub fn Line.asked_price(self) -> Money? {
+  @batches.filter(batch => batch.hold is some(:approval)).map(batch => batch.unit_price()).max()
+}
+
+pub fn Line.has_declined(self, price: Money) -> Bool {
+  @declined_price is some(declined) and price >= declined
+}
+
+pub type Verdict = approve | decline
+pub Verdict is Json
+pub Verdict is Row
+
+// Returns false unless this price is being asked, or is the declined one and is approved after all.
+pub fn Line.decide(edit self, verdict: Verdict, price: Money) -> Bool {
+  is_reversal = verdict is :approve and @declined_price == price
+  if not @is_open() or not (@asked_price() == price or is_reversal) { return false }
+
+  match verdict {
+    :approve => @approved_price = price
+    :decline => @declined_price = price
+  }
+
+  if is_reversal { @declined_price = none }
+  true
 }

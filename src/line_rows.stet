@@ -1,22 +1,25 @@
 // How an order line is stored.
 import json { Json }
 import sql { Row }
-import ./catalog { ListPrice }
+import ./catalog { ListPrice, Money }
 import ./line { Batch, Line, Ordered, Quantity }
 
 pub data Supply { batches: List<Batch> }
 pub Supply is Json { is_saved = true }
 
-// `is_open` and `has_ready` follow from the rest, and are stored so that lists can use an index.
+// The flags follow from the rest, and are stored so that lists can use an index.
 pub data LineRow {
   order_id: Int,
   number: Int,
   part: Text,
   quantity: Quantity,
   ordered_price: ListPrice,
+  approved_price: Money,
+  declined_price: Money?,
   supply: json.AsText<Supply>,
   is_open: Bool,
   has_ready: Bool,
+  needs_approval: Bool,
 }
 
 pub LineRow is Row { keyed_by = ["order_id", "number"] }
@@ -28,9 +31,12 @@ pub fn LineRow.new(order_id: Int, line: Line) -> LineRow {
     part: line.ordered.part,
     quantity: line.ordered.quantity,
     ordered_price: line.ordered.unit_price,
+    approved_price: line.approved_price,
+    declined_price: line.declined_price,
     supply: json.AsText(Supply { batches: line.batches }),
     is_open: line.is_open(),
     has_ready: line.has_ready(),
+    needs_approval: line.asked_price() is not none,
   }
 }
 
@@ -38,6 +44,8 @@ pub fn LineRow.line(self) -> Line {
   Line {
     number: @number,
     ordered: Ordered { part: @part, quantity: @quantity, unit_price: @ordered_price },
+    approved_price: @approved_price,
+    declined_price: @declined_price,
     batches: @supply.value.batches,
   }
 }

@@ -12,6 +12,7 @@ import ./access { Role }
 import ./accounts
 import ./database
 import ./parts
+import ./approvals
 import ./orders
 import ./replacements
 import ./machines
@@ -22,6 +23,7 @@ fn add_routes(edit router: http.Router<Text>) {
   machines.add_routes(edit router)
   replacements.add_routes(edit router)
   orders.add_routes(edit router)
+  approvals.add_routes(edit router)
   router.health("/healthz", () => true)
 }
 

@@ -1,11 +1,12 @@
 // These tests run the real server beside an empty database, on a simulated network and clock.
+import error
 import json
 import tasks
 import server/db { Db, Schema }
 import server/scenarios { anonymous }
 import server/test_db
 import ./catalog { SerialRange }
-import ./scene { add_account, add_customer, admin, open_shop, order }
+import ./scene { Shop, add_account, add_customer, admin, decide, open_shop, order }
 
 with scenarios
 with Keys, KeyChecks = scene.fake_keys()
@@ -208,5 +209,69 @@ test "when several order the last piece at once, only one is promised it" {
     shop.add_part("A", 10, stock: 1)
     ids = tasks.map_index(3, _ => shop.order([("A", 1)]))
     expect ids.flat_map(id => shop.plan(id)).sorted() == ["1x(A)", "1x(A?)", "1x(A?)"]
+  })
+}
+
+// ## Approvals
+
+// Two of A were ordered at 100, and its successor B costs 150.
+fn order_with_dearer_successor(shop: Shop) -> Int {
+  shop.add_part("A", 100)
+  shop.add_part("B", 150, stock: 5)
+  id = shop.order([("A", 2)])
+  expect shop.replace("A > B").status() == 201
+  id
+}
+
+test "a higher price waits for a sales engineer, and so does each further rise" {
+  with_server(() => {
+    shop = open_shop()
+    id = order_with_dearer_successor(shop)
+    expect shop.plan(id) == ["2x(B?)[approval]"]
+    expect shop.sales.get("/approvals").json_at("items.0.line.asked_price") == "150.00"
+    for other in [shop.ann, shop.engineer, shop.warehouse, admin()] {
+      expect decide(other, id, "approve", 150).status() == 403
+    }
+
+    expect decide(shop.sales, id, "approve", 150).text_at("lines.0.status") == "ready"
+    expect shop.sales.get("/approvals").int_at("items.size") == 0
+
+    _ = shop.set_price("B", 160)
+    expect shop.plan(id) == ["2x(B?)[approval]"]
+    expect decide(shop.sales, id, "approve", 150).text_at("code") == "price_not_asked"
+    expect decide(shop.sales, id, "approve", 999).text_at("code") == "price_not_asked"
+    expect decide(shop.sales, id, "approve", 160).text_at("lines.0.status") == "ready"
+    expect test_db.rows("select count(*) from price_decision") == [["2"]]
+  })
+}
+
+test "a declined line waits for old stock or a lower price, unless it's approved after all" {
+  with_server(() => {
+    shop = open_shop()
+    id = order_with_dearer_successor(shop)
+    expect decide(shop.sales, id, "decline", 150).text_at("lines.0.status") == "waiting"
+    _ = shop.change_stock("A", 1)
+    expect shop.plan(id) == ["1x(A) 1x(A?)"]
+
+    _ = shop.set_price("B", 140)
+    expect shop.plan(id) == ["1x(A) 1x(B?)[approval]"]
+    expect decide(shop.sales, id, "decline", 140).status() == 200
+    expect decide(shop.sales, id, "approve", 140).status() == 200
+    expect shop.plan(id) == ["1x(A) 1x(B)"]
+  })
+}
+
+test "the database refuses a changed original line, or a price that nobody approved" {
+  with_server(() => {
+    _ = order_with_dearer_successor(open_shop())
+    with db.Pool = db.new_pool(), Db = test_db.of_scene() {
+      expect db.execute("update order_line set part = 'B'") fails error.Error { status: 500, .. }
+      expect db.execute("update order_line set approved_price = 150") fails error.Error {
+        status: 500,
+        ..,
+      }
+
+      expect db.execute("update order_line set approved_price = 100") == 1
+    }
   })
 }

@@ -6,7 +6,7 @@ import server/db { Tx }
 import server/row_ids
 import ./access { Viewer }
 import ./catalog { Money }
-import ./line { Batch, Line, Ordered, Piece, Status }
+import ./line { Batch, Hold, Line, Ordered, Piece, Status }
 import ./line_rows { LineRow }
 
 // `reference` is the customer's own, such as a purchase order's number.
@@ -31,6 +31,9 @@ pub data LineView is Json {
   ordered: Ordered,
   status: Status,
   filled: Int,
+  approved_price: Money,
+  asked_price: Money?,
+  declined_price: Money?,
   supply: List<BatchView>,
 }
 
@@ -38,6 +41,7 @@ pub data LineView is Json {
 pub data BatchView is Json {
   units: Int,
   unit_price: Money,
+  hold: Hold?,
   shipped: List<Piece>,
   ready: List<Piece>,
   waiting: List<Piece>,
@@ -55,6 +59,9 @@ pub fn of_line(line: Line) -> LineView {
     ordered: line.ordered,
     status: line.status(),
     filled: line.filled(),
+    approved_price: line.approved_price,
+    asked_price: line.asked_price(),
+    declined_price: line.declined_price,
     supply: line.batches.map(of_batch),
   }
 }
@@ -63,6 +70,7 @@ fn of_batch(batch: Batch) -> BatchView {
   BatchView {
     units: batch.units,
     unit_price: batch.unit_price(),
+    hold: batch.hold,
     shipped: batch.shipped,
     ready: batch.ready,
     waiting: batch.waiting,

@@ -42,8 +42,21 @@ fn Scope.left(self, part: Str, taken: Taken) -> Int {
 fn plan(depot: Depot, order: Order) -> List<Line> {
   scope = Scope { depot, serial: order.serial }
   var taken = Taken(), lines = List<Line>()
-  for line in order.lines { lines.push(scope.plan_line(line, edit taken)) }
+  for line in order.lines {
+    lines.push(hold_unapproved(scope.plan_line(line, edit taken)))
+  }
+
   lines
+}
+
+fn hold_unapproved(take line: Line) -> Line {
+  for edit batch in line.batches {
+    if not batch.is_filled() and batch.unit_price() > line.approved_price {
+      batch.put_on_hold(:approval)
+    }
+  }
+
+  line
 }
 
 fn Scope.plan_line(self, line: Line, edit taken: Taken) -> Line {
@@ -51,7 +64,7 @@ fn Scope.plan_line(self, line: Line, edit taken: Taken) -> Line {
   for unplanned in line.unplanned_batches() {
     var units_left = Int(unplanned.units)
     while units_left > 0 {
-      var batch = @plan_unit(unplanned, taken)
+      var batch = @plan_unit(line, unplanned, taken)
       batch.units = @repeats(batch, units_left, taken)
       for piece in batch.ready {
         taken.get_or_insert(piece.part, 0) += piece.quantity * batch.units
@@ -75,21 +88,42 @@ fn Scope.repeats(self, unit: Batch, most: Count, taken: Taken) -> Count {
   Count.of(units) else panic("there's stock for the unit that was planned")
 }
 
-fn Scope.plan_unit(self, unplanned: Batch, taken: Taken) -> Batch {
+// Which successors a unit may be given.
+type Successors = any_generation | newest_only | no_successors
+
+// If the usual choice costs what a sales engineer has declined, the newest parts may cost less.
+// Failing that, the unit waits for just what it's owed.
+fn Scope.plan_unit(self, line: Line, unplanned: Batch, taken: Taken) -> Batch {
+  for successors in [Successors.any_generation, Successors.newest_only] {
+    unit = @supply_owed(unplanned, successors, taken)
+    if not line.has_declined(unit.unit_price()) { return unit }
+  }
+
+  @supply_owed(unplanned, :no_successors, taken)
+}
+
+fn Scope.supply_owed(self, unplanned: Batch, successors: Successors, taken: Taken) -> Batch {
   var unit = unplanned
-  for piece in unplanned.owed { @supply(edit unit, piece, taken) }
+  for piece in unplanned.owed { @supply(edit unit, piece, successors, taken) }
   unit
 }
 
 // Takes what stock there is of this piece, and supplies the rest by its successors, if it has any
 // for this machine. The catalog's limits bound the depth and the quantities.
-fn Scope.supply(self, edit unit: Batch, piece: Piece, taken: Taken) {
+fn Scope.supply(self, edit unit: Batch, piece: Piece, successors: Successors, taken: Taken) {
+  found = if successors is :no_successors {
+    none
+  } else {
+    @depot.catalog.offer(piece.part, @serial)
+  }
+
+  is_passed_over = successors is :newest_only and found is not none and not unit.owes(piece.part)
   available = @left(piece.part, taken) - line.count_of(unit.ready, piece.part)
-  in_stock = min(piece.quantity, available)
+  in_stock = if is_passed_over { 0 } else { min(piece.quantity, available) }
   if in_stock > 0 { unit.ready.push(Piece { ..piece, quantity: in_stock }) }
 
   short = Count.of(piece.quantity - in_stock) else return
-  offer = @depot.catalog.offer(piece.part, @serial) else {
+  offer = found else {
     unit.waiting.push(Piece { ..piece, quantity: short })
     return
   }
@@ -108,6 +142,6 @@ fn Scope.supply(self, edit unit: Batch, piece: Piece, taken: Taken) {
       via: copy piece.via + [step],
     }
 
-    @supply(edit unit, next, taken)
+    @supply(edit unit, next, successors, taken)
   }
 }

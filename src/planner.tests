@@ -62,3 +62,22 @@ test "a rewritten line goes back to old stock if some turns up" {
   depot.listings["A"] = Listing { price: 10, free: 2 }
   expect planned(edit depot, order) == ["2x(A)"]
 }
+
+// ## Prices
+
+test "only a price above the ordered one is asked about, and its units hold no stock" {
+  var depot = depot_with([replacement(1, "A > B")], [("A", 1), ("B", 5)])
+  depot.listings["B"] = Listing { price: 1000.01, free: 5 }
+  expect planned(edit depot, order_of([("A", 3)])) == ["1x(A) 2x(B?)[approval]"]
+
+  depot.listings["B"] = Listing { price: 1000, free: depot.listing("B").free }
+  expect planned(edit depot, order_of([("A", 5)])) == ["5x(B)"]
+}
+
+test "if a dear successor is declined, a newer and cheaper one is used" {
+  var depot = depot_with([replacement(1, "A > B"), replacement(2, "B > C")], [("A", 1), ("C", 5)])
+  depot.listings["B"] = Listing { price: 2000, free: 5 }
+  var order = order_of([("A", 3)])
+  order.lines[0].declined_price = 2000
+  expect planned(edit depot, order) == ["1x(A) 2x(C)"]
+}

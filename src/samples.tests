@@ -1,7 +1,7 @@
 // A short way to write replacements and lines in tests.
 import ./catalog { PieceCount, Replacement, Serial, SerialRange, Successor, Swap }
 import ./line { Line, Piece }
-import ./order_view { LineView }
+import ./order_view { BatchView, LineView }
 
 // Reads swaps such as "A > X, 2 Y, ~BOLT; B > Z", where ~ marks a common part.
 pub fn swaps(text: Str) -> List<Swap> {
@@ -33,15 +33,15 @@ pub fn replacement(id: Int, text: Str, from: Serial = 0, to: Serial = 999) -> Re
 }
 
 // "2x(X!, Y, 3 Z?)" is two units that each have X shipped and Y ready, and wait for three Z.
+// Any hold follows in brackets.
 pub fn describe(line: Line) -> Text { describe_view(order_view.of_line(line)) }
 
-pub fn describe_view(line: LineView) -> Text {
-  line.supply
-    .map(batch => {
-      pieces = marked(batch.shipped, "!") + marked(batch.ready, "") + marked(batch.waiting, "?")
-      "{batch.units}x({pieces.join(", ")})"
-    })
-    .join(" ")
+pub fn describe_view(line: LineView) -> Text { line.supply.map(describe_batch).join(" ") }
+
+fn describe_batch(batch: BatchView) -> Text {
+  pieces = marked(batch.shipped, "!") + marked(batch.ready, "") + marked(batch.waiting, "?")
+  hold = batch.hold.map(reason => "[{reason.name}]") else ""
+  "{batch.units}x({pieces.join(", ")}){hold}"
 }
 
 fn marked(pieces: [Piece], mark: Str) -> List<Text> {

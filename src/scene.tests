@@ -93,3 +93,8 @@ pub fn Shop.view(self, order_id: Int) -> OrderView {
 pub fn Shop.plan(self, order_id: Int) -> List<Text> {
   @view(order_id).lines.map(samples.describe_view)
 }
+
+pub fn decide(client: TestClient, order_id: Int, verdict: Str, price: Int, line: Int = 1) -> Reply {
+  body = json.object().text("verdict", verdict).int("unit_price", price).finish()
+  client.post("/orders/{order_id}/lines/{line}/decision", body)
+}

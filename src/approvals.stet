@@ -1,0 +1,50 @@
+// The routes by which sales engineers decide on higher prices.
+import error
+import json { Json }
+import server/db { Page, Tx }
+import server/http
+import server/owned
+import server/verbs { Verbs }
+import ./access { Sales }
+import ./backlog
+import ./catalog { Money }
+import ./line { Verdict }
+import ./line_rows { LineRow }
+import ./order_view { LineView, OrderView }
+
+pub fn add_routes(edit router: http.Router<Text>) {
+  router.read("GET /approvals", list_approvals)
+  router.change("POST /orders/:id/lines/:number/decision", decide)
+}
+
+data Request is Json { order_id: Int, line: LineView }
+
+fn list_approvals(sales: Sales, paging: owned.Wanted<100>) -> Page<Request> {
+  asking = sales.lines().where("needs_approval")
+  page = db.page<LineRow>(asking, "order_id, number", paging.page())
+  items =
+    page.items.map(row => Request { order_id: row.order_id, line: order_view.of_line(row.line()) })
+  Page { items, next: page.next }
+}
+
+// It names the price, so that nobody approves one that has changed since they looked.
+data Decision is Json { verdict: Verdict, unit_price: Money }
+
+fn decide(sales: Sales, edit tx: Tx, id: Int, number: Int, decision: Decision) -> OrderView {
+  row = error.found(
+    tx.one<LineRow>("select * from {sales.lines()} where order_id = {id} and number = {number}")
+  )
+  var decided = row.line()
+  if not decided.decide(decision.verdict, decision.unit_price) {
+    fail error.conflict("That isn't the price that this line asks for.", code: "price_not_asked")
+  }
+
+  tx.save(sales.lines(), row, LineRow(id, decided))
+  tx.execute("""
+    insert into {sales.decisions()} (order_id, line_number, verdict, unit_price, account_id)
+    values ({id}, {number}, {decision.verdict}, {decision.unit_price}, {sales.account_id})
+    """)
+
+  backlog.replan(edit tx, [row.part])
+  error.found(order_view.find(edit tx, sales.viewer(), id))
+}
