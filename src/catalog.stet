@@ -57,9 +57,13 @@ fn Replacement.shares_a_machine_with(self, other: Replacement) -> Bool {
 
 // ## The catalog
 
+// In this replacement, `part` has the successor that was looked up.
+pub data Origin { replacement: Int, part: Text, is_common: Bool }
+
 pub type Catalog {
   pub readonly replacements: Map<Int, Replacement> = Map(),
   ids_by_old_part: Map<Text, List<Int>> = Map(),
+  origins_by_new_part: Map<Text, List<Origin>> = Map(),
 }
 
 pub fn Catalog.new(replacements: [Replacement]) -> Catalog {
@@ -70,16 +74,27 @@ pub fn Catalog.new(replacements: [Replacement]) -> Catalog {
 
 fn Catalog.add(edit self, replacement: Replacement) {
   @replacements[replacement.id] = replacement
-  for part in replacement.old_parts() {
-    @ids_by_old_part.get_or_insert(part, []).push(replacement.id)
+  for swap in replacement.swaps {
+    @ids_by_old_part.get_or_insert(swap.part, []).push(replacement.id)
+    for successor in swap.becomes {
+      origin = Origin {
+        replacement: replacement.id,
+        part: swap.part,
+        is_common: successor.is_common,
+      }
+
+      @origins_by_new_part.get_or_insert(successor.part, []).push(origin)
+    }
   }
 }
 
-fn Catalog.replacement(self, id: Int) -> read Replacement {
+pub fn Catalog.replacement(self, id: Int) -> read Replacement {
   @replacements.get(id) else panic("only the catalog's own ids are indexed")
 }
 
 fn Catalog.ids_replacing(self, part: Str) -> [Int] { @ids_by_old_part.get(part) else [] }
+
+pub fn Catalog.origins(self, part: Str) -> [Origin] { @origins_by_new_part.get(part) else [] }
 
 pub data Offer { replacement: Int, becomes: [Successor] }
 
