@@ -27,3 +27,8 @@
   price, so a cheaper replacement lowers the unit's price.
 - A unit that waits for approval holds no stock. An approval covers that unit price and any lower one,
   on that line. After a decline the line waits for old stock, and only a lower price is asked again.
+- A set is a replacement with several swaps. It stays old only if old stock covers all of the order's
+  need for it, or if it can't change over. A part's predecessors count as old and its later
+  successors as new, apart from those that the engineer marks as common.
+- Ordering a set's new part by its own number changes the rest of that order over. A part that's
+  ordered by its own number isn't checked for fit.

@@ -5,7 +5,8 @@ import ./access
 import ./catalog { ListPrice }
 import ./family
 import ./line_rows { LineRow }
-import ./planner { Depot, Listing, Order }
+import ./planner { Order }
+import ./supply { Depot, Listing }
 
 data PartRow is Row { number: Text, price: ListPrice, stock: Size }
 data OpenLine is Row { serial: Int, stored: LineRow }
@@ -29,7 +30,7 @@ pub fn replan(edit tx: Tx, parts: [Text]) {
 
   for rows in open.chunks_by(row => row.stored.order_id) {
     var order = Order { serial: rows[0].serial, lines: rows.map(row => row.stored.line()) }
-    depot.allocate(edit order)
+    planner.allocate(edit depot, edit order)
     for at, row in rows {
       tx.save(access.all_lines(), row.stored, LineRow(row.stored.order_id, order.lines[at]))
     }

@@ -12,7 +12,10 @@ pub data Step { replacement: Int, replaces: Text, quantity: Count }
 pub data Piece { part: Text, quantity: Count, price: ListPrice, via: List<Step> }
 
 // Why units can't ship, whatever is in stock.
-pub type Hold = approval
+pub type Hold =
+  | approval          // They cost more than has been approved.
+  | partner_approval  // A part that they must be changed with waits for approval.
+  | would_mix         // They need a part that can't go with others that the machine is sent.
 
 // Ordered units that are in the same state. Each list holds the pieces of just one of those units.
 //
@@ -39,6 +42,14 @@ pub fn Batch.owes(self, part: Str) -> Bool { @owed.any(piece => piece.part == pa
 
 pub fn Batch.planned(self) -> List<Piece> { @ready + @waiting }
 
+pub fn Batch.plans_any(self, parts: Set<Text>) -> Bool {
+  @ready.any(piece => parts.has(piece.part)) or @waits_for_any(parts)
+}
+
+pub fn Batch.waits_for_any(self, parts: Set<Text>) -> Bool {
+  @waiting.any(piece => parts.has(piece.part))
+}
+
 pub fn Batch.unit_price(self) -> Money {
   (@shipped + @planned()).sum(piece => Money(piece.price) * piece.quantity)
 }
@@ -63,6 +74,8 @@ pub data Line {
   approved_price: Money,
   declined_price: Money? = none,
   batches: List<Batch>,
+  // If these were ordered too, the line could change over to new parts instead of waiting.
+  order_with: List<Text> = [],
 }
 
 pub fn Line.new(number: Int, ordered: Ordered) -> Line {

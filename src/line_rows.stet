@@ -4,7 +4,7 @@ import sql { Row }
 import ./catalog { ListPrice, Money }
 import ./line { Batch, Line, Ordered, Quantity }
 
-pub data Supply { batches: List<Batch> }
+pub data Supply { batches: List<Batch>, order_with: List<Text> }
 pub Supply is Json { is_saved = true }
 
 // The flags follow from the rest, and are stored so that lists can use an index.
@@ -33,7 +33,7 @@ pub fn LineRow.new(order_id: Int, line: Line) -> LineRow {
     ordered_price: line.ordered.unit_price,
     approved_price: line.approved_price,
     declined_price: line.declined_price,
-    supply: json.AsText(Supply { batches: line.batches }),
+    supply: json.AsText(Supply { batches: line.batches, order_with: line.order_with }),
     is_open: line.is_open(),
     has_ready: line.has_ready(),
     needs_approval: line.asked_price() is not none,
@@ -47,5 +47,6 @@ pub fn LineRow.line(self) -> Line {
     approved_price: @approved_price,
     declined_price: @declined_price,
     batches: @supply.value.batches,
+    order_with: @supply.value.order_with,
   }
 }

@@ -34,6 +34,7 @@ pub data LineView is Json {
   approved_price: Money,
   asked_price: Money?,
   declined_price: Money?,
+  order_with: List<Text>,
   supply: List<BatchView>,
 }
 
@@ -62,6 +63,7 @@ pub fn of_line(line: Line) -> LineView {
     approved_price: line.approved_price,
     asked_price: line.asked_price(),
     declined_price: line.declined_price,
+    order_with: line.order_with,
     supply: line.batches.map(of_batch),
   }
 }

@@ -1,147 +1,165 @@
-// Chooses old stock or successors for the open lines of an order.
-import ./catalog { Catalog, ListPrice }
-import ./line { Batch, Count, Line, Piece, Step }
+// Plans an order: decides which sets of parts change over, and holds back what mustn't ship.
+import ./line { Batch, Line }
+import ./part_sets { PartSet }
+import ./supply { Depot, Scope }
 
-// `free` is the stock that no earlier order holds.
-pub data Listing { price: ListPrice, free: Size }
-
-// It has a listing for every part that its orders and its catalog name.
-pub data Depot { catalog: Catalog, listings: Map<Text, Listing> }
-
-fn Depot.listing(self, part: Str) -> Listing {
-  @listings.get(part) else panic("a family is loaded whole")
+// An order's open lines, and the parts that have shipped: on this order, and on any of the
+// machine's.
+pub data Order {
+  serial: Int,
+  lines: List<Line>,
+  sent_on_order: Set<Text> = Set(),
+  sent_to_machine: Set<Text> = Set(),
 }
 
-pub data Order { serial: Int, lines: List<Line> }
+fn Order.has_sent_old(self, set: PartSet) -> Bool { @sent_on_order.has_any(set.old_parts) }
+
+fn Order.machine_has_new(self, set: PartSet) -> Bool { @sent_to_machine.has_any(set.new_parts) }
 
 // Plans an order, and holds the stock that it's promised. So whichever order is planned first gets
 // the old stock.
-pub fn Depot.allocate(edit self, edit order: Order) {
-  order.lines = plan(self, order)
-  for line in order.lines {
-    for batch in line.batches {
-      for piece in batch.ready {
-        edit listing = @listings.get(piece.part) else panic("a family is loaded whole")
-        listing.free = Size.of(listing.free - piece.quantity * batch.units)
-          else panic("a plan promises no more than is free")
+pub fn allocate(edit depot: Depot, edit order: Order) {
+  sets = part_sets.find(depot.catalog, order.serial, owed_parts(order.lines))
+  order.lines = plan(depot, order, sets)
+  depot.reserve(order.lines)
+}
+
+fn plan(depot: Depot, order: Order, sets: [PartSet]) -> List<Line> {
+  Draft { changed, lines, .. } = choose_sides(depot, order, sets)
+  barred = barred_parts(order, sets, changed)
+
+  var held = lines.map(line => with_holds(line, barred))
+  for set in sets {
+    if not order.machine_has_new(set) { hold_partners(edit held, set) }
+  }
+
+  held
+}
+
+fn owed_parts(lines: [Line]) -> List<Text> {
+  all_batches(lines).flat_map(batch => batch.owed.map(piece => copy piece.part))
+}
+
+fn all_batches(lines: [Line]) -> List<Batch> { lines.flat_map(line => copy line.batches) }
+
+// ## Old or new
+
+// `changed` has the ids of the sets that are supplied new.
+fn barred_parts(order: Order, sets: [PartSet], changed: Set<Int>) -> Set<Text> {
+  var barred = Set<Text>()
+  for set in sets {
+    is_changed = changed.has(set.replacement)
+    if is_changed or order.machine_has_new(set) { barred.add_all(set.old_parts) }
+    if not is_changed or order.has_sent_old(set) { barred.add_all(set.new_parts) }
+  }
+
+  barred
+}
+
+// `stuck_units` are those that wait for a barred part.
+data Draft { changed: Set<Int>, lines: List<Line>, stuck_units: Int }
+
+fn draft(depot: Depot, order: Order, sets: [PartSet], take changed: Set<Int>) -> Draft {
+  barred = barred_parts(order, sets, changed)
+  lines = Scope { depot, serial: order.serial, barred }.draft(order.lines)
+  stuck_units =
+    all_batches(lines).sum(batch => if batch.waits_for_any(barred) { batch.units } else { 0 })
+  Draft { changed, lines, stuck_units }
+}
+
+// Each set starts old, unless its new parts have been sent or asked for. Then sets change over one
+// at a time, for as long as that helps.
+fn choose_sides(depot: Depot, order: Order, sets: [PartSet]) -> Draft {
+  owed = Set.of(owed_parts(order.lines))
+  var changed = Set<Int>(), undecided = List<PartSet>()
+  for set in sets {
+    if order.has_sent_old(set) { continue }
+    if order.machine_has_new(set) or owed.has_any(set.new_parts) {
+      _ = changed.add(set.replacement)
+    } else {
+      undecided.push(set)
+    }
+  }
+
+  var best = draft(depot, order, sets, changed)
+  while change_one(depot, order, sets, undecided, edit best) is some(better) { best = better }
+  best
+}
+
+// Returns a draft in which one more set is new. A line that waits only because part of a set wasn't
+// ordered is told so, in `current`.
+fn change_one(
+  depot: Depot,
+  order: Order,
+  sets: [PartSet],
+  undecided: [PartSet],
+  edit current: Draft,
+) -> Draft? {
+  for set in undecided {
+    if current.changed.has(set.replacement) or not current.lines.any(line => waits_on(line, set)) {
+      continue
+    }
+
+    trial = draft(depot, order, sets, current.changed.union(Set.of([set.replacement])))
+    if trial.stuck_units > current.stuck_units { continue }
+
+    missing = undecided.flat_map(other => missing_members(other, trial.lines))
+    if missing.is_empty() { return trial }
+    for edit line in current.lines {
+      if not waits_on(line, set) { continue }
+      for part in missing { line.order_with.push_unique(part) }
+    }
+  }
+
+  none
+}
+
+fn waits_on(line: Line, set: PartSet) -> Bool {
+  line.batches.any(batch => batch.waits_for_any(set.sources))
+}
+
+// If these lines use the set's replacement, returns the members that they'd leave unchanged.
+fn missing_members(set: PartSet, lines: [Line]) -> List<Text> {
+  pieces = all_batches(lines).flat_map(batch => batch.planned())
+  if not pieces.any(piece => piece.via.any(step => step.replacement == set.replacement)) {
+    return []
+  }
+
+  set.members
+    .filter(member => not pieces.any(piece => member.new_parts.has(piece.part)))
+    .map(member => copy member.part)
+}
+
+// ## Holds
+
+fn with_holds(line: Line, barred: Set<Text>) -> Line {
+  Line { ..line, batches: line.batches.map(batch => with_hold(batch, line, barred)) }
+}
+
+fn with_hold(take batch: Batch, line: Line, barred: Set<Text>) -> Batch {
+  if batch.plans_any(barred) {
+    batch.put_on_hold(:would_mix)
+  } else if batch.unit_price() > line.approved_price {
+    batch.put_on_hold(:approval)
+  }
+
+  batch
+}
+
+// Shipping one new part would leave no way back to the old ones, if another's price were declined.
+fn hold_partners(edit lines: List<Line>, set: PartSet) {
+  is_undecided = lines.any(
+    line => line.batches.any(
+      batch => batch.hold is some(:approval) and batch.plans_any(set.new_parts)
+    )
+  )
+  if not is_undecided { return }
+
+  for edit line in lines {
+    for edit batch in line.batches {
+      if batch.hold is none and batch.plans_any(set.new_parts) {
+        batch.put_on_hold(:partner_approval)
       }
     }
-  }
-}
-
-// What a plan is being made for.
-data Scope { depot: read Depot, serial: Int }
-
-// How many of each part the plan has promised so far.
-type Taken = Map<Text, Int>
-
-fn Scope.left(self, part: Str, taken: Taken) -> Int {
-  @depot.listing(part).free - (taken.get(part) else 0)
-}
-
-fn plan(depot: Depot, order: Order) -> List<Line> {
-  scope = Scope { depot, serial: order.serial }
-  var taken = Taken(), lines = List<Line>()
-  for line in order.lines {
-    lines.push(hold_unapproved(scope.plan_line(line, edit taken)))
-  }
-
-  lines
-}
-
-fn hold_unapproved(take line: Line) -> Line {
-  for edit batch in line.batches {
-    if not batch.is_filled() and batch.unit_price() > line.approved_price {
-      batch.put_on_hold(:approval)
-    }
-  }
-
-  line
-}
-
-fn Scope.plan_line(self, line: Line, edit taken: Taken) -> Line {
-  var batches = List<Batch>()
-  for unplanned in line.unplanned_batches() {
-    var units_left = Int(unplanned.units)
-    while units_left > 0 {
-      var batch = @plan_unit(line, unplanned, taken)
-      batch.units = @repeats(batch, units_left, taken)
-      for piece in batch.ready {
-        taken.get_or_insert(piece.part, 0) += piece.quantity * batch.units
-      }
-
-      units_left -= batch.units
-      batches.push(batch)
-    }
-  }
-
-  Line { ..line, batches }
-}
-
-// Returns how many units can be supplied just as this one is, before some part runs short.
-fn Scope.repeats(self, unit: Batch, most: Count, taken: Taken) -> Count {
-  var units = Int(most)
-  for piece in unit.ready {
-    units = min(units, @left(piece.part, taken) / line.count_of(unit.ready, piece.part))
-  }
-
-  Count.of(units) else panic("there's stock for the unit that was planned")
-}
-
-// Which successors a unit may be given.
-type Successors = any_generation | newest_only | no_successors
-
-// If the usual choice costs what a sales engineer has declined, the newest parts may cost less.
-// Failing that, the unit waits for just what it's owed.
-fn Scope.plan_unit(self, line: Line, unplanned: Batch, taken: Taken) -> Batch {
-  for successors in [Successors.any_generation, Successors.newest_only] {
-    unit = @supply_owed(unplanned, successors, taken)
-    if not line.has_declined(unit.unit_price()) { return unit }
-  }
-
-  @supply_owed(unplanned, :no_successors, taken)
-}
-
-fn Scope.supply_owed(self, unplanned: Batch, successors: Successors, taken: Taken) -> Batch {
-  var unit = unplanned
-  for piece in unplanned.owed { @supply(edit unit, piece, successors, taken) }
-  unit
-}
-
-// Takes what stock there is of this piece, and supplies the rest by its successors, if it has any
-// for this machine. The catalog's limits bound the depth and the quantities.
-fn Scope.supply(self, edit unit: Batch, piece: Piece, successors: Successors, taken: Taken) {
-  found = if successors is :no_successors {
-    none
-  } else {
-    @depot.catalog.offer(piece.part, @serial)
-  }
-
-  is_passed_over = successors is :newest_only and found is not none and not unit.owes(piece.part)
-  available = @left(piece.part, taken) - line.count_of(unit.ready, piece.part)
-  in_stock = if is_passed_over { 0 } else { min(piece.quantity, available) }
-  if in_stock > 0 { unit.ready.push(Piece { ..piece, quantity: in_stock }) }
-
-  short = Count.of(piece.quantity - in_stock) else return
-  offer = found else {
-    unit.waiting.push(Piece { ..piece, quantity: short })
-    return
-  }
-
-  for successor in offer.becomes {
-    step = Step {
-      replacement: offer.replacement,
-      replaces: piece.part,
-      quantity: successor.quantity,
-    }
-
-    next = Piece {
-      part: successor.part,
-      quantity: short * successor.quantity,
-      price: @depot.listing(successor.part).price,
-      via: copy piece.via + [step],
-    }
-
-    @supply(edit unit, next, successors, taken)
   }
 }

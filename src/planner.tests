@@ -1,6 +1,7 @@
-import ./catalog { Replacement }
+import ./catalog { Catalog, Replacement }
 import ./line { Ordered, Quantity }
 import ./samples { replacement }
+import ./supply { Listing }
 
 // Every part costs 10.
 fn depot_with(replacements: [Replacement], stock: [(Str, Size)]) -> Depot {
@@ -24,7 +25,7 @@ fn order_of(wanted: [(Str, Quantity)], serial: Int = 100) -> Order {
 }
 
 fn planned(edit depot: Depot, take order: Order) -> List<Text> {
-  depot.allocate(edit order)
+  allocate(edit depot, edit order)
   order.lines.map(samples.describe)
 }
 
@@ -58,7 +59,7 @@ test "two lines, or two pieces of a kit, can't both have the last one" {
 
 test "a rewritten line goes back to old stock if some turns up" {
   var depot = depot_with([replacement(1, "A > B")], []), order = order_of([("A", 2)])
-  depot.allocate(edit order)
+  allocate(edit depot, edit order)
   depot.listings["A"] = Listing { price: 10, free: 2 }
   expect planned(edit depot, order) == ["2x(A)"]
 }
@@ -80,4 +81,70 @@ test "if a dear successor is declined, a newer and cheaper one is used" {
   var order = order_of([("A", 3)])
   order.lines[0].declined_price = 2000
   expect planned(edit depot, order) == ["1x(A) 2x(C)"]
+}
+
+// ## Parts that must be changed together
+
+fn pair() -> List<Replacement> { [replacement(1, "A > A2, ~BOLT; B > B2")] }
+
+const new_stock: [(Str, Size)] = [("A2", 9), ("B2", 9), ("BOLT", 9)]
+
+test "a set stays old only if old stock covers all of it" {
+  var depot = depot_with(pair(), new_stock + [("A", 3), ("B", 9)])
+  expect planned(edit depot, order_of([("A", 2), ("B", 2), ("BOLT", 1)]))
+    == ["2x(A)", "2x(B)", "1x(BOLT)"]
+  expect planned(edit depot, order_of([("A", 2), ("B", 2)])) == ["2x(A2, BOLT)", "2x(B2)"]
+  expect depot.listing("A").free == 1
+}
+
+test "half a set isn't changed over, and the line names what's missing" {
+  var depot = depot_with(pair(), new_stock), order = order_of([("A", 1), ("BOLT", 1)])
+  allocate(edit depot, edit order)
+  expect order.lines.map(samples.describe) == ["1x(A?)", "1x(BOLT)"]
+  expect order.lines.map(line => line.order_with.join(" ")) == ["B", ""]
+}
+
+test "ordering one new part by its own number changes the rest over" {
+  var depot = depot_with(pair(), new_stock + [("A", 9)])
+  expect planned(edit depot, order_of([("A", 1), ("B2", 1)])) == ["1x(A2, BOLT)", "1x(B2)"]
+}
+
+test "a new part that's reached by another replacement changes the rest over too" {
+  var depot = depot_with(pair() + [replacement(2, "X > B2")], new_stock + [("A", 9)])
+  expect planned(edit depot, order_of([("X", 1)])) == ["1x(B2)"]
+  expect planned(edit depot, order_of([("A", 1), ("X", 1)])) == ["1x(A2, BOLT)", "1x(B2)"]
+}
+
+test "a predecessor of an old part, or a kit that has one, counts as old" {
+  var depot = depot_with(pair() + [replacement(2, "X > A, Y")], new_stock + [("X", 9), ("Y", 9)])
+  expect planned(edit depot, order_of([("X", 1), ("B", 1)])) == ["1x(A2, BOLT, Y)", "1x(B2)"]
+}
+
+test "a set that's replaced by another set moves one whole generation at a time" {
+  sets = [replacement(1, "A2 > A3; B2 > B3"), replacement(2, "A > A2; B > B2")]
+  var depot = depot_with(sets, [("A", 9), ("A2", 9), ("B2", 1), ("A3", 9)])
+  expect planned(edit depot, order_of([("A", 1), ("B", 1)])) == ["1x(A2)", "1x(B2)"]
+  expect planned(edit depot, order_of([("A", 1), ("B", 1)])) == ["1x(A3)", "1x(B3?)"]
+}
+
+test "a set waits whole for one member's approval, and stays old if that's declined" {
+  var depot = depot_with(pair(), new_stock + [("A", 1)]), order = order_of([("A", 1), ("B", 1)])
+  depot.listings["B2"] = Listing { price: 2000, free: 9 }
+  expect planned(edit depot, order) == ["1x(A2?, BOLT?)[partner_approval]", "1x(B2?)[approval]"]
+
+  order.lines[1].declined_price = 2000
+  expect planned(edit depot, order) == ["1x(A)", "1x(B?)"]
+}
+
+test "once an order has shipped an old part, it gets no new one" {
+  var depot = depot_with(pair(), new_stock), order = order_of([("A", 1), ("B", 1), ("B2", 1)])
+  _ = order.sent_on_order.add("A")
+  _ = order.sent_to_machine.add("A")
+  expect planned(edit depot, order) == ["1x(A?)", "1x(B?)", "1x(B2?)[would_mix]"]
+}
+
+test "once a machine has been sent a new part, it gets no old one" {
+  var depot = depot_with(pair(), new_stock + [("B", 9)]), order = order_of([("B", 1)])
+  _ = order.sent_to_machine.add("A2")
+  expect planned(edit depot, order) == ["1x(B2)"]
 }

@@ -1,0 +1,140 @@
+// Chooses old stock or successors for each unit of an order's lines.
+import ./catalog { Catalog, ListPrice, Offer }
+import ./line { Batch, Count, Line, Piece, Step }
+
+// `free` is the stock that no earlier order holds.
+pub data Listing { price: ListPrice, free: Size }
+
+// It has a listing for every part that its orders and its catalog name.
+pub data Depot { catalog: Catalog, listings: Map<Text, Listing> }
+
+pub fn Depot.listing(self, part: Str) -> Listing {
+  @listings.get(part) else panic("a family is loaded whole")
+}
+
+// Holds the stock that these lines are promised.
+pub fn Depot.reserve(edit self, lines: [Line]) {
+  for line in lines {
+    for batch in line.batches {
+      for piece in batch.ready {
+        edit listing = @listings.get(piece.part) else panic("a family is loaded whole")
+        listing.free = Size.of(listing.free - piece.quantity * batch.units)
+          else panic("a plan promises no more than is free")
+      }
+    }
+  }
+}
+
+// What a plan is being made for. The `barred` parts would make a mix of old and new.
+pub data Scope { depot: read Depot, serial: Int, barred: read Set<Text> }
+
+// How many of each part the plan has promised so far.
+type Taken = Map<Text, Int>
+
+fn Scope.left(self, part: Str, taken: Taken) -> Int {
+  @depot.listing(part).free - (taken.get(part) else 0)
+}
+
+// A barred part that can't be avoided is left waiting.
+pub fn Scope.draft(self, lines: [Line]) -> List<Line> {
+  var taken = Taken(), drafted = List<Line>()
+  for line in lines { drafted.push(@plan_line(line, edit taken)) }
+  drafted
+}
+
+fn Scope.plan_line(self, line: Line, edit taken: Taken) -> Line {
+  var batches = List<Batch>()
+  for unplanned in line.unplanned_batches() {
+    var units_left = Int(unplanned.units)
+    while units_left > 0 {
+      var batch = @plan_unit(line, unplanned, taken)
+      batch.units = @repeats(batch, units_left, taken)
+      for piece in batch.ready {
+        taken.get_or_insert(piece.part, 0) += piece.quantity * batch.units
+      }
+
+      units_left -= batch.units
+      batches.push(batch)
+    }
+  }
+
+  Line { ..line, batches, order_with: [] }
+}
+
+// Returns how many units can be supplied just as this one is, before some part runs short.
+fn Scope.repeats(self, unit: Batch, most: Count, taken: Taken) -> Count {
+  var units = Int(most)
+  for piece in unit.ready {
+    units = min(units, @left(piece.part, taken) / line.count_of(unit.ready, piece.part))
+  }
+
+  Count.of(units) else panic("there's stock for the unit that was planned")
+}
+
+// Which successors a unit may be given.
+type Successors = any_generation | newest_only | no_successors
+
+// If the usual choice costs what a sales engineer has declined, the newest parts may cost less.
+// Failing that, the unit waits for just what it's owed.
+fn Scope.plan_unit(self, line: Line, unplanned: Batch, taken: Taken) -> Batch {
+  for successors in [Successors.any_generation, Successors.newest_only] {
+    unit = @supply_owed(unplanned, successors, taken)
+    if not line.has_declined(unit.unit_price()) { return unit }
+  }
+
+  @supply_owed(unplanned, :no_successors, taken)
+}
+
+fn Scope.supply_owed(self, unplanned: Batch, successors: Successors, taken: Taken) -> Batch {
+  var unit = unplanned
+  for piece in unplanned.owed { @supply(edit unit, piece, successors, taken) }
+  unit
+}
+
+// Takes what stock there is of this piece, and supplies the rest by its successors, if it has any
+// for this machine. The catalog's limits bound the depth and the quantities.
+fn Scope.supply(self, edit unit: Batch, piece: Piece, successors: Successors, taken: Taken) {
+  found = if successors is :no_successors { none } else { @usable_offer(piece.part) }
+  is_passed_over = successors is :newest_only and found is not none and not unit.owes(piece.part)
+  available = @left(piece.part, taken) - line.count_of(unit.ready, piece.part)
+  in_stock = if is_passed_over or @barred.has(piece.part) {
+    0
+  } else {
+    min(piece.quantity, available)
+  }
+
+  if in_stock > 0 { unit.ready.push(Piece { ..piece, quantity: in_stock }) }
+
+  short = Count.of(piece.quantity - in_stock) else return
+  offer = found else {
+    unit.waiting.push(Piece { ..piece, quantity: short })
+    return
+  }
+
+  for successor in offer.becomes {
+    step = Step {
+      replacement: offer.replacement,
+      replaces: piece.part,
+      quantity: successor.quantity,
+    }
+
+    next = Piece {
+      part: successor.part,
+      quantity: short * successor.quantity,
+      price: @depot.listing(successor.part).price,
+      via: copy piece.via + [step],
+    }
+
+    @supply(edit unit, next, successors, taken)
+  }
+}
+
+// Returns the part's replacement on this machine, unless that would lead to a barred part.
+fn Scope.usable_offer(self, part: Str) -> Offer? {
+  offer = try @depot.catalog.offer(part, @serial)
+  for successor in offer.becomes {
+    if @barred.has(successor.part) and @usable_offer(successor.part) is none { return none }
+  }
+
+  offer
+}
