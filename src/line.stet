@@ -147,3 +147,83 @@ pub fn Line.decide(edit self, verdict: Verdict, price: Money) -> Bool {
   if is_reversal { @declined_price = none }
   true
 }
+
+// ## Shipping
+
+pub fn Line.ready_count(self, part: Str) -> Int {
+  @batches.sum(batch => batch.units * count_of(batch.ready, part))
+}
+
+pub data NotReady {}
+
+// Ships this many of a part, giving each unit all that it has ready before the next gets any.
+// Returns the pieces that were sent, with their quantities over all of the units.
+pub fn Line.ship(edit self, part: Str, quantity: Count) -> List<Piece> {
+  if quantity > @ready_count(part) { fail NotReady {} }
+
+  var left = Int(quantity), sent = List<Piece>()
+  while left > 0 {
+    at = @batches.find_where(batch => count_of(batch.ready, part) > 0)
+      else panic("enough are ready")
+    per_unit = min(count_of(@batches[at].ready, part), left)
+    units = min(@batches[at].units, left / per_unit)
+    @split_batch(at, units)
+    for piece in @batches[at].ship(part, per_unit) {
+      add_piece(edit sent, Piece { ..piece, quantity: piece.quantity * units })
+    }
+
+    left -= per_unit * units
+  }
+
+  sent
+}
+
+// Leaves this many units in the batch, and puts any others just after it.
+fn Line.split_batch(edit self, at: Size, units: Count) {
+  require at < @batches.size and units <= @batches[at].units
+
+  others = Count.of(@batches[at].units - units) else return
+  @batches[at].units = units
+  @batches.insert(at + 1, Batch { ..copy @batches[at], units: others })
+}
+
+// Ships this many for each unit. That commits the units to their plan, so the rest of it is owed.
+fn Batch.ship(edit self, part: Str, quantity: Count) -> List<Piece> {
+  require quantity <= count_of(@ready, part)
+
+  (sent, kept) = split_off(@ready, part, quantity)
+  @ready = kept
+  @shipped = joined(@shipped + sent)
+  @owed = joined(@planned())
+  sent
+}
+
+// Returns up to `quantity` of the part, and all the other pieces.
+fn split_off(pieces: [Piece], part: Str, quantity: Count) -> (List<Piece>, List<Piece>) {
+  var taken = List<Piece>(), kept = List<Piece>(), left = Int(quantity)
+  for piece in pieces {
+    count = if piece.part == part { min(piece.quantity, left) } else { 0 }
+    if count > 0 { taken.push(Piece { ..piece, quantity: count }) }
+    if count < piece.quantity {
+      kept.push(Piece { ..piece, quantity: piece.quantity - count })
+    }
+
+    left -= count
+  }
+
+  (taken, kept)
+}
+
+// Joins the pieces that differ only in their quantity.
+pub fn joined(pieces: [Piece]) -> List<Piece> {
+  var distinct_pieces = List<Piece>()
+  for piece in pieces { add_piece(edit distinct_pieces, piece) }
+  distinct_pieces
+}
+
+fn add_piece(edit pieces: List<Piece>, piece: Piece) {
+  at = pieces.find_where(
+    other => other.part == piece.part and other.price == piece.price and other.via == piece.via
+  ) else return pieces.push(piece)
+  pieces[at].quantity += piece.quantity
+}

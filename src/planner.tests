@@ -148,3 +148,15 @@ test "once a machine has been sent a new part, it gets no old one" {
   _ = order.sent_to_machine.add("A2")
   expect planned(edit depot, order) == ["1x(B2)"]
 }
+
+// ## Units that have started to ship
+
+test "the unshipped piece of a kit is rewritten, and the unit doesn't go back to old stock" {
+  kit = replacement(1, "A > X, 2 Y")
+  var depot = depot_with([kit], [("X", 1), ("Y", 1)]), order = order_of([("A", 2)])
+  allocate(edit depot, edit order)
+  for part in ["X", "Y"] { _ = order.lines[0].ship(part, 1) }
+
+  var later = depot_with([kit, replacement(2, "Y > 3 Z")], [("A", 9), ("Z", 9)])
+  expect planned(edit later, order) == ["1x(X!, Y!, 3 Z) 1x(A)"]
+}
