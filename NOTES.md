@@ -32,3 +32,5 @@
   successors as new, apart from those that the engineer marks as common.
 - Ordering a set's new part by its own number changes the rest of that order over. A part that's
   ordered by its own number isn't checked for fit.
+- A kit may ship in parts. Its first piece commits that unit to the kit, and the pieces that are still
+  owed can be replaced in their turn. A piece goes to the first listed unit that has it ready.

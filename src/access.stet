@@ -186,9 +186,48 @@ Decisions is tables.Shared { name = "price_decision" }
 
 pub fn Sales.decisions(self) -> sql.Writable<Decisions, sql.Everyone> { Decisions.rows() }
 
+pub fn Warehouse.viewer(self) -> Viewer { Viewer { customer_id: none } }
+
+pub fn Warehouse.lines(self) -> sql.Writable<Lines, sql.Everyone> { Lines.rows() }
+
+pub type Shipments {}
+Shipments is tables.Shared { name = "shipment" }
+
+pub fn Viewer.shipments(self) -> sql.Rows<Shipments> {
+  if @customer_id is none { return Shipments.rows().read_only() }
+  Shipments.rows().where("order_id in (select spare_order.id from {@orders()})").read_only()
+}
+
+pub fn Warehouse.shipments(self) -> sql.Writable<Shipments, sql.Everyone> { Shipments.rows() }
+
+pub type ShipmentLines {}
+ShipmentLines is tables.Shared { name = "shipment_line" }
+
+pub fn Viewer.shipment_lines(self) -> sql.Rows<ShipmentLines> {
+  if @customer_id is none { return ShipmentLines.rows().read_only() }
+  ShipmentLines.rows().where("order_id in (select spare_order.id from {@orders()})").read_only()
+}
+
+pub fn Warehouse.shipment_lines(self) -> sql.Writable<ShipmentLines, sql.Everyone> {
+  ShipmentLines.rows()
+}
+
+pub type ShipmentPieces {}
+ShipmentPieces is tables.Shared { name = "shipment_piece" }
+
+pub fn Viewer.shipment_pieces(self) -> sql.Rows<ShipmentPieces> {
+  if @customer_id is none { return ShipmentPieces.rows().read_only() }
+  ShipmentPieces.rows().where("order_id in (select spare_order.id from {@orders()})").read_only()
+}
+
+pub fn Warehouse.shipment_pieces(self) -> sql.Writable<ShipmentPieces, sql.Everyone> {
+  ShipmentPieces.rows()
+}
+
 // Everyone's, since one customer's order changes what's left for another's. package.stet lets only
 // backlog.stet call these.
 pub fn all_orders() -> sql.Rows<Orders> { Orders.rows().read_only() }
+pub fn all_shipment_pieces() -> sql.Rows<ShipmentPieces> { ShipmentPieces.rows().read_only() }
 pub fn all_lines() -> sql.Writable<Lines, sql.Everyone> { Lines.rows() }
 
 pub const catalog_tables =

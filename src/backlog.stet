@@ -28,11 +28,38 @@ pub fn replan(edit tx: Tx, parts: [Text]) {
   listings = Map.of(stocked, part => (part.number, Listing { price: part.price, free: part.stock }))
   var depot = Depot { catalog: related.catalog, listings }
 
+  sent = load_sent(edit tx, Set.of(open.map(row => row.serial)).keys(), related.parts)
   for rows in open.chunks_by(row => row.stored.order_id) {
-    var order = Order { serial: rows[0].serial, lines: rows.map(row => row.stored.line()) }
+    var order = Order {
+      serial: rows[0].serial,
+      lines: rows.map(row => row.stored.line()),
+      sent_on_order: sent.by_order.get(rows[0].stored.order_id) else Set(),
+      sent_to_machine: sent.by_machine.get(rows[0].serial) else Set(),
+    }
+
     planner.allocate(edit depot, edit order)
     for at, row in rows {
       tx.save(access.all_lines(), row.stored, LineRow(row.stored.order_id, order.lines[at]))
     }
   }
+}
+
+data SentRow is Row { serial: Int, order_id: Int, part: Text }
+data Sent { by_order: Map<Int, Set<Text>> = Map(), by_machine: Map<Int, Set<Text>> = Map() }
+
+// Returns which of these parts have ever shipped to these machines.
+fn load_sent(edit tx: Tx, serials: [Int], parts: [Text]) -> Sent {
+  rows = tx.all<SentRow>("""
+    select distinct spare_order.serial, shipment_piece.order_id, shipment_piece.part
+    from {access.all_orders()} join {access.all_shipment_pieces()} on shipment_piece.order_id = spare_order.id
+    where spare_order.serial = any({serials}) and shipment_piece.part = any({parts})
+    """)
+
+  var sent = Sent {}
+  for row in rows {
+    _ = sent.by_order.get_or_insert(row.order_id, Set()).add(row.part)
+    _ = sent.by_machine.get_or_insert(row.serial, Set()).add(row.part)
+  }
+
+  sent
 }

@@ -131,5 +131,37 @@ pub Migrations is db.Schema {
             and d.verdict = 'approve' and d.unit_price = order_line.approved_price)
         """,
     ),
+    db.step(
+      "create_shipment",
+      """
+        create table shipment (
+          id bigserial primary key,
+          order_id bigint not null references spare_order,
+          shipped_at timestamptz not null default now(),
+          unique (order_id, id));
+        create table shipment_line (
+          shipment_id bigint not null,
+          order_id bigint not null,
+          line_number bigint not null,
+          filled_before bigint not null,
+          filled bigint not null check (filled >= filled_before),
+          primary key (shipment_id, order_id, line_number),
+          foreign key (order_id, shipment_id) references shipment (order_id, id),
+          foreign key (order_id, line_number) references order_line);
+        create table shipment_piece (
+          shipment_id bigint not null,
+          order_id bigint not null,
+          line_number bigint not null,
+          position bigint not null,
+          part text not null references part,
+          quantity bigint not null check (quantity > 0),
+          price numeric(10, 2) not null,
+          via jsonb not null,
+          primary key (shipment_id, line_number, position),
+          foreign key (shipment_id, order_id, line_number) references shipment_line);
+        create index shipped_by_order on shipment_piece (order_id, part)
+        """,
+    ),
+    db_rules.on_update("shipped_piece_is_final", "shipment_piece", "false"),
   ]
 }

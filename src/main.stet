@@ -12,6 +12,7 @@ import ./access { Role }
 import ./accounts
 import ./database
 import ./parts
+import ./shipments
 import ./approvals
 import ./orders
 import ./replacements
@@ -24,6 +25,7 @@ fn add_routes(edit router: http.Router<Text>) {
   replacements.add_routes(edit router)
   orders.add_routes(edit router)
   approvals.add_routes(edit router)
+  shipments.add_routes(edit router)
   router.health("/healthz", () => true)
 }
 

@@ -275,3 +275,109 @@ test "the database refuses a changed original line, or a price that nobody appro
     }
   })
 }
+
+// ## Shipping
+
+test "packing lists tie each piece to the original line, and stay as they were" {
+  with_server(() => {
+    shop = open_shop()
+    shop.add_part("A", 100, stock: 1)
+    for (part, stock) in [("X", 5), ("Y", 0), ("Z", 5)] { shop.add_part(part, 20, stock) }
+    id = shop.order([("A", 2)])
+    _ = shop.replace("A > X, 2 Y")
+    expect shop.ann.get("/orders/{id}").json_at("ready")
+      == `[{"line":1,"part":"A","quantity":1},{"line":1,"part":"X","quantity":1}]`
+
+    first = shop.ship(id, [(1, "A", 1), (1, "X", 1)])
+    expect first.text_at("order.reference") == "PO 7" and first.int_at("lines.0.filled") == 1
+    expect shop.plan(id) == ["1x(A!) 1x(X!, 2 Y?)"]
+      and shop.ann.get("/parts/X").int_at("stock") == 4
+
+    _ = shop.replace("Y > Z")
+    expect shop.ship(id, [(1, "Z", 1)]).int_at("lines.0.filled_now") == 0
+    last = shop.ship(id, [(1, "Z", 1)])
+    expect last.json_at("lines.0.ordered") == `{"part":"A","quantity":2,"unit_price":100.00}`
+    expect last.json_at("lines.0.pieces.0.via")
+      == `[{"replacement":1,"replaces":"A","quantity":2},{"replacement":2,"replaces":"Y","quantity":1}]`
+    expect last.int_at("lines.0.filled_now") == 1 and last.int_at("lines.0.filled") == 2
+    expect shop.view(id).lines[0].status == :filled
+
+    _ = shop.set_price("X", 1)
+    expect shop.ann.get("/shipments/{first.int_at("id")}").body == first.body
+    expect shop.ann.get("/orders/{id}/shipments").int_at("items.size") == 3
+  })
+}
+
+test "a shipment with any piece that isn't ready changes nothing" {
+  with_server(() => {
+    shop = open_shop()
+    id = order_with_dearer_successor(shop)
+    _ = shop.change_stock("A", 1)
+    for extra in ["A", "B"] {
+      expect shop.ship(id, [(1, "A", 1), (1, extra, 1)]).text_at("code") == "not_ready"
+    }
+
+    expect shop.ship(id, [(1, "A", 1), (2, "A", 1)]).text_at("code") == "unknown_line"
+    expect shop.ship(id, []).status() == 400 and shop.ship(id + 1, [(1, "A", 1)]).status() == 404
+    expect shop.plan(id) == ["1x(A) 1x(B?)[approval]"]
+      and shop.ann.get("/parts/A").int_at("stock") == 1
+    expect shop.ann.get("/orders/{id}/shipments").int_at("items.size") == 0
+  })
+}
+
+test "two packers at once can't ship the same piece" {
+  with_server(() => {
+    shop = open_shop()
+    shop.add_part("A", 10, stock: 5)
+    id = shop.order([("A", 1)])
+    expect tasks.map_index(2, _ => shop.ship(id, [(1, "A", 1)]).status()).sorted() == [201, 409]
+    expect shop.ann.get("/parts/A").int_at("stock") == 4
+  })
+}
+
+// One A is in stock, and no B.
+fn stock_pair(shop: Shop) {
+  for (part, stock) in [("A", 1), ("B", 0), ("A2", 5), ("B2", 5)] { shop.add_part(part, 10, stock) }
+}
+
+test "a shipment that races with a new set can't start a mix" {
+  with_server(() => {
+    shop = open_shop()
+    stock_pair(shop)
+    id = shop.order([("A", 1), ("B", 1)])
+    replies = tasks.map_index(2, i => if i == 0 {
+      shop.ship(id, [(1, "A", 1)])
+    } else {
+      shop.replace("A > A2; B > B2")
+    })
+
+    expect replies[1].status() == 201
+    expect shop.plan(id)
+      == if replies[0].status() == 201 { ["1x(A!)", "1x(B?)"] } else { ["1x(A2)", "1x(B2)"] }
+  })
+}
+
+test "an order that has shipped an old part waits for the other, but a later order may change over" {
+  with_server(() => {
+    shop = open_shop()
+    stock_pair(shop)
+    id = shop.order([("A", 1), ("B", 1)])
+    _ = shop.ship(id, [(1, "A", 1)])
+    _ = shop.replace("A > A2; B > B2")
+    expect shop.plan(id) == ["1x(A!)", "1x(B?)"] and shop.ship(id, [(2, "B2", 1)]).status() == 409
+    expect shop.plan(shop.order([("A", 1), ("B", 1)])) == ["1x(A2)", "1x(B2)"]
+  })
+}
+
+test "shipping a new part takes old ones off that machine's other orders" {
+  with_server(() => {
+    shop = open_shop()
+    stock_pair(shop)
+    _ = shop.replace("A > A2; B > B2")
+    (same, other) = (shop.order([("A", 1)]), shop.order([("A", 1)], serial: 200))
+    expect shop.plan(same) == ["1x(A)"] and shop.view(other).lines[0].order_with == ["B"]
+
+    expect shop.ship(shop.order([("B2", 1)]), [(1, "B2", 1)]).status() == 201
+    expect shop.plan(same) == ["1x(A2)"] and shop.plan(other) == ["1x(A)"]
+  })
+}

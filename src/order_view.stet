@@ -6,7 +6,7 @@ import server/db { Tx }
 import server/row_ids
 import ./access { Viewer }
 import ./catalog { Money }
-import ./line { Batch, Hold, Line, Ordered, Piece, Status }
+import ./line { Batch, Count, Hold, Line, Ordered, Piece, Status }
 import ./line_rows { LineRow }
 
 // `reference` is the customer's own, such as a purchase order's number.
@@ -18,12 +18,20 @@ pub data Heading is Json, Row {
   placed_at: Moment,
 }
 
-pub data OrderView is Json { heading: format.Flat<Heading>, lines: List<LineView> }
+pub data OrderView is Json {
+  heading: format.Flat<Heading>,
+  lines: List<LineView>,
+  ready: List<Pick>,
+}
+
+// Something to pack. A shipment is a list of these.
+pub data Pick is Json { line: Int, part: Text, quantity: Count }
 
 // An order is never deleted, so a repeated request may always be shown its first reply.
 pub OrderView is row_ids.Searchable {
   skip heading
   skip lines
+  skip ready
 }
 
 pub data LineView is Json {
@@ -51,7 +59,23 @@ pub data BatchView is Json {
 pub fn find(edit tx: Tx, viewer: Viewer, id: Int) -> OrderView? {
   heading = try tx.find<Heading>(viewer.orders(), id)
   rows = tx.all<LineRow>("select * from {viewer.lines()} where order_id = {id} order by number")
-  OrderView { heading: format.Flat(heading), lines: rows.map(row => of_line(row.line())) }
+  lines = rows.map(LineRow.line)
+  OrderView {
+    heading: format.Flat(heading),
+    lines: lines.map(of_line),
+    ready: lines.flat_map(picks_of),
+  }
+}
+
+pub fn picks_of(line: Line) -> List<Pick> {
+  var counts = Map<Text, Int>()
+  for batch in line.batches {
+    for piece in batch.ready {
+      counts.get_or_insert(piece.part, 0) += piece.quantity * batch.units
+    }
+  }
+
+  counts.map((part, quantity) => Pick { line: line.number, part, quantity })
 }
 
 pub fn of_line(line: Line) -> LineView {

@@ -4,7 +4,7 @@ import keys { FakeKeys }
 import server/scenarios { Reply, TestClient, as_user }
 import ./access { Role }
 import ./catalog { SerialRange }
-import ./order_view { OrderView }
+import ./order_view { OrderView, Pick }
 import ./samples
 
 const admin_token: Str = "the admin's token for tests"
@@ -97,4 +97,10 @@ pub fn Shop.plan(self, order_id: Int) -> List<Text> {
 pub fn decide(client: TestClient, order_id: Int, verdict: Str, price: Int, line: Int = 1) -> Reply {
   body = json.object().text("verdict", verdict).int("unit_price", price).finish()
   client.post("/orders/{order_id}/lines/{line}/decision", body)
+}
+
+// Each pick is a line's number, a part and a quantity.
+pub fn Shop.ship(self, order_id: Int, picks: [(Int, Str, Int)]) -> Reply {
+  pieces = picks.map(((line, part, quantity)) => Pick { line, part, quantity })
+  @warehouse.post("/orders/{order_id}/shipments", json.object().put("pieces", pieces).finish())
 }

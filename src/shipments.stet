@@ -1,0 +1,193 @@
+// The routes for shipping, and for packing lists.
+import error
+import json { Json }
+import sql { Row }
+import server/db { Page, Tx }
+import server/http { Created }
+import server/owned
+import server/row
+import server/row_ids
+import server/verbs { Verbs }
+import ./access { Viewer, Warehouse }
+import ./backlog
+import ./catalog { ListPrice }
+import ./line { Count, NotReady, Ordered, Piece, Quantity, Step }
+import ./line_rows { LineRow }
+import ./order_view { Heading, Pick }
+
+pub fn add_routes(edit router: http.Router<Text>) {
+  router.change("POST /orders/:id/shipments", ship)
+  router.query("GET /orders/:id/shipments", list_shipments)
+  router.query("GET /shipments/:id", show_packing_list)
+}
+
+data Shipment is Json, Row { id: Int, order_id: Int, shipped_at: Moment }
+
+// ## Shipping
+
+type Picks = List<Pick> where not it.is_empty(), "can't be empty"
+
+// The warehouse says what it packed, since the plan may have changed after it was read.
+data NewShipment is Json { pieces: Picks }
+
+fn ship(warehouse: Warehouse, edit tx: Tx, id: Int, new: NewShipment) -> Created<PackingList> {
+  _ = error.found(tx.find<Heading>(warehouse.viewer().orders(), id))
+  shipment = row.required(
+    tx.execute_one<Shipment>(
+      "insert into {warehouse.shipments()} (order_id) values ({id}) returning *"
+    )
+  )
+  stored = tx.all<LineRow>("select * from {warehouse.lines()} where order_id = {id}")
+
+  var ordered_parts = List<Text>()
+  for number, picks in new.pieces.group_by(pick => pick.line) {
+    before = stored.first_where(line => line.number == number)
+      else fail error.bad_request("The order has no line {number}.", code: "unknown_line")
+    ship_line(edit tx, warehouse, shipment, before, picks)
+    ordered_parts.push(before.part)
+  }
+
+  backlog.replan(edit tx, ordered_parts)
+  Created(show_packing_list(warehouse.viewer(), edit tx, shipment.id))
+}
+
+pub data Route { steps: List<Step> }
+pub Route is Json { is_saved = true }
+
+data PieceRow is Row {
+  shipment_id: Int,
+  order_id: Int,
+  line_number: Int,
+  position: Int,
+  part: Text,
+  quantity: Count,
+  price: ListPrice,
+  via: json.AsText<Route>,
+}
+
+fn ship_line(
+  edit tx: Tx,
+  warehouse: Warehouse,
+  shipment: Shipment,
+  before: LineRow,
+  picks: [Pick],
+) {
+  var shipping = before.line(), sent = List<Piece>()
+  filled_before = shipping.filled()
+  for pick in picks {
+    pieces = shipping.ship(pick.part, pick.quantity) catch NotReady(_) {
+      fail error.conflict(
+        "Line {before.number} doesn't have those pieces ready.",
+        code: "not_ready",
+      )
+    }
+
+    sent.append(pieces)
+    tx.must_change("update part set stock = stock - {pick.quantity} where number = {pick.part}")
+  }
+
+  tx.save(warehouse.lines(), before, LineRow(before.order_id, shipping))
+  tx.execute("""
+    insert into {warehouse.shipment_lines()} (shipment_id, order_id, line_number, filled_before, filled)
+    values ({shipment.id}, {before.order_id}, {before.number}, {filled_before}, {shipping.filled()})
+    """)
+
+  var rows = List<PieceRow>()
+  for position, piece in line.joined(sent) {
+    rows.push(PieceRow {
+      shipment_id: shipment.id,
+      order_id: before.order_id,
+      line_number: before.number,
+      position,
+      part: piece.part,
+      quantity: piece.quantity,
+      price: piece.price,
+      via: json.AsText(Route { steps: piece.via }),
+    })
+  }
+
+  _ = tx.insert_all(warehouse.shipment_pieces(), rows)
+}
+
+// ## Packing lists
+
+// It's made from what was saved at the time, so nothing that happens later changes it.
+pub data PackingList is Json {
+  id: Int,
+  shipped_at: Moment,
+  order: Heading,
+  lines: List<PackedLine>,
+}
+
+// A shipment is never deleted, so a repeated request may always be shown its first reply.
+PackingList is row_ids.Searchable {
+  skip order
+  skip lines
+}
+
+// `filled_now` counts the ordered units that this shipment completed, and `filled` all so far.
+pub data PackedLine is Json {
+  number: Int,
+  ordered: Ordered,
+  pieces: List<Piece>,
+  filled_now: Int,
+  filled: Int,
+}
+
+data PackedRow is Row {
+  line_number: Int,
+  part: Text,
+  quantity: Quantity,
+  ordered_price: ListPrice,
+  filled_before: Int,
+  filled: Int,
+}
+
+fn list_shipments(
+  viewer: Viewer,
+  edit tx: Tx,
+  id: Int,
+  paging: owned.Wanted<100>,
+) -> Page<Shipment> {
+  _ = error.found(tx.find<Heading>(viewer.orders(), id))
+  tx.page<Shipment>(viewer.shipments().where("order_id = {id}"), "id", paging.page())
+}
+
+fn show_packing_list(viewer: Viewer, edit tx: Tx, id: Int) -> PackingList {
+  shipment = error.found(tx.find<Shipment>(viewer.shipments(), id))
+  order = row.required(tx.find<Heading>(viewer.orders(), shipment.order_id))
+  pieces = tx.all<PieceRow>(
+    "select * from {viewer.shipment_pieces()} where shipment_id = {id} order by position"
+  )
+  packed = tx.all<PackedRow>("""
+    select shipment_line.*, order_line.part, order_line.quantity, order_line.ordered_price
+    from {viewer.shipment_lines()} join {viewer.lines()}
+      on order_line.order_id = shipment_line.order_id and order_line.number = shipment_line.line_number
+    where shipment_line.shipment_id = {id} order by shipment_line.line_number
+    """)
+
+  PackingList {
+    id,
+    shipped_at: shipment.shipped_at,
+    order,
+    lines: packed.map(line => packed_line(line, pieces)),
+  }
+}
+
+fn packed_line(packed: PackedRow, pieces: [PieceRow]) -> PackedLine {
+  PackedLine {
+    number: packed.line_number,
+    ordered: Ordered {
+      part: packed.part,
+      quantity: packed.quantity,
+      unit_price: packed.ordered_price,
+    },
+    pieces: pieces.filter(piece => piece.line_number == packed.line_number).map(PieceRow.piece),
+    filled_now: packed.filled - packed.filled_before,
+    filled: packed.filled,
+  }
+}
+
+fn PieceRow.piece(self) -> Piece {
+  Piece { part: @part, quantity: @quantity, price: @price, via: @via.value.steps }
+}
