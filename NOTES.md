@@ -34,3 +34,5 @@
   ordered by its own number isn't checked for fit.
 - A kit may ship in parts. Its first piece commits that unit to the kit, and the pieces that are still
   owed can be replaced in their turn. A piece goes to the first listed unit that has it ready.
+- Lines can be added while an order has an open line, and take that order's place in the queue.
+  Canceling a line gives up all of its unfilled units, even one whose kit has partly shipped.

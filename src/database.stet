@@ -163,5 +163,11 @@ pub Migrations is db.Schema {
         """,
     ),
     db_rules.on_update("shipped_piece_is_final", "shipment_piece", "false"),
+    db.step(
+      "cancel_lines",
+      """
+        alter table order_line add is_canceled boolean not null default false
+        """,
+    ),
   ]
 }

@@ -76,6 +76,7 @@ pub data Line {
   batches: List<Batch>,
   // If these were ordered too, the line could change over to new parts instead of waiting.
   order_with: List<Text> = [],
+  is_canceled: Bool = false,
 }
 
 pub fn Line.new(number: Int, ordered: Ordered) -> Line {
@@ -92,7 +93,9 @@ pub fn Line.filled(self) -> Int {
   @batches.sum(batch => if batch.is_filled() { batch.units } else { 0 })
 }
 
-pub fn Line.is_open(self) -> Bool { @batches.any(batch => not batch.is_filled()) }
+pub fn Line.is_open(self) -> Bool {
+  not @is_canceled and @batches.any(batch => not batch.is_filled())
+}
 
 pub fn Line.has_ready(self) -> Bool { @batches.any(batch => not batch.ready.is_empty()) }
 
@@ -110,13 +113,21 @@ pub fn Line.unplanned_batches(self) -> List<Batch> {
   batches
 }
 
-pub type Status = waiting | ready | needs_approval | filled
+pub type Status = waiting | ready | needs_approval | filled | canceled
 pub Status is Json
 
 pub fn Line.status(self) -> Status {
+  if @is_canceled { return :canceled }
   if not @is_open() { return :filled }
   if @asked_price() is not none { return :needs_approval }
   if @has_ready() { :ready } else { :waiting }
+}
+
+// Gives up every unit that isn't filled. One that has partly shipped stays on record, still owed.
+pub fn Line.cancel(edit self) {
+  @batches = @unplanned_batches().filter(batch => not batch.shipped.is_empty())
+  @order_with = []
+  @is_canceled = true
 }
 
 // ## Prices

@@ -7,7 +7,7 @@ import ./line { Batch, Line, Ordered, Quantity }
 pub data Supply { batches: List<Batch>, order_with: List<Text> }
 pub Supply is Json { is_saved = true }
 
-// The flags follow from the rest, and are stored so that lists can use an index.
+// The last three flags follow from the rest, and are stored so that lists can use an index.
 pub data LineRow {
   order_id: Int,
   number: Int,
@@ -17,6 +17,7 @@ pub data LineRow {
   approved_price: Money,
   declined_price: Money?,
   supply: json.AsText<Supply>,
+  is_canceled: Bool,
   is_open: Bool,
   has_ready: Bool,
   needs_approval: Bool,
@@ -34,6 +35,7 @@ pub fn LineRow.new(order_id: Int, line: Line) -> LineRow {
     approved_price: line.approved_price,
     declined_price: line.declined_price,
     supply: json.AsText(Supply { batches: line.batches, order_with: line.order_with }),
+    is_canceled: line.is_canceled,
     is_open: line.is_open(),
     has_ready: line.has_ready(),
     needs_approval: line.asked_price() is not none,
@@ -48,5 +50,6 @@ pub fn LineRow.line(self) -> Line {
     declined_price: @declined_price,
     batches: @supply.value.batches,
     order_with: @supply.value.order_with,
+    is_canceled: @is_canceled,
   }
 }

@@ -381,3 +381,40 @@ test "shipping a new part takes old ones off that machine's other orders" {
     expect shop.plan(same) == ["1x(A2)"] and shop.plan(other) == ["1x(A)"]
   })
 }
+
+// ## Changing an order
+
+test "adding the rest of a set changes it over, and canceling that changes it back" {
+  with_server(() => {
+    shop = open_shop()
+    stock_pair(shop)
+    _ = shop.replace("A > A2; B > B2")
+    id = shop.order([("B", 1)])
+    expect shop.view(id).lines[0].order_with == ["A"]
+
+    more = `{"lines":[{"part":"A","quantity":1}]}`
+    expect shop.ann.post("/orders/{id}/lines", more).int_at("lines.1.number") == 2
+    expect shop.plan(id) == ["1x(B2)", "1x(A2)"] and shop.view(id).lines[0].order_with.is_empty()
+
+    expect shop.ann.post("/orders/{id}/lines/2/cancel", "").text_at("lines.1.status") == "canceled"
+    expect shop.plan(id) == ["1x(B?)", ""]
+    expect shop.ann.post("/orders/{id}/lines/2/cancel", "").text_at("code") == "closed"
+    expect shop.sales.post("/orders/{id}/lines/1/cancel", "").status() == 200
+    expect shop.ann.post("/orders/{id}/lines", more).text_at("code") == "closed"
+  })
+}
+
+test "canceling frees the stock, and doesn't fill a kit that has partly shipped" {
+  with_server(() => {
+    shop = open_shop()
+    for (part, stock) in [("A", 0), ("X", 2), ("Y", 2)] { shop.add_part(part, 10, stock) }
+    _ = (shop.set_price("A", 20), shop.replace("A > X, Y"))
+    (first, second) = (shop.order([("A", 3)]), shop.order([("Y", 1)]))
+    _ = shop.ship(first, [(1, "X", 2), (1, "Y", 1)])
+    expect shop.plan(second) == ["1x(Y?)"]
+
+    expect shop.ann.post("/orders/{first}/lines/1/cancel", "").int_at("lines.0.filled") == 1
+    expect shop.plan(first) == ["1x(X!, Y!) 1x(X!)"] and shop.plan(second) == ["1x(Y)"]
+    expect shop.ship(first, [(1, "Y", 1)]).text_at("code") == "not_ready"
+  })
+}

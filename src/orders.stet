@@ -18,6 +18,8 @@ pub fn add_routes(edit router: http.Router<Text>) {
   router.read("GET /orders", list_orders)
   router.query("GET /orders/:id", show_order)
   router.change("POST /orders", place)
+  router.change("POST /orders/:id/lines", add_lines)
+  router.change("POST /orders/:id/lines/:number/cancel", cancel_line)
 }
 
 type Having = open_lines | ready_pieces
@@ -61,6 +63,37 @@ fn place(buyer: Buyer, edit tx: Tx, new: NewOrder) -> Created<OrderView> {
 
   append_lines(edit tx, buyer, heading, new.lines, first_number: 1)
   Created(show_order(buyer.viewer, edit tx, heading.id))
+}
+
+data MoreLines is Json { lines: NewLines }
+
+// This is how a customer completes a set, without losing the first lines' prices.
+fn add_lines(buyer: Buyer, edit tx: Tx, id: Int, more: MoreLines) -> Created<OrderView> {
+  heading = error.found(tx.find<Heading>(buyer.orders(), id))
+  open_flags = tx.all<Bool>("select is_open from {buyer.lines()} where order_id = {id}")
+  if not open_flags.has(true) {
+    fail error.conflict("The order has no open line.", code: "closed")
+  }
+
+  if open_flags.size + more.lines.size > max_lines {
+    fail error.conflict("An order may have {max_lines} lines.", code: "too_many_lines")
+  }
+
+  append_lines(edit tx, buyer, heading, more.lines, first_number: open_flags.size + 1)
+  Created(show_order(buyer.viewer, edit tx, id))
+}
+
+fn cancel_line(buyer: Buyer, edit tx: Tx, id: Int, number: Int) -> OrderView {
+  before = error.found(
+    tx.one<LineRow>("select * from {buyer.lines()} where order_id = {id} and number = {number}")
+  )
+  if not before.is_open { fail error.conflict("The line isn't open.", code: "closed") }
+
+  var canceled = before.line()
+  canceled.cancel()
+  tx.save(buyer.lines(), before, LineRow(id, canceled))
+  backlog.replan(edit tx, [before.part])
+  show_order(buyer.viewer, edit tx, id)
 }
 
 data PriceRow is Row { number: Text, price: ListPrice }
