@@ -36,3 +36,5 @@
   owed can be replaced in their turn. A piece goes to the first listed unit that has it ready.
 - Lines can be added while an order has an open line, and take that order's place in the queue.
   Canceling a line gives up all of its unfilled units, even one whose kit has partly shipped.
+- A withdrawn replacement no longer binds its parts into a set. A unit that still owes pieces of it is
+  held for good, even if a correction took its place, so its line has to be canceled and ordered again.

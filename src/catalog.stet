@@ -96,6 +96,11 @@ fn Catalog.ids_replacing(self, part: Str) -> [Int] { @ids_by_old_part.get(part) 
 
 pub fn Catalog.origins(self, part: Str) -> [Origin] { @origins_by_new_part.get(part) else [] }
 
+// It's false if the replacement isn't in the catalog, as when it has been withdrawn.
+pub fn Catalog.fits(self, id: Int, serial: Int) -> Bool {
+  @replacements.get(id) is some(replacement) and replacement.fits(serial)
+}
+
 pub data Offer { replacement: Int, becomes: [Successor] }
 
 // Returns what replaces this part on this machine. At most one replacement does, since `record`

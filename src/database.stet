@@ -169,5 +169,11 @@ pub Migrations is db.Schema {
         alter table order_line add is_canceled boolean not null default false
         """,
     ),
+    db.step(
+      "withdraw_replacements",
+      """
+        alter table replacement add withdrawn_at timestamptz
+        """,
+    ),
   ]
 }

@@ -6,7 +6,8 @@ import ./catalog { Catalog, PieceCount, Replacement, SerialRange, Successor, Swa
 
 pub data Family { parts: List<Text>, catalog: Catalog }
 
-// Returns the families of all these parts, as one.
+// Returns the families of all these parts, as one. A withdrawn replacement isn't in the catalog,
+// but still links its parts, since a line may have shipped some of them.
 pub fn load(edit tx: Tx, parts: [Text]) -> Family {
   var members = Set.of(parts), replacements = List<Replacement>()
   var newest = members.keys()
@@ -27,6 +28,12 @@ pub fn load(edit tx: Tx, parts: [Text]) -> Family {
     }
   }
 
+  withdrawn = Set.of(tx.all<Int>("""
+    select id from replacement
+    where id = any({replacements.map(replacement => replacement.id)}) and withdrawn_at is not null
+    """))
+
+  replacements.retain(replacement => not withdrawn.has(replacement.id))
   Family { parts: members.keys(), catalog: Catalog(replacements) }
 }
 

@@ -1,7 +1,7 @@
 // An order line: what was ordered, and how each of its units is being supplied.
 import json { Json }
 import sql { Row }
-import ./catalog { ListPrice, Money }
+import ./catalog { Catalog, ListPrice, Money }
 
 pub type Count = Int where it >= 1
 
@@ -16,6 +16,7 @@ pub type Hold =
   | approval          // They cost more than has been approved.
   | partner_approval  // A part that they must be changed with waits for approval.
   | would_mix         // They need a part that can't go with others that the machine is sent.
+  | withdrawn         // They have started to ship by a replacement that has since been withdrawn.
 
 // Ordered units that are in the same state. Each list holds the pieces of just one of those units.
 //
@@ -31,6 +32,10 @@ pub data Batch {
 }
 
 pub Piece is Json
+
+pub fn Piece.fits(self, catalog: Catalog, serial: Int) -> Bool {
+  @via.all(step => catalog.fits(step.replacement, serial))
+}
 
 pub fn count_of(pieces: [Piece], part: Str) -> Int {
   pieces.sum(piece => if piece.part == part { piece.quantity } else { 0 })

@@ -418,3 +418,39 @@ test "canceling frees the stock, and doesn't fill a kit that has partly shipped"
     expect shop.ship(first, [(1, "Y", 1)]).text_at("code") == "not_ready"
   })
 }
+
+// ## Withdrawing a replacement
+
+test "a withdrawn replacement is no longer offered, and a kit that it started goes no further" {
+  with_server(() => {
+    shop = open_shop()
+    shop.add_part("A", 100)
+    for part in ["X", "Y"] { shop.add_part(part, 10, stock: 5) }
+    replacement = shop.replace("A > X, Y").int_at("id")
+    id = shop.order([("A", 2)])
+    _ = shop.ship(id, [(1, "X", 1)])
+
+    expect shop.engineer.post("/replacements/{replacement}/withdraw", "").contains("withdrawn_at")
+    expect shop.plan(id) == ["1x(X!, Y?)[withdrawn] 1x(A?)"]
+    expect shop.ship(id, [(1, "Y", 1)]).text_at("code") == "not_ready"
+    expect shop.engineer.post("/replacements/{replacement}/withdraw", "").status() == 409
+    expect shop.engineer.post("/replacements/99/withdraw", "").status() == 404
+    expect shop.replace("X > A").status() == 201
+  })
+}
+
+test "a correction takes a replacement's place in one step, or not at all" {
+  with_server(() => {
+    shop = open_shop()
+    for (part, stock) in [("A", 0), ("B", 5)] { shop.add_part(part, 10, stock) }
+    _ = shop.replace("A > B")
+    (first, second) = (shop.order([("A", 1)], serial: 100), shop.order([("A", 1)], serial: 200))
+
+    correction =
+      `{"corrects":1,"serials":[{"from":200}],"swaps":[{"part":"A","becomes":[{"part":"B"}]}]}`
+    expect shop.engineer.post("/replacements", correction.replace("B", "A")).status() == 409
+    expect shop.plan(first) == ["1x(B)"]
+    expect shop.engineer.post("/replacements", correction).status() == 201
+    expect shop.plan(first) == ["1x(A?)"] and shop.plan(second) == ["1x(B)"]
+  })
+}

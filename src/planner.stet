@@ -27,8 +27,9 @@ pub fn allocate(edit depot: Depot, edit order: Order) {
 fn plan(depot: Depot, order: Order, sets: [PartSet]) -> List<Line> {
   Draft { changed, lines, .. } = choose_sides(depot, order, sets)
   barred = barred_parts(order, sets, changed)
+  scope = Scope { depot, serial: order.serial, barred }
 
-  var held = lines.map(line => with_holds(line, barred))
+  var held = lines.map(line => with_holds(line, scope))
   for set in sets {
     if not order.machine_has_new(set) { hold_partners(edit held, set) }
   }
@@ -132,12 +133,14 @@ fn missing_members(set: PartSet, lines: [Line]) -> List<Text> {
 
 // ## Holds
 
-fn with_holds(line: Line, barred: Set<Text>) -> Line {
-  Line { ..line, batches: line.batches.map(batch => with_hold(batch, line, barred)) }
+fn with_holds(line: Line, scope: Scope) -> Line {
+  Line { ..line, batches: line.batches.map(batch => with_hold(batch, line, scope)) }
 }
 
-fn with_hold(take batch: Batch, line: Line, barred: Set<Text>) -> Batch {
-  if batch.plans_any(barred) {
+fn with_hold(take batch: Batch, line: Line, scope: Scope) -> Batch {
+  if not batch.planned().all(piece => piece.fits(scope.depot.catalog, scope.serial)) {
+    batch.put_on_hold(:withdrawn)
+  } else if batch.plans_any(scope.barred) {
     batch.put_on_hold(:would_mix)
   } else if batch.unit_price() > line.approved_price {
     batch.put_on_hold(:approval)

@@ -16,6 +16,7 @@ import ./family
 pub fn add_routes(edit router: http.Router<Text>) {
   router.query("GET /replacements", list_replacements)
   router.change("POST /replacements", record)
+  router.change("POST /replacements/:id/withdraw", withdraw)
 }
 
 data ReplacementView is Json {
@@ -23,12 +24,13 @@ data ReplacementView is Json {
   serials: List<SerialRange>,
   swaps: List<Swap>,
   recorded_at: Moment,
+  withdrawn_at: Moment?,
 }
 
 // A replacement is never deleted, so a repeated request may always be shown its first reply.
 ReplacementView is row_ids.Searchable { skip swaps }
 
-data Heading is Row { id: Int, recorded_at: Moment }
+data Heading is Row { id: Int, recorded_at: Moment, withdrawn_at: Moment? }
 
 fn Heading.view(self, replacement: Replacement) -> ReplacementView {
   ReplacementView {
@@ -36,6 +38,7 @@ fn Heading.view(self, replacement: Replacement) -> ReplacementView {
     serials: replacement.serials,
     swaps: replacement.swaps,
     recorded_at: @recorded_at,
+    withdrawn_at: @withdrawn_at,
   }
 }
 
@@ -49,9 +52,10 @@ fn list_replacements(
 ) -> Page<ReplacementView> {
   var rows: sql.Rows<Heading> = "select * from replacement"
   if filter.part is some(part) {
-    rows = rows.where(
-      "id in (select p.replacement_id from replacement_piece p where p.old_part = {part} or p.new_part = {part})"
-    )
+    rows = rows.where("""
+      id in (select piece.replacement_id from replacement_piece piece
+             where piece.old_part = {part} or piece.new_part = {part})
+      """)
   }
 
   page = tx.page<Heading>(rows, "id", paging.page())
@@ -64,7 +68,13 @@ fn list_replacements(
 
 type Ranges = List<SerialRange> where 1 <= it.size <= 100, "must have 1 to 100 ranges"
 type Swaps = List<Swap> where 1 <= it.size <= 50, "must have 1 to 50 swaps"
-data NewReplacement is Json { swaps: Swaps, serials: Ranges = [SerialRange {}] }
+
+// `corrects` withdraws that replacement in the same step, so that nothing can ship in between.
+data NewReplacement is Json {
+  swaps: Swaps,
+  serials: Ranges = [SerialRange {}],
+  corrects: Int? = none,
+}
 
 fn record(_: Engineer, edit tx: Tx, new: NewReplacement) -> Created<ReplacementView> {
   check_swaps(new.swaps)
@@ -76,11 +86,28 @@ fn record(_: Engineer, edit tx: Tx, new: NewReplacement) -> Created<ReplacementV
     fail error.bad_request("A swap names a part that isn't in the catalog.", code: "unknown_part")
   }
 
+  released = if new.corrects is some(id) { mark_withdrawn(edit tx, id).1.old_parts() } else { [] }
   var related = family.load(edit tx, named)
   related.catalog.record(replacement) catch refusal { fail explain(refusal) }
   family.save_replacement(edit tx, replacement)
-  backlog.replan(edit tx, named)
+  backlog.replan(edit tx, named + released)
   Created(heading.view(replacement))
+}
+
+fn withdraw(_: Engineer, edit tx: Tx, id: Int) -> ReplacementView {
+  (heading, replacement) = mark_withdrawn(edit tx, id)
+  backlog.replan(edit tx, replacement.old_parts())
+  heading.view(replacement)
+}
+
+fn mark_withdrawn(edit tx: Tx, id: Int) -> (Heading, Replacement) {
+  replacement = error.found(family.load_replacements(edit tx, [id]).first())
+  heading = tx.execute_one<Heading>("""
+    update replacement set withdrawn_at = now() where id = {id} and withdrawn_at is null returning *
+    """)
+    else fail error.conflict("Replacement {id} has been withdrawn already.", code: "withdrawn")
+
+  (heading, replacement)
 }
 
 fn check_swaps(swaps: [Swap]) {

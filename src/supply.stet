@@ -75,8 +75,13 @@ fn Scope.repeats(self, unit: Batch, most: Count, taken: Taken) -> Count {
 type Successors = any_generation | newest_only | no_successors
 
 // If the usual choice costs what a sales engineer has declined, the newest parts may cost less.
-// Failing that, the unit waits for just what it's owed.
+// Failing that, the unit waits for just what it's owed, as does one whose replacement was
+// withdrawn.
 fn Scope.plan_unit(self, line: Line, unplanned: Batch, taken: Taken) -> Batch {
+  if not unplanned.owed.all(piece => piece.fits(@depot.catalog, @serial)) {
+    return Batch { ..unplanned, waiting: unplanned.owed }
+  }
+
   for successors in [Successors.any_generation, Successors.newest_only] {
     unit = @supply_owed(unplanned, successors, taken)
     if not line.has_declined(unit.unit_price()) { return unit }
