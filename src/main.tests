@@ -6,6 +6,7 @@ import server/db { Db, Schema }
 import server/scenarios { anonymous }
 import server/test_db
 import ./catalog { SerialRange }
+import ./history
 import ./scene { Shop, add_account, add_customer, admin, decide, open_shop, order }
 
 with scenarios
@@ -453,4 +454,11 @@ test "a correction takes a replacement's place in one step, or not at all" {
     expect shop.engineer.post("/replacements", correction).status() == 201
     expect shop.plan(first) == ["1x(A?)"] and shop.plan(second) == ["1x(B)"]
   })
+}
+
+// ## Everything together
+
+test "the rules hold after every step of a random history" (seed: u64) {
+  set_time_limit(120s)
+  with_server(() => history.play(open_shop(), seed, steps: 60))
 }

@@ -1,0 +1,136 @@
+// Checks the rules against what callers are shown. It's written from SPEC.md, is slow and plain,
+// and calls none of the code that it checks.
+import ./catalog { Money, Replacement, Swap }
+import ./line { Piece }
+import ./order_view { LineView, OrderView }
+
+// What a test has done, by its own account. Lines are known by their order's id and their number.
+pub data Diary {
+  live: List<Replacement> = [],
+  withdrawn: List<Replacement> = [],
+  stock: Map<Text, Int> = Map(),
+  approved: Map<(Int, Int), Money> = Map(),
+  shipped: List<Shipped> = [],
+}
+
+// A piece from a packing list.
+pub data Shipped { order_id: Int, serial: Int, line: Int, piece: Piece }
+
+pub fn Diary.audit(self, orders: [OrderView]) {
+  for order in orders {
+    @audit_sets(order)
+    for line in order.lines {
+      @audit_line(order.heading.value.id, order.heading.value.serial, line)
+    }
+  }
+
+  for part, stock in @stock {
+    expect orders.sum(order => order.ready.sum(pick => if pick.part == part {
+      pick.quantity
+    } else {
+      0
+    })) <= stock
+  }
+}
+
+fn Diary.on_machine(self, serial: Int) -> List<Replacement> {
+  @live.filter(each => each.serials.any(range => range.from <= serial and serial <= range.to))
+}
+
+fn Diary.audit_line(self, order_id: Int, serial: Int, line: LineView) {
+  ordered = line.ordered
+  packed = @shipped
+    .filter(sent => sent.order_id == order_id and sent.line == line.number)
+    .map(sent => sent.piece)
+  expect line.filled <= @covered(ordered.part, packed, 0).0
+  expect packed.sum(piece => piece.quantity)
+    == line.supply.sum(batch => batch.units * batch.shipped.sum(piece => piece.quantity))
+  expect line.filled
+    == line.supply.sum(batch => batch.units * @covered(ordered.part, batch.shipped, 0).0)
+  if line.status == :canceled { return }
+
+  expect line.supply.sum(batch => batch.units) == ordered.quantity
+  fitting = @on_machine(serial).map(each => each.id)
+  for batch in line.supply {
+    pieces = batch.shipped + batch.ready + batch.waiting
+    expect @covered(ordered.part, pieces, 0) == (1, true)
+
+    offered = if batch.hold is some(:withdrawn) { batch.ready } else { batch.ready + batch.waiting }
+    expect offered.all(piece => piece.via.all(step => fitting.has(step.replacement)))
+
+    limit: Money = @approved.get((order_id, line.number)) else ordered.unit_price
+    price = pieces.sum(piece => Money(piece.price) * piece.quantity)
+    expect price == batch.unit_price and (batch.ready.is_empty() or price <= limit)
+  }
+}
+
+// Returns how many whole units of `part` the pieces make up, and whether nothing is left over. The
+// pieces all came to `part` by the first `depth` steps of their way.
+fn Diary.covered(self, part: Str, pieces: [Piece], depth: Int) -> (Int, Bool) {
+  direct = pieces.filter(piece => piece.via.size == depth)
+  var units = direct.sum(piece => piece.quantity), explained = direct.size, is_exact = true
+  expect direct.all(piece => piece.part == part)
+
+  for replacement in @live + @withdrawn {
+    swap = replacement.swaps.first_where(swap => swap.part == part) else continue
+    below = pieces.filter(
+      piece => piece.via.size > depth and piece.via[depth].replacement == replacement.id
+    )
+    if below.is_empty() { continue }
+
+    var kits = List<Int>()
+    for successor in swap.becomes {
+      own = below.filter(piece => part_after(piece, depth) == successor.part)
+      expect own.all(
+        piece => piece.via[depth].replaces == part
+          and piece.via[depth].quantity == successor.quantity
+      )
+      (count, is_whole) = @covered(successor.part, own, depth + 1)
+      kits.push(count / successor.quantity)
+      explained += own.size
+      is_exact = is_exact and is_whole and count == kits[0] * successor.quantity
+    }
+
+    units += kits.min() else panic("a swap has a successor")
+  }
+
+  expect explained == pieces.size
+  (units, is_exact)
+}
+
+fn part_after(piece: Piece, depth: Int) -> Str {
+  if depth + 1 < piece.via.size { piece.via[depth + 1].replaces } else { piece.part }
+}
+
+fn Diary.audit_sets(self, order: OrderView) {
+  heading = order.heading.value
+  fitting = @on_machine(heading.serial)
+  swaps = fitting.flat_map(each => copy each.swaps)
+  ready = order.ready.map(pick => copy pick.part)
+  on_order = @shipped.filter(sent => sent.order_id == heading.id).map(sent => copy sent.piece.part)
+  on_machine =
+    @shipped.filter(sent => sent.serial == heading.serial).map(sent => copy sent.piece.part)
+
+  for set in fitting {
+    if set.swaps.size == 1 { continue }
+    if has_old(swaps, set, ready) { expect not has_new(swaps, set, ready + on_machine) }
+    if has_new(swaps, set, ready) { expect not has_old(swaps, set, on_order) }
+  }
+}
+
+fn has_old(swaps: [Swap], set: Replacement, parts: [Text]) -> Bool {
+  parts.any(
+    part => set.swaps.any(member => part == member.part or turns_into(swaps, part, member.part))
+  )
+}
+
+fn has_new(swaps: [Swap], set: Replacement, parts: [Text]) -> Bool {
+  parts.any(part => set.swaps.any(member => turns_into(swaps, member.part, part)))
+}
+
+fn turns_into(swaps: [Swap], older: Str, newer: Str) -> Bool {
+  swap = swaps.first_where(swap => swap.part == older) else return false
+  swap.becomes.any(
+    next => not next.is_common and (next.part == newer or turns_into(swaps, next.part, newer))
+  )
+}

@@ -1,0 +1,170 @@
+// Plays random histories on the server, and audits every order after each step.
+import json
+import random { Rng }
+import ./audit { Diary, Shipped }
+import ./catalog { Replacement, SerialRange }
+import ./order_view { OrderView, Pick }
+import ./samples
+import ./scene { Shop }
+import ./shipments { PackingList }
+
+const parts: [Str] = ["K", "A", "B", "C", "A2", "B2", "C2", "A3", "B3", "BOLT", "BOLT2"]
+
+// Many of these clash, and are then refused.
+const menu: [Str] = [
+  "A > A2, 2 ~BOLT; B > B2",
+  "A > 2 A2; B > B2; C > C2",
+  "A2 > A3; B2 > 2 B3",
+  "A2 > A3; C > C2",
+  "K > A, 2 B, C",
+  "K > A, B2",
+  "K > C2, ~A2",
+  "A > A2, C, BOLT",
+  "C > B2",
+  "B2 > B3, ~BOLT",
+  "BOLT > 2 BOLT2",
+]
+
+const serial_ranges = [SerialRange {}, SerialRange { to: 100 }, SerialRange { from: 101 }]
+
+type History { shop: Shop, rng: Rng, diary: Diary = Diary {}, orders: List<OrderView> = [] }
+
+pub fn play(take shop: Shop, seed: u64, steps: Int) {
+  var history = History { shop, rng: random.new(seed) }
+  for part in parts {
+    // Newer parts cost less, so that only some replacements need approval.
+    history.shop.add_part(part, if part.size == 1 { 40 } else { 15 })
+    history.change_stock(part, history.rng.below(4))
+  }
+
+  for _ in 0..steps {
+    history.take_step()
+    history.look()
+  }
+
+  history.finish()
+}
+
+fn History.look(edit self) {
+  @orders = @orders.map(order => @shop.view(order.heading.value.id))
+  @diary.audit(@orders)
+}
+
+fn History.any_part(edit self) -> Text {
+  // The first few are the oldest, and are the ones that customers mostly order.
+  parts[@rng.below(if @rng.below(3) == 0 { parts.size } else { 4 })]
+}
+
+fn History.take_step(edit self) {
+  match @rng.below(20) {
+    0..=3 => @record()
+    4..=6 => @place()
+    7..=9 => @change_stock(parts[@rng.below(parts.size)], @rng.below(9) - 2)
+    10 => expect @shop.set_price(parts[@rng.below(parts.size)], @rng.below(60)).status() == 200
+    11 => @withdraw()
+    else => if @rng.choice(@orders) is some(order) { @work_on(copy order) }
+  }
+}
+
+fn History.record(edit self) {
+  (swaps, range) = (menu[@rng.below(menu.size)], serial_ranges[@rng.below(serial_ranges.size)])
+  reply = @shop.replace(swaps, [range])
+  if reply.status() == 409 { return }
+  @diary.live.push(Replacement {
+    id: reply.int_at("id"),
+    serials: [range],
+    swaps: samples.swaps(swaps),
+  })
+}
+
+fn History.withdraw(edit self) {
+  if @diary.live.is_empty() { return }
+  replacement = @diary.live.remove(@rng.below(@diary.live.size))
+  expect @shop.engineer.post("/replacements/{replacement.id}/withdraw", "").status() == 200
+  @diary.withdrawn.push(replacement)
+}
+
+fn History.place(edit self) {
+  var wanted = List<(Text, Int)>()
+  for _ in 0..=@rng.below(4) { wanted.push((@any_part(), 1 + @rng.below(3))) }
+  id = @shop.order(
+    wanted.map(((part, quantity)) => (part[..], quantity)),
+    100 + 100 * @rng.below(2),
+  )
+  @orders.push(@shop.view(id))
+}
+
+fn History.change_stock(edit self, part: Str, change: Int) {
+  edit stock = @diary.stock.get_or_insert(part, 0)
+  expect @shop.change_stock(part, change).status() == if stock + change < 0 { 409 } else { 200 }
+  if stock + change >= 0 { stock += change }
+}
+
+fn History.work_on(edit self, order: OrderView) {
+  id = order.heading.value.id
+  line = order.lines[@rng.below(order.lines.size)]
+  if line.asked_price is not none { return @decide(id, line, is_approved: @rng.below(3) > 0) }
+  if @rng.below(12) == 0 and line.status is :waiting | :ready {
+    expect @shop.ann.post("/orders/{id}/lines/{line.number}/cancel", "").status() == 200
+  } else if @rng.choice(order.ready) is some(pick) {
+    @ship(id, [Pick { ..copy pick, quantity: 1 + @rng.below(pick.quantity) }])
+  }
+}
+
+fn History.decide(edit self, id: Int, line: order_view.LineView, is_approved: Bool) {
+  price = line.asked_price else return
+  body = json.object()
+    .text("verdict", if is_approved { "approve" } else { "decline" })
+    .put("unit_price", price)
+  expect @shop.sales.post("/orders/{id}/lines/{line.number}/decision", body.finish()).status()
+    == 200
+  if is_approved { @diary.approved[(id, line.number)] = price }
+}
+
+fn History.ship(edit self, id: Int, picks: [Pick]) {
+  reply = @shop.ship(id, picks.map(pick => (pick.line, pick.part[..], Int(pick.quantity))))
+  list = json.decode<PackingList>(reply.body)
+  for line in list.lines {
+    for piece in line.pieces {
+      @diary.shipped.push(Shipped {
+        order_id: id,
+        serial: list.order.serial,
+        line: line.number,
+        piece,
+      })
+
+      @diary.stock.get_or_insert(piece.part, 0) -= piece.quantity
+    }
+  }
+
+  expect list.lines.sum(line => line.pieces.sum(piece => piece.quantity))
+    == picks.sum(pick => pick.quantity)
+}
+
+// With enough stock and every price approved, all that's left is what can never ship.
+fn History.finish(edit self) {
+  for part in parts { @change_stock(part, 10_000) }
+  for at in 0..@orders.size {
+    id = @orders[at].heading.value.id
+    loop {
+      order = @shop.view(id)
+      if order.lines.first_where(line => line.asked_price is not none) is some(line) {
+        @decide(id, line, is_approved: true)
+      } else if not order.ready.is_empty() {
+        @ship(id, order.ready)
+      } else {
+        open =
+          order.lines.filter(line => line.status != :canceled).flat_map(line => copy line.supply)
+        expect open.all(
+          batch => batch.waiting.is_empty() or batch.hold is some(:withdrawn | :would_mix)
+        )
+        break
+      }
+    }
+  }
+
+  @look()
+  for part, stock in @diary.stock {
+    expect @shop.ann.get("/parts/{part}").int_at("stock") == stock
+  }
+}
