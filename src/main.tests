@@ -2,11 +2,13 @@
 import error
 import json
 import tasks
+import server/access_test { Customer }
 import server/db { Db, Schema }
 import server/scenarios { anonymous }
 import server/test_db
 import ./catalog { SerialRange }
 import ./history
+import ./samples
 import ./scene { Shop, add_account, add_customer, admin, decide, open_shop, order }
 
 with scenarios
@@ -461,4 +463,61 @@ test "a correction takes a replacement's place in one step, or not at all" {
 test "the rules hold after every step of a random history" (seed: u64) {
   set_time_limit(120s)
   with_server(() => history.play(open_shop(), seed, steps: 60))
+}
+
+// A customer with a machine, an open order and a packing list, and staff who can serve them.
+fn set_up_customer(name: Str) -> Customer {
+  serial = 1000 + (access_test.names.find(name) else panic("the test passes one of its names"))
+  sales = add_account("sales", :sales).1
+  shop = Shop {
+    engineer: add_account("engineer", :engineer).1,
+    warehouse: add_account("warehouse", :warehouse).1,
+    ann: add_customer(sales, name, [serial]),
+    sales,
+  }
+
+  (part, successor) = ("A{serial}", "B{serial}")
+  shop.add_part(part, 10, stock: 3)
+  shop.add_part(successor, 20)
+  _ = shop.set_price(part, 11)
+  mistaken = shop.replace("{part} > 2 {successor}").int_at("id")
+  correction =
+    json.object().put("swaps", samples.swaps("{part} > {successor}")).int("corrects", mistaken)
+  _ = shop.engineer.post("/replacements", correction.finish())
+
+  wanted =
+    `"lines":[{"part":"PART","quantity":5},{"part":"PART","quantity":5}]`.replace("PART", part)
+  id = shop.ann.post("/orders", "\{\"serial\":{serial},\"reference\":\"{name}\",{wanted}}")
+    .int_at("id")
+  _ = shop.ann.post("/orders/{id}/lines", "\{{wanted}}")
+  _ = shop.ann.post("/orders/{id}/lines/4/cancel", "")
+  _ = sales.get("/approvals")
+  _ = decide(sales, id, "approve", 20)
+  _ = shop.ann.get("/shipments/{shop.ship(id, [(1, part, 1)]).int_at("id")}")
+
+  Customer {
+    people: [shop.ann],
+    staff: [shop.sales, shop.engineer, shop.warehouse, admin()],
+    staff_only: [
+      "/accounts/*",
+      "POST /machines",
+      "POST PUT /parts/*",
+      "POST /replacements/*",
+      "/approvals",
+      "/orders/:id/lines/:number/decision",
+      "POST /orders/:id/shipments",
+    ],
+  }
+}
+
+// This finds each route by itself, including any that's added later.
+test "each route keeps customers apart" {
+  set_time_limit(5m)
+
+  // The catalog is the same for every customer.
+  access_test.run(with_server, set_up_customer, [
+    :shared("GET /parts/*"),
+    :shared("GET /replacements"),
+    :shared_input("POST /orders/*", "part"),
+  ])
 }
