@@ -120,7 +120,7 @@ pub fn Catalog.offer(self, part: Str, serial: Int) -> Offer? {
 // ## Recording a replacement
 
 // Kits of kits multiply, so these limit what one ordered unit can turn into.
-pub const max_entries = 500
+pub const max_entries = 100
 pub const max_pieces = 100_000
 
 pub type Refusal = overlaps(Int) | circular | too_large
@@ -170,6 +170,7 @@ fn Catalog.largest_expansion(self, part: Str, edit known: Map<Text, Expansion>) 
     for swap in @replacement(id).swaps {
       if swap.part != part { continue }
       for successor in swap.becomes {
+        // allow(may-not-terminate): the catalog has no circles, and limits how long a chain is.
         inner = @largest_expansion(successor.part, edit known)
         entries += inner.entries
         pieces += inner.pieces * successor.quantity

@@ -16,7 +16,11 @@ import ./line_rows { LineRow }
 import ./order_view { Heading, Pick }
 
 pub fn add_routes(edit router: http.Router<Text>) {
-  router.change("POST /orders/:id/shipments", ship)
+  // The body has room for every piece of the largest order.
+  router.with(http.Options { max_body: 2_000_000 }, group => {
+    group.change("POST /orders/:id/shipments", ship)
+  })
+
   router.query("GET /orders/:id/shipments", list_shipments)
   router.query("GET /shipments/:id", show_packing_list)
 }

@@ -130,6 +130,7 @@ fn Scope.supply(self, edit unit: Batch, piece: Piece, successors: Successors, ta
       via: copy piece.via + [step],
     }
 
+    // allow(may-not-terminate): the catalog has no circles, and limits how long a chain is.
     @supply(edit unit, next, successors, taken)
   }
 }
@@ -138,6 +139,7 @@ fn Scope.supply(self, edit unit: Batch, piece: Piece, successors: Successors, ta
 fn Scope.usable_offer(self, part: Str) -> Offer? {
   offer = try @depot.catalog.offer(part, @serial)
   for successor in offer.becomes {
+    // allow(may-not-terminate): the catalog has no circles, and limits how long a chain is.
     if @barred.has(successor.part) and @usable_offer(successor.part) is none { return none }
   }
 
