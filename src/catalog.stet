@@ -96,8 +96,16 @@ fn Catalog.ids_replacing(self, part: Str) -> [Int] { @ids_by_old_part.get(part) 
 
 pub fn Catalog.origins(self, part: Str) -> [Origin] { @origins_by_new_part.get(part) else [] }
 
+// The engineer listed this machine's serial number for the replacement, and hasn't withdrawn it.
+pub spec fn Catalog.lists_machine(self, id: Int, serial: Int) -> Bool {
+  @replacements.get(id) is some(replacement)
+    and any range in replacement.serials { range.from <= serial and serial <= range.to }
+}
+
 // It's false if the replacement isn't in the catalog, as when it has been withdrawn.
 pub fn Catalog.fits(self, id: Int, serial: Int) -> Bool {
+  claim result == @lists_machine(id, serial)
+
   @replacements.get(id) is some(replacement) and replacement.fits(serial)
 }
 
@@ -106,6 +114,8 @@ pub data Offer { replacement: Int, becomes: [Successor] }
 // Returns what replaces this part on this machine. At most one replacement does, since `record`
 // refuses a second.
 pub fn Catalog.offer(self, part: Str, serial: Int) -> Offer? {
+  claim if result is some(offer) { @lists_machine(offer.replacement, serial) }
+
   for id in @ids_replacing(part) {
     replacement = @replacement(id)
     if not replacement.fits(serial) { continue }

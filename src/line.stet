@@ -33,7 +33,15 @@ pub data Batch {
 
 pub Piece is Json
 
+pub spec fn all_fit(pieces: [Piece], catalog: Catalog, serial: Int) -> Bool {
+  every piece in pieces {
+    every step in piece.via { catalog.lists_machine(step.replacement, serial) }
+  }
+}
+
 pub fn Piece.fits(self, catalog: Catalog, serial: Int) -> Bool {
+  claim result == every step in @via { catalog.lists_machine(step.replacement, serial) }
+
   @via.all(step => catalog.fits(step.replacement, serial))
 }
 
@@ -55,7 +63,13 @@ pub fn Batch.waits_for_any(self, parts: Set<Text>) -> Bool {
   @waiting.any(piece => parts.has(piece.part))
 }
 
+pub spec fn cost_in_cents(pieces: [Piece]) -> Int {
+  pieces.sum(piece => piece.price.units * piece.quantity)
+}
+
 pub fn Batch.unit_price(self) -> Money {
+  claim result.units == cost_in_cents(@shipped + @ready + @waiting)
+
   (@shipped + @planned()).sum(piece => Money(piece.price) * piece.quantity)
 }
 

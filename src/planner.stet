@@ -1,4 +1,5 @@
 // Plans an order: decides which sets of parts change over, and holds back what mustn't ship.
+import ./catalog { Catalog, Money }
 import ./line { Batch, Line }
 import ./part_sets { PartSet }
 import ./supply { Depot, Scope }
@@ -25,16 +26,65 @@ pub fn allocate(edit depot: Depot, edit order: Order) {
 }
 
 fn plan(depot: Depot, order: Order, sets: [PartSet]) -> List<Line> {
+  claim every line in result {
+    every batch in line.batches {
+      fits_machine(batch, depot.catalog, order.serial) and is_within(batch, line.approved_price)
+    }
+  }
+
+  // No old part is ready beside a new one, or after the machine was sent a new one. No new part is
+  // ready after the order shipped an old one.
+  claim every set in sets {
+    (none_ready(result, set.old_parts) or none_ready(result, set.new_parts))
+      and (none_ready(result, set.old_parts) or not order.sent_to_machine.has_any(set.new_parts))
+      and (none_ready(result, set.new_parts) or not order.sent_on_order.has_any(set.old_parts))
+  }
+
   Draft { changed, lines, .. } = choose_sides(depot, order, sets)
   barred = barred_parts(order, sets, changed)
   scope = Scope { depot, serial: order.serial, barred }
 
   var held = lines.map(line => with_holds(line, scope))
   for set in sets {
+    invariant all_safe(held, scope)
+
     if not order.machine_has_new(set) { hold_partners(edit held, set) }
   }
 
   held
+}
+
+// Only units that are marked as withdrawn may even show a piece that doesn't fit.
+spec fn fits_machine(batch: Batch, catalog: Catalog, serial: Int) -> Bool {
+  line.all_fit(batch.ready, catalog, serial)
+    and (batch.hold is some(:withdrawn) or line.all_fit(batch.waiting, catalog, serial))
+}
+
+spec fn is_within(batch: Batch, limit: Money) -> Bool {
+  batch.ready.is_empty()
+    or line.cost_in_cents(batch.shipped + batch.ready + batch.waiting) <= limit.units
+}
+
+spec fn avoids(batch: Batch, parts: Set<Text>) -> Bool {
+  every piece in batch.ready { not parts.has(piece.part) }
+}
+
+spec fn none_ready(lines: [Line], parts: Set<Text>) -> Bool {
+  every line in lines {
+    every batch in line.batches { avoids(batch, parts) }
+  }
+}
+
+spec fn is_safe(batch: Batch, limit: Money, scope: Scope) -> Bool {
+  fits_machine(batch, scope.depot.catalog, scope.serial)
+    and is_within(batch, limit)
+    and avoids(batch, scope.barred)
+}
+
+spec fn all_safe(lines: [Line], scope: Scope) -> Bool {
+  every line in lines {
+    every batch in line.batches { is_safe(batch, line.approved_price, scope) }
+  }
 }
 
 fn owed_parts(lines: [Line]) -> List<Text> {
@@ -47,6 +97,12 @@ fn all_batches(lines: [Line]) -> List<Batch> { lines.flat_map(line => copy line.
 
 // `changed` has the ids of the sets that are supplied new.
 fn barred_parts(order: Order, sets: [PartSet], changed: Set<Int>) -> Set<Text> {
+  claim every set in sets {
+    (result.has_all(set.old_parts) or result.has_all(set.new_parts))
+      and (result.has_all(set.old_parts) or not order.sent_to_machine.has_any(set.new_parts))
+      and (result.has_all(set.new_parts) or not order.sent_on_order.has_any(set.old_parts))
+  }
+
   var barred = Set<Text>()
   for set in sets {
     is_changed = changed.has(set.replacement)
@@ -134,10 +190,14 @@ fn missing_members(set: PartSet, lines: [Line]) -> List<Text> {
 // ## Holds
 
 fn with_holds(line: Line, scope: Scope) -> Line {
+  claim every batch in result.batches { is_safe(batch, result.approved_price, scope) }
+
   Line { ..line, batches: line.batches.map(batch => with_hold(batch, line, scope)) }
 }
 
 fn with_hold(take batch: Batch, line: Line, scope: Scope) -> Batch {
+  claim is_safe(result, line.approved_price, scope)
+
   if not batch.planned().all(piece => piece.fits(scope.depot.catalog, scope.serial)) {
     batch.put_on_hold(:withdrawn)
   } else if batch.plans_any(scope.barred) {
