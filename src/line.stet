@@ -45,7 +45,13 @@ pub fn Piece.fits(self, catalog: Catalog, serial: Int) -> Bool {
   @via.all(step => catalog.fits(step.replacement, serial))
 }
 
+pub spec fn amount(pieces: [Piece], part: Str) -> Int {
+  pieces.sum(piece => if piece.part == part { piece.quantity } else { 0 })
+}
+
 pub fn count_of(pieces: [Piece], part: Str) -> Int {
+  claim result == amount(pieces, part)
+
   pieces.sum(piece => if piece.part == part { piece.quantity } else { 0 })
 }
 
@@ -166,6 +172,10 @@ pub Verdict is Row
 
 // Returns false unless this price is being asked, or is the declined one and is approved after all.
 pub fn Line.decide(edit self, verdict: Verdict, price: Money) -> Bool {
+  // Only an approval moves the limit, and only to the price that it names.
+  claim @approved_price == if result and verdict is :approve { price } else { old @approved_price }
+  claim @ordered == old @ordered and @batches == old @batches
+
   is_reversal = verdict is :approve and @declined_price == price
   if not @is_open() or not (@asked_price() == price or is_reversal) { return false }
 
@@ -180,7 +190,13 @@ pub fn Line.decide(edit self, verdict: Verdict, price: Money) -> Bool {
 
 // ## Shipping
 
-pub fn Line.ready_count(self, part: Str) -> Int {
+spec fn total_ready(batches: [Batch], part: Str) -> Int {
+  batches.sum(batch => batch.units * amount(batch.ready, part))
+}
+
+fn Line.ready_count(self, part: Str) -> Int {
+  claim result == total_ready(@batches, part)
+
   @batches.sum(batch => batch.units * count_of(batch.ready, part))
 }
 
@@ -189,28 +205,74 @@ pub data NotReady {}
 // Ships this many of a part, giving each unit all that it has ready before the next gets any.
 // Returns the pieces that were sent, with their quantities over all of the units.
 pub fn Line.ship(edit self, part: Str, quantity: Count) -> List<Piece> {
+  // Only what's ready can ship, and then it's no longer ready.
+  claim fails == (quantity > total_ready(old @batches, part))
+  claim if fails { self == old self }
+  claim if succeeds {
+    every other: Text {
+      amount(result, other) == (if other == part { quantity } else { 0 })
+        and total_ready(@batches, other) == total_ready(old @batches, other) - amount(result, other)
+    }
+  }
+
+  claim @ordered == old @ordered
+
   if quantity > @ready_count(part) { fail NotReady {} }
 
   var left = Int(quantity), sent = List<Piece>()
   while left > 0 {
-    at = @batches.find_where(batch => count_of(batch.ready, part) > 0)
-      else panic("enough are ready")
-    per_unit = min(count_of(@batches[at].ready, part), left)
-    units = min(@batches[at].units, left / per_unit)
-    @split_batch(at, units)
-    for piece in @batches[at].ship(part, per_unit) {
-      add_piece(edit sent, Piece { ..piece, quantity: piece.quantity * units })
+    invariant left >= 0 and @ordered == old @ordered
+    invariant every other: Text {
+      amount(sent, other) == (if other == part { quantity - left } else { 0 })
+        and total_ready(@batches, other) == total_ready(old @batches, other) - amount(sent, other)
     }
 
-    left -= per_unit * units
+    pieces = @ship_from_first_batch(part, left)
+    left -= count_of(pieces, part)
+    sent = joined(sent + pieces)
   }
 
   sent
 }
 
+// Ships up to `most`, in equal shares, for units of the first batch that has the part ready.
+fn Line.ship_from_first_batch(edit self, part: Str, most: Count) -> List<Piece> {
+  claim amount(result, part) <= most and @ordered == old @ordered
+  claim every other: Text {
+    (other == part or amount(result, other) == 0)
+      and total_ready(@batches, other) == total_ready(old @batches, other) - amount(result, other)
+  }
+
+  at = @batches.find_where(batch => count_of(batch.ready, part) > 0) else panic("enough are ready")
+  per_unit = min(count_of(@batches[at].ready, part), most)
+  units = min(@batches[at].units, most / per_unit)
+  @split_batch(at, units)
+  multiplied(@batches[at].ship(part, per_unit), units)
+}
+
+fn multiplied(pieces: [Piece], times: Count) -> List<Piece> {
+  claim every part: Text { amount(result, part) == amount(pieces, part) * times }
+
+  var scaled = List<Piece>()
+  for at, piece in pieces {
+    invariant every part: Text { amount(scaled, part) == amount(pieces[..at], part) * times }
+
+    scaled.push(Piece { ..piece, quantity: piece.quantity * times })
+  }
+
+  scaled
+}
+
 // Leaves this many units in the batch, and puts any others just after it.
 fn Line.split_batch(edit self, at: Size, units: Count) {
   require at < @batches.size and units <= @batches[at].units
+  claim every part: Text {
+    total_ready(@batches, part) == total_ready(old @batches, part)
+  }
+
+  claim at < @batches.size
+    and @batches[at].units == units
+    and @batches[at].ready == (old @batches)[at].ready
 
   others = Count.of(@batches[at].units - units) else return
   @batches[at].units = units
@@ -219,7 +281,20 @@ fn Line.split_batch(edit self, at: Size, units: Count) {
 
 // Ships this many for each unit. That commits the units to their plan, so the rest of it is owed.
 fn Batch.ship(edit self, part: Str, quantity: Count) -> List<Piece> {
-  require quantity <= count_of(@ready, part)
+  proved require quantity <= amount(@ready, part)
+
+  // Whatever was planned, and hasn't just shipped, is still owed. So a unit is filled only by
+  // shipping the last of its pieces.
+  claim every other: Text {
+    amount(@owed, other)
+        == amount(old @ready, other) + amount(old @waiting, other) - amount(result, other)
+      and amount(@shipped, other) == amount(old @shipped, other) + amount(result, other)
+      and amount(@ready, other) == amount(old @ready, other) - amount(result, other)
+      and amount(result, other) == if other == part { quantity } else { 0 }
+  }
+
+  claim if @is_filled() { @ready.is_empty() and @waiting.is_empty() }
+  claim @units == old @units and @waiting == old @waiting
 
   (sent, kept) = split_off(@ready, part, quantity)
   @ready = kept
@@ -230,8 +305,20 @@ fn Batch.ship(edit self, part: Str, quantity: Count) -> List<Piece> {
 
 // Returns up to `quantity` of the part, and all the other pieces.
 fn split_off(pieces: [Piece], part: Str, quantity: Count) -> (List<Piece>, List<Piece>) {
+  claim every other: Text {
+    amount(result.0, other) + amount(result.1, other) == amount(pieces, other)
+      and amount(result.0, other)
+        == if other == part { min(quantity, amount(pieces, part)) } else { 0 }
+  }
+
   var taken = List<Piece>(), kept = List<Piece>(), left = Int(quantity)
-  for piece in pieces {
+  for at, piece in pieces {
+    invariant left == quantity - min(quantity, amount(pieces[..at], part))
+    invariant every other: Text {
+      amount(taken, other) + amount(kept, other) == amount(pieces[..at], other)
+        and amount(taken, other) == if other == part { quantity - left } else { 0 }
+    }
+
     count = if piece.part == part { min(piece.quantity, left) } else { 0 }
     if count > 0 { taken.push(Piece { ..piece, quantity: count }) }
     if count < piece.quantity {
@@ -246,12 +333,21 @@ fn split_off(pieces: [Piece], part: Str, quantity: Count) -> (List<Piece>, List<
 
 // Joins the pieces that differ only in their quantity.
 pub fn joined(pieces: [Piece]) -> List<Piece> {
+  claim every part: Text { amount(result, part) == amount(pieces, part) }
+  claim result.is_empty() == pieces.is_empty()
+
   var distinct_pieces = List<Piece>()
   for piece in pieces { add_piece(edit distinct_pieces, piece) }
   distinct_pieces
 }
 
 fn add_piece(edit pieces: List<Piece>, piece: Piece) {
+  claim every part: Text {
+    amount(pieces, part) == amount(old pieces, part) + amount([piece], part)
+  }
+
+  claim not pieces.is_empty()
+
   at = pieces.find_where(
     other => other.part == piece.part and other.price == piece.price and other.via == piece.via
   ) else return pieces.push(piece)
