@@ -111,10 +111,17 @@ pub fn Catalog.fits(self, id: Int, serial: Int) -> Bool {
 
 pub data Offer { replacement: Int, becomes: [Successor] }
 
+// The offer is one of a replacement's swaps, for this part, and it's for this machine.
+pub spec fn Catalog.has_offer(self, offer: Offer, part: Str, serial: Int) -> Bool {
+  @lists_machine(offer.replacement, serial)
+    and @replacements.get(offer.replacement) is some(replacement)
+    and any swap in replacement.swaps { swap.part == part and swap.becomes == offer.becomes }
+}
+
 // Returns what replaces this part on this machine. At most one replacement does, since `record`
 // refuses a second.
 pub fn Catalog.offer(self, part: Str, serial: Int) -> Offer? {
-  claim if result is some(offer) { @lists_machine(offer.replacement, serial) }
+  claim if result is some(offer) { @has_offer(offer, part, serial) }
 
   for id in @ids_replacing(part) {
     replacement = @replacement(id)

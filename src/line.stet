@@ -104,6 +104,13 @@ pub data Line {
   is_canceled: Bool = false,
 }
 
+// The lines are the same ones, with the same original orders and the same price limits.
+pub spec fn have_same_terms(ours: [Line], theirs: [Line]) -> Bool {
+  ours.size == theirs.size and every at in 0..ours.size {
+    ours[at].ordered == theirs[at].ordered and ours[at].approved_price == theirs[at].approved_price
+  }
+}
+
 pub fn Line.new(number: Int, ordered: Ordered) -> Line {
   piece = Piece { part: ordered.part, quantity: 1, price: ordered.unit_price, via: [] }
   Line {

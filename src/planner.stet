@@ -26,6 +26,7 @@ pub fn allocate(edit depot: Depot, edit order: Order) {
 }
 
 fn plan(depot: Depot, order: Order, sets: [PartSet]) -> List<Line> {
+  claim line.have_same_terms(result, order.lines)
   claim every line in result {
     every batch in line.batches {
       fits_machine(batch, depot.catalog, order.serial) and is_within(batch, line.approved_price)
@@ -46,7 +47,7 @@ fn plan(depot: Depot, order: Order, sets: [PartSet]) -> List<Line> {
 
   var held = lines.map(line => with_holds(line, scope))
   for set in sets {
-    invariant all_safe(held, scope)
+    invariant all_safe(held, scope) and line.have_same_terms(held, order.lines)
 
     if not order.machine_has_new(set) { hold_partners(edit held, set) }
   }
@@ -117,6 +118,8 @@ fn barred_parts(order: Order, sets: [PartSet], changed: Set<Int>) -> Set<Text> {
 data Draft { changed: Set<Int>, lines: List<Line>, stuck_units: Int }
 
 fn draft(depot: Depot, order: Order, sets: [PartSet], take changed: Set<Int>) -> Draft {
+  claim line.have_same_terms(result.lines, order.lines)
+
   barred = barred_parts(order, sets, changed)
   lines = Scope { depot, serial: order.serial, barred }.draft(order.lines)
   stuck_units =
@@ -127,6 +130,8 @@ fn draft(depot: Depot, order: Order, sets: [PartSet], take changed: Set<Int>) ->
 // Each set starts old, unless its new parts have been sent or asked for. Then sets change over one
 // at a time, for as long as that helps.
 fn choose_sides(depot: Depot, order: Order, sets: [PartSet]) -> Draft {
+  claim line.have_same_terms(result.lines, order.lines)
+
   owed = Set.of(owed_parts(order.lines))
   var changed = Set<Int>(), undecided = List<PartSet>()
   for set in sets {
@@ -152,6 +157,9 @@ fn change_one(
   undecided: [PartSet],
   edit current: Draft,
 ) -> Draft? {
+  claim line.have_same_terms(current.lines, (old current).lines)
+  claim if result is some(trial) { line.have_same_terms(trial.lines, order.lines) }
+
   for set in undecided {
     if current.changed.has(set.replacement) or not current.lines.any(line => waits_on(line, set)) {
       continue
@@ -190,6 +198,7 @@ fn missing_members(set: PartSet, lines: [Line]) -> List<Text> {
 // ## Holds
 
 fn with_holds(line: Line, scope: Scope) -> Line {
+  claim result.ordered == line.ordered and result.approved_price == line.approved_price
   claim every batch in result.batches { is_safe(batch, result.approved_price, scope) }
 
   Line { ..line, batches: line.batches.map(batch => with_hold(batch, line, scope)) }

@@ -1,5 +1,5 @@
 // Chooses old stock or successors for each unit of an order's lines.
-import ./catalog { Catalog, ListPrice, Offer }
+import ./catalog { Catalog, ListPrice, Offer, Successor }
 import ./line { Batch, Count, Line, Piece, Step }
 
 // `free` is the stock that no earlier order holds.
@@ -37,12 +37,21 @@ fn Scope.left(self, part: Str, taken: Taken) -> Int {
 
 // A barred part that can't be avoided is left waiting.
 pub fn Scope.draft(self, lines: [Line]) -> List<Line> {
+  claim line.have_same_terms(result, lines)
+
   var taken = Taken(), drafted = List<Line>()
-  for line in lines { drafted.push(@plan_line(line, edit taken)) }
+  for at, each in lines {
+    invariant line.have_same_terms(drafted, lines[..at])
+
+    drafted.push(@plan_line(each, edit taken))
+  }
+
   drafted
 }
 
 fn Scope.plan_line(self, line: Line, edit taken: Taken) -> Line {
+  claim result.ordered == line.ordered and result.approved_price == line.approved_price
+
   var batches = List<Batch>()
   for unplanned in line.unplanned_batches() {
     var units_left = Int(unplanned.units)
@@ -91,17 +100,43 @@ fn Scope.plan_unit(self, line: Line, unplanned: Batch, taken: Taken) -> Batch {
 }
 
 fn Scope.supply_owed(self, unplanned: Batch, successors: Successors, taken: Taken) -> Batch {
+  // No piece is lost or added: however the parts are weighed, if each replacement weighs as much as
+  // the part that it replaces, then the plan weighs as much as what's owed.
+  claim every weights: Weights {
+    if is_balanced(@depot.catalog, @serial, weights) {
+      planned_weight(result, weights)
+        == planned_weight(unplanned, weights) + weight(unplanned.owed, weights)
+    }
+  }
+
   var unit = unplanned
-  for piece in unplanned.owed { @supply(edit unit, piece, successors, taken) }
+  for at, piece in unplanned.owed {
+    invariant every weights: Weights {
+      if is_balanced(@depot.catalog, @serial, weights) {
+        planned_weight(unit, weights)
+          == planned_weight(unplanned, weights) + weight(unplanned.owed[..at], weights)
+      }
+    }
+
+    @supply(edit unit, piece, successors, taken)
+  }
+
   unit
 }
 
 // Takes what stock there is of this piece, and supplies the rest by its successors, if it has any
 // for this machine. The catalog's limits bound the depth and the quantities.
 fn Scope.supply(self, edit unit: Batch, piece: Piece, successors: Successors, taken: Taken) {
+  claim every weights: Weights {
+    if is_balanced(@depot.catalog, @serial, weights) {
+      planned_weight(unit, weights)
+        == planned_weight(old unit, weights) + piece.quantity * weight_of(piece.part, weights)
+    }
+  }
+
   found = if successors is :no_successors { none } else { @usable_offer(piece.part) }
   is_passed_over = successors is :newest_only and found is not none and not unit.owes(piece.part)
-  available = @left(piece.part, taken) - line.count_of(unit.ready, piece.part)
+  available = Size(@left(piece.part, taken) - line.count_of(unit.ready, piece.part))
   in_stock = if is_passed_over or @barred.has(piece.part) {
     0
   } else {
@@ -116,7 +151,27 @@ fn Scope.supply(self, edit unit: Batch, piece: Piece, successors: Successors, ta
     return
   }
 
-  for successor in offer.becomes {
+  spec before = unit
+  prove every weights: Weights {
+    planned_weight(before, weights)
+      == planned_weight(old unit, weights)
+        + (piece.quantity - short) * weight_of(piece.part, weights)
+  }
+
+  prove every weights: Weights {
+    if is_balanced(@depot.catalog, @serial, weights) {
+      kit_weight(offer.becomes, weights) == weight_of(piece.part, weights)
+    }
+  }
+
+  for at, successor in offer.becomes {
+    invariant every weights: Weights {
+      if is_balanced(@depot.catalog, @serial, weights) {
+        planned_weight(unit, weights)
+          == planned_weight(before, weights) + short * kit_weight(offer.becomes[..at], weights)
+      }
+    }
+
     step = Step {
       replacement: offer.replacement,
       replaces: piece.part,
@@ -137,6 +192,8 @@ fn Scope.supply(self, edit unit: Batch, piece: Piece, successors: Successors, ta
 
 // Returns the part's replacement on this machine, unless that would lead to a barred part.
 fn Scope.usable_offer(self, part: Str) -> Offer? {
+  claim if result is some(offer) { @depot.catalog.has_offer(offer, part, @serial) }
+
   offer = try @depot.catalog.offer(part, @serial)
   for successor in offer.becomes {
     // allow(may-not-terminate): the catalog has no circles, and limits how long a chain is.
@@ -144,4 +201,32 @@ fn Scope.usable_offer(self, part: Str) -> Offer? {
   }
 
   offer
+}
+
+// ## Terms for the claims
+
+type Weights = Map<Text, Int>
+
+spec fn weight_of(part: Str, weights: Weights) -> Int { weights.get(part) else 0 }
+
+spec fn weight(pieces: [Piece], weights: Weights) -> Int {
+  pieces.sum(piece => piece.quantity * weight_of(piece.part, weights))
+}
+
+spec fn planned_weight(unit: Batch, weights: Weights) -> Int {
+  weight(unit.ready, weights) + weight(unit.waiting, weights)
+}
+
+spec fn kit_weight(kit: [Successor], weights: Weights) -> Int {
+  kit.sum(successor => successor.quantity * weight_of(successor.part, weights))
+}
+
+spec fn is_balanced(catalog: Catalog, serial: Int, weights: Weights) -> Bool {
+  every id, replacement in catalog.replacements {
+    if catalog.lists_machine(id, serial) {
+      every swap in replacement.swaps {
+        kit_weight(swap.becomes, weights) == weight_of(swap.part, weights)
+      }
+    }
+  }
 }
