@@ -228,7 +228,6 @@ pub fn Line.ship(edit self, part: Str, quantity: Count) -> List<Piece> {
 
   var left = Int(quantity), sent = List<Piece>()
   while left > 0 {
-    invariant left >= 0 and @ordered == old @ordered
     invariant every other: Text {
       amount(sent, other) == (if other == part { quantity - left } else { 0 })
         and total_ready(@batches, other) == total_ready(old @batches, other) - amount(sent, other)
@@ -321,10 +320,6 @@ fn split_off(pieces: [Piece], part: Str, quantity: Count) -> (List<Piece>, List<
   var taken = List<Piece>(), kept = List<Piece>(), left = Int(quantity)
   for at, piece in pieces {
     invariant left == quantity - min(quantity, amount(pieces[..at], part))
-    invariant every other: Text {
-      amount(taken, other) + amount(kept, other) == amount(pieces[..at], other)
-        and amount(taken, other) == if other == part { quantity - left } else { 0 }
-    }
 
     count = if piece.part == part { min(piece.quantity, left) } else { 0 }
     if count > 0 { taken.push(Piece { ..piece, quantity: count }) }

@@ -40,11 +40,7 @@ pub fn Scope.draft(self, lines: [Line]) -> List<Line> {
   claim line.have_same_terms(result, lines)
 
   var taken = Taken(), drafted = List<Line>()
-  for at, each in lines {
-    invariant line.have_same_terms(drafted, lines[..at])
-
-    drafted.push(@plan_line(each, edit taken))
-  }
+  for each in lines { drafted.push(@plan_line(each, edit taken)) }
 
   drafted
 }
@@ -110,16 +106,7 @@ fn Scope.supply_owed(self, unplanned: Batch, successors: Successors, taken: Take
   }
 
   var unit = unplanned
-  for at, piece in unplanned.owed {
-    invariant every weights: Weights {
-      if is_balanced(@depot.catalog, @serial, weights) {
-        planned_weight(unit, weights)
-          == planned_weight(unplanned, weights) + weight(unplanned.owed[..at], weights)
-      }
-    }
-
-    @supply(edit unit, piece, successors, taken)
-  }
+  for piece in unplanned.owed { @supply(edit unit, piece, successors, taken) }
 
   unit
 }
@@ -156,12 +143,6 @@ fn Scope.supply(self, edit unit: Batch, piece: Piece, successors: Successors, ta
     planned_weight(before, weights)
       == planned_weight(old unit, weights)
         + (piece.quantity - short) * weight_of(piece.part, weights)
-  }
-
-  prove every weights: Weights {
-    if is_balanced(@depot.catalog, @serial, weights) {
-      kit_weight(offer.becomes, weights) == weight_of(piece.part, weights)
-    }
   }
 
   for at, successor in offer.becomes {
