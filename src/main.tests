@@ -279,6 +279,25 @@ test "the database refuses a changed original line, or a price that nobody appro
   })
 }
 
+test "the database refuses negative stock, or a change to what has shipped" {
+  with_server(() => {
+    shop = open_shop()
+    shop.add_part("A", 10, stock: 1)
+    expect shop.ship(shop.order([("A", 1)]), [(1, "A", 1)]).status() == 201
+    with db.Pool = db.new_pool(), Db = test_db.of_scene() {
+      expect db.execute("update part set stock = -1") fails error.Error {
+        cause: :constraint(_),
+        ..,
+      }
+
+      expect db.execute("update shipment_piece set quantity = 2") fails error.Error {
+        status: 500,
+        ..,
+      }
+    }
+  })
+}
+
 // ## Shipping
 
 test "packing lists tie each piece to the original line, and stay as they were" {
