@@ -38,3 +38,6 @@
   Canceling a line gives up all of its unfilled units, even one whose kit has partly shipped.
 - A withdrawn replacement no longer binds its parts into a set. A unit that still owes pieces of it is
   held for good, even if a correction took its place, so its line has to be canceled and ordered again.
+- A sales engineer is asked through `GET /approvals`, and any of them may decide. Nothing is mailed.
+- Part numbers are compared exactly, so `a1` isn't `A1`. Prices are in one currency, with no tax.
+- Every customer can see the whole catalog, with its prices, stock and replacements.

@@ -1,3 +1,115 @@
 # Superseded Spare Parts
 
-An order service for a machine builder's spare parts, on Postgres. SPEC.md says what it's for.
+An HTTP order service for a machine builder's spare parts, on Postgres. When a part is replaced by a
+newer part or a kit, it rewrites the waiting lines and keeps the original order beside them. It uses
+old stock first, holds any higher price for a sales engineer, and writes packing lists that trace each
+piece back to what was ordered. NOTES.md has the rules, and the choices made where SPEC.md is silent.
+
+## Running it
+Postgres 14 or later has to be installed. This builds the service, and serves it on a development
+database at http://127.0.0.1:8080:
+
+    export ADMIN_TOKEN=$(openssl rand -hex 16)
+    stet run
+
+In production, set `DATABASE_URL`, and `HOST`, `PORT` and `HOSTS` as needed. Copies can share a database.
+
+In another shell, with the same `ADMIN_TOKEN` and a new database:
+
+```sh
+api() { curl -s "127.0.0.1:8080$2" -H "Authorization: Bearer $1" ${3:+--json "$3"}; echo; }
+account() {
+  id=$(api "$ADMIN_TOKEN" /accounts "{\"name\":\"$1\",\"role\":\"$1\"}" | tr -dc 0-9)
+  api "$ADMIN_TOKEN" "/accounts/$id/token" '{}' | cut -d'"' -f4
+}
+customer=$(account customer) engineer=$(account engineer)
+sales=$(account sales) warehouse=$(account warehouse)
+
+api $sales /machines '{"serial":4711,"customer_id":2}'
+api $engineer /parts '{"number":"PUMP","name":"Pump","price":100}'
+api $engineer /parts '{"number":"PUMP-2","name":"Pump, mark 2","price":110}'
+api $engineer /parts '{"number":"SEAL","name":"Seal","price":5}'
+api $warehouse /parts/PUMP-2/stock '{"change":10}'
+api $warehouse /parts/SEAL/stock '{"change":10}'
+api $customer /orders '{"serial":4711,"reference":"PO 7","lines":[{"part":"PUMP","quantity":1}]}'
+
+# The pump becomes a kit, which costs 120.
+api $engineer /replacements '{"serials":[{"from":4000,"to":4999}],"swaps":[
+  {"part":"PUMP","becomes":[{"part":"PUMP-2"},{"part":"SEAL","quantity":2,"is_common":true}]}]}'
+api $sales /approvals
+api $sales /orders/1/lines/1/decision '{"verdict":"approve","unit_price":120}'
+
+# The first packing list says "filled":0, and the second "filled":1.
+api $warehouse /orders/1/shipments '{"pieces":[{"line":1,"part":"PUMP-2","quantity":1}]}'
+api $warehouse /orders/1/shipments '{"pieces":[{"line":1,"part":"SEAL","quantity":2}]}'
+```
+
+## Routes
+Every route takes a bearer token. A write may have an `Idempotency-Key`, and a list takes `after` and
+`limit`. A customer reaches only their own machines, orders and packing lists.
+
+| Route | Role | Body or query |
+|-|-|-|
+| `POST /accounts`, `POST /accounts/:id/token` | admin | `name`, `role` for an account |
+| `POST /parts` | engineer | `number`, `name`, `price` |
+| `PUT /parts/:number/price` | sales | `price` |
+| `POST /parts/:number/stock` | warehouse | `change`, which may be negative |
+| `POST /machines` | sales | `serial`, `customer_id` |
+| `POST /replacements` | engineer | `swaps`, and optionally `serials` and `corrects` |
+| `POST /replacements/:id/withdraw` | engineer | |
+| `POST /orders` | customer, sales | `serial`, `lines`, and optionally `reference` |
+| `POST /orders/:id/lines` | customer, sales | `lines` |
+| `POST /orders/:id/lines/:number/cancel` | customer, sales | |
+| `GET /approvals` | sales | |
+| `POST /orders/:id/lines/:number/decision` | sales | `verdict` (`approve` or `decline`), `unit_price` |
+| `POST /orders/:id/shipments` | warehouse | `pieces`: any of the order's `ready` list |
+| `GET /parts`, `/parts/:number`, `/machines` | any | |
+| `GET /replacements` | any | `part` |
+| `GET /orders`, `/orders/:id` | any | `having` (`open_lines` or `ready_pieces`) |
+| `GET /orders/:id/shipments`, `/shipments/:id` | any | |
+
+A replacement with several `swaps` says that those parts must be changed together. Mark a successor
+`is_common` if it goes with old and new parts alike, as a standard bolt does. Without `serials`, a
+replacement fits every machine. `corrects` withdraws an earlier replacement in the same step.
+
+Each line of an order shows what was `ordered`, how many units are `filled`, and its `supply`: groups
+of like units, with each unit's `shipped`, `ready` and `waiting` pieces. A piece's `via` lists the
+replacements that lead to it. `order_with` names parts that have to be ordered too before the line can
+change over. A group that can't ship has a `hold`:
+
+| Hold | Why | What to do |
+|-|-|-|
+| `approval` | It costs more than was ordered or approved | Sales decides |
+| `partner_approval` | A part that it's changed with waits for approval | Sales decides on that line |
+| `would_mix` | It would make a mix of old and new | Approve a declined price, or cancel and order again |
+| `withdrawn` | It has partly shipped, by a replacement that was withdrawn | Cancel and order again |
+
+An order may have 200 lines of 10,000 units, and a customer 5,000 open lines. One part may have 100
+entries in its tree of successors, and become 100,000 pieces. Each change plans all the open lines of
+related parts again: for 5,000 lines that took under a second with a kit of three parts, and about
+three seconds with one of 99. A change that outruns the server's limits on time or memory fails, and
+saves nothing.
+
+## What's proved, and what isn't
+Proved, of each plan that's made for an order. The rules on fit, sets and price are checked on every
+call, by a last step that holds back any unit that would break one:
+- Every replacement that it offers lists the machine's serial number and hasn't been withdrawn. Only
+  a unit that's held as `withdrawn` may still show another, and none of that unit is ready.
+- For each set of parts that was found, old and new are never ready together. No old part is ready
+  once the machine has been sent a new one, and no new part once the order has shipped an old one.
+  Finding the sets, and what has been sent, is only tested.
+- No unit has a piece ready if it costs more than the line's approved price. Planning changes neither
+  that price nor what was ordered. A decision moves it only if it's an approval, to the price named.
+
+Proved, of a unit's pieces:
+- Rewriting what a unit is owed loses no piece and adds none, counting each part as equal to its kit.
+- Only what's ready on a line can ship, and it's then no longer ready. Every other piece of that unit's
+  plan stays owed, so shipping fills a unit only with its last piece.
+
+Checked at run time: plans promise no more than the stock. The database refuses negative stock, a change
+to an original line or a shipped piece, and an approved price with no recorded approval.
+
+Only tested: that what can ship does become ready, old stock first; that stored plans are renewed after
+every change; that a line's units add up; each piece's `via`; packing lists; roles, and keeping customers apart; races and
+retries. Random histories on the server are checked against a separate audit of the rules, and
+test/largest.py runs the largest inputs and races two copies of the built program.
