@@ -404,6 +404,133 @@ test "shipping a new part takes old ones off that machine's other orders" {
   })
 }
 
+// ## Two orders for one machine
+
+// Each order is for one A and one B, and there's old stock for just the first.
+fn two_orders_of_a_pair(shop: Shop) -> (Int, Int) {
+  for (part, price, stock) in [("A", 100, 1), ("B", 50, 1), ("A2", 100, 9), ("B2", 50, 9)] {
+    shop.add_part(part, price, stock)
+  }
+
+  expect shop.replace("A > A2; B > B2").status() == 201
+  (first, second) = (shop.order([("A", 1), ("B", 1)]), shop.order([("A", 1), ("B", 1)]))
+  expect shop.plan(first) == ["1x(A)", "1x(B)"] and shop.plan(second) == ["1x(A2)", "1x(B2)"]
+  (first, second)
+}
+
+const held_pair: List<Text> = ["1x(A2?)[would_mix]", "1x(B2?)[would_mix]"]
+
+test "a machine gets no new part until the order that's partway through the old set has shipped it" {
+  with_server(() => {
+    shop = open_shop()
+    (first, second) = two_orders_of_a_pair(shop)
+    expect shop.ship(first, [(1, "A", 1)]).status() == 201
+    refused = shop.ship(second, [(2, "B2", 1)])
+    expect refused.status() == 409 and refused.text_at("code") == "not_ready"
+    expect shop.plan(second) == held_pair
+    expect shop.plan(shop.order([("A", 1), ("B", 1)], serial: 200)) == ["1x(A2)", "1x(B2)"]
+
+    expect shop.ship(first, [(2, "B", 1)]).status() == 201
+    expect shop.plan(second) == ["1x(A2)", "1x(B2)"]
+  })
+}
+
+test "a partway order holds a new part that's ordered by its own number, until it's canceled" {
+  with_server(() => {
+    shop = open_shop()
+    (first, second) = two_orders_of_a_pair(shop)
+    _ = shop.ship(first, [(1, "A", 1)])
+    third = shop.order([("B2", 1)])
+    expect shop.plan(third) == ["1x(B2?)[would_mix]"]
+
+    expect shop.ann.post("/orders/{first}/lines/2/cancel", "").status() == 200
+    expect shop.plan(second) == ["1x(A2)", "1x(B2)"] and shop.plan(third) == ["1x(B2)"]
+  })
+}
+
+test "if a new part ships first, no order is partway, and both change over" {
+  with_server(() => {
+    shop = open_shop()
+    (first, second) = two_orders_of_a_pair(shop)
+    expect shop.ship(second, [(2, "B2", 1)]).status() == 201
+    expect shop.plan(first) == ["1x(A2)", "1x(B2)"] and shop.plan(second) == ["1x(A2)", "1x(B2!)"]
+  })
+}
+
+test "a partway order holds an earlier one too" {
+  with_server(() => {
+    shop = open_shop()
+    (first, second) = two_orders_of_a_pair(shop)
+    for part in ["A", "B"] { _ = shop.change_stock(part, 1) }
+    expect shop.ship(second, [(1, "A", 1)]).status() == 201
+    expect shop.plan(first) == ["1x(A)", "1x(B)"]
+
+    _ = shop.change_stock("A", -1)
+    expect shop.plan(first) == held_pair and shop.plan(second) == ["1x(A!)", "1x(B)"]
+    expect shop.ship(second, [(2, "B", 1)]).status() == 201
+    expect shop.plan(first) == ["1x(A2)", "1x(B2)"]
+  })
+}
+
+test "a higher price isn't asked while a partway order holds the unit" {
+  with_server(() => {
+    shop = open_shop()
+    (first, second) = two_orders_of_a_pair(shop)
+    _ = (shop.ship(first, [(1, "A", 1)]), shop.set_price("B2", 60))
+    expect shop.plan(second) == held_pair and shop.sales.get("/approvals").int_at("items.size") == 0
+
+    _ = shop.ship(first, [(2, "B", 1)])
+    expect shop.plan(second) == ["1x(A2?)[partner_approval]", "1x(B2?)[approval]"]
+  })
+}
+
+test "an order is partway while a kit would bring it an old part, even as a common one" {
+  with_server(() => {
+    shop = open_shop()
+    for (part, stock) in [("A", 1), ("B", 1), ("A2", 9), ("B2", 9), ("K2", 9)] {
+      shop.add_part(part, 10, stock)
+    }
+
+    shop.add_part("K", 20, stock: 1)
+    for swaps in ["A > A2; B > B2", "K > K2, ~B"] { _ = shop.replace(swaps) }
+    (first, second) = (shop.order([("B2", 1)]), shop.order([("A", 1), ("K", 1)]))
+    _ = shop.ship(second, [(1, "A", 1)])
+    expect shop.plan(second) == ["1x(A!)", "1x(K)"] and shop.plan(first) == ["1x(B2)"]
+
+    _ = shop.change_stock("K", -1)
+    expect shop.plan(second) == ["1x(A!)", "1x(K2, B)"]
+    expect shop.plan(first) == ["1x(B2?)[would_mix]"]
+    _ = shop.change_stock("K", 1)
+    expect shop.plan(first) == ["1x(B2)"]
+  })
+}
+
+test "a partway order holds nothing once the machine has been sent a new part" {
+  with_server(() => {
+    shop = open_shop()
+    stock_pair(shop)
+    (first, second) = (shop.order([("A", 1), ("B", 1)]), shop.order([("A2", 1), ("B2", 1)]))
+    _ = (shop.ship(first, [(1, "A", 1)]), shop.ship(second, [(2, "B2", 1)]))
+    _ = shop.replace("A > A2; B > B2")
+    expect shop.plan(first) == ["1x(A!)", "1x(B?)[would_mix]"]
+    expect shop.plan(second) == ["1x(A2)", "1x(B2!)"]
+  })
+}
+
+test "two packers at once can't leave one order partway and start another on the new set" {
+  with_server(() => {
+    shop = open_shop()
+    (first, second) = two_orders_of_a_pair(shop)
+    statuses = tasks.map_index(2, i => if i == 0 {
+      shop.ship(first, [(1, "A", 1)]).status()
+    } else {
+      shop.ship(second, [(2, "B2", 1)]).status()
+    })
+
+    expect statuses.sorted() == [201, 409]
+  })
+}
+
 // ## Changing an order
 
 test "adding the rest of a set changes it over, and canceling that changes it back" {
