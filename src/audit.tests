@@ -18,7 +18,7 @@ pub data Shipped { order_id: Int, serial: Int, line: Int, piece: Piece }
 
 pub fn Diary.audit(self, orders: [OrderView]) {
   for order in orders {
-    @audit_sets(order)
+    @audit_sets(order, orders)
     for line in order.lines {
       @audit_line(order.heading.value.id, order.heading.value.serial, line)
     }
@@ -102,20 +102,49 @@ fn part_after(piece: Piece, depth: Int) -> Str {
   if depth + 1 < piece.via.size { piece.via[depth + 1].replaces } else { piece.part }
 }
 
-fn Diary.audit_sets(self, order: OrderView) {
-  heading = order.heading.value
-  fitting = @on_machine(heading.serial)
+fn Diary.audit_sets(self, order: OrderView, orders: [OrderView]) {
+  serial = order.heading.value.serial
+  fitting = @on_machine(serial)
   swaps = fitting.flat_map(each => copy each.swaps)
+  sets = fitting.filter(each => each.swaps.size > 1)
   ready = order.ready.map(pick => copy pick.part)
-  on_order = @shipped.filter(sent => sent.order_id == heading.id).map(sent => copy sent.piece.part)
-  on_machine =
-    @shipped.filter(sent => sent.serial == heading.serial).map(sent => copy sent.piece.part)
+  on_machine = @shipped.filter(sent => sent.serial == serial).map(sent => copy sent.piece.part)
 
-  for set in fitting {
-    if set.swaps.size == 1 { continue }
+  // The sets of which this order may have no new part.
+  var kept_old = List<Replacement>()
+  for set in sets {
+    is_partway = orders.any(other => {
+      other.heading.value.serial == serial
+        and has_old(swaps, set, @sent_on(other))
+        and has_old(swaps, set, still_to_come(other))
+    })
+
+    if has_old(swaps, set, @sent_on(order))
+        or (is_partway and not has_new(swaps, set, on_machine)) {
+      expect not has_new(swaps, set, ready)
+      kept_old.push(set)
+    }
+
     if has_old(swaps, set, ready) { expect not has_new(swaps, set, ready + on_machine) }
-    if has_new(swaps, set, ready) { expect not has_old(swaps, set, on_order) }
   }
+
+  // No new part is held for longer than that.
+  for batch in order.lines.flat_map(line => copy line.supply) {
+    if batch.hold is not some(:would_mix) { continue }
+    held = batch.waiting.map(piece => copy piece.part)
+    expect sets.any(set => has_old(swaps, set, held))
+      or kept_old.any(set => has_new(swaps, set, held))
+  }
+}
+
+fn Diary.sent_on(self, order: OrderView) -> List<Text> {
+  @shipped.filter(sent => sent.order_id == order.heading.value.id).map(sent => copy sent.piece.part)
+}
+
+fn still_to_come(order: OrderView) -> List<Text> {
+  order.lines
+    .flat_map(line => line.supply.flat_map(batch => batch.ready + batch.waiting))
+    .map(piece => copy piece.part)
 }
 
 fn has_old(swaps: [Swap], set: Replacement, parts: [Text]) -> Bool {

@@ -10,7 +10,7 @@ import ./shipments { PackingList }
 
 const parts: [Str] = ["K", "A", "B", "C", "A2", "B2", "C2", "A3", "B3", "BOLT", "BOLT2"]
 
-// Many of these clash, and are then refused.
+// Many of these clash, and are then refused. The first two make sets of the oldest parts.
 const menu: [Str] = [
   "A > A2, 2 ~BOLT; B > B2",
   "A > 2 A2; B > B2; C > C2",
@@ -29,7 +29,7 @@ const serial_ranges = [SerialRange {}, SerialRange { to: 100 }, SerialRange { fr
 
 type History { shop: Shop, rng: Rng, diary: Diary = Diary {}, orders: List<OrderView> = [] }
 
-pub fn play(take shop: Shop, seed: u64, steps: Int) {
+fn History.new(take shop: Shop, seed: u64) -> History {
   var history = History { shop, rng: random.new(seed) }
   for part in parts {
     // Newer parts cost less, so that only some replacements need approval.
@@ -37,9 +37,31 @@ pub fn play(take shop: Shop, seed: u64, steps: Int) {
     history.change_stock(part, history.rng.below(4))
   }
 
+  history
+}
+
+pub fn play(take shop: Shop, seed: u64, steps: Int) {
+  var history = History(shop, seed)
   for _ in 0..steps {
     history.take_step()
     history.look()
+  }
+
+  history.finish()
+}
+
+// Starts with replacements and a backlog, and mostly works on that, so that several orders for one
+// machine are under way at once.
+pub fn play_backlog(take shop: Shop, seed: u64, steps: Int) {
+  var history = History(shop, seed)
+  history.record(menu[history.rng.below(2)], SerialRange {})
+  for _ in 0..3 { history.record_any() }
+  for part in parts { history.change_stock(part, history.rng.below(4)) }
+  for _ in 0..3 { history.place([("A", 1), ("B", 1)], serial: 100) }
+  for _ in 0..2 { history.place_any() }
+  for _ in 0..steps {
+    history.look()
+    if history.rng.below(4) == 0 { history.take_step() } else { history.work_on_any() }
   }
 
   history.finish()
@@ -57,17 +79,21 @@ fn History.any_part(edit self) -> Text {
 
 fn History.take_step(edit self) {
   match @rng.below(20) {
-    0..=3 => @record()
-    4..=6 => @place()
+    0..=3 => @record_any()
+    4..=6 => @place_any()
     7..=9 => @change_stock(parts[@rng.below(parts.size)], @rng.below(9) - 2)
     10 => expect @shop.set_price(parts[@rng.below(parts.size)], @rng.below(60)).status() == 200
     11 => @withdraw()
-    else => if @rng.choice(@orders) is some(order) { @work_on(copy order) }
+    else => @work_on_any()
   }
 }
 
-fn History.record(edit self) {
+fn History.record_any(edit self) {
   (swaps, range) = (menu[@rng.below(menu.size)], serial_ranges[@rng.below(serial_ranges.size)])
+  @record(swaps, range)
+}
+
+fn History.record(edit self, swaps: Str, range: SerialRange) {
   reply = @shop.replace(swaps, [range])
   if reply.status() == 409 { return }
   @diary.live.push(Replacement {
@@ -84,14 +110,14 @@ fn History.withdraw(edit self) {
   @diary.withdrawn.push(replacement)
 }
 
-fn History.place(edit self) {
+fn History.place_any(edit self) {
   var wanted = List<(Text, Int)>()
   for _ in 0..=@rng.below(4) { wanted.push((@any_part(), 1 + @rng.below(3))) }
-  id = @shop.order(
-    wanted.map(((part, quantity)) => (part[..], quantity)),
-    100 + 100 * @rng.below(2),
-  )
-  @orders.push(@shop.view(id))
+  @place(wanted.map(((part, quantity)) => (part[..], quantity)), 100 + 100 * @rng.below(2))
+}
+
+fn History.place(edit self, wanted: [(Str, Int)], serial: Int) {
+  @orders.push(@shop.view(@shop.order(wanted, serial)))
 }
 
 fn History.change_stock(edit self, part: Str, change: Int) {
@@ -100,7 +126,8 @@ fn History.change_stock(edit self, part: Str, change: Int) {
   if stock + change >= 0 { stock += change }
 }
 
-fn History.work_on(edit self, order: OrderView) {
+fn History.work_on_any(edit self) {
+  order: OrderView = copy (@rng.choice(@orders) else return)
   id = order.heading.value.id
   line = order.lines[@rng.below(order.lines.size)]
   if line.asked_price is not none { return @decide(id, line, is_approved: @rng.below(3) > 0) }

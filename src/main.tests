@@ -611,6 +611,11 @@ test "the rules hold after every step of a random history" (seed: u64) {
   with_server(() => history.play(open_shop(), seed, steps: 60))
 }
 
+test "the rules hold while a random backlog is worked off" (seed: u64) {
+  set_time_limit(120s)
+  with_server(() => history.play_backlog(open_shop(), seed, steps: 25))
+}
+
 // A customer with a machine, an open order and a packing list, and staff who can serve them.
 fn set_up_customer(name: Str) -> Customer {
   serial = 1000 + (access_test.names.find(name) else panic("the test passes one of its names"))

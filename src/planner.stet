@@ -5,12 +5,13 @@ import ./part_sets { PartSet }
 import ./supply { Depot, Scope }
 
 // An order's open lines, and the parts that have shipped: on this order, and on any of the
-// machine's.
+// machine's. `partway_sets` has the ids of the sets that one of those orders is partway through.
 pub data Order {
   serial: Int,
   lines: List<Line>,
   sent_on_order: Set<Text> = Set(),
   sent_to_machine: Set<Text> = Set(),
+  partway_sets: Set<Int> = Set(),
 }
 
 fn Order.has_sent_old(self, set: PartSet) -> Bool { @sent_on_order.has_any(set.old_parts) }
@@ -39,6 +40,13 @@ fn plan(depot: Depot, order: Order, sets: [PartSet]) -> List<Line> {
     (none_ready(result, set.old_parts) or none_ready(result, set.new_parts))
       and (none_ready(result, set.old_parts) or not order.sent_to_machine.has_any(set.new_parts))
       and (none_ready(result, set.new_parts) or not order.sent_on_order.has_any(set.old_parts))
+  }
+
+  // No machine is started on a new set while one of its orders is partway through the old one.
+  claim every set in sets {
+    if order.partway_sets.has(set.replacement) {
+      none_ready(result, set.new_parts) or order.sent_to_machine.has_any(set.new_parts)
+    }
   }
 
   Draft { changed, lines, .. } = choose_sides(depot, order, sets)
