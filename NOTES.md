@@ -1,14 +1,5 @@
 # Notes
 
-## Open questions
-- **What if an order has only some of the parts that must be changed together?** The service adds
-  nothing that wasn't ordered. The line gets old stock, or waits and names the other parts to order.
-  The owner may prefer to have those added, at a price for the sales engineer to approve.
-- **How far does "never a mix" reach?** It covers all the shipments of one order. And once a machine
-  has been sent a new part of a set, no later order gets it an old one. Old parts from an earlier
-  order don't stop a later one from changing over, since the service can't know what's installed.
-- **Are serial numbers whole numbers, unique across all models?** They're taken to be.
-
 ## Rules that must always hold
 1. I'm only offered a replacement that fits my machine.
 2. Parts that must be changed together never reach me as a mix of old and new.
@@ -17,6 +8,8 @@
 5. My order always shows what I ordered, and each piece on a packing list says which line it answers.
 6. No piece is promised or shipped twice.
 7. Other customers can't see or change my machines, orders or packing lists.
+8. While one of my orders is partway through an old set, none of my orders starts that machine on the
+   new one.
 
 ## Other rules that a user would notice
 - A part has at most one replacement for any one machine, and replacements can't go in a circle, even
@@ -30,6 +23,15 @@
 - A set is a replacement with several swaps. It stays old only if old stock covers all of the order's
   need for it, or if it can't change over. A part's predecessors count as old and its later
   successors as new, apart from those that the engineer marks as common.
+- If an order has only part of a set, nothing is added unasked. The line gets old stock, or waits and
+  names the other parts to order.
+- "Never a mix" covers all the shipments of one order, and a machine's other orders while that one is
+  partway through an old set. Once a machine has been sent a new part of a set, it gets new parts and
+  no old ones. Old parts from an order that owes no more of them don't stop a later change-over.
+- An order is partway through an old set when it has shipped an old part of it, and still owes one on
+  an open line, even as a piece of a kit that's only planned. The machine's other orders, earlier or
+  later, then hold each unit with a new part of that set as `would_mix`. That ends when the old parts
+  have shipped or their lines are canceled, and any higher price is asked then.
 - Ordering a set's new part by its own number changes the rest of that order over. A part that's
   ordered by its own number isn't checked for fit.
 - A kit may ship in parts. Its first piece commits that unit to the kit, and the pieces that are still
@@ -39,5 +41,6 @@
 - A withdrawn replacement no longer binds its parts into a set. A unit that still owes pieces of it is
   held for good, even if a correction took its place, so its line has to be canceled and ordered again.
 - A sales engineer is asked through `GET /approvals`, and any of them may decide. Nothing is mailed.
+- Serial numbers are whole numbers, unique across all models.
 - Part numbers are compared exactly, so `a1` isn't `A1`. Prices are in one currency, with no tax.
 - Every customer can see the whole catalog, with its prices, stock and replacements.

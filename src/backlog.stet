@@ -2,9 +2,10 @@
 import sql { Row }
 import server/db { Tx }
 import ./access
-import ./catalog { ListPrice }
+import ./catalog { Catalog, ListPrice }
 import ./family
 import ./line_rows { LineRow }
+import ./part_sets { PartSet }
 import ./planner { Order }
 import ./supply { Depot, Listing }
 
@@ -15,10 +16,9 @@ data OpenOrder is Row { id: Int, serial: Int, line_count: Int }
 // any change to a part, a replacement or a line, since packers go by the stored plans.
 pub fn replan(edit tx: Tx, parts: [Text]) {
   related = family.load(edit tx, parts)
-  open_lines = access.all_lines().where("is_open and part = any({related.parts})")
   orders = tx.all<OpenOrder>("""
     select spare_order.id, spare_order.serial, count(*) as line_count
-    from {open_lines} join {access.all_orders()} on spare_order.id = order_line.order_id
+    from {open_lines(related.parts)} join {access.all_orders()} on spare_order.id = order_line.order_id
     group by spare_order.id, spare_order.serial order by spare_order.id
     """)
 
@@ -26,30 +26,57 @@ pub fn replan(edit tx: Tx, parts: [Text]) {
 
   stocked = tx.all<PartRow>("select * from part where number = any({related.parts})")
   listings = Map.of(stocked, part => (part.number, Listing { price: part.price, free: part.stock }))
-  var depot = Depot { catalog: related.catalog, listings }
-  sent = load_sent(edit tx, Set.of(orders.map(order => order.serial)).keys(), related.parts)
+  depot = Depot { catalog: related.catalog, listings }
+  var sent = load_sent(edit tx, Set.of(orders.map(order => order.serial)).keys(), related.parts)
 
-  for page in in_pages(orders) {
-    stored = tx.all<LineRow>("""
-      select * from {open_lines} where order_id = any({page.map(order => order.id)})
-      order by order_id, number
-      """)
-
-    for at, rows in stored.chunks_by(row => row.order_id) {
-      replan_order(edit tx, edit depot, page[at], rows, sent)
+  // An order that's partway through a set holds earlier orders too, so those are found first.
+  begun = orders.filter(open => not sent.begun_sets(depot.catalog, open).is_empty())
+  for page in in_pages(begun) {
+    for at, rows in load_lines(edit tx, page, related.parts).chunks_by(row => row.order_id) {
+      sent.note_owed(depot.catalog, page[at], planner.owed_parts(rows.map(LineRow.line)))
     }
+  }
+
+  // Only its plan shows that a line owes an old part as a common piece of a kit. If that makes
+  // another order partway, they're all planned again.
+  loop {
+    known = copy sent.partway_sets
+    var left = copy depot
+    for page in in_pages(orders) {
+      for at, rows in load_lines(edit tx, page, related.parts).chunks_by(row => row.order_id) {
+        replan_order(edit tx, edit left, page[at], rows, edit sent)
+      }
+    }
+
+    if sent.partway_sets == known { break }
   }
 }
 
-fn replan_order(edit tx: Tx, edit depot: Depot, open: OpenOrder, rows: [LineRow], sent: Sent) {
+fn open_lines(parts: [Text]) -> sql.Rows<access.Lines> {
+  access.all_lines().where("is_open and part = any({parts})").read_only()
+}
+
+fn load_lines(edit tx: Tx, orders: [OpenOrder], parts: [Text]) -> List<LineRow> {
+  tx.all<LineRow>("""
+    select * from {open_lines(parts)} where order_id = any({orders.map(order => order.id)})
+    order by order_id, number
+    """)
+}
+
+fn replan_order(edit tx: Tx, edit depot: Depot, open: OpenOrder, rows: [LineRow], edit sent: Sent) {
   var order = Order {
     serial: open.serial,
     lines: rows.map(LineRow.line),
     sent_on_order: sent.by_order.get(open.id) else Set(),
     sent_to_machine: sent.by_machine.get(open.serial) else Set(),
+    partway_sets: sent.partway_sets.get(open.serial) else Set(),
   }
 
   planner.allocate(edit depot, edit order)
+  if not order.sent_on_order.is_empty() {
+    sent.note_owed(depot.catalog, open, planner.planned_parts(order.lines))
+  }
+
   for at, row in rows {
     tx.save(access.all_lines(), row, LineRow(open.id, order.lines[at]))
   }
@@ -71,8 +98,31 @@ fn in_pages(orders: [OpenOrder]) -> List<[OpenOrder]> {
   pages
 }
 
+// ## What has shipped
+
+data Sent {
+  by_order: Map<Int, Set<Text>> = Map(),
+  by_machine: Map<Int, Set<Text>> = Map(),
+  // For each machine, the ids of the sets that one of its orders is partway through.
+  partway_sets: Map<Int, Set<Int>> = Map(),
+}
+
+// Returns the sets of which this order has shipped an old part.
+fn Sent.begun_sets(self, catalog: Catalog, order: OpenOrder) -> List<PartSet> {
+  parts = @by_order.get(order.id) else return []
+  part_sets.find(catalog, order.serial, parts.keys()).filter(set => parts.has_any(set.old_parts))
+}
+
+// An order is partway through a set that it has begun, for as long as it owes an old part of it.
+fn Sent.note_owed(edit self, catalog: Catalog, order: OpenOrder, owed: [Text]) {
+  for set in @begun_sets(catalog, order) {
+    if owed.any(part => set.old_parts.has(part)) {
+      _ = @partway_sets.get_or_insert(order.serial, Set()).add(set.replacement)
+    }
+  }
+}
+
 data SentRow is Row { serial: Int, order_id: Int, part: Text }
-data Sent { by_order: Map<Int, Set<Text>> = Map(), by_machine: Map<Int, Set<Text>> = Map() }
 
 // Returns which of these parts have ever shipped to these machines.
 fn load_sent(edit tx: Tx, serials: [Int], parts: [Text]) -> Sent {

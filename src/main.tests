@@ -379,7 +379,7 @@ test "a shipment that races with a new set can't start a mix" {
   })
 }
 
-test "an order that has shipped an old part waits for the other, but a later order may change over" {
+test "an order that has shipped an old part waits for the other, and then a later order may change over" {
   with_server(() => {
     shop = open_shop()
     stock_pair(shop)
@@ -387,7 +387,11 @@ test "an order that has shipped an old part waits for the other, but a later ord
     _ = shop.ship(id, [(1, "A", 1)])
     _ = shop.replace("A > A2; B > B2")
     expect shop.plan(id) == ["1x(A!)", "1x(B?)"] and shop.ship(id, [(2, "B2", 1)]).status() == 409
-    expect shop.plan(shop.order([("A", 1), ("B", 1)])) == ["1x(A2)", "1x(B2)"]
+    later = shop.order([("A", 1), ("B", 1)])
+    expect shop.plan(later) == held_pair
+
+    _ = (shop.change_stock("B", 1), shop.ship(id, [(2, "B", 1)]))
+    expect shop.plan(later) == ["1x(A2)", "1x(B2)"]
   })
 }
 

@@ -50,7 +50,7 @@ fn plan(depot: Depot, order: Order, sets: [PartSet]) -> List<Line> {
   }
 
   Draft { changed, lines, .. } = choose_sides(depot, order, sets)
-  barred = barred_parts(order, sets, changed)
+  barred = barred_parts(order, sets, changed).union(paused_parts(order, sets))
   scope = Scope { depot, serial: order.serial, barred }
 
   var held = lines.map(line => with_holds(line, scope))
@@ -96,8 +96,12 @@ spec fn all_safe(lines: [Line], scope: Scope) -> Bool {
   }
 }
 
-fn owed_parts(lines: [Line]) -> List<Text> {
+pub fn owed_parts(lines: [Line]) -> List<Text> {
   all_batches(lines).flat_map(batch => batch.owed.map(piece => copy piece.part))
+}
+
+pub fn planned_parts(lines: [Line]) -> List<Text> {
+  all_batches(lines).flat_map(batch => batch.planned().map(piece => copy piece.part))
 }
 
 fn all_batches(lines: [Line]) -> List<Batch> { lines.flat_map(line => copy line.batches) }
@@ -120,6 +124,25 @@ fn barred_parts(order: Order, sets: [PartSet], changed: Set<Int>) -> Set<Text> {
   }
 
   barred
+}
+
+// The new parts that have to wait while an order is partway through the old ones. That ends, so
+// unlike barred parts they're still planned.
+fn paused_parts(order: Order, sets: [PartSet]) -> Set<Text> {
+  claim every set in sets {
+    if order.partway_sets.has(set.replacement) {
+      result.has_all(set.new_parts) or order.sent_to_machine.has_any(set.new_parts)
+    }
+  }
+
+  var paused = Set<Text>()
+  for set in sets {
+    if order.partway_sets.has(set.replacement) and not order.machine_has_new(set) {
+      paused.add_all(set.new_parts)
+    }
+  }
+
+  paused
 }
 
 // `stuck_units` are those that wait for a barred part.
