@@ -298,6 +298,59 @@ test "the database refuses negative stock, or a change to what has shipped" {
   })
 }
 
+// ## Stock and held units
+
+// The pump's dearer kit would take both of the seals, which the second line wants too.
+fn order_pump_and_seals(shop: Shop) -> Int {
+  for (part, price, stock) in [("PUMP", 100, 0), ("PUMP-2", 110, 9), ("SEAL", 5, 2)] {
+    shop.add_part(part, price, stock)
+  }
+
+  expect shop.replace("PUMP > PUMP-2, 2 ~SEAL").status() == 201
+  shop.order([("PUMP", 1), ("SEAL", 2)])
+}
+
+test "a held unit leaves its stock to the next line, and takes it back once it's approved" {
+  with_server(() => {
+    shop = open_shop()
+    (id, later) = (order_pump_and_seals(shop), shop.order([("SEAL", 2)]))
+    expect shop.plan(id) == ["1x(PUMP-2?, 2 SEAL?)[approval]", "2x(SEAL)"]
+    expect shop.view(id).lines[0].asked_price == 120 and shop.plan(later) == ["2x(SEAL?)"]
+
+    expect decide(shop.sales, id, "approve", 120).status() == 200
+    expect shop.plan(id) == ["1x(PUMP-2, 2 SEAL)", "2x(SEAL?)"]
+    expect shop.plan(later) == ["2x(SEAL?)"]
+  })
+}
+
+test "a held unit doesn't push the next line on to a dearer successor" {
+  with_server(() => {
+    shop = open_shop()
+    id = order_pump_and_seals(shop)
+    shop.add_part("SEAL-2", 8, stock: 9)
+    expect shop.replace("SEAL > SEAL-2").status() == 201
+    expect shop.plan(id)[1] == "2x(SEAL)" and shop.view(id).lines[1].supply[0].unit_price == 5
+
+    asked = shop.sales.get("/approvals")
+    expect asked.int_at("items.size") == 1 and asked.int_at("items.0.line.number") == 1
+  })
+}
+
+test "the price that's asked covers every held unit of the line" {
+  with_server(() => {
+    shop = open_shop()
+    for (part, price, stock) in [("V", 100, 0), ("V2", 120, 1), ("V3", 150, 9)] {
+      shop.add_part(part, price, stock)
+    }
+
+    for swaps in ["V > V2", "V2 > V3"] { _ = shop.replace(swaps) }
+    id = shop.order([("V", 3)])
+    expect shop.view(id).lines[0].asked_price == 150
+    expect decide(shop.sales, id, "approve", 150).status() == 200
+    expect shop.plan(id) == ["1x(V2) 2x(V3)"]
+  })
+}
+
 // ## Shipping
 
 test "packing lists tie each piece to the original line, and stay as they were" {

@@ -160,3 +160,95 @@ test "the unshipped piece of a kit is rewritten, and the unit doesn't go back to
   var later = depot_with([kit, replacement(2, "Y > 3 Z")], [("A", 9), ("Z", 9)])
   expect planned(edit later, order) == ["1x(X!, Y!, 3 Z) 1x(A)"]
 }
+
+// ## Stock and held units
+
+fn set_price(edit depot: Depot, part: Str, price: catalog.ListPrice) {
+  depot.listings[part] = Listing { price, free: depot.listing(part).free }
+}
+
+test "a held unit that would mix leaves its stock to the next line" {
+  var depot = depot_with(pair(), [("A2", 9), ("B2", 9), ("BOLT", 1)])
+  var order = order_of([("A", 1), ("B", 1), ("BOLT", 1)])
+  _ = order.partway_sets.add(1)
+  expect planned(edit depot, order)
+    == ["1x(A2?, BOLT?)[would_mix]", "1x(B2?)[would_mix]", "1x(BOLT)"]
+}
+
+test "a held unit that waits for its partner leaves its stock to a line between the two" {
+  var depot = depot_with(pair(), [("A2", 9), ("B2", 9), ("BOLT", 1)])
+  set_price(edit depot, "B2", 2000)
+  expect planned(edit depot, order_of([("A", 1), ("BOLT", 1), ("B", 1)]))
+    == ["1x(A2?, BOLT?)[partner_approval]", "1x(BOLT)", "1x(B2?)[approval]"]
+}
+
+test "a held unit is priced with the stock that its partner will leave it" {
+  kits = [replacement(1, "A > A2, ~BOLT; B > B2, ~BOLT"), replacement(2, "BOLT > Z")]
+  var depot = depot_with(kits, [("A2", 9), ("B2", 9), ("BOLT", 1), ("Z", 9)])
+  set_price(edit depot, "Z", 2000)
+  expect planned(edit depot, order_of([("A", 1), ("B", 1)]))
+    == ["1x(A2?, BOLT?)[partner_approval]", "1x(B2?, Z?)[approval]"]
+}
+
+test "a held unit of one set doesn't make another set ask for approval" {
+  (ours, theirs) = each((1, 2), (2, 1))
+  kits = [
+    replacement(ours, "A > A2; B > B2, ~BOLT"),
+    replacement(theirs, "C > C2, ~BOLT; D > X"),
+    replacement(3, "BOLT > Z"),
+  ]
+
+  var depot = depot_with(kits, [("A2", 9), ("B2", 9), ("C2", 9), ("BOLT", 1)])
+  for part in ["X", "Z"] { set_price(edit depot, part, 2000) }
+  expect planned(edit depot, order_of([("C", 1), ("A", 1), ("B", 1), ("D", 1)]))
+    == ["1x(C2?, BOLT?)[partner_approval]", "1x(A2)", "1x(B2, BOLT)", "1x(X?)[approval]"]
+}
+
+test "a held unit leaves its stock to the other units of its line" {
+  kit = [replacement(1, "A > X, ~BOLT"), replacement(2, "X > Y")]
+  var depot = depot_with(kit, [("X", 1), ("Y", 9), ("BOLT", 2)])
+  set_price(edit depot, "X", 2000)
+  expect planned(edit depot, order_of([("A", 3)])) == ["1x(X?, BOLT?)[approval] 2x(Y, BOLT)"]
+}
+
+test "the price that's asked covers a unit that a held unit will take its stock back from" {
+  kit = [replacement(1, "A > X, Y, ~BOLT"), replacement(2, "Y > B"), replacement(3, "BOLT > Z")]
+  var depot = depot_with(kit[..1], [("X", 1)]), order = order_of([("A", 2)])
+  set_price(edit depot, "X", 900)
+  allocate(edit depot, edit order)
+  _ = order.lines[0].ship("X", 1)
+
+  var later = depot_with(kit, [("X", 9), ("B", 9), ("BOLT", 1), ("Z", 9)])
+  set_price(edit later, "B", 200)
+  set_price(edit later, "Z", 2000)
+  allocate(edit later, edit order)
+  expect samples.describe(order.lines[0]) == "1x(X!, B?, BOLT?)[approval] 1x(X, B, BOLT)"
+  expect order.lines[0].asked_price() == 2210
+}
+
+test "a line that gets a held unit's old part isn't told to order the rest of the set" {
+  var depot = depot_with(pair() + [replacement(2, "K > A, X")], new_stock + [("A", 1)])
+  var order = order_of([("K", 1), ("A", 1)])
+  set_price(edit depot, "X", 2000)
+  allocate(edit depot, edit order)
+  expect order.lines.map(samples.describe) == ["1x(A?, X?)[approval]", "1x(A)"]
+  expect order.lines[1].order_with.is_empty()
+}
+
+test "the stock that a held unit leaves doesn't change half a set over" {
+  kits = pair() + [replacement(2, "K > X, Y"), replacement(3, "X > B2")]
+  var depot = depot_with(kits, new_stock + [("A", 1), ("X", 1)])
+  set_price(edit depot, "Y", 2000)
+  expect planned(edit depot, order_of([("K", 1), ("X", 1), ("A", 1)]))
+    == ["1x(X?, Y?)[approval]", "1x(X)", "1x(A)"]
+}
+
+test "a held unit's need counts when a set is kept old or changed over" {
+  var depot = depot_with(pair() + [replacement(2, "K > A, X")], new_stock + [("A", 1), ("B", 1)])
+  set_price(edit depot, "X", 2000)
+  expect planned(edit depot, order_of([("K", 1), ("A", 1), ("B", 1)])) == [
+    "1x(A2?, BOLT?, X?)[approval]",
+    "1x(A2?, BOLT?)[partner_approval]",
+    "1x(B2?)[partner_approval]",
+  ]
+}
