@@ -24,13 +24,21 @@ pub fn Diary.audit(self, orders: [OrderView]) {
     }
   }
 
-  for part, stock in @stock {
-    expect orders.sum(order => order.ready.sum(pick => if pick.part == part {
-      pick.quantity
-    } else {
-      0
-    })) <= stock
+  @audit_stock(orders)
+}
+
+// No more is ready than is in stock. A unit that isn't held waits for a part only if all of it is
+// ready for this order or an earlier one.
+fn Diary.audit_stock(self, orders: [OrderView]) {
+  var left = copy @stock
+  for order in orders {
+    for pick in order.ready { left.get_or_insert(pick.part, 0) -= pick.quantity }
+    for batch in order.lines.flat_map(line => copy line.supply) {
+      if batch.hold is none { expect batch.waiting.all(piece => left.get(piece.part) == 0) }
+    }
   }
+
+  expect left.all((_, count) => count >= 0)
 }
 
 fn Diary.on_machine(self, serial: Int) -> List<Replacement> {

@@ -8,10 +8,10 @@ import ./samples
 import ./scene { Shop }
 import ./shipments { PackingList }
 
-const parts: [Str] = ["K", "A", "B", "C", "A2", "B2", "C2", "A3", "B3", "BOLT", "BOLT2"]
+pub const parts: [Str] = ["K", "A", "B", "C", "A2", "B2", "C2", "A3", "B3", "BOLT", "BOLT2"]
 
 // Many of these clash, and are then refused. The first two make sets of the oldest parts.
-const menu: [Str] = [
+pub const menu: [Str] = [
   "A > A2, 2 ~BOLT; B > B2",
   "A > 2 A2; B > B2; C > C2",
   "A2 > A3; B2 > 2 B3",
