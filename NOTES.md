@@ -1,5 +1,10 @@
 # Notes
 
+## Open questions
+- **Does a held unit's need count when a set is kept old or changed over?** It's taken to, though it
+  keeps no stock. So if a held kit and another line each need the last old A, the order changes over.
+  Otherwise the other line could ship that A, and leave the kit waiting for a second one for good.
+
 ## Rules that must always hold
 1. I'm only offered a replacement that fits my machine.
 2. Parts that must be changed together never reach me as a mix of old and new.
@@ -10,6 +15,8 @@
 7. Other customers can't see or change my machines, orders or packing lists.
 8. While one of my orders is partway through an old set, none of my orders starts that machine on the
    new one.
+9. A unit that isn't held never waits for a part that's in stock, unless all of that stock is ready for
+   my order or an earlier one.
 
 ## Other rules that a user would notice
 - A part has at most one replacement for any one machine, and replacements can't go in a circle, even
@@ -18,8 +25,12 @@
 - Stock goes to the oldest order first, and a plan can change until it ships.
 - An ordered part keeps the price of the day that it was ordered. A successor costs its present list
   price, so a cheaper replacement lowers the unit's price.
-- A unit that waits for approval holds no stock. An approval covers that unit price and any lower one,
-  on that line. After a decline the line waits for old stock, and only a lower price is asked again.
+- A held unit, whatever its hold, keeps no stock from its own order or any other. When the hold ends, it
+  takes its place again, by order and then by line, for whatever hasn't shipped. Another unit of its line
+  passes over that stock if taking it would get that unit held too.
+- The price that's asked covers all of the line's units, as they'd be supplied once it's approved. An
+  approval covers that unit price and any lower one, on that line. After a decline the line waits for
+  old stock, and only a lower price is asked again.
 - A set is a replacement with several swaps. It stays old only if old stock covers all of the order's
   need for it, or if it can't change over. A part's predecessors count as old and its later
   successors as new, apart from those that the engineer marks as common.

@@ -78,16 +78,22 @@ test "a unit that isn't held never waits for a part that's left in stock" (seed:
   })
 }
 
+fn expect_one_approval_is_enough(trial: Trial) {
+  for at, line in trial.order.lines {
+    price = line.asked_price() else continue
+    var approved = copy trial
+    expect approved.order.lines[at].decide(:approve, price)
+    approved.plan()
+    expect approved.order.lines[at].asked_price() is none
+  }
+}
+
 test "a line isn't asked about again once its price is approved" (seed: u64) {
-  check_plans(seed, menu, trial => {
-    for at, line in trial.order.lines {
-      price = line.asked_price() else continue
-      var approved = copy trial
-      expect approved.order.lines[at].decide(:approve, price)
-      approved.plan()
-      expect approved.order.lines[at].asked_price() is none
-    }
-  })
+  check_plans(seed, menu, expect_one_approval_is_enough)
+}
+
+test "nor is it when two sets that share a new part both wait for approval" {
+  check_plans(each(1219, 6795, 403_497), menu, expect_one_approval_is_enough)
 }
 
 // Sets are left out, since they tie lines to each other in other ways.

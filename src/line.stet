@@ -61,6 +61,8 @@ pub fn Batch.owes(self, part: Str) -> Bool { @owed.any(piece => piece.part == pa
 
 pub fn Batch.planned(self) -> List<Piece> { @ready + @waiting }
 
+pub fn Batch.unplanned(self) -> Batch { Batch { units: @units, shipped: @shipped, owed: @owed } }
+
 pub fn Batch.plans_any(self, parts: Set<Text>) -> Bool {
   @ready.any(piece => parts.has(piece.part)) or @waits_for_any(parts)
 }
@@ -99,6 +101,9 @@ pub data Line {
   approved_price: Money,
   declined_price: Money? = none,
   batches: List<Batch>,
+  // What the dearest unit would cost after an approval. That may be one that's ready now, with
+  // stock that a held unit would take back.
+  quoted_price: Money? = none,
   // If these were ordered too, the line could change over to new parts instead of waiting.
   order_with: List<Text> = [],
   is_canceled: Bool = false,
@@ -130,6 +135,10 @@ pub fn Line.is_open(self) -> Bool {
 }
 
 pub fn Line.has_ready(self) -> Bool { @batches.any(batch => not batch.ready.is_empty()) }
+
+pub fn Line.waits_for_any(self, parts: Set<Text>) -> Bool {
+  @batches.any(batch => batch.waits_for_any(parts))
+}
 
 // Returns the batches without their plans, joined where their facts are the same. Units that have
 // started to ship come first, so that they're the first to get stock.
@@ -166,6 +175,11 @@ pub fn Line.cancel(edit self) {
 
 // The unit price that a sales engineer is being asked to approve.
 pub fn Line.asked_price(self) -> Money? {
+  highest = try @highest_unapproved_price()
+  @quoted_price else highest
+}
+
+pub fn Line.highest_unapproved_price(self) -> Money? {
   @batches.filter(batch => batch.hold is some(:approval)).map(batch => batch.unit_price()).max()
 }
 

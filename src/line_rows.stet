@@ -4,7 +4,7 @@ import sql { Row }
 import ./catalog { ListPrice, Money }
 import ./line { Batch, Line, Ordered, Quantity }
 
-pub data Supply { batches: List<Batch>, order_with: List<Text> }
+pub data Supply { batches: List<Batch>, order_with: List<Text>, quoted_price: Money? = none }
 pub Supply is Json { is_saved = true }
 
 // The last three flags follow from the rest, and are stored so that lists can use an index.
@@ -34,7 +34,11 @@ pub fn LineRow.new(order_id: Int, line: Line) -> LineRow {
     ordered_price: line.ordered.unit_price,
     approved_price: line.approved_price,
     declined_price: line.declined_price,
-    supply: json.AsText(Supply { batches: line.batches, order_with: line.order_with }),
+    supply: json.AsText(Supply {
+      batches: line.batches,
+      order_with: line.order_with,
+      quoted_price: line.quoted_price,
+    }),
     is_canceled: line.is_canceled,
     is_open: line.is_open(),
     has_ready: line.has_ready(),
@@ -49,6 +53,7 @@ pub fn LineRow.line(self) -> Line {
     approved_price: @approved_price,
     declined_price: @declined_price,
     batches: @supply.value.batches,
+    quoted_price: @supply.value.quoted_price,
     order_with: @supply.value.order_with,
     is_canceled: @is_canceled,
   }

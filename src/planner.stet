@@ -1,5 +1,5 @@
 // Plans an order: decides which sets of parts change over, and holds back what mustn't ship.
-import ./catalog { Catalog, Money }
+import ./holds { fits_machine, is_within, none_ready }
 import ./line { Batch, Line }
 import ./part_sets { PartSet }
 import ./supply { Depot, Scope }
@@ -49,51 +49,35 @@ fn plan(depot: Depot, order: Order, sets: [PartSet]) -> List<Line> {
     }
   }
 
-  Draft { changed, lines, .. } = choose_sides(depot, order, sets)
-  barred = barred_parts(order, sets, changed).union(paused_parts(order, sets))
-  scope = Scope { depot, serial: order.serial, barred }
+  (changed, undecided) = starting_sides(order, sets)
+  var known_missing = Map<Int, List<Text>>()
+  loop {
+    // Sets change over one at a time, for as long as that helps.
+    var best = draft(depot, order, sets, copy changed)
+    while change_one(depot, order, sets, undecided, known_missing, edit best) is some(better) {
+      best = better
+    }
 
-  var held = lines.map(line => with_holds(line, scope))
-  for set in sets {
-    invariant all_safe(held, scope) and line.have_same_terms(held, order.lines)
-
-    if not order.machine_has_new(set) { hold_partners(edit held, set) }
-  }
-
-  held
-}
-
-// Only units that are marked as withdrawn may even show a piece that doesn't fit.
-spec fn fits_machine(batch: Batch, catalog: Catalog, serial: Int) -> Bool {
-  line.all_fit(batch.ready, catalog, serial)
-    and (batch.hold is some(:withdrawn) or line.all_fit(batch.waiting, catalog, serial))
-}
-
-spec fn is_within(batch: Batch, limit: Money) -> Bool {
-  batch.ready.is_empty()
-    or line.cost_in_cents(batch.shipped + batch.ready + batch.waiting) <= limit.units
-}
-
-spec fn avoids(batch: Batch, parts: Set<Text>) -> Bool {
-  every piece in batch.ready { not parts.has(piece.part) }
-}
-
-spec fn none_ready(lines: [Line], parts: Set<Text>) -> Bool {
-  every line in lines {
-    every batch in line.batches { avoids(batch, parts) }
+    // A line that gets a held unit's stock may no longer need the new part that completed a set.
+    // Then the sides are chosen again, and that set stays old.
+    lines = with_holds(depot, order, sets, best)
+    halved = undecided.filter(
+      set => best.changed.has(set.replacement) and not missing_members(set, lines).is_empty()
+    )
+    if halved.is_empty() { return lines }
+    for set in halved { known_missing[set.replacement] = missing_members(set, lines) }
   }
 }
 
-spec fn is_safe(batch: Batch, limit: Money, scope: Scope) -> Bool {
-  fits_machine(batch, scope.depot.catalog, scope.serial)
-    and is_within(batch, limit)
-    and avoids(batch, scope.barred)
-}
-
-spec fn all_safe(lines: [Line], scope: Scope) -> Bool {
-  every line in lines {
-    every batch in line.batches { is_safe(batch, line.approved_price, scope) }
+fn with_holds(depot: Depot, order: Order, sets: [PartSet], chosen: Draft) -> List<Line> {
+  barred = barred_parts(order, sets, chosen.changed)
+  rules = holds.Rules {
+    scope: Scope { depot, serial: order.serial, barred },
+    paused: paused_parts(order, sets),
+    unstarted_sets: sets.filter(set => not order.machine_has_new(set)),
   }
+
+  rules.apply(chosen.lines)
 }
 
 pub fn owed_parts(lines: [Line]) -> List<Text> {
@@ -145,6 +129,7 @@ fn paused_parts(order: Order, sets: [PartSet]) -> Set<Text> {
   paused
 }
 
+// A plan as if no unit were held, so that a set is chosen for all of the order's need.
 // `stuck_units` are those that wait for a barred part.
 data Draft { changed: Set<Int>, lines: List<Line>, stuck_units: Int }
 
@@ -158,11 +143,9 @@ fn draft(depot: Depot, order: Order, sets: [PartSet], take changed: Set<Int>) ->
   Draft { changed, lines, stuck_units }
 }
 
-// Each set starts old, unless its new parts have been sent or asked for. Then sets change over one
-// at a time, for as long as that helps.
-fn choose_sides(depot: Depot, order: Order, sets: [PartSet]) -> Draft {
-  claim line.have_same_terms(result.lines, order.lines)
-
+// Each set starts old, unless its new parts have been sent or asked for. Returns the ids of those
+// that start new, and the others that may yet change over.
+fn starting_sides(order: Order, sets: [PartSet]) -> (Set<Int>, List<PartSet>) {
   owed = Set.of(owed_parts(order.lines))
   var changed = Set<Int>(), undecided = List<PartSet>()
   for set in sets {
@@ -174,9 +157,7 @@ fn choose_sides(depot: Depot, order: Order, sets: [PartSet]) -> Draft {
     }
   }
 
-  var best = draft(depot, order, sets, changed)
-  while change_one(depot, order, sets, undecided, edit best) is some(better) { best = better }
-  best
+  (changed, undecided)
 }
 
 // Returns a draft in which one more set is new. A line that waits only because part of a set wasn't
@@ -186,32 +167,31 @@ fn change_one(
   order: Order,
   sets: [PartSet],
   undecided: [PartSet],
+  known_missing: Map<Int, List<Text>>,
   edit current: Draft,
 ) -> Draft? {
   claim line.have_same_terms(current.lines, (old current).lines)
   claim if result is some(trial) { line.have_same_terms(trial.lines, order.lines) }
 
   for set in undecided {
-    if current.changed.has(set.replacement) or not current.lines.any(line => waits_on(line, set)) {
+    if current.changed.has(set.replacement)
+        or not current.lines.any(line => line.waits_for_any(set.sources)) {
       continue
     }
 
     trial = draft(depot, order, sets, current.changed.union(Set.of([set.replacement])))
     if trial.stuck_units > current.stuck_units { continue }
 
-    missing = undecided.flat_map(other => missing_members(other, trial.lines))
+    missing = known_missing.get(set.replacement)
+      else undecided.flat_map(other => missing_members(other, trial.lines))
     if missing.is_empty() { return trial }
     for edit line in current.lines {
-      if not waits_on(line, set) { continue }
+      if not line.waits_for_any(set.sources) { continue }
       for part in missing { line.order_with.push_unique(part) }
     }
   }
 
   none
-}
-
-fn waits_on(line: Line, set: PartSet) -> Bool {
-  line.batches.any(batch => batch.waits_for_any(set.sources))
 }
 
 // If these lines use the set's replacement, returns the members that they'd leave unchanged.
@@ -224,45 +204,4 @@ fn missing_members(set: PartSet, lines: [Line]) -> List<Text> {
   set.members
     .filter(member => not pieces.any(piece => member.new_parts.has(piece.part)))
     .map(member => copy member.part)
-}
-
-// ## Holds
-
-fn with_holds(line: Line, scope: Scope) -> Line {
-  claim result.ordered == line.ordered and result.approved_price == line.approved_price
-  claim every batch in result.batches { is_safe(batch, result.approved_price, scope) }
-
-  Line { ..line, batches: line.batches.map(batch => with_hold(batch, line, scope)) }
-}
-
-fn with_hold(take batch: Batch, line: Line, scope: Scope) -> Batch {
-  claim is_safe(result, line.approved_price, scope)
-
-  if not batch.planned().all(piece => piece.fits(scope.depot.catalog, scope.serial)) {
-    batch.put_on_hold(:withdrawn)
-  } else if batch.plans_any(scope.barred) {
-    batch.put_on_hold(:would_mix)
-  } else if batch.unit_price() > line.approved_price {
-    batch.put_on_hold(:approval)
-  }
-
-  batch
-}
-
-// Shipping one new part would leave no way back to the old ones, if another's price were declined.
-fn hold_partners(edit lines: List<Line>, set: PartSet) {
-  is_undecided = lines.any(
-    line => line.batches.any(
-      batch => batch.hold is some(:approval) and batch.plans_any(set.new_parts)
-    )
-  )
-  if not is_undecided { return }
-
-  for edit line in lines {
-    for edit batch in line.batches {
-      if batch.hold is none and batch.plans_any(set.new_parts) {
-        batch.put_on_hold(:partner_approval)
-      }
-    }
-  }
 }

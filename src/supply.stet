@@ -29,7 +29,7 @@ pub fn Depot.reserve(edit self, lines: [Line]) {
 pub data Scope { depot: read Depot, serial: Int, barred: read Set<Text> }
 
 // How many of each part the plan has promised so far.
-type Taken = Map<Text, Int>
+pub type Taken = Map<Text, Int>
 
 fn Scope.left(self, part: Str, taken: Taken) -> Int {
   @depot.listing(part).free - (taken.get(part) else 0)
@@ -45,35 +45,33 @@ pub fn Scope.draft(self, lines: [Line]) -> List<Line> {
   drafted
 }
 
-fn Scope.plan_line(self, line: Line, edit taken: Taken) -> Line {
+pub fn Scope.plan_line(self, line: Line, edit taken: Taken) -> Line {
   claim result.ordered == line.ordered and result.approved_price == line.approved_price
 
   var batches = List<Batch>()
   for unplanned in line.unplanned_batches() {
     var units_left = Int(unplanned.units)
     while units_left > 0 {
-      var batch = @plan_unit(line, unplanned, taken)
-      batch.units = @repeats(batch, units_left, taken)
-      for piece in batch.ready {
-        taken.get_or_insert(piece.part, 0) += piece.quantity * batch.units
-      }
-
+      unit = @plan_unit(line, unplanned, taken)
+      batch = @promise(unit, units_left, edit taken)
       units_left -= batch.units
       batches.push(batch)
     }
   }
 
-  Line { ..line, batches, order_with: [] }
+  Line { ..line, batches, quoted_price: none, order_with: [] }
 }
 
-// Returns how many units can be supplied just as this one is, before some part runs short.
-fn Scope.repeats(self, unit: Batch, most: Count, taken: Taken) -> Count {
+// Takes the stock for as many units as can be supplied just as this one is, and returns them.
+pub fn Scope.promise(self, take unit: Batch, most: Count, edit taken: Taken) -> Batch {
   var units = Int(most)
   for piece in unit.ready {
     units = min(units, @left(piece.part, taken) / line.count_of(unit.ready, piece.part))
   }
 
-  Count.of(units) else panic("there's stock for the unit that was planned")
+  unit.units = Count.of(units) else panic("there's stock for the unit that was planned")
+  for piece in unit.ready { taken.get_or_insert(piece.part, 0) += piece.quantity * units }
+  unit
 }
 
 // Which successors a unit may be given.
@@ -82,7 +80,7 @@ type Successors = any_generation | newest_only | no_successors
 // If the usual choice costs what a sales engineer has declined, the newest parts may cost less.
 // Failing that, the unit waits for just what it's owed, as does one whose replacement was
 // withdrawn.
-fn Scope.plan_unit(self, line: Line, unplanned: Batch, taken: Taken) -> Batch {
+pub fn Scope.plan_unit(self, line: Line, unplanned: Batch, taken: Taken) -> Batch {
   if not unplanned.owed.all(piece => piece.fits(@depot.catalog, @serial)) {
     return Batch { ..unplanned, waiting: unplanned.owed }
   }
@@ -93,6 +91,13 @@ fn Scope.plan_unit(self, line: Line, unplanned: Batch, taken: Taken) -> Batch {
   }
 
   @supply_owed(unplanned, :no_successors, taken)
+}
+
+// Plans the same parts for this unit, and works out afresh which of them are ready.
+pub fn Scope.restock(self, planned: Batch, taken: Taken) -> Batch {
+  var unit = planned.unplanned()
+  for piece in line.joined(planned.planned()) { @supply(edit unit, piece, :no_successors, taken) }
+  unit
 }
 
 fn Scope.supply_owed(self, unplanned: Batch, successors: Successors, taken: Taken) -> Batch {

@@ -1,0 +1,198 @@
+// Holds back the units that mustn't ship, and gives their stock to the rest of the order.
+import ./catalog { Catalog, Money }
+import ./line { Batch, Hold, Line }
+import ./part_sets { PartSet }
+import ./supply { Scope, Taken }
+
+// The `paused` parts may be planned, but can't be ready yet. The machine has been sent no new part
+// of the `unstarted_sets`, so those can still stay old.
+pub data Rules { scope: Scope, paused: Set<Text>, unstarted_sets: List<PartSet> }
+
+// Turns a draft, in which every unit has its stock, into a plan.
+pub fn Rules.apply(self, draft: [Line]) -> List<Line> {
+  claim line.have_same_terms(result, draft)
+  claim every line in result {
+    every batch in line.batches { @is_safe(batch, line.approved_price) }
+  }
+
+  has_holds = draft.any(line => line.batches.any(batch => @own_hold(batch, line) is not none))
+  var lines = if has_holds { @share_stock(draft) } else { copy draft }
+
+  // Nothing unsafe gets past this, however the stock was shared.
+  for edit line in lines { @hold_units(edit line) }
+  lines
+}
+
+fn Rules.hold_units(self, edit line: Line) {
+  claim line.ordered == (old line).ordered and line.approved_price == (old line).approved_price
+  claim every batch in line.batches { @is_safe(batch, line.approved_price) }
+
+  for at in 0..line.batches.size {
+    if @own_hold(line.batches[at], line) is some(reason) { line.batches[at].put_on_hold(reason) }
+  }
+}
+
+// Returns why this unit can't ship, whatever becomes of the order's other units.
+fn Rules.own_hold(self, batch: Batch, line: Line) -> Hold? {
+  if not batch.planned().all(piece => piece.fits(@scope.depot.catalog, @scope.serial)) {
+    :withdrawn
+  } else if batch.plans_any(@scope.barred) or batch.plans_any(@paused) {
+    :would_mix
+  } else if batch.unit_price() > line.approved_price {
+    :approval
+  } else {
+    none
+  }
+}
+
+// ## Sets that wait for approval
+//
+// If a unit with a set's new part needs approval, the set is pending, and every unit with one of
+// its new parts is held. Shipping one would leave no way back to the old parts after a decline.
+
+fn Rules.share_stock(self, draft: [Line]) -> List<Line> {
+  claim line.have_same_terms(result, draft)
+
+  var lines = copy draft, pending = List<PartSet>()
+  @replan(edit lines, pending)
+  @hold_sets(@unstarted_sets, edit lines, edit pending)
+
+  // A set may have needed approval only for want of stock that another has since given up. So each
+  // is tried again, for as long as that leaves fewer pending.
+  while pending.size > 1 {
+    tried = copy pending
+    for at, set in tried {
+      pending.retain(other => other.replacement != set.replacement)
+      @replan(edit lines, pending)
+      @hold_sets(tried[at..at + 1], edit lines, edit pending)
+      @hold_sets(@unstarted_sets, edit lines, edit pending)
+    }
+
+    if pending.size >= tried.size { break }
+  }
+
+  lines
+}
+
+// Makes those of the sets that need approval pending, one at a time.
+fn Rules.hold_sets(self, sets: [PartSet], edit lines: List<Line>, edit pending: List<PartSet>) {
+  claim line.have_same_terms(lines, old lines)
+
+  while sets.first_where(set => not pending.has(set) and @needs_approval(lines, set)) is some(set) {
+    pending.push(set)
+    @replan(edit lines, pending)
+  }
+}
+
+fn Rules.needs_approval(self, lines: [Line], set: PartSet) -> Bool {
+  lines.any(
+    line => line.batches.any(
+      batch => batch.hold is some(:approval) and batch.plans_any(set.new_parts)
+    )
+  )
+}
+
+// ## Planning around held units
+
+fn Rules.replan(self, edit lines: List<Line>, pending: [PartSet]) {
+  claim line.have_same_terms(lines, old lines)
+
+  pending_parts = Set.of(pending.flat_map(set => set.new_parts.keys()))
+  var taken = Taken()
+  for edit line in lines { @replan_line(edit line, pending_parts, edit taken) }
+}
+
+fn Rules.replan_line(self, edit line: Line, pending_parts: Set<Text>, edit taken: Taken) {
+  claim line.ordered == (old line).ordered and line.approved_price == (old line).approved_price
+
+  // A pending set's units will all take their stock at once. So its lines keep the quotes that they
+  // had before it was held.
+  if not line.batches.any(batch => batch.plans_any(pending_parts)) { @quote(edit line, copy taken) }
+
+  var batches = List<Batch>()
+  for quoted in line.batches {
+    var units_left = Int(quoted.units)
+    while units_left > 0 {
+      unit = @replan_unit(quoted, line, pending_parts, taken)
+      batch = @scope.promise(unit, units_left, edit taken)
+      units_left -= batch.units
+      add_batch(edit batches, batch)
+    }
+  }
+
+  line.batches = batches
+  if not @unstarted_sets.any(set => line.waits_for_any(set.sources)) { line.order_with = [] }
+}
+
+// Plans the line as it would be if its units all took their stock, and asks a price that covers it.
+fn Rules.quote(self, edit line: Line, take taken: Taken) {
+  line.batches = @scope.plan_line(line, edit taken).batches
+  @hold_units(edit line)
+  line.quoted_price = line.highest_unapproved_price()
+}
+
+// A unit has the stock that held units have left, unless that would get it held too. Then it stays
+// with the parts that it was quoted.
+fn Rules.replan_unit(
+  self,
+  quoted: Batch,
+  line: Line,
+  pending_parts: Set<Text>,
+  taken: Taken,
+) -> Batch {
+  is_pending = quoted.plans_any(pending_parts)
+  if not is_pending {
+    unit = @scope.plan_unit(line, quoted.unplanned(), taken)
+    if @own_hold(unit, line) is none and not unit.plans_any(pending_parts) { return unit }
+  }
+
+  var unit = quoted
+  if @own_hold(quoted, line) is some(reason) {
+    unit.put_on_hold(reason)
+  } else if is_pending {
+    unit.put_on_hold(:partner_approval)
+  } else {
+    unit = @scope.restock(quoted, taken)
+  }
+
+  unit
+}
+
+// Joins it to the last one, if their units are alike.
+fn add_batch(edit batches: List<Batch>, take batch: Batch) {
+  if edit batches.last() is some(last) and last == (Batch { ..batch, units: last.units }) {
+    last.units += batch.units
+  } else {
+    batches.push(batch)
+  }
+}
+
+// ## Terms for the claims
+
+// Only units that are marked as withdrawn may even show a piece that doesn't fit.
+pub spec fn fits_machine(batch: Batch, catalog: Catalog, serial: Int) -> Bool {
+  line.all_fit(batch.ready, catalog, serial)
+    and (batch.hold is some(:withdrawn) or line.all_fit(batch.waiting, catalog, serial))
+}
+
+pub spec fn is_within(batch: Batch, limit: Money) -> Bool {
+  batch.ready.is_empty()
+    or line.cost_in_cents(batch.shipped + batch.ready + batch.waiting) <= limit.units
+}
+
+spec fn avoids(batch: Batch, parts: Set<Text>) -> Bool {
+  every piece in batch.ready { not parts.has(piece.part) }
+}
+
+pub spec fn none_ready(lines: [Line], parts: Set<Text>) -> Bool {
+  every line in lines {
+    every batch in line.batches { avoids(batch, parts) }
+  }
+}
+
+spec fn Rules.is_safe(self, batch: Batch, limit: Money) -> Bool {
+  fits_machine(batch, @scope.depot.catalog, @scope.serial)
+    and is_within(batch, limit)
+    and avoids(batch, @scope.barred)
+    and avoids(batch, @paused)
+}
