@@ -171,6 +171,32 @@ fn History.ship(edit self, id: Int, picks: [Pick]) {
 // With enough stock and every price approved, all that's left is what can never ship.
 fn History.finish(edit self) {
   for part in parts { @change_stock(part, 10_000) }
+  while @advance_orders() {}
+
+  @look()
+  for order in @orders {
+    // A partway order that can't finish puts off another's approval for good.
+    has_unasked_price = order.lines.any(
+      line => line.supply.any(
+        batch => batch.hold is some(:would_mix) and batch.unit_price > line.approved_price
+      )
+    )
+    for batch in order.lines.flat_map(line => copy line.supply) {
+      expect batch.waiting.is_empty()
+        or batch.hold is some(:withdrawn | :would_mix)
+        or (batch.hold is some(:partner_approval) and has_unasked_price)
+    }
+  }
+
+  for part, stock in @diary.stock {
+    expect @shop.ann.get("/parts/{part}").int_at("stock") == stock
+  }
+}
+
+// Approves and ships all that it can of each order. Returns whether it shipped anything, since that
+// may release an earlier order.
+fn History.advance_orders(edit self) -> Bool {
+  var has_shipped = false
   for at in 0..@orders.size {
     id = @orders[at].heading.value.id
     loop {
@@ -179,19 +205,12 @@ fn History.finish(edit self) {
         @decide(id, line, is_approved: true)
       } else if not order.ready.is_empty() {
         @ship(id, order.ready)
+        has_shipped = true
       } else {
-        open =
-          order.lines.filter(line => line.status != :canceled).flat_map(line => copy line.supply)
-        expect open.all(
-          batch => batch.waiting.is_empty() or batch.hold is some(:withdrawn | :would_mix)
-        )
         break
       }
     }
   }
 
-  @look()
-  for part, stock in @diary.stock {
-    expect @shop.ann.get("/parts/{part}").int_at("stock") == stock
-  }
+  has_shipped
 }

@@ -86,10 +86,18 @@ fn Rules.hold_sets(self, sets: [PartSet], edit lines: List<Line>, edit pending: 
 
 fn Rules.needs_approval(self, lines: [Line], set: PartSet) -> Bool {
   lines.any(
-    line => line.batches.any(
-      batch => batch.hold is some(:approval) and batch.plans_any(set.new_parts)
-    )
+    line => line.batches.any(batch => batch.plans_any(set.new_parts) and @will_ask(batch, line))
   )
+}
+
+// A unit with a paused part isn't asked about yet, but may be declined once it is.
+fn Rules.will_ask(self, batch: Batch, line: Line) -> Bool {
+  match batch.hold {
+    some(:approval) => true
+    some(:would_mix) =>
+      not batch.plans_any(@scope.barred) and batch.unit_price() > line.approved_price
+    else => false
+  }
 }
 
 // ## Planning around held units

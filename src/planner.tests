@@ -143,6 +143,15 @@ test "once an order has shipped an old part, it gets no new one" {
   expect planned(edit depot, order) == ["1x(A?)", "1x(B?)", "1x(B2?)[would_mix]"]
 }
 
+test "a price that's put off by a partway order still holds its partners in another set" {
+  sets = pair() + [replacement(2, "A2 > A3; C > C2")]
+  var depot = depot_with(sets, [("B2", 9), ("C2", 9), ("BOLT", 9)])
+  depot.listings["A3"] = Listing { price: 2000, free: 9 }
+  var order = order_of([("A2", 1), ("C", 1)])
+  _ = order.partway_sets.add(1)
+  expect planned(edit depot, order) == ["1x(A3?)[would_mix]", "1x(C2?)[partner_approval]"]
+}
+
 test "once a machine has been sent a new part, it gets no old one" {
   var depot = depot_with(pair(), new_stock + [("B", 9)]), order = order_of([("B", 1)])
   _ = order.sent_to_machine.add("A2")
