@@ -230,5 +230,6 @@ pub fn all_orders() -> sql.Rows<Orders> { Orders.rows().read_only() }
 pub fn all_shipment_pieces() -> sql.Rows<ShipmentPieces> { ShipmentPieces.rows().read_only() }
 pub fn all_lines() -> sql.Writable<Lines, sql.Everyone> { Lines.rows() }
 
-pub const catalog_tables =
-  tables.plain(["part", "replacement", "replacement_piece", "replacement_serials"])
+pub const catalog_tables = tables.plain([
+  "part", "part_to_replan", "replacement", "replacement_piece", "replacement_serials",
+])

@@ -52,6 +52,20 @@ pub fn replan(edit tx: Tx, parts: [Text]) {
   }
 }
 
+// Renews the plans that an earlier release made by other rules, one family in each transaction.
+pub fn replan_outdated() {
+  while db.transaction(replan_one_outdated) {}
+}
+
+// Returns false if there's none left.
+fn replan_one_outdated(edit tx: Tx) -> Bool {
+  part = tx.one<Text>("select part from part_to_replan order by part limit 1") else return false
+  related = family.load(edit tx, [part])
+  tx.execute("delete from part_to_replan where part = any({related.parts})")
+  replan(edit tx, [part])
+  true
+}
+
 fn open_lines(parts: [Text]) -> sql.Rows<access.Lines> {
   access.all_lines().where("is_open and part = any({parts})").read_only()
 }

@@ -175,5 +175,14 @@ pub Migrations is db.Schema {
         alter table replacement add withdrawn_at timestamptz
         """,
     ),
+    // These parts' lines are planned again at startup. Fill it again whenever the planner's rules
+    // change.
+    db.step(
+      "create_part_to_replan",
+      """
+        create table part_to_replan (part text primary key references part);
+        insert into part_to_replan select distinct part from order_line where is_open
+        """,
+    ),
   ]
 }

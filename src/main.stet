@@ -10,6 +10,7 @@ import server/db { Db, Tx }
 import server/http
 import ./access { Role }
 import ./accounts
+import ./backlog
 import ./database
 import ./parts
 import ./shipments
@@ -49,6 +50,7 @@ fn main() {
   // handler has checked is still true when it commits.
   var opened = db.open_from_settings(db.all_serializable(), db.plain_of<database.Migrations>)
   opened.migrate<database.Migrations>()
+  with Db = opened { backlog.replan_outdated() }
 
   // Up to four cores serve requests. They share what's created above, and the database's
   // connections. Each has its own copy of anything that's created inside this call.

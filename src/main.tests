@@ -1,6 +1,7 @@
 // These tests run the real server beside an empty database, on a simulated network and clock.
 import error
 import json
+import sql
 import tasks
 import server/access_test { Customer }
 import server/db { Db, Schema }
@@ -585,6 +586,41 @@ test "two packers at once can't leave one order partway and start another on the
     })
 
     expect statuses.sorted() == [201, 409]
+  })
+}
+
+test "a plan that an earlier release stored is renewed before anything ships" {
+  // Order 1 has shipped one A and has another ready, and order 2 has B2 ready.
+  old_rows: sql.Sql = """
+    insert into part values ('A', 'A', 10, 1), ('B', 'B', 10, 0), ('A2', 'A2', 10, 9), ('B2', 'B2', 10, 9);
+    insert into replacement default values;
+    insert into replacement_serials values (1, 0, 0, 999);
+    insert into replacement_piece values (1, 0, 'A', 'A2', 1, false), (1, 1, 'B', 'B2', 1, false);
+    insert into machine values (7, 1);
+    insert into spare_order (serial, customer_id, reference) values (7, 1, ''), (7, 1, '')
+    """
+  a = `[{"part":"A","quantity":1,"price":10.00,"via":[]}]`
+  ready = `{"units":1,"shipped":[],"owed":PIECES,"ready":PIECES,"waiting":[]}`.replace("PIECES", a)
+  shipped = `{"units":1,"shipped":PIECES,"owed":[],"ready":[],"waiting":[]}`.replace("PIECES", a)
+  first = "\{\"batches\":[{shipped},{ready}],\"order_with\":[]}"
+  second = "\{\"batches\":[{ready.replace("A", "B2")}],\"order_with\":[]}"
+  inserts: List<sql.Sql> = [
+    old_rows,
+    """
+      insert into order_line values
+        (1, 1, 'A', 2, 10, {first}::text::jsonb, true, true, 10, null, false),
+        (2, 1, 'B2', 1, 10, {second}::text::jsonb, true, true, 10, null, false)
+      """,
+    "insert into shipment (order_id) values (1)",
+    "insert into shipment_line values (1, 1, 1, 0, 1)",
+    "insert into shipment_piece values (1, 1, 1, 0, 'A', 1, 10, '[]')",
+  ]
+
+  test_db.run(main, database.Migrations.steps[..14], inserts: inserts, () => {
+    shop = open_shop()
+    expect shop.plan(1) == ["1x(A!) 1x(A)"] and shop.plan(2) == ["1x(B2?)[would_mix]"]
+    expect shop.ship(2, [(1, "B2", 1)]).text_at("code") == "not_ready"
+    expect test_db.rows("select part from part_to_replan").is_empty()
   })
 }
 
