@@ -110,6 +110,36 @@ def widest_kit(shop):
     shipped = timed("shipping 200 of those lines", shop.warehouse, "POST", f"/orders/{id}/shipments",
                     {"pieces": ready})
     assert [line["filled"] for line in shipped["lines"]] == [10_000] * 200
+    timed("holding the rest for approval", shop.sales, "PUT", "/parts/W0/price", {"price": 1000})
+    assert ok(customer, "GET", f"/orders/{id + 1}")["ready"] == []
+
+
+def partway_backlog(shop):
+    customer = shop.add_customer(5)
+    shop.add_parts(["P", "Q"], 100, stock=1_000_000)
+    shop.add_parts(["P2", "Q2"], 100, stock=1_000_000_000)
+    ok(shop.engineer, "POST", "/replacements", {"swaps": [swap("P", ["P2"]), swap("Q", ["Q2"])]})
+    new = order(5, ["P2", "Q2"] * 100, 10_000)
+    first, *_ = [ok(customer, "POST", "/orders", new)["id"] for _ in range(24)]
+    last = ok(customer, "POST", "/orders", order(5, ["P", "Q"] * 100, 10_000))
+    path = f"/orders/{last['id']}/shipments"
+    timed("holding 4,800 lines", shop.warehouse, "POST", path, {"pieces": last["ready"][:1]})
+    assert ok(customer, "GET", f"/orders/{first}")["ready"] == []
+    timed("releasing them", shop.warehouse, "POST", path, {"pieces": last["ready"][1:]})
+    assert len(ok(customer, "GET", f"/orders/{first}")["ready"]) == 200
+
+
+def most_sets(shop):
+    customer = shop.add_customer(6)
+    old = [f"S{n}" for n in range(200)]
+    shop.add_parts(old, 10)
+    shop.add_parts([f"{part}-2" for part in old], 20, stock=5)
+    for pair in zip(old[::2], old[1::2]):
+        ok(shop.engineer, "POST", "/replacements",
+           {"swaps": [swap(part, [f"{part}-2"]) for part in pair]})
+    placed = timed("100 sets that all need approval", customer, "POST", "/orders",
+                   order(6, old, 10_000))
+    assert [line["asked_price"] for line in placed["lines"]] == [20] * 200
 
 
 def longest_chain(shop):
@@ -156,7 +186,7 @@ try:
             servers.append(subprocess.Popen([os.environ["PROGRAM"]], env=settings, stderr=log))
         wait_until_up(port)
     shop = Shop()
-    for check in (full_backlog, widest_kit, longest_chain, races):
+    for check in (full_backlog, widest_kit, partway_backlog, most_sets, longest_chain, races):
         check(shop)
 finally:
     for server in servers:
