@@ -1,6 +1,6 @@
 // Holds back the units that mustn't ship, and gives their stock to the rest of the order.
 import ./catalog { Catalog, Money }
-import ./line { Batch, Hold, Line }
+import ./line { Batch, Hold, Line, joined }
 import ./part_sets { PartSet }
 import ./supply { Scope, Taken }
 
@@ -161,6 +161,8 @@ fn Rules.replan_unit(
     unit.put_on_hold(:partner_approval)
   } else {
     unit = @scope.restock(quoted, taken)
+    unit.ready = joined(unit.ready)
+    unit.waiting = joined(unit.waiting)
   }
 
   unit

@@ -95,9 +95,15 @@ pub fn Scope.plan_unit(self, line: Line, unplanned: Batch, taken: Taken) -> Batc
 
 // Plans the same parts for this unit, and works out afresh which of them are ready.
 pub fn Scope.restock(self, planned: Batch, taken: Taken) -> Batch {
-  var unit = planned.unplanned()
-  for piece in line.joined(planned.planned()) { @supply(edit unit, piece, :no_successors, taken) }
-  unit
+  claim every weights: Weights {
+    if is_balanced(@depot.catalog, @serial, weights) {
+      planned_weight(result, weights) == planned_weight(planned, weights)
+    }
+  }
+
+  unit =
+    @supply_owed(Batch { ..planned.unplanned(), owed: planned.planned() }, :no_successors, taken)
+  Batch { ..unit, owed: planned.owed }
 }
 
 fn Scope.supply_owed(self, unplanned: Batch, successors: Successors, taken: Taken) -> Batch {
