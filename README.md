@@ -13,6 +13,8 @@ database at http://127.0.0.1:8080:
     stet run
 
 In production, set `DATABASE_URL`, and `HOST`, `PORT` and `HOSTS` as needed. Copies can share a database.
+A release that changes the planning rules plans every open line again when it first starts, before it
+serves. Stop the older copies first, or they may go on storing plans by their own rules.
 
 In another shell, with the same `ADMIN_TOKEN` and a new database:
 
@@ -80,14 +82,24 @@ change over. A group that can't ship has a `hold`:
 | Hold | Why | What to do |
 |-|-|-|
 | `approval` | It costs more than was ordered or approved | Sales decides |
-| `partner_approval` | A part that it's changed with waits for approval | Sales decides on that line |
-| `would_mix` | It would make a mix of old and new | Approve a declined price, or cancel and order again |
+| `partner_approval` | A part that it's changed with waits for approval | Sales decides on that line, once it's asked |
+| `would_mix` | It would make a mix of old and new | Ship or cancel the old parts that the machine's other order still owes. Otherwise approve a declined price, or cancel and order again |
 | `withdrawn` | It has partly shipped, by a replacement that was withdrawn | Cancel and order again |
+
+A held unit keeps no stock, so other lines may have its pieces ready until the hold ends. A line's
+`asked_price` is what its dearest unit would cost once it's approved. It's asked again if that cost
+rises, as when another line's hold begins or ends and less stock is left for this one. Rarely, the
+approval itself does that, if two sets on one order both wait for approval and need the same scarce part.
+
+"Never a mix" has a limit, since the service can't know what's installed. It covers one order's
+shipments. It holds a machine's new parts while one of its orders has shipped an old part of the set and
+still owes one, and bars the old parts once the machine has been sent a new one. But old parts from an
+order that owes no more of them, even because a line was canceled, don't stop a later change-over.
 
 An order may have 200 lines of 10,000 units, and a customer 5,000 open lines. One part may have 100
 entries in its tree of successors, and become 100,000 pieces. Each change plans all the open lines of
-related parts again: for 5,000 lines that took under a second with a kit of three parts, and about
-three seconds with one of 99. A change that outruns the server's limits on time or memory fails, and
+related parts again: for 5,000 lines that took under a second with a kit of three parts, and two
+to five seconds with one of 99. A change that outruns the server's limits on time or memory fails, and
 saves nothing.
 
 ## What's proved, and what isn't
@@ -97,7 +109,8 @@ call, by a last step that holds back any unit that would break one:
   a unit that's held as `withdrawn` may still show another, and none of that unit is ready.
 - For each set of parts that was found, old and new are never ready together. No old part is ready
   once the machine has been sent a new one, and no new part once the order has shipped an old one.
-  Finding the sets, and what has been sent, is only tested.
+  Nor is a new part ready while an order is known to be partway through the old set, unless the machine
+  has already been sent one. Finding the sets, what has been sent and who is partway is only tested.
 - No unit has a piece ready if it costs more than the line's approved price. Planning changes neither
   that price nor what was ordered. A decision moves it only if it's an approval, to the price named.
 
@@ -109,7 +122,9 @@ Proved, of a unit's pieces:
 Checked at run time: plans promise no more than the stock. The database refuses negative stock, a change
 to an original line or a shipped piece, and an approved price with no recorded approval.
 
-Only tested: that what can ship does become ready, old stock first; that stored plans are renewed after
-every change; that a line's units add up; each piece's `via`; packing lists; roles, and keeping customers apart; races and
-retries. Random histories on the server are checked against a separate audit of the rules, and
-test/largest.py runs the largest inputs and races two copies of the built program.
+Only tested: that what can ship does become ready, old stock first; that a held unit keeps no stock; that
+one approval is enough for a line; that stored plans are renewed after every change and an upgrade; that
+a line's units add up; each piece's `via`; packing lists; roles, and keeping customers apart; races and
+retries. Random histories on the server are checked against a separate audit of the rules, random orders
+check what held units leave to other lines, and test/largest.py runs the largest inputs and races two
+copies of the built program.
