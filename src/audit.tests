@@ -1,7 +1,7 @@
 // Checks the rules against what callers are shown. It's written from SPEC.md, is slow and plain,
 // and calls none of the code that it checks.
-import ./catalog { Money, Replacement, Swap }
-import ./line { Piece }
+import ./catalog { ListPrice, Money, Replacement, Swap }
+import ./line { Ordered, Piece }
 import ./order_view { LineView, OrderView }
 
 // What a test has done, by its own account. Lines are known by their order's id and their number.
@@ -9,8 +9,12 @@ pub data Diary {
   live: List<Replacement> = [],
   withdrawn: List<Replacement> = [],
   stock: Map<Text, Int> = Map(),
+  prices: Map<Text, ListPrice> = Map(),
+  ordered: Map<Int, List<Ordered>> = Map(),
   approved: Map<(Int, Int), Money> = Map(),
   shipped: List<Shipped> = [],
+  // What the packing lists have counted as filled.
+  filled: Map<(Int, Int), Int> = Map(),
 }
 
 // A piece from a packing list.
@@ -18,6 +22,7 @@ pub data Shipped { order_id: Int, serial: Int, line: Int, piece: Piece }
 
 pub fn Diary.audit(self, orders: [OrderView]) {
   for order in orders {
+    expect @ordered.get(order.heading.value.id) == order.lines.map(line => copy line.ordered)
     @audit_sets(order, orders)
     for line in order.lines {
       @audit_line(order.heading.value.id, order.heading.value.serial, line)
@@ -50,6 +55,7 @@ fn Diary.audit_line(self, order_id: Int, serial: Int, line: LineView) {
   packed = @shipped
     .filter(sent => sent.order_id == order_id and sent.line == line.number)
     .map(sent => sent.piece)
+  expect line.filled == (@filled.get((order_id, line.number)) else 0)
   expect line.filled <= @covered(ordered.part, packed, 0).0
   expect packed.sum(piece => piece.quantity)
     == line.supply.sum(batch => batch.units * batch.shipped.sum(piece => piece.quantity))

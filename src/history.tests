@@ -2,7 +2,8 @@
 import json
 import random { Rng }
 import ./audit { Diary, Shipped }
-import ./catalog { Replacement, SerialRange }
+import ./catalog { ListPrice, Replacement, SerialRange }
+import ./line { Ordered, Quantity }
 import ./order_view { OrderView, Pick }
 import ./samples
 import ./scene { Shop }
@@ -33,7 +34,9 @@ fn History.new(take shop: Shop, seed: u64) -> History {
   var history = History { shop, rng: random.new(seed) }
   for part in parts {
     // Newer parts cost less, so that only some replacements need approval.
-    history.shop.add_part(part, if part.size == 1 { 40 } else { 15 })
+    price = if part.size == 1 { 40 } else { 15 }
+    history.shop.add_part(part, price)
+    history.diary.prices[part] = ListPrice(price)
     history.change_stock(part, history.rng.below(4))
   }
 
@@ -72,30 +75,42 @@ fn History.look(edit self) {
   @diary.audit(@orders)
 }
 
-fn History.any_part(edit self) -> Text {
-  // The first few are the oldest, and are the ones that customers mostly order.
-  parts[@rng.below(if @rng.below(3) == 0 { parts.size } else { 4 })]
+fn any_lines(edit rng: Rng, most: Int) -> List<(Str, Int)> {
+  var wanted = List<(Str, Int)>()
+  for _ in 0..=rng.below(most) {
+    // The first few are the oldest, and are the ones that customers mostly order.
+    part = parts[rng.below(if rng.below(3) == 0 { parts.size } else { 4 })]
+    wanted.push((part, 1 + rng.below(3)))
+  }
+
+  wanted
 }
 
 fn History.take_step(edit self) {
-  match @rng.below(20) {
+  match @rng.below(22) {
     0..=3 => @record_any()
     4..=6 => @place_any()
     7..=9 => @change_stock(parts[@rng.below(parts.size)], @rng.below(9) - 2)
-    10 => expect @shop.set_price(parts[@rng.below(parts.size)], @rng.below(60)).status() == 200
+    10 => @set_price(parts[@rng.below(parts.size)], @rng.below(60))
     11 => @withdraw()
+    12 => @record_any(corrects: @rng.choice(@diary.live)?.id)
+    13 => @add_lines()
     else => @work_on_any()
   }
 }
 
-fn History.record_any(edit self) {
+fn History.record_any(edit self, corrects: Int? = none) {
   (swaps, range) = (menu[@rng.below(menu.size)], serial_ranges[@rng.below(serial_ranges.size)])
-  @record(swaps, range)
+  @record(swaps, range, corrects)
 }
 
-fn History.record(edit self, swaps: Str, range: SerialRange) {
-  reply = @shop.replace(swaps, [range])
+fn History.record(edit self, swaps: Str, range: SerialRange, corrects: Int? = none) {
+  reply = @shop.replace(swaps, [range], corrects)
   if reply.status() == 409 { return }
+  if @diary.live.find_where(each => each.id == corrects) is some(at) {
+    @diary.withdrawn.push(@diary.live.remove(at))
+  }
+
   @diary.live.push(Replacement {
     id: reply.int_at("id"),
     serials: [range],
@@ -111,13 +126,42 @@ fn History.withdraw(edit self) {
 }
 
 fn History.place_any(edit self) {
-  var wanted = List<(Text, Int)>()
-  for _ in 0..=@rng.below(4) { wanted.push((@any_part(), 1 + @rng.below(3))) }
-  @place(wanted.map(((part, quantity)) => (part[..], quantity)), 100 + 100 * @rng.below(2))
+  wanted = any_lines(edit @rng, most: 4)
+  @place(wanted, 100 + 100 * @rng.below(2))
 }
 
 fn History.place(edit self, wanted: [(Str, Int)], serial: Int) {
-  @orders.push(@shop.view(@shop.order(wanted, serial)))
+  id = @shop.order(wanted, serial)
+  @note_ordered(id, wanted)
+  @orders.push(@shop.view(id))
+}
+
+// Adds what an order's lines say is missing from a set, or else anything.
+fn History.add_lines(edit self) {
+  order: OrderView = copy (@rng.choice(@orders) else return)
+  id = order.heading.value.id
+  missing = order.lines.flat_map(line => copy line.order_with)
+  wanted = if missing.is_empty() {
+    any_lines(edit @rng, most: 2)
+  } else {
+    parts.filter(part => missing.has(part)).map(part => (part, 1))
+  }
+
+  is_open = order.lines.any(line => line.status is not :filled | :canceled)
+  expect @shop.add_lines(id, wanted).status() == if is_open { 201 } else { 409 }
+  if is_open { @note_ordered(id, wanted) }
+}
+
+fn History.note_ordered(edit self, id: Int, wanted: [(Str, Int)]) {
+  for (part, quantity) in wanted {
+    ordered = Ordered { part, quantity: Quantity(quantity), unit_price: @diary.prices[part] }
+    @diary.ordered.get_or_insert(id, []).push(ordered)
+  }
+}
+
+fn History.set_price(edit self, part: Str, price: Int) {
+  expect @shop.set_price(part, price).status() == 200
+  @diary.prices[part] = ListPrice(price)
 }
 
 fn History.change_stock(edit self, part: Str, change: Int) {
@@ -133,9 +177,25 @@ fn History.work_on_any(edit self) {
   if line.asked_price is not none { return @decide(id, line, is_approved: @rng.below(3) > 0) }
   if @rng.below(12) == 0 and line.status is :waiting | :ready {
     expect @shop.ann.post("/orders/{id}/lines/{line.number}/cancel", "").status() == 200
-  } else if @rng.choice(order.ready) is some(pick) {
-    @ship(id, [Pick { ..copy pick, quantity: 1 + @rng.below(pick.quantity) }])
+  } else if not order.ready.is_empty() {
+    @ship(id, any_picks(edit @rng, order.ready))
   }
+}
+
+// Half of the time it's one pick. Otherwise it's up to four, which may name a piece twice.
+fn any_picks(edit rng: Rng, ready: [Pick]) -> List<Pick> {
+  var left = copy ready, picks = List<Pick>()
+  for _ in 0..(if rng.below(2) == 0 { 1 } else { 2 + rng.below(3) }) {
+    if left.is_empty() { break }
+    pick = left.remove(rng.below(left.size))
+    quantity = 1 + rng.below(pick.quantity)
+    picks.push(Pick { ..pick, quantity })
+    if quantity < pick.quantity {
+      left.push(Pick { ..pick, quantity: pick.quantity - quantity })
+    }
+  }
+
+  picks
 }
 
 fn History.decide(edit self, id: Int, line: order_view.LineView, is_approved: Bool) {
@@ -166,6 +226,22 @@ fn History.ship(edit self, id: Int, picks: [Pick]) {
 
   expect list.lines.sum(line => line.pieces.sum(piece => piece.quantity))
     == picks.sum(pick => pick.quantity)
+
+  // Each piece is listed under the line that it was picked for, as that line was ordered.
+  for pick in picks {
+    packed = list.lines.first_where(line => line.number == pick.line) else panic("it's listed")
+    expect packed.ordered == @diary.ordered[id][pick.line - 1]
+    expect packed.pieces.filter(piece => piece.part == pick.part).sum(piece => piece.quantity)
+      == picks
+        .filter(each => each.line == pick.line and each.part == pick.part)
+        .sum(each => each.quantity)
+  }
+
+  for line in list.lines {
+    edit filled = @diary.filled.get_or_insert((id, line.number), 0)
+    filled += line.filled_now
+    expect line.filled == filled
+  }
 }
 
 // With enough stock and every price approved, all that's left is what can never ship.

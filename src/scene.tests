@@ -64,20 +64,26 @@ pub fn Shop.set_price(self, number: Str, price: Int) -> Reply {
 }
 
 // `swaps` is in the form that samples.swaps reads.
-pub fn Shop.replace(self, swaps: Str, serials: [SerialRange] = []) -> Reply {
+pub fn Shop.replace(self, swaps: Str, serials: [SerialRange] = [], corrects: Int? = none) -> Reply {
   var body = json.object().put("swaps", samples.swaps(swaps))
+  if corrects is some(id) { body = body.int("corrects", id) }
   if not serials.is_empty() { body = body.put("serials", serials) }
   @engineer.post("/replacements", body.finish())
 }
 
-pub fn order(buyer: TestClient, lines: [(Str, Int)], serial: Int = 100) -> Reply {
+fn lines_field(lines: [(Str, Int)]) -> Text {
   wanted = lines.map(
     ((part, quantity)) => json.object().text("part", part).int("quantity", quantity).finish()
   )
-  buyer.post(
-    "/orders",
-    "\{\"serial\":{serial},\"reference\":\"PO 7\",\"lines\":[{wanted.join(",")}]}",
-  )
+  "\"lines\":[{wanted.join(",")}]"
+}
+
+pub fn order(buyer: TestClient, lines: [(Str, Int)], serial: Int = 100) -> Reply {
+  buyer.post("/orders", "\{\"serial\":{serial},\"reference\":\"PO 7\",{lines_field(lines)}}")
+}
+
+pub fn Shop.add_lines(self, order_id: Int, lines: [(Str, Int)]) -> Reply {
+  @ann.post("/orders/{order_id}/lines", "\{{lines_field(lines)}}")
 }
 
 // Places an order for ann, and returns its id.
