@@ -5,12 +5,14 @@ import ./access
 import ./catalog { Catalog, ListPrice }
 import ./family
 import ./line_rows { LineRow }
-import ./part_sets { PartSet }
-import ./planner { Order }
+import ./planner
+import ./progress { Address, Progress }
 import ./supply { Depot, Listing }
 
 data PartRow is Row { number: Text, price: ListPrice, stock: Size }
 data OpenOrder is Row { id: Int, serial: Int, line_count: Int }
+
+fn OpenOrder.address(self) -> Address { Address { order_id: @id, serial: @serial } }
 
 // Plans every open line in these parts' families afresh, oldest order first. Call it at the end of
 // any change to a part, a replacement or a line, since packers go by the stored plans.
@@ -27,28 +29,30 @@ pub fn replan(edit tx: Tx, parts: [Text]) {
   stocked = tx.all<PartRow>("select * from part where number = any({related.parts})")
   listings = Map.of(stocked, part => (part.number, Listing { price: part.price, free: part.stock }))
   depot = Depot { catalog: related.catalog, listings }
-  var sent = load_sent(edit tx, Set.of(orders.map(order => order.serial)).keys(), related.parts)
+  var progress =
+    load_progress(edit tx, Set.of(orders.map(order => order.serial)).keys(), related.parts)
 
   // An order that's partway through a set holds earlier orders too, so those are found first.
-  begun = orders.filter(open => not sent.begun_sets(depot.catalog, open).is_empty())
+  begun = orders.filter(open => not progress.begun_sets(depot.catalog, open.address()).is_empty())
   for page in in_pages(begun) {
     for at, rows in load_lines(edit tx, page, related.parts).chunks_by(row => row.order_id) {
-      sent.note_owed(depot.catalog, page[at], planner.owed_parts(rows.map(LineRow.line)))
+      owed = planner.owed_parts(rows.map(LineRow.line))
+      progress.note_owed(depot.catalog, page[at].address(), owed)
     }
   }
 
   // Only its plan shows that a line owes an old part as a common piece of a kit. If that makes
   // another order partway, they're all planned again.
   loop {
-    known = copy sent.partway_sets
+    known = copy progress.partway_sets
     var left = copy depot
     for page in in_pages(orders) {
       for at, rows in load_lines(edit tx, page, related.parts).chunks_by(row => row.order_id) {
-        replan_order(edit tx, edit left, page[at], rows, edit sent)
+        replan_order(edit tx, edit left, page[at], rows, edit progress)
       }
     }
 
-    if sent.partway_sets == known { break }
+    if progress.partway_sets == known { break }
   }
 }
 
@@ -77,22 +81,16 @@ fn load_lines(edit tx: Tx, orders: [OpenOrder], parts: [Text]) -> List<LineRow> 
     """)
 }
 
-fn replan_order(edit tx: Tx, edit depot: Depot, open: OpenOrder, rows: [LineRow], edit sent: Sent) {
-  var order = Order {
-    serial: open.serial,
-    lines: rows.map(LineRow.line),
-    sent_on_order: sent.by_order.get(open.id) else Set(),
-    sent_to_machine: sent.by_machine.get(open.serial) else Set(),
-    partway_sets: sent.partway_sets.get(open.serial) else Set(),
-  }
-
-  planner.allocate(edit depot, edit order)
-  if not order.sent_on_order.is_empty() {
-    sent.note_owed(depot.catalog, open, planner.planned_parts(order.lines))
-  }
-
+fn replan_order(
+  edit tx: Tx,
+  edit depot: Depot,
+  open: OpenOrder,
+  rows: [LineRow],
+  edit progress: Progress,
+) {
+  lines = progress.plan(edit depot, open.address(), rows.map(LineRow.line))
   for at, row in rows {
-    tx.save(access.all_lines(), row, LineRow(open.id, order.lines[at]))
+    tx.save(access.all_lines(), row, LineRow(open.id, lines[at]))
   }
 }
 
@@ -112,45 +110,20 @@ fn in_pages(orders: [OpenOrder]) -> List<[OpenOrder]> {
   pages
 }
 
-// ## What has shipped
-
-data Sent {
-  by_order: Map<Int, Set<Text>> = Map(),
-  by_machine: Map<Int, Set<Text>> = Map(),
-  // For each machine, the ids of the sets that one of its orders is partway through.
-  partway_sets: Map<Int, Set<Int>> = Map(),
-}
-
-// Returns the sets of which this order has shipped an old part.
-fn Sent.begun_sets(self, catalog: Catalog, order: OpenOrder) -> List<PartSet> {
-  parts = @by_order.get(order.id) else return []
-  part_sets.find(catalog, order.serial, parts.keys()).filter(set => parts.has_any(set.old_parts))
-}
-
-// An order is partway through a set that it has begun, for as long as it owes an old part of it.
-fn Sent.note_owed(edit self, catalog: Catalog, order: OpenOrder, owed: [Text]) {
-  for set in @begun_sets(catalog, order) {
-    if owed.any(part => set.old_parts.has(part)) {
-      _ = @partway_sets.get_or_insert(order.serial, Set()).add(set.replacement)
-    }
-  }
-}
-
 data SentRow is Row { serial: Int, order_id: Int, part: Text }
 
 // Returns which of these parts have ever shipped to these machines.
-fn load_sent(edit tx: Tx, serials: [Int], parts: [Text]) -> Sent {
+fn load_progress(edit tx: Tx, serials: [Int], parts: [Text]) -> Progress {
   rows = tx.all<SentRow>("""
     select distinct spare_order.serial, shipment_piece.order_id, shipment_piece.part
     from {access.all_orders()} join {access.all_shipment_pieces()} on shipment_piece.order_id = spare_order.id
     where spare_order.serial = any({serials}) and shipment_piece.part = any({parts})
     """)
 
-  var sent = Sent {}
+  var progress = Progress()
   for row in rows {
-    _ = sent.by_order.get_or_insert(row.order_id, Set()).add(row.part)
-    _ = sent.by_machine.get_or_insert(row.serial, Set()).add(row.part)
+    progress.note_sent(Address { order_id: row.order_id, serial: row.serial }, row.part)
   }
 
-  sent
+  progress
 }
