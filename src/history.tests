@@ -1,13 +1,11 @@
-// Plays random histories on the server, and audits every order after each step.
-import json
+// Plays random histories on a service, and audits every order after each step.
 import random { Rng }
 import ./audit { Diary, Shipped }
 import ./catalog { ListPrice, Replacement, SerialRange }
 import ./line { Ordered, Quantity }
 import ./order_view { OrderView, Pick }
 import ./samples
-import ./scene { Shop }
-import ./shipments { PackingList }
+import ./service { Service }
 
 pub const parts: [Str] = ["K", "A", "B", "C", "A2", "B2", "C2", "A3", "B3", "BOLT", "BOLT2"]
 
@@ -28,14 +26,19 @@ pub const menu: [Str] = [
 
 const serial_ranges = [SerialRange {}, SerialRange { to: 100 }, SerialRange { from: 101 }]
 
-type History { shop: Shop, rng: Rng, diary: Diary = Diary {}, orders: List<OrderView> = [] }
+type History<S: Service> {
+  service: S,
+  rng: Rng,
+  diary: Diary = Diary {},
+  orders: List<OrderView> = [],
+}
 
-fn History.new(take shop: Shop, seed: u64) -> History {
-  var history = History { shop, rng: random.new(seed) }
+fn start<S: Service>(take service: S, seed: u64) -> History<S> {
+  var history = History { service, rng: random.new(seed) }
   for part in parts {
     // Newer parts cost less, so that only some replacements need approval.
     price = if part.size == 1 { 40 } else { 15 }
-    history.shop.add_part(part, price)
+    history.service.add_part(part, price)
     history.diary.prices[part] = ListPrice(price)
     history.change_stock(part, history.rng.below(4))
   }
@@ -43,8 +46,8 @@ fn History.new(take shop: Shop, seed: u64) -> History {
   history
 }
 
-pub fn play(take shop: Shop, seed: u64, steps: Int) {
-  var history = History(shop, seed)
+pub fn play<S: Service>(take service: S, seed: u64, steps: Int) {
+  var history = start(service, seed)
   for _ in 0..steps {
     history.take_step()
     history.look()
@@ -55,8 +58,8 @@ pub fn play(take shop: Shop, seed: u64, steps: Int) {
 
 // Starts with replacements and a backlog, and mostly works on that, so that several orders for one
 // machine are under way at once.
-pub fn play_backlog(take shop: Shop, seed: u64, steps: Int) {
-  var history = History(shop, seed)
+pub fn play_backlog<S: Service>(take service: S, seed: u64, steps: Int) {
+  var history = start(service, seed)
   history.record(menu[history.rng.below(2)], SerialRange {})
   for _ in 0..3 { history.record_any() }
   for part in parts { history.change_stock(part, history.rng.below(4)) }
@@ -71,7 +74,7 @@ pub fn play_backlog(take shop: Shop, seed: u64, steps: Int) {
 }
 
 fn History.look(edit self) {
-  @orders = @orders.map(order => @shop.view(order.heading.value.id))
+  @orders = @orders.map(order => @service.view(order.heading.value.id))
   @diary.audit(@orders)
 }
 
@@ -105,23 +108,18 @@ fn History.record_any(edit self, corrects: Int? = none) {
 }
 
 fn History.record(edit self, swaps: Str, range: SerialRange, corrects: Int? = none) {
-  reply = @shop.replace(swaps, [range], corrects)
-  if reply.status() == 409 { return }
+  id = @service.record(swaps, range, corrects) else return
   if @diary.live.find_where(each => each.id == corrects) is some(at) {
     @diary.withdrawn.push(@diary.live.remove(at))
   }
 
-  @diary.live.push(Replacement {
-    id: reply.int_at("id"),
-    serials: [range],
-    swaps: samples.swaps(swaps),
-  })
+  @diary.live.push(Replacement { id, serials: [range], swaps: samples.swaps(swaps) })
 }
 
 fn History.withdraw(edit self) {
   if @diary.live.is_empty() { return }
   replacement = @diary.live.remove(@rng.below(@diary.live.size))
-  expect @shop.engineer.post("/replacements/{replacement.id}/withdraw", "").status() == 200
+  @service.withdraw(replacement.id)
   @diary.withdrawn.push(replacement)
 }
 
@@ -131,9 +129,9 @@ fn History.place_any(edit self) {
 }
 
 fn History.place(edit self, wanted: [(Str, Int)], serial: Int) {
-  id = @shop.order(wanted, serial)
+  id = @service.place(wanted, serial)
   @note_ordered(id, wanted)
-  @orders.push(@shop.view(id))
+  @orders.push(@service.view(id))
 }
 
 // Adds what an order's lines say is missing from a set, or else anything.
@@ -148,7 +146,7 @@ fn History.add_lines(edit self) {
   }
 
   is_open = order.lines.any(line => line.status is not :filled | :canceled)
-  expect @shop.add_lines(id, wanted).status() == if is_open { 201 } else { 409 }
+  expect @service.add_lines(id, wanted) == is_open
   if is_open { @note_ordered(id, wanted) }
 }
 
@@ -160,13 +158,13 @@ fn History.note_ordered(edit self, id: Int, wanted: [(Str, Int)]) {
 }
 
 fn History.set_price(edit self, part: Str, price: Int) {
-  expect @shop.set_price(part, price).status() == 200
+  @service.set_price(part, price)
   @diary.prices[part] = ListPrice(price)
 }
 
 fn History.change_stock(edit self, part: Str, change: Int) {
   edit stock = @diary.stock.get_or_insert(part, 0)
-  expect @shop.change_stock(part, change).status() == if stock + change < 0 { 409 } else { 200 }
+  expect @service.change_stock(part, change) == (stock + change >= 0)
   if stock + change >= 0 { stock += change }
 }
 
@@ -176,7 +174,7 @@ fn History.work_on_any(edit self) {
   line = order.lines[@rng.below(order.lines.size)]
   if line.asked_price is not none { return @decide(id, line, is_approved: @rng.below(3) > 0) }
   if @rng.below(12) == 0 and line.status is :waiting | :ready {
-    expect @shop.ann.post("/orders/{id}/lines/{line.number}/cancel", "").status() == 200
+    @service.cancel(id, line.number)
   } else if not order.ready.is_empty() {
     @ship(id, any_picks(edit @rng, order.ready))
   }
@@ -200,22 +198,18 @@ fn any_picks(edit rng: Rng, ready: [Pick]) -> List<Pick> {
 
 fn History.decide(edit self, id: Int, line: order_view.LineView, is_approved: Bool) {
   price = line.asked_price else return
-  body = json.object()
-    .text("verdict", if is_approved { "approve" } else { "decline" })
-    .put("unit_price", price)
-  expect @shop.sales.post("/orders/{id}/lines/{line.number}/decision", body.finish()).status()
-    == 200
+  @service.decide(id, line.number, if is_approved { :approve } else { :decline }, price)
   if is_approved { @diary.approved[(id, line.number)] = price }
 }
 
 fn History.ship(edit self, id: Int, picks: [Pick]) {
-  reply = @shop.ship(id, picks.map(pick => (pick.line, pick.part[..], Int(pick.quantity))))
-  list = json.decode<PackingList>(reply.body)
-  for line in list.lines {
+  order = @orders.first_where(order => order.heading.value.id == id) else panic("it was placed")
+  lines = @service.ship(id, picks)
+  for line in lines {
     for piece in line.pieces {
       @diary.shipped.push(Shipped {
         order_id: id,
-        serial: list.order.serial,
+        serial: order.heading.value.serial,
         line: line.number,
         piece,
       })
@@ -224,12 +218,12 @@ fn History.ship(edit self, id: Int, picks: [Pick]) {
     }
   }
 
-  expect list.lines.sum(line => line.pieces.sum(piece => piece.quantity))
+  expect lines.sum(line => line.pieces.sum(piece => piece.quantity))
     == picks.sum(pick => pick.quantity)
 
   // Each piece is listed under the line that it was picked for, as that line was ordered.
   for pick in picks {
-    packed = list.lines.first_where(line => line.number == pick.line) else panic("it's listed")
+    packed = lines.first_where(line => line.number == pick.line) else panic("it's listed")
     expect packed.ordered == @diary.ordered[id][pick.line - 1]
     expect packed.pieces.filter(piece => piece.part == pick.part).sum(piece => piece.quantity)
       == picks
@@ -237,7 +231,7 @@ fn History.ship(edit self, id: Int, picks: [Pick]) {
         .sum(each => each.quantity)
   }
 
-  for line in list.lines {
+  for line in lines {
     edit filled = @diary.filled.get_or_insert((id, line.number), 0)
     filled += line.filled_now
     expect line.filled == filled
@@ -264,9 +258,7 @@ fn History.finish(edit self) {
     }
   }
 
-  for part, stock in @diary.stock {
-    expect @shop.ann.get("/parts/{part}").int_at("stock") == stock
-  }
+  for part, stock in @diary.stock { expect @service.stock(part) == stock }
 }
 
 // Approves and ships all that it can of each order. Returns whether it shipped anything, since that
@@ -276,7 +268,7 @@ fn History.advance_orders(edit self) -> Bool {
   for at in 0..@orders.size {
     id = @orders[at].heading.value.id
     loop {
-      order = @shop.view(id)
+      order = @service.view(id)
       if order.lines.first_where(line => line.asked_price is not none) is some(line) {
         @decide(id, line, is_approved: true)
       } else if not order.ready.is_empty() {

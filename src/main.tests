@@ -11,6 +11,7 @@ import ./catalog { SerialRange }
 import ./history
 import ./samples
 import ./scene { Shop, add_account, add_customer, admin, decide, open_shop, order }
+import ./service { Server }
 
 with scenarios
 with Keys, KeyChecks = scene.fake_keys()
@@ -701,12 +702,12 @@ test "a correction takes a replacement's place in one step, or not at all" {
 
 test "the rules hold after every step of a random history" (seed: u64) {
   set_time_limit(120s)
-  with_server(() => history.play(open_shop(), seed, steps: 60))
+  with_server(() => history.play(Server { shop: open_shop() }, seed, steps: 60))
 }
 
 test "the rules hold while a random backlog is worked off" (seed: u64) {
   set_time_limit(120s)
-  with_server(() => history.play_backlog(open_shop(), seed, steps: 25))
+  with_server(() => history.play_backlog(Server { shop: open_shop() }, seed, steps: 25))
 }
 
 // A customer with a machine, an open order and a packing list, and staff who can serve them.

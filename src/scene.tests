@@ -92,7 +92,7 @@ pub fn Shop.order(self, lines: [(Str, Int)], serial: Int = 100) -> Int {
 }
 
 pub fn Shop.view(self, order_id: Int) -> OrderView {
-  json.decode<OrderView>(@sales.get("/orders/{order_id}").body)
+  json.try_decode<OrderView>(@sales.get("/orders/{order_id}").body) else panic("it was placed")
 }
 
 // Each line, as samples.describe writes it.

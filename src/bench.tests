@@ -1,0 +1,171 @@
+// The real planner, with lists in place of the database. It plays histories far faster than the
+// server does, and so reaches the rare cases between orders.
+import format
+import ./catalog { Catalog, ListPrice, Money, Replacement, SerialRange }
+import ./history
+import ./line { Line, Ordered, Piece, Quantity, Verdict }
+import ./order_view { Heading, OrderView, Pick }
+import ./planner
+import ./progress { Address, Progress }
+import ./samples
+import ./service { Service }
+import ./shipments { PackedLine }
+import ./supply { Depot, Listing }
+
+data Stored { to: Address, lines: List<Line> = [] }
+
+// `depot` has all of the stock, and `sent` knows of no order that's partway.
+type Bench {
+  depot: Depot = Depot { catalog: Catalog([]), listings: Map() },
+  sent: Progress = Progress(),
+  orders: List<Stored> = [],
+  last_replacement: Int = 0,
+}
+
+fn open_lines(order: Stored) -> List<Line> { order.lines.filter(line => line.is_open()) }
+
+// It does what backlog.replan does, for all families at once.
+fn Bench.replan(edit self) {
+  var progress = copy @sent
+  for order in @orders {
+    progress.note_owed(@depot.catalog, order.to, planner.owed_parts(open_lines(order)))
+  }
+
+  loop {
+    known = copy progress.partway_sets
+    var left = copy @depot
+    for edit order in @orders {
+      for line in progress.plan(edit left, order.to, open_lines(order)) {
+        order.lines[line.number - 1] = line
+      }
+    }
+
+    if progress.partway_sets == known { break }
+  }
+}
+
+fn Bench.catalog_without(self, id: Int?) -> Catalog {
+  Catalog(@depot.catalog.replacements.values().filter(each => each.id != id))
+}
+
+fn Bench.append_lines(edit self, id: Int, wanted: [(Str, Int)]) {
+  for (part, quantity) in wanted {
+    ordered = Ordered { part, quantity: Quantity(quantity), unit_price: @depot.listing(part).price }
+    number = @orders[id].lines.size + 1
+    @orders[id].lines.push(Line(number, ordered))
+  }
+
+  @replan()
+}
+
+fn Bench.ship_line(edit self, id: Int, number: Int, picks: [Pick]) -> PackedLine {
+  var shipping = copy @orders[id].lines[number - 1], pieces = List<Piece>()
+  filled_before = shipping.filled()
+  for pick in picks {
+    pieces.append(shipping.ship(pick.part, pick.quantity) catch _ { panic("it was ready") })
+    @depot.listings[pick.part].free -= pick.quantity
+    @sent.note_sent(@orders[id].to, pick.part)
+  }
+
+  @orders[id].lines[number - 1] = shipping
+  filled = shipping.filled()
+  PackedLine {
+    number,
+    ordered: shipping.ordered,
+    pieces,
+    filled_now: filled - filled_before,
+    filled,
+  }
+}
+
+Bench is Service {
+  fn add_part(edit self, part: Str, price: Int) {
+    @depot.listings[part] = Listing { price: ListPrice(price), free: 0 }
+  }
+
+  fn set_price(edit self, part: Str, price: Int) {
+    @depot.listings[part].price = ListPrice(price)
+    @replan()
+  }
+
+  fn change_stock(edit self, part: Str, change: Int) -> Bool {
+    @depot.listings[part].free = Size.of(@stock(part) + change) else return false
+    @replan()
+    true
+  }
+
+  fn stock(self, part: Str) -> Int { @depot.listing(part).free }
+
+  fn record(edit self, swaps: Str, range: SerialRange, corrects: Int?) -> Int? {
+    @last_replacement += 1
+    new = Replacement { id: @last_replacement, serials: [range], swaps: samples.swaps(swaps) }
+    var catalog = @catalog_without(corrects)
+    catalog.record(new) catch _ { return none }
+    @depot.catalog = catalog
+    @replan()
+    new.id
+  }
+
+  fn withdraw(edit self, id: Int) {
+    @depot.catalog = @catalog_without(id)
+    @replan()
+  }
+
+  fn place(edit self, wanted: [(Str, Int)], serial: Int) -> Int {
+    id = @orders.size
+    @orders.push(Stored { to: Address { order_id: id, serial } })
+    @append_lines(id, wanted)
+    id
+  }
+
+  fn add_lines(edit self, id: Int, wanted: [(Str, Int)]) -> Bool {
+    if open_lines(@orders[id]).is_empty() { return false }
+    @append_lines(id, wanted)
+    true
+  }
+
+  fn cancel(edit self, id: Int, number: Int) {
+    @orders[id].lines[number - 1].cancel()
+    @replan()
+  }
+
+  fn decide(edit self, id: Int, number: Int, verdict: Verdict, price: Money) {
+    expect @orders[id].lines[number - 1].decide(verdict, price)
+    @replan()
+  }
+
+  fn ship(edit self, id: Int, picks: [Pick]) -> List<PackedLine> {
+    var packed = List<PackedLine>()
+    for number, on_line in picks.group_by(pick => pick.line) {
+      packed.push(@ship_line(id, number, on_line))
+    }
+
+    @replan()
+    packed
+  }
+
+  fn view(self, id: Int) -> OrderView {
+    order = @orders[id]
+    heading = Heading {
+      id,
+      serial: order.to.serial,
+      customer_id: 1,
+      reference: "",
+      placed_at: Moment.from_ms(0),
+    }
+
+    OrderView {
+      heading: format.Flat(heading),
+      lines: order.lines.map(order_view.of_line),
+      ready: order.lines.flat_map(order_view.picks_of),
+    }
+  }
+}
+
+test "the rules hold after every step of many random histories" (seed: u64) {
+  history.play(Bench {}, seed, steps: 60)
+}
+
+test "the rules hold while many random backlogs are worked off" (seed: u64) {
+  history.play_backlog(Bench {}, seed, steps: 25)
+}
