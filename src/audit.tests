@@ -2,7 +2,7 @@
 // and calls none of the code that it checks.
 import ./catalog { ListPrice, Money, Replacement, Swap }
 import ./line { Ordered, Piece }
-import ./order_view { LineView, OrderView }
+import ./order_view { BatchView, LineView, OrderView }
 
 // What a test has done, by its own account. Lines are known by their order's id and their number.
 pub data Diary {
@@ -23,8 +23,10 @@ pub data Shipped { order_id: Int, serial: Int, line: Int, piece: Piece }
 pub fn Diary.audit(self, orders: [OrderView]) {
   for order in orders {
     expect @ordered.get(order.heading.value.id) == order.lines.map(line => copy line.ordered)
-    @audit_sets(order, orders)
+    sets = @sets_for(order, orders)
+    audit_sets(order, sets)
     for line in order.lines {
+      @audit_holds(order, line, sets)
       @audit_line(order.heading.value.id, order.heading.value.serial, line)
     }
   }
@@ -72,9 +74,8 @@ fn Diary.audit_line(self, order_id: Int, serial: Int, line: LineView) {
     offered = if batch.hold is some(:withdrawn) { batch.ready } else { batch.ready + batch.waiting }
     expect offered.all(piece => piece.via.all(step => fitting.has(step.replacement)))
 
-    limit: Money = @approved.get((order_id, line.number)) else ordered.unit_price
     price = pieces.sum(piece => Money(piece.price) * piece.quantity)
-    expect price == batch.unit_price and (batch.ready.is_empty() or price <= limit)
+    expect price == batch.unit_price and (batch.ready.is_empty() or price <= @limit(order_id, line))
   }
 }
 
@@ -116,59 +117,68 @@ fn part_after(piece: Piece, depth: Int) -> Str {
   if depth + 1 < piece.via.size { piece.via[depth + 1].replaces } else { piece.part }
 }
 
-fn Diary.audit_sets(self, order: OrderView, orders: [OrderView]) {
+// ## Sets
+
+// A set as one order sees it. `is_kept_old` means that the order may have no new part of it.
+data Sides { old_parts: Set<Text>, new_parts: Set<Text>, is_started: Bool, is_kept_old: Bool }
+
+fn Sides.has_old(self, pieces: [Piece]) -> Bool { pieces.any(piece => @old_parts.has(piece.part)) }
+
+fn Sides.has_new(self, pieces: [Piece]) -> Bool { pieces.any(piece => @new_parts.has(piece.part)) }
+
+fn Diary.sets_for(self, order: OrderView, orders: [OrderView]) -> List<Sides> {
   serial = order.heading.value.serial
   fitting = @on_machine(serial)
   swaps = fitting.flat_map(each => copy each.swaps)
-  sets = fitting.filter(each => each.swaps.size > 1)
-  ready = order.ready.map(pick => copy pick.part)
-  on_machine = @shipped.filter(sent => sent.serial == serial).map(sent => copy sent.piece.part)
+  on_machine = @shipped.filter(sent => sent.serial == serial).map(sent => sent.piece)
+  parts = @stock.keys()
 
-  // The sets of which this order may have no new part.
-  var kept_old = List<Replacement>()
-  for set in sets {
-    is_partway = orders.any(other => {
-      other.heading.value.serial == serial
-        and has_old(swaps, set, @sent_on(other))
-        and has_old(swaps, set, still_to_come(other))
-    })
-
-    if has_old(swaps, set, @sent_on(order))
-        or (is_partway and not has_new(swaps, set, on_machine)) {
-      expect not has_new(swaps, set, ready)
-      kept_old.push(set)
+  fitting.filter(each => each.swaps.size > 1).map(set => {
+    var sides = Sides {
+      old_parts: Set.of(parts.filter(part => is_old(swaps, set, part))),
+      new_parts: Set.of(parts.filter(part => is_new(swaps, set, part))),
+      is_started: false,
+      is_kept_old: false,
     }
 
-    if has_old(swaps, set, ready) { expect not has_new(swaps, set, ready + on_machine) }
+    is_partway = orders.any(other => {
+      other.heading.value.serial == serial
+        and sides.has_old(@sent_on(other))
+        and sides.has_old(still_to_come(other))
+    })
+
+    sides.is_started = sides.has_new(on_machine)
+    sides.is_kept_old = sides.has_old(@sent_on(order)) or (is_partway and not sides.is_started)
+    sides
+  })
+}
+
+fn audit_sets(order: OrderView, sets: [Sides]) {
+  ready = batches(order).flat_map(batch => copy batch.ready)
+  for set in sets {
+    if set.is_kept_old { expect not set.has_new(ready) }
+    if set.has_old(ready) { expect not set.has_new(ready) and not set.is_started }
   }
-
-  // No new part is held for longer than that.
-  for batch in order.lines.flat_map(line => copy line.supply) {
-    if batch.hold is not some(:would_mix) { continue }
-    held = batch.waiting.map(piece => copy piece.part)
-    expect sets.any(set => has_old(swaps, set, held))
-      or kept_old.any(set => has_new(swaps, set, held))
-  }
 }
 
-fn Diary.sent_on(self, order: OrderView) -> List<Text> {
-  @shipped.filter(sent => sent.order_id == order.heading.value.id).map(sent => copy sent.piece.part)
+fn Diary.sent_on(self, order: OrderView) -> List<Piece> {
+  @shipped.filter(sent => sent.order_id == order.heading.value.id).map(sent => sent.piece)
 }
 
-fn still_to_come(order: OrderView) -> List<Text> {
-  order.lines
-    .flat_map(line => line.supply.flat_map(batch => batch.ready + batch.waiting))
-    .map(piece => copy piece.part)
+pub fn batches(order: OrderView) -> List<BatchView> {
+  order.lines.flat_map(line => copy line.supply)
 }
 
-fn has_old(swaps: [Swap], set: Replacement, parts: [Text]) -> Bool {
-  parts.any(
-    part => set.swaps.any(member => part == member.part or turns_into(swaps, part, member.part))
-  )
+fn still_to_come(order: OrderView) -> List<Piece> {
+  batches(order).flat_map(batch => batch.ready + batch.waiting)
 }
 
-fn has_new(swaps: [Swap], set: Replacement, parts: [Text]) -> Bool {
-  parts.any(part => set.swaps.any(member => turns_into(swaps, member.part, part)))
+fn is_old(swaps: [Swap], set: Replacement, part: Str) -> Bool {
+  set.swaps.any(member => part == member.part or turns_into(swaps, part, member.part))
+}
+
+fn is_new(swaps: [Swap], set: Replacement, part: Str) -> Bool {
+  set.swaps.any(member => turns_into(swaps, member.part, part))
 }
 
 fn turns_into(swaps: [Swap], older: Str, newer: Str) -> Bool {
@@ -176,4 +186,52 @@ fn turns_into(swaps: [Swap], older: Str, newer: Str) -> Bool {
   swap.becomes.any(
     next => not next.is_common and (next.part == newer or turns_into(swaps, next.part, newer))
   )
+}
+
+// ## Holds
+
+// Each hold has its reason, and each reason its hold.
+fn Diary.audit_holds(self, order: OrderView, line: LineView, sets: [Sides]) {
+  limit = @limit(order.heading.value.id, line)
+  expect (line.asked_price is not none) == line.supply.any(batch => batch.hold is some(:approval))
+
+  for batch in line.supply {
+    planned = batch.ready + batch.waiting
+    waits_for_partner =
+      sets.any(set => not set.is_started and set.has_new(planned) and @has_dear_unit(order, set))
+    hold = batch.hold else {
+      expect not waits_for_partner and (planned.is_empty() or batch.unit_price <= limit)
+      continue
+    }
+
+    expect batch.ready.is_empty()
+    match hold {
+      :approval => {
+        expect line.asked_price is some(asked) and limit < batch.unit_price <= asked
+        if line.declined_price is some(declined) { expect batch.unit_price < declined }
+      }
+      :partner_approval => expect waits_for_partner and batch.unit_price <= limit
+      :would_mix => expect sets.any(set => {
+        (set.has_new(planned) and set.is_kept_old)
+          or (set.has_old(planned) and (set.is_started or set.has_new(still_to_come(order))))
+      })
+      :withdrawn => expect not batch.shipped.is_empty()
+        and planned.any(
+          piece => piece.via.any(step => @withdrawn.any(each => each.id == step.replacement))
+        )
+    }
+  }
+}
+
+fn Diary.limit(self, order_id: Int, line: LineView) -> Money {
+  @approved.get((order_id, line.number)) else line.ordered.unit_price
+}
+
+// Whether a unit with one of the set's new parts needs approval, now or once it may ship.
+fn Diary.has_dear_unit(self, order: OrderView, set: Sides) -> Bool {
+  order.lines.any(line => line.supply.any(batch => {
+    batch.hold is some(:approval | :would_mix)
+      and set.has_new(batch.waiting)
+      and batch.unit_price > @limit(order.heading.value.id, line)
+  }))
 }

@@ -243,19 +243,12 @@ fn History.finish(edit self) {
   for part in parts { @change_stock(part, 10_000) }
   while @advance_orders() {}
 
+  // A partway order that can't finish puts off another's approval for good. The audit allows a
+  // `partner_approval` only beside such a unit of the same set, since no other price is left.
   @look()
-  for order in @orders {
-    // A partway order that can't finish puts off another's approval for good.
-    has_unasked_price = order.lines.any(
-      line => line.supply.any(
-        batch => batch.hold is some(:would_mix) and batch.unit_price > line.approved_price
-      )
-    )
-    for batch in order.lines.flat_map(line => copy line.supply) {
-      expect batch.waiting.is_empty()
-        or batch.hold is some(:withdrawn | :would_mix)
-        or (batch.hold is some(:partner_approval) and has_unasked_price)
-    }
+  for batch in @orders.flat_map(audit.batches) {
+    expect batch.waiting.is_empty()
+      or batch.hold is some(:withdrawn | :would_mix | :partner_approval)
   }
 
   for part, stock in @diary.stock { expect @service.stock(part) == stock }
