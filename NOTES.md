@@ -34,6 +34,8 @@
 - A set is a replacement with several swaps. It stays old only if old stock covers all of the order's
   need for it, or if it can't change over. A part's predecessors count as old and its later
   successors as new, apart from those that the engineer marks as common.
+- A kit that has a set's new part changes that set over, but not if the kit's line would wait just the
+  same, as it does after a decline.
 - If an order has only part of a set, nothing is added unasked. The line gets old stock, or waits and
   names the other parts to order.
 - "Never a mix" covers all the shipments of one order, and a machine's other orders while that one is

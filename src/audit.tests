@@ -1,7 +1,7 @@
 // Checks the rules against what callers are shown. It's written from SPEC.md, is slow and plain,
 // and calls none of the code that it checks.
 import ./catalog { ListPrice, Money, Replacement, Swap }
-import ./line { Ordered, Piece }
+import ./line { Ordered, Piece, Step }
 import ./order_view { BatchView, LineView, OrderView }
 
 // What a test has done, by its own account. Lines are known by their order's id and their number.
@@ -13,6 +13,8 @@ pub data Diary {
   ordered: Map<Int, List<Ordered>> = Map(),
   approved: Map<(Int, Int), Money> = Map(),
   shipped: List<Shipped> = [],
+  // The way to each piece that was planned for a unit, when one of its pieces may have shipped.
+  committed: Map<(Int, Int), List<List<Step>>> = Map(),
   // What the packing lists have counted as filled.
   filled: Map<(Int, Int), Int> = Map(),
 }
@@ -20,32 +22,75 @@ pub data Diary {
 // A piece from a packing list.
 pub data Shipped { order_id: Int, serial: Int, line: Int, piece: Piece }
 
+// `orders` are oldest first, which is how they get the stock.
 pub fn Diary.audit(self, orders: [OrderView]) {
-  for order in orders {
-    expect @ordered.get(order.heading.value.id) == order.lines.map(line => copy line.ordered)
-    sets = @sets_for(order, orders)
-    audit_sets(order, sets)
-    for line in order.lines {
-      @audit_holds(order, line, sets)
-      @audit_line(order.heading.value.id, order.heading.value.serial, line)
-    }
-  }
-
-  @audit_stock(orders)
-}
-
-// No more is ready than is in stock. A unit that isn't held waits for a part only if all of it is
-// ready for this order or an earlier one.
-fn Diary.audit_stock(self, orders: [OrderView]) {
   var left = copy @stock
   for order in orders {
-    for pick in order.ready { left.get_or_insert(pick.part, 0) -= pick.quantity }
-    for batch in order.lines.flat_map(line => copy line.supply) {
-      if batch.hold is none { expect batch.waiting.all(piece => left.get(piece.part) == 0) }
+    (id, serial) = (order.heading.value.id, order.heading.value.serial)
+    expect @ordered.get(id) == order.lines.map(line => copy line.ordered)
+    sets = @sets_for(order, orders)
+    audit_sets(order, sets)
+    changed = sets.filter(set => set.is_started or set.has_new(still_to_come(order)))
+    for set in changed { @audit_change_over(order, set, changed, left) }
+
+    var unpicked = copy left
+    for pick in order.ready { unpicked[pick.part] -= pick.quantity }
+    for line in order.lines {
+      @audit_line(id, serial, line)
+      @audit_holds(order, line, sets)
+      for batch in line.supply {
+        for piece in batch.ready { left[piece.part] -= piece.quantity * batch.units }
+      }
+
+      @audit_stock(order, line, changed, left)
     }
+
+    expect unpicked == left
   }
 
   expect left.all((_, count) => count >= 0)
+}
+
+// A unit that isn't held waits for a part, or goes on to its successor, only if none is `left` by
+// this line and the earlier ones.
+fn Diary.audit_stock(
+  self,
+  order: OrderView,
+  line: LineView,
+  changed: [Sides],
+  left: Map<Text, Int>,
+) {
+  // Old stock may be what was declined, or what would get one more of the line's units held.
+  may_pass_over =
+    line.declined_price is not none or line.supply.any(batch => batch.hold is not none)
+  for batch in line.supply {
+    if batch.hold is not none { continue }
+    expect batch.waiting.all(piece => left[piece.part] == 0)
+    if may_pass_over { continue }
+
+    for piece in batch.ready + batch.waiting {
+      for step in piece.via[@committed_steps(order, line, batch, piece)..] {
+        expect left[step.replaces] == 0 or changed.any(set => set.old_parts.has(step.replaces))
+      }
+    }
+  }
+}
+
+// How many of the steps to this piece the unit may have been bound to, by shipping another.
+fn Diary.committed_steps(
+  self,
+  order: OrderView,
+  line: LineView,
+  batch: BatchView,
+  piece: Piece,
+) -> Int {
+  if batch.shipped.is_empty() { return 0 }
+  routes = @committed.get((order.heading.value.id, line.number)) else panic("the line has shipped")
+  for count in reverse 1..=piece.via.size {
+    if routes.any(route => route == piece.via[..count]) { return count }
+  }
+
+  0
 }
 
 fn Diary.on_machine(self, serial: Int) -> List<Replacement> {
@@ -120,7 +165,13 @@ fn part_after(piece: Piece, depth: Int) -> Str {
 // ## Sets
 
 // A set as one order sees it. `is_kept_old` means that the order may have no new part of it.
-data Sides { old_parts: Set<Text>, new_parts: Set<Text>, is_started: Bool, is_kept_old: Bool }
+data Sides {
+  id: Int,
+  old_parts: Set<Text>,
+  new_parts: Set<Text>,
+  is_started: Bool,
+  is_kept_old: Bool,
+}
 
 fn Sides.has_old(self, pieces: [Piece]) -> Bool { pieces.any(piece => @old_parts.has(piece.part)) }
 
@@ -135,6 +186,7 @@ fn Diary.sets_for(self, order: OrderView, orders: [OrderView]) -> List<Sides> {
 
   fitting.filter(each => each.swaps.size > 1).map(set => {
     var sides = Sides {
+      id: set.id,
       old_parts: Set.of(parts.filter(part => is_old(swaps, set, part))),
       new_parts: Set.of(parts.filter(part => is_new(swaps, set, part))),
       is_started: false,
@@ -159,6 +211,46 @@ fn audit_sets(order: OrderView, sets: [Sides]) {
     if set.is_kept_old { expect not set.has_new(ready) }
     if set.has_old(ready) { expect not set.has_new(ready) and not set.is_started }
   }
+}
+
+// A set changes over only if a new part is wanted by another way, a price was declined, an old part
+// is old in another of the `changed` sets, or the old `stock` doesn't cover the order.
+fn Diary.audit_change_over(
+  self,
+  order: OrderView,
+  set: Sides,
+  changed: [Sides],
+  stock: Map<Text, Int>,
+) {
+  if set.is_started { return }
+
+  var needed = Map<Text, Int>()
+  for line in order.lines {
+    for batch in line.supply {
+      var by_old_part = Map<Text, List<Piece>>()
+      for piece in batch.ready + batch.waiting {
+        at = piece.via.find_where(step => step.replacement == set.id) else {
+          if set.new_parts.has(piece.part) { return }
+          continue
+        }
+
+        if line.declined_price is not none or at < @committed_steps(order, line, batch, piece) {
+          return
+        }
+
+        by_old_part.get_or_insert(piece.via[at].replaces, [])
+          .push(Piece { ..piece, via: piece.via[at..] })
+      }
+
+      for part, pieces in by_old_part {
+        needed.get_or_insert(part, 0) += batch.units * @covered(part, pieces, 0).0
+      }
+    }
+  }
+
+  expect needed.any((part, count) => {
+    count > stock[part] or changed.any(other => other.id != set.id and other.old_parts.has(part))
+  })
 }
 
 fn Diary.sent_on(self, order: OrderView) -> List<Piece> {

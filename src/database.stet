@@ -184,5 +184,12 @@ pub Migrations is db.Schema {
         insert into part_to_replan select distinct part from order_line where is_open
         """,
     ),
+    db.step(
+      "replan_needless_change_overs",
+      """
+        insert into part_to_replan select distinct part from order_line where is_open
+        on conflict do nothing
+        """,
+    ),
   ]
 }

@@ -203,7 +203,16 @@ fn History.decide(edit self, id: Int, line: order_view.LineView, is_approved: Bo
 }
 
 fn History.ship(edit self, id: Int, picks: [Pick]) {
-  order = @orders.first_where(order => order.heading.value.id == id) else panic("it was placed")
+  order = @service.view(id)
+  for pick in picks {
+    for batch in order.lines[pick.line - 1].supply {
+      if not batch.ready.any(piece => piece.part == pick.part) { continue }
+      for piece in batch.ready + batch.waiting {
+        @diary.committed.get_or_insert((id, pick.line), []).push_unique(piece.via)
+      }
+    }
+  }
+
   lines = @service.ship(id, picks)
   for line in lines {
     for piece in line.pieces {

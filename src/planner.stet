@@ -49,13 +49,19 @@ fn plan(depot: Depot, order: Order, sets: [PartSet]) -> List<Line> {
     }
   }
 
-  (changed, undecided) = starting_sides(order, sets)
-  var known_missing = Map<Int, List<Text>>()
+  (changed, open_sets) = starting_sides(order, sets)
+  var undecided = open_sets, known_missing = Map<Int, List<Text>>()
   loop {
     // Sets change over one at a time, for as long as that helps.
     var best = draft(depot, order, sets, copy changed)
     while change_one(depot, order, sets, undecided, known_missing, edit best) is some(better) {
       best = better
+    }
+
+    needless = needless_changes(depot, order, sets, undecided, best)
+    if not needless.is_empty() {
+      undecided.retain(set => not needless.has(set.replacement))
+      continue
     }
 
     // A line that gets a held unit's stock may no longer need the new part that completed a set.
@@ -192,6 +198,38 @@ fn change_one(
   }
 
   none
+}
+
+// Returns the sets that were changed over only for lines that are no better off, as when a kit's
+// price was declined. That shows only at the end, since a kit may need several sets to change.
+fn needless_changes(
+  depot: Depot,
+  order: Order,
+  sets: [PartSet],
+  undecided: [PartSet],
+  chosen: Draft,
+) -> Set<Int> {
+  var needless = Set<Int>()
+  for set in undecided {
+    if not chosen.changed.has(set.replacement) { continue }
+    unreplaced = set.sources.difference(set.new_parts)
+    if not chosen.lines.any(line => line.waits_for_any(unreplaced)) { continue }
+
+    _ = needless.add(set.replacement)
+    undone = draft(depot, order, sets, chosen.changed.difference(needless))
+    if has_worse_line(undone, chosen, set) { _ = needless.swap_remove(set.replacement) }
+  }
+
+  needless
+}
+
+// Whether a line waits for the set in `undone`, and isn't planned just the same in `chosen`.
+fn has_worse_line(undone: Draft, chosen: Draft, set: PartSet) -> Bool {
+  for at, line in undone.lines {
+    if line.waits_for_any(set.sources) and line.batches != chosen.lines[at].batches { return true }
+  }
+
+  false
 }
 
 // If these lines use the set's replacement, returns the members that they'd leave unchanged.

@@ -136,6 +136,29 @@ test "a set waits whole for one member's approval, and stays old if that's decli
   expect planned(edit depot, order) == ["1x(A)", "1x(B?)"]
 }
 
+test "a set goes back to its old stock if the kit that changed it over is declined" {
+  var depot = depot_with(pair() + [replacement(2, "K > X, ~A2")], new_stock + [("A", 1), ("B", 1)])
+  var order = order_of([("K", 1), ("A", 1), ("B", 1)])
+  set_price(edit depot, "X", 2000)
+  expect planned(edit depot, order)
+    == ["1x(A2?, X?)[approval]", "1x(A2?, BOLT?)[partner_approval]", "1x(B2?)[partner_approval]"]
+
+  order.lines[0].declined_price = 2010
+  expect planned(edit depot, order) == ["1x(K?)", "1x(A)", "1x(B)"]
+}
+
+test "a kit that needs two sets changes both over, or neither" {
+  kits = pair() + [replacement(2, "C > C2; D > Y"), replacement(3, "K > X, ~A2, ~C2")]
+  old_stock: [(Str, Size)] = [("A", 9), ("B", 9), ("C", 9), ("D", 9)]
+  var depot = depot_with(kits, new_stock + old_stock + [("C2", 9), ("X", 9), ("Y", 9)])
+  expect planned(edit depot, order_of([("K", 1), ("A", 1), ("B", 1), ("C", 1), ("D", 1)]))
+    == ["1x(X, A2, C2)", "1x(A2, BOLT)", "1x(B2)", "1x(C2)", "1x(Y)"]
+
+  var begun = order_of([("K", 1), ("A", 1), ("B", 1)])
+  _ = begun.sent_on_order.add("C")
+  expect planned(edit depot, begun) == ["1x(K?)", "1x(A)", "1x(B)"]
+}
+
 test "once an order has shipped an old part, it gets no new one" {
   var depot = depot_with(pair(), new_stock), order = order_of([("A", 1), ("B", 1), ("B2", 1)])
   _ = order.sent_on_order.add("A")
