@@ -1,6 +1,6 @@
 // Holds back the units that mustn't ship, and gives their stock to the rest of the order.
 import ./catalog { Catalog, Money }
-import ./line { Batch, Hold, Line, joined }
+import ./line { Batch, Fact, Hold, Line, has_same_terms, joined, per_unit, tally }
 import ./part_sets { PartSet }
 import ./supply { Scope, Taken }
 
@@ -24,7 +24,7 @@ pub fn Rules.apply(self, draft: [Line]) -> List<Line> {
 }
 
 fn Rules.hold_units(self, edit line: Line) {
-  claim line.ordered == (old line).ordered and line.approved_price == (old line).approved_price
+  claim has_same_terms(line, old line)
   claim every batch in line.batches { @is_safe(batch, line.approved_price) }
 
   for at in 0..line.batches.size {
@@ -111,16 +111,24 @@ fn Rules.replan(self, edit lines: List<Line>, pending: [PartSet]) {
 }
 
 fn Rules.replan_line(self, edit line: Line, pending_parts: Set<Text>, edit taken: Taken) {
-  claim line.ordered == (old line).ordered and line.approved_price == (old line).approved_price
+  claim has_same_terms(line, old line)
 
   // A pending set's units will all take their stock at once. So its lines keep the quotes that they
   // had before it was held.
   if not line.batches.any(batch => batch.plans_any(pending_parts)) { @quote(edit line, copy taken) }
 
   var batches = List<Batch>()
-  for quoted in line.batches {
+  for at, quoted in line.batches {
+    invariant every fact: Fact { tally(batches, fact) == tally(line.batches[..at], fact) }
+
     var units_left = Int(quoted.units)
     while units_left > 0 {
+      invariant units_left >= 0
+      invariant every fact: Fact {
+        tally(batches, fact) + units_left * per_unit(quoted.shipped, quoted.owed, fact)
+          == tally(line.batches[..at + 1], fact)
+      }
+
       unit = @replan_unit(quoted, line, pending_parts, taken)
       batch = @scope.promise(unit, units_left, edit taken)
       units_left -= batch.units
@@ -134,6 +142,8 @@ fn Rules.replan_line(self, edit line: Line, pending_parts: Set<Text>, edit taken
 
 // Plans the line as it would be if its units all took their stock, and asks a price that covers it.
 fn Rules.quote(self, edit line: Line, take taken: Taken) {
+  claim has_same_terms(line, old line)
+
   line.batches = @scope.plan_line(line, edit taken).batches
   @hold_units(edit line)
   line.quoted_price = line.highest_unapproved_price()
@@ -148,6 +158,8 @@ fn Rules.replan_unit(
   pending_parts: Set<Text>,
   taken: Taken,
 ) -> Batch {
+  claim result.shipped == quoted.shipped and result.owed == quoted.owed
+
   is_pending = quoted.plans_any(pending_parts)
   if not is_pending {
     unit = @scope.plan_unit(line, quoted.unplanned(), taken)
@@ -170,6 +182,10 @@ fn Rules.replan_unit(
 
 // Joins it to the last one, if their units are alike.
 fn add_batch(edit batches: List<Batch>, take batch: Batch) {
+  claim every fact: Fact {
+    tally(batches, fact) == tally(old batches, fact) + tally([old batch], fact)
+  }
+
   if edit batches.last() is some(last) and last == (Batch { ..batch, units: last.units }) {
     last.units += batch.units
   } else {

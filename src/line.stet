@@ -109,14 +109,39 @@ pub data Line {
   is_canceled: Bool = false,
 }
 
-// The lines are the same ones, with the same original orders and the same price limits.
-pub spec fn have_same_terms(ours: [Line], theirs: [Line]) -> Bool {
-  ours.size == theirs.size and every at in 0..ours.size {
-    ours[at].ordered == theirs[at].ordered and ours[at].approved_price == theirs[at].approved_price
+// Something to count over a line's units. None depends on a plan.
+pub type Fact = units | filled | shipped(Text)
+
+pub spec fn per_unit(shipped: [Piece], owed: [Piece], fact: Fact) -> Int {
+  match fact {
+    :units => 1
+    :filled => if owed.is_empty() { 1 } else { 0 }
+    :shipped(part) => amount(shipped, part)
   }
 }
 
+pub spec fn tally(batches: [Batch], fact: Fact) -> Int {
+  batches.sum(batch => batch.units * per_unit(batch.shipped, batch.owed, fact))
+}
+
+// It's the same line but for its plan. It has the same original order and price limit, and as many
+// units, filled units and shipped pieces.
+pub spec fn has_same_terms(ours: Line, theirs: Line) -> Bool {
+  ours.number == theirs.number
+    and ours.ordered == theirs.ordered
+    and ours.approved_price == theirs.approved_price
+    and ours.is_canceled == theirs.is_canceled
+    and every fact: Fact { tally(ours.batches, fact) == tally(theirs.batches, fact) }
+}
+
+pub spec fn have_same_terms(ours: [Line], theirs: [Line]) -> Bool {
+  ours.size == theirs.size and every at in 0..ours.size { has_same_terms(ours[at], theirs[at]) }
+}
+
 pub fn Line.new(number: Int, ordered: Ordered) -> Line {
+  claim result.ordered == ordered and result.approved_price == ordered.unit_price
+  claim tally(result.batches, :units) == ordered.quantity and tally(result.batches, :filled) == 0
+
   piece = Piece { part: ordered.part, quantity: 1, price: ordered.unit_price, via: [] }
   Line {
     number,
@@ -127,6 +152,8 @@ pub fn Line.new(number: Int, ordered: Ordered) -> Line {
 }
 
 pub fn Line.filled(self) -> Int {
+  claim result == tally(@batches, :filled)
+
   @batches.sum(batch => if batch.is_filled() { batch.units } else { 0 })
 }
 
@@ -143,15 +170,37 @@ pub fn Line.waits_for_any(self, parts: Set<Text>) -> Bool {
 // Returns the batches without their plans, joined where their facts are the same. Units that have
 // started to ship come first, so that they're the first to get stock.
 pub fn Line.unplanned_batches(self) -> List<Batch> {
-  var units = Map<(List<Piece>, List<Piece>), Int>()
-  for batch in @batches {
-    units.get_or_insert((batch.shipped, batch.owed), 0) += batch.units
+  claim every fact: Fact { tally(result, fact) == tally(@batches, fact) }
+
+  var units = UnitCounts()
+  for at, batch in @batches {
+    invariant every fact: Fact {
+      tally_counts(units.entry_list(), fact) == tally(@batches[..at], fact)
+    }
+
+    count_units(edit units, batch)
   }
 
-  var batches = List<Batch>()
-  for (shipped, owed), count in units { batches.push(Batch { units: count, shipped, owed }) }
+  var batches = units.map((facts, count) => Batch { units: count, shipped: facts.0, owed: facts.1 })
   batches.sort_by(batch => batch.shipped.is_empty())
   batches
+}
+
+// How many units have each pair of shipped and owed pieces.
+type UnitCounts = Map<(List<Piece>, List<Piece>), Int>
+
+spec fn tally_counts(counts: [MapEntry<(List<Piece>, List<Piece>), Int>], fact: Fact) -> Int {
+  counts.sum(entry => entry.value * per_unit(entry.key.0, entry.key.1, fact))
+}
+
+fn count_units(edit counts: UnitCounts, batch: Batch) {
+  claim every fact: Fact {
+    tally_counts(counts.entry_list(), fact)
+      == tally_counts((old counts).entry_list(), fact)
+        + batch.units * per_unit(batch.shipped, batch.owed, fact)
+  }
+
+  counts.get_or_insert((batch.shipped, batch.owed), 0) += batch.units
 }
 
 pub type Status = waiting | ready | needs_approval | filled | canceled
@@ -166,6 +215,12 @@ pub fn Line.status(self) -> Status {
 
 // Gives up every unit that isn't filled. One that has partly shipped stays on record, still owed.
 pub fn Line.cancel(edit self) {
+  // Canceling fills nothing, and forgets nothing that has shipped.
+  claim @ordered == old @ordered and tally(@batches, :filled) <= tally(old @batches, :filled)
+  claim every part: Text {
+    tally(@batches, :shipped(part)) == tally(old @batches, :shipped(part))
+  }
+
   @batches = @unplanned_batches().filter(batch => not batch.shipped.is_empty())
   @order_with = []
   @is_canceled = true
@@ -236,7 +291,14 @@ pub fn Line.ship(edit self, part: Str, quantity: Count) -> List<Piece> {
     }
   }
 
-  claim @ordered == old @ordered
+  // No unit is lost or added, and the line records each piece that was sent.
+  claim @ordered == old @ordered and tally(@batches, :units) == tally(old @batches, :units)
+  claim if succeeds {
+    every other: Text {
+      tally(@batches, :shipped(other))
+        == tally(old @batches, :shipped(other)) + amount(result, other)
+    }
+  }
 
   if quantity > @ready_count(part) { fail NotReady {} }
 
@@ -245,6 +307,8 @@ pub fn Line.ship(edit self, part: Str, quantity: Count) -> List<Piece> {
     invariant every other: Text {
       amount(sent, other) == (if other == part { quantity - left } else { 0 })
         and total_ready(@batches, other) == total_ready(old @batches, other) - amount(sent, other)
+        and tally(@batches, :shipped(other))
+          == tally(old @batches, :shipped(other)) + amount(sent, other)
     }
 
     pieces = @ship_from_first_batch(part, left)
@@ -261,13 +325,17 @@ fn Line.ship_from_first_batch(edit self, part: Str, most: Count) -> List<Piece> 
   claim every other: Text {
     (other == part or amount(result, other) == 0)
       and total_ready(@batches, other) == total_ready(old @batches, other) - amount(result, other)
+      and tally(@batches, :shipped(other))
+        == tally(old @batches, :shipped(other)) + amount(result, other)
   }
 
+  claim tally(@batches, :units) == tally(old @batches, :units)
+
   at = @batches.find_where(batch => count_of(batch.ready, part) > 0) else panic("enough are ready")
-  per_unit = min(count_of(@batches[at].ready, part), most)
-  units = min(@batches[at].units, most / per_unit)
+  share = min(count_of(@batches[at].ready, part), most)
+  units = min(@batches[at].units, most / share)
   @split_batch(at, units)
-  multiplied(@batches[at].ship(part, per_unit), units)
+  multiplied(@batches[at].ship(part, share), units)
 }
 
 fn multiplied(pieces: [Piece], times: Count) -> List<Piece> {
@@ -290,6 +358,7 @@ fn Line.split_batch(edit self, at: Size, units: Count) {
     total_ready(@batches, part) == total_ready(old @batches, part)
   }
 
+  claim every fact: Fact { tally(@batches, fact) == tally(old @batches, fact) }
   claim at < @batches.size
     and @batches[at].units == units
     and @batches[at].ready == (old @batches)[at].ready

@@ -26,6 +26,10 @@ pub data LineRow {
 pub LineRow is Row { keyed_by = ["order_id", "number"] }
 
 pub fn LineRow.new(order_id: Int, line: Line) -> LineRow {
+  // Every line is saved through here, so this covers any new way to change one.
+  require line.is_canceled or line.batches.sum(batch => Int(batch.units)) == line.ordered.quantity
+  claim result.order_id == order_id and result.line() == line
+
   LineRow {
     order_id,
     number: line.number,

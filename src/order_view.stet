@@ -6,7 +6,7 @@ import server/db { Tx }
 import server/row_ids
 import ./access { Viewer }
 import ./catalog { Money }
-import ./line { Batch, Count, Hold, Line, Ordered, Piece, Status }
+import ./line { Batch, Count, Hold, Line, Ordered, Piece, Status, tally }
 import ./line_rows { LineRow }
 
 // `reference` is the customer's own, such as a purchase order's number.
@@ -79,6 +79,8 @@ pub fn picks_of(line: Line) -> List<Pick> {
 }
 
 pub fn of_line(line: Line) -> LineView {
+  claim result.ordered == line.ordered and result.filled == tally(line.batches, :filled)
+
   LineView {
     number: line.number,
     ordered: line.ordered,

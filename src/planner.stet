@@ -21,6 +21,8 @@ fn Order.machine_has_new(self, set: PartSet) -> Bool { @sent_to_machine.has_any(
 // Plans an order, and holds the stock that it's promised. So whichever order is planned first gets
 // the old stock.
 pub fn allocate(edit depot: Depot, edit order: Order) {
+  claim line.have_same_terms(order.lines, (old order).lines)
+
   sets = part_sets.find(depot.catalog, order.serial, owed_parts(order.lines))
   order.lines = plan(depot, order, sets)
   depot.reserve(order.lines)

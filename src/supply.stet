@@ -1,6 +1,6 @@
 // Chooses old stock or successors for each unit of an order's lines.
 import ./catalog { Catalog, ListPrice, Offer, Successor }
-import ./line { Batch, Count, Line, Piece, Step }
+import ./line { Batch, Count, Fact, Line, Piece, Step, has_same_terms, per_unit, tally }
 
 // `free` is the stock that no earlier order holds.
 pub data Listing { price: ListPrice, free: Size }
@@ -46,12 +46,21 @@ pub fn Scope.draft(self, lines: [Line]) -> List<Line> {
 }
 
 pub fn Scope.plan_line(self, line: Line, edit taken: Taken) -> Line {
-  claim result.ordered == line.ordered and result.approved_price == line.approved_price
+  claim has_same_terms(result, line)
 
   var batches = List<Batch>()
-  for unplanned in line.unplanned_batches() {
+  to_plan = line.unplanned_batches()
+  for at, unplanned in to_plan {
+    invariant every fact: Fact { tally(batches, fact) == tally(to_plan[..at], fact) }
+
     var units_left = Int(unplanned.units)
     while units_left > 0 {
+      invariant units_left >= 0
+      invariant every fact: Fact {
+        tally(batches, fact) + units_left * per_unit(unplanned.shipped, unplanned.owed, fact)
+          == tally(to_plan[..at + 1], fact)
+      }
+
       unit = @plan_unit(line, unplanned, taken)
       batch = @promise(unit, units_left, edit taken)
       units_left -= batch.units
@@ -64,6 +73,8 @@ pub fn Scope.plan_line(self, line: Line, edit taken: Taken) -> Line {
 
 // Takes the stock for as many units as can be supplied just as this one is, and returns them.
 pub fn Scope.promise(self, take unit: Batch, most: Count, edit taken: Taken) -> Batch {
+  claim result == (Batch { ..old unit, units: result.units }) and result.units <= most
+
   var units = Int(most)
   for piece in unit.ready {
     units = min(units, @left(piece.part, taken) / line.count_of(unit.ready, piece.part))
@@ -81,6 +92,8 @@ type Successors = any_generation | newest_only | no_successors
 // Failing that, the unit waits for just what it's owed, as does one whose replacement was
 // withdrawn.
 pub fn Scope.plan_unit(self, line: Line, unplanned: Batch, taken: Taken) -> Batch {
+  claim result.shipped == unplanned.shipped and result.owed == unplanned.owed
+
   if not unplanned.owed.all(piece => piece.fits(@depot.catalog, @serial)) {
     return Batch { ..unplanned, waiting: unplanned.owed }
   }
@@ -95,6 +108,7 @@ pub fn Scope.plan_unit(self, line: Line, unplanned: Batch, taken: Taken) -> Batc
 
 // Plans the same parts for this unit, and works out afresh which of them are ready.
 pub fn Scope.restock(self, planned: Batch, taken: Taken) -> Batch {
+  claim result.shipped == planned.shipped and result.owed == planned.owed
   claim every weights: Weights {
     if is_balanced(@depot.catalog, @serial, weights) {
       planned_weight(result, weights) == planned_weight(planned, weights)
@@ -107,6 +121,8 @@ pub fn Scope.restock(self, planned: Batch, taken: Taken) -> Batch {
 }
 
 fn Scope.supply_owed(self, unplanned: Batch, successors: Successors, taken: Taken) -> Batch {
+  claim result.shipped == unplanned.shipped and result.owed == unplanned.owed
+
   // No piece is lost or added: however the parts are weighed, if each replacement weighs as much as
   // the part that it replaces, then the plan weighs as much as what's owed.
   claim every weights: Weights {
@@ -125,6 +141,7 @@ fn Scope.supply_owed(self, unplanned: Batch, successors: Successors, taken: Take
 // Takes what stock there is of this piece, and supplies the rest by its successors, if it has any
 // for this machine. The catalog's limits bound the depth and the quantities.
 fn Scope.supply(self, edit unit: Batch, piece: Piece, successors: Successors, taken: Taken) {
+  claim unit.shipped == (old unit).shipped and unit.owed == (old unit).owed
   claim every weights: Weights {
     if is_balanced(@depot.catalog, @serial, weights) {
       planned_weight(unit, weights)
