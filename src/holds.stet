@@ -3,6 +3,7 @@ import ./catalog { Catalog, Money }
 import ./line { Batch, Fact, Hold, Line, has_same_terms, joined, per_unit, tally }
 import ./part_sets { PartSet }
 import ./supply { Scope, Taken }
+import ./weights { all_supply_owed, supplies_owed }
 
 // The `paused` parts may be planned, but can't be ready yet. The machine has been sent no new part
 // of the `unstarted_sets`, so those can still stay old.
@@ -10,6 +11,8 @@ pub data Rules { scope: Scope, paused: Set<Text>, unstarted_sets: List<PartSet> 
 
 // Turns a draft, in which every unit has its stock, into a plan.
 pub fn Rules.apply(self, draft: [Line]) -> List<Line> {
+  proved require every line in draft { @is_supplied(line) }
+  claim every line in result { @is_supplied(line) }
   claim line.have_same_terms(result, draft)
   claim every line in result {
     every batch in line.batches { @is_safe(batch, line.approved_price) }
@@ -24,6 +27,7 @@ pub fn Rules.apply(self, draft: [Line]) -> List<Line> {
 }
 
 fn Rules.hold_units(self, edit line: Line) {
+  claim if @is_supplied(old line) { @is_supplied(line) }
   claim has_same_terms(line, old line)
   claim every batch in line.batches { @is_safe(batch, line.approved_price) }
 
@@ -51,6 +55,8 @@ fn Rules.own_hold(self, batch: Batch, line: Line) -> Hold? {
 // its new parts is held. Shipping one would leave no way back to the old parts after a decline.
 
 fn Rules.share_stock(self, draft: [Line]) -> List<Line> {
+  proved require every line in draft { @is_supplied(line) }
+  claim every line in result { @is_supplied(line) }
   claim line.have_same_terms(result, draft)
 
   var lines = copy draft, pending = List<PartSet>()
@@ -76,6 +82,8 @@ fn Rules.share_stock(self, draft: [Line]) -> List<Line> {
 
 // Makes those of the sets that need approval pending, one at a time.
 fn Rules.hold_sets(self, sets: [PartSet], edit lines: List<Line>, edit pending: List<PartSet>) {
+  proved require every line in lines { @is_supplied(line) }
+  claim every line in lines { @is_supplied(line) }
   claim line.have_same_terms(lines, old lines)
 
   while sets.first_where(set => not pending.has(set) and @needs_approval(lines, set)) is some(set) {
@@ -103,6 +111,8 @@ fn Rules.will_ask(self, batch: Batch, line: Line) -> Bool {
 // ## Planning around held units
 
 fn Rules.replan(self, edit lines: List<Line>, pending: [PartSet]) {
+  proved require every line in lines { @is_supplied(line) }
+  claim every line in lines { @is_supplied(line) }
   claim line.have_same_terms(lines, old lines)
 
   pending_parts = Set.of(pending.flat_map(set => set.new_parts.keys()))
@@ -111,6 +121,8 @@ fn Rules.replan(self, edit lines: List<Line>, pending: [PartSet]) {
 }
 
 fn Rules.replan_line(self, edit line: Line, pending_parts: Set<Text>, edit taken: Taken) {
+  proved require @is_supplied(line)
+  claim @is_supplied(line)
   claim has_same_terms(line, old line)
 
   // A pending set's units will all take their stock at once. So its lines keep the quotes that they
@@ -142,6 +154,7 @@ fn Rules.replan_line(self, edit line: Line, pending_parts: Set<Text>, edit taken
 
 // Plans the line as it would be if its units all took their stock, and asks a price that covers it.
 fn Rules.quote(self, edit line: Line, take taken: Taken) {
+  claim @is_supplied(line)
   claim has_same_terms(line, old line)
 
   line.batches = @scope.plan_line(line, edit taken).batches
@@ -158,6 +171,8 @@ fn Rules.replan_unit(
   pending_parts: Set<Text>,
   taken: Taken,
 ) -> Batch {
+  proved require supplies_owed(quoted, @scope.depot.catalog, @scope.serial)
+  claim supplies_owed(result, @scope.depot.catalog, @scope.serial)
   claim result.shipped == quoted.shipped and result.owed == quoted.owed
 
   is_pending = quoted.plans_any(pending_parts)
@@ -182,6 +197,10 @@ fn Rules.replan_unit(
 
 // Joins it to the last one, if their units are alike.
 fn add_batch(edit batches: List<Batch>, take batch: Batch) {
+  claim every each in batches {
+    (old batches).has(each) or each == (Batch { ..old batch, units: each.units })
+  }
+
   claim every fact: Fact {
     tally(batches, fact) == tally(old batches, fact) + tally([old batch], fact)
   }
@@ -214,6 +233,10 @@ pub spec fn none_ready(lines: [Line], parts: Set<Text>) -> Bool {
   every line in lines {
     every batch in line.batches { avoids(batch, parts) }
   }
+}
+
+spec fn Rules.is_supplied(self, line: Line) -> Bool {
+  all_supply_owed(line.batches, @scope.depot.catalog, @scope.serial)
 }
 
 spec fn Rules.is_safe(self, batch: Batch, limit: Money) -> Bool {

@@ -2,6 +2,7 @@
 import json { Json }
 import sql { Row }
 import ./catalog { Catalog, ListPrice, Money }
+import ./weights { Weights, is_one_of, is_whole, weight, weight_of }
 
 pub type Count = Int where it >= 1
 
@@ -63,6 +64,10 @@ pub fn Batch.planned(self) -> List<Piece> { @ready + @waiting }
 
 pub fn Batch.unplanned(self) -> Batch { Batch { units: @units, shipped: @shipped, owed: @owed } }
 
+pub spec fn Batch.is_unplanned(self) -> Bool {
+  @ready.is_empty() and @waiting.is_empty() and @hold is none
+}
+
 pub fn Batch.plans_any(self, parts: Set<Text>) -> Bool {
   @ready.any(piece => parts.has(piece.part)) or @waits_for_any(parts)
 }
@@ -109,14 +114,22 @@ pub data Line {
   is_canceled: Bool = false,
 }
 
-// Something to count over a line's units. None depends on a plan.
-pub type Fact = units | filled | shipped(Text)
+// Something to count over a line's units. None depends on a plan. The units that are `unlike` a
+// part are those whose shipped and owed pieces don't weigh as much as one of it.
+pub type Fact = units | filled | shipped(Text) | unlike(Text, Weights)
 
 pub spec fn per_unit(shipped: [Piece], owed: [Piece], fact: Fact) -> Int {
+  opaque
   match fact {
     :units => 1
     :filled => if owed.is_empty() { 1 } else { 0 }
     :shipped(part) => amount(shipped, part)
+    :unlike(part, weights) => if weight(shipped, weights) + weight(owed, weights)
+        == weight_of(part, weights) {
+      0
+    } else {
+      1
+    }
   }
 }
 
@@ -141,6 +154,7 @@ pub spec fn have_same_terms(ours: [Line], theirs: [Line]) -> Bool {
 pub fn Line.new(number: Int, ordered: Ordered) -> Line {
   claim result.ordered == ordered and result.approved_price == ordered.unit_price
   claim tally(result.batches, :units) == ordered.quantity and tally(result.batches, :filled) == 0
+  claim every weights: Weights { is_whole(result, weights) }
 
   piece = Piece { part: ordered.part, quantity: 1, price: ordered.unit_price, via: [] }
   Line {
@@ -171,6 +185,7 @@ pub fn Line.waits_for_any(self, parts: Set<Text>) -> Bool {
 // started to ship come first, so that they're the first to get stock.
 pub fn Line.unplanned_batches(self) -> List<Batch> {
   claim every fact: Fact { tally(result, fact) == tally(@batches, fact) }
+  claim every batch in result { batch.is_unplanned() }
 
   var units = UnitCounts()
   for at, batch in @batches {
@@ -200,7 +215,14 @@ fn count_units(edit counts: UnitCounts, batch: Batch) {
         + batch.units * per_unit(batch.shipped, batch.owed, fact)
   }
 
-  counts.get_or_insert((batch.shipped, batch.owed), 0) += batch.units
+  facts = (batch.shipped, batch.owed)
+  before = counts.get(facts) else 0
+  counts[facts] = before + batch.units
+  prove every fact: Fact {
+    (before + batch.units) * per_unit(batch.shipped, batch.owed, fact)
+      == before * per_unit(batch.shipped, batch.owed, fact)
+        + batch.units * per_unit(batch.shipped, batch.owed, fact)
+  }
 }
 
 pub type Status = waiting | ready | needs_approval | filled | canceled
@@ -300,6 +322,10 @@ pub fn Line.ship(edit self, part: Str, quantity: Count) -> List<Piece> {
     }
   }
 
+  claim every weights: Weights {
+    if is_whole(old self, weights) { is_whole(self, weights) }
+  }
+
   if quantity > @ready_count(part) { fail NotReady {} }
 
   var left = Int(quantity), sent = List<Piece>()
@@ -330,6 +356,9 @@ fn Line.ship_from_first_batch(edit self, part: Str, most: Count) -> List<Piece> 
   }
 
   claim tally(@batches, :units) == tally(old @batches, :units)
+  claim every weights: Weights {
+    if is_whole(old self, weights) { is_whole(self, weights) }
+  }
 
   at = @batches.find_where(batch => count_of(batch.ready, part) > 0) else panic("enough are ready")
   share = min(count_of(@batches[at].ready, part), most)
@@ -359,6 +388,10 @@ fn Line.split_batch(edit self, at: Size, units: Count) {
   }
 
   claim every fact: Fact { tally(@batches, fact) == tally(old @batches, fact) }
+  claim every weights: Weights {
+    if is_whole(old self, weights) { is_whole(self, weights) }
+  }
+
   claim at < @batches.size
     and @batches[at].units == units
     and @batches[at].ready == (old @batches)[at].ready
@@ -382,6 +415,12 @@ fn Batch.ship(edit self, part: Str, quantity: Count) -> List<Piece> {
       and amount(result, other) == if other == part { quantity } else { 0 }
   }
 
+  claim every weights: Weights {
+    every whole: Text {
+      if is_one_of(old self, whole, weights) { is_one_of(self, whole, weights) }
+    }
+  }
+
   claim if @is_filled() { @ready.is_empty() and @waiting.is_empty() }
   claim @units == old @units and @waiting == old @waiting
 
@@ -400,9 +439,16 @@ fn split_off(pieces: [Piece], part: Str, quantity: Count) -> (List<Piece>, List<
         == if other == part { min(quantity, amount(pieces, part)) } else { 0 }
   }
 
+  claim every weights: Weights {
+    weight(result.0, weights) + weight(result.1, weights) == weight(pieces, weights)
+  }
+
   var taken = List<Piece>(), kept = List<Piece>(), left = Int(quantity)
   for at, piece in pieces {
     invariant left == quantity - min(quantity, amount(pieces[..at], part))
+    invariant every weights: Weights {
+      weight(taken, weights) + weight(kept, weights) == weight(pieces[..at], weights)
+    }
 
     count = if piece.part == part { min(piece.quantity, left) } else { 0 }
     if count > 0 { taken.push(Piece { ..piece, quantity: count }) }
@@ -419,6 +465,7 @@ fn split_off(pieces: [Piece], part: Str, quantity: Count) -> (List<Piece>, List<
 // Joins the pieces that differ only in their quantity.
 pub fn joined(pieces: [Piece]) -> List<Piece> {
   claim every part: Text { amount(result, part) == amount(pieces, part) }
+  claim every weights: Weights { weight(result, weights) == weight(pieces, weights) }
   claim result.is_empty() == pieces.is_empty()
 
   var distinct_pieces = List<Piece>()
@@ -429,6 +476,11 @@ pub fn joined(pieces: [Piece]) -> List<Piece> {
 fn add_piece(edit pieces: List<Piece>, piece: Piece) {
   claim every part: Text {
     amount(pieces, part) == amount(old pieces, part) + amount([piece], part)
+  }
+
+  claim every weights: Weights {
+    weight(pieces, weights)
+      == weight(old pieces, weights) + piece.quantity * weight_of(piece.part, weights)
   }
 
   claim not pieces.is_empty()

@@ -3,6 +3,7 @@ import ./holds { fits_machine, is_within, none_ready }
 import ./line { Batch, Line }
 import ./part_sets { PartSet }
 import ./supply { Depot, Scope }
+import ./weights { Weights, all_supply_owed, is_balanced, is_whole, planning_keeps_whole }
 
 // An order's open lines, and the parts that have shipped: on this order, and on any of the
 // machine's. `partway_sets` has the ids of the sets that one of those orders is partway through.
@@ -23,13 +24,41 @@ fn Order.machine_has_new(self, set: PartSet) -> Bool { @sent_to_machine.has_any(
 pub fn allocate(edit depot: Depot, edit order: Order) {
   claim line.have_same_terms(order.lines, (old order).lines)
 
+  // No unit loses a piece or gains one.
+  claim every weights: Weights {
+    every at in 0..order.lines.size {
+      if is_balanced((old depot).catalog, order.serial, weights)
+          and is_whole((old order).lines[at], weights) {
+        is_whole(order.lines[at], weights)
+      }
+    }
+  }
+
   sets = part_sets.find(depot.catalog, order.serial, owed_parts(order.lines))
   order.lines = plan(depot, order, sets)
+  prove every weights: Weights {
+    every at in 0..order.lines.size {
+      if is_balanced(depot.catalog, order.serial, weights)
+          and is_whole((old order).lines[at], weights) {
+        is_whole(order.lines[at], weights)
+      }
+    }
+  } by {
+    planning_keeps_whole(
+      order.lines[at],
+      (old order).lines[at],
+      depot.catalog,
+      order.serial,
+      weights,
+    )
+  }
+
   depot.reserve(order.lines)
 }
 
 fn plan(depot: Depot, order: Order, sets: [PartSet]) -> List<Line> {
   claim line.have_same_terms(result, order.lines)
+  claim are_supplied(result, depot, order)
   claim every line in result {
     every batch in line.batches {
       fits_machine(batch, depot.catalog, order.serial) and is_within(batch, line.approved_price)
@@ -78,6 +107,8 @@ fn plan(depot: Depot, order: Order, sets: [PartSet]) -> List<Line> {
 }
 
 fn with_holds(depot: Depot, order: Order, sets: [PartSet], chosen: Draft) -> List<Line> {
+  proved require are_supplied(chosen.lines, depot, order)
+
   barred = barred_parts(order, sets, chosen.changed)
   rules = holds.Rules {
     scope: Scope { depot, serial: order.serial, barred },
@@ -143,6 +174,7 @@ data Draft { changed: Set<Int>, lines: List<Line>, stuck_units: Int }
 
 fn draft(depot: Depot, order: Order, sets: [PartSet], take changed: Set<Int>) -> Draft {
   claim line.have_same_terms(result.lines, order.lines)
+  claim are_supplied(result.lines, depot, order)
 
   barred = barred_parts(order, sets, changed)
   lines = Scope { depot, serial: order.serial, barred }.draft(order.lines)
@@ -179,7 +211,13 @@ fn change_one(
   edit current: Draft,
 ) -> Draft? {
   claim line.have_same_terms(current.lines, (old current).lines)
-  claim if result is some(trial) { line.have_same_terms(trial.lines, order.lines) }
+  claim if are_supplied((old current).lines, depot, order) {
+    are_supplied(current.lines, depot, order)
+  }
+
+  claim if result is some(trial) {
+    line.have_same_terms(trial.lines, order.lines) and are_supplied(trial.lines, depot, order)
+  }
 
   for set in undecided {
     if current.changed.has(set.replacement)
@@ -244,4 +282,10 @@ fn missing_members(set: PartSet, lines: [Line]) -> List<Text> {
   set.members
     .filter(member => not pieces.any(piece => member.new_parts.has(piece.part)))
     .map(member => copy member.part)
+}
+
+// ## Terms for the claims
+
+spec fn are_supplied(lines: [Line], depot: Depot, order: Order) -> Bool {
+  every line in lines { all_supply_owed(line.batches, depot.catalog, order.serial) }
 }

@@ -1,6 +1,10 @@
 // Chooses old stock or successors for each unit of an order's lines.
-import ./catalog { Catalog, ListPrice, Offer, Successor }
+import ./catalog { Catalog, ListPrice, Offer }
 import ./line { Batch, Count, Fact, Line, Piece, Step, has_same_terms, per_unit, tally }
+import ./weights {
+  Weights, all_supply_owed, is_balanced, kit_weight, planned_weight, supplies_owed, weight,
+  weight_of,
+}
 
 // `free` is the stock that no earlier order holds.
 pub data Listing { price: ListPrice, free: Size }
@@ -38,6 +42,7 @@ fn Scope.left(self, part: Str, taken: Taken) -> Int {
 // A barred part that can't be avoided is left waiting.
 pub fn Scope.draft(self, lines: [Line]) -> List<Line> {
   claim line.have_same_terms(result, lines)
+  claim every line in result { all_supply_owed(line.batches, @depot.catalog, @serial) }
 
   var taken = Taken(), drafted = List<Line>()
   for each in lines { drafted.push(@plan_line(each, edit taken)) }
@@ -47,6 +52,7 @@ pub fn Scope.draft(self, lines: [Line]) -> List<Line> {
 
 pub fn Scope.plan_line(self, line: Line, edit taken: Taken) -> Line {
   claim has_same_terms(result, line)
+  claim all_supply_owed(result.batches, @depot.catalog, @serial)
 
   var batches = List<Batch>()
   to_plan = line.unplanned_batches()
@@ -92,6 +98,8 @@ type Successors = any_generation | newest_only | no_successors
 // Failing that, the unit waits for just what it's owed, as does one whose replacement was
 // withdrawn.
 pub fn Scope.plan_unit(self, line: Line, unplanned: Batch, taken: Taken) -> Batch {
+  proved require unplanned.is_unplanned()
+  claim supplies_owed(result, @depot.catalog, @serial)
   claim result.shipped == unplanned.shipped and result.owed == unplanned.owed
 
   if not unplanned.owed.all(piece => piece.fits(@depot.catalog, @serial)) {
@@ -210,32 +218,4 @@ fn Scope.usable_offer(self, part: Str) -> Offer? {
   }
 
   offer
-}
-
-// ## Terms for the claims
-
-type Weights = Map<Text, Int>
-
-spec fn weight_of(part: Str, weights: Weights) -> Int { weights.get(part) else 0 }
-
-spec fn weight(pieces: [Piece], weights: Weights) -> Int {
-  pieces.sum(piece => piece.quantity * weight_of(piece.part, weights))
-}
-
-spec fn planned_weight(unit: Batch, weights: Weights) -> Int {
-  weight(unit.ready, weights) + weight(unit.waiting, weights)
-}
-
-spec fn kit_weight(kit: [Successor], weights: Weights) -> Int {
-  kit.sum(successor => successor.quantity * weight_of(successor.part, weights))
-}
-
-spec fn is_balanced(catalog: Catalog, serial: Int, weights: Weights) -> Bool {
-  every id, replacement in catalog.replacements {
-    if catalog.lists_machine(id, serial) {
-      every swap in replacement.swaps {
-        kit_weight(swap.becomes, weights) == weight_of(swap.part, weights)
-      }
-    }
-  }
 }
