@@ -1,8 +1,10 @@
 // Holds back the units that mustn't ship, and gives their stock to the rest of the order.
 import ./catalog { Catalog, Money }
-import ./line { Batch, Fact, Hold, Line, has_same_terms, joined, per_unit, tally }
+import ./line {
+  Batch, Fact, Hold, Line, amount, has_same_terms, joined, per_unit, ready_on, tally, total_ready,
+}
 import ./part_sets { PartSet }
-import ./supply { Scope, Taken }
+import ./supply { Scope, Taken, promised }
 import ./weights { all_supply_owed, supplies_owed }
 
 // The `paused` parts may be planned, but can't be ready yet. The machine has been sent no new part
@@ -11,6 +13,8 @@ pub data Rules { scope: Scope, paused: Set<Text>, unstarted_sets: List<PartSet> 
 
 // Turns a draft, in which every unit has its stock, into a plan.
 pub fn Rules.apply(self, draft: [Line]) -> List<Line> {
+  proved require @scope.depot.has_stock_for(draft)
+  claim @scope.depot.has_stock_for(result)
   proved require every line in draft { @is_supplied(line) }
   claim every line in result { @is_supplied(line) }
   claim line.have_same_terms(result, draft)
@@ -22,11 +26,20 @@ pub fn Rules.apply(self, draft: [Line]) -> List<Line> {
   var lines = if has_holds { @share_stock(draft) } else { copy draft }
 
   // Nothing unsafe gets past this, however the stock was shared.
-  for edit line in lines { @hold_units(edit line) }
+  for at in 0..lines.size {
+    invariant @scope.depot.has_stock_for(lines)
+
+    @hold_units(edit lines[at])
+  }
+
   lines
 }
 
 fn Rules.hold_units(self, edit line: Line) {
+  claim every part: Text {
+    total_ready(line.batches, part) <= total_ready((old line).batches, part)
+  }
+
   claim if @is_supplied(old line) { @is_supplied(line) }
   claim has_same_terms(line, old line)
   claim every batch in line.batches { @is_safe(batch, line.approved_price) }
@@ -55,6 +68,7 @@ fn Rules.own_hold(self, batch: Batch, line: Line) -> Hold? {
 // its new parts is held. Shipping one would leave no way back to the old parts after a decline.
 
 fn Rules.share_stock(self, draft: [Line]) -> List<Line> {
+  claim @scope.depot.has_stock_for(result)
   proved require every line in draft { @is_supplied(line) }
   claim every line in result { @is_supplied(line) }
   claim line.have_same_terms(result, draft)
@@ -82,6 +96,8 @@ fn Rules.share_stock(self, draft: [Line]) -> List<Line> {
 
 // Makes those of the sets that need approval pending, one at a time.
 fn Rules.hold_sets(self, sets: [PartSet], edit lines: List<Line>, edit pending: List<PartSet>) {
+  proved require @scope.depot.has_stock_for(lines)
+  claim @scope.depot.has_stock_for(lines)
   proved require every line in lines { @is_supplied(line) }
   claim every line in lines { @is_supplied(line) }
   claim line.have_same_terms(lines, old lines)
@@ -111,16 +127,28 @@ fn Rules.will_ask(self, batch: Batch, line: Line) -> Bool {
 // ## Planning around held units
 
 fn Rules.replan(self, edit lines: List<Line>, pending: [PartSet]) {
+  claim @scope.depot.has_stock_for(lines)
   proved require every line in lines { @is_supplied(line) }
   claim every line in lines { @is_supplied(line) }
   claim line.have_same_terms(lines, old lines)
 
   pending_parts = Set.of(pending.flat_map(set => set.new_parts.keys()))
   var taken = Taken()
-  for edit line in lines { @replan_line(edit line, pending_parts, edit taken) }
+  for at in 0..lines.size {
+    invariant @scope.depot.can_give(taken)
+    invariant every part: Text { promised(taken, part) == ready_on(lines[..at], part) }
+
+    @replan_line(edit lines[at], pending_parts, edit taken)
+  }
 }
 
 fn Rules.replan_line(self, edit line: Line, pending_parts: Set<Text>, edit taken: Taken) {
+  proved require @scope.depot.can_give(taken)
+  claim @scope.depot.can_give(taken)
+  claim every part: Text {
+    promised(taken, part) == promised(old taken, part) + total_ready(line.batches, part)
+  }
+
   proved require @is_supplied(line)
   claim @is_supplied(line)
   claim has_same_terms(line, old line)
@@ -132,10 +160,18 @@ fn Rules.replan_line(self, edit line: Line, pending_parts: Set<Text>, edit taken
   var batches = List<Batch>()
   for at, quoted in line.batches {
     invariant every fact: Fact { tally(batches, fact) == tally(line.batches[..at], fact) }
+    invariant @scope.depot.can_give(taken)
+    invariant every part: Text {
+      promised(taken, part) == promised(old taken, part) + total_ready(batches, part)
+    }
 
     var units_left = Int(quoted.units)
     while units_left > 0 {
-      invariant units_left >= 0
+      invariant units_left >= 0 and @scope.depot.can_give(taken)
+      invariant every part: Text {
+        promised(taken, part) == promised(old taken, part) + total_ready(batches, part)
+      }
+
       invariant every fact: Fact {
         tally(batches, fact) + units_left * per_unit(quoted.shipped, quoted.owed, fact)
           == tally(line.batches[..at + 1], fact)
@@ -154,6 +190,7 @@ fn Rules.replan_line(self, edit line: Line, pending_parts: Set<Text>, edit taken
 
 // Plans the line as it would be if its units all took their stock, and asks a price that covers it.
 fn Rules.quote(self, edit line: Line, take taken: Taken) {
+  proved require @scope.depot.can_give(taken)
   claim @is_supplied(line)
   claim has_same_terms(line, old line)
 
@@ -197,6 +234,10 @@ fn Rules.replan_unit(
 
 // Joins it to the last one, if their units are alike.
 fn add_batch(edit batches: List<Batch>, take batch: Batch) {
+  claim every part: Text {
+    total_ready(batches, part) == total_ready(old batches, part) + total_ready([old batch], part)
+  }
+
   claim every each in batches {
     (old batches).has(each) or each == (Batch { ..old batch, units: each.units })
   }

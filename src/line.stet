@@ -288,8 +288,12 @@ pub fn Line.decide(edit self, verdict: Verdict, price: Money) -> Bool {
 
 // ## Shipping
 
-spec fn total_ready(batches: [Batch], part: Str) -> Int {
+pub spec fn total_ready(batches: [Batch], part: Str) -> Int {
   batches.sum(batch => batch.units * amount(batch.ready, part))
+}
+
+pub spec fn ready_on(lines: [Line], part: Str) -> Int {
+  lines.sum(line => total_ready(line.batches, part))
 }
 
 fn Line.ready_count(self, part: Str) -> Int {

@@ -217,6 +217,15 @@ test "when several order the last piece at once, only one is promised it" {
   })
 }
 
+test "the stock that one page of orders is promised isn't promised to the next" {
+  with_server(() => {
+    shop = open_shop()
+    shop.add_part("A", 10, stock: 201)
+    (full, later) = (shop.order(List.filled(200, ("A", 1))), shop.order([("A", 2)]))
+    expect shop.view(full).ready.size == 200 and shop.plan(later) == ["1x(A) 1x(A?)"]
+  })
+}
+
 // ## Approvals
 
 // Two of A were ordered at 100, and its successor B costs 150.

@@ -24,6 +24,11 @@ fn Order.machine_has_new(self, set: PartSet) -> Bool { @sent_to_machine.has_any(
 pub fn allocate(edit depot: Depot, edit order: Order) {
   claim line.have_same_terms(order.lines, (old order).lines)
 
+  // Later orders are left with just what this one isn't promised.
+  claim every part: Text {
+    depot.free(part) == (old depot).free(part) - line.ready_on(order.lines, part)
+  }
+
   // No unit loses a piece or gains one.
   claim every weights: Weights {
     every at in 0..order.lines.size {
@@ -286,6 +291,8 @@ fn missing_members(set: PartSet, lines: [Line]) -> List<Text> {
 
 // ## Terms for the claims
 
+// The stock covers all that's ready, and each unit's plan supplies what it's owed.
 spec fn are_supplied(lines: [Line], depot: Depot, order: Order) -> Bool {
-  every line in lines { all_supply_owed(line.batches, depot.catalog, order.serial) }
+  depot.has_stock_for(lines)
+    and every line in lines { all_supply_owed(line.batches, depot.catalog, order.serial) }
 }

@@ -1,6 +1,9 @@
 // Chooses old stock or successors for each unit of an order's lines.
 import ./catalog { Catalog, ListPrice, Offer }
-import ./line { Batch, Count, Fact, Line, Piece, Step, has_same_terms, per_unit, tally }
+import ./line {
+  Batch, Count, Fact, Line, Piece, Step, amount, has_same_terms, per_unit, ready_on, tally,
+  total_ready,
+}
 import ./weights {
   Weights, all_supply_owed, is_balanced, kit_weight, planned_weight, supplies_owed, weight,
   weight_of,
@@ -18,14 +21,39 @@ pub fn Depot.listing(self, part: Str) -> Listing {
 
 // Holds the stock that these lines are promised.
 pub fn Depot.reserve(edit self, lines: [Line]) {
-  for line in lines {
-    for batch in line.batches {
-      for piece in batch.ready {
-        edit listing = @listings.get(piece.part) else panic("a family is loaded whole")
-        listing.free = Size.of(listing.free - piece.quantity * batch.units)
-          else panic("a plan promises no more than is free")
-      }
+  claim identical(@catalog, old @catalog)
+  claim every part: Text { @free(part) == (old self).free(part) - ready_on(lines, part) }
+
+  for done, line in lines {
+    invariant every part: Text {
+      @free(part) == (old self).free(part) - ready_on(lines[..done], part)
     }
+
+    spec before = self
+    for at, batch in line.batches {
+      invariant every part: Text {
+        @free(part) == before.free(part) - total_ready(line.batches[..at], part)
+      }
+
+      @reserve_batch(batch)
+    }
+  }
+}
+
+fn Depot.reserve_batch(edit self, batch: Batch) {
+  claim identical(@catalog, old @catalog)
+  claim every part: Text {
+    @free(part) == (old self).free(part) - batch.units * amount(batch.ready, part)
+  }
+
+  for at, piece in batch.ready {
+    invariant every part: Text {
+      @free(part) == (old self).free(part) - batch.units * amount(batch.ready[..at], part)
+    }
+
+    edit listing = @listings.get(piece.part) else panic("a family is loaded whole")
+    listing.free = Size.of(listing.free - piece.quantity * batch.units)
+      else panic("a plan promises no more than is free")
   }
 }
 
@@ -36,6 +64,8 @@ pub data Scope { depot: read Depot, serial: Int, barred: read Set<Text> }
 pub type Taken = Map<Text, Int>
 
 fn Scope.left(self, part: Str, taken: Taken) -> Int {
+  claim result == @depot.free(part) - promised(taken, part)
+
   @depot.listing(part).free - (taken.get(part) else 0)
 }
 
@@ -43,14 +73,26 @@ fn Scope.left(self, part: Str, taken: Taken) -> Int {
 pub fn Scope.draft(self, lines: [Line]) -> List<Line> {
   claim line.have_same_terms(result, lines)
   claim every line in result { all_supply_owed(line.batches, @depot.catalog, @serial) }
+  claim @depot.has_stock_for(result)
 
   var taken = Taken(), drafted = List<Line>()
-  for each in lines { drafted.push(@plan_line(each, edit taken)) }
+  for each in lines {
+    invariant @depot.can_give(taken)
+    invariant every part: Text { promised(taken, part) == ready_on(drafted, part) }
+
+    drafted.push(@plan_line(each, edit taken))
+  }
 
   drafted
 }
 
 pub fn Scope.plan_line(self, line: Line, edit taken: Taken) -> Line {
+  proved require @depot.can_give(taken)
+  claim @depot.can_give(taken)
+  claim every part: Text {
+    promised(taken, part) == promised(old taken, part) + total_ready(result.batches, part)
+  }
+
   claim has_same_terms(result, line)
   claim all_supply_owed(result.batches, @depot.catalog, @serial)
 
@@ -58,10 +100,18 @@ pub fn Scope.plan_line(self, line: Line, edit taken: Taken) -> Line {
   to_plan = line.unplanned_batches()
   for at, unplanned in to_plan {
     invariant every fact: Fact { tally(batches, fact) == tally(to_plan[..at], fact) }
+    invariant @depot.can_give(taken)
+    invariant every part: Text {
+      promised(taken, part) == promised(old taken, part) + total_ready(batches, part)
+    }
 
     var units_left = Int(unplanned.units)
     while units_left > 0 {
-      invariant units_left >= 0
+      invariant units_left >= 0 and @depot.can_give(taken)
+      invariant every part: Text {
+        promised(taken, part) == promised(old taken, part) + total_ready(batches, part)
+      }
+
       invariant every fact: Fact {
         tally(batches, fact) + units_left * per_unit(unplanned.shipped, unplanned.owed, fact)
           == tally(to_plan[..at + 1], fact)
@@ -80,14 +130,36 @@ pub fn Scope.plan_line(self, line: Line, edit taken: Taken) -> Line {
 // Takes the stock for as many units as can be supplied just as this one is, and returns them.
 pub fn Scope.promise(self, take unit: Batch, most: Count, edit taken: Taken) -> Batch {
   claim result == (Batch { ..old unit, units: result.units }) and result.units <= most
+  claim every part: Text {
+    promised(taken, part) == promised(old taken, part) + result.units * amount(result.ready, part)
+  }
+
+  claim if @depot.can_give(old taken) { @depot.can_give(taken) }
 
   var units = Int(most)
-  for piece in unit.ready {
+  for at, piece in unit.ready {
+    invariant every each in unit.ready[..at] {
+      if units >= 1 {
+        units * amount(unit.ready, each.part) <= @depot.free(each.part) - promised(taken, each.part)
+      }
+    }
+
     units = min(units, @left(piece.part, taken) / line.count_of(unit.ready, piece.part))
   }
 
   unit.units = Count.of(units) else panic("there's stock for the unit that was planned")
-  for piece in unit.ready { taken.get_or_insert(piece.part, 0) += piece.quantity * units }
+  prove every part: Text {
+    amount(unit.ready, part) == 0 or any piece in unit.ready { piece.part == part }
+  }
+
+  for at, piece in unit.ready {
+    invariant every part: Text {
+      promised(taken, part) == promised(old taken, part) + units * amount(unit.ready[..at], part)
+    }
+
+    taken.get_or_insert(piece.part, 0) += piece.quantity * units
+  }
+
   unit
 }
 
@@ -218,4 +290,20 @@ fn Scope.usable_offer(self, part: Str) -> Offer? {
   }
 
   offer
+}
+
+// ## Terms for the claims
+
+pub spec fn Depot.free(self, part: Str) -> Int {
+  if @listings.get(part) is some(listing) { listing.free } else { 0 }
+}
+
+pub spec fn promised(taken: Taken, part: Str) -> Int { taken.get(part) else 0 }
+
+pub spec fn Depot.can_give(self, taken: Taken) -> Bool {
+  every part: Text { promised(taken, part) <= @free(part) }
+}
+
+pub spec fn Depot.has_stock_for(self, lines: [Line]) -> Bool {
+  every part: Text { ready_on(lines, part) <= @free(part) }
 }
