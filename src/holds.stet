@@ -1,10 +1,11 @@
 // Holds back the units that mustn't ship, and gives their stock to the rest of the order.
 import ./catalog { Catalog, Money }
 import ./line {
-  Batch, Fact, Hold, Line, amount, has_same_terms, joined, per_unit, ready_on, tally, total_ready,
+  Batch, all_fit, cost_in_cents, none_of, Fact, Hold, Piece, Line, amount, has_same_terms, joined,
+  per_unit, ready_on, tally, total_ready,
 }
 import ./part_sets { PartSet }
-import ./supply { Scope, Taken, promised }
+import ./supply { Depot, Scope, Taken, promised }
 import ./weights { all_supply_owed, supplies_owed }
 
 // The `paused` parts may be planned, but can't be ready yet. The machine has been sent no new part
@@ -13,7 +14,8 @@ pub data Rules { scope: Scope, paused: Set<Text>, unstarted_sets: List<PartSet> 
 
 // Turns a draft, in which every unit has its stock, into a plan.
 pub fn Rules.apply(self, draft: [Line]) -> List<Line> {
-  proved require @scope.depot.has_stock_for(draft)
+  proved require @scope.depot.has_stock_for(draft) and @scope.uses_up_stock(draft)
+  claim waits_only_for_stock(result, @scope.depot)
   claim @scope.depot.has_stock_for(result)
   proved require every line in draft { @is_supplied(line) }
   claim every line in result { @is_supplied(line) }
@@ -25,9 +27,23 @@ pub fn Rules.apply(self, draft: [Line]) -> List<Line> {
   has_holds = draft.any(line => line.batches.any(batch => @own_hold(batch, line) is not none))
   var lines = if has_holds { @share_stock(draft) } else { copy draft }
 
+  prove @is_shared_out(lines)
+  spec shared = lines
+
   // Nothing unsafe gets past this, however the stock was shared.
   for at in 0..lines.size {
     invariant @scope.depot.has_stock_for(lines)
+    invariant every later in at..lines.size { lines[later] == shared[later] }
+    invariant every part: Text { ready_on(lines, part) == ready_on(shared, part) }
+    invariant every line in lines {
+      every batch in line.batches {
+        if batch.hold is none {
+          @scope.depot.has_given_all(batch.waiting, shared)
+        } else {
+          batch.ready.is_empty()
+        }
+      }
+    }
 
     @hold_units(edit lines[at])
   }
@@ -36,6 +52,18 @@ pub fn Rules.apply(self, draft: [Line]) -> List<Line> {
 }
 
 fn Rules.hold_units(self, edit line: Line) {
+  claim every batch in line.batches {
+    (batch.hold is not none and batch.ready.is_empty()) or (old line).batches.has(batch)
+  }
+
+  claim if every batch in (old line).batches {
+    @keeps_no_stock_if_held(batch, line.approved_price)
+  } {
+    every part: Text {
+      total_ready(line.batches, part) == total_ready((old line).batches, part)
+    }
+  }
+
   claim every part: Text {
     total_ready(line.batches, part) <= total_ready((old line).batches, part)
   }
@@ -51,6 +79,8 @@ fn Rules.hold_units(self, edit line: Line) {
 
 // Returns why this unit can't ship, whatever becomes of the order's other units.
 fn Rules.own_hold(self, batch: Batch, line: Line) -> Hold? {
+  claim (result is none) == @may_ship(batch, line.approved_price)
+
   if not batch.planned().all(piece => piece.fits(@scope.depot.catalog, @scope.serial)) {
     :withdrawn
   } else if batch.plans_any(@scope.barred) or batch.plans_any(@paused) {
@@ -68,6 +98,7 @@ fn Rules.own_hold(self, batch: Batch, line: Line) -> Hold? {
 // its new parts is held. Shipping one would leave no way back to the old parts after a decline.
 
 fn Rules.share_stock(self, draft: [Line]) -> List<Line> {
+  claim @is_shared_out(result)
   claim @scope.depot.has_stock_for(result)
   proved require every line in draft { @is_supplied(line) }
   claim every line in result { @is_supplied(line) }
@@ -96,6 +127,8 @@ fn Rules.share_stock(self, draft: [Line]) -> List<Line> {
 
 // Makes those of the sets that need approval pending, one at a time.
 fn Rules.hold_sets(self, sets: [PartSet], edit lines: List<Line>, edit pending: List<PartSet>) {
+  proved require @is_shared_out(lines)
+  claim @is_shared_out(lines)
   proved require @scope.depot.has_stock_for(lines)
   claim @scope.depot.has_stock_for(lines)
   proved require every line in lines { @is_supplied(line) }
@@ -127,6 +160,7 @@ fn Rules.will_ask(self, batch: Batch, line: Line) -> Bool {
 // ## Planning around held units
 
 fn Rules.replan(self, edit lines: List<Line>, pending: [PartSet]) {
+  claim @is_shared_out(lines)
   claim @scope.depot.has_stock_for(lines)
   proved require every line in lines { @is_supplied(line) }
   claim every line in lines { @is_supplied(line) }
@@ -137,6 +171,9 @@ fn Rules.replan(self, edit lines: List<Line>, pending: [PartSet]) {
   for at in 0..lines.size {
     invariant @scope.depot.can_give(taken)
     invariant every part: Text { promised(taken, part) == ready_on(lines[..at], part) }
+    invariant every line in lines[..at] {
+      @have_their_share(line.batches, line.approved_price, taken)
+    }
 
     @replan_line(edit lines[at], pending_parts, edit taken)
   }
@@ -144,7 +181,7 @@ fn Rules.replan(self, edit lines: List<Line>, pending: [PartSet]) {
 
 fn Rules.replan_line(self, edit line: Line, pending_parts: Set<Text>, edit taken: Taken) {
   proved require @scope.depot.can_give(taken)
-  claim @scope.depot.can_give(taken)
+  claim @scope.depot.can_give(taken) and @have_their_share(line.batches, line.approved_price, taken)
   claim every part: Text {
     promised(taken, part) == promised(old taken, part) + total_ready(line.batches, part)
   }
@@ -160,6 +197,7 @@ fn Rules.replan_line(self, edit line: Line, pending_parts: Set<Text>, edit taken
   var batches = List<Batch>()
   for at, quoted in line.batches {
     invariant every fact: Fact { tally(batches, fact) == tally(line.batches[..at], fact) }
+    invariant @have_their_share(batches, line.approved_price, taken)
     invariant @scope.depot.can_give(taken)
     invariant every part: Text {
       promised(taken, part) == promised(old taken, part) + total_ready(batches, part)
@@ -168,6 +206,7 @@ fn Rules.replan_line(self, edit line: Line, pending_parts: Set<Text>, edit taken
     var units_left = Int(quoted.units)
     while units_left > 0 {
       invariant units_left >= 0 and @scope.depot.can_give(taken)
+      invariant @have_their_share(batches, line.approved_price, taken)
       invariant every part: Text {
         promised(taken, part) == promised(old taken, part) + total_ready(batches, part)
       }
@@ -208,6 +247,12 @@ fn Rules.replan_unit(
   pending_parts: Set<Text>,
   taken: Taken,
 ) -> Batch {
+  claim if result.hold is none {
+    @may_ship(result, line.approved_price) and @scope.takes_all_it_can(result, taken)
+  } else {
+    result.ready.is_empty()
+  }
+
   proved require supplies_owed(quoted, @scope.depot.catalog, @scope.serial)
   claim supplies_owed(result, @scope.depot.catalog, @scope.serial)
   claim result.shipped == quoted.shipped and result.owed == quoted.owed
@@ -257,22 +302,18 @@ fn add_batch(edit batches: List<Batch>, take batch: Batch) {
 
 // Only units that are marked as withdrawn may even show a piece that doesn't fit.
 pub spec fn fits_machine(batch: Batch, catalog: Catalog, serial: Int) -> Bool {
-  line.all_fit(batch.ready, catalog, serial)
-    and (batch.hold is some(:withdrawn) or line.all_fit(batch.waiting, catalog, serial))
+  all_fit(batch.ready, catalog, serial)
+    and (batch.hold is some(:withdrawn) or all_fit(batch.waiting, catalog, serial))
 }
 
 pub spec fn is_within(batch: Batch, limit: Money) -> Bool {
   batch.ready.is_empty()
-    or line.cost_in_cents(batch.shipped + batch.ready + batch.waiting) <= limit.units
-}
-
-spec fn avoids(batch: Batch, parts: Set<Text>) -> Bool {
-  every piece in batch.ready { not parts.has(piece.part) }
+    or cost_in_cents(batch.shipped + batch.ready + batch.waiting) <= limit.units
 }
 
 pub spec fn none_ready(lines: [Line], parts: Set<Text>) -> Bool {
   every line in lines {
-    every batch in line.batches { avoids(batch, parts) }
+    every batch in line.batches { none_of(batch.ready, parts) }
   }
 }
 
@@ -283,6 +324,51 @@ spec fn Rules.is_supplied(self, line: Line) -> Bool {
 spec fn Rules.is_safe(self, batch: Batch, limit: Money) -> Bool {
   fits_machine(batch, @scope.depot.catalog, @scope.serial)
     and is_within(batch, limit)
-    and avoids(batch, @scope.barred)
-    and avoids(batch, @paused)
+    and none_of(batch.ready, @scope.barred)
+    and none_of(batch.ready, @paused)
+}
+
+// Nothing about the unit itself calls for a hold.
+spec fn Rules.may_ship(self, batch: Batch, limit: Money) -> Bool {
+  @are_allowed(batch.ready)
+    and @are_allowed(batch.waiting)
+    and cost_in_cents(batch.shipped) + cost_in_cents(batch.ready) + cost_in_cents(batch.waiting)
+      <= limit.units
+}
+
+spec fn Rules.are_allowed(self, pieces: [Piece]) -> Bool {
+  all_fit(pieces, @scope.depot.catalog, @scope.serial)
+    and none_of(pieces, @scope.barred)
+    and none_of(pieces, @paused)
+}
+
+spec fn Rules.keeps_no_stock_if_held(self, batch: Batch, limit: Money) -> Bool {
+  batch.ready.is_empty() or (batch.hold is none and @may_ship(batch, limit))
+}
+
+spec fn Rules.have_their_share(self, batches: [Batch], limit: Money, taken: Taken) -> Bool {
+  every batch in batches {
+    @keeps_no_stock_if_held(batch, limit)
+      and (batch.hold is not none or @scope.depot.is_out_of(batch.waiting, taken))
+  }
+}
+
+// A unit that's held has nothing ready. Any other waits for a part only if all that's free of it is
+// ready on these lines.
+pub spec fn waits_only_for_stock(lines: [Line], depot: Depot) -> Bool {
+  every line in lines {
+    every batch in line.batches {
+      if batch.hold is none {
+        depot.has_given_all(batch.waiting, lines)
+      } else {
+        batch.ready.is_empty()
+      }
+    }
+  }
+}
+
+spec fn Rules.is_shared_out(self, lines: [Line]) -> Bool {
+  waits_only_for_stock(lines, @scope.depot) and every line in lines {
+    every batch in line.batches { @keeps_no_stock_if_held(batch, line.approved_price) }
+  }
 }

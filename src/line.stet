@@ -68,7 +68,13 @@ pub spec fn Batch.is_unplanned(self) -> Bool {
   @ready.is_empty() and @waiting.is_empty() and @hold is none
 }
 
+pub spec fn none_of(pieces: [Piece], parts: Set<Text>) -> Bool {
+  every piece in pieces { not parts.has(piece.part) }
+}
+
 pub fn Batch.plans_any(self, parts: Set<Text>) -> Bool {
+  claim result != (none_of(@ready, parts) and none_of(@waiting, parts))
+
   @ready.any(piece => parts.has(piece.part)) or @waits_for_any(parts)
 }
 
@@ -466,14 +472,28 @@ fn split_off(pieces: [Piece], part: Str, quantity: Count) -> (List<Piece>, List<
   (taken, kept)
 }
 
+// Each of the pieces is one of the `originals`, apart from its quantity.
+pub spec fn come_from(pieces: [Piece], originals: [Piece]) -> Bool {
+  every piece in pieces {
+    any original in originals { original.part == piece.part and original.via == piece.via }
+  }
+}
+
 // Joins the pieces that differ only in their quantity.
 pub fn joined(pieces: [Piece]) -> List<Piece> {
+  claim come_from(result, pieces) and cost_in_cents(result) == cost_in_cents(pieces)
   claim every part: Text { amount(result, part) == amount(pieces, part) }
   claim every weights: Weights { weight(result, weights) == weight(pieces, weights) }
   claim result.is_empty() == pieces.is_empty()
 
   var distinct_pieces = List<Piece>()
-  for piece in pieces { add_piece(edit distinct_pieces, piece) }
+  for at, piece in pieces {
+    invariant come_from(distinct_pieces, pieces)
+      and cost_in_cents(distinct_pieces) == cost_in_cents(pieces[..at])
+
+    add_piece(edit distinct_pieces, piece)
+  }
+
   distinct_pieces
 }
 
@@ -485,6 +505,11 @@ fn add_piece(edit pieces: List<Piece>, piece: Piece) {
   claim every weights: Weights {
     weight(pieces, weights)
       == weight(old pieces, weights) + piece.quantity * weight_of(piece.part, weights)
+  }
+
+  claim cost_in_cents(pieces) == cost_in_cents(old pieces) + piece.price.units * piece.quantity
+  claim every each in pieces {
+    (old pieces).has(each) or (each.part == piece.part and each.via == piece.via)
   }
 
   claim not pieces.is_empty()

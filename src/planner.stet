@@ -1,5 +1,5 @@
 // Plans an order: decides which sets of parts change over, and holds back what mustn't ship.
-import ./holds { fits_machine, is_within, none_ready }
+import ./holds { fits_machine, is_within, none_ready, waits_only_for_stock }
 import ./line { Batch, Line }
 import ./part_sets { PartSet }
 import ./supply { Depot, Scope }
@@ -27,6 +27,17 @@ pub fn allocate(edit depot: Depot, edit order: Order) {
   // Later orders are left with just what this one isn't promised.
   claim every part: Text {
     depot.free(part) == (old depot).free(part) - line.ready_on(order.lines, part)
+  }
+
+  // A unit that's held keeps no stock, and any other waits only for a part of which none is left.
+  claim every line in order.lines {
+    every batch in line.batches {
+      if batch.hold is none {
+        every piece in batch.waiting { depot.free(piece.part) == 0 }
+      } else {
+        batch.ready.is_empty()
+      }
+    }
   }
 
   // No unit loses a piece or gains one.
@@ -63,7 +74,7 @@ pub fn allocate(edit depot: Depot, edit order: Order) {
 
 fn plan(depot: Depot, order: Order, sets: [PartSet]) -> List<Line> {
   claim line.have_same_terms(result, order.lines)
-  claim are_supplied(result, depot, order)
+  claim are_supplied(result, depot, order) and waits_only_for_stock(result, depot)
   claim every line in result {
     every batch in line.batches {
       fits_machine(batch, depot.catalog, order.serial) and is_within(batch, line.approved_price)
@@ -112,11 +123,10 @@ fn plan(depot: Depot, order: Order, sets: [PartSet]) -> List<Line> {
 }
 
 fn with_holds(depot: Depot, order: Order, sets: [PartSet], chosen: Draft) -> List<Line> {
-  proved require are_supplied(chosen.lines, depot, order)
+  proved require is_drafted(chosen, depot, order, sets)
 
-  barred = barred_parts(order, sets, chosen.changed)
   rules = holds.Rules {
-    scope: Scope { depot, serial: order.serial, barred },
+    scope: Scope { depot, serial: order.serial, barred: chosen.barred },
     paused: paused_parts(order, sets),
     unstarted_sets: sets.filter(set => not order.machine_has_new(set)),
   }
@@ -138,11 +148,7 @@ fn all_batches(lines: [Line]) -> List<Batch> { lines.flat_map(line => copy line.
 
 // `changed` has the ids of the sets that are supplied new.
 fn barred_parts(order: Order, sets: [PartSet], changed: Set<Int>) -> Set<Text> {
-  claim every set in sets {
-    (result.has_all(set.old_parts) or result.has_all(set.new_parts))
-      and (result.has_all(set.old_parts) or not order.sent_to_machine.has_any(set.new_parts))
-      and (result.has_all(set.new_parts) or not order.sent_on_order.has_any(set.old_parts))
-  }
+  claim bars_a_mix(result, order, sets)
 
   var barred = Set<Text>()
   for set in sets {
@@ -175,17 +181,16 @@ fn paused_parts(order: Order, sets: [PartSet]) -> Set<Text> {
 
 // A plan as if no unit were held, so that a set is chosen for all of the order's need.
 // `stuck_units` are those that wait for a barred part.
-data Draft { changed: Set<Int>, lines: List<Line>, stuck_units: Int }
+data Draft { changed: Set<Int>, barred: Set<Text>, lines: List<Line>, stuck_units: Int }
 
 fn draft(depot: Depot, order: Order, sets: [PartSet], take changed: Set<Int>) -> Draft {
-  claim line.have_same_terms(result.lines, order.lines)
-  claim are_supplied(result.lines, depot, order)
+  claim is_drafted(result, depot, order, sets)
 
   barred = barred_parts(order, sets, changed)
   lines = Scope { depot, serial: order.serial, barred }.draft(order.lines)
   stuck_units =
     all_batches(lines).sum(batch => if batch.waits_for_any(barred) { batch.units } else { 0 })
-  Draft { changed, lines, stuck_units }
+  Draft { changed, barred, lines, stuck_units }
 }
 
 // Each set starts old, unless its new parts have been sent or asked for. Returns the ids of those
@@ -215,14 +220,9 @@ fn change_one(
   known_missing: Map<Int, List<Text>>,
   edit current: Draft,
 ) -> Draft? {
-  claim line.have_same_terms(current.lines, (old current).lines)
-  claim if are_supplied((old current).lines, depot, order) {
-    are_supplied(current.lines, depot, order)
-  }
-
-  claim if result is some(trial) {
-    line.have_same_terms(trial.lines, order.lines) and are_supplied(trial.lines, depot, order)
-  }
+  proved require is_drafted(current, depot, order, sets)
+  claim is_drafted(current, depot, order, sets)
+  claim if result is some(trial) { is_drafted(trial, depot, order, sets) }
 
   for set in undecided {
     if current.changed.has(set.replacement)
@@ -295,4 +295,19 @@ fn missing_members(set: PartSet, lines: [Line]) -> List<Text> {
 spec fn are_supplied(lines: [Line], depot: Depot, order: Order) -> Bool {
   depot.has_stock_for(lines)
     and every line in lines { all_supply_owed(line.batches, depot.catalog, order.serial) }
+}
+
+spec fn bars_a_mix(barred: Set<Text>, order: Order, sets: [PartSet]) -> Bool {
+  every set in sets {
+    (barred.has_all(set.old_parts) or barred.has_all(set.new_parts))
+      and (barred.has_all(set.old_parts) or not order.sent_to_machine.has_any(set.new_parts))
+      and (barred.has_all(set.new_parts) or not order.sent_on_order.has_any(set.old_parts))
+  }
+}
+
+spec fn is_drafted(draft: Draft, depot: Depot, order: Order, sets: [PartSet]) -> Bool {
+  line.have_same_terms(draft.lines, order.lines)
+    and are_supplied(draft.lines, depot, order)
+    and bars_a_mix(draft.barred, order, sets)
+    and Scope { depot, serial: order.serial, barred: draft.barred }.uses_up_stock(draft.lines)
 }

@@ -1,8 +1,8 @@
 // Chooses old stock or successors for each unit of an order's lines.
 import ./catalog { Catalog, ListPrice, Offer }
 import ./line {
-  Batch, Count, Fact, Line, Piece, Step, amount, has_same_terms, per_unit, ready_on, tally,
-  total_ready,
+  Batch, Count, Fact, Line, Piece, Step, all_fit, come_from, cost_in_cents, none_of, amount,
+  has_same_terms, per_unit, ready_on, tally, total_ready,
 }
 import ./weights {
   Weights, all_supply_owed, is_balanced, kit_weight, planned_weight, supplies_owed, weight,
@@ -73,12 +73,15 @@ fn Scope.left(self, part: Str, taken: Taken) -> Int {
 pub fn Scope.draft(self, lines: [Line]) -> List<Line> {
   claim line.have_same_terms(result, lines)
   claim every line in result { all_supply_owed(line.batches, @depot.catalog, @serial) }
-  claim @depot.has_stock_for(result)
+  claim @depot.has_stock_for(result) and @uses_up_stock(result)
 
   var taken = Taken(), drafted = List<Line>()
   for each in lines {
     invariant @depot.can_give(taken)
     invariant every part: Text { promised(taken, part) == ready_on(drafted, part) }
+    invariant every line in drafted {
+      every batch in line.batches { @waits_rightly(batch, taken) }
+    }
 
     drafted.push(@plan_line(each, edit taken))
   }
@@ -93,6 +96,7 @@ pub fn Scope.plan_line(self, line: Line, edit taken: Taken) -> Line {
     promised(taken, part) == promised(old taken, part) + total_ready(result.batches, part)
   }
 
+  claim every batch in result.batches { @waits_rightly(batch, taken) }
   claim has_same_terms(result, line)
   claim all_supply_owed(result.batches, @depot.catalog, @serial)
 
@@ -100,6 +104,7 @@ pub fn Scope.plan_line(self, line: Line, edit taken: Taken) -> Line {
   to_plan = line.unplanned_batches()
   for at, unplanned in to_plan {
     invariant every fact: Fact { tally(batches, fact) == tally(to_plan[..at], fact) }
+    invariant every batch in batches { @waits_rightly(batch, taken) }
     invariant @depot.can_give(taken)
     invariant every part: Text {
       promised(taken, part) == promised(old taken, part) + total_ready(batches, part)
@@ -108,6 +113,7 @@ pub fn Scope.plan_line(self, line: Line, edit taken: Taken) -> Line {
     var units_left = Int(unplanned.units)
     while units_left > 0 {
       invariant units_left >= 0 and @depot.can_give(taken)
+      invariant every batch in batches { @waits_rightly(batch, taken) }
       invariant every part: Text {
         promised(taken, part) == promised(old taken, part) + total_ready(batches, part)
       }
@@ -135,6 +141,9 @@ pub fn Scope.promise(self, take unit: Batch, most: Count, edit taken: Taken) -> 
   }
 
   claim if @depot.can_give(old taken) { @depot.can_give(taken) }
+  claim every part: Text {
+    promised(taken, part) >= promised(old taken, part) + amount(result.ready, part)
+  }
 
   var units = Int(most)
   for at, piece in unit.ready {
@@ -171,6 +180,7 @@ type Successors = any_generation | newest_only | no_successors
 // withdrawn.
 pub fn Scope.plan_unit(self, line: Line, unplanned: Batch, taken: Taken) -> Batch {
   proved require unplanned.is_unplanned()
+  claim result.hold is none and (@is_blocked(result) or @takes_all_it_can(result, taken))
   claim supplies_owed(result, @depot.catalog, @serial)
   claim result.shipped == unplanned.shipped and result.owed == unplanned.owed
 
@@ -188,6 +198,9 @@ pub fn Scope.plan_unit(self, line: Line, unplanned: Batch, taken: Taken) -> Batc
 
 // Plans the same parts for this unit, and works out afresh which of them are ready.
 pub fn Scope.restock(self, planned: Batch, taken: Taken) -> Batch {
+  claim result.hold is none and @takes_all_it_can(result, taken)
+  claim come_from(result.ready + result.waiting, planned.ready + planned.waiting)
+  claim planned_cost(result) == planned_cost(planned)
   claim result.shipped == planned.shipped and result.owed == planned.owed
   claim every weights: Weights {
     if is_balanced(@depot.catalog, @serial, weights) {
@@ -201,6 +214,14 @@ pub fn Scope.restock(self, planned: Batch, taken: Taken) -> Batch {
 }
 
 fn Scope.supply_owed(self, unplanned: Batch, successors: Successors, taken: Taken) -> Batch {
+  proved require unplanned.is_unplanned()
+  claim result.hold is none and @takes_all_it_can(result, taken)
+  claim if successors is :no_successors {
+    come_from(result.ready, unplanned.owed)
+      and come_from(result.waiting, unplanned.owed)
+      and planned_cost(result) == cost_in_cents(unplanned.owed)
+  }
+
   claim result.shipped == unplanned.shipped and result.owed == unplanned.owed
 
   // No piece is lost or added: however the parts are weighed, if each replacement weighs as much as
@@ -221,6 +242,14 @@ fn Scope.supply_owed(self, unplanned: Batch, successors: Successors, taken: Take
 // Takes what stock there is of this piece, and supplies the rest by its successors, if it has any
 // for this machine. The catalog's limits bound the depth and the quantities.
 fn Scope.supply(self, edit unit: Batch, piece: Piece, successors: Successors, taken: Taken) {
+  proved require @takes_all_it_can(unit, taken)
+  claim @takes_all_it_can(unit, taken) and unit.hold == (old unit).hold
+  claim if successors is :no_successors {
+    come_from(unit.ready, (old unit).ready + [piece])
+      and come_from(unit.waiting, (old unit).waiting + [piece])
+      and planned_cost(unit) == planned_cost(old unit) + piece.price.units * piece.quantity
+  }
+
   claim unit.shipped == (old unit).shipped and unit.owed == (old unit).owed
   claim every weights: Weights {
     if is_balanced(@depot.catalog, @serial, weights) {
@@ -306,4 +335,42 @@ pub spec fn Depot.can_give(self, taken: Taken) -> Bool {
 
 pub spec fn Depot.has_stock_for(self, lines: [Line]) -> Bool {
   every part: Text { ready_on(lines, part) <= @free(part) }
+}
+
+pub spec fn planned_cost(unit: Batch) -> Int {
+  cost_in_cents(unit.ready) + cost_in_cents(unit.waiting)
+}
+
+// The unit waits for a part that it can't be given, whatever is in stock.
+pub spec fn Scope.is_blocked(self, unit: Batch) -> Bool {
+  not (all_fit(unit.waiting, @depot.catalog, @serial) and none_of(unit.waiting, @barred))
+}
+
+// If the unit waits for a part that isn't barred, it has all that was left of it.
+pub spec fn Scope.takes_all_it_can(self, unit: Batch, taken: Taken) -> Bool {
+  every piece in unit.waiting {
+    @barred.has(piece.part)
+      or @depot.free(piece.part) <= promised(taken, piece.part) + amount(unit.ready, piece.part)
+  }
+}
+
+pub spec fn Depot.is_out_of(self, pieces: [Piece], taken: Taken) -> Bool {
+  every piece in pieces { @free(piece.part) <= promised(taken, piece.part) }
+}
+
+spec fn Scope.waits_rightly(self, unit: Batch, taken: Taken) -> Bool {
+  unit.hold is none and (@is_blocked(unit) or @depot.is_out_of(unit.waiting, taken))
+}
+
+// All that's free of these parts is ready on these lines.
+pub spec fn Depot.has_given_all(self, pieces: [Piece], lines: [Line]) -> Bool {
+  every piece in pieces { @free(piece.part) <= ready_on(lines, piece.part) }
+}
+
+pub spec fn Scope.uses_up_stock(self, lines: [Line]) -> Bool {
+  every line in lines {
+    every batch in line.batches {
+      batch.hold is none and (@is_blocked(batch) or @depot.has_given_all(batch.waiting, lines))
+    }
+  }
 }
