@@ -65,6 +65,38 @@ pub type Catalog {
   ids_by_old_part: Map<Text, List<Int>> = Map(),
   origins_by_new_part: Map<Text, List<Origin>> = Map(),
 }
+  // The indexes leave nothing out.
+  claim every id, replacement in @replacements {
+    replacement.id == id and every swap in replacement.swaps {
+      is_listed(@ids_by_old_part, swap.part, id) and has_origins(@origins_by_new_part, id, swap)
+    }
+  }
+
+spec fn is_listed(index: Map<Text, List<Int>>, part: Str, id: Int) -> Bool {
+  index.get(part) is some(ids) and ids.has(id)
+}
+
+spec fn has_origin(index: Map<Text, List<Origin>>, part: Str, origin: Origin) -> Bool {
+  index.get(part) is some(origins) and origins.has(origin)
+}
+
+spec fn keeps_origins(now: Map<Text, List<Origin>>, before: Map<Text, List<Origin>>) -> Bool {
+  every part: Text {
+    every origin: Origin {
+      if has_origin(before, part, origin) { has_origin(now, part, origin) }
+    }
+  }
+}
+
+spec fn has_origins(index: Map<Text, List<Origin>>, id: Int, swap: Swap) -> Bool {
+  every next in swap.becomes {
+    has_origin(index, next.part, Origin {
+      replacement: id,
+      part: swap.part,
+      is_common: next.is_common,
+    })
+  }
+}
 
 pub fn Catalog.new(replacements: [Replacement]) -> Catalog {
   var catalog = Catalog {}
@@ -73,18 +105,42 @@ pub fn Catalog.new(replacements: [Replacement]) -> Catalog {
 }
 
 fn Catalog.add(edit self, replacement: Replacement) {
-  @replacements[replacement.id] = replacement
-  for swap in replacement.swaps {
-    @ids_by_old_part.get_or_insert(swap.part, []).push(replacement.id)
-    for successor in swap.becomes {
-      origin = Origin {
-        replacement: replacement.id,
-        part: swap.part,
-        is_common: successor.is_common,
-      }
+  claim every id: Int {
+    @replacements.get(id)
+      == if id == replacement.id { some(replacement) } else { (old @replacements).get(id) }
+  }
 
-      @origins_by_new_part.get_or_insert(successor.part, []).push(origin)
+  @replacements[replacement.id] = replacement
+  index_old_parts(edit @ids_by_old_part, replacement)
+  for at, swap in replacement.swaps {
+    invariant keeps_origins(@origins_by_new_part, old @origins_by_new_part)
+    invariant every done in replacement.swaps[..at] {
+      has_origins(@origins_by_new_part, replacement.id, done)
     }
+
+    index_origins(edit @origins_by_new_part, replacement.id, swap)
+  }
+}
+
+fn index_old_parts(edit index: Map<Text, List<Int>>, replacement: Replacement) {
+  claim every part: Text {
+    every id: Int {
+      if is_listed(old index, part, id) { is_listed(index, part, id) }
+    }
+  }
+
+  claim every swap in replacement.swaps { is_listed(index, swap.part, replacement.id) }
+
+  for swap in replacement.swaps { index.get_or_insert(swap.part, []).push(replacement.id) }
+}
+
+fn index_origins(edit index: Map<Text, List<Origin>>, id: Int, swap: Swap) {
+  claim keeps_origins(index, old index)
+  claim has_origins(index, id, swap)
+
+  for successor in swap.becomes {
+    origin = Origin { replacement: id, part: swap.part, is_common: successor.is_common }
+    index.get_or_insert(successor.part, []).push(origin)
   }
 }
 
@@ -118,12 +174,43 @@ pub spec fn Catalog.has_offer(self, offer: Offer, part: Str, serial: Int) -> Boo
     and any swap in replacement.swaps { swap.part == part and swap.becomes == offer.becomes }
 }
 
+spec fn Catalog.replaces(self, id: Int, part: Str, serial: Int) -> Bool {
+  @lists_machine(id, serial)
+    and @replacements.get(id) is some(replacement)
+    and any swap in replacement.swaps { swap.part == part }
+}
+
+// No part has two replacements on this machine.
+pub spec fn Catalog.is_unambiguous(self, serial: Int) -> Bool {
+  every id, ours in @replacements {
+    every other_id, theirs in @replacements {
+      if @lists_machine(id, serial) and @lists_machine(other_id, serial) {
+        every swap in ours.swaps {
+          every other in theirs.swaps {
+            if swap.part == other.part { id == other_id and swap == other }
+          }
+        }
+      }
+    }
+  }
+}
+
 // Returns what replaces this part on this machine. At most one replacement does, since `record`
 // refuses a second.
 pub fn Catalog.offer(self, part: Str, serial: Int) -> Offer? {
   claim if result is some(offer) { @has_offer(offer, part, serial) }
+  claim every id, replacement in @replacements {
+    every swap in replacement.swaps {
+      if @is_unambiguous(serial) and @lists_machine(id, serial) and swap.part == part {
+        result is some(offer) and offer.replacement == id and offer.becomes == swap.becomes
+      }
+    }
+  }
 
-  for id in @ids_replacing(part) {
+  ids = @ids_replacing(part)
+  for at, id in ids {
+    invariant every done in ids[..at] { not @replaces(done, part, serial) }
+
     replacement = @replacement(id)
     if not replacement.fits(serial) { continue }
     for swap in replacement.swaps {
@@ -143,12 +230,17 @@ pub const max_pieces = 100_000
 pub type Refusal = overlaps(Int) | circular | too_large
 
 pub fn Catalog.record(edit self, new: Replacement) {
-  for part in new.old_parts() {
-    for id in @ids_replacing(part) {
-      if @replacement(id).shares_a_machine_with(new) { fail Refusal.overlaps(id) }
+  claim every serial: Int {
+    if (old self).is_unambiguous(serial) and every swap in new.swaps {
+      every other in new.swaps {
+        if swap.part == other.part { swap == other }
+      }
+    } {
+      @is_unambiguous(serial)
     }
   }
 
+  if @overlap(new) is some(id) { fail Refusal.overlaps(id) }
   if @leads_back_to(new) { fail Refusal.circular }
 
   var extended = self, known = Map<Text, Expansion>()
@@ -159,6 +251,28 @@ pub fn Catalog.record(edit self, new: Replacement) {
   }
 
   self = extended
+}
+
+// Returns a replacement that has one of the same old parts on one of the same machines.
+fn Catalog.overlap(self, new: Replacement) -> Int? {
+  claim if result is none {
+    every swap in new.swaps {
+      every id: Int {
+        every serial: Int {
+          not (@replaces(id, swap.part, serial)
+            and any range in new.serials { range.from <= serial <= range.to })
+        }
+      }
+    }
+  }
+
+  for swap in new.swaps {
+    for id in @ids_replacing(swap.part) {
+      if @replacement(id).shares_a_machine_with(new) { return id }
+    }
+  }
+
+  none
 }
 
 // Follows whole replacements and not single swaps, so that no part is both old and new in a set.

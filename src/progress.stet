@@ -1,7 +1,7 @@
 // What has shipped so far, and which orders that leaves partway through a set.
 import ./catalog { Catalog }
 import ./line { Line }
-import ./part_sets { PartSet }
+import ./part_sets { Lineage, PartSet }
 import ./planner { Order }
 import ./supply { Depot }
 
@@ -24,13 +24,46 @@ pub fn Progress.note_sent(edit self, to: Address, part: Str) {
 
 // Returns the sets of which this order has shipped an old part.
 pub fn Progress.begun_sets(self, catalog: Catalog, to: Address) -> List<PartSet> {
+  claim every id, replacement in catalog.replacements {
+    if @has_begun(catalog, to, id) {
+      any set in result {
+        Lineage { catalog, serial: to.serial }.describes(set, replacement)
+      }
+    }
+  }
+
   parts = @by_order.get(to.order_id) else return []
-  part_sets.find(catalog, to.serial, parts.keys()).filter(set => parts.has_any(set.old_parts))
+  part_sets.around(catalog, to.serial, parts).filter(set => parts.has_any(set.old_parts))
 }
 
 // An order is partway through a set that it has begun, for as long as it owes an old part of it.
 pub fn Progress.note_owed(edit self, catalog: Catalog, to: Address, owed: [Text]) {
-  for set in @begun_sets(catalog, to) {
+  claim every id, replacement in catalog.replacements {
+    if (old self).has_begun(catalog, to, id) and any part in owed {
+      Lineage { catalog, serial: to.serial }.is_old(replacement, part)
+    } {
+      @is_partway(to.serial, id)
+    }
+  }
+
+  claim every serial: Int {
+    every id: Int {
+      if (old self).is_partway(serial, id) { @is_partway(serial, id) }
+    }
+  }
+
+  begun = @begun_sets(catalog, to)
+  for at, set in begun {
+    invariant every serial: Int {
+      every id: Int {
+        if (old self).is_partway(serial, id) { @is_partway(serial, id) }
+      }
+    }
+
+    invariant every done in begun[..at] {
+      if any part in owed { done.old_parts.has(part) } { @is_partway(to.serial, done.replacement) }
+    }
+
     if owed.any(part => set.old_parts.has(part)) {
       _ = @partway_sets.get_or_insert(to.serial, Set()).add(set.replacement)
     }
@@ -58,4 +91,19 @@ pub fn Progress.plan(
   }
 
   order.lines
+}
+
+// ## Terms for the claims
+
+spec fn Progress.has_begun(self, catalog: Catalog, to: Address, id: Int) -> Bool {
+  lineage = Lineage { catalog, serial: to.serial }
+  catalog.is_unambiguous(to.serial)
+    and lineage.is_set(id)
+    and catalog.replacements.get(id) is some(replacement)
+    and @by_order.get(to.order_id) is some(sent)
+    and lineage.has_old(replacement, sent)
+}
+
+spec fn Progress.is_partway(self, serial: Int, id: Int) -> Bool {
+  @partway_sets.get(serial) is some(ids) and ids.has(id)
 }
