@@ -53,6 +53,8 @@
   Canceling a line gives up all of its unfilled units, even one whose kit has partly shipped.
 - A withdrawn replacement no longer binds its parts into a set. A unit that still owes pieces of it is
   held for good, even if a correction took its place, so its line has to be canceled and ordered again.
+- A shipment from a line whose stored plan breaks rule 1, 2, 4 or 8 fails with 500, and ships nothing.
+  Only a bug or an older copy of the service can store such a plan. A stock change of 0 renews it.
 - A sales engineer is asked through `GET /approvals`, and any of them may decide. Nothing is mailed.
 - Serial numbers are whole numbers, unique across all models.
 - Part numbers are compared exactly, so `a1` isn't `A1`. Prices are in one currency, with no tax.

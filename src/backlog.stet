@@ -3,7 +3,9 @@ import sql { Row }
 import server/db { Tx }
 import ./access
 import ./catalog { Catalog, ListPrice }
+import ./dispatch { Dispatch, OtherOrder }
 import ./family
+import ./line { Line }
 import ./line_rows { LineRow }
 import ./planner
 import ./progress { Address, Progress }
@@ -110,20 +112,61 @@ fn in_pages(orders: [OpenOrder]) -> List<[OpenOrder]> {
   pages
 }
 
+// ## What has shipped
+
 data SentRow is Row { serial: Int, order_id: Int, part: Text }
 
 // Returns which of these parts have ever shipped to these machines.
-fn load_progress(edit tx: Tx, serials: [Int], parts: [Text]) -> Progress {
-  rows = tx.all<SentRow>("""
+fn load_sent(edit tx: Tx, serials: [Int], parts: [Text]) -> List<SentRow> {
+  tx.all<SentRow>("""
     select distinct spare_order.serial, shipment_piece.order_id, shipment_piece.part
     from {access.all_orders()} join {access.all_shipment_pieces()} on shipment_piece.order_id = spare_order.id
     where spare_order.serial = any({serials}) and shipment_piece.part = any({parts})
     """)
+}
 
+fn load_progress(edit tx: Tx, serials: [Int], parts: [Text]) -> Progress {
   var progress = Progress()
-  for row in rows {
+  for row in load_sent(edit tx, serials, parts) {
     progress.note_sent(Address { order_id: row.order_id, serial: row.serial }, row.part)
   }
 
   progress
+}
+
+data OwedRow is Row { order_id: Int, part: Text }
+
+// Gathers the facts that bear on shipping from these lines of one order.
+pub fn load_dispatch(edit tx: Tx, to: Address, take lines: List<Line>) -> Dispatch {
+  claim if succeeds { result.serial == to.serial and result.lines == old lines }
+
+  related = family.load(edit tx, lines.map(line => copy line.ordered.part))
+  var sent_on_order = Set<Text>(), others = Map<Int, OtherOrder>()
+  for row in load_sent(edit tx, [to.serial], related.parts) {
+    if row.order_id == to.order_id {
+      _ = sent_on_order.add(row.part)
+    } else {
+      _ = others.get_or_insert(row.order_id, OtherOrder { sent: Set(), owed: Set() }).sent
+        .add(row.part)
+    }
+  }
+
+  // Postgres picks the parts out of the plans, which may be too many to load.
+  for row in tx.all<OwedRow>("""
+    select distinct order_line.order_id, piece.part #>> '\{}' as part
+    from {open_lines(related.parts)}, unnest(array['owed', 'ready', 'waiting']) as list,
+      jsonb_array_elements(order_line.supply -> 'batches') as batch,
+      jsonb_path_query(batch -> list, '$[*].part') as piece (part)
+    where order_line.order_id = any({others.keys()})
+    """) {
+    _ = others[row.order_id].owed.add(row.part)
+  }
+
+  Dispatch {
+    catalog: related.catalog,
+    serial: to.serial,
+    lines,
+    sent_on_order,
+    other_orders: others.values(),
+  }
 }

@@ -2,6 +2,7 @@
 // server does, and so reaches the rare cases between orders.
 import format
 import ./catalog { Catalog, ListPrice, Money, Replacement, SerialRange }
+import ./dispatch { Dispatch, OtherOrder }
 import ./history
 import ./line { Line, Ordered, Piece, Quantity, Verdict }
 import ./order_view { Heading, OrderView, Pick }
@@ -78,6 +79,32 @@ fn Bench.ship_line(edit self, id: Int, number: Int, picks: [Pick]) -> PackedLine
   }
 }
 
+fn sent_parts(order: Stored) -> Set<Text> {
+  Set.of(
+    order.lines.flat_map(
+      line => line.batches.flat_map(batch => batch.shipped.map(piece => copy piece.part))
+    )
+  )
+}
+
+// All of an order's lines, with the facts that they'd be checked against if they shipped now.
+fn Bench.dispatch(self, order: Stored) -> Dispatch {
+  others = @orders.filter(other => other.to.serial == order.to.serial and other.to != order.to)
+  Dispatch {
+    catalog: @depot.catalog,
+    serial: order.to.serial,
+    lines: order.lines,
+    sent_on_order: sent_parts(order),
+    other_orders: others.map(other => {
+      lines = open_lines(other)
+      OtherOrder {
+        sent: sent_parts(other),
+        owed: Set.of(planner.owed_parts(lines) + planner.planned_parts(lines)),
+      }
+    }),
+  }
+}
+
 Bench is Service {
   fn add_part(edit self, part: Str, price: Int) {
     @depot.listings[part] = Listing { price: ListPrice(price), free: 0 }
@@ -135,6 +162,9 @@ Bench is Service {
   }
 
   fn ship(edit self, id: Int, picks: [Pick]) -> List<PackedLine> {
+    // The last check never refuses a fresh plan.
+    expect @orders.all(order => @dispatch(order).is_safe())
+
     var packed = List<PackedLine>()
     for number, on_line in picks.group_by(pick => pick.line) {
       packed.push(@ship_line(id, number, on_line))

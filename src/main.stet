@@ -12,12 +12,23 @@ import ./access { Role }
 import ./accounts
 import ./backlog
 import ./database
+import ./dispatch
+import ./line
 import ./parts
 import ./shipments
 import ./approvals
 import ./orders
 import ./replacements
 import ./machines
+
+// Nothing ships but from a line that passed the last check, in the same request.
+claim before shipments.ship_line(_, _, _, row, _) inside shipments.ship {
+  any dispatch.Dispatch.is_safe(checked) returned is_safe {
+    is_safe and checked.lines.has(row.line())
+  }
+}
+
+claim never uses line.Line.ship except [shipments.ship_line]
 
 fn add_routes(edit router: http.Router<Text>) {
   accounts.add_routes(edit router)

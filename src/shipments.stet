@@ -14,6 +14,7 @@ import ./catalog { ListPrice }
 import ./line { Count, NotReady, Ordered, Piece, Quantity, Step }
 import ./line_rows { LineRow }
 import ./order_view { Heading, Pick }
+import ./progress { Address }
 
 pub fn add_routes(edit router: http.Router<Text>) {
   // The body has room for every piece of the largest order.
@@ -35,7 +36,7 @@ type Picks = List<Pick> where not it.is_empty(), "can't be empty"
 data NewShipment is Json { pieces: Picks }
 
 fn ship(warehouse: Warehouse, edit tx: Tx, id: Int, new: NewShipment) -> Created<PackingList> {
-  _ = error.found(tx.find<Heading>(warehouse.viewer().orders(), id))
+  order = error.found(tx.find<Heading>(warehouse.viewer().orders(), id))
   shipment = row.required(
     tx.execute_one<Shipment>(
       "insert into {warehouse.shipments()} (order_id) values ({id}) returning *"
@@ -43,15 +44,20 @@ fn ship(warehouse: Warehouse, edit tx: Tx, id: Int, new: NewShipment) -> Created
   )
   stored = tx.all<LineRow>("select * from {warehouse.lines()} where order_id = {id}")
 
-  var ordered_parts = List<Text>()
-  for number, picks in new.pieces.group_by(pick => pick.line) {
-    before = stored.first_where(line => line.number == number)
-      else fail error.bad_request("The order has no line {number}.", code: "unknown_line")
-    ship_line(edit tx, warehouse, shipment, before, picks)
-    ordered_parts.push(before.part)
+  picks_by_line = new.pieces.group_by(pick => pick.line)
+  picked = stored.filter(line => picks_by_line.has(line.number))
+  to = Address { order_id: id, serial: order.serial }
+  if not backlog.load_dispatch(edit tx, to, picked.map(LineRow.line)).is_safe() {
+    fail error.other("the stored plan of order {id} breaks a rule, so nothing of it can ship")
   }
 
-  backlog.replan(edit tx, ordered_parts)
+  for number, picks in picks_by_line {
+    before = picked.first_where(line => line.number == number)
+      else fail error.bad_request("The order has no line {number}.", code: "unknown_line")
+    ship_line(edit tx, warehouse, shipment, before, picks)
+  }
+
+  backlog.replan(edit tx, picked.map(line => copy line.part))
   Created(show_packing_list(warehouse.viewer(), edit tx, shipment.id))
 }
 
