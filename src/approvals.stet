@@ -8,7 +8,7 @@ import server/verbs { Verbs }
 import ./access { Sales }
 import ./backlog
 import ./catalog { Money }
-import ./line { Verdict }
+import ./line { Line, Verdict }
 import ./line_rows { LineRow }
 import ./order_view { LineView, OrderView }
 
@@ -31,6 +31,11 @@ fn list_approvals(sales: Sales, paging: owned.Wanted<100>) -> Page<Request> {
 data Decision is Json { verdict: Verdict, unit_price: Money }
 
 fn decide(sales: Sales, edit tx: Tx, id: Int, number: Int, decision: Decision) -> OrderView {
+  claim if succeeds { backlog.is_up_to_date() }
+  claim before backlog.replan(_, parts) {
+    every Line.decide(line, _, _) returned _ { parts.has(line.ordered.part) }
+  }
+
   row = error.found(
     tx.one<LineRow>("select * from {sales.lines()} where order_id = {id} and number = {number}")
   )

@@ -21,6 +21,24 @@ import ./orders
 import ./replacements
 import ./machines
 
+// Only these write to the database. One that can change a plan claims that it renews the plans.
+claim never uses Db.write except [
+  accounts.add_account,
+  accounts.replace_token,
+  machines.add_machine,
+  parts.add_part,
+  parts.set_price,
+  parts.change_stock,
+  replacements.record,
+  replacements.withdraw,
+  orders.place,
+  orders.append_lines,
+  orders.cancel_line,
+  approvals.decide,
+  shipments.ship,
+  backlog.replan_outdated,
+]
+
 // Nothing ships but from a line that passed the last check, in the same request.
 claim before shipments.ship_line(_, _, _, row, _) inside shipments.ship {
   any dispatch.Dispatch.is_safe(checked) returned is_safe {

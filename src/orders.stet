@@ -52,6 +52,8 @@ type Reference = Text where it.char_count() <= 100
 data NewOrder is Json { serial: Serial, reference: Reference = "", lines: NewLines }
 
 fn place(buyer: Buyer, edit tx: Tx, new: NewOrder) -> Created<OrderView> {
+  claim if succeeds { backlog.is_up_to_date() }
+
   customer_id = tx.one<Int>(
     "select customer_id from {buyer.viewer.machines()} where serial = {new.serial}"
   ) else fail error.not_found("There's no such machine.")
@@ -84,6 +86,11 @@ fn add_lines(buyer: Buyer, edit tx: Tx, id: Int, more: MoreLines) -> Created<Ord
 }
 
 fn cancel_line(buyer: Buyer, edit tx: Tx, id: Int, number: Int) -> OrderView {
+  claim if succeeds { backlog.is_up_to_date() }
+  claim before backlog.replan(_, parts) {
+    every Line.cancel(line) returned _ { parts.has(line.ordered.part) }
+  }
+
   before = error.found(
     tx.one<LineRow>("select * from {buyer.lines()} where order_id = {id} and number = {number}")
   )
@@ -99,6 +106,10 @@ fn cancel_line(buyer: Buyer, edit tx: Tx, id: Int, number: Int) -> OrderView {
 data PriceRow is Row { number: Text, price: ListPrice }
 
 fn append_lines(edit tx: Tx, buyer: Buyer, order: Heading, new: [NewLine], first_number: Int) {
+  claim if succeeds {
+    backlog.is_up_to_date() and every wanted in new { backlog.has_renewed(wanted.part) }
+  }
+
   check_quota(edit tx, buyer, order.customer_id, new.size)
   parts: List<Text> = new.map(wanted => copy wanted.part)
   found = tx.all<PriceRow>("select number, price from part where number = any({parts})")

@@ -51,6 +51,10 @@ fn add_part(_: Engineer, edit tx: Tx, new: NewPart) -> Created<Part> {
 data NewPrice is Json { price: ListPrice }
 
 fn set_price(_: Sales, edit tx: Tx, number: PartNumber, new: NewPrice) -> Part {
+  claim if succeeds {
+    backlog.is_up_to_date() and backlog.has_renewed(result.number)
+  }
+
   part = error.found(
     tx.execute_one<Part>("update part set price = {new.price} where number = {number} returning *")
   )
@@ -64,6 +68,10 @@ type StockDifference = Int where -1_000_000_000 <= it <= 1_000_000_000
 data StockChange is Json { change: StockDifference }
 
 fn change_stock(_: Warehouse, edit tx: Tx, number: PartNumber, body: StockChange) -> Part {
+  claim if succeeds {
+    backlog.is_up_to_date() and backlog.has_renewed(result.number)
+  }
+
   part = error.found(tx.one<Part>("select * from part where number = {number}"))
   stock = part.stock + body.change
   if stock < 0 {

@@ -77,6 +77,16 @@ data NewReplacement is Json {
 }
 
 fn record(_: Engineer, edit tx: Tx, new: NewReplacement) -> Created<ReplacementView> {
+  claim if succeeds {
+    backlog.is_up_to_date() and every swap in new.swaps { backlog.has_renewed(swap.part) }
+  }
+
+  claim before backlog.replan(_, parts) {
+    every mark_withdrawn(_, _) returned corrected {
+      every swap in corrected.1.swaps { parts.has(swap.part) }
+    }
+  }
+
   check_swaps(new.swaps)
   heading =
     row.required(tx.execute_one<Heading>("insert into replacement default values returning *"))
@@ -95,6 +105,10 @@ fn record(_: Engineer, edit tx: Tx, new: NewReplacement) -> Created<ReplacementV
 }
 
 fn withdraw(_: Engineer, edit tx: Tx, id: Int) -> ReplacementView {
+  claim if succeeds {
+    backlog.is_up_to_date() and every swap in result.swaps { backlog.has_renewed(swap.part) }
+  }
+
   (heading, replacement) = mark_withdrawn(edit tx, id)
   backlog.replan(edit tx, replacement.old_parts())
   heading.view(replacement)

@@ -11,6 +11,7 @@ import server/verbs { Verbs }
 import ./access { Viewer, Warehouse }
 import ./backlog
 import ./catalog { ListPrice }
+import ./dispatch { Dispatch }
 import ./line { Count, NotReady, Ordered, Piece, Quantity, Step }
 import ./line_rows { LineRow }
 import ./order_view { Heading, Pick }
@@ -36,6 +37,13 @@ type Picks = List<Pick> where not it.is_empty(), "can't be empty"
 data NewShipment is Json { pieces: Picks }
 
 fn ship(warehouse: Warehouse, edit tx: Tx, id: Int, new: NewShipment) -> Created<PackingList> {
+  claim if succeeds { backlog.is_up_to_date() }
+  claim before backlog.replan(_, parts) {
+    any Dispatch.is_safe(checked) returned _ {
+      every line in checked.lines { parts.has(line.ordered.part) }
+    }
+  }
+
   order = error.found(tx.find<Heading>(warehouse.viewer().orders(), id))
   shipment = row.required(
     tx.execute_one<Shipment>(
