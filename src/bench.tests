@@ -16,12 +16,14 @@ import ./supply { Depot, Listing }
 data Stored { to: Address, lines: List<Line> = [] }
 
 // `depot` has all of the stock, and `sent` knows of no order that's partway.
-type Bench {
+pub type Bench {
   depot: Depot = Depot { catalog: Catalog([]), listings: Map() },
   sent: Progress = Progress(),
   orders: List<Stored> = [],
   last_replacement: Int = 0,
 }
+
+pub fn Bench.new() -> Bench { Bench {} }
 
 fn open_lines(order: Stored) -> List<Line> { order.lines.filter(line => line.is_open()) }
 
@@ -105,7 +107,7 @@ fn Bench.dispatch(self, order: Stored) -> Dispatch {
   }
 }
 
-Bench is Service {
+pub Bench is Service {
   fn add_part(edit self, part: Str, price: Int) {
     @depot.listings[part] = Listing { price: ListPrice(price), free: 0 }
   }
@@ -193,9 +195,9 @@ Bench is Service {
 }
 
 test "the rules hold after every step of many random histories" (seed: u64) {
-  history.play(Bench {}, seed, steps: 60)
+  _ = history.play(Bench(), seed, steps: 60)
 }
 
 test "the rules hold while many random backlogs are worked off" (seed: u64) {
-  history.play_backlog(Bench {}, seed, steps: 25)
+  _ = history.play_backlog(Bench(), seed, steps: 25)
 }

@@ -3,7 +3,7 @@ import random { Rng }
 import ./audit { Diary, Shipped }
 import ./catalog { ListPrice, Replacement, SerialRange }
 import ./line { Ordered, Quantity }
-import ./order_view { OrderView, Pick }
+import ./order_view { LineView, OrderView, Pick }
 import ./samples
 import ./service { Service }
 
@@ -26,11 +26,15 @@ pub const menu: [Str] = [
 
 const serial_ranges = [SerialRange {}, SerialRange { to: 100 }, SerialRange { from: 101 }]
 
+// The lines of all the orders, each time that they were looked at.
+pub type Seen = List<List<LineView>>
+
 type History<S: Service> {
   service: S,
   rng: Rng,
   diary: Diary = Diary {},
   orders: List<OrderView> = [],
+  seen: Seen = [],
 }
 
 fn start<S: Service>(take service: S, seed: u64) -> History<S> {
@@ -46,7 +50,7 @@ fn start<S: Service>(take service: S, seed: u64) -> History<S> {
   history
 }
 
-pub fn play<S: Service>(take service: S, seed: u64, steps: Int) {
+pub fn play<S: Service>(take service: S, seed: u64, steps: Int) -> Seen {
   var history = start(service, seed)
   for _ in 0..steps {
     history.take_step()
@@ -54,11 +58,12 @@ pub fn play<S: Service>(take service: S, seed: u64, steps: Int) {
   }
 
   history.finish()
+  history.seen
 }
 
 // Starts with replacements and a backlog, and mostly works on that, so that several orders for one
 // machine are under way at once.
-pub fn play_backlog<S: Service>(take service: S, seed: u64, steps: Int) {
+pub fn play_backlog<S: Service>(take service: S, seed: u64, steps: Int) -> Seen {
   var history = start(service, seed)
   history.record(menu[history.rng.below(2)], SerialRange {})
   for _ in 0..3 { history.record_any() }
@@ -71,11 +76,13 @@ pub fn play_backlog<S: Service>(take service: S, seed: u64, steps: Int) {
   }
 
   history.finish()
+  history.seen
 }
 
 fn History.look(edit self) {
   @orders = @orders.map(order => @service.view(order.heading.value.id))
   @diary.audit(@orders)
+  @seen.push(@orders.flat_map(order => copy order.lines))
 }
 
 fn any_lines(edit rng: Rng, most: Int) -> List<(Str, Int)> {
@@ -196,7 +203,7 @@ fn any_picks(edit rng: Rng, ready: [Pick]) -> List<Pick> {
   picks
 }
 
-fn History.decide(edit self, id: Int, line: order_view.LineView, is_approved: Bool) {
+fn History.decide(edit self, id: Int, line: LineView, is_approved: Bool) {
   price = line.asked_price else return
   @service.decide(id, line.number, if is_approved { :approve } else { :decline }, price)
   if is_approved { @diary.approved[(id, line.number)] = price }

@@ -7,6 +7,7 @@ import server/access_test { Customer }
 import server/db { Db, Schema }
 import server/scenarios { anonymous }
 import server/test_db
+import ./bench { Bench }
 import ./catalog { SerialRange }
 import ./history
 import ./samples
@@ -776,14 +777,21 @@ test "a correction takes a replacement's place in one step, or not at all" {
 
 // ## Everything together
 
+// The bench plans every line afresh at each step, so a stored plan that differs wasn't renewed.
 test "the rules hold after every step of a random history" (seed: u64) {
   set_time_limit(120s)
-  with_server(() => history.play(Server { shop: open_shop() }, seed, steps: 60))
+  with_server(() => {
+    expect history.play(Server { shop: open_shop() }, seed, steps: 60)
+      == history.play(Bench(), seed, steps: 60)
+  })
 }
 
 test "the rules hold while a random backlog is worked off" (seed: u64) {
   set_time_limit(120s)
-  with_server(() => history.play_backlog(Server { shop: open_shop() }, seed, steps: 25))
+  with_server(() => {
+    expect history.play_backlog(Server { shop: open_shop() }, seed, steps: 25)
+      == history.play_backlog(Bench(), seed, steps: 25)
+  })
 }
 
 // A customer with a machine, an open order and a packing list, and staff who can serve them.
