@@ -7,6 +7,7 @@ import server/access_test { Customer }
 import server/db { Db, Schema }
 import server/scenarios { anonymous }
 import server/test_db
+import server/two_worlds
 import ./bench { Bench }
 import ./catalog { SerialRange }
 import ./history
@@ -849,4 +850,27 @@ test "each route keeps customers apart" {
     :shared("GET /replacements"),
     :shared_input("POST /orders/*", "part"),
   ])
+}
+
+// The parts are out of stock, since it's no secret that stock has gone to an earlier order.
+test "another customer can't tell what an order is for, even from a refusal" {
+  set_time_limit(5m)
+  two_worlds.run(with_server, worlds => {
+    shop = open_shop()
+    bo = add_customer(shop.sales, "bo", [300])
+    for part in ["A", "B"] { shop.add_part(part, 10) }
+    _ = order(bo, [("A", 1)], serial: 300)
+    id = worlds
+      .secretly_either(
+        owner: shop.ann,
+        outsiders: [bo, anonymous()],
+        () => order(shop.ann, [("A", 1)], serial: 100),
+        () => order(shop.ann, [("B", 7), ("A", 2)], serial: 200),
+      )
+      .int_at("id")
+
+    _ = bo.post("/orders/{id}/lines", `{"lines":[{"part":"A","quantity":1}]}`)
+    _ = bo.post("/orders/{id}/lines/2/cancel", "")
+    worlds.also_get(["/orders?having=open_lines", "/orders?having=ready_pieces"])
+  })
 }
