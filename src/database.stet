@@ -191,5 +191,8 @@ pub Migrations is db.Schema {
         on conflict do nothing
         """,
     ),
+    db_rules.on_delete("line_is_never_deleted", "order_line", "false"),
+    db_rules.on_delete("shipped_piece_is_never_deleted", "shipment_piece", "false"),
+    db_rules.on_update("filled_count_is_final", "shipment_line", "false"),
   ]
 }

@@ -311,6 +311,25 @@ test "the database refuses negative stock, or a change to what has shipped" {
   })
 }
 
+test "the database refuses to lose a line or a shipped piece, or to recount a packing list" {
+  with_server(() => {
+    shop = open_shop()
+    shop.add_part("A", 10, stock: 1)
+    expect shop.ship(shop.order([("A", 2), ("A", 1)]), [(1, "A", 1)]).status() == 201
+    statements: List<sql.Statement> = [
+      "delete from order_line where number = 2",
+      "delete from shipment_piece",
+      "update shipment_line set filled = 2",
+    ]
+
+    with db.Pool = db.new_pool(), Db = test_db.of_scene() {
+      for statement in statements {
+        expect db.execute(statement) fails error.Error { status: 500, .. }
+      }
+    }
+  })
+}
+
 // ## Stock and held units
 
 // The pump's dearer kit would take both of the seals, which the second line wants too.
