@@ -142,6 +142,29 @@ def most_sets(shop):
     assert [line["asked_price"] for line in placed["lines"]] == [20] * 200
 
 
+def most_needless_sets(shop):
+    """Each kit needs its own set, and another that can't change over, since half of it is ordered."""
+    def add_set(old):
+        shop.add_parts(old + [f"{part}-2" for part in old], 10, stock=5)
+        ok(shop.engineer, "POST", "/replacements",
+           {"swaps": [swap(part, [f"{part}-2"]) for part in old]})
+
+    customer = shop.add_customer(7)
+    add_set(["HALF", "REST"])
+    kits, old = [f"K{n}" for n in range(66)], [[f"KA{n}", f"KB{n}"] for n in range(66)]
+    shop.add_parts(kits, 100)
+    for kit, pair in zip(kits, old):
+        add_set(pair)
+        becomes = [{"part": part, "is_common": True} for part in ("HALF-2", f"{pair[0]}-2")]
+        shop.add_parts([f"{kit}-2"], 10)
+        ok(shop.engineer, "POST", "/replacements",
+           {"swaps": [{"part": kit, "becomes": [{"part": f"{kit}-2"}] + becomes}]})
+    in_stock = ["HALF"] + [part for pair in old for part in pair]
+    placed = timed("66 sets that go back to old stock", customer, "POST", "/orders",
+                   order(7, kits + in_stock, 1))
+    assert [pick["part"] for pick in placed["ready"]] == in_stock
+
+
 def longest_chain(shop):
     customer = shop.add_customer(3)
     chain = [f"C{n}" for n in range(100)]
@@ -186,7 +209,8 @@ try:
             servers.append(subprocess.Popen([os.environ["PROGRAM"]], env=settings, stderr=log))
         wait_until_up(port)
     shop = Shop()
-    for check in (full_backlog, widest_kit, partway_backlog, most_sets, longest_chain, races):
+    for check in (full_backlog, widest_kit, partway_backlog, most_sets, most_needless_sets,
+                  longest_chain, races):
         check(shop)
 finally:
     for server in servers:
