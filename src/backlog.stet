@@ -167,10 +167,11 @@ pub fn load_dispatch(edit tx: Tx, to: Address, take lines: List<Line>) -> Dispat
 
   // Postgres picks the parts out of the plans, which may be too many to load.
   for row in tx.all<OwedRow>("""
-    select distinct order_line.order_id, piece.part #>> '\{}' as part
-    from {open_lines(related.parts)}, unnest(array['owed', 'ready', 'waiting']) as list,
-      jsonb_array_elements(order_line.supply -> 'batches') as batch,
-      jsonb_path_query(batch -> list, '$[*].part') as piece (part)
+    select distinct order_line.order_id, piece.part
+    from {open_lines(related.parts)}, jsonb_array_elements_text(
+      jsonb_path_query_array(order_line.supply, '$.batches[*].owed[*].part')
+        || jsonb_path_query_array(order_line.supply, '$.batches[*].ready[*].part')
+        || jsonb_path_query_array(order_line.supply, '$.batches[*].waiting[*].part')) as piece (part)
     where order_line.order_id = any({others.keys()})
     """) {
     _ = others[row.order_id].owed.add(row.part)

@@ -702,6 +702,22 @@ test "a stale plan can't start a machine on a set that another order is partway 
   })
 }
 
+test "nor if that stale plan's other order only plans the old part, as a common piece of a kit" {
+  old_stock = each(0, 1)
+  with_server(() => {
+    shop = open_shop()
+    for (part, stock) in [("A", 1), ("B", old_stock), ("A2", 9), ("B2", 9), ("K2", 9)] {
+      shop.add_part(part, 10, stock)
+    }
+
+    shop.add_part("K", 20)
+    _ = shop.replace("A > A2; B > B2")
+    (first, second) = (shop.order([("B2", 1)]), shop.order([("A", 1), ("K", 1)]))
+    _ = shop.ship(second, [(1, "A", 1)])
+    expect_stale_pick_refused(shop, first, (1, "B2", 1), () => { _ = shop.replace("K > K2, ~B") })
+  })
+}
+
 test "a stale plan can't send an old part after a new one" {
   with_server(() => {
     shop = open_shop()
