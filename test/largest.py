@@ -1,74 +1,8 @@
-#!/usr/bin/env python3
-"""Runs two copies of the built program on one database, with the largest inputs and with races."""
-import json, os, subprocess, time, urllib.error, urllib.request
+#!/usr/bin/env -S python3 -B
+"""Runs the largest backlogs through the built program, and races two copies of it."""
+import time
 from concurrent.futures import ThreadPoolExecutor
-
-ADMIN = "a token for this script only"
-PORTS = [int(os.environ["PORT"]), int(os.environ["PORT"]) + 1]
-
-
-def send(token, method, path, body=None, port=PORTS[0], key=None):
-    headers = {"authorization": f"Bearer {token}", "content-type": "application/json"}
-    if key:
-        headers["idempotency-key"] = key
-    data = None if body is None else json.dumps(body).encode()
-    request = urllib.request.Request(f"http://127.0.0.1:{port}{path}", data, headers, method=method)
-    try:
-        with urllib.request.urlopen(request, timeout=60) as reply:
-            return reply.status, json.load(reply)
-    except urllib.error.HTTPError as refusal:
-        return refusal.code, json.load(refusal)
-
-
-def ok(token, method, path, body=None):
-    status, reply = send(token, method, path, body)
-    assert status in (200, 201), (method, path, status, reply)
-    return reply
-
-
-def timed(what, *request):
-    start = time.monotonic()
-    reply = ok(*request)
-    print(f"{time.monotonic() - start:6.2f} s  {what}", flush=True)
-    return reply
-
-
-def wait_until_up(port):
-    for _ in range(300):
-        try:
-            return urllib.request.urlopen(f"http://127.0.0.1:{port}/healthz").close()
-        except OSError:
-            time.sleep(0.1)
-    raise SystemExit("the server didn't start")
-
-
-class Shop:
-    def __init__(self):
-        self.engineer, self.sales, self.warehouse = (
-            self.add_account(role)[1] for role in ("engineer", "sales", "warehouse"))
-
-    def add_account(self, role):
-        id = ok(ADMIN, "POST", "/accounts", {"name": role, "role": role})["id"]
-        return id, ok(ADMIN, "POST", f"/accounts/{id}/token")["token"]
-
-    def add_customer(self, serial):
-        id, token = self.add_account("customer")
-        ok(self.sales, "POST", "/machines", {"serial": serial, "customer_id": id})
-        return token
-
-    def add_parts(self, numbers, price, stock=0):
-        for number in numbers:
-            ok(self.engineer, "POST", "/parts", {"number": number, "name": number, "price": price})
-            if stock:
-                ok(self.warehouse, "POST", f"/parts/{number}/stock", {"change": stock})
-
-
-def swap(part, successors, quantity=1):
-    return {"part": part, "becomes": [{"part": each, "quantity": quantity} for each in successors]}
-
-
-def order(serial, parts, quantity):
-    return {"serial": serial, "lines": [{"part": part, "quantity": quantity} for part in parts]}
+from shop import PORTS, ok, order, run, send, swap, timed
 
 
 def full_backlog(shop):
@@ -129,53 +63,6 @@ def partway_backlog(shop):
     assert len(ok(customer, "GET", f"/orders/{first}")["ready"]) == 200
 
 
-def most_sets(shop):
-    customer = shop.add_customer(6)
-    old = [f"S{n}" for n in range(200)]
-    shop.add_parts(old, 10)
-    shop.add_parts([f"{part}-2" for part in old], 20, stock=5)
-    for pair in zip(old[::2], old[1::2]):
-        ok(shop.engineer, "POST", "/replacements",
-           {"swaps": [swap(part, [f"{part}-2"]) for part in pair]})
-    placed = timed("100 sets that all need approval", customer, "POST", "/orders",
-                   order(6, old, 10_000))
-    assert [line["asked_price"] for line in placed["lines"]] == [20] * 200
-
-
-def most_needless_sets(shop):
-    """Each kit needs its own set, and another that can't change over, since half of it is ordered."""
-    def add_set(old):
-        shop.add_parts(old + [f"{part}-2" for part in old], 10, stock=5)
-        ok(shop.engineer, "POST", "/replacements",
-           {"swaps": [swap(part, [f"{part}-2"]) for part in old]})
-
-    customer = shop.add_customer(7)
-    add_set(["HALF", "REST"])
-    kits, old = [f"K{n}" for n in range(66)], [[f"KA{n}", f"KB{n}"] for n in range(66)]
-    shop.add_parts(kits, 100)
-    for kit, pair in zip(kits, old):
-        add_set(pair)
-        becomes = [{"part": part, "is_common": True} for part in ("HALF-2", f"{pair[0]}-2")]
-        shop.add_parts([f"{kit}-2"], 10)
-        ok(shop.engineer, "POST", "/replacements",
-           {"swaps": [{"part": kit, "becomes": [{"part": f"{kit}-2"}] + becomes}]})
-    in_stock = ["HALF"] + [part for pair in old for part in pair]
-    placed = timed("66 sets that go back to old stock", customer, "POST", "/orders",
-                   order(7, kits + in_stock, 1))
-    assert [pick["part"] for pick in placed["ready"]] == in_stock
-
-
-def longest_chain(shop):
-    customer = shop.add_customer(3)
-    chain = [f"C{n}" for n in range(100)]
-    shop.add_parts(chain, 10, stock=1)
-    for old, new in zip(chain, chain[1:]):
-        ok(shop.engineer, "POST", "/replacements", {"swaps": [swap(old, [new])]})
-    placed = timed("200 lines on a chain of 100", customer, "POST", "/orders",
-                   order(3, ["C0"] * 200, 10_000))
-    assert [pick["part"] for pick in placed["ready"]] == chain
-
-
 def races(shop):
     customer = shop.add_customer(4)
     shop.add_parts(["R"], 10, stock=25)
@@ -201,18 +88,4 @@ def races(shop):
     assert ok(customer, "GET", "/parts/R")["stock"] == 0
 
 
-servers = []
-try:
-    for port in PORTS:
-        settings = dict(os.environ, PORT=str(port), ADMIN_TOKEN=ADMIN)
-        with open(f"server-{port}.log", "w") as log:
-            servers.append(subprocess.Popen([os.environ["PROGRAM"]], env=settings, stderr=log))
-        wait_until_up(port)
-    shop = Shop()
-    for check in (full_backlog, widest_kit, partway_backlog, most_sets, most_needless_sets,
-                  longest_chain, races):
-        check(shop)
-finally:
-    for server in servers:
-        server.terminate()
-        server.wait()
+run(full_backlog, widest_kit, partway_backlog, races)
