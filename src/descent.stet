@@ -156,18 +156,6 @@ proof fn follow_back(lineage: Lineage, parts: Set<Text>, links: Links) {
       if parts.has(newer) and lineage.becomes(older, newer, links) { parts.has(older) }
     }
   }
-
-  prove every chain: Chain {
-    every older: Text {
-      every newer: Text {
-        if parts.has(newer) and lineage.leads(chain, older, newer, links) { parts.has(older) }
-      }
-    }
-  } by {
-    prove every at in 0..chain.parts.size {
-      if parts.has(chain.parts[at]) { parts.has(older) }
-    }
-  }
 }
 
 // An old part leads forward to one of the set's members, and a new part leads back to one.
@@ -188,21 +176,4 @@ proof fn reaches_a_member(
 
   follow_forward(lineage, reachable, :all)
   follow_back(lineage, related, :own)
-  prove every swap in set.swaps {
-    every next in swap.becomes {
-      next.is_common or lineage.is_step(swap.part, next.part, :own)
-    }
-  }
-
-  prove every part in reachable {
-    if lineage.is_old(set, part) {
-      any swap in set.swaps { reachable.has(swap.part) }
-    }
-  }
-
-  prove every part in reachable {
-    if lineage.is_new(set, part) {
-      any swap in set.swaps { related.has(swap.part) }
-    }
-  }
 }

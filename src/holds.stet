@@ -1,7 +1,7 @@
 // Holds back the units that mustn't ship, and gives their stock to the rest of the order.
 import ./catalog { Catalog, Money }
 import ./line {
-  Batch, all_fit, cost_in_cents, none_of, Fact, Hold, Piece, Line, amount, has_same_terms, joined,
+  Batch, Fact, Hold, Line, Piece, all_fit, amount, cost_in_cents, has_same_terms, joined, none_of,
   per_unit, ready_on, tally, total_ready,
 }
 import ./part_sets { PartSet }
@@ -15,9 +15,9 @@ pub data Rules { scope: Scope, paused: Set<Text>, unstarted_sets: List<PartSet> 
 // Turns a draft, in which every unit has its stock, into a plan.
 pub fn Rules.apply(self, draft: [Line]) -> List<Line> {
   proved require @scope.depot.has_stock_for(draft) and @scope.uses_up_stock(draft)
+  proved require every line in draft { @is_supplied(line) }
   claim waits_only_for_stock(result, @scope.depot)
   claim @scope.depot.has_stock_for(result)
-  proved require every line in draft { @is_supplied(line) }
   claim every line in result { @is_supplied(line) }
   claim line.have_same_terms(result, draft)
   claim every line in result {
@@ -32,8 +32,6 @@ pub fn Rules.apply(self, draft: [Line]) -> List<Line> {
 
   // Nothing unsafe gets past this, however the stock was shared.
   for at in 0..lines.size {
-    invariant @scope.depot.has_stock_for(lines)
-    invariant every later in at..lines.size { lines[later] == shared[later] }
     invariant every part: Text { ready_on(lines, part) == ready_on(shared, part) }
     invariant every line in lines {
       every batch in line.batches {
@@ -98,9 +96,9 @@ fn Rules.own_hold(self, batch: Batch, line: Line) -> Hold? {
 // its new parts is held. Shipping one would leave no way back to the old parts after a decline.
 
 fn Rules.share_stock(self, draft: [Line]) -> List<Line> {
+  proved require every line in draft { @is_supplied(line) }
   claim @is_shared_out(result)
   claim @scope.depot.has_stock_for(result)
-  proved require every line in draft { @is_supplied(line) }
   claim every line in result { @is_supplied(line) }
   claim line.have_same_terms(result, draft)
 
@@ -128,10 +126,10 @@ fn Rules.share_stock(self, draft: [Line]) -> List<Line> {
 // Makes those of the sets that need approval pending, one at a time.
 fn Rules.hold_sets(self, sets: [PartSet], edit lines: List<Line>, edit pending: List<PartSet>) {
   proved require @is_shared_out(lines)
-  claim @is_shared_out(lines)
   proved require @scope.depot.has_stock_for(lines)
-  claim @scope.depot.has_stock_for(lines)
   proved require every line in lines { @is_supplied(line) }
+  claim @is_shared_out(lines)
+  claim @scope.depot.has_stock_for(lines)
   claim every line in lines { @is_supplied(line) }
   claim line.have_same_terms(lines, old lines)
 
@@ -160,16 +158,15 @@ fn Rules.will_ask(self, batch: Batch, line: Line) -> Bool {
 // ## Planning around held units
 
 fn Rules.replan(self, edit lines: List<Line>, pending: [PartSet]) {
+  proved require every line in lines { @is_supplied(line) }
   claim @is_shared_out(lines)
   claim @scope.depot.has_stock_for(lines)
-  proved require every line in lines { @is_supplied(line) }
   claim every line in lines { @is_supplied(line) }
   claim line.have_same_terms(lines, old lines)
 
   pending_parts = Set.of(pending.flat_map(set => set.new_parts.keys()))
   var taken = Taken()
   for at in 0..lines.size {
-    invariant @scope.depot.can_give(taken)
     invariant every part: Text { promised(taken, part) == ready_on(lines[..at], part) }
     invariant every line in lines[..at] {
       @have_their_share(line.batches, line.approved_price, taken)
@@ -181,12 +178,12 @@ fn Rules.replan(self, edit lines: List<Line>, pending: [PartSet]) {
 
 fn Rules.replan_line(self, edit line: Line, pending_parts: Set<Text>, edit taken: Taken) {
   proved require @scope.depot.can_give(taken)
+  proved require @is_supplied(line)
   claim @scope.depot.can_give(taken) and @have_their_share(line.batches, line.approved_price, taken)
   claim every part: Text {
     promised(taken, part) == promised(old taken, part) + total_ready(line.batches, part)
   }
 
-  proved require @is_supplied(line)
   claim @is_supplied(line)
   claim has_same_terms(line, old line)
 
@@ -205,11 +202,7 @@ fn Rules.replan_line(self, edit line: Line, pending_parts: Set<Text>, edit taken
 
     var units_left = Int(quoted.units)
     while units_left > 0 {
-      invariant units_left >= 0 and @scope.depot.can_give(taken)
       invariant @have_their_share(batches, line.approved_price, taken)
-      invariant every part: Text {
-        promised(taken, part) == promised(old taken, part) + total_ready(batches, part)
-      }
 
       invariant every fact: Fact {
         tally(batches, fact) + units_left * per_unit(quoted.shipped, quoted.owed, fact)
@@ -247,13 +240,13 @@ fn Rules.replan_unit(
   pending_parts: Set<Text>,
   taken: Taken,
 ) -> Batch {
+  proved require supplies_owed(quoted, @scope.depot.catalog, @scope.serial)
   claim if result.hold is none {
     @may_ship(result, line.approved_price) and @scope.takes_all_it_can(result, taken)
   } else {
     result.ready.is_empty()
   }
 
-  proved require supplies_owed(quoted, @scope.depot.catalog, @scope.serial)
   claim supplies_owed(result, @scope.depot.catalog, @scope.serial)
   claim result.shipped == quoted.shipped and result.owed == quoted.owed
 

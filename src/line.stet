@@ -487,12 +487,7 @@ pub fn joined(pieces: [Piece]) -> List<Piece> {
   claim result.is_empty() == pieces.is_empty()
 
   var distinct_pieces = List<Piece>()
-  for at, piece in pieces {
-    invariant come_from(distinct_pieces, pieces)
-      and cost_in_cents(distinct_pieces) == cost_in_cents(pieces[..at])
-
-    add_piece(edit distinct_pieces, piece)
-  }
+  for piece in pieces { add_piece(edit distinct_pieces, piece) }
 
   distinct_pieces
 }

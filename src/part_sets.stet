@@ -92,16 +92,13 @@ fn Lineage.replacements_reached(self, parts: [Text]) -> List<Int> {
   }
 
   ids = @replacements_of(related.keys())
-  prove every part in related { @has_replacement(ids, part) }
   prove every id, replacement in @catalog.replacements {
     if @catalog.is_unambiguous(@serial) and @is_set(id) and @reaches(parts, replacement) {
       ids.has(id)
     }
   }
 
-  in_order = ids.keys().sorted()
-  prove every id in ids { in_order.has(id) }
-  in_order
+  ids.keys().sorted()
 }
 
 fn Lineage.replacements_of(self, parts: [Text]) -> Set<Int> {

@@ -1,8 +1,8 @@
 // Chooses old stock or successors for each unit of an order's lines.
 import ./catalog { Catalog, ListPrice, Offer }
 import ./line {
-  Batch, Count, Fact, Line, Piece, Step, all_fit, come_from, cost_in_cents, none_of, amount,
-  has_same_terms, per_unit, ready_on, tally, total_ready,
+  Batch, Count, Fact, Line, Piece, Step, all_fit, amount, come_from, cost_in_cents, has_same_terms,
+  none_of, per_unit, ready_on, tally, total_ready,
 }
 import ./weights {
   Weights, all_supply_owed, is_balanced, kit_weight, planned_weight, supplies_owed, weight,
@@ -24,11 +24,7 @@ pub fn Depot.reserve(edit self, lines: [Line]) {
   claim identical(@catalog, old @catalog)
   claim every part: Text { @free(part) == (old self).free(part) - ready_on(lines, part) }
 
-  for done, line in lines {
-    invariant every part: Text {
-      @free(part) == (old self).free(part) - ready_on(lines[..done], part)
-    }
-
+  for line in lines {
     spec before = self
     for at, batch in line.batches {
       invariant every part: Text {
@@ -46,11 +42,7 @@ fn Depot.reserve_batch(edit self, batch: Batch) {
     @free(part) == (old self).free(part) - batch.units * amount(batch.ready, part)
   }
 
-  for at, piece in batch.ready {
-    invariant every part: Text {
-      @free(part) == (old self).free(part) - batch.units * amount(batch.ready[..at], part)
-    }
-
+  for piece in batch.ready {
     edit listing = @listings.get(piece.part) else panic("a family is loaded whole")
     listing.free = Size.of(listing.free - piece.quantity * batch.units)
       else panic("a plan promises no more than is free")
@@ -77,7 +69,6 @@ pub fn Scope.draft(self, lines: [Line]) -> List<Line> {
 
   var taken = Taken(), drafted = List<Line>()
   for each in lines {
-    invariant @depot.can_give(taken)
     invariant every part: Text { promised(taken, part) == ready_on(drafted, part) }
     invariant every line in drafted {
       every batch in line.batches { @waits_rightly(batch, taken) }
@@ -103,20 +94,13 @@ pub fn Scope.plan_line(self, line: Line, edit taken: Taken) -> Line {
   var batches = List<Batch>()
   to_plan = line.unplanned_batches()
   for at, unplanned in to_plan {
-    invariant every fact: Fact { tally(batches, fact) == tally(to_plan[..at], fact) }
-    invariant every batch in batches { @waits_rightly(batch, taken) }
-    invariant @depot.can_give(taken)
     invariant every part: Text {
       promised(taken, part) == promised(old taken, part) + total_ready(batches, part)
     }
 
     var units_left = Int(unplanned.units)
     while units_left > 0 {
-      invariant units_left >= 0 and @depot.can_give(taken)
       invariant every batch in batches { @waits_rightly(batch, taken) }
-      invariant every part: Text {
-        promised(taken, part) == promised(old taken, part) + total_ready(batches, part)
-      }
 
       invariant every fact: Fact {
         tally(batches, fact) + units_left * per_unit(unplanned.shipped, unplanned.owed, fact)

@@ -68,12 +68,6 @@ pub proof fn filled_units_have_shipped(line: Line, weights: Weights) {
     <= line.batches.sum(batch => batch.units * weight(batch.shipped, weights))
 
   spec whole = weight_of(line.ordered.part, weights)
-  prove every batch in line.batches { weight(batch.shipped, weights) >= 0 }
-  sum_le(
-    line.batches,
-    batch => batch.units * per_unit(batch.shipped, batch.owed, :filled) * whole,
-    batch => batch.units * weight(batch.shipped, weights),
-  )
   sum_scaled(
     line.batches,
     whole,
@@ -96,9 +90,5 @@ pub proof fn planning_keeps_whole(
 
   if is_whole(before, weights) {
     prove tally(before.batches, :unlike(before.ordered.part, weights)) == 0
-    prove tally(after.batches, :unlike(before.ordered.part, weights)) == 0
-    prove every batch in after.batches {
-      per_unit(batch.shipped, batch.owed, :unlike(before.ordered.part, weights)) == 0
-    }
   }
 }
