@@ -201,3 +201,7 @@ test "the rules hold after every step of many random histories" (seed: u64) {
 test "the rules hold while many random backlogs are worked off" (seed: u64) {
   _ = history.play_backlog(Bench(), seed, steps: 25)
 }
+
+test "the rules hold while random orders of two unrelated sets are worked off" (seed: u64) {
+  _ = history.play_two_sets(Bench(), seed, steps: 25)
+}

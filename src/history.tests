@@ -70,13 +70,31 @@ pub fn play_backlog<S: Service>(take service: S, seed: u64, steps: Int) -> Seen 
   for part in parts { history.change_stock(part, history.rng.below(4)) }
   for _ in 0..3 { history.place([("A", 1), ("B", 1)], serial: 100) }
   for _ in 0..2 { history.place_any() }
-  for _ in 0..steps {
-    history.look()
-    if history.rng.below(4) == 0 { history.take_step() } else { history.work_on_any() }
+  history.work_off(steps)
+  history.seen
+}
+
+// Starts with two sets that have nothing to do with each other, and orders that have both. The old
+// stock covers only some of those, and any new part may need approval.
+pub fn play_two_sets<S: Service>(take service: S, seed: u64, steps: Int) -> Seen {
+  var history = start(service, seed)
+  for swaps in [menu[0], "C > C2; K > B3"] { history.record(swaps, SerialRange {}) }
+  for part in ["A2", "B2", "C2", "B3"] { history.set_price(part, history.rng.below(60)) }
+  for _ in 0..3 {
+    history.place([("A", 1), ("B", 1), ("C", 1), ("K", 1)], serial: 100)
   }
 
-  history.finish()
+  history.work_off(steps)
   history.seen
+}
+
+fn History.work_off(edit self, steps: Int) {
+  for _ in 0..steps {
+    @look()
+    if @rng.below(4) == 0 { @take_step() } else { @work_on_any() }
+  }
+
+  @finish()
 }
 
 fn History.look(edit self) {
