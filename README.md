@@ -98,33 +98,64 @@ order that owes no more of them, even because a line was canceled, don't stop a 
 
 An order may have 200 lines of 10,000 units, and a customer 5,000 open lines. One part may have 100
 entries in its tree of successors, and become 100,000 pieces. Each change plans all the open lines of
-related parts again: for 5,000 lines that took under a second with a kit of three parts, and two
-to five seconds with one of 99. A change that outruns the server's limits on time or memory fails, and
+related parts again: for 5,000 lines that took about a second with a kit of three parts, and up
+to ten seconds with one of 99. A change that outruns the server's limits on time or memory fails, and
 saves nothing.
 
 ## What's proved, and what isn't
-Proved, of each plan that's made for an order. The rules on fit, sets and price are checked on every
-call, by a last step that holds back any unit that would break one:
+No proof sees what a SQL statement does. So each takes the rows that were loaded as given, and reading
+and writing the right ones is only tested.
+
+**Proved of each plan that's made for an order.** The first three are checked on every call, by a last
+step that holds back any unit that would break one.
 - Every replacement that it offers lists the machine's serial number and hasn't been withdrawn. Only
   a unit that's held as `withdrawn` may still show another, and none of that unit is ready.
 - For each set of parts that was found, old and new are never ready together. No old part is ready
   once the machine has been sent a new one, and no new part once the order has shipped an old one.
   Nor is a new part ready while an order is known to be partway through the old set, unless the machine
-  has already been sent one. Finding the sets, what has been sent and who is partway is only tested.
-- No unit has a piece ready if it costs more than the line's approved price. Planning changes neither
-  that price nor what was ordered. A decision moves it only if it's an approval, to the price named.
+  has already been sent one.
+- No unit has a piece ready if it costs more than the line's approved price.
+- It promises no more than is free, and leaves just the rest. Passing that on from one order to the
+  next is only tested.
+- A held unit has nothing ready. Any other waits for a part only if none of it is left. That a unit is
+  held only with reason, and that old stock goes before a successor, is only tested.
+- It changes neither what was ordered nor the approved price, nor a line's count of units, of filled
+  units or of shipped pieces.
 
-Proved, of a unit's pieces:
-- Rewriting what a unit is owed loses no piece and adds none, counting each part as equal to its kit.
-- Only what's ready on a line can ship, and it's then no longer ready. Every other piece of that unit's
-  plan stays owed, so shipping fills a unit only with its last piece.
+**Proved of a line.**
+- It starts with the ordered number of units, and planning and shipping keep that number.
+- Planning and shipping lose no piece and add none, counting each part as equal to its kit in the
+  catalog of that moment. A unit's shipped and owed pieces make one ordered part, so one that counts as
+  `filled` has shipped all of it. Canceling fills nothing, and forgets nothing that has shipped.
+- Only what's ready can ship, all of that can, and it's then no longer ready.
+- A decision moves the approved price only if it's an approval, and to the price that it names.
 
-Checked at run time: plans promise no more than the stock. The database refuses negative stock, a change
-to an original line or a shipped piece, and an approved price with no recorded approval.
+**Proved of finding sets,** as long as no part has two replacements on the machine. Recording one is
+proved to keep that so, given that it replaces no part twice, which the route tests.
+- Every set is found in which an owed part, or anything that may replace it, is old or new. It has all
+  of its old parts, and just its new ones. That a plan uses no other parts is only tested.
+- An order that has shipped an old part of a set, and is said to owe one, is noted as partway. Going
+  through all of a machine's orders for that is only tested.
 
-Only tested: that what can ship does become ready, old stock first; that a held unit keeps no stock; that
-one approval is enough for a line; that stored plans are renewed after every change and an upgrade; that
-a line's units add up; each piece's `via`; packing lists; roles, and keeping customers apart; races and
-retries. Random histories on the server are checked against a separate audit of the rules, random orders
-check what held units leave to other lines, and test/largest.py runs the largest inputs and races two
-copies of the built program.
+**Checked on every shipment.** It's proved that no line ships without passing this check in the same
+request. It's also proved that the check passes no ready piece that doesn't fit, costs more than was
+approved, or makes any of the mixes above in any of the catalog's sets. That holds whatever plan was
+stored. Loading its facts, and that it passes every fresh plan, are only tested.
+
+**Proved of the routes.** Each that changes a price, the stock, a replacement or a line renews the plans
+of those parts after its last write. Only the functions that src/main.stet lists can write. That renewing
+reaches every line that's affected, and that an upgrade does it too, is only tested.
+
+**Checked at run time.** A line that isn't canceled is saved only if its units add up. The database refuses
+negative stock, an approved price with no recorded approval, changing or deleting an original line or a
+shipped piece, and changing a packing list's filled count.
+
+**Only tested,** besides the above: that one approval is enough for a line; that a held unit's stock is
+shared as if it weren't there; each piece's `via` and price; packing lists; roles, and keeping customers
+apart; races and retries. A customer can still tell that there are other orders, from the gaps in ids and
+from stock that has gone to them.
+
+Random histories are checked after each step by a separate audit of the rules. Thousands run on the
+planner alone. Fewer run on the server, whose stored plans have to match fresh ones. The audit doesn't
+ask for old stock first on a line that has a held unit or a declined price, so only examples test that.
+The scripts in test/ run the largest inputs, and race two copies of the built program.
