@@ -104,6 +104,14 @@ test "half a set isn't changed over, and the line names what's missing" {
   expect order.lines.map(line => line.order_with.join(" ")) == ["B", ""]
 }
 
+test "nor is it when both members' kits have the same new part" {
+  var depot = depot_with([replacement(1, "A > A2, X; B > B2, X")], new_stock + [("X", 9)])
+  var order = order_of([("A", 1)])
+  allocate(edit depot, edit order)
+  expect order.lines.map(samples.describe) == ["1x(A?)"] and order.lines[0].order_with == ["B"]
+  expect planned(edit depot, order_of([("A", 1), ("B", 1)])) == ["1x(A2, X)", "1x(B2, X)"]
+}
+
 test "ordering one new part by its own number changes the rest over" {
   var depot = depot_with(pair(), new_stock + [("A", 9)])
   expect planned(edit depot, order_of([("A", 1), ("B2", 1)])) == ["1x(A2, BOLT)", "1x(B2)"]
