@@ -31,7 +31,10 @@ pub fn Diary.audit(self, orders: [OrderView]) {
     sets = @sets_for(order, orders)
     audit_sets(order, sets)
     changed = sets.filter(set => set.is_started or set.has_new(still_to_come(order)))
-    for set in changed { @audit_change_over(order, set, changed, left) }
+    for set in changed {
+      @audit_whole_set(order, set)
+      @audit_change_over(order, set, changed, left)
+    }
 
     var unpicked = copy left
     for pick in order.ready { unpicked[pick.part] -= pick.quantity }
@@ -211,6 +214,35 @@ fn audit_sets(order: OrderView, sets: [Sides]) {
     if set.is_kept_old { expect not set.has_new(ready) }
     if set.has_old(ready) { expect not set.has_new(ready) and not set.is_started }
   }
+}
+
+// If it's the service that chooses to start a machine on a set, the order brings all of that set.
+fn Diary.audit_whole_set(self, order: OrderView, set: Sides) {
+  coming = still_to_come(order)
+  is_used = coming.any(piece => piece.via.any(step => step.replacement == set.id))
+  if set.is_started or not is_used or @is_bound_to(order, set) { return }
+
+  fitting = @on_machine(order.heading.value.serial)
+  swaps = fitting.flat_map(each => copy each.swaps)
+  members = fitting.first_where(each => each.id == set.id)?.swaps else panic("the set fits")
+  expect members.all(member => brings_kit(swaps, member.part, coming))
+}
+
+// Whether a new part was ordered by its own number, or may be owed to a kit that has partly shipped.
+fn Diary.is_bound_to(self, order: OrderView, set: Sides) -> Bool {
+  order.lines.any(line => line.supply.any(batch => (batch.ready + batch.waiting).any(piece => {
+    way = piece.via.map(step => copy step.replaces) + [piece.part]
+    way[..@committed_steps(order, line, batch, piece) + 1].any(part => set.new_parts.has(part))
+  })))
+}
+
+fn brings_kit(swaps: [Swap], part: Str, pieces: [Piece]) -> Bool {
+  swap = swaps.first_where(swap => swap.part == part) else return false
+  swap.becomes.all(next => {
+    next.is_common
+      or pieces.any(piece => piece.part == next.part)
+      or brings_kit(swaps, next.part, pieces)
+  })
 }
 
 // A set changes over only if a new part is wanted by another way, a price was declined, an old part

@@ -205,3 +205,7 @@ test "the rules hold while many random backlogs are worked off" (seed: u64) {
 test "the rules hold while random orders of two unrelated sets are worked off" (seed: u64) {
   _ = history.play_two_sets(Bench(), seed, steps: 25)
 }
+
+test "the rules hold on catalogs that are drawn at random" (seed: u64) {
+  _ = history.play_any_catalog(Bench(), seed, steps: 25)
+}

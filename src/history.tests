@@ -88,6 +88,47 @@ pub fn play_two_sets<S: Service>(take service: S, seed: u64, steps: Int) -> Seen
   history.seen
 }
 
+// Starts with replacements that are drawn at random, and so has shapes that the menu lacks, such as
+// sets that share a new part. Most of the older parts are out of stock.
+pub fn play_any_catalog<S: Service>(take service: S, seed: u64, steps: Int) -> Seen {
+  var history = start(service, seed)
+  for _ in 0..2 + history.rng.below(6) {
+    history.record(any_swaps(edit history.rng), SerialRange {})
+  }
+
+  for part in parts {
+    if history.rng.below(2) == 0 { history.change_stock(part, -history.diary.stock[part]) }
+  }
+
+  for _ in 0..3 {
+    wanted = parts[..6].filter(part => history.rng.below(part.size * 3) < 2).map(part => (part, 1))
+    if not wanted.is_empty() { history.place(wanted, serial: 100 + 100 * history.rng.below(2)) }
+  }
+
+  history.work_off(steps)
+  history.seen
+}
+
+// Up to three parts, each with up to three successors from further on in the list.
+fn any_swaps(edit rng: Rng) -> Text {
+  first_new = 2 + rng.below(parts.size - 3)
+  any_parts(edit rng, parts[..first_new]).map(part => {
+    var successors = List<Text>()
+    for at, successor in any_parts(edit rng, parts[first_new..]) {
+      mark = if at > 0 and rng.below(2) == 0 { "~" } else { "" }
+      successors.push("{1 + rng.below(5) / 4} {mark}{successor}")
+    }
+
+    "{part} > {successors.join(", ")}"
+  }).join("; ")
+}
+
+fn any_parts(edit rng: Rng, choices: [Str]) -> List<Str> {
+  var chosen = List<Str>()
+  for _ in 0..=rng.below(3) { chosen.push_unique(choices[rng.below(choices.size)]) }
+  chosen
+}
+
 fn History.work_off(edit self, steps: Int) {
   for _ in 0..steps {
     @look()
