@@ -228,7 +228,8 @@ fn Diary.audit_whole_set(self, order: OrderView, set: Sides) {
   expect members.all(member => brings_kit(swaps, member.part, coming))
 }
 
-// Whether a new part was ordered by its own number, or may be owed to a kit that has partly shipped.
+// Whether a new part was ordered by its own number, or may be owed to a kit that has partly
+// shipped.
 fn Diary.is_bound_to(self, order: OrderView, set: Sides) -> Bool {
   order.lines.any(line => line.supply.any(batch => (batch.ready + batch.waiting).any(piece => {
     way = piece.via.map(step => copy step.replaces) + [piece.part]

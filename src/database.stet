@@ -194,5 +194,12 @@ pub Migrations is db.Schema {
     db_rules.on_delete("line_is_never_deleted", "order_line", "false"),
     db_rules.on_delete("shipped_piece_is_never_deleted", "shipment_piece", "false"),
     db_rules.on_update("filled_count_is_final", "shipment_line", "false"),
+    db.step(
+      "replan_whole_sets",
+      """
+        insert into part_to_replan select distinct part from order_line where is_open
+        on conflict do nothing
+        """,
+    ),
   ]
 }

@@ -102,7 +102,9 @@ pub fn play_any_catalog<S: Service>(take service: S, seed: u64, steps: Int) -> S
 
   for _ in 0..3 {
     wanted = parts[..6].filter(part => history.rng.below(part.size * 3) < 2).map(part => (part, 1))
-    if not wanted.is_empty() { history.place(wanted, serial: 100 + 100 * history.rng.below(2)) }
+    if not wanted.is_empty() {
+      history.place(wanted, serial: 100 + 100 * history.rng.below(2))
+    }
   }
 
   history.work_off(steps)
@@ -112,15 +114,17 @@ pub fn play_any_catalog<S: Service>(take service: S, seed: u64, steps: Int) -> S
 // Up to three parts, each with up to three successors from further on in the list.
 fn any_swaps(edit rng: Rng) -> Text {
   first_new = 2 + rng.below(parts.size - 3)
-  any_parts(edit rng, parts[..first_new]).map(part => {
-    var successors = List<Text>()
-    for at, successor in any_parts(edit rng, parts[first_new..]) {
-      mark = if at > 0 and rng.below(2) == 0 { "~" } else { "" }
-      successors.push("{1 + rng.below(5) / 4} {mark}{successor}")
-    }
+  any_parts(edit rng, parts[..first_new])
+    .map(part => {
+      var successors = List<Text>()
+      for at, successor in any_parts(edit rng, parts[first_new..]) {
+        mark = if at > 0 and rng.below(2) == 0 { "~" } else { "" }
+        successors.push("{1 + rng.below(5) / 4} {mark}{successor}")
+      }
 
-    "{part} > {successors.join(", ")}"
-  }).join("; ")
+      "{part} > {successors.join(", ")}"
+    })
+    .join("; ")
 }
 
 fn any_parts(edit rng: Rng, choices: [Str]) -> List<Str> {

@@ -4,14 +4,11 @@ part descent
 
 import ./catalog { Catalog, Replacement, Swap }
 
-// `new_parts` are what this part becomes, at any remove.
-pub data Member { part: Text, new_parts: Set<Text> }
-
 // What's old or new goes by the part, so it doesn't matter under which number it was ordered. A
 // member's predecessors are old too, and its successors' successors are new.
 pub data PartSet {
   replacement: Int,
-  members: List<Member>,
+  members: List<Text>,
   old_parts: Set<Text>,
   new_parts: Set<Text>,
   // The new parts, and every part whose line could be supplied with one.
@@ -117,7 +114,7 @@ fn Lineage.replacements_of(self, parts: [Text]) -> Set<Int> {
 fn Lineage.set_of(self, replacement: Replacement) -> PartSet {
   claim if @catalog.is_unambiguous(@serial) { @describes(result, replacement) }
 
-  var members = List<Member>(), new_parts = Set<Text>()
+  var new_parts = Set<Text>()
   for at, swap in replacement.swaps {
     invariant if @catalog.is_unambiguous(@serial) {
       every part: Text {
@@ -125,31 +122,39 @@ fn Lineage.set_of(self, replacement: Replacement) -> PartSet {
       }
     }
 
-    member = @member_of(swap)
-    new_parts.add_all(member.new_parts)
-    members.push(member)
+    new_parts.add_all(@new_parts_of(swap))
   }
 
   old_parts = @with_predecessors(replacement.old_parts(), :own)
   proof follow_back(self, old_parts, :own)
   PartSet {
     replacement: replacement.id,
-    members,
+    members: replacement.old_parts(),
     old_parts,
     sources: @with_predecessors(new_parts.keys(), :all),
     new_parts,
   }
 }
 
-fn Lineage.member_of(self, swap: Swap) -> Member {
+// Returns what the swap's part becomes, at any remove.
+fn Lineage.new_parts_of(self, swap: Swap) -> Set<Text> {
   claim if @catalog.is_unambiguous(@serial) {
-    every part: Text { result.new_parts.has(part) == @comes_of(swap, part) }
+    every part: Text { result.has(part) == @comes_of(swap, part) }
   }
 
   own = swap.becomes.filter(next => not next.is_common).map(next => copy next.part)
   new_parts = @with_successors(own, :own)
   proof if @catalog.is_unambiguous(@serial) { follow_forward(self, new_parts, :own) }
-  Member { part: swap.part, new_parts }
+  new_parts
+}
+
+// Whether the parts have all that takes this one's place, in any generation, apart from common
+// parts. One of them isn't enough, since it may be there for another member's kit.
+pub fn Lineage.has_kit(self, parts: Set<Text>, part: Str) -> Bool {
+  kit = @successors(part, :own)
+
+  // allow(may-not-terminate): the catalog has no circles, and limits how long a chain is.
+  not kit.is_empty() and kit.all(next => parts.has(next) or @has_kit(parts, next))
 }
 
 fn Lineage.successors(self, part: Str, links: Links) -> List<Text> {

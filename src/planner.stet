@@ -1,7 +1,7 @@
 // Plans an order: decides which sets of parts change over, and holds back what mustn't ship.
 import ./holds { fits_machine, is_within, none_ready, waits_only_for_stock }
 import ./line { Batch, Line }
-import ./part_sets { PartSet }
+import ./part_sets { Lineage, PartSet }
 import ./supply { Depot, Scope }
 import ./weights { Weights, all_supply_owed, is_balanced, is_whole, planning_keeps_whole }
 
@@ -18,6 +18,10 @@ pub data Order {
 fn Order.has_sent_old(self, set: PartSet) -> Bool { @sent_on_order.has_any(set.old_parts) }
 
 fn Order.machine_has_new(self, set: PartSet) -> Bool { @sent_to_machine.has_any(set.new_parts) }
+
+fn Order.lineage(self, depot: Depot) -> Lineage {
+  Lineage { catalog: depot.catalog, serial: @serial }
+}
 
 // Plans an order, and holds the stock that it's promised. So whichever order is planned first gets
 // the old stock.
@@ -114,11 +118,10 @@ fn plan(depot: Depot, order: Order, sets: [PartSet]) -> List<Line> {
     // A line that gets a held unit's stock may no longer need the new part that completed a set.
     // Then the sides are chosen again, and that set stays old.
     lines = with_holds(depot, order, sets, best)
-    halved = undecided.filter(
-      set => best.changed.has(set.replacement) and not missing_members(set, lines).is_empty()
-    )
+    chosen = undecided.filter(set => best.changed.has(set.replacement))
+    halved = missing_members(order.lineage(depot), chosen, lines)
     if halved.is_empty() { return lines }
-    for set in halved { known_missing[set.replacement] = missing_members(set, lines) }
+    for id, missing in halved { known_missing[id] = missing }
   }
 }
 
@@ -234,7 +237,9 @@ fn change_one(
     if trial.stuck_units > current.stuck_units { continue }
 
     missing = known_missing.get(set.replacement)
-      else undecided.flat_map(other => missing_members(other, trial.lines))
+      else missing_members(order.lineage(depot), undecided, trial.lines)
+        .values()
+        .flat_map(parts => copy parts)
     if missing.is_empty() { return trial }
     for edit line in current.lines {
       if not line.waits_for_any(set.sources) { continue }
@@ -277,16 +282,21 @@ fn has_worse_line(undone: Draft, chosen: Draft, set: PartSet) -> Bool {
   false
 }
 
-// If these lines use the set's replacement, returns the members that they'd leave unchanged.
-fn missing_members(set: PartSet, lines: [Line]) -> List<Text> {
-  pieces = all_batches(lines).flat_map(batch => batch.planned())
-  if not pieces.any(piece => piece.via.any(step => step.replacement == set.replacement)) {
-    return []
+// For each of the sets that these lines change over only in part, returns the other members.
+fn missing_members(lineage: Lineage, sets: [PartSet], lines: [Line]) -> Map<Int, List<Text>> {
+  var parts = Set<Text>(), used = Set<Int>(), missing = Map<Int, List<Text>>()
+  for piece in all_batches(lines).flat_map(batch => batch.planned()) {
+    _ = parts.add(piece.part)
+    for step in piece.via { _ = used.add(step.replacement) }
   }
 
-  set.members
-    .filter(member => not pieces.any(piece => member.new_parts.has(piece.part)))
-    .map(member => copy member.part)
+  for set in sets {
+    if not used.has(set.replacement) { continue }
+    unchanged = set.members.filter(member => not lineage.has_kit(parts, member))
+    if not unchanged.is_empty() { missing[set.replacement] = unchanged }
+  }
+
+  missing
 }
 
 // ## Terms for the claims
