@@ -135,6 +135,27 @@ test "a set that's replaced by another set moves one whole generation at a time"
   expect planned(edit depot, order_of([("A", 1), ("B", 1)])) == ["1x(A3)", "1x(B3?)"]
 }
 
+test "two sets that share a new part change over together" {
+  sets = [replacement(1, "A > A2, X; B > B2"), replacement(2, "C > C2, X; D > Y")]
+  var depot = depot_with(sets, new_stock + [("C2", 9), ("X", 9), ("Y", 9)])
+  expect planned(edit depot, order_of([("A", 1), ("B", 1), ("C", 1), ("D", 1)]))
+    == ["1x(A2, X)", "1x(B2)", "1x(C2, X)", "1x(Y)"]
+}
+
+test "a set takes an earlier generation's set with it, if it can't change over alone" {
+  sets = [replacement(1, "A > A2; B > B2"), replacement(2, "A2 > A3; C > C2")]
+  var depot = depot_with(sets, new_stock + [("A", 1), ("B", 1), ("A3", 9), ("C2", 9)])
+  expect planned(edit depot, order_of([("A", 1), ("B", 1), ("C", 1)]))
+    == ["1x(A3)", "1x(B2)", "1x(C2)"]
+}
+
+test "a set inside another's kits keeps its old stock, whichever was recorded first" {
+  (inner, outer) = each((1, 2), (2, 1))
+  sets = [replacement(inner, "A > A2; B > B2"), replacement(outer, "C > X, ~A; D > Y, ~B")]
+  var depot = depot_with(sets, new_stock + [("A", 1), ("B", 1), ("X", 9), ("Y", 9)])
+  expect planned(edit depot, order_of([("C", 1), ("D", 1)])) == ["1x(X, A)", "1x(Y, B)"]
+}
+
 test "a set waits whole for one member's approval, and stays old if that's declined" {
   var depot = depot_with(pair(), new_stock + [("A", 1)]), order = order_of([("A", 1), ("B", 1)])
   depot.listings["B2"] = Listing { price: 2000, free: 9 }
