@@ -41,6 +41,7 @@ pub fn Diary.audit(self, orders: [OrderView]) {
     for line in order.lines {
       @audit_line(id, serial, line)
       @audit_holds(order, line, sets)
+      @audit_rewriting(order, line, sets)
       for batch in line.supply {
         for piece in batch.ready { left[piece.part] -= piece.quantity * batch.units }
       }
@@ -76,6 +77,22 @@ fn Diary.audit_stock(
         expect left[step.replaces] == 0 or changed.any(set => set.old_parts.has(step.replaces))
       }
     }
+  }
+}
+
+// A unit that isn't held waits for a replaced part only if its line names what else to order, a
+// price was declined, or the order has shipped an old part of a set.
+fn Diary.audit_rewriting(self, order: OrderView, line: LineView, sets: [Sides]) {
+  if not line.order_with.is_empty()
+      or order.lines.any(each => each.declined_price is not none)
+      or sets.any(set => set.has_old(@sent_on(order))) {
+    return
+  }
+
+  swaps = @on_machine(order.heading.value.serial).flat_map(each => copy each.swaps)
+  for batch in line.supply {
+    if batch.hold is not none { continue }
+    expect not batch.waiting.any(piece => swaps.any(swap => swap.part == piece.part))
   }
 }
 
