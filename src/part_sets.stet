@@ -157,7 +157,7 @@ pub fn Lineage.has_kit(self, parts: Set<Text>, part: Str) -> Bool {
   not kit.is_empty() and kit.all(next => parts.has(next) or @has_kit(parts, next))
 }
 
-fn Lineage.successors(self, part: Str, links: Links) -> List<Text> {
+pub fn Lineage.successors(self, part: Str, links: Links) -> List<Text> {
   claim every newer in result { @is_step(part, newer, links) }
   claim every newer: Text {
     if @catalog.is_unambiguous(@serial) and @is_step(part, newer, links) { result.has(newer) }

@@ -1,4 +1,5 @@
 // Plans an order: decides which sets of parts change over, and holds back what mustn't ship.
+import ./change_over { Outlook, Proposal }
 import ./holds { fits_machine, is_within, none_ready, waits_only_for_stock }
 import ./line { Batch, Line }
 import ./part_sets { Lineage, PartSet }
@@ -100,20 +101,11 @@ fn plan(depot: Depot, order: Order, sets: [PartSet]) -> List<Line> {
     }
   }
 
-  (changed, open_sets) = starting_sides(order, sets)
-  var undecided = open_sets, known_missing = Map<Int, List<Text>>()
+  (changed, undecided) = starting_sides(order, sets)
+  var known_missing = Map<Int, List<Text>>()
   loop {
-    // Sets change over one at a time, for as long as that helps.
     var best = draft(depot, order, sets, copy changed)
-    while change_one(depot, order, sets, undecided, known_missing, edit best) is some(better) {
-      best = better
-    }
-
-    needless = needless_changes(depot, order, sets, undecided, best)
-    if not needless.is_empty() {
-      undecided.retain(set => not needless.has(set.replacement))
-      continue
-    }
+    while change_sets(depot, order, sets, undecided, known_missing, edit best) {}
 
     // A line that gets a held unit's stock may no longer need the new part that completed a set.
     // Then the sides are chosen again, and that set stays old.
@@ -213,73 +205,71 @@ fn starting_sides(order: Order, sets: [PartSet]) -> (Set<Int>, List<PartSet>) {
   (changed, undecided)
 }
 
-// Returns a draft in which one more set is new. A line that waits only because part of a set wasn't
-// ordered is told so, in `current`.
-fn change_one(
+// Changes over the sets that keep a line waiting, and returns whether there were any. A line that
+// waits only because part of a set wasn't ordered is told so.
+fn change_sets(
   depot: Depot,
   order: Order,
   sets: [PartSet],
   undecided: [PartSet],
   known_missing: Map<Int, List<Text>>,
   edit current: Draft,
-) -> Draft? {
+) -> Bool {
   proved require is_drafted(current, depot, order, sets)
   claim is_drafted(current, depot, order, sets)
-  claim if result is some(trial) { is_drafted(trial, depot, order, sets) }
 
-  for set in undecided {
-    if current.changed.has(set.replacement)
-        or not current.lines.any(line => line.waits_for_any(set.sources)) {
-      continue
+  lineage = order.lineage(depot)
+  count = current.changed.size
+  proposals = current.outlook(lineage, sets, undecided).proposals(current.lines)
+  for proposal in proposals {
+    if current.changed.has_all(proposal.sets) { continue }
+
+    trial = draft(depot, order, sets, current.changed.union(proposal.sets))
+    helped = helped_lines(current.lines, trial.lines, proposal.awaited)
+    if helped.is_empty() or trial.stuck_units > current.stuck_units { continue }
+
+    var missing = missing_members(lineage, undecided, trial.lines)
+    for id, parts in known_missing {
+      if proposal.sets.has(id) { missing[id] = parts }
     }
 
-    trial = draft(depot, order, sets, current.changed.union(Set.of([set.replacement])))
-    if trial.stuck_units > current.stuck_units { continue }
-
-    missing = known_missing.get(set.replacement)
-      else missing_members(order.lineage(depot), undecided, trial.lines)
-        .values()
-        .flat_map(parts => copy parts)
-    if missing.is_empty() { return trial }
-    for edit line in current.lines {
-      if not line.waits_for_any(set.sources) { continue }
-      for part in missing { line.order_with.push_unique(part) }
+    if missing.is_empty() { current = trial }
+    for part in missing.values().flat_map(parts => copy parts) {
+      for at in helped { current.lines[at].order_with.push_unique(part) }
     }
   }
 
-  none
+  current.changed.size > count
 }
 
-// Returns the sets that were changed over only for lines that are no better off, as when a kit's
-// price was declined. That shows only at the end, since a kit may need several sets to change.
-fn needless_changes(
-  depot: Depot,
-  order: Order,
-  sets: [PartSet],
-  undecided: [PartSet],
-  chosen: Draft,
-) -> Set<Int> {
-  var needless = Set<Int>()
-  for set in undecided {
-    if not chosen.changed.has(set.replacement) { continue }
-    unreplaced = set.sources.difference(set.new_parts)
-    if not chosen.lines.any(line => line.waits_for_any(unreplaced)) { continue }
-
-    _ = needless.add(set.replacement)
-    undone = draft(depot, order, sets, chosen.changed.difference(needless))
-    if has_worse_line(undone, chosen, set) { _ = needless.swap_remove(set.replacement) }
+fn Draft.outlook(self, lineage: Lineage, sets: [PartSet], undecided: [PartSet]) -> Outlook {
+  changed = sets.filter(set => @changed.has(set.replacement))
+  Outlook {
+    lineage,
+    old_sets: undecided.filter(set => not @changed.has(set.replacement)),
+    retired: Set.of(changed.flat_map(set => set.old_parts.keys())),
+    planned: Set.of(planned_parts(@lines)),
   }
-
-  needless
 }
 
-// Whether a line waits for the set in `undone`, and isn't planned just the same in `chosen`.
-fn has_worse_line(undone: Draft, chosen: Draft, set: PartSet) -> Bool {
-  for at, line in undone.lines {
-    if line.waits_for_any(set.sources) and line.batches != chosen.lines[at].batches { return true }
+// Returns the positions of the lines that waited for one of these parts, and now get more in its
+// place. One whose successor was declined doesn't.
+fn helped_lines(before: [Line], after: [Line], awaited: Set<Text>) -> List<Int> {
+  var helped = List<Int>()
+  for at, line in before {
+    if line.waits_for_any(awaited)
+        and successor_count(after[at], awaited) > successor_count(line, awaited) {
+      helped.push(at)
+    }
   }
 
-  false
+  helped
+}
+
+fn successor_count(line: Line, replaced: Set<Text>) -> Int {
+  line.batches.sum(batch => batch.planned().sum(piece => {
+    batch.units * piece.quantity * piece.via.count(step => replaced.has(step.replaces))
+  }))
 }
 
 // For each of the sets that these lines change over only in part, returns the other members.
