@@ -3,17 +3,45 @@
 from shop import ok, order, run, swap, timed
 
 
+def record_pairs(shop, old):
+    for pair in zip(old[::2], old[1::2]):
+        ok(shop.engineer, "POST", "/replacements",
+           {"swaps": [swap(part, [f"{part}-2"]) for part in pair]})
+
+
 def most_sets(shop):
     customer = shop.add_customer(6)
     old = [f"S{n}" for n in range(200)]
     shop.add_parts(old, 10)
     shop.add_parts([f"{part}-2" for part in old], 20, stock=5)
-    for pair in zip(old[::2], old[1::2]):
-        ok(shop.engineer, "POST", "/replacements",
-           {"swaps": [swap(part, [f"{part}-2"]) for part in pair]})
+    record_pairs(shop, old)
     placed = timed("100 sets that all need approval", customer, "POST", "/orders",
                    order(6, old, 10_000))
     assert [line["asked_price"] for line in placed["lines"]] == [20] * 200
+
+
+def backlog_of_sets(shop):
+    customer = shop.add_customer(8)
+    old = [f"T{n}" for n in range(200)]
+    shop.add_parts(old, 10)
+    shop.add_parts([f"{part}-2" for part in old], 20, stock=5)
+    for _ in range(24):
+        ok(customer, "POST", "/orders", order(8, old, 10_000))
+    record_pairs(shop, old)
+    placed = timed("25 such orders", customer, "POST", "/orders", order(8, old, 10_000), limit=10)
+    assert [line["asked_price"] for line in placed["lines"]] == [20] * 200
+
+
+def half_sets_first(shop):
+    customer = shop.add_customer(9)
+    old = [f"H{n}" for n in range(300)]
+    shop.add_parts(old, 10)
+    shop.add_parts([f"{part}-2" for part in old], 10, stock=5)
+    record_pairs(shop, old)
+    placed = timed("100 half sets and 50 whole ones", customer, "POST", "/orders",
+                   order(9, old[:200:2] + old[200:], 1))
+    assert [line["order_with"] for line in placed["lines"][:100]] == [[part] for part in old[1:200:2]]
+    assert [pick["part"] for pick in placed["ready"]] == [f"{part}-2" for part in old[200:]]
 
 
 def most_needless_sets(shop):
@@ -50,4 +78,4 @@ def longest_chain(shop):
     assert [pick["part"] for pick in placed["ready"]] == chain
 
 
-run(most_sets, most_needless_sets, longest_chain)
+run(most_sets, half_sets_first, backlog_of_sets, most_needless_sets, longest_chain)

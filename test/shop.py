@@ -24,10 +24,12 @@ def ok(token, method, path, body=None):
     return reply
 
 
-def timed(what, *request):
+def timed(what, *request, limit=60):
     start = time.monotonic()
     reply = ok(*request)
-    print(f"{time.monotonic() - start:6.2f} s  {what}", flush=True)
+    seconds = time.monotonic() - start
+    print(f"{seconds:6.2f} s  {what}", flush=True)
+    assert seconds <= limit, f"{what} took over {limit} s"
     return reply
 
 
