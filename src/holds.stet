@@ -123,7 +123,7 @@ fn Rules.share_stock(self, draft: [Line]) -> List<Line> {
   lines
 }
 
-// Makes those of the sets that need approval pending, one at a time.
+// Makes those of the sets that need approval pending, and then any that need it as a result.
 fn Rules.hold_sets(self, sets: [PartSet], edit lines: List<Line>, edit pending: List<PartSet>) {
   proved require @is_shared_out(lines)
   proved require @scope.depot.has_stock_for(lines)
@@ -133,8 +133,10 @@ fn Rules.hold_sets(self, sets: [PartSet], edit lines: List<Line>, edit pending: 
   claim every line in lines { @is_supplied(line) }
   claim line.have_same_terms(lines, old lines)
 
-  while sets.first_where(set => not pending.has(set) and @needs_approval(lines, set)) is some(set) {
-    pending.push(set)
+  loop {
+    dear = sets.filter(set => not pending.has(set) and @needs_approval(lines, set))
+    if dear.is_empty() { return }
+    pending.append(dear)
     @replan(edit lines, pending)
   }
 }
@@ -187,6 +189,9 @@ fn Rules.replan_line(self, edit line: Line, pending_parts: Set<Text>, edit taken
   claim @is_supplied(line)
   claim has_same_terms(line, old line)
 
+  // This only saves time, since an order is planned again for each set that becomes pending.
+  if line.batches.all(batch => is_held_with(batch, pending_parts)) { return }
+
   // A pending set's units will all take their stock at once. So its lines keep the quotes that they
   // had before it was held.
   if not line.batches.any(batch => batch.plans_any(pending_parts)) { @quote(edit line, copy taken) }
@@ -217,7 +222,12 @@ fn Rules.replan_line(self, edit line: Line, pending_parts: Set<Text>, edit taken
   }
 
   line.batches = batches
+  if line.order_with.is_empty() { return }
   if not @unstarted_sets.any(set => line.waits_for_any(set.sources)) { line.order_with = [] }
+}
+
+fn is_held_with(batch: Batch, parts: Set<Text>) -> Bool {
+  batch.hold is not none and batch.ready.is_empty() and batch.waits_for_any(parts)
 }
 
 // Plans the line as it would be if its units all took their stock, and asks a price that covers it.
