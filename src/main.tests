@@ -811,6 +811,47 @@ test "a correction takes a replacement's place in one step, or not at all" {
   })
 }
 
+// Orders A and B, and ships this part in A's place. There's old stock of B, but none of A or A2.
+fn start_pair_with(shop: Shop, part: Str, replacements: [Str]) -> Int {
+  for (each_part, stock) in [("A", 0), ("A2", 0), ("A3", 5), ("B", 5), ("B2", 5), ("BOLT", 5)] {
+    shop.add_part(each_part, if each_part == "A" { 100 } else { 10 }, stock)
+  }
+
+  for swaps in replacements { expect shop.replace(swaps).status() == 201 }
+  id = shop.order([("A", 1), ("B", 1)])
+  expect shop.ship(id, [(1, part, 1)]).status() == 201
+  id
+}
+
+test "a set stays new if the later replacement by which its first part shipped is withdrawn" {
+  with_server(() => {
+    shop = open_shop()
+    id = start_pair_with(shop, "A3", ["A > A2; B > B2", "A2 > A3"])
+    _ = shop.engineer.post("/replacements/2/withdraw", "")
+    expect shop.plan(id) == ["1x(A3!)", "1x(B2)"]
+    expect shop.ship(id, [(2, "B", 1)]).text_at("code") == "not_ready"
+    expect shop.ship(id, [(2, "B2", 1)]).status() == 201
+  })
+}
+
+test "and if the set is corrected to have another successor than the one that shipped" {
+  with_server(() => {
+    shop = open_shop()
+    id = start_pair_with(shop, "A3", ["A > A3; B > B2"])
+    _ = shop.replace("A > A2; B > B2", corrects: 1)
+    expect shop.plan(id) == ["1x(A3!)", "1x(B2)"]
+  })
+}
+
+test "but a common part of a withdrawn kit starts no set" {
+  with_server(() => {
+    shop = open_shop()
+    id = start_pair_with(shop, "BOLT", ["A > A2; B > B2", "A2 > A3, ~BOLT"])
+    _ = shop.engineer.post("/replacements/2/withdraw", "")
+    expect shop.plan(id) == ["1x(BOLT!, A3?)[withdrawn]", "1x(B)"]
+  })
+}
+
 // ## Everything together
 
 // The bench plans every line afresh at each step, so a stored plan that differs wasn't renewed.
