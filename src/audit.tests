@@ -219,10 +219,31 @@ fn Diary.sets_for(self, order: OrderView, orders: [OrderView]) -> List<Sides> {
         and sides.has_old(still_to_come(other))
     })
 
-    sides.is_started = sides.has_new(on_machine)
+    sides.is_started =
+      sides.has_new(on_machine) or on_machine.any(piece => @went_as_new(piece, set, sides))
     sides.is_kept_old = sides.has_old(@sent_on(order)) or (is_partway and not sides.is_started)
     sides
   })
+}
+
+// Whether its packing list shows the piece in the place of one of the set's new parts, or as a set's
+// change-over of one of its members. That's so whatever has been withdrawn since.
+fn Diary.went_as_new(self, piece: Piece, set: Replacement, sides: Sides) -> Bool {
+  for depth, step in reverse piece.via {
+    swaps = @recorded(step.replacement).swaps
+    if not turns_into(swaps, step.replaces, part_after(piece, depth)) { return false }
+
+    is_member = set.swaps.any(member => member.part == step.replaces)
+    if sides.new_parts.has(step.replaces) or (is_member and swaps.size > 1) { return true }
+  }
+
+  false
+}
+
+fn Diary.recorded(self, id: Int) -> read Replacement {
+  @live.first_where(each => each.id == id)
+    else @withdrawn.first_where(each => each.id == id)
+    else panic("the test recorded it")
 }
 
 fn audit_sets(order: OrderView, sets: [Sides]) {
@@ -239,10 +260,8 @@ fn Diary.audit_whole_set(self, order: OrderView, set: Sides) {
   is_used = coming.any(piece => piece.via.any(step => step.replacement == set.id))
   if set.is_started or not is_used or @is_bound_to(order, set) { return }
 
-  fitting = @on_machine(order.heading.value.serial)
-  swaps = fitting.flat_map(each => copy each.swaps)
-  members = fitting.first_where(each => each.id == set.id)?.swaps else panic("the set fits")
-  expect members.all(member => brings_kit(swaps, member.part, coming))
+  swaps = @on_machine(order.heading.value.serial).flat_map(each => copy each.swaps)
+  expect @recorded(set.id).swaps.all(member => brings_kit(swaps, member.part, coming))
 }
 
 // Whether a new part was ordered by its own number, or may be owed to a kit that has partly
