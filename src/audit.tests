@@ -226,8 +226,8 @@ fn Diary.sets_for(self, order: OrderView, orders: [OrderView]) -> List<Sides> {
   })
 }
 
-// Whether its packing list shows the piece in the place of one of the set's new parts, or as a set's
-// change-over of one of its members. That's so whatever has been withdrawn since.
+// Whether its packing list shows the piece in the place of one of the set's new parts, or as a
+// set's change-over of one of its members. That's so whatever has been withdrawn since.
 fn Diary.went_as_new(self, piece: Piece, set: Replacement, sides: Sides) -> Bool {
   for depth, step in reverse piece.via {
     swaps = @recorded(step.replacement).swaps

@@ -1,15 +1,18 @@
 // Keeps the stored plans up to date.
+import json
 import sql { Row }
 import server/db { Tx }
 import ./access
 import ./catalog { Catalog, ListPrice }
 import ./dispatch { Dispatch, OtherOrder }
-import ./family
+import ./family { Family }
 import ./line { Line }
 import ./line_rows { LineRow }
 import ./planner
 import ./progress { Address, Progress }
+import ./shipments { Route }
 import ./supply { Depot, Listing }
+import ./withdrawals { Records }
 
 data PartRow is Row { number: Text, price: ListPrice, stock: Size }
 data OpenOrder is Row { id: Int, serial: Int, line_count: Int }
@@ -31,8 +34,7 @@ pub fn replan(edit tx: Tx, parts: [Text]) {
   stocked = tx.all<PartRow>("select * from part where number = any({related.parts})")
   listings = Map.of(stocked, part => (part.number, Listing { price: part.price, free: part.stock }))
   depot = Depot { catalog: related.catalog, listings }
-  var progress =
-    load_progress(edit tx, Set.of(orders.map(order => order.serial)).keys(), related.parts)
+  var progress = load_progress(edit tx, Set.of(orders.map(order => order.serial)).keys(), related)
 
   // An order that's partway through a set holds earlier orders too, so those are found first.
   begun = orders.filter(open => not progress.begun_sets(depot.catalog, open.address()).is_empty())
@@ -139,9 +141,35 @@ fn load_sent(edit tx: Tx, serials: [Int], parts: [Text]) -> List<SentRow> {
     """)
 }
 
-fn load_progress(edit tx: Tx, serials: [Int], parts: [Text]) -> Progress {
+data RouteRow is Row { serial: Int, part: Text, via: json.AsText<Route> }
+
+// Returns the sets that each of these machines was started on, by way of a withdrawn replacement.
+fn load_started(edit tx: Tx, serials: [Int], related: Family) -> Map<Int, List<Int>> {
+  var started = Map<Int, List<Int>>()
+  if related.withdrawn.is_empty() { return started }
+
+  records = Records { catalog: related.catalog, withdrawn: related.withdrawn }
+  for row in tx.all<RouteRow>("""
+    select distinct spare_order.serial, shipment_piece.part, shipment_piece.via
+    from {access.all_orders()} join {access.all_shipment_pieces()} on shipment_piece.order_id = spare_order.id
+    where spare_order.serial = any({serials}) and exists (
+      select 1 from jsonb_array_elements(shipment_piece.via -> 'steps') as step
+      where (step ->> 'replacement')::bigint = any({related.withdrawn.keys()}))
+    """) {
+    sets = records.sets_started(row.serial, row.part, row.via.value.steps)
+    started.get_or_insert(row.serial, []).append(sets)
+  }
+
+  started
+}
+
+fn load_progress(edit tx: Tx, serials: [Int], related: Family) -> Progress {
   var progress = Progress()
-  for row in load_sent(edit tx, serials, parts) {
+  for serial, sets in load_started(edit tx, serials, related) {
+    progress.note_started(serial, sets)
+  }
+
+  for row in load_sent(edit tx, serials, related.parts) {
     progress.note_sent(Address { order_id: row.order_id, serial: row.serial }, row.part)
   }
 
@@ -177,11 +205,13 @@ pub fn load_dispatch(edit tx: Tx, to: Address, take lines: List<Line>) -> Dispat
     _ = others[row.order_id].owed.add(row.part)
   }
 
+  started = load_started(edit tx, [to.serial], related)
   Dispatch {
     catalog: related.catalog,
     serial: to.serial,
     lines,
     sent_on_order,
     other_orders: others.values(),
+    started_sets: Set.of(started.get(to.serial) else []),
   }
 }

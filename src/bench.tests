@@ -12,12 +12,14 @@ import ./samples
 import ./service { Service }
 import ./shipments { PackedLine }
 import ./supply { Depot, Listing }
+import ./withdrawals { Records }
 
 data Stored { to: Address, lines: List<Line> = [] }
 
 // `depot` has all of the stock, and `sent` knows of no order that's partway.
 pub type Bench {
   depot: Depot = Depot { catalog: Catalog([]), listings: Map() },
+  withdrawn: Map<Int, Replacement> = Map(),
   sent: Progress = Progress(),
   orders: List<Stored> = [],
   last_replacement: Int = 0,
@@ -31,6 +33,7 @@ fn open_lines(order: Stored) -> List<Line> { order.lines.filter(line => line.is_
 fn Bench.replan(edit self) {
   var progress = copy @sent
   for order in @orders {
+    progress.note_started(order.to.serial, @sets_started_by(order))
     progress.note_owed(@depot.catalog, order.to, planner.owed_parts(open_lines(order)))
   }
 
@@ -45,6 +48,11 @@ fn Bench.replan(edit self) {
 
     if progress.partway_sets == known { break }
   }
+}
+
+fn Bench.sets_started_by(self, order: Stored) -> List<Int> {
+  records = Records { catalog: @depot.catalog, withdrawn: @withdrawn }
+  sent_pieces(order).flat_map(piece => records.sets_started(order.to.serial, piece.part, piece.via))
 }
 
 fn Bench.catalog_without(self, id: Int?) -> Catalog {
@@ -81,12 +89,12 @@ fn Bench.ship_line(edit self, id: Int, number: Int, picks: [Pick]) -> PackedLine
   }
 }
 
+fn sent_pieces(order: Stored) -> List<Piece> {
+  order.lines.flat_map(line => line.batches.flat_map(batch => copy batch.shipped))
+}
+
 fn sent_parts(order: Stored) -> Set<Text> {
-  Set.of(
-    order.lines.flat_map(
-      line => line.batches.flat_map(batch => batch.shipped.map(piece => copy piece.part))
-    )
-  )
+  Set.of(sent_pieces(order).map(piece => copy piece.part))
 }
 
 // All of an order's lines, with the facts that they'd be checked against if they shipped now.
@@ -97,6 +105,7 @@ fn Bench.dispatch(self, order: Stored) -> Dispatch {
     serial: order.to.serial,
     lines: order.lines,
     sent_on_order: sent_parts(order),
+    started_sets: Set.of((others + [order]).flat_map(each => @sets_started_by(each))),
     other_orders: others.map(other => {
       lines = open_lines(other)
       OtherOrder {
@@ -130,12 +139,14 @@ pub Bench is Service {
     new = Replacement { id: @last_replacement, serials: [range], swaps: samples.swaps(swaps) }
     var catalog = @catalog_without(corrects)
     catalog.record(new) catch _ { return none }
+    if corrects is some(id) { @withdrawn[id] = @depot.catalog.replacement(id) }
     @depot.catalog = catalog
     @replan()
     new.id
   }
 
   fn withdraw(edit self, id: Int) {
+    @withdrawn[id] = @depot.catalog.replacement(id)
     @depot.catalog = @catalog_without(id)
     @replan()
   }

@@ -8,13 +8,14 @@ import ./part_sets { Lineage, PartSet }
 // Another order for the same machine: the parts that it has shipped, and those that are to come.
 pub data OtherOrder { sent: Set<Text>, owed: Set<Text> }
 
-// `lines` are those of one order that are about to ship.
+// `lines` are those of one order that are about to ship. `started_sets` is as in planner.Order.
 pub data Dispatch {
   catalog: Catalog,
   serial: Int,
   lines: List<Line>,
   sent_on_order: Set<Text>,
   other_orders: List<OtherOrder>,
+  started_sets: Set<Int>,
 }
 
 // Whether all that the lines have ready may ship.
@@ -68,6 +69,7 @@ fn Dispatch.mixes(self, ready: Set<Text>, set: PartSet) -> Bool {
 
   has_started = @sent_on_order.has_any(set.new_parts)
     or @other_orders.any(other => other.sent.has_any(set.new_parts))
+    or @started_sets.has(set.replacement)
   if ready.has_any(set.old_parts) and (has_started or ready.has_any(set.new_parts)) { return true }
 
   is_awaited = not has_started
@@ -116,6 +118,7 @@ spec fn Dispatch.would_mix(self, set: Replacement) -> Bool {
   lineage = @lineage()
   has_started = lineage.has_new(set, @sent_on_order)
     or any other in @other_orders { lineage.has_new(set, other.sent) }
+    or @started_sets.has(set.id)
   is_partway = any other in @other_orders {
     lineage.has_old(set, other.sent) and lineage.has_old(set, other.owed)
   }

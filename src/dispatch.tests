@@ -7,7 +7,14 @@ fn dispatch_of(piece: Piece, serial: Int = 100) -> Dispatch {
   line.batches[0].ready = [piece]
   line.batches[0].waiting = []
   catalog = Catalog([replacement(1, "A > A2; B > B2", 100, 199)])
-  Dispatch { catalog, serial, lines: [line], sent_on_order: Set(), other_orders: [] }
+  Dispatch {
+    catalog,
+    serial,
+    lines: [line],
+    sent_on_order: Set(),
+    other_orders: [],
+    started_sets: Set(),
+  }
 }
 
 fn successor(price: catalog.ListPrice) -> Piece {

@@ -4,7 +4,7 @@ import sql { Row }
 import server/db { Tx }
 import ./catalog { Catalog, PieceCount, Replacement, SerialRange, Successor, Swap }
 
-pub data Family { parts: List<Text>, catalog: Catalog }
+pub data Family { parts: List<Text>, catalog: Catalog, withdrawn: Map<Int, Replacement> }
 
 // Returns the families of all these parts, as one. A withdrawn replacement isn't in the catalog,
 // but still links its parts, since a line may have shipped some of them.
@@ -28,13 +28,18 @@ pub fn load(edit tx: Tx, parts: [Text]) -> Family {
     }
   }
 
-  withdrawn = Set.of(tx.all<Int>("""
+  withdrawn_ids = Set.of(tx.all<Int>("""
     select id from replacement
     where id = any({replacements.map(replacement => replacement.id)}) and withdrawn_at is not null
     """))
 
-  replacements.retain(replacement => not withdrawn.has(replacement.id))
-  Family { parts: members.keys(), catalog: Catalog(replacements) }
+  withdrawn = replacements.filter(replacement => withdrawn_ids.has(replacement.id))
+  replacements.retain(replacement => not withdrawn_ids.has(replacement.id))
+  Family {
+    parts: members.keys(),
+    catalog: Catalog(replacements),
+    withdrawn: Map.of(withdrawn, replacement => (replacement.id, replacement)),
+  }
 }
 
 data PieceRow is Row {

@@ -728,6 +728,19 @@ test "a stale plan can't send an old part after a new one" {
   })
 }
 
+test "nor if that new one came by a replacement that has since been withdrawn" {
+  with_server(() => {
+    shop = open_shop()
+    stock_pair(shop)
+    shop.add_part("B3", 10, stock: 1)
+    _ = (shop.change_stock("B2", -5), shop.replace("A > A2; B > B2"), shop.replace("B2 > B3"))
+    (first, second) = (shop.order([("A", 1)]), shop.order([("B2", 1)]))
+    expect_stale_pick_refused(shop, first, (1, "A", 1), () => {
+      _ = (shop.ship(second, [(1, "B3", 1)]), shop.engineer.post("/replacements/2/withdraw", ""))
+    })
+  })
+}
+
 test "a stale plan can't send a new part after its order's old one" {
   with_server(() => {
     shop = open_shop()

@@ -8,17 +8,21 @@ import ./weights { Weights, all_supply_owed, is_balanced, is_whole, planning_kee
 
 // An order's open lines, and the parts that have shipped: on this order, and on any of the
 // machine's. `partway_sets` has the ids of the sets that one of those orders is partway through.
+// `started_sets` has those whose new part came by a replacement that has since been withdrawn.
 pub data Order {
   serial: Int,
   lines: List<Line>,
   sent_on_order: Set<Text> = Set(),
   sent_to_machine: Set<Text> = Set(),
   partway_sets: Set<Int> = Set(),
+  started_sets: Set<Int> = Set(),
 }
 
 fn Order.has_sent_old(self, set: PartSet) -> Bool { @sent_on_order.has_any(set.old_parts) }
 
-fn Order.machine_has_new(self, set: PartSet) -> Bool { @sent_to_machine.has_any(set.new_parts) }
+fn Order.machine_has_new(self, set: PartSet) -> Bool {
+  @sent_to_machine.has_any(set.new_parts) or @started_sets.has(set.replacement)
+}
 
 fn Order.lineage(self, depot: Depot) -> Lineage {
   Lineage { catalog: depot.catalog, serial: @serial }
@@ -90,14 +94,14 @@ fn plan(depot: Depot, order: Order, sets: [PartSet]) -> List<Line> {
   // ready after the order shipped an old one.
   claim every set in sets {
     (none_ready(result, set.old_parts) or none_ready(result, set.new_parts))
-      and (none_ready(result, set.old_parts) or not order.sent_to_machine.has_any(set.new_parts))
+      and (none_ready(result, set.old_parts) or not has_started(order, set))
       and (none_ready(result, set.new_parts) or not order.sent_on_order.has_any(set.old_parts))
   }
 
   // No machine is started on a new set while one of its orders is partway through the old one.
   claim every set in sets {
     if order.partway_sets.has(set.replacement) {
-      none_ready(result, set.new_parts) or order.sent_to_machine.has_any(set.new_parts)
+      none_ready(result, set.new_parts) or has_started(order, set)
     }
   }
 
@@ -160,7 +164,7 @@ fn barred_parts(order: Order, sets: [PartSet], changed: Set<Int>) -> Set<Text> {
 fn paused_parts(order: Order, sets: [PartSet]) -> Set<Text> {
   claim every set in sets {
     if order.partway_sets.has(set.replacement) {
-      result.has_all(set.new_parts) or order.sent_to_machine.has_any(set.new_parts)
+      result.has_all(set.new_parts) or has_started(order, set)
     }
   }
 
@@ -297,10 +301,14 @@ spec fn are_supplied(lines: [Line], depot: Depot, order: Order) -> Bool {
     and every line in lines { all_supply_owed(line.batches, depot.catalog, order.serial) }
 }
 
+spec fn has_started(order: Order, set: PartSet) -> Bool {
+  order.sent_to_machine.has_any(set.new_parts) or order.started_sets.has(set.replacement)
+}
+
 spec fn bars_a_mix(barred: Set<Text>, order: Order, sets: [PartSet]) -> Bool {
   every set in sets {
     (barred.has_all(set.old_parts) or barred.has_all(set.new_parts))
-      and (barred.has_all(set.old_parts) or not order.sent_to_machine.has_any(set.new_parts))
+      and (barred.has_all(set.old_parts) or not has_started(order, set))
       and (barred.has_all(set.new_parts) or not order.sent_on_order.has_any(set.old_parts))
   }
 }

@@ -11,6 +11,7 @@ pub data Address { order_id: Int, serial: Int }
 pub type Progress {
   by_order: Map<Int, Set<Text>> = Map(),
   by_machine: Map<Int, Set<Text>> = Map(),
+  started_sets: Map<Int, Set<Int>> = Map(),
   // For each machine, the ids of the sets that one of its orders is partway through.
   pub readonly partway_sets: Map<Int, Set<Int>> = Map(),
 }
@@ -20,6 +21,11 @@ pub fn Progress.new() -> Progress { Progress {} }
 pub fn Progress.note_sent(edit self, to: Address, part: Str) {
   _ = @by_order.get_or_insert(to.order_id, Set()).add(part)
   _ = @by_machine.get_or_insert(to.serial, Set()).add(part)
+}
+
+// For the sets that the catalog alone no longer shows the machine to have a new part of.
+pub fn Progress.note_started(edit self, serial: Int, sets: [Int]) {
+  @started_sets.get_or_insert(serial, Set()).extend(sets)
 }
 
 // Returns the sets of which this order has shipped an old part.
@@ -83,6 +89,7 @@ pub fn Progress.plan(
     sent_on_order: @by_order.get(to.order_id) else Set(),
     sent_to_machine: @by_machine.get(to.serial) else Set(),
     partway_sets: @partway_sets.get(to.serial) else Set(),
+    started_sets: @started_sets.get(to.serial) else Set(),
   }
 
   planner.allocate(edit depot, edit order)
