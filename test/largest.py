@@ -63,6 +63,16 @@ def partway_backlog(shop):
     assert len(ok(customer, "GET", f"/orders/{first}")["ready"]) == 200
 
 
+def scanned_pieces(shop):
+    customer = shop.add_customer(3)
+    shop.add_parts(["M"], 1, stock=40_000)
+    id = ok(customer, "POST", "/orders", order(3, ["M"] * 4, 10_000))["id"]
+    pieces = [{"line": line, "part": "M", "quantity": 1} for line in range(1, 5)] * 10_000
+    shipped = timed("40,000 pieces, listed one by one", shop.warehouse, "POST",
+                    f"/orders/{id}/shipments", {"pieces": pieces})
+    assert [line["filled"] for line in shipped["lines"]] == [10_000] * 4
+
+
 def races(shop):
     customer = shop.add_customer(4)
     shop.add_parts(["R"], 10, stock=25)
@@ -88,4 +98,4 @@ def races(shop):
     assert ok(customer, "GET", "/parts/R")["stock"] == 0
 
 
-run(full_backlog, widest_kit, partway_backlog, races)
+run(full_backlog, widest_kit, partway_backlog, scanned_pieces, races)
