@@ -1,6 +1,7 @@
 // These tests run the real server beside an empty database, on a simulated network and clock.
 import error
 import json
+import random
 import sql
 import tasks
 import server/access_test { Customer }
@@ -429,6 +430,31 @@ test "a shipment with any piece that isn't ready changes nothing" {
     expect shop.plan(id) == ["1x(A) 1x(B?)[approval]"]
       and shop.ann.get("/parts/A").int_at("stock") == 1
     expect shop.ann.get("/orders/{id}/shipments").int_at("items.size") == 0
+  })
+}
+
+test "a shipment comes out the same however its pieces are split into picks" (seed: u64) {
+  with_server(() => {
+    shop = open_shop()
+    shop.add_part("A", 100)
+    for part in ["X", "Y"] { shop.add_part(part, 10, stock: 100) }
+    _ = shop.replace("A > X, 2 Y")
+    (whole, split) = (shop.order([("A", 20)]), shop.order([("A", 20)]))
+
+    var rng = random.new(seed), picks = List<(Int, Str, Int)>()
+    for _ in 0..5 {
+      for part in ["X", "Y"] { picks.push((1, part, 1 + rng.below(4))) }
+    }
+
+    totals =
+      ["X", "Y"].map(part => (1, part, picks.sum(pick => if pick.1 == part { pick.2 } else { 0 })))
+    expect shop.ship(split, picks).json_at("lines") == shop.ship(whole, totals).json_at("lines")
+
+    // A filled line isn't planned again, so it stays as its last shipment leaves it.
+    rest = [(1, "X", 20 - totals[0].2), (1, "Y", 40 - totals[1].2)]
+    one_by_one = rest.flat_map(pick => List.filled(pick.2, (1, pick.1, 1)))
+    expect shop.ship(split, one_by_one).json_at("lines") == shop.ship(whole, rest).json_at("lines")
+    expect shop.view(split).lines == shop.view(whole).lines
   })
 }
 
