@@ -70,10 +70,10 @@ fn Bench.append_lines(edit self, id: Int, wanted: [(Str, Int)]) {
 }
 
 fn Bench.ship_line(edit self, id: Int, number: Int, picks: [Pick]) -> PackedLine {
-  var shipping = copy @orders[id].lines[number - 1], pieces = List<Piece>()
+  var shipping = copy @orders[id].lines[number - 1]
   filled_before = shipping.filled()
+  pieces = shipments.ship_picks(edit shipping, picks) catch _ { panic("it was ready") }
   for pick in picks {
-    pieces.append(shipping.ship(pick.part, pick.quantity) catch _ { panic("it was ready") })
     @depot.listings[pick.part].free -= pick.quantity
     @sent.note_sent(@orders[id].to, pick.part)
   }

@@ -425,6 +425,7 @@ test "a shipment with any piece that isn't ready changes nothing" {
       expect shop.ship(id, [(1, "A", 1), (1, extra, 1)]).text_at("code") == "not_ready"
     }
 
+    expect shop.ship(id, [(1, "A", 1), (1, "A", Int.max_value())]).text_at("code") == "not_ready"
     expect shop.ship(id, [(1, "A", 1), (2, "A", 1)]).text_at("code") == "unknown_line"
     expect shop.ship(id, []).status() == 400 and shop.ship(id + 1, [(1, "A", 1)]).status() == 404
     expect shop.plan(id) == ["1x(A) 1x(B?)[approval]"]

@@ -12,7 +12,7 @@ import ./access { Viewer, Warehouse }
 import ./backlog
 import ./catalog { ListPrice }
 import ./dispatch { Dispatch }
-import ./line { Count, NotReady, Ordered, Piece, Quantity, Step }
+import ./line { Count, Line, NotReady, Ordered, Piece, Quantity, Step }
 import ./line_rows { LineRow }
 import ./order_view { Heading, Pick }
 import ./progress { Address }
@@ -90,18 +90,14 @@ fn ship_line(
   before: LineRow,
   picks: [Pick],
 ) {
-  var shipping = before.line(), sent = List<Piece>()
+  var shipping = before.line()
   filled_before = shipping.filled()
-  for pick in picks {
-    pieces = shipping.ship(pick.part, pick.quantity) catch NotReady(_) {
-      fail error.conflict(
-        "Line {before.number} doesn't have those pieces ready.",
-        code: "not_ready",
-      )
-    }
+  sent = ship_picks(edit shipping, picks) catch NotReady(_) {
+    fail error.conflict("Line {before.number} doesn't have those pieces ready.", code: "not_ready")
+  }
 
-    sent.append(pieces)
-    tx.must_change("update part set stock = stock - {pick.quantity} where number = {pick.part}")
+  for piece in sent {
+    tx.must_change("update part set stock = stock - {piece.quantity} where number = {piece.part}")
   }
 
   tx.save(warehouse.lines(), before, LineRow(before.order_id, shipping))
@@ -111,7 +107,7 @@ fn ship_line(
     """)
 
   var rows = List<PieceRow>()
-  for position, piece in line.joined(sent) {
+  for position, piece in sent {
     rows.push(PieceRow {
       shipment_id: shipment.id,
       order_id: before.order_id,
@@ -125,6 +121,21 @@ fn ship_line(
   }
 
   _ = tx.insert_all(warehouse.shipment_pieces(), rows)
+}
+
+// A part's picks ship as one, since each would split the line's units further.
+pub fn ship_picks(edit line: Line, picks: [Pick]) -> List<Piece> {
+  var sent = List<Piece>()
+  for part, of_part in picks.group_by(pick => copy pick.part) {
+    var total = 0
+    for pick in of_part {
+      total = total.checked_add(pick.quantity) else fail NotReady {}
+    }
+
+    sent.append(line.ship(part, Count(total)))
+  }
+
+  sent
 }
 
 // ## Packing lists
