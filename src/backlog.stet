@@ -63,15 +63,9 @@ pub fn replan(edit tx: Tx, parts: [Text]) {
 // The latest `replan` was for this part, among others.
 pub spec fn has_renewed(part: Str) -> Bool { last replan(_, parts) returned _ and parts.has(part) }
 
-// The plans were renewed, and none of the calls by which this program writes has been made since.
+// The plans were renewed, and nothing has been written since.
 pub spec fn is_up_to_date() -> Bool {
-  replan returned _ and after replan(_, _) returned _ {
-    Tx.execute never called
-      and Tx.execute_one never called
-      and Tx.must_change never called
-      and Tx.save never called
-      and Tx.insert_all never called
-  }
+  replan returned _ and after replan(_, _) returned _ { db.Db.write never called }
 }
 
 // Renews the plans that an earlier release made by other rules, one family in each transaction.

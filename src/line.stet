@@ -235,6 +235,9 @@ pub type Status = waiting | ready | needs_approval | filled | canceled
 pub Status is Json
 
 pub fn Line.status(self) -> Status {
+  claim (result is :filled)
+    == (not @is_canceled and every batch in @batches { batch.owed.is_empty() })
+
   if @is_canceled { return :canceled }
   if not @is_open() { return :filled }
   if @asked_price() is not none { return :needs_approval }
@@ -278,6 +281,11 @@ pub Verdict is Row
 pub fn Line.decide(edit self, verdict: Verdict, price: Money) -> Bool {
   // Only an approval moves the limit, and only to the price that it names.
   claim @approved_price == if result and verdict is :approve { price } else { old @approved_price }
+  claim if result {
+    (old self).asked_price() == price or old @declined_price == price
+  }
+
+  claim if (old self).is_open() and (old self).asked_price() == price { result }
   claim @ordered == old @ordered and @batches == old @batches
 
   is_reversal = verdict is :approve and @declined_price == price

@@ -33,6 +33,13 @@ fn Order.lineage(self, depot: Depot) -> Lineage {
 pub fn allocate(edit depot: Depot, edit order: Order) {
   claim line.have_same_terms(order.lines, (old order).lines)
 
+  claim every line in order.lines {
+    every batch in line.batches {
+      fits_machine(batch, depot.catalog, (old order).serial)
+        and is_within(batch, line.approved_price)
+    }
+  }
+
   // Later orders are left with just what this one isn't promised.
   claim every part: Text {
     depot.free(part) == (old depot).free(part) - line.ready_on(order.lines, part)
