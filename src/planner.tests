@@ -222,6 +222,27 @@ test "the unshipped piece of a kit is rewritten, and the unit doesn't go back to
   expect planned(edit later, order) == ["1x(X!, Y!, 3 Z) 1x(A)"]
 }
 
+// The first line ships X of its kit, which is then withdrawn. It still owes this part.
+fn beside_withdrawn_kit(owed: Str, wanted: [(Str, Quantity)]) -> Order {
+  var depot = depot_with([replacement(9, "K > X, {owed}")], [("X", 1)])
+  var order = order_of([("K", Quantity(1))] + wanted)
+  allocate(edit depot, edit order)
+  _ = order.lines[0].ship("X", 1)
+  order
+}
+
+test "a unit that's held for good doesn't change half a set over" {
+  var depot = depot_with(pair(), new_stock + [("A", 1)])
+  expect planned(edit depot, beside_withdrawn_kit("B2", [("A", 1)]))
+    == ["1x(X!, B2?)[withdrawn]", "1x(A)"]
+}
+
+test "nor does it keep a set old" {
+  var depot = depot_with(pair(), new_stock)
+  expect planned(edit depot, beside_withdrawn_kit("B", [("A", 1), ("B", 1)]))
+    == ["1x(X!, B?)[withdrawn]", "1x(A2, BOLT)", "1x(B2)"]
+}
+
 // ## Stock and held units
 
 fn set_price(edit depot: Depot, part: Str, price: catalog.ListPrice) {
