@@ -216,7 +216,7 @@ fn Diary.sets_for(self, order: OrderView, orders: [OrderView]) -> List<Sides> {
     is_partway = orders.any(other => {
       other.heading.value.serial == serial
         and sides.has_old(@sent_on(other))
-        and sides.has_old(still_to_come(other))
+        and sides.has_old(still_owed(other))
     })
 
     sides.is_started =
@@ -267,7 +267,7 @@ fn Diary.audit_whole_set(self, order: OrderView, set: Sides) {
 // Whether a new part was ordered by its own number, or may be owed to a kit that has partly
 // shipped.
 fn Diary.is_bound_to(self, order: OrderView, set: Sides) -> Bool {
-  order.lines.any(line => line.supply.any(batch => (batch.ready + batch.waiting).any(piece => {
+  order.lines.any(line => line.supply.any(batch => coming_for(batch).any(piece => {
     way = piece.via.map(step => copy step.replaces) + [piece.part]
     way[..@committed_steps(order, line, batch, piece) + 1].any(part => set.new_parts.has(part))
   })))
@@ -297,7 +297,7 @@ fn Diary.audit_change_over(
   for line in order.lines {
     for batch in line.supply {
       var by_old_part = Map<Text, List<Piece>>()
-      for piece in batch.ready + batch.waiting {
+      for piece in coming_for(batch) {
         at = piece.via.find_where(step => step.replacement == set.id) else {
           if set.new_parts.has(piece.part) { return }
           continue
@@ -330,8 +330,15 @@ pub fn batches(order: OrderView) -> List<BatchView> {
   order.lines.flat_map(line => copy line.supply)
 }
 
-fn still_to_come(order: OrderView) -> List<Piece> {
+fn still_owed(order: OrderView) -> List<Piece> {
   batches(order).flat_map(batch => batch.ready + batch.waiting)
+}
+
+fn still_to_come(order: OrderView) -> List<Piece> { batches(order).flat_map(coming_for) }
+
+// What a withdrawn unit is owed will never ship.
+fn coming_for(batch: BatchView) -> List<Piece> {
+  if batch.hold is some(:withdrawn) { [] } else { batch.ready + batch.waiting }
 }
 
 fn is_old(swaps: [Swap], set: Replacement, part: Str) -> Bool {
