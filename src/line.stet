@@ -62,6 +62,10 @@ pub fn Batch.owes(self, part: Str) -> Bool { @owed.any(piece => piece.part == pa
 
 pub fn Batch.planned(self) -> List<Piece> { @ready + @waiting }
 
+pub fn Batch.owed_parts(self) -> List<Text> { @owed.map(piece => copy piece.part) }
+
+pub fn Batch.planned_parts(self) -> List<Text> { @planned().map(piece => copy piece.part) }
+
 pub fn Batch.unplanned(self) -> Batch { Batch { units: @units, shipped: @shipped, owed: @owed } }
 
 pub spec fn Batch.is_unplanned(self) -> Bool {

@@ -112,7 +112,7 @@ fn plan(depot: Depot, order: Order, sets: [PartSet]) -> List<Line> {
     }
   }
 
-  (changed, undecided) = starting_sides(order, sets)
+  (changed, undecided) = starting_sides(depot, order, sets)
   var known_missing = Map<Int, List<Text>>()
   loop {
     var best = draft(depot, order, sets, copy changed)
@@ -140,15 +140,21 @@ fn with_holds(depot: Depot, order: Order, sets: [PartSet], chosen: Draft) -> Lis
   rules.apply(chosen.lines)
 }
 
-pub fn owed_parts(lines: [Line]) -> List<Text> {
-  all_batches(lines).flat_map(batch => batch.owed.map(piece => copy piece.part))
-}
+pub fn owed_parts(lines: [Line]) -> List<Text> { all_batches(lines).flat_map(Batch.owed_parts) }
 
 pub fn planned_parts(lines: [Line]) -> List<Text> {
-  all_batches(lines).flat_map(batch => batch.planned().map(piece => copy piece.part))
+  all_batches(lines).flat_map(Batch.planned_parts)
 }
 
 fn all_batches(lines: [Line]) -> List<Batch> { lines.flat_map(line => copy line.batches) }
+
+// Leaves out the units that are held as withdrawn. They'll never ship, so they have no say in a
+// set.
+fn live_batches(lines: [Line], lineage: Lineage) -> List<Batch> {
+  var batches = all_batches(lines)
+  batches.retain(batch => batch.owed.all(piece => piece.fits(lineage.catalog, lineage.serial)))
+  batches
+}
 
 // ## Old or new
 
@@ -194,15 +200,15 @@ fn draft(depot: Depot, order: Order, sets: [PartSet], take changed: Set<Int>) ->
 
   barred = barred_parts(order, sets, changed)
   lines = Scope { depot, serial: order.serial, barred }.draft(order.lines)
-  stuck_units =
-    all_batches(lines).sum(batch => if batch.waits_for_any(barred) { batch.units } else { 0 })
+  stuck_units = live_batches(lines, order.lineage(depot))
+    .sum(batch => if batch.waits_for_any(barred) { batch.units } else { 0 })
   Draft { changed, barred, lines, stuck_units }
 }
 
 // Each set starts old, unless its new parts have been sent or asked for. Returns the ids of those
 // that start new, and the others that may yet change over.
-fn starting_sides(order: Order, sets: [PartSet]) -> (Set<Int>, List<PartSet>) {
-  owed = Set.of(owed_parts(order.lines))
+fn starting_sides(depot: Depot, order: Order, sets: [PartSet]) -> (Set<Int>, List<PartSet>) {
+  owed = Set.of(live_batches(order.lines, order.lineage(depot)).flat_map(Batch.owed_parts))
   var changed = Set<Int>(), undecided = List<PartSet>()
   for set in sets {
     if order.has_sent_old(set) { continue }
@@ -259,7 +265,7 @@ fn Draft.outlook(self, lineage: Lineage, sets: [PartSet], undecided: [PartSet]) 
     lineage,
     old_sets: undecided.filter(set => not @changed.has(set.replacement)),
     retired: Set.of(changed.flat_map(set => set.old_parts.keys())),
-    planned: Set.of(planned_parts(@lines)),
+    planned: Set.of(live_batches(@lines, lineage).flat_map(Batch.planned_parts)),
   }
 }
 
@@ -286,7 +292,7 @@ fn successor_count(line: Line, replaced: Set<Text>) -> Int {
 // For each of the sets that these lines change over only in part, returns the other members.
 fn missing_members(lineage: Lineage, sets: [PartSet], lines: [Line]) -> Map<Int, List<Text>> {
   var parts = Set<Text>(), used = Set<Int>(), missing = Map<Int, List<Text>>()
-  for piece in all_batches(lines).flat_map(batch => batch.planned()) {
+  for piece in live_batches(lines, lineage).flat_map(batch => batch.planned()) {
     _ = parts.add(piece.part)
     for step in piece.via { _ = used.add(step.replacement) }
   }
