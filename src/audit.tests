@@ -89,7 +89,7 @@ fn Diary.audit_rewriting(self, order: OrderView, line: LineView, sets: [Sides]) 
     return
   }
 
-  swaps = @on_machine(order.heading.value.serial).flat_map(each => copy each.swaps)
+  swaps = @swaps_for(order)
   for batch in line.supply {
     if batch.hold is not none { continue }
     expect not batch.waiting.any(piece => swaps.any(swap => swap.part == piece.part))
@@ -115,6 +115,10 @@ fn Diary.committed_steps(
 
 fn Diary.on_machine(self, serial: Int) -> List<Replacement> {
   @live.filter(each => each.serials.any(range => range.from <= serial and serial <= range.to))
+}
+
+fn Diary.swaps_for(self, order: OrderView) -> List<Swap> {
+  @on_machine(order.heading.value.serial).flat_map(each => copy each.swaps)
 }
 
 fn Diary.audit_line(self, order_id: Int, serial: Int, line: LineView) {
@@ -260,7 +264,7 @@ fn Diary.audit_whole_set(self, order: OrderView, set: Sides) {
   is_used = coming.any(piece => piece.via.any(step => step.replacement == set.id))
   if set.is_started or not is_used or @is_bound_to(order, set) { return }
 
-  swaps = @on_machine(order.heading.value.serial).flat_map(each => copy each.swaps)
+  swaps = @swaps_for(order)
   expect @recorded(set.id).swaps.all(member => brings_kit(swaps, member.part, coming))
 }
 
@@ -291,7 +295,7 @@ fn Diary.audit_change_over(
   changed: [Sides],
   stock: Map<Text, Int>,
 ) {
-  if set.is_started { return }
+  if set.is_started or @will_want_new(order, set, stock) or @has_declined_need(order, set) { return }
 
   var needed = Map<Text, Int>()
   for line in order.lines {
@@ -320,6 +324,32 @@ fn Diary.audit_change_over(
   expect needed.any((part, count) => {
     count > stock[part] or changed.any(other => other.id != set.id and other.old_parts.has(part))
   })
+}
+
+// Whether a held unit will take stock back from one that then needs a new part of the set.
+fn Diary.will_want_new(self, order: OrderView, set: Sides, stock: Map<Text, Int>) -> Bool {
+  swaps = @swaps_for(order)
+  held = batches(order).filter(batch => batch.hold is not none).flat_map(coming_for)
+  held.any(lent => {
+    wanted = batches(order).sum(batch => coming_for(batch).sum(piece => {
+      if piece.part == lent.part { batch.units * piece.quantity } else { 0 }
+    }))
+
+    0 < stock[lent.part] < wanted and may_bring(swaps, lent.part, set.new_parts)
+  })
+}
+
+// Whether a declined kit has an old part of the set. That counts as needed, though it isn't shown.
+fn Diary.has_declined_need(self, order: OrderView, set: Sides) -> Bool {
+  swaps = @swaps_for(order)
+  order.lines.any(line => line.declined_price is not none and line.supply.any(batch => {
+    batch.waiting.any(piece => may_bring(swaps, piece.part, set.old_parts))
+  }))
+}
+
+fn may_bring(swaps: [Swap], part: Str, wanted: Set<Text>) -> Bool {
+  swap = swaps.first_where(swap => swap.part == part) else return false
+  swap.becomes.any(next => wanted.has(next.part) or may_bring(swaps, next.part, wanted))
 }
 
 fn Diary.sent_on(self, order: OrderView) -> List<Piece> {

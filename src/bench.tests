@@ -220,3 +220,9 @@ test "the rules hold while random orders of two unrelated sets are worked off" (
 test "the rules hold on catalogs that are drawn at random" (seed: u64) {
   _ = history.play_any_catalog(Bench(), seed, steps: 25)
 }
+
+test "and on some where a set changes over for the need of a held unit, or a declined one" {
+  seed: u64 =
+    each(16_078_450_868_357_169_626, 17_189_214_208_500_083_263, 4_067_390_531_556_987_396)
+  _ = history.play_any_catalog(Bench(), seed, steps: 25)
+}

@@ -148,8 +148,7 @@ pub fn planned_parts(lines: [Line]) -> List<Text> {
 
 fn all_batches(lines: [Line]) -> List<Batch> { lines.flat_map(line => copy line.batches) }
 
-// Leaves out the units that are held as withdrawn. They'll never ship, so they have no say in a
-// set.
+// Leaves out the withdrawn units. They'll never ship, so they have no say in a set.
 fn live_batches(lines: [Line], lineage: Lineage) -> List<Batch> {
   var batches = all_batches(lines)
   batches.retain(batch => batch.owed.all(piece => piece.fits(lineage.catalog, lineage.serial)))
