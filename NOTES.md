@@ -1,6 +1,26 @@
 # Notes
 
 ## Open questions
+- **Should "never a mix" span a machine's finished orders?** It doesn't. With one order for the old A
+  and another for the new B2, both ship if A goes first. The alternative is to hold B2 until A2 is
+  ordered too, which would also stop a customer who got A2 elsewhere.
+- **Should a part that's ordered by its own number be checked for fit?** It isn't, so a successor for
+  serial numbers from 500 ships to machine 1 if the customer names it. Only replacements have serial
+  numbers, and a part may have other uses. The alternative is to give parts serial numbers too.
+- **Should an order that's partway through an old set have first call on the rest?** It doesn't. After
+  it ships A, an earlier order can still take the last B, even one that was planned with new parts. It
+  then waits for a discontinued part. The alternative lets it pass earlier orders for those parts.
+- **Should an added line go to the back of the queue?** It takes its order's place, so a customer with
+  an old open order can take stock that was ready for someone else. The alternative queues by line.
+- **Should a correction let a partly shipped kit finish?** It doesn't, even if it only narrows the
+  serial numbers and the machine still fits. The customer orders again, and gets the shipped pieces
+  twice. The alternative carries the unit over when the correction has the same kit for its machine.
+- **Do quantities matter in a set?** They don't. Two of A and one of B count as a whole set. If A and
+  B both become AB, ordering both brings two, and ordering A alone brings one. The alternative has the
+  engineer say how many of each make a set.
+- **How large can the backlog get?** Nothing limits all customers' open lines together. With 30,000 on
+  one part, recording a kit of 99 for it ran out of time. A limit would refuse some orders, and planning
+  in the background would let plans lag.
 - **Does a held unit's need count when a set is kept old or changed over?** It's taken to, though it
   keeps no stock. So if a held kit and another line each need the last old A, the order changes over.
   Otherwise the other line could ship that A, and leave the kit waiting for a second one for good.
@@ -34,10 +54,11 @@
 - A set is a replacement with several swaps. It stays old only if old stock covers all of the order's
   need for it, or if it can't change over. A part's predecessors count as old and its later
   successors as new, apart from those that the engineer marks as common.
-- A kit that has a set's new part changes that set over, but not if the kit's line would wait just the
-  same, as it does after a decline.
+- A kit that has a set's new part changes that set over, but only if its line then gets the kit, which
+  it doesn't after a decline. Sets that can only change over together do so.
 - If an order has only part of a set, nothing is added unasked. The line gets old stock, or waits and
-  names the other parts to order.
+  names the other parts to order. A member counts as ordered if the order brings each part of its kit,
+  apart from common ones.
 - "Never a mix" covers all the shipments of one order, and a machine's other orders while that one is
   partway through an old set. Once a machine has been sent a new part of a set, it gets new parts and
   no old ones. Old parts from an order that owes no more of them don't stop a later change-over.
@@ -53,6 +74,9 @@
   Canceling a line gives up all of its unfilled units, even one whose kit has partly shipped.
 - A withdrawn replacement no longer binds its parts into a set. A unit that still owes pieces of it is
   held for good, even if a correction took its place, so its line has to be canceled and ordered again.
+  That unit has no say in whether a set changes over.
+- A piece that shipped in the place of a set's new part still counts as new after its own replacement
+  is withdrawn. So does one that changed a member over as part of a set that has since been corrected.
 - A shipment from a line whose stored plan breaks rule 1, 2, 4 or 8 fails with 500, and ships nothing.
   Only a bug or an older copy of the service can store such a plan. A stock change of 0 renews it.
 - A sales engineer is asked through `GET /approvals`, and any of them may decide. Nothing is mailed.

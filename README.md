@@ -47,8 +47,9 @@ api $warehouse /orders/1/shipments '{"pieces":[{"line":1,"part":"SEAL","quantity
 ```
 
 ## Routes
-Every route takes a bearer token. A write may have an `Idempotency-Key`, and a list takes `after` and
-`limit`. A customer reaches only their own machines, orders and packing lists.
+Every route below takes a bearer token. A write may have an `Idempotency-Key`, and a list takes `after`
+and `limit`. A customer reaches only their own machines, orders and packing lists. `GET /healthz` needs
+no token, and doesn't ask the database.
 
 | Route | Role | Body or query |
 |-|-|-|
@@ -98,9 +99,9 @@ order that owes no more of them, even because a line was canceled, don't stop a 
 
 An order may have 200 lines of 10,000 units, and a customer 5,000 open lines. One part may have 100
 entries in its tree of successors, and become 100,000 pieces. Each change plans all the open lines of
-related parts again: for 5,000 lines that took about a second with a kit of three parts, and up
-to ten seconds with one of 99. A change that outruns the server's limits on time or memory fails, and
-saves nothing.
+related parts again: for 5,000 lines that took about a second with a kit of three parts, four with 100
+sets on each order, and up to ten with a kit of 99. A common part relates every kit that has it. A change
+that outruns the server's limits on time or memory fails, and saves nothing.
 
 ## What's proved, and what isn't
 No proof sees what a SQL statement does. So each takes the rows that were loaded as given, and reading
@@ -113,12 +114,13 @@ step that holds back any unit that would break one.
 - For each set of parts that was found, old and new are never ready together. No old part is ready
   once the machine has been sent a new one, and no new part once the order has shipped an old one.
   Nor is a new part ready while an order is known to be partway through the old set, unless the machine
-  has already been sent one.
+  has already been sent one. Knowing a new part that came by a withdrawn replacement is only tested.
 - No unit has a piece ready if it costs more than the line's approved price.
 - It promises no more than is free, and leaves just the rest. Passing that on from one order to the
   next is only tested.
 - A held unit has nothing ready. Any other waits for a part only if none of it is left. That a unit is
-  held only with reason, and that old stock goes before a successor, is only tested.
+  held only with reason, that old stock goes before a successor, and that a successor is offered at all,
+  are only tested. So is that a set changes over only if the order brings all of it.
 - It changes neither what was ordered nor the approved price, nor a line's count of units, of filled
   units or of shipped pieces.
 
@@ -128,7 +130,9 @@ step that holds back any unit that would break one.
   catalog of that moment. A unit's shipped and owed pieces make one ordered part, so one that counts as
   `filled` has shipped all of it. Canceling fills nothing, and forgets nothing that has shipped.
 - Only what's ready can ship, all of that can, and it's then no longer ready.
-- A decision moves the approved price only if it's an approval, and to the price that it names.
+- Its status is `filled` just when it isn't canceled and no unit is owed anything.
+- A decision has to name the price that's asked, or one that was declined. It moves the approved price
+  only if it's an approval, and to the price that it names.
 
 **Proved of finding sets,** as long as no part has two replacements on the machine. Recording one is
 proved to keep that so, given that it replaces no part twice, which the route tests.
@@ -156,6 +160,8 @@ apart; races and retries. A customer can still tell that there are other orders,
 from stock that has gone to them.
 
 Random histories are checked after each step by a separate audit of the rules. Thousands run on the
-planner alone. Fewer run on the server, whose stored plans have to match fresh ones. The audit doesn't
-ask for old stock first on a line that has a held unit or a declined price, so only examples test that.
+planner alone, some with random catalogs. Fewer run on the server, whose stored plans have to match fresh
+ones. The audit doesn't ask for old stock first on a line that has a held unit or a declined price. Nor
+does it ask for a successor for a held unit, or on an order that has a declined price or has shipped an
+old part of a set. Only examples test those.
 The scripts in test/ run the largest inputs, and race two copies of the built program.
