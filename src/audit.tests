@@ -295,7 +295,9 @@ fn Diary.audit_change_over(
   changed: [Sides],
   stock: Map<Text, Int>,
 ) {
-  if set.is_started or @will_want_new(order, set, stock) or @has_declined_need(order, set) { return }
+  if set.is_started or @will_want_new(order, set, stock) or @has_declined_need(order, set) {
+    return
+  }
 
   var needed = Map<Text, Int>()
   for line in order.lines {
@@ -342,9 +344,11 @@ fn Diary.will_want_new(self, order: OrderView, set: Sides, stock: Map<Text, Int>
 // Whether a declined kit has an old part of the set. That counts as needed, though it isn't shown.
 fn Diary.has_declined_need(self, order: OrderView, set: Sides) -> Bool {
   swaps = @swaps_for(order)
-  order.lines.any(line => line.declined_price is not none and line.supply.any(batch => {
-    batch.waiting.any(piece => may_bring(swaps, piece.part, set.old_parts))
-  }))
+  order.lines.any(
+    line => line.declined_price is not none and line.supply.any(batch => {
+      batch.waiting.any(piece => may_bring(swaps, piece.part, set.old_parts))
+    })
+  )
 }
 
 fn may_bring(swaps: [Swap], part: Str, wanted: Set<Text>) -> Bool {
