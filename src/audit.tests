@@ -107,7 +107,8 @@ fn Diary.committed_steps(
   if batch.shipped.is_empty() { return 0 }
   routes = @committed.get((order.heading.value.id, line.number)) else panic("the line has shipped")
   for count in reverse 1..=piece.via.size {
-    if routes.any(route => route == piece.via[..count]) { return count }
+    way = piece.via[..count].map(step => @as_first_recorded(step))
+    if routes.any(route => route.map(step => @as_first_recorded(step)) == way) { return count }
   }
 
   0
@@ -157,9 +158,10 @@ fn Diary.covered(self, part: Str, pieces: [Piece], depth: Int) -> (Int, Bool) {
 
   for replacement in @live + @withdrawn {
     swap = replacement.swaps.first_where(swap => swap.part == part) else continue
-    below = pieces.filter(
-      piece => piece.via.size > depth and piece.via[depth].replacement == replacement.id
-    )
+    below = pieces.filter(piece => {
+      piece.via.size > depth and @as_first_recorded(piece.via[depth]).replacement == replacement.id
+    })
+
     if below.is_empty() { continue }
 
     var kits = List<Int>()
@@ -184,6 +186,40 @@ fn Diary.covered(self, part: Str, pieces: [Piece], depth: Int) -> (Int, Bool) {
 
 fn part_after(piece: Piece, depth: Int) -> Str {
   if depth + 1 < piece.via.size { piece.via[depth + 1].replaces } else { piece.part }
+}
+
+// ## Stand-ins
+
+// Whether the replacement has the same old parts as the step's own, and the same kit at that step.
+fn Diary.can_stand_in(self, replacement: Replacement, step: Step) -> Bool {
+  original = @recorded(step.replacement)
+  original.swaps.size == replacement.swaps.size and original.swaps.all(ours => {
+    theirs = replacement.swaps.first_where(swap => swap.part == ours.part) else return false
+    ours.part != step.replaces
+      or ours.becomes.sorted_by(next => next.part[..])
+        == theirs.becomes.sorted_by(next => next.part[..])
+  })
+}
+
+// One kit's pieces may name several replacements that stand in for each other. This gives them all
+// the same one.
+fn Diary.as_first_recorded(self, step: Step) -> Step {
+  var first = step.replacement
+  for replacements in [@live[..], @withdrawn[..]] {
+    for each in replacements {
+      if each.id < first and @can_stand_in(each, step) { first = each.id }
+    }
+  }
+
+  Step { ..step, replacement: first }
+}
+
+// Whether a step on the piece's way has been withdrawn, and nothing on the machine stands in.
+fn Diary.is_stranded(self, piece: Piece, serial: Int) -> Bool {
+  piece.via.any(step => {
+    @withdrawn.any(each => each.id == step.replacement)
+      and not @on_machine(serial).any(each => @can_stand_in(each, step))
+  })
 }
 
 // ## Sets
@@ -399,6 +435,9 @@ fn Diary.audit_holds(self, order: OrderView, line: LineView, sets: [Sides]) {
 
   for batch in line.supply {
     planned = batch.ready + batch.waiting
+    expect (batch.hold is some(:withdrawn))
+      == planned.any(piece => @is_stranded(piece, order.heading.value.serial))
+
     waits_for_partner =
       sets.any(set => not set.is_started and set.has_new(planned) and @has_dear_unit(order, set))
     hold = batch.hold else {
@@ -418,9 +457,6 @@ fn Diary.audit_holds(self, order: OrderView, line: LineView, sets: [Sides]) {
           or (set.has_old(planned) and (set.is_started or set.has_new(still_to_come(order))))
       })
       :withdrawn => expect not batch.shipped.is_empty()
-        and planned.any(
-          piece => piece.via.any(step => @withdrawn.any(each => each.id == step.replacement))
-        )
     }
   }
 }

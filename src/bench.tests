@@ -226,3 +226,7 @@ test "and on some where a set changes over for the need of a held unit, or a dec
     each(16_078_450_868_357_169_626, 17_189_214_208_500_083_263, 4_067_390_531_556_987_396)
   _ = history.play_any_catalog(Bench(), seed, steps: 25)
 }
+
+test "the rules hold while random kits that have partly shipped are corrected" (seed: u64) {
+  _ = history.play_corrections(Bench(), seed, steps: 25)
+}

@@ -111,6 +111,28 @@ pub fn play_any_catalog<S: Service>(take service: S, seed: u64, steps: Int) -> S
   history.seen
 }
 
+// Starts kits on two machines, and keeps withdrawing their replacements and recording like ones.
+pub fn play_corrections<S: Service>(take service: S, seed: u64, steps: Int) -> Seen {
+  var history = start(service, seed)
+  for _ in 0..5 { history.record(menu[history.rng.below(menu.size)], SerialRange {}) }
+  for part in parts[..4] { history.change_stock(part, -history.diary.stock[part]) }
+  for serial in [100, 200] {
+    history.place([("K", 2), ("A", 2), ("B", 1), ("C", 1)], serial)
+  }
+
+  for _ in 0..steps {
+    history.look()
+    match history.rng.below(8) {
+      0..=2 => history.record_again()
+      3 => history.take_step()
+      else => history.work_on_any()
+    }
+  }
+
+  history.finish()
+  history.seen
+}
+
 // Up to three parts, each with up to three successors from further on in the list.
 fn any_swaps(edit rng: Rng) -> Text {
   first_new = 2 + rng.below(parts.size - 3)
@@ -175,6 +197,27 @@ fn History.take_step(edit self) {
 fn History.record_any(edit self, corrects: Int? = none) {
   (swaps, range) = (menu[@rng.below(menu.size)], serial_ranges[@rng.below(serial_ranges.size)])
   @record(swaps, range, corrects)
+}
+
+// Records an earlier replacement in another order, and half of the time with one thing changed. If
+// it's still in force, this corrects it.
+fn History.record_again(edit self) {
+  recorded = @diary.live + @diary.withdrawn
+  earlier = @rng.choice(recorded) else return
+  var swaps = copy earlier.swaps
+  @rng.shuffle(edit swaps)
+  for edit swap in swaps { @rng.shuffle(edit swap.becomes) }
+  match @rng.below(8) {
+    0 => swaps[0].becomes[0].quantity = 3
+    1 => for edit next in swaps[0].becomes { next.is_common = false }
+    2 => swaps[0].becomes.retain(next => not next.is_common)
+    3 => swaps.truncate(max(swaps.size - 1, 1))
+    else => {}
+  }
+
+  range = serial_ranges[@rng.below(serial_ranges.size)]
+  is_live = @diary.live.has(earlier)
+  @record(samples.describe_swaps(swaps), range, if is_live { earlier.id } else { none })
 }
 
 fn History.record(edit self, swaps: Str, range: SerialRange, corrects: Int? = none) {

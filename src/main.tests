@@ -1036,6 +1036,14 @@ test "the rules hold while a random backlog is worked off" (seed: u64) {
   })
 }
 
+test "the rules hold while a random backlog's replacements are corrected" (seed: u64) {
+  set_time_limit(120s)
+  with_server(() => {
+    expect history.play_corrections(Server { shop: open_shop() }, seed, steps: 25)
+      == history.play_corrections(Bench(), seed, steps: 25)
+  })
+}
+
 // A customer with a machine, an open order and a packing list, and staff who can serve them.
 fn set_up_customer(name: Str) -> Customer {
   serial = 1000 + (access_test.names.find(name) else panic("the test passes one of its names"))

@@ -28,6 +28,16 @@ fn successor(text: Str) -> Successor {
   }
 }
 
+// Writes swaps as `swaps` reads them.
+pub fn describe_swaps(written: [Swap]) -> Text {
+  written
+    .map(swap => {
+      kit = swap.becomes.map(next => "{next.quantity} {if next.is_common { "~" } else { "" }}{next.part}")
+      "{swap.part} > {kit.join(", ")}"
+    })
+    .join("; ")
+}
+
 pub fn replacement(id: Int, text: Str, from: Serial = 0, to: Serial = 999) -> Replacement {
   Replacement { id, serials: [SerialRange { from, to }], swaps: swaps(text) }
 }
