@@ -406,7 +406,7 @@ fn still_owed(order: OrderView) -> List<Piece> {
 
 fn still_to_come(order: OrderView) -> List<Piece> { batches(order).flat_map(coming_for) }
 
-// What a withdrawn unit is owed will never ship.
+// What a withdrawn unit is owed may never ship.
 fn coming_for(batch: BatchView) -> List<Piece> {
   if batch.hold is some(:withdrawn) { [] } else { batch.ready + batch.waiting }
 }

@@ -33,7 +33,7 @@ pub fn replan(edit tx: Tx, parts: [Text]) {
 
   stocked = tx.all<PartRow>("select * from part where number = any({related.parts})")
   listings = Map.of(stocked, part => (part.number, Listing { price: part.price, free: part.stock }))
-  depot = Depot { catalog: related.catalog, listings }
+  depot = Depot { catalog: related.catalog, withdrawn: related.withdrawn, listings }
   var progress = load_progress(edit tx, Set.of(orders.map(order => order.serial)).keys(), related)
 
   // An order that's partway through a set holds earlier orders too, so those are found first.

@@ -19,7 +19,6 @@ data Stored { to: Address, lines: List<Line> = [] }
 // `depot` has all of the stock, and `sent` knows of no order that's partway.
 pub type Bench {
   depot: Depot = Depot { catalog: Catalog([]), listings: Map() },
-  withdrawn: Map<Int, Replacement> = Map(),
   sent: Progress = Progress(),
   orders: List<Stored> = [],
   last_replacement: Int = 0,
@@ -51,7 +50,7 @@ fn Bench.replan(edit self) {
 }
 
 fn Bench.sets_started_by(self, order: Stored) -> List<Int> {
-  records = Records { catalog: @depot.catalog, withdrawn: @withdrawn }
+  records = Records { catalog: @depot.catalog, withdrawn: @depot.withdrawn }
   sent_pieces(order).flat_map(piece => records.sets_started(order.to.serial, piece.part, piece.via))
 }
 
@@ -139,14 +138,14 @@ pub Bench is Service {
     new = Replacement { id: @last_replacement, serials: [range], swaps: samples.swaps(swaps) }
     var catalog = @catalog_without(corrects)
     catalog.record(new) catch _ { return none }
-    if corrects is some(id) { @withdrawn[id] = @depot.catalog.replacement(id) }
+    if corrects is some(id) { @depot.withdrawn[id] = @depot.catalog.replacement(id) }
     @depot.catalog = catalog
     @replan()
     new.id
   }
 
   fn withdraw(edit self, id: Int) {
-    @withdrawn[id] = @depot.catalog.replacement(id)
+    @depot.withdrawn[id] = @depot.catalog.replacement(id)
     @depot.catalog = @catalog_without(id)
     @replan()
   }

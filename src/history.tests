@@ -114,7 +114,10 @@ pub fn play_any_catalog<S: Service>(take service: S, seed: u64, steps: Int) -> S
 // Starts kits on two machines, and keeps withdrawing their replacements and recording like ones.
 pub fn play_corrections<S: Service>(take service: S, seed: u64, steps: Int) -> Seen {
   var history = start(service, seed)
-  for _ in 0..5 { history.record(menu[history.rng.below(menu.size)], SerialRange {}) }
+  for _ in 0..5 {
+    history.record(menu[history.rng.below(menu.size)], SerialRange {})
+  }
+
   for part in parts[..4] { history.change_stock(part, -history.diary.stock[part]) }
   for serial in [100, 200] {
     history.place([("K", 2), ("A", 2), ("B", 1), ("C", 1)], serial)

@@ -14,10 +14,10 @@ pub data Piece { part: Text, quantity: Count, price: ListPrice, via: List<Step> 
 
 // Why units can't ship, whatever is in stock.
 pub type Hold =
-  | approval          // They cost more than has been approved.
+  | approval  // They cost more than has been approved.
   | partner_approval  // A part that they must be changed with waits for approval.
-  | would_mix         // They need a part that can't go with others that the machine is sent.
-  | withdrawn         // They have started to ship by a replacement that has since been withdrawn.
+  | would_mix  // They need a part that can't go with others that the machine is sent.
+  | withdrawn  // They have started to ship, and need a withdrawn replacement with no stand-in.
 
 // Ordered units that are in the same state. Each list holds the pieces of just one of those units.
 //

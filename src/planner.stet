@@ -5,6 +5,7 @@ import ./line { Batch, Line }
 import ./part_sets { Lineage, PartSet }
 import ./supply { Depot, Scope }
 import ./weights { Weights, all_supply_owed, is_balanced, is_whole, planning_keeps_whole }
+import ./withdrawals { Records }
 
 // An order's open lines, and the parts that have shipped: on this order, and on any of the
 // machine's. `partway_sets` has the ids of the sets that one of those orders is partway through.
@@ -66,6 +67,10 @@ pub fn allocate(edit depot: Depot, edit order: Order) {
     }
   }
 
+  Records { catalog: depot.catalog, withdrawn: depot.withdrawn }.carry_over(
+    order.serial,
+    edit order.lines,
+  )
   sets = part_sets.find(depot.catalog, order.serial, owed_parts(order.lines))
   order.lines = plan(depot, order, sets)
   prove every weights: Weights {
@@ -148,7 +153,7 @@ pub fn planned_parts(lines: [Line]) -> List<Text> {
 
 fn all_batches(lines: [Line]) -> List<Batch> { lines.flat_map(line => copy line.batches) }
 
-// Leaves out the withdrawn units. They'll never ship, so they have no say in a set.
+// Leaves out the withdrawn units. They may never ship, so they have no say in a set.
 fn live_batches(lines: [Line], lineage: Lineage) -> List<Batch> {
   var batches = all_batches(lines)
   batches.retain(batch => batch.owed.all(piece => piece.fits(lineage.catalog, lineage.serial)))

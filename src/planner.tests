@@ -231,7 +231,7 @@ fn beside_withdrawn_kit(owed: Str, wanted: [(Str, Quantity)]) -> Order {
   order
 }
 
-test "a unit that's held for good doesn't change half a set over" {
+test "a unit that's held as withdrawn doesn't change half a set over" {
   var depot = depot_with(pair(), new_stock + [("A", 1)])
   expect planned(edit depot, beside_withdrawn_kit("B2", [("A", 1)]))
     == ["1x(X!, B2?)[withdrawn]", "1x(A)"]

@@ -32,7 +32,9 @@ fn successor(text: Str) -> Successor {
 pub fn describe_swaps(written: [Swap]) -> Text {
   written
     .map(swap => {
-      kit = swap.becomes.map(next => "{next.quantity} {if next.is_common { "~" } else { "" }}{next.part}")
+      kit = swap.becomes.map(
+        next => "{next.quantity} {if next.is_common { "~" } else { "" }}{next.part}"
+      )
       "{swap.part} > {kit.join(", ")}"
     })
     .join("; ")

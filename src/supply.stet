@@ -1,5 +1,5 @@
 // Chooses old stock or successors for each unit of an order's lines.
-import ./catalog { Catalog, ListPrice, Offer }
+import ./catalog { Catalog, ListPrice, Offer, Replacement }
 import ./line {
   Batch, Count, Fact, Line, Piece, Step, all_fit, amount, come_from, cost_in_cents, has_same_terms,
   none_of, per_unit, ready_on, tally, total_ready,
@@ -13,7 +13,11 @@ import ./weights {
 pub data Listing { price: ListPrice, free: Size }
 
 // It has a listing for every part that its orders and its catalog name.
-pub data Depot { catalog: Catalog, listings: Map<Text, Listing> }
+pub data Depot {
+  catalog: Catalog,
+  withdrawn: Map<Int, Replacement> = Map(),
+  listings: Map<Text, Listing>,
+}
 
 pub fn Depot.listing(self, part: Str) -> Listing {
   @listings.get(part) else panic("a family is loaded whole")

@@ -1,6 +1,6 @@
 // A withdrawal takes a replacement out of the catalog, but can't take back what has shipped by it.
 import ./catalog { Catalog, Replacement }
-import ./line { Step }
+import ./line { Line, Step }
 import ./part_sets
 
 pub data Records { catalog: read Catalog, withdrawn: read Map<Int, Replacement> }
@@ -33,4 +33,42 @@ fn is_common(replacement: Replacement, replaced: Str, successor: Str) -> Bool {
     swap => swap.part == replaced
       and swap.becomes.any(next => next.part == successor and next.is_common)
   )
+}
+
+// ## Stand-ins
+
+// Has the pieces that are still owed name the stand-in of each withdrawn replacement on their way.
+// A step that has none stays as it is, and so keeps its unit held.
+pub fn Records.carry_over(self, serial: Int, edit lines: List<Line>) {
+  // A wide kit has the same step on each of its pieces, so each is looked up once.
+  var known = Map<(Int, Text), Int?>()
+  for edit line in lines {
+    for edit batch in line.batches {
+      for edit piece in batch.owed {
+        for edit step in piece.via {
+          if not @withdrawn.has(step.replacement) { continue }
+          found = known.get_or_insert_by(
+            (step.replacement, step.replaces),
+            () => @stand_in(step.replacement, step.replaces, serial),
+          )
+          if found is some(id) { step.replacement = id }
+        }
+      }
+    }
+  }
+}
+
+// Returns the id of the machine's replacement for this part, if it replaces just the same parts as
+// the withdrawn one did, and gives this part the same kit.
+fn Records.stand_in(self, withdrawn_id: Int, part: Str, serial: Int) -> Int? {
+  original = try @withdrawn.get(withdrawn_id)
+  offer = try @catalog.offer(part, serial)
+  in_force = @catalog.replacement(offer.replacement)
+  has_same_kit =
+    original.swaps.any(swap => swap.part == part and Set.of(swap.becomes) == Set.of(offer.becomes))
+  if has_same_kit and Set.of(original.old_parts()) == Set.of(in_force.old_parts()) {
+    in_force.id
+  } else {
+    none
+  }
 }
