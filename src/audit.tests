@@ -22,10 +22,11 @@ pub data Diary {
 // A piece from a packing list.
 pub data Shipped { order_id: Int, serial: Int, line: Int, piece: Piece }
 
-// `orders` are oldest first, which is how they get the stock.
+// `orders` are oldest first.
 pub fn Diary.audit(self, orders: [OrderView]) {
-  var left = copy @stock
-  for order in orders {
+  first_calls = orders.map(order => @first_calls(order, orders))
+  for at, order in orders {
+    var left = @stock_left_for(at, orders, first_calls)
     (id, serial) = (order.heading.value.id, order.heading.value.serial)
     expect @ordered.get(id) == order.lines.map(line => copy line.ordered)
     sets = @sets_for(order, orders)
@@ -49,14 +50,37 @@ pub fn Diary.audit(self, orders: [OrderView]) {
       @audit_stock(order, line, changed, left)
     }
 
-    expect unpicked == left
+    expect unpicked == left and left.all((_, count) => count >= 0)
+  }
+}
+
+// The old parts of the sets that the order is partway through.
+fn Diary.first_calls(self, order: OrderView, orders: [OrderView]) -> Set<Text> {
+  partway = @sets_for(order, orders).filter(set => @is_partway(order, set))
+  Set.of(partway.flat_map(set => set.old_parts.keys()))
+}
+
+// A part goes to the orders with first call on it and then to the others, oldest first among each.
+fn Diary.stock_left_for(
+  self,
+  at: Int,
+  orders: [OrderView],
+  first_calls: [Set<Text>],
+) -> Map<Text, Int> {
+  var left = copy @stock
+  for other_at, other in orders {
+    for pick in other.ready {
+      (ours, theirs) = (first_calls[at].has(pick.part), first_calls[other_at].has(pick.part))
+      is_ahead = if ours == theirs { other_at < at } else { theirs }
+      if is_ahead { left[pick.part] -= pick.quantity }
+    }
   }
 
-  expect left.all((_, count) => count >= 0)
+  left
 }
 
 // A unit that isn't held waits for a part, or goes on to its successor, only if none is `left` by
-// this line and the earlier ones.
+// this line and those ahead of it.
 fn Diary.audit_stock(
   self,
   order: OrderView,
@@ -253,17 +277,16 @@ fn Diary.sets_for(self, order: OrderView, orders: [OrderView]) -> List<Sides> {
       is_kept_old: false,
     }
 
-    is_partway = orders.any(other => {
-      other.heading.value.serial == serial
-        and sides.has_old(@sent_on(other))
-        and sides.has_old(still_owed(other))
-    })
-
+    is_partway = orders.any(other => other.heading.value.serial == serial and @is_partway(other, sides))
     sides.is_started =
       sides.has_new(on_machine) or on_machine.any(piece => @went_as_new(piece, set, sides))
     sides.is_kept_old = sides.has_old(@sent_on(order)) or (is_partway and not sides.is_started)
     sides
   })
+}
+
+fn Diary.is_partway(self, order: OrderView, set: Sides) -> Bool {
+  set.has_old(@sent_on(order)) and set.has_old(still_owed(order))
 }
 
 // Whether its packing list shows the piece in the place of one of the set's new parts, or as a

@@ -229,3 +229,7 @@ test "and on some where a set changes over for the need of a held unit, or a dec
 test "the rules hold while random kits that have partly shipped are corrected" (seed: u64) {
   _ = history.play_corrections(Bench(), seed, steps: 25)
 }
+
+test "the rules hold while random orders compete for the rest of an old set" (seed: u64) {
+  _ = history.play_scarce_old_parts(Bench(), seed, steps: 25)
+}

@@ -136,6 +136,50 @@ pub fn play_corrections<S: Service>(take service: S, seed: u64, steps: Int) -> S
   history.seen
 }
 
+// Each has a set, and kits that lead to its old parts. Their other pieces may be scarce or dear.
+const kits_of_old_parts: [Str] = [
+  "A > A2, ~BOLT; B > B2 | K > A, ~BOLT | C > B, ~BOLT | BOLT > BOLT2",
+  "A > A2; B > B2, ~BOLT | K > A3, ~B | C > B, C2 | C2 > BOLT2",
+  "A > A2; B > B2 | K > A, ~BOLT; C > C2 | BOLT > BOLT2",
+  "A > A2; B > B2 | C > C2; BOLT > BOLT2 | K > A, C",
+]
+
+// Later orders start on old sets, and then compete with earlier ones for stock that comes and goes.
+pub fn play_scarce_old_parts<S: Service>(take service: S, seed: u64, steps: Int) -> Seen {
+  var history = start(service, seed)
+  for swaps in kits_of_old_parts[history.rng.below(kits_of_old_parts.size)].split('|') {
+    history.record(swaps, SerialRange {})
+  }
+
+  for part in parts[4..] { history.set_price(part, history.rng.below(50)) }
+  for most in [4, 3, 2, 2] {
+    wanted = parts[..4].filter(_ => history.rng.below(4) > 0).map(part => (part, 1 + history.rng.below(most)))
+    if not wanted.is_empty() {
+      history.place(wanted, serial: if most > 2 { 100 } else { 200 })
+    }
+  }
+
+  scarce = ["K", "A", "A", "B", "B", "C", "C2", "BOLT"]
+  for _ in 0..steps {
+    history.look()
+    match history.rng.below(8) {
+      0..=3 => history.change_stock(scarce[history.rng.below(scarce.size)], history.rng.below(5) - 2)
+      4..=5 => history.ship_an_old_part()
+      6 => history.work_on_any()
+      else => history.take_step()
+    }
+  }
+
+  history.finish()
+  history.seen
+}
+
+fn History.ship_an_old_part(edit self) {
+  order: OrderView = copy (@rng.choice(@orders) else return)
+  pick = order.ready.first_where(pick => parts[..4].has(pick.part)) else return
+  @ship(order.heading.value.id, [Pick { ..pick, quantity: 1 }])
+}
+
 // Up to three parts, each with up to three successors from further on in the list.
 fn any_swaps(edit rng: Rng) -> Text {
   first_new = 2 + rng.below(parts.size - 3)

@@ -1145,6 +1145,14 @@ test "the rules hold while a random backlog's replacements are corrected" (seed:
   })
 }
 
+test "the rules hold while a random backlog competes for old parts" (seed: u64) {
+  set_time_limit(120s)
+  with_server(() => {
+    expect history.play_scarce_old_parts(Server { shop: open_shop() }, seed, steps: 25)
+      == history.play_scarce_old_parts(Bench(), seed, steps: 25)
+  })
+}
+
 // A customer with a machine, an open order and a packing list, and staff who can serve them.
 fn set_up_customer(name: Str) -> Customer {
   serial = 1000 + (access_test.names.find(name) else panic("the test passes one of its names"))
