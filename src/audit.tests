@@ -17,6 +17,8 @@ pub data Diary {
   committed: Map<(Int, Int), List<List<Step>>> = Map(),
   // What the packing lists have counted as filled.
   filled: Map<(Int, Int), Int> = Map(),
+  // Where first call can go in a circle, an order may be planned with new parts beside old stock.
+  may_circle: Bool = false,
 }
 
 // A piece from a packing list.
@@ -34,7 +36,7 @@ pub fn Diary.audit(self, orders: [OrderView]) {
     changed = sets.filter(set => set.is_started or set.has_new(still_to_come(order)))
     for set in changed {
       @audit_whole_set(order, set)
-      @audit_change_over(order, set, changed, left)
+      if not @may_circle { @audit_change_over(order, set, changed, left) }
     }
 
     var unpicked = copy left
@@ -94,7 +96,7 @@ fn Diary.audit_stock(
   for batch in line.supply {
     if batch.hold is not none { continue }
     expect batch.waiting.all(piece => left[piece.part] == 0)
-    if may_pass_over { continue }
+    if may_pass_over or @may_circle { continue }
 
     for piece in batch.ready + batch.waiting {
       for step in piece.via[@committed_steps(order, line, batch, piece)..] {
@@ -277,7 +279,8 @@ fn Diary.sets_for(self, order: OrderView, orders: [OrderView]) -> List<Sides> {
       is_kept_old: false,
     }
 
-    is_partway = orders.any(other => other.heading.value.serial == serial and @is_partway(other, sides))
+    is_partway =
+      orders.any(other => other.heading.value.serial == serial and @is_partway(other, sides))
     sides.is_started =
       sides.has_new(on_machine) or on_machine.any(piece => @went_as_new(piece, set, sides))
     sides.is_kept_old = sides.has_old(@sent_on(order)) or (is_partway and not sides.is_started)

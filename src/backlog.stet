@@ -8,8 +8,8 @@ import ./dispatch { Dispatch, OtherOrder }
 import ./family { Family }
 import ./line { Line }
 import ./line_rows { LineRow }
-import ./planner
 import ./progress { Address, Progress }
+import ./queue { Queue, Round }
 import ./shipments { Route }
 import ./supply { Depot, Listing }
 import ./withdrawals { Records }
@@ -19,7 +19,7 @@ data OpenOrder is Row { id: Int, serial: Int, line_count: Int }
 
 fn OpenOrder.address(self) -> Address { Address { order_id: @id, serial: @serial } }
 
-// Plans every open line in these parts' families afresh, oldest order first. Call it at the end of
+// Plans every open line in these parts' families afresh. Call it at the end of
 // any change to a part, a replacement or a line, since packers go by the stored plans.
 pub fn replan(edit tx: Tx, parts: [Text]) {
   related = family.load(edit tx, parts)
@@ -34,30 +34,23 @@ pub fn replan(edit tx: Tx, parts: [Text]) {
   stocked = tx.all<PartRow>("select * from part where number = any({related.parts})")
   listings = Map.of(stocked, part => (part.number, Listing { price: part.price, free: part.stock }))
   depot = Depot { catalog: related.catalog, withdrawn: related.withdrawn, listings }
-  var progress = load_progress(edit tx, Set.of(orders.map(order => order.serial)).keys(), related)
-
-  // An order that's partway through a set holds earlier orders too, so those are found first.
+  progress = load_progress(edit tx, Set.of(orders.map(order => order.serial)).keys(), related)
   begun = orders.filter(open => not progress.begun_sets(depot.catalog, open.address()).is_empty())
+
+  var queue = Queue(depot, progress)
   for page in in_pages(begun) {
     for at, rows in load_lines(edit tx, page, related.parts).chunks_by(row => row.order_id) {
-      owed = planner.owed_parts(rows.map(LineRow.line))
-      progress.note_owed(depot.catalog, page[at].address(), owed)
+      queue.look_ahead(page[at].address(), rows.map(LineRow.line))
     }
   }
 
-  // Only its plan shows that a line owes an old part as a common piece of a kit. If that makes
-  // another order partway, they're all planned again.
-  loop {
-    known = copy progress.partway_sets
-    var left = copy depot
+  queue.settle(round => {
     for page in in_pages(orders) {
       for at, rows in load_lines(edit tx, page, related.parts).chunks_by(row => row.order_id) {
-        replan_order(edit tx, edit left, page[at], rows, edit progress)
+        replan_order(edit tx, edit round, page[at], rows)
       }
     }
-
-    if progress.partway_sets == known { break }
-  }
+  })
 }
 
 // The latest `replan` was for this part, among others.
@@ -93,14 +86,8 @@ fn load_lines(edit tx: Tx, orders: [OpenOrder], parts: [Text]) -> List<LineRow> 
     """)
 }
 
-fn replan_order(
-  edit tx: Tx,
-  edit depot: Depot,
-  open: OpenOrder,
-  rows: [LineRow],
-  edit progress: Progress,
-) {
-  lines = progress.plan(edit depot, open.address(), rows.map(LineRow.line))
+fn replan_order(edit tx: Tx, edit round: Round, open: OpenOrder, rows: [LineRow]) {
+  lines = round.plan(open.address(), rows.map(LineRow.line))
   for at, row in rows {
     tx.save(access.all_lines(), row, LineRow(open.id, lines[at]))
   }

@@ -8,6 +8,7 @@ import ./line { Line, Ordered, Piece, Quantity, Verdict }
 import ./order_view { Heading, OrderView, Pick }
 import ./planner
 import ./progress { Address, Progress }
+import ./queue { Queue }
 import ./samples
 import ./service { Service }
 import ./shipments { PackedLine }
@@ -33,20 +34,19 @@ fn Bench.replan(edit self) {
   var progress = copy @sent
   for order in @orders {
     progress.note_started(order.to.serial, @sets_started_by(order))
-    progress.note_owed(@depot.catalog, order.to, planner.owed_parts(open_lines(order)))
   }
 
-  loop {
-    known = copy progress.partway_sets
-    var left = copy @depot
+  var queue = Queue(@depot, progress)
+  for order in @orders {
+    if progress.begun_sets(@depot.catalog, order.to).is_empty() { continue }
+    queue.look_ahead(order.to, open_lines(order))
+  }
+
+  queue.settle(round => {
     for edit order in @orders {
-      for line in progress.plan(edit left, order.to, open_lines(order)) {
-        order.lines[line.number - 1] = line
-      }
+      for line in round.plan(order.to, open_lines(order)) { order.lines[line.number - 1] = line }
     }
-
-    if progress.partway_sets == known { break }
-  }
+  })
 }
 
 fn Bench.sets_started_by(self, order: Stored) -> List<Int> {
@@ -232,4 +232,8 @@ test "the rules hold while random kits that have partly shipped are corrected" (
 
 test "the rules hold while random orders compete for the rest of an old set" (seed: u64) {
   _ = history.play_scarce_old_parts(Bench(), seed, steps: 25)
+}
+
+test "no old part goes to the wrong order when first call goes in a circle" (seed: u64) {
+  _ = history.play_circles(Bench(), seed, steps: 15)
 }

@@ -153,7 +153,9 @@ pub fn play_scarce_old_parts<S: Service>(take service: S, seed: u64, steps: Int)
 
   for part in parts[4..] { history.set_price(part, history.rng.below(50)) }
   for most in [4, 3, 2, 2] {
-    wanted = parts[..4].filter(_ => history.rng.below(4) > 0).map(part => (part, 1 + history.rng.below(most)))
+    wanted = parts[..4]
+      .filter(_ => history.rng.below(4) > 0)
+      .map(part => (part, 1 + history.rng.below(most)))
     if not wanted.is_empty() {
       history.place(wanted, serial: if most > 2 { 100 } else { 200 })
     }
@@ -163,11 +165,47 @@ pub fn play_scarce_old_parts<S: Service>(take service: S, seed: u64, steps: Int)
   for _ in 0..steps {
     history.look()
     match history.rng.below(8) {
-      0..=3 => history.change_stock(scarce[history.rng.below(scarce.size)], history.rng.below(5) - 2)
+      0..=3 =>
+        history.change_stock(scarce[history.rng.below(scarce.size)], history.rng.below(5) - 2)
       4..=5 => history.ship_an_old_part()
       6 => history.work_on_any()
       else => history.take_step()
     }
+  }
+
+  history.finish()
+  history.seen
+}
+
+// The last orders are partway, and their kits are held unless they get a BOLT. The first ones take
+// a BOLT only if they're denied a B.
+pub fn play_circles<S: Service>(take service: S, seed: u64, steps: Int) -> Seen {
+  var history = start(service, seed)
+  history.diary.may_circle = true
+  history.set_price("K", 55)
+  history.set_price("BOLT2", 16)
+  for swaps in ["A > A2; B > B2, ~BOLT", "K > B, ~BOLT", "BOLT > BOLT2"] {
+    history.record(swaps, SerialRange {})
+  }
+
+  for part in ["A", "K"] { history.change_stock(part, 20) }
+  history.place([("A", 1), ("B", 1 + history.rng.below(3))], serial: 100)
+  for _ in 0..2 {
+    history.place([("B", 1 + history.rng.below(3))], serial: 100)
+  }
+
+  for _ in 0..2 {
+    history.place([("A", 1), ("K", 1 + history.rng.below(3))], serial: 200)
+    id = history.orders[history.orders.size - 1].heading.value.id
+    history.ship(id, [Pick { line: 1, part: "A", quantity: 1 }])
+  }
+
+  history.change_stock("K", -history.diary.stock["K"])
+  for _ in 0..steps {
+    part = if history.rng.below(2) == 0 { "B" } else { "BOLT" }
+    history.change_stock(part, history.rng.below(7) - history.diary.stock[part])
+    history.look()
+    if history.rng.below(6) == 0 { history.work_on_any() }
   }
 
   history.finish()

@@ -261,6 +261,27 @@ pub fn Line.cancel(edit self) {
   @is_canceled = true
 }
 
+// Gives this stock of a part to the units that wait for it and aren't held, in their order.
+pub fn Line.top_up(edit self, part: Str, edit stock: Size) {
+  while stock > 0 {
+    at = @batches.find_where(batch => batch.hold is none and count_of(batch.waiting, part) > 0)
+      else break
+    share = min(count_of(@batches[at].waiting, part), stock)
+    units = min(@batches[at].units, stock / share)
+    @split_batch(at, units)
+    @batches[at].make_ready(part, share)
+    stock -= units * share
+  }
+
+  if @batches.all(batch => batch.waiting.is_empty()) { @order_with = [] }
+}
+
+fn Batch.make_ready(edit self, part: Str, quantity: Count) {
+  (given, still_waiting) = split_off(@waiting, part, quantity)
+  @ready = joined(@ready + given)
+  @waiting = still_waiting
+}
+
 // ## Prices
 
 // The unit price that a sales engineer is being asked to approve.

@@ -29,8 +29,7 @@ fn Order.lineage(self, depot: Depot) -> Lineage {
   Lineage { catalog: depot.catalog, serial: @serial }
 }
 
-// Plans an order, and holds the stock that it's promised. So whichever order is planned first gets
-// the old stock.
+// Plans an order from the depot's free stock, and holds what it's promised.
 pub fn allocate(edit depot: Depot, edit order: Order) {
   claim line.have_same_terms(order.lines, (old order).lines)
 

@@ -9,7 +9,7 @@ import ./weights {
   weight_of,
 }
 
-// `free` is the stock that no earlier order holds.
+// `free` is the stock that no order ahead of this one holds.
 pub data Listing { price: ListPrice, free: Size }
 
 // It has a listing for every part that its orders and its catalog name.
