@@ -201,5 +201,12 @@ pub Migrations is db.Schema {
         on conflict do nothing
         """,
     ),
+    db.step(
+      "replan_stand_ins_and_first_calls",
+      """
+        insert into part_to_replan select distinct part from order_line where is_open
+        on conflict do nothing
+        """,
+    ),
   ]
 }

@@ -1118,6 +1118,40 @@ test "a kit that goes on counts in its order's sets again, and the other holds a
   })
 }
 
+test "a kit that an earlier release held goes on after the upgrade, if it has a stand-in" {
+  old_rows: sql.Sql = """
+    insert into part values ('A', 'A', 100, 0), ('X', 'X', 10, 9), ('Y', 'Y', 10, 9);
+    insert into replacement (withdrawn_at) values (now()), (null);
+    insert into replacement_serials values (1, 0, 0, 999), (2, 0, 0, 99);
+    insert into replacement_piece values
+      (1, 0, 'A', 'X', 1, false), (1, 1, 'A', 'Y', 1, false),
+      (2, 0, 'A', 'X', 1, false), (2, 1, 'A', 'Y', 1, false);
+    insert into machine values (7, 1);
+    insert into spare_order (serial, customer_id, reference) values (7, 1, '')
+    """
+  via = `[{"replacement":1,"replaces":"A","quantity":1}]`
+  (x, route) = (
+    `[{"part":"X","quantity":1,"price":10.00,"via":VIA}]`.replace("VIA", via),
+    "\{\"steps\":{via}}",
+  )
+  held = `{"batches":[{"units":1,"shipped":SENT,"owed":REST,"ready":[],"waiting":REST,"hold":"withdrawn"}],"order_with":[]}`
+    .replace("SENT", x)
+    .replace("REST", x.replace("X", "Y"))
+  inserts: List<sql.Sql> = [
+    old_rows,
+    "insert into order_line values (1, 1, 'A', 1, 100, {held}::text::jsonb, true, false, 100, null, false)",
+    "insert into shipment (order_id) values (1)",
+    "insert into shipment_line values (1, 1, 1, 0, 0)",
+    "insert into shipment_piece values (1, 1, 1, 0, 'X', 1, 10, {route}::text::jsonb)",
+  ]
+
+  test_db.run(main, database.Migrations.steps[..20], inserts: inserts, () => {
+    shop = open_shop()
+    expect shop.plan(1) == ["1x(X!, Y)"] and ready_via(shop, 1) == [2]
+    expect shop.ship(1, [(1, "Y", 1)]).int_at("lines.0.filled") == 1
+  })
+}
+
 // ## Everything together
 
 // The bench plans every line afresh at each step, so a stored plan that differs wasn't renewed.
