@@ -243,6 +243,15 @@ test "nor does it keep a set old" {
     == ["1x(X!, B?)[withdrawn]", "1x(A2, BOLT)", "1x(B2)"]
 }
 
+test "nor does it change a set over for another unit of its line, which has old stock" {
+  var depot = depot_with([replacement(9, "K > X, A")], [("X", 1)]), order = order_of([("K", 2)])
+  allocate(edit depot, edit order)
+  _ = order.lines[0].ship("X", 1)
+
+  var later = depot_with(pair() + [replacement(2, "K > A, B")], new_stock + [("A", 1), ("B", 1)])
+  expect planned(edit later, order) == ["1x(X!, A?)[withdrawn] 1x(A, B)"]
+}
+
 // ## Stock and held units
 
 fn set_price(edit depot: Depot, part: Str, price: catalog.ListPrice) {
