@@ -1,7 +1,7 @@
 // Plans random orders whose lines compete for scarce stock, and checks what held units leave to the
 // rest. It needs no server, so it tries far more of those than the histories do.
 import random { Rng }
-import ./catalog { Catalog, ListPrice }
+import ./catalog { Catalog, ListPrice, Money }
 import ./history { menu, parts }
 import ./line { Line, Ordered, Quantity }
 import ./order_view
@@ -13,12 +13,8 @@ import ./supply { Depot, Listing }
 data Trial { rng: Rng, depot: Depot, left: Depot, order: Order }
 
 fn Trial.new(seed: u64, choices: [Str]) -> Trial {
-  var rng = random.new(seed), catalog = Catalog([])
-  for id in 1..=7 {
-    // One that clashes with an earlier one is left out.
-    catalog.record(samples.replacement(id, choices[rng.below(choices.size)])) catch _ {}
-  }
-
+  var rng = random.new(seed)
+  catalog = any_catalog(edit rng, choices, first_id: 1)
   var depot = Depot { catalog, listings: Map() }, order = Order { serial: 100, lines: [] }
   for part in parts { depot.listings[part] = any_listing(edit rng) }
   for number in 1..=5 {
@@ -31,6 +27,16 @@ fn Trial.new(seed: u64, choices: [Str]) -> Trial {
   var trial = Trial { rng, left: depot, depot, order }
   trial.plan()
   trial
+}
+
+fn any_catalog(edit rng: Rng, choices: [Str], first_id: Int) -> Catalog {
+  var catalog = Catalog([])
+  for id in first_id..first_id + 7 {
+    // One that clashes with an earlier one is left out.
+    catalog.record(samples.replacement(id, choices[rng.below(choices.size)])) catch _ {}
+  }
+
+  catalog
 }
 
 fn any_listing(edit rng: Rng) -> Listing {
@@ -107,5 +113,38 @@ test "the other lines are planned as if a line that's all held weren't there" (s
       without.plan()
       expect without.order.lines == others
     }
+  })
+}
+
+fn without_withdrawn_units(take lines: List<Line>) -> List<Line> {
+  for edit line in lines {
+    line.batches.retain(batch => batch.hold is not some(:withdrawn))
+  }
+
+  lines
+}
+
+fn offers(lines: [Line]) -> List<(List<order_view.Pick>, Money?, List<Text>)> {
+  lines.map(line => (order_view.picks_of(line), line.asked_price(), copy line.order_with))
+}
+
+test "the other units are planned as if those that are held as withdrawn weren't there" (
+  seed: u64,
+) {
+  check_plans(seed, menu, trial => {
+    // Each line starts a unit, and then every replacement is withdrawn for another.
+    var later = copy trial
+    for edit line in later.order.lines {
+      if order_view.picks_of(line).last() is some(pick) { _ = line.ship(pick.part, 1) }
+    }
+
+    later.depot.catalog = any_catalog(edit later.rng, menu, first_id: 11)
+    for part in parts[4..] { later.depot.listings[part].free += 9 }
+    later.plan()
+
+    var without = copy later
+    without.order.lines = without_withdrawn_units(later.order.lines)
+    without.plan()
+    expect offers(without.order.lines) == offers(later.order.lines)
   })
 }
