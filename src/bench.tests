@@ -237,3 +237,7 @@ test "the rules hold while random orders compete for the rest of an old set" (se
 test "no old part goes to the wrong order when first call goes in a circle" (seed: u64) {
   _ = history.play_circles(Bench(), seed, steps: 15)
 }
+
+test "the rules hold in a history where a withdrawn unit waits for an old part" {
+  _ = history.play(Bench(), 188_978_561_027, steps: 60)
+}

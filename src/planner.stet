@@ -152,11 +152,19 @@ pub fn planned_parts(lines: [Line]) -> List<Text> {
 
 fn all_batches(lines: [Line]) -> List<Batch> { lines.flat_map(line => copy line.batches) }
 
-// Leaves out the withdrawn units. They may never ship, so they have no say in a set.
+// A withdrawn unit may never ship, so it has no say in a set.
+fn is_live(batch: Batch, lineage: Lineage) -> Bool {
+  batch.owed.all(piece => piece.fits(lineage.catalog, lineage.serial))
+}
+
 fn live_batches(lines: [Line], lineage: Lineage) -> List<Batch> {
   var batches = all_batches(lines)
-  batches.retain(batch => batch.owed.all(piece => piece.fits(lineage.catalog, lineage.serial)))
+  batches.retain(batch => is_live(batch, lineage))
   batches
+}
+
+fn live_lines(lines: [Line], lineage: Lineage) -> List<Line> {
+  lines.map(line => Line { ..line, batches: line.batches.filter(batch => is_live(batch, lineage)) })
 }
 
 // ## Old or new
@@ -240,12 +248,13 @@ fn change_sets(
 
   lineage = order.lineage(depot)
   count = current.changed.size
-  proposals = current.outlook(lineage, sets, undecided).proposals(current.lines)
+  proposals =
+    current.outlook(lineage, sets, undecided).proposals(live_lines(current.lines, lineage))
   for proposal in proposals {
     if current.changed.has_all(proposal.sets) { continue }
 
     trial = draft(depot, order, sets, current.changed.union(proposal.sets))
-    helped = helped_lines(current.lines, trial.lines, proposal.awaited)
+    helped = helped_lines(lineage, current.lines, trial.lines, proposal.awaited)
     if helped.is_empty() or trial.stuck_units > current.stuck_units { continue }
 
     var missing = missing_members(lineage, undecided, trial.lines)
@@ -274,10 +283,10 @@ fn Draft.outlook(self, lineage: Lineage, sets: [PartSet], undecided: [PartSet]) 
 
 // Returns the positions of the lines that waited for one of these parts, and now get more in its
 // place. One whose successor was declined doesn't.
-fn helped_lines(before: [Line], after: [Line], awaited: Set<Text>) -> List<Int> {
+fn helped_lines(lineage: Lineage, before: [Line], after: [Line], awaited: Set<Text>) -> List<Int> {
   var helped = List<Int>()
   for at, line in before {
-    if line.waits_for_any(awaited)
+    if line.batches.any(batch => batch.waits_for_any(awaited) and is_live(batch, lineage))
         and successor_count(after[at], awaited) > successor_count(line, awaited) {
       helped.push(at)
     }
