@@ -63,6 +63,37 @@ def partway_backlog(shop):
     assert len(ok(customer, "GET", f"/orders/{first}")["ready"]) == 200
 
 
+def first_calls(shop):
+    """Every order but the first is partway, and then the first would like their old parts."""
+    customer = shop.add_customer(6)
+    shop.add_parts(["F", "G"], 100, stock=24_000_000)
+    shop.add_parts(["F2", "G2", "NONE"], 100)
+    ok(shop.engineer, "POST", "/replacements", {"swaps": [swap("F", ["F2"]), swap("G", ["G2"])]})
+    first = ok(customer, "POST", "/orders", order(6, ["NONE"], 1))["id"]
+    ids = [ok(customer, "POST", "/orders", order(6, ["F", "G"] * 100, 10_000))["id"] for _ in range(24)]
+    for id in ids:
+        ok(shop.warehouse, "POST", f"/orders/{id}/shipments",
+           {"pieces": [{"line": 1, "part": "F", "quantity": 1}]})
+    added = timed("4,800 lines with first call", customer, "POST", f"/orders/{first}/lines",
+                  {"lines": order(6, ["G"] * 199, 10_000)["lines"]})
+    assert added["ready"] == [] and len(ok(customer, "GET", f"/orders/{ids[-1]}")["ready"]) == 200
+
+
+def corrected_kits(shop):
+    customer = shop.add_customer(7)
+    pieces = [f"V{n}" for n in range(99)]
+    shop.add_parts(["VAST"], 10_000)
+    shop.add_parts(pieces, 1, stock=1_000_000)
+    ids = [ok(customer, "POST", "/orders", order(7, ["VAST"] * 200, 1))["id"] for _ in range(2)]
+    kit = ok(shop.engineer, "POST", "/replacements", {"swaps": [swap("VAST", pieces)]})
+    for id in ids:
+        ok(shop.warehouse, "POST", f"/orders/{id}/shipments",
+           {"pieces": [{"line": n + 1, "part": "V0", "quantity": 1} for n in range(200)]})
+    timed("correcting 400 partly shipped kits of 99 parts", shop.engineer, "POST", "/replacements",
+          {"swaps": [swap("VAST", pieces[::-1])], "corrects": kit["id"]})
+    assert len(ok(customer, "GET", f"/orders/{ids[-1]}")["ready"]) == 200 * 98
+
+
 def scanned_pieces(shop):
     customer = shop.add_customer(3)
     shop.add_parts(["M"], 1, stock=40_000)
@@ -98,4 +129,4 @@ def races(shop):
     assert ok(customer, "GET", "/parts/R")["stock"] == 0
 
 
-run(full_backlog, widest_kit, partway_backlog, scanned_pieces, races)
+run(full_backlog, widest_kit, partway_backlog, first_calls, corrected_kits, scanned_pieces, races)
