@@ -314,9 +314,17 @@ pub spec fn is_within(batch: Batch, limit: Money) -> Bool {
     or cost_in_cents(batch.shipped + batch.ready + batch.waiting) <= limit.units
 }
 
-pub spec fn none_ready(lines: [Line], parts: Set<Text>) -> Bool {
+pub spec fn is_held_or_within(batch: Batch, limit: Money) -> Bool {
+  batch.hold is not none
+    or cost_in_cents(batch.shipped + batch.ready + batch.waiting) <= limit.units
+}
+
+// None of the parts is ready, or would be if there were more stock.
+pub spec fn none_can_ship(lines: [Line], parts: Set<Text>) -> Bool {
   every line in lines {
-    every batch in line.batches { none_of(batch.ready, parts) }
+    every batch in line.batches {
+      none_of(batch.ready, parts) and (batch.hold is not none or none_of(batch.waiting, parts))
+    }
   }
 }
 
@@ -329,6 +337,7 @@ spec fn Rules.is_safe(self, batch: Batch, limit: Money) -> Bool {
     and is_within(batch, limit)
     and none_of(batch.ready, @scope.barred)
     and none_of(batch.ready, @paused)
+    and (batch.hold is not none or @may_ship(batch, limit))
 }
 
 // Nothing about the unit itself calls for a hold.

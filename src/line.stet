@@ -263,6 +263,23 @@ pub fn Line.cancel(edit self) {
 
 // Gives this stock of a part to the units that wait for it and aren't held, in their order.
 pub fn Line.top_up(edit self, part: Str, edit stock: Size) {
+  claim every other: Text {
+    total_ready(@batches, other)
+      == total_ready(old @batches, other) + if other == part { old stock - stock } else { 0 }
+  }
+
+  claim stock == 0
+    or every batch in @batches { batch.hold is not none or amount(batch.waiting, part) == 0 }
+
+  claim every batch in @batches {
+    any before in old @batches { has_same_plan(batch, before) }
+  }
+
+  claim has_same_terms(self, old self)
+  claim every weights: Weights {
+    if is_whole(old self, weights) { is_whole(self, weights) }
+  }
+
   while stock > 0 {
     at = @batches.find_where(batch => batch.hold is none and count_of(batch.waiting, part) > 0)
       else break
@@ -276,7 +293,26 @@ pub fn Line.top_up(edit self, part: Str, edit stock: Size) {
   if @batches.all(batch => batch.waiting.is_empty()) { @order_with = [] }
 }
 
+// The unit has the same hold, pieces and price. Unless it's held, more of them may be ready.
+spec fn has_same_plan(now: Batch, before: Batch) -> Bool {
+  now.hold == before.hold
+    and now.shipped == before.shipped
+    and (now.hold is none or now.ready == before.ready)
+    and come_from(now.ready + now.waiting, before.ready + before.waiting)
+    and cost_in_cents(now.ready + now.waiting) == cost_in_cents(before.ready + before.waiting)
+}
+
 fn Batch.make_ready(edit self, part: Str, quantity: Count) {
+  proved require @hold is none and quantity <= amount(@waiting, part)
+  claim has_same_plan(self, old self) and @units == old @units and @owed == old @owed
+  claim every other: Text {
+    amount(@ready, other) == amount(old @ready, other) + if other == part { quantity } else { 0 }
+  }
+
+  claim every weights: Weights {
+    weight(@ready + @waiting, weights) == weight(old @ready + old @waiting, weights)
+  }
+
   (given, still_waiting) = split_off(@waiting, part, quantity)
   @ready = joined(@ready + given)
   @waiting = still_waiting
@@ -333,6 +369,15 @@ pub spec fn total_ready(batches: [Batch], part: Str) -> Int {
 
 pub spec fn ready_on(lines: [Line], part: Str) -> Int {
   lines.sum(line => total_ready(line.batches, part))
+}
+
+// A unit that isn't held waits for the part.
+pub spec fn is_awaited(lines: [Line], part: Str) -> Bool {
+  any line in lines {
+    any batch in line.batches {
+      batch.hold is none and any piece in batch.waiting { piece.part == part }
+    }
+  }
 }
 
 fn Line.ready_count(self, part: Str) -> Int {
@@ -435,9 +480,10 @@ fn Line.split_batch(edit self, at: Size, units: Count) {
     if is_whole(old self, weights) { is_whole(self, weights) }
   }
 
-  claim at < @batches.size
-    and @batches[at].units == units
-    and @batches[at].ready == (old @batches)[at].ready
+  claim at < @batches.size and @batches[at] == (Batch { ..(old @batches)[at], units })
+  claim every batch in @batches {
+    any before in old @batches { batch == (Batch { ..before, units: batch.units }) }
+  }
 
   others = Count.of(@batches[at].units - units) else return
   @batches[at].units = units
@@ -486,8 +532,16 @@ fn split_off(pieces: [Piece], part: Str, quantity: Count) -> (List<Piece>, List<
     weight(result.0, weights) + weight(result.1, weights) == weight(pieces, weights)
   }
 
+  claim come_from(result.0, pieces) and come_from(result.1, pieces)
+  claim cost_in_cents(result.0) + cost_in_cents(result.1) == cost_in_cents(pieces)
+
   var taken = List<Piece>(), kept = List<Piece>(), left = Int(quantity)
   for at, piece in pieces {
+    invariant cost_in_cents(taken) + cost_in_cents(kept) == cost_in_cents(pieces[..at])
+    invariant every other: Text {
+      amount(taken, other) + amount(kept, other) == amount(pieces[..at], other)
+    }
+
     invariant left == quantity - min(quantity, amount(pieces[..at], part))
     invariant every weights: Weights {
       weight(taken, weights) + weight(kept, weights) == weight(pieces[..at], weights)

@@ -1,6 +1,6 @@
 // Plans an order: decides which sets of parts change over, and holds back what mustn't ship.
 import ./change_over { Outlook, Proposal }
-import ./holds { fits_machine, is_within, none_ready, waits_only_for_stock }
+import ./holds { fits_machine, is_held_or_within, is_within, none_can_ship, waits_only_for_stock }
 import ./line { Batch, Line }
 import ./part_sets { Lineage, PartSet }
 import ./supply { Depot, Scope }
@@ -37,6 +37,7 @@ pub fn allocate(edit depot: Depot, edit order: Order) {
     every batch in line.batches {
       fits_machine(batch, depot.catalog, (old order).serial)
         and is_within(batch, line.approved_price)
+        and is_held_or_within(batch, line.approved_price)
     }
   }
 
@@ -97,22 +98,24 @@ fn plan(depot: Depot, order: Order, sets: [PartSet]) -> List<Line> {
   claim are_supplied(result, depot, order) and waits_only_for_stock(result, depot)
   claim every line in result {
     every batch in line.batches {
-      fits_machine(batch, depot.catalog, order.serial) and is_within(batch, line.approved_price)
+      fits_machine(batch, depot.catalog, order.serial)
+        and is_within(batch, line.approved_price)
+        and is_held_or_within(batch, line.approved_price)
     }
   }
 
   // No old part is ready beside a new one, or after the machine was sent a new one. No new part is
   // ready after the order shipped an old one.
   claim every set in sets {
-    (none_ready(result, set.old_parts) or none_ready(result, set.new_parts))
-      and (none_ready(result, set.old_parts) or not has_started(order, set))
-      and (none_ready(result, set.new_parts) or not order.sent_on_order.has_any(set.old_parts))
+    (none_can_ship(result, set.old_parts) or none_can_ship(result, set.new_parts))
+      and (none_can_ship(result, set.old_parts) or not has_started(order, set))
+      and (none_can_ship(result, set.new_parts) or not order.sent_on_order.has_any(set.old_parts))
   }
 
   // No machine is started on a new set while one of its orders is partway through the old one.
   claim every set in sets {
     if order.partway_sets.has(set.replacement) {
-      none_ready(result, set.new_parts) or has_started(order, set)
+      none_can_ship(result, set.new_parts) or has_started(order, set)
     }
   }
 

@@ -1,6 +1,6 @@
 // What has shipped so far, and which orders that leaves partway through a set.
 import ./catalog { Catalog }
-import ./line { Line }
+import ./line { Line, is_awaited, ready_on }
 import ./part_sets { Lineage, PartSet }
 import ./planner { Order }
 import ./supply { Depot }
@@ -83,6 +83,14 @@ pub fn Progress.plan(
   to: Address,
   take lines: List<Line>,
 ) -> List<Line> {
+  claim every part: Text {
+    depot.free(part) == (old depot).free(part) - ready_on(result, part)
+  }
+
+  claim every part: Text {
+    if is_awaited(result, part) { depot.free(part) == 0 }
+  }
+
   var order = Order {
     serial: to.serial,
     lines,
@@ -102,7 +110,7 @@ pub fn Progress.plan(
 
 // ## Terms for the claims
 
-spec fn Progress.has_begun(self, catalog: Catalog, to: Address, id: Int) -> Bool {
+pub spec fn Progress.has_begun(self, catalog: Catalog, to: Address, id: Int) -> Bool {
   lineage = Lineage { catalog, serial: to.serial }
   catalog.is_unambiguous(to.serial)
     and lineage.is_set(id)

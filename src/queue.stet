@@ -4,7 +4,8 @@
 // What a first call takes can depend on an earlier order, which may leave it held for a dearer
 // piece. So the backlog is planned in rounds. Each supposes how much the first calls will leave,
 // and the plans stand once that turns out to be so. One round is nearly always enough.
-import ./line { Line }
+import ./line { Line, is_awaited, ready_on }
+import ./part_sets { Lineage }
 import ./planner
 import ./progress { Address, Progress }
 import ./supply { Depot, Listing }
@@ -82,14 +83,7 @@ fn Round.new(
 }
 
 pub fn Round.plan(edit self, to: Address, take lines: List<Line>) -> List<Line> {
-  // If the plan has an old part of a set that the order has begun, the order is partway through it.
-  begun = @progress.begun_sets(@usual.catalog, to)
-  called = Set.of(begun.flat_map(set => set.old_parts.keys()))
-
-  @swap_stock(called)
-  var planned = @progress.plan(edit @usual, to, lines)
-  @swap_stock(called)
-
+  var planned = @plan_in_turn(to, lines)
   for edit line in planned {
     for part, edit count in @spare { line.top_up(part, edit count) }
   }
@@ -97,10 +91,66 @@ pub fn Round.plan(edit self, to: Address, take lines: List<Line>) -> List<Line> 
   planned
 }
 
-fn Round.swap_stock(edit self, parts: Set<Text>) {
-  for part in parts {
-    edit uncalled = @uncalled.get(part) else panic("a family is loaded whole")
-    edit usual = @usual.listings.get(part) else panic("a family is loaded whole")
-    swap(edit uncalled, edit usual)
+fn Round.plan_in_turn(edit self, to: Address, take lines: List<Line>) -> List<Line> {
+  // An order waits for an old part of a set that it has begun only if first calls have all of it.
+  claim every id, set in (old @usual).catalog.replacements {
+    every part: Text {
+      if (old @progress).has_begun((old @usual).catalog, to, id)
+          and Lineage { catalog: (old @usual).catalog, serial: to.serial }.is_old(set, part)
+          and is_awaited(result, part) {
+        free(@uncalled, part) == 0
+      }
+    }
   }
+
+  // What's ready is drawn from one stock or the other, and nothing else is.
+  claim every part: Text {
+    free(@uncalled, part) + @usual.free(part)
+      == free(old @uncalled, part) + (old @usual).free(part) - ready_on(result, part)
+  }
+
+  called = @called_parts(to)
+  swap_stock(called, edit @uncalled, edit @usual.listings)
+  planned = @progress.plan(edit @usual, to, lines)
+  swap_stock(called, edit @uncalled, edit @usual.listings)
+  planned
+}
+
+// Returns the old parts of the sets that the order has begun. If its plan has one, it's partway.
+fn Round.called_parts(self, to: Address) -> Set<Text> {
+  claim every id, set in @usual.catalog.replacements {
+    every part: Text {
+      if @progress.has_begun(@usual.catalog, to, id)
+          and Lineage { catalog: @usual.catalog, serial: to.serial }.is_old(set, part) {
+        result.has(part)
+      }
+    }
+  }
+
+  var parts = Set<Text>()
+  for set in @progress.begun_sets(@usual.catalog, to) { parts.add_all(set.old_parts) }
+  parts
+}
+
+fn swap_stock(parts: Set<Text>, edit ours: Listings, edit theirs: Listings) {
+  claim every part: Text {
+    free(ours, part) == free(if parts.has(part) { old theirs } else { old ours }, part)
+      and free(theirs, part) == free(if parts.has(part) { old ours } else { old theirs }, part)
+  }
+
+  for part in parts {
+    invariant every each: Text {
+      is_done = parts.has(each) and not _rest.has(each)
+      free(ours, each) == free(if is_done { old theirs } else { old ours }, each)
+        and free(theirs, each) == free(if is_done { old ours } else { old theirs }, each)
+    }
+
+    edit our = ours.get(part) else panic("a family is loaded whole")
+    edit their = theirs.get(part) else panic("a family is loaded whole")
+    swap(edit our, edit their)
+  }
+}
+
+spec fn free(listings: Listings, part: Str) -> Int {
+  if listings.get(part) is some(listing) { listing.free } else { 0 }
 }

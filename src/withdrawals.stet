@@ -1,7 +1,8 @@
 // A withdrawal takes a replacement out of the catalog, but can't take back what has shipped by it.
-import ./catalog { Catalog, Replacement }
-import ./line { Line, Step }
+import ./catalog { Catalog, Replacement, Successor }
+import ./line { Batch, Fact, Line, Piece, Step, has_same_terms, per_unit }
 import ./part_sets
+import ./weights { Weights, is_whole, weight }
 
 pub data Records { catalog: read Catalog, withdrawn: read Map<Int, Replacement> }
 
@@ -40,35 +41,155 @@ fn is_common(replacement: Replacement, replaced: Str, successor: Str) -> Bool {
 // Has the pieces that are still owed name the stand-in of each withdrawn replacement on their way.
 // A step that has none stays as it is, and so keeps its unit held.
 pub fn Records.carry_over(self, serial: Int, edit lines: List<Line>) {
-  // A wide kit has the same step on each of its pieces, so each is looked up once.
-  var known = Map<(Int, Text), Int?>()
-  for edit line in lines {
-    for edit batch in line.batches {
-      for edit piece in batch.owed {
-        for edit step in piece.via {
-          if not @withdrawn.has(step.replacement) { continue }
-          found = known.get_or_insert_by(
-            (step.replacement, step.replaces),
-            () => @stand_in(step.replacement, step.replaces, serial),
-          )
-          if found is some(id) { step.replacement = id }
-        }
-      }
+  claim line.have_same_terms(lines, old lines)
+  claim every weights: Weights {
+    every at in 0..lines.size {
+      if is_whole((old lines)[at], weights) { is_whole(lines[at], weights) }
     }
+  }
+
+  claim every at in 0..lines.size { @is_line_carried(lines[at], (old lines)[at], serial) }
+
+  var known = StandIns()
+  for at in 0..lines.size { @carry_line(serial, edit lines[at], edit known) }
+}
+
+// A wide kit has the same step on each of its pieces, so each replacement and part is looked up
+// once.
+type StandIns = Map<(Int, Text), Int?>
+
+fn Records.carry_line(self, serial: Int, edit line: Line, edit known: StandIns) {
+  proved require @are_right(known, serial)
+  claim @are_right(known, serial) and @is_line_carried(line, old line, serial)
+  claim has_same_terms(line, old line)
+  claim every weights: Weights {
+    if is_whole(old line, weights) { is_whole(line, weights) }
+  }
+
+  for at in 0..line.batches.size { @carry_batch(serial, edit line.batches[at], edit known) }
+}
+
+fn Records.carry_batch(self, serial: Int, edit batch: Batch, edit known: StandIns) {
+  proved require @are_right(known, serial)
+  claim @are_right(known, serial) and @is_batch_carried(batch, old batch, serial)
+  claim every weights: Weights {
+    weight(batch.owed, weights) == weight((old batch).owed, weights)
+  }
+
+  claim every fact: Fact {
+    per_unit(batch.shipped, batch.owed, fact) == per_unit(batch.shipped, (old batch).owed, fact)
+  }
+
+  for at in 0..batch.owed.size { @carry_piece(serial, edit batch.owed[at], edit known) }
+}
+
+fn Records.carry_piece(self, serial: Int, edit piece: Piece, edit known: StandIns) {
+  proved require @are_right(known, serial)
+  claim @are_right(known, serial) and @is_piece_carried(piece, old piece, serial)
+
+  for edit step in piece.via {
+    if not @withdrawn.has(step.replacement) { continue }
+    found = known.get_or_insert_by(
+      (step.replacement, step.replaces),
+      () => @stand_in(step.replacement, step.replaces, serial),
+    )
+    if found is some(id) { step.replacement = id }
   }
 }
 
-// Returns the id of the machine's replacement for this part, if it replaces just the same parts as
-// the withdrawn one did, and gives this part the same kit.
 fn Records.stand_in(self, withdrawn_id: Int, part: Str, serial: Int) -> Int? {
+  claim @is_stand_in_or_none(result, withdrawn_id, part, serial)
+
   original = try @withdrawn.get(withdrawn_id)
   offer = try @catalog.offer(part, serial)
   in_force = @catalog.replacement(offer.replacement)
-  has_same_kit =
-    original.swaps.any(swap => swap.part == part and Set.of(swap.becomes) == Set.of(offer.becomes))
-  if has_same_kit and Set.of(original.old_parts()) == Set.of(in_force.old_parts()) {
-    in_force.id
-  } else {
-    none
+  if not have_same_old_parts(original, in_force) { return none }
+
+  for swap in original.swaps {
+    if swap.part == part and is_same_kit(swap.becomes, offer.becomes) { return offer.replacement }
+  }
+
+  none
+}
+
+fn have_same_old_parts(ours: Replacement, theirs: Replacement) -> Bool {
+  claim result == (replaces_all_of(ours, theirs) and replaces_all_of(theirs, ours))
+
+  ours.swaps.all(swap => theirs.swaps.any(other => other.part == swap.part))
+    and theirs.swaps.all(other => ours.swaps.any(swap => swap.part == other.part))
+}
+
+fn is_same_kit(ours: [Successor], theirs: [Successor]) -> Bool {
+  claim result == every next: Successor { ours.has(next) == theirs.has(next) }
+
+  Set.of(ours) == Set.of(theirs)
+}
+
+// ## Terms for the claims
+
+// It's in force for the machine, replaces just the same parts, and gives this one the same kit.
+spec fn Records.stands_in(self, id: Int, withdrawn_id: Int, part: Str, serial: Int) -> Bool {
+  @catalog.lists_machine(id, serial)
+    and @catalog.replacements.get(id) is some(in_force)
+    and @withdrawn.get(withdrawn_id) is some(original)
+    and replaces_all_of(in_force, original)
+    and replaces_all_of(original, in_force)
+    and any ours in in_force.swaps {
+      any theirs in original.swaps {
+        ours.part == part
+          and theirs.part == part
+          and every next: Successor { ours.becomes.has(next) == theirs.becomes.has(next) }
+      }
+    }
+}
+
+spec fn replaces_all_of(ours: Replacement, theirs: Replacement) -> Bool {
+  every other in theirs.swaps {
+    any swap in ours.swaps { swap.part == other.part }
+  }
+}
+
+spec fn Records.is_stand_in_or_none(
+  self,
+  found: Int?,
+  withdrawn_id: Int,
+  part: Str,
+  serial: Int,
+) -> Bool {
+  opaque
+  match found {
+    some(id) => @stands_in(id, withdrawn_id, part, serial)
+    none => not @catalog.is_unambiguous(serial)
+      or every id: Int { not @stands_in(id, withdrawn_id, part, serial) }
+  }
+}
+
+spec fn Records.are_right(self, known: StandIns, serial: Int) -> Bool {
+  every key, found in known { @is_stand_in_or_none(found, key.0, key.1, serial) }
+}
+
+// The step names its stand-in, or it has none and is as it was.
+spec fn Records.is_step_carried(self, now: Step, before: Step, serial: Int) -> Bool {
+  now == (Step { ..before, replacement: now.replacement })
+    and (@is_stand_in_or_none(now.replacement, before.replacement, before.replaces, serial)
+      or (now == before
+        and @is_stand_in_or_none(none, before.replacement, before.replaces, serial)))
+}
+
+spec fn Records.is_piece_carried(self, now: Piece, before: Piece, serial: Int) -> Bool {
+  now == (Piece { ..before, via: now.via })
+    and now.via.size == before.via.size
+    and every at in 0..now.via.size { @is_step_carried(now.via[at], before.via[at], serial) }
+}
+
+spec fn Records.is_batch_carried(self, now: Batch, before: Batch, serial: Int) -> Bool {
+  now == (Batch { ..before, owed: now.owed })
+    and now.owed.size == before.owed.size
+    and every at in 0..now.owed.size { @is_piece_carried(now.owed[at], before.owed[at], serial) }
+}
+
+spec fn Records.is_line_carried(self, now: Line, before: Line, serial: Int) -> Bool {
+  now.batches.size == before.batches.size and every at in 0..now.batches.size {
+    @is_batch_carried(now.batches[at], before.batches[at], serial)
   }
 }
