@@ -33,6 +33,16 @@ test "only an admin hands out tokens, and a new token ends the last one" {
   })
 }
 
+test "a token that was handed out for the built-in admin is ended by asking for another" {
+  with_server(() => {
+    token = admin().post("/accounts/1/token", "").text_at("token")
+    holder = anonymous().with_header("authorization", "Bearer {token}")
+    expect holder.get("/parts").status() == 200
+    expect admin().post("/accounts/1/token", "").status() == 201
+    expect holder.get("/parts").status() == 401 and admin().get("/parts").status() == 200
+  })
+}
+
 test "an engineer adds a part, once" {
   with_server(() => {
     (_, eve) = add_account("eve", :engineer)
