@@ -1,29 +1,11 @@
 # Notes
 
 ## Open questions
-- **Should "never a mix" span a machine's finished orders?** It doesn't. With one order for the old A
-  and another for the new B2, both ship if A goes first. The alternative is to hold B2 until A2 is
-  ordered too, which would also stop a customer who got A2 elsewhere.
-- **Should a part that's ordered by its own number be checked for fit?** It isn't, so a successor for
-  serial numbers from 500 ships to machine 1 if the customer names it. Only replacements have serial
-  numbers, and a part may have other uses. The alternative is to give parts serial numbers too.
-- **Should an order that's partway through an old set have first call on the rest?** It doesn't. After
-  it ships A, an earlier order can still take the last B, even one that was planned with new parts. It
-  then waits for a discontinued part. The alternative lets it pass earlier orders for those parts.
-- **Should an added line go to the back of the queue?** It takes its order's place, so a customer with
-  an old open order can take stock that was ready for someone else. The alternative queues by line.
-- **Should a correction let a partly shipped kit finish?** It doesn't, even if it only narrows the
-  serial numbers and the machine still fits. The customer orders again, and gets the shipped pieces
-  twice. The alternative carries the unit over when the correction has the same kit for its machine.
-- **Do quantities matter in a set?** They don't. Two of A and one of B count as a whole set. If A and
-  B both become AB, ordering both brings two, and ordering A alone brings one. The alternative has the
-  engineer say how many of each make a set.
-- **How large can the backlog get?** Nothing limits all customers' open lines together. With 30,000 on
-  one part, recording a kit of 99 for it ran out of time. A limit would refuse some orders, and planning
-  in the background would let plans lag.
-- **Does a held unit's need count when a set is kept old or changed over?** It's taken to, though it
-  keeps no stock. So if a held kit and another line each need the last old A, the order changes over.
-  Otherwise the other line could ship that A, and leave the kit waiting for a second one for good.
+- **Who gets an old part when first call goes in a circle?** Say that my partway order's kit needs the
+  last B and the last BOLT, and is held for approval without that BOLT. An earlier order takes the BOLT
+  only if it's denied the B. If it had the B, my unit wouldn't be held, and would have first call on it.
+  So my unit is held, the earlier order is planned without the B, and the B goes only to a unit that
+  would otherwise wait for it. The alternative gives my kit first call on the BOLT too.
 
 ## Rules that must always hold
 1. I'm only offered a replacement that fits my machine.
@@ -36,13 +18,22 @@
 8. While one of my orders is partway through an old set, none of my orders starts that machine on the
    new one.
 9. A unit that isn't held never waits for a part that's in stock, unless all of that stock is ready for
-   my order or an earlier one.
+   my order, an earlier one, or one with first call on it.
+10. Once my order is partway through an old set, an order that isn't can't take the old parts that mine
+    needs to finish it.
+11. My partly shipped kit is held as `withdrawn` just when it still needs a withdrawn replacement that
+    has no stand-in.
 
 ## Other rules that a user would notice
 - A part has at most one replacement for any one machine, and replacements can't go in a circle, even
   on different machines. So a kit can't contain the part that it replaces.
 - Old stock goes first, then each newer generation's, and what's still short waits for the newest.
-- Stock goes to the oldest order first, and a plan can change until it ships.
+- Stock goes to orders with first call on it, and then to the others, oldest first among each. A plan can
+  change until it ships.
+- An order has first call on the old parts of each set that it's partway through, for as long as it is.
+  That covers one that it ordered by an older number, or needs as a common piece of a kit. Its other
+  parts keep their usual place. If a part is old in two sets, an order that's partway through either has
+  first call on it.
 - An ordered part keeps the price of the day that it was ordered. A successor costs its present list
   price, so a cheaper replacement lowers the unit's price.
 - A held unit, whatever its hold, keeps no stock from its own order or any other. When the hold ends, it
@@ -54,6 +45,9 @@
 - A set is a replacement with several swaps. It stays old only if old stock covers all of the order's
   need for it, or if it can't change over. A part's predecessors count as old and its later
   successors as new, apart from those that the engineer marks as common.
+- A held unit's need counts when a set is kept old or changed over, unless it's held as `withdrawn`. So if
+  a kit that waits for approval and another line each need the last old A, the order changes over.
+- Quantities don't count in a set. Two of A and one of B are a whole set.
 - A kit that has a set's new part changes that set over, but only if its line then gets the kit, which
   it doesn't after a decline. Sets that can only change over together do so.
 - If an order has only part of a set, nothing is added unasked. The line gets old stock, or waits and
@@ -61,7 +55,8 @@
   apart from common ones.
 - "Never a mix" covers all the shipments of one order, and a machine's other orders while that one is
   partway through an old set. Once a machine has been sent a new part of a set, it gets new parts and
-  no old ones. Old parts from an order that owes no more of them don't stop a later change-over.
+  no old ones. It doesn't span finished orders: old parts from an order that owes no more of them don't
+  stop a later change-over.
 - An order is partway through an old set when it has shipped an old part of it, and still owes one on
   an open line, even as a piece of a kit that's only planned. The machine's other orders, earlier or
   later, then hold each unit with a new part of that set as `would_mix`. That ends when the old parts
@@ -73,13 +68,18 @@
 - Lines can be added while an order has an open line, and take that order's place in the queue.
   Canceling a line gives up all of its unfilled units, even one whose kit has partly shipped.
 - A withdrawn replacement no longer binds its parts into a set. A unit that still owes pieces of it is
-  held for good, even if a correction took its place, so its line has to be canceled and ordered again.
-  That unit has no say in whether a set changes over.
+  held as `withdrawn`, unless or until it has a stand-in.
+- A stand-in is a replacement in force for the machine that replaces just the same parts as the withdrawn
+  one, and gives the unit's part the same successors, quantities and common marks, in any order. It may
+  have come by `corrects`, or later. Each withdrawn step of an owed piece's `via` needs one.
+- With a stand-in, the owed pieces keep their prices, and their `via` names it. Shipped pieces and packing
+  lists don't change. The unit counts in its order's sets again, and the other holds apply as usual.
 - A piece that shipped in the place of a set's new part still counts as new after its own replacement
   is withdrawn. So does one that changed a member over as part of a set that has since been corrected.
 - A shipment from a line whose stored plan breaks rule 1, 2, 4 or 8 fails with 500, and ships nothing.
   Only a bug or an older copy of the service can store such a plan. A stock change of 0 renews it.
 - A sales engineer is asked through `GET /approvals`, and any of them may decide. Nothing is mailed.
+- Nothing limits all customers' open lines together.
 - Serial numbers are whole numbers, unique across all models.
 - Part numbers are compared exactly, so `a1` isn't `A1`. Prices are in one currency, with no tax.
 - Every customer can see the whole catalog, with its prices, stock and replacements.

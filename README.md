@@ -16,6 +16,11 @@ In production, set `DATABASE_URL`, and `HOST`, `PORT` and `HOSTS` as needed. Cop
 A release that changes the planning rules plans every open line again when it first starts, before it
 serves. Stop the older copies first, or they may go on storing plans by their own rules.
 
+Changing `ADMIN_TOKEN` ends no token that has been handed out, even one for the built-in admin, which is
+account 1. To end an account's token, have an admin call `POST /accounts/:id/token` for it, and throw the
+new one away. If `ADMIN_TOKEN` has leaked, change it, and then do that for every account, including any
+that was added meanwhile.
+
 In another shell, with the same `ADMIN_TOKEN` and a new database:
 
 ```sh
@@ -73,7 +78,12 @@ no token, and doesn't ask the database.
 
 A replacement with several `swaps` says that those parts must be changed together. Mark a successor
 `is_common` if it goes with old and new parts alike, as a standard bolt does. Without `serials`, a
-replacement fits every machine. `corrects` withdraws an earlier replacement in the same step.
+replacement fits every machine. `corrects` withdraws an earlier replacement in the same step. A kit that
+has partly shipped goes on if its machine has a *stand-in* for the withdrawn replacement: one that
+replaces just the same parts, and gives the kit the same pieces.
+
+Quantities don't count in a set. So take care when two parts merge into one: if A and B both become AB,
+ordering both brings two.
 
 Each line of an order shows what was `ordered`, how many units are `filled`, and its `supply`: groups
 of like units, with each unit's `shipped`, `ready` and `waiting` pieces. A piece's `via` lists the
@@ -85,12 +95,17 @@ change over. A group that can't ship has a `hold`:
 | `approval` | It costs more than was ordered or approved | Sales decides |
 | `partner_approval` | A part that it's changed with waits for approval | Sales decides on that line, once it's asked |
 | `would_mix` | It would make a mix of old and new | Ship or cancel the old parts that the machine's other order still owes. Otherwise approve a declined price, or cancel and order again |
-| `withdrawn` | It has partly shipped, by a replacement that was withdrawn | Cancel and order again |
+| `withdrawn` | It has partly shipped, and still needs a withdrawn replacement that has no stand-in | An engineer records a stand-in. Otherwise cancel and order again |
 
 A held unit keeps no stock, so other lines may have its pieces ready until the hold ends. A line's
 `asked_price` is what its dearest unit would cost once it's approved. It's asked again if that cost
 rises, as when another line's hold begins or ends and less stock is left for this one. Rarely, the
 approval itself does that, if two sets on one order both wait for approval and need the same scarce part.
+
+Stock goes to the oldest order first, but an order that's partway through an old set has *first call* on
+the rest of that set's old parts. Rarely, what it needs turns on what it has denied an earlier order, or
+on a chain of four or more such orders. The others may then be planned with new parts, though old stock is
+left. That stock still goes to any unit that waits for it and isn't held. NOTES.md has an example.
 
 "Never a mix" has a limit, since the service can't know what's installed. It covers one order's
 shipments. It holds a machine's new parts while one of its orders has shipped an old part of the set and
@@ -100,8 +115,11 @@ order that owes no more of them, even because a line was canceled, don't stop a 
 An order may have 200 lines of 10,000 units, and a customer 5,000 open lines. One part may have 100
 entries in its tree of successors, and become 100,000 pieces. Each change plans all the open lines of
 related parts again: for 5,000 lines that took about a second with a kit of three parts, four with 100
-sets on each order, and up to ten with a kit of 99. A common part relates every kit that has it. A change
-that outruns the server's limits on time or memory fails, and saves nothing.
+sets on each order, and up to ten with a kit of 99. A common part relates every kit that has it. An order
+that has shipped an old part of a set takes twice as long, and if earlier orders change what it needs, all
+the lines are planned again. A change that outruns the server's limits on time or memory fails, and saves
+nothing. The total backlog has no limit, and recording a kit of 99 parts for a part with 30,000 open lines
+ran out of time.
 
 ## What's proved, and what isn't
 No proof sees what a SQL statement does. So each takes the rows that were loaded as given, and reading
@@ -123,6 +141,17 @@ step that holds back any unit that would break one.
   are only tested. So is that a set changes over only if the order brings all of it.
 - It changes neither what was ordered nor the approved price, nor a line's count of units, of filled
   units or of shipped pieces.
+
+**Proved of first call.** A unit that isn't held waits for an old part of a set that its order has begun
+only if none is left of the stock that first calls draw on. That supposes that no part has two
+replacements on the machine. Old stock that's handed out after a plan is made goes only to units that wait
+for it and aren't held, and changes no piece or price. That other orders leave the first calls' stock
+alone, that the oldest goes first, and that the rounds of planning end, are only tested.
+
+**Proved of stand-ins.** Carrying an order over renames a step of an owed piece only to a stand-in. It
+renames every step that has one, as long as no part has two replacements on the machine. It changes no
+price, quantity or shipped piece. That it's done before each plan, and that a unit is then held as
+`withdrawn` just when a withdrawn step is left, are only tested.
 
 **Proved of a line.**
 - It starts with the ordered number of units, and planning and shipping keep that number.
@@ -163,5 +192,6 @@ Random histories are checked after each step by a separate audit of the rules. T
 planner alone, some with random catalogs. Fewer run on the server, whose stored plans have to match fresh
 ones. The audit doesn't ask for old stock first on a line that has a held unit or a declined price. Nor
 does it ask for a successor for a held unit, or on an order that has a declined price or has shipped an
-old part of a set. Only examples test those.
+old part of a set. Only examples test those. In the histories that aim at first call going in a circle, it
+doesn't ask for old stock first at all.
 The scripts in test/ run the largest inputs, and race two copies of the built program.
