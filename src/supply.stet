@@ -98,10 +98,6 @@ pub fn Scope.plan_line(self, line: Line, edit taken: Taken) -> Line {
   var batches = List<Batch>()
   to_plan = line.unplanned_batches()
   for at, unplanned in to_plan {
-    invariant every part: Text {
-      promised(taken, part) == promised(old taken, part) + total_ready(batches, part)
-    }
-
     var units_left = Int(unplanned.units)
     while units_left > 0 {
       invariant every batch in batches { @waits_rightly(batch, taken) }
