@@ -1,16 +1,14 @@
 # Notes
 
 ## Open questions
-- **Who gets an old part when first call goes in a circle?** Say that my partway order's kit needs the
-  last B and the last BOLT, and is held for approval without that BOLT. An earlier order takes the BOLT
-  only if it's denied the B. If it had the B, my unit wouldn't be held, and would have first call on it.
-  So my unit is held, the earlier order is planned without the B, and the B goes only to a unit that
-  would otherwise wait for it. The alternative gives my kit first call on the BOLT too.
+None.
 
 ## Rules that must always hold
 1. I'm only offered a replacement that fits my machine.
-2. Parts that must be changed together never reach me as a mix of old and new.
-3. A unit that I ordered counts as filled only when every piece of its replacement has shipped.
+2. Parts that must be changed together never reach me as a mix of old and new. I'm never sent a part that
+   makes such a mix with those that I keep, within the limits of "never a mix" below.
+3. A unit that I ordered counts as filled only when every piece of its replacement has shipped, and only
+   while I keep every piece of it.
 4. Nothing ships at a higher price than I ordered it for, unless a sales engineer approved that price.
 5. My order always shows what I ordered, and each piece on a packing list says which line it answers.
 6. No piece is promised or shipped twice.
@@ -23,6 +21,8 @@
     needs to finish it.
 11. My partly shipped kit is held as `withdrawn` just when it still needs a withdrawn replacement that
     has no stand-in.
+12. No piece is credited or restocked more often than it shipped. What my line shows as shipped is just
+    its packing lists less its return notes.
 
 ## Other rules that a user would notice
 - A part has at most one replacement for any one machine, and replacements can't go in a circle, even
@@ -34,6 +34,10 @@
   That covers one that it ordered by an older number, or needs as a common piece of a kit. Its other
   parts keep their usual place. If a part is old in two sets, an order that's partway through either has
   first call on it.
+- First call can go in a circle. Say that my partway order's kit needs the last B and the last BOLT, and
+  is held for approval without that BOLT. An earlier order takes the BOLT only if it's denied the B. If
+  it had the B, my unit wouldn't be held, and would have first call on it. Then my unit is held, the
+  earlier order is planned without the B, and the B goes only to a unit that would otherwise wait for it.
 - An ordered part keeps the price of the day that it was ordered. A successor costs its present list
   price, so a cheaper replacement lowers the unit's price.
 - A held unit, whatever its hold, keeps no stock from its own order or any other. When the hold ends, it
@@ -76,6 +80,22 @@
   lists don't change. The unit counts in its order's sets again, and the other holds apply as usual.
 - A piece that shipped in the place of a set's new part still counts as new after its own replacement
   is withdrawn. So does one that changed a member over as part of a set that has since been corrected.
+- Anything that a line has shipped and not yet returned may come back, however long ago, even if the
+  line is filled or canceled. It's credited at the price that it shipped at. The limit on a customer's
+  open lines never refuses a return. Return notes and packing lists never change.
+- A return goes through a line's units, unfilled before filled, and among each the last listed first.
+  First, each unit gives back all of its shipped pieces, if they're all among those still to be placed.
+  Then the remaining pieces come off units in that same order. If one unit has shipped a part at two
+  prices or by two ways, the piece that it lists first comes back first.
+- A unit that keeps some of its pieces stays committed to its kit. It owes the returned ones again at the
+  prices that they shipped at, like any other owed piece. One that keeps nothing starts afresh, and owes
+  the part that was ordered. The line keeps its ordered, approved and declined prices.
+- A return opens a filled line again, in its order's place in the queue. A canceled line stays canceled,
+  is owed nothing, and no longer lists a unit that keeps nothing.
+- A returned piece counts as never sent, whether it's restocked or not. So a return can end a machine's
+  start on a new set, and can begin or end an order's being partway, with its first call. If an old part
+  comes back after the machine has been sent a new one, it's held as `would_mix` for as long as its order
+  keeps another old part of that set, and the machine a new one.
 - A shipment from a line whose stored plan breaks rule 1, 2, 4 or 8 fails with 500, and ships nothing.
   Only a bug or an older copy of the service can store such a plan. A stock change of 0 renews it.
 - A sales engineer is asked through `GET /approvals`, and any of them may decide. Nothing is mailed.
