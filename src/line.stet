@@ -1,4 +1,6 @@
 // An order line: what was ordered, and how each of its units is being supplied.
+part taking_back
+
 import json { Json }
 import sql { Row }
 import ./catalog { Catalog, ListPrice, Money }
@@ -166,13 +168,17 @@ pub fn Line.new(number: Int, ordered: Ordered) -> Line {
   claim tally(result.batches, :units) == ordered.quantity and tally(result.batches, :filled) == 0
   claim every weights: Weights { is_whole(result, weights) }
 
-  piece = Piece { part: ordered.part, quantity: 1, price: ordered.unit_price, via: [] }
   Line {
     number,
     ordered,
     approved_price: ordered.unit_price,
-    batches: [Batch { units: ordered.quantity, owed: [piece], waiting: [piece] }],
+    batches: [Batch.unstarted(ordered, ordered.quantity)],
   }
+}
+
+fn Batch.unstarted(ordered: Ordered, units: Count) -> Batch {
+  piece = Piece { part: ordered.part, quantity: 1, price: ordered.unit_price, via: [] }
+  Batch { units, owed: [piece], waiting: [piece] }
 }
 
 pub fn Line.filled(self) -> Int {

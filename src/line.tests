@@ -1,3 +1,4 @@
+import random
 import ./samples { describe }
 
 fn piece(part: Str, quantity: Count) -> Piece { Piece { part, quantity, price: 10, via: [] } }
@@ -34,4 +35,129 @@ test "a part that's in a kit twice completes one unit before it starts the next"
   var line = line_of_kits([piece("X", 1), other])
   expect line.ship("X", 2) == [piece("X", 1), other]
   expect line.filled() == 1
+}
+
+// ## Returns
+
+// Each unit's kit is one X and two Y, and this many of those have shipped.
+fn shipped_kits(x: Count, y: Count) -> Line {
+  var line = line_of_kits([piece("X", 1), piece("Y", 2)])
+  _ = (line.ship("X", x), line.ship("Y", y))
+  line
+}
+
+fn counts(pairs: [(Str, Size)]) -> PartCounts { Map.of(pairs, pair => (copy pair.0, pair.1)) }
+
+test "the last unit gives back first, and owes the piece again" {
+  var line = shipped_kits(3, 6)
+  expect line.take_back(counts([("Y", 3)])) == [piece("Y", 3)]
+  expect describe(line) == "1x(X!, 2 Y!) 1x(X!, Y!, Y?) 1x(X!, 2 Y?)" and line.filled() == 1
+}
+
+test "a unit that can give back all of its pieces does so before an unfilled one gives any" {
+  var line = shipped_kits(2, 5)
+  expect describe(line) == "2x(X!, 2 Y!) 1x(Y!, X, Y)"
+  line.batches[1] = Batch {
+    units: 1,
+    shipped: [piece("Y", 1), piece("Z", 1)],
+    owed: [piece("X", 1)],
+  }
+
+  _ = line.take_back(counts([("X", 1), ("Y", 2)]))
+  expect describe(line) == "1x(X!, 2 Y!) 1x(A?) 1x(Y!, Z!)"
+}
+
+test "nothing comes back if any part is more than the line has shipped" {
+  var line = shipped_kits(1, 2)
+  expect line.take_back(counts([("X", 1), each(("Y", 3), ("A", 1))])) fails NotShipped {}
+  expect line == shipped_kits(1, 2)
+}
+
+test "a canceled line is owed nothing for what comes back" {
+  var line = shipped_kits(2, 4)
+  line.cancel()
+  _ = line.take_back(counts([("X", 2), ("Y", 2)]))
+  expect describe(line) == "1x(2 Y!)" and line.filled() == 0 and line.status() == :canceled
+}
+
+// The ticket's words, one unit and one piece at a time. Returns what came back.
+fn take_back_slowly(
+  edit units: List<Batch>,
+  ordered: Ordered,
+  take left: List<Text>,
+) -> List<Piece> {
+  last_first = List.filled_by(units.size, at => units.size - 1 - at)
+  in_turn = last_first.filter(at => not units[at].owed.is_empty())
+    + last_first.filter(at => units[at].owed.is_empty())
+  var returned = List<Piece>()
+  for needs_all in [true, false] {
+    for at in in_turn {
+      var rest = copy left, kept = List<Piece>(), given = List<Piece>()
+      for single in units[at].shipped {
+        if rest.find(single.part) is some(found) {
+          _ = rest.remove(found)
+          given.push(single)
+        } else {
+          kept.push(single)
+        }
+      }
+
+      if given.is_empty() or (needs_all and not kept.is_empty()) { continue }
+      left = rest
+      returned.extend(given)
+      units[at].owed = if kept.is_empty() {
+        [Piece { part: ordered.part, quantity: 1, price: ordered.unit_price, via: [] }]
+      } else {
+        units[at].owed + given
+      }
+
+      units[at].shipped = kept
+    }
+  }
+
+  returned
+}
+
+fn singles(pieces: [Piece]) -> List<Piece> {
+  pieces.flat_map(whole => List.filled(whole.quantity, Piece { ..whole, quantity: 1 }))
+}
+
+fn single_units(line: Line) -> List<Batch> {
+  line.batches.flat_map(batch => List.filled(batch.units, Batch {
+    units: 1,
+    shipped: singles(batch.shipped),
+    owed: singles(batch.owed),
+  }))
+}
+
+fn in_any_order(pieces: [Piece]) -> List<(Text, Int)> {
+  pieces.map(single => (copy single.part, single.price.units)).sorted()
+}
+
+fn any_pieces(edit rng: random.Rng, most: Int) -> List<Piece> {
+  List.filled_by(rng.below(most + 1), _ => Piece {
+    ..piece(["X", "Y", "Z"][rng.below(3)], 1 + rng.below(3)),
+    price: ListPrice(rng.below(2)),
+  })
+}
+
+test "a return comes off the same units as it does one piece at a time" (seed: u64) {
+  var rng = random.new(seed), line = line_of_kits([])
+  line.batches = List.filled_by(1 + rng.below(4), _ => Batch {
+    units: 1 + rng.below(4),
+    shipped: any_pieces(edit rng, most: 3),
+    owed: any_pieces(edit rng, most: 1),
+  })
+
+  var units = single_units(line), wanted = PartCounts()
+  share = 1 + rng.below(4)
+  parts = units
+    .flat_map(unit => unit.shipped.map(single => copy single.part))
+    .filter(_ => rng.below(5) < share)
+  for part in parts { wanted.get_or_insert(part, 0) += 1 }
+
+  expected = take_back_slowly(edit units, line.ordered, parts)
+  expect in_any_order(singles(line.take_back(wanted))) == in_any_order(expected)
+  expect single_units(line).map(unit => (unit.shipped, in_any_order(unit.owed)))
+    == units.map(unit => (unit.shipped, in_any_order(unit.owed)))
 }
