@@ -224,6 +224,42 @@ pub fn Warehouse.shipment_pieces(self) -> sql.Writable<ShipmentPieces, sql.Every
   ShipmentPieces.rows()
 }
 
+pub type ReturnNotes {}
+ReturnNotes is tables.Shared { name = "return_note" }
+
+pub fn Viewer.return_notes(self) -> sql.Rows<ReturnNotes> {
+  if @customer_id is none { return ReturnNotes.rows().read_only() }
+  ReturnNotes.rows().where("order_id in (select spare_order.id from {@orders()})").read_only()
+}
+
+pub fn Warehouse.return_notes(self) -> sql.Writable<ReturnNotes, sql.Everyone> {
+  ReturnNotes.rows()
+}
+
+pub type ReturnLines {}
+ReturnLines is tables.Shared { name = "return_line" }
+
+pub fn Viewer.return_lines(self) -> sql.Rows<ReturnLines> {
+  if @customer_id is none { return ReturnLines.rows().read_only() }
+  ReturnLines.rows().where("order_id in (select spare_order.id from {@orders()})").read_only()
+}
+
+pub fn Warehouse.return_lines(self) -> sql.Writable<ReturnLines, sql.Everyone> {
+  ReturnLines.rows()
+}
+
+pub type ReturnPieces {}
+ReturnPieces is tables.Shared { name = "return_piece" }
+
+pub fn Viewer.return_pieces(self) -> sql.Rows<ReturnPieces> {
+  if @customer_id is none { return ReturnPieces.rows().read_only() }
+  ReturnPieces.rows().where("order_id in (select spare_order.id from {@orders()})").read_only()
+}
+
+pub fn Warehouse.return_pieces(self) -> sql.Writable<ReturnPieces, sql.Everyone> {
+  ReturnPieces.rows()
+}
+
 // Everyone's, since one customer's order changes what's left for another's. package.stet lets only
 // backlog.stet call these.
 pub fn all_orders() -> sql.Rows<Orders> { Orders.rows().read_only() }

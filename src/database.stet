@@ -208,5 +208,36 @@ pub Migrations is db.Schema {
         on conflict do nothing
         """,
     ),
+    db.step(
+      "create_return_note",
+      """
+        create table return_note (
+          id bigserial primary key,
+          order_id bigint not null references spare_order,
+          returned_at timestamptz not null default now(),
+          restock boolean not null,
+          unique (order_id, id));
+        create table return_line (
+          return_id bigint not null,
+          order_id bigint not null,
+          line_number bigint not null,
+          filled bigint not null check (filled >= 0),
+          primary key (return_id, order_id, line_number),
+          foreign key (order_id, return_id) references return_note (order_id, id),
+          foreign key (order_id, line_number) references order_line);
+        create table return_piece (
+          return_id bigint not null,
+          order_id bigint not null,
+          line_number bigint not null,
+          position bigint not null,
+          part text not null references part,
+          quantity bigint not null check (quantity > 0),
+          price numeric(10, 2) not null,
+          via jsonb not null,
+          primary key (return_id, line_number, position),
+          foreign key (return_id, order_id, line_number) references return_line);
+        create index returned_by_order on return_piece (order_id, part, line_number)
+        """,
+    ),
   ]
 }

@@ -19,6 +19,7 @@ import ./shipments
 import ./approvals
 import ./orders
 import ./replacements
+import ./returns
 import ./machines
 
 // Only these write to the database. One that can change a plan claims that it renews the plans.
@@ -36,6 +37,7 @@ claim never uses Db.write except [
   orders.cancel_line,
   approvals.decide,
   shipments.ship,
+  returns.take_back,
   backlog.replan_outdated,
 ]
 
@@ -56,6 +58,7 @@ fn add_routes(edit router: http.Router<Text>) {
   orders.add_routes(edit router)
   approvals.add_routes(edit router)
   shipments.add_routes(edit router)
+  returns.add_routes(edit router)
   router.health("/healthz", () => true)
 }
 

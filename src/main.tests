@@ -1162,6 +1162,148 @@ test "a kit that an earlier release held goes on after the upgrade, if it has a 
   })
 }
 
+// ## Returns
+
+// Two pumps have shipped as kits, which leaves seven PUMP-2 and five SEALs.
+fn ship_two_pumps(shop: Shop) -> Int {
+  for (part, price, stock) in [("PUMP", 100, 0), ("PUMP-2", 90, 9), ("SEAL", 5, 9)] {
+    shop.add_part(part, price, stock)
+  }
+
+  expect shop.replace(pump_kit).status() == 201
+  id = shop.order([("PUMP", 2)])
+  expect shop.ship(id, [(1, "PUMP-2", 2), (1, "SEAL", 4)]).int_at("lines.0.filled") == 2
+  id
+}
+
+test "a broken piece is credited and owed again at the price that it shipped at" {
+  with_server(() => {
+    shop = open_shop()
+    (id, later) = (ship_two_pumps(shop), shop.order([("SEAL", 5)]))
+    packed = shop.ann.get("/shipments/1")
+    expect shop.plan(later) == ["5x(SEAL)"] and shop.set_price("SEAL", 9).status() == 200
+
+    note = shop.take_back(id, [(1, "SEAL", 1)], restock: false)
+    expect note.status() == 201 and note.json_at("order") == packed.json_at("order")
+    expect note.json_at("restock") == "false" and note.json_at("credit") == "5.00"
+    expect note.json_at("lines")
+      == `[{"number":1,"ordered":{"part":"PUMP","quantity":2,"unit_price":100.00},"pieces":[`
+        + `{"part":"SEAL","quantity":1,"price":5.00,"via":[{"replacement":1,"replaces":"PUMP","quantity":2}]}`
+        + `],"filled":1}]`
+    expect shop.stock("SEAL") == 5 and shop.plan(later) == ["4x(SEAL) 1x(SEAL?)"]
+    expect shop.plan(id) == ["1x(PUMP-2!, 2 SEAL!) 1x(PUMP-2!, SEAL!, SEAL)"]
+    line = shop.view(id).lines[0]
+    expect line.supply[1].ready[0].price == 5 and line.asked_price is none
+
+    again = shop.ship(id, [(1, "SEAL", 1)])
+    expect again.int_at("lines.0.filled_now") == 1 and again.int_at("lines.0.filled") == 2
+    expect shop.ann.get("/shipments/1").body == packed.body
+    expect shop.ann.get("/returns/{note.int_at("id")}").body == note.body
+  })
+}
+
+test "a unit that comes back whole starts afresh" {
+  with_server(() => {
+    shop = open_shop()
+    id = ship_two_pumps(shop)
+    _ = shop.set_price("SEAL", 9)
+    note = shop.take_back(id, [(1, "SEAL", 2), (1, "PUMP-2", 1)])
+    expect note.json_at("credit") == "100.00" and note.int_at("lines.0.filled") == 1
+    expect shop.stock("PUMP-2") == 8 and shop.stock("SEAL") == 7
+    expect shop.plan(id) == ["1x(PUMP-2!, 2 SEAL!) 1x(PUMP-2?, 2 SEAL?)[approval]"]
+    expect shop.view(id).lines[0].asked_price == 108
+
+    _ = shop.change_stock("PUMP", 1)
+    expect shop.plan(id) == ["1x(PUMP-2!, 2 SEAL!) 1x(PUMP)"]
+    expect shop.view(id).lines[0].supply[1].unit_price == 100
+    expect shop.sales.get("/approvals").int_at("items.size") == 0
+  })
+}
+
+test "a return that's refused changes nothing" {
+  with_server(() => {
+    shop = open_shop()
+    id = ship_two_pumps(shop)
+    before = shop.view(id)
+    too_many: List<List<(Int, Str, Int)>> = [
+      [(1, "PUMP", 1)],
+      [(1, "NONE", 1)],
+      [(1, "SEAL", 3), (1, "SEAL", 2)],
+      [(1, "PUMP-2", 1), (1, "SEAL", 5)],
+      [(1, "SEAL", Int.max_value())],
+      [(1, "SEAL", 1), (1, "SEAL", Int.max_value())],
+    ]
+
+    for picks in too_many {
+      refusal = shop.take_back(id, picks)
+      expect refusal.status() == 409 and refusal.text_at("code") == "not_shipped"
+    }
+
+    unknown = shop.take_back(id, [(1, "SEAL", 1), (2, "SEAL", 1)])
+    expect unknown.status() == 400 and unknown.text_at("code") == "unknown_line"
+    expect shop.take_back(id, []).status() == 400
+    expect shop.take_back(id + 1, [(1, "SEAL", 1)]).status() == 404
+
+    (path, body) =
+      ("/orders/{id}/returns", `{"pieces":[{"line":1,"part":"SEAL","quantity":3}],"restock":true}`)
+    for bad in [body.replace(`,"restock":true`, ""), body.replace("3", "0")] {
+      expect shop.warehouse.post(path, bad).status() == 400
+    }
+
+    for caller in [shop.ann, shop.sales] { expect caller.post(path, body).status() == 403 }
+    expect shop.view(id).lines == before.lines and shop.ann.get(path).int_at("items.size") == 0
+    expect shop.stock("PUMP-2") == 7 and shop.stock("SEAL") == 5
+  })
+}
+
+test "a return that's repeated makes one note, which only those who may see its order can read" {
+  with_server(() => {
+    shop = open_shop()
+    id = ship_two_pumps(shop)
+    keyed = Shop { ..shop, warehouse: shop.warehouse.with_header("idempotency-key", "box 1") }
+    note = keyed.take_back(id, [(1, "SEAL", 3)])
+    expect keyed.take_back(id, [(1, "SEAL", 3)]).body == note.body
+    expect note.json_at("credit") == "15.00" and note.int_at("lines.0.filled") == 0
+    expect shop.stock("SEAL") == 8 and shop.take_back(id, [(1, "SEAL", 2)]).status() == 409
+
+    (list, one) = ("/orders/{id}/returns", "/returns/{note.int_at("id")}")
+    expect shop.ann.get(list).json_at("items") == "[{note.body}]"
+    expect shop.ann.get(one).body == note.body
+    bo = add_customer(shop.sales, "bo", [300])
+    expect bo.get(list).status() == 404 and bo.get(one).status() == 404
+  })
+}
+
+test "a withdrawn kit that comes back whole is planned afresh, and one that lacks a piece is held" {
+  with_server(() => {
+    shop = open_shop()
+    (first, second) = (ship_two_pumps(shop), shop.order([("PUMP", 1)]))
+    _ = shop.ship(second, [(1, "PUMP-2", 1)])
+    shop.add_part("PUMP-3", 95, stock: 9)
+    _ = shop.replace("PUMP > PUMP-3", corrects: 1)
+    expect shop.plan(second) == seals_held
+    _ = shop.take_back(second, [(1, "PUMP-2", 1)])
+    expect shop.plan(second) == ["1x(PUMP-3)"]
+
+    _ = shop.take_back(first, [(1, "SEAL", 1)])
+    expect shop.plan(first) == ["1x(PUMP-2!, 2 SEAL!) 1x(PUMP-2!, SEAL!, SEAL?)[withdrawn]"]
+    expect shop.take_back(first, [(1, "PUMP-2", 1), (1, "SEAL", 1)]).int_at("lines.0.filled") == 1
+    expect shop.plan(first) == ["1x(PUMP-2!, 2 SEAL!) 1x(PUMP-3)"]
+  })
+}
+
+test "a canceled line stays canceled, whatever comes back" {
+  with_server(() => {
+    shop = open_shop()
+    (_, id) = (ship_two_pumps(shop), shop.order([("PUMP", 2)]))
+    _ = shop.ship(id, [(1, "PUMP-2", 2), (1, "SEAL", 2)])
+    expect shop.ann.post("/orders/{id}/lines/1/cancel", "").status() == 200
+    expect shop.take_back(id, [(1, "PUMP-2", 1)]).int_at("lines.0.filled") == 1
+    expect shop.take_back(id, [(1, "PUMP-2", 1)]).int_at("lines.0.filled") == 0
+    expect shop.view(id).lines[0].status == :canceled and shop.plan(id) == ["1x(2 SEAL!)"]
+  })
+}
+
 // ## Everything together
 
 // The bench plans every line afresh at each step, so a stored plan that differs wasn't renewed.
@@ -1197,7 +1339,8 @@ test "the rules hold while a random backlog competes for old parts" (seed: u64) 
   })
 }
 
-// A customer with a machine, an open order and a packing list, and staff who can serve them.
+// A customer with a machine, an open order, a packing list and a return note, and staff who can
+// serve them.
 fn set_up_customer(name: Str) -> Customer {
   serial = 1000 + (access_test.names.find(name) else panic("the test passes one of its names"))
   sales = add_account("sales", :sales).1
@@ -1225,7 +1368,8 @@ fn set_up_customer(name: Str) -> Customer {
   _ = shop.ann.post("/orders/{id}/lines/4/cancel", "")
   _ = sales.get("/approvals")
   _ = decide(sales, id, "approve", 20)
-  _ = shop.ann.get("/shipments/{shop.ship(id, [(1, part, 1)]).int_at("id")}")
+  _ = shop.ann.get("/shipments/{shop.ship(id, [(1, part, 2)]).int_at("id")}")
+  _ = shop.ann.get("/returns/{shop.take_back(id, [(1, part, 1)]).int_at("id")}")
 
   Customer {
     people: [shop.ann],
@@ -1238,6 +1382,7 @@ fn set_up_customer(name: Str) -> Customer {
       "/approvals",
       "/orders/:id/lines/:number/decision",
       "POST /orders/:id/shipments",
+      "POST /orders/:id/returns",
     ],
   }
 }

@@ -110,3 +110,16 @@ pub fn Shop.ship(self, order_id: Int, picks: [(Int, Str, Int)]) -> Reply {
   pieces = picks.map(((line, part, quantity)) => Pick { line, part, quantity })
   @warehouse.post("/orders/{order_id}/shipments", json.object().put("pieces", pieces).finish())
 }
+
+pub fn Shop.take_back(
+  self,
+  order_id: Int,
+  picks: [(Int, Str, Int)],
+  restock: Bool = true,
+) -> Reply {
+  pieces = picks.map(((line, part, quantity)) => Pick { line, part, quantity })
+  body = json.object().put("pieces", pieces).put("restock", restock).finish()
+  @warehouse.post("/orders/{order_id}/returns", body)
+}
+
+pub fn Shop.stock(self, part: Str) -> Int { @ann.get("/parts/{part}").int_at("stock") }

@@ -40,7 +40,7 @@ pub Server is Service {
     is_accepted(@shop.change_stock(part, change).status(), 200)
   }
 
-  fn stock(self, part: Str) -> Int { @shop.ann.get("/parts/{part}").int_at("stock") }
+  fn stock(self, part: Str) -> Int { @shop.stock(part) }
 
   fn record(edit self, swaps: Str, range: SerialRange, corrects: Int?) -> Int? {
     reply = @shop.replace(swaps, [range], corrects)

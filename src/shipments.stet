@@ -31,7 +31,7 @@ data Shipment is Json, Row { id: Int, order_id: Int, shipped_at: Moment }
 
 // ## Shipping
 
-type Picks = List<Pick> where not it.is_empty(), "can't be empty"
+pub type Picks = List<Pick> where not it.is_empty(), "can't be empty"
 
 // The warehouse says what it packed, since the plan may have changed after it was read.
 data NewShipment is Json { pieces: Picks }

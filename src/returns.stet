@@ -1,0 +1,206 @@
+// The routes for taking shipped pieces back, and for return notes.
+import error
+import json { Json, RawJson }
+import sql { Row }
+import server/db { Page, Tx }
+import server/http { Created }
+import server/owned
+import server/row
+import server/row_ids
+import server/verbs { Verbs }
+import ./access { Viewer, Warehouse }
+import ./backlog
+import ./catalog { ListPrice }
+import ./line { Count, Line, NotShipped, Ordered, PartCounts, Piece, Quantity }
+import ./line_rows { LineRow }
+import ./order_view { Heading, Pick }
+import ./shipments { Picks, Route }
+
+pub fn add_routes(edit router: http.Router<Text>) {
+  // The body has as much room as a shipment's.
+  router.with(http.Options { max_body: 2_000_000 }, group => {
+    group.change("POST /orders/:id/returns", take_back)
+  })
+
+  router.query("GET /orders/:id/returns", list_notes)
+  router.query("GET /returns/:id", show_note)
+}
+
+data NoteRow is Row { id: Int, order_id: Int, returned_at: Moment, restock: Bool }
+
+// ## Taking pieces back
+
+// Pieces that aren't restocked were damaged or lost.
+data NewReturn is Json { pieces: Picks, restock: Bool }
+
+fn take_back(warehouse: Warehouse, edit tx: Tx, id: Int, new: NewReturn) -> Created<ReturnNote> {
+  claim if succeeds { backlog.is_up_to_date() }
+  claim before backlog.replan(_, parts) {
+    every Line.take_back(line, _) returned _ { parts.has(line.ordered.part) }
+  }
+
+  _ = error.found(tx.find<Heading>(warehouse.viewer().orders(), id))
+  stored = tx.all<LineRow>("select * from {warehouse.lines()} where order_id = {id}")
+
+  var lines = List<ReturnedLine>()
+  for number, picks in new.pieces.group_by(pick => pick.line) {
+    before = stored.first_where(line => line.number == number)
+      else fail error.bad_request("The order has no line {number}.", code: "unknown_line")
+    var after = before.line()
+    lines.push(take_back_picks(edit after, picks) catch NotShipped(_) {
+      fail error.conflict(
+        "Line {number} hasn't shipped those pieces, or they have come back already.",
+        code: "not_shipped",
+      )
+    })
+
+    tx.save(warehouse.lines(), before, LineRow(id, after))
+  }
+
+  note = row.required(
+    tx.execute_one<NoteRow>(
+      "insert into {warehouse.return_notes()} (order_id, restock) values ({id}, {new.restock}) returning *"
+    )
+  )
+  for line in lines { save_line(edit tx, warehouse, note, line) }
+
+  backlog.replan(edit tx, lines.map(line => copy line.ordered.part))
+  Created(show_note(warehouse.viewer(), edit tx, note.id))
+}
+
+// A line's picks come back as one, since together they may make up whole units.
+pub fn take_back_picks(edit line: Line, picks: [Pick]) -> ReturnedLine {
+  var wanted = PartCounts()
+  for pick in picks {
+    edit total = wanted.get_or_insert(pick.part, 0)
+    sum = total.checked_add(pick.quantity) else fail NotShipped {}
+    total = Size.of(sum) else fail NotShipped {}
+  }
+
+  pieces = line.take_back(wanted)
+  ReturnedLine { number: line.number, ordered: line.ordered, pieces, filled: line.filled() }
+}
+
+data PieceRow is Row {
+  return_id: Int,
+  order_id: Int,
+  line_number: Int,
+  position: Int,
+  part: Text,
+  quantity: Count,
+  price: ListPrice,
+  via: json.AsText<Route>,
+}
+
+fn save_line(edit tx: Tx, warehouse: Warehouse, note: NoteRow, line: ReturnedLine) {
+  tx.execute("""
+    insert into {warehouse.return_lines()} (return_id, order_id, line_number, filled)
+    values ({note.id}, {note.order_id}, {line.number}, {line.filled})
+    """)
+
+  var rows = List<PieceRow>()
+  for position, piece in line.pieces {
+    if note.restock {
+      tx.must_change("update part set stock = stock + {piece.quantity} where number = {piece.part}")
+    }
+
+    rows.push(PieceRow {
+      return_id: note.id,
+      order_id: note.order_id,
+      line_number: line.number,
+      position,
+      part: piece.part,
+      quantity: piece.quantity,
+      price: piece.price,
+      via: json.AsText(Route { steps: piece.via }),
+    })
+  }
+
+  _ = tx.insert_all(warehouse.return_pieces(), rows)
+}
+
+// ## Return notes
+
+// It's made from what was saved at the time, so nothing that happens later changes it.
+pub data ReturnNote is Json {
+  id: Int,
+  returned_at: Moment,
+  order: Heading,
+  restock: Bool,
+  credit: RawJson,
+  lines: List<ReturnedLine>,
+}
+
+// A note is never deleted, so a repeated request may always be shown its first reply.
+ReturnNote is row_ids.Searchable {
+  skip order
+  skip credit
+  skip lines
+}
+
+// `filled` counts the ordered units that were still filled after the return.
+pub data ReturnedLine is Json { number: Int, ordered: Ordered, pieces: List<Piece>, filled: Int }
+
+// It's written as Money is, but the largest order costs more than that can hold.
+fn credit_for(lines: [ReturnedLine]) -> RawJson {
+  cents = lines.sum(line => line.pieces.sum(piece => i128(piece.price.units) * piece.quantity))
+  RawJson.read_json("{cents / 100}.{Int(cents % 100).zero_pad(2)}") else panic("it's a number")
+}
+
+data ReturnedRow is Row {
+  line_number: Int,
+  part: Text,
+  quantity: Quantity,
+  ordered_price: ListPrice,
+  filled: Int,
+}
+
+fn list_notes(viewer: Viewer, edit tx: Tx, id: Int, paging: owned.Wanted<100>) -> Page<ReturnNote> {
+  order = error.found(tx.find<Heading>(viewer.orders(), id))
+  page = tx.page<NoteRow>(viewer.return_notes().where("order_id = {id}"), "id", paging.page())
+  Page { items: page.items.map(note => load_note(viewer, edit tx, order, note)), next: page.next }
+}
+
+fn show_note(viewer: Viewer, edit tx: Tx, id: Int) -> ReturnNote {
+  note = error.found(tx.find<NoteRow>(viewer.return_notes(), id))
+  load_note(viewer, edit tx, row.required(tx.find<Heading>(viewer.orders(), note.order_id)), note)
+}
+
+fn load_note(viewer: Viewer, edit tx: Tx, order: Heading, note: NoteRow) -> ReturnNote {
+  pieces = tx.all<PieceRow>(
+    "select * from {viewer.return_pieces()} where return_id = {note.id} order by position"
+  )
+  returned = tx.all<ReturnedRow>("""
+    select return_line.*, order_line.part, order_line.quantity, order_line.ordered_price
+    from {viewer.return_lines()} join {viewer.lines()}
+      on order_line.order_id = return_line.order_id and order_line.number = return_line.line_number
+    where return_line.return_id = {note.id} order by return_line.line_number
+    """)
+
+  lines = returned.map(line => returned_line(line, pieces))
+  ReturnNote {
+    id: note.id,
+    returned_at: note.returned_at,
+    order,
+    restock: note.restock,
+    credit: credit_for(lines),
+    lines,
+  }
+}
+
+fn returned_line(returned: ReturnedRow, pieces: [PieceRow]) -> ReturnedLine {
+  ReturnedLine {
+    number: returned.line_number,
+    ordered: Ordered {
+      part: returned.part,
+      quantity: returned.quantity,
+      unit_price: returned.ordered_price,
+    },
+    pieces: pieces.filter(piece => piece.line_number == returned.line_number).map(PieceRow.piece),
+    filled: returned.filled,
+  }
+}
+
+fn PieceRow.piece(self) -> Piece {
+  Piece { part: @part, quantity: @quantity, price: @price, via: @via.value.steps }
+}
