@@ -264,6 +264,7 @@ pub fn Warehouse.return_pieces(self) -> sql.Writable<ReturnPieces, sql.Everyone>
 // backlog.stet call these.
 pub fn all_orders() -> sql.Rows<Orders> { Orders.rows().read_only() }
 pub fn all_shipment_pieces() -> sql.Rows<ShipmentPieces> { ShipmentPieces.rows().read_only() }
+pub fn all_return_pieces() -> sql.Rows<ReturnPieces> { ReturnPieces.rows().read_only() }
 pub fn all_lines() -> sql.Writable<Lines, sql.Everyone> { Lines.rows() }
 
 pub const catalog_tables = tables.plain([

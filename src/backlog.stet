@@ -111,14 +111,26 @@ fn in_pages(orders: [OpenOrder]) -> List<[OpenOrder]> {
 
 // ## What has shipped
 
+data Movement is Row { order_id: Int, part: Text, via: json.AsText<Route>, quantity: Int }
+
+// Every piece on a packing list, and every one on a return note with its quantity negated. A piece
+// that has come back counts as never sent.
+fn movements() -> sql.Rows<Movement> {
+  """
+    select order_id, part, via, quantity from {access.all_shipment_pieces()}
+    union all select order_id, part, via, -quantity from {access.all_return_pieces()}
+    """
+}
+
 data SentRow is Row { serial: Int, order_id: Int, part: Text }
 
-// Returns which of these parts have ever shipped to these machines.
+// Returns which of these parts have shipped to these machines, and haven't all come back.
 fn load_sent(edit tx: Tx, serials: [Int], parts: [Text]) -> List<SentRow> {
   tx.all<SentRow>("""
-    select distinct spare_order.serial, shipment_piece.order_id, shipment_piece.part
-    from {access.all_orders()} join {access.all_shipment_pieces()} on shipment_piece.order_id = spare_order.id
-    where spare_order.serial = any({serials}) and shipment_piece.part = any({parts})
+    select spare_order.serial, moved.order_id, moved.part
+    from {access.all_orders()} join {movements()} moved on moved.order_id = spare_order.id
+    where spare_order.serial = any({serials}) and moved.part = any({parts})
+    group by spare_order.serial, moved.order_id, moved.part having sum(moved.quantity) > 0
     """)
 }
 
@@ -131,11 +143,12 @@ fn load_started(edit tx: Tx, serials: [Int], related: Family) -> Map<Int, List<I
 
   records = Records { catalog: related.catalog, withdrawn: related.withdrawn }
   for row in tx.all<RouteRow>("""
-    select distinct spare_order.serial, shipment_piece.part, shipment_piece.via
-    from {access.all_orders()} join {access.all_shipment_pieces()} on shipment_piece.order_id = spare_order.id
+    select spare_order.serial, moved.part, moved.via
+    from {access.all_orders()} join {movements()} moved on moved.order_id = spare_order.id
     where spare_order.serial = any({serials}) and exists (
-      select 1 from jsonb_array_elements(shipment_piece.via -> 'steps') as step
+      select 1 from jsonb_array_elements(moved.via -> 'steps') as step
       where (step ->> 'replacement')::bigint = any({related.withdrawn.keys()}))
+    group by spare_order.serial, moved.part, moved.via having sum(moved.quantity) > 0
     """) {
     sets = records.sets_started(row.serial, row.part, row.via.value.steps)
     started.get_or_insert(row.serial, []).append(sets)

@@ -1304,6 +1304,128 @@ test "a canceled line stays canceled, whatever comes back" {
   })
 }
 
+// ## Returns and sets
+
+const changed_over: List<Text> = ["1x(A2)", "1x(B2)"]
+
+test "taking back the old part of a set that can't be finished changes both orders over" {
+  with_server(() => {
+    shop = open_shop()
+    (first, second) = two_orders_of_a_pair(shop)
+    _ = (shop.ship(first, [(1, "A", 1)]), shop.change_stock("B", -1))
+    expect shop.plan(first) == ["1x(A!)", "1x(B?)"] and shop.plan(second) == held_pair
+
+    _ = shop.take_back(first, [(1, "A", 1)])
+    expect shop.plan(first) == changed_over
+      and shop.plan(second) == changed_over
+      and shop.stock("A") == 1
+    for id in [first, second] { expect shop.ship(id, [(1, "A2", 1)]).status() == 201 }
+  })
+}
+
+test "a return can leave a finished order partway through an old set, and another ends that" {
+  with_server(() => {
+    shop = open_shop()
+    (first, second) = two_orders_of_a_pair(shop)
+    _ = shop.ship(first, [(1, "A", 1), (2, "B", 1)])
+    expect shop.plan(second) == changed_over
+
+    _ = shop.take_back(first, [(2, "B", 1)], restock: false)
+    expect shop.plan(first) == ["1x(A!)", "1x(B?)"] and shop.plan(second) == held_pair
+    _ = shop.take_back(first, [(1, "A", 1)], restock: false)
+    expect shop.plan(first) == changed_over and shop.plan(second) == changed_over
+  })
+}
+
+test "a machine may have old parts again once all of its new ones have come back" {
+  with_server(() => {
+    shop = open_shop()
+    stock_last_pair(shop)
+    id = shop.order([("A", 1), ("B", 1)])
+    _ = shop.change_stock("B", -1)
+    _ = (shop.ship(id, [(1, "A2", 1), (2, "B2", 1)]), shop.change_stock("B", 1))
+    _ = shop.take_back(id, [(1, "A2", 1)])
+    expect shop.plan(id) == ["1x(A2)", "1x(B2!)"]
+
+    _ = shop.take_back(id, [(2, "B2", 1)])
+    expect shop.plan(id) == ["1x(A)", "1x(B)"] and shop.ship(id, [(1, "A", 1)]).status() == 201
+  })
+}
+
+test "and that's so of a new part that came by a replacement that has since been withdrawn" {
+  with_server(() => {
+    shop = open_shop()
+    id = start_pair_with(shop, "A3", ["A > A2; B > B2", "A2 > A3"])
+    _ = (shop.engineer.post("/replacements/2/withdraw", ""), shop.change_stock("A", 1))
+    expect shop.plan(id) == ["1x(A3!)", "1x(B2)"]
+    _ = shop.take_back(id, [(1, "A3", 1)])
+    expect shop.plan(id) == ["1x(A)", "1x(B)"] and shop.ship(id, [(2, "B", 1)]).status() == 201
+  })
+}
+
+test "a part still counts as sent while one of it is kept" {
+  with_server(() => {
+    shop = open_shop()
+    stock_pair(shop)
+    id = shop.order([("A", 2), ("B", 1)])
+    _ = (shop.change_stock("A", 1), shop.replace("A > A2; B > B2"), shop.change_stock("B", 1))
+    _ = (shop.ship(id, [(1, "A", 2)]), shop.change_stock("B", -1))
+    _ = shop.take_back(id, [(1, "A", 1)])
+    expect shop.plan(id) == ["1x(A!) 1x(A)", "1x(B?)"]
+  })
+}
+
+test "a return gives an order first call on the rest of its old set, and another takes that away" {
+  with_server(() => {
+    shop = open_shop()
+    stock_last_pair(shop)
+    shop.add_part("C", 1)
+    (earlier, id) = (shop.order([("C", 1)], serial: 200), shop.order([("A", 1), ("B", 1)]))
+    _ = (shop.ship(id, [(1, "A", 1), (2, "B", 1)]), shop.add_lines(earlier, [("B", 1)]))
+    _ = shop.take_back(id, [(2, "B", 1)])
+    expect shop.plan(id) == partway_pair and shop.plan(earlier)[1] == "1x(B?)"
+
+    _ = shop.take_back(id, [(1, "A", 1)])
+    expect shop.plan(id) == changed_over and shop.plan(earlier)[1] == "1x(B)"
+  })
+}
+
+test "an old part that comes back after a change-over is held until the rest of its set does" {
+  with_server(() => {
+    shop = open_shop()
+    (first, second) = two_orders_of_a_pair(shop)
+    _ = (shop.ship(first, [(1, "A", 1), (2, "B", 1)]), shop.ship(second, [(1, "A2", 1)]))
+    _ = shop.take_back(first, [(2, "B", 1)])
+    expect shop.plan(first) == ["1x(A!)", "1x(B?)[would_mix]"]
+    expect shop.plan(second) == ["1x(A2!)", "1x(B2)"]
+
+    _ = shop.take_back(first, [(1, "A", 1)])
+    expect shop.plan(first) == changed_over
+  })
+}
+
+test "a return that races with a shipment can't start a machine on a set that it leaves partway" {
+  shipping = each(0, 1)
+  with_server(() => {
+    shop = open_shop()
+    (first, second) = two_orders_of_a_pair(shop)
+    _ = shop.ship(first, [(1, "A", 1), (2, "B", 1)])
+    replies = tasks.map_index(2, i => if i == shipping {
+      shop.ship(second, [(1, "A2", 1)])
+    } else {
+      shop.take_back(first, [(2, "B", 1)])
+    })
+
+    expect replies[1 - shipping].status() == 201
+    if replies[shipping].status() == 201 {
+      expect shop.plan(first) == ["1x(A!)", "1x(B?)[would_mix]"]
+    } else {
+      expect replies[shipping].text_at("code") == "not_ready"
+      expect shop.plan(first) == partway_pair and shop.plan(second) == held_pair
+    }
+  })
+}
+
 // ## Everything together
 
 // The bench plans every line afresh at each step, so a stored plan that differs wasn't renewed.
