@@ -239,5 +239,23 @@ pub Migrations is db.Schema {
         create index returned_by_order on return_piece (order_id, part, line_number)
         """,
     ),
+    // It's checked once for each line of a note, since a check for each piece is too slow.
+    db_rules.on_insert(
+      "returned_pieces_have_shipped",
+      "return_line",
+      """
+        not exists (
+          select 1 from (
+            select s.part, s.price, s.via, s.quantity from shipment_piece s
+            where s.order_id = new.order_id and s.line_number = new.line_number
+            union all select r.part, r.price, r.via, -r.quantity from return_piece r
+            where r.order_id = new.order_id and r.line_number = new.line_number) moved
+          group by moved.part, moved.price, moved.via having sum(moved.quantity) < 0)
+        """,
+    ),
+    db_rules.on_update("return_note_is_final", "return_note", "false"),
+    db_rules.on_update("returned_count_is_final", "return_line", "false"),
+    db_rules.on_update("returned_piece_is_final", "return_piece", "false"),
+    db_rules.on_delete("returned_piece_is_never_deleted", "return_piece", "false"),
   ]
 }

@@ -1304,6 +1304,52 @@ test "a canceled line stays canceled, whatever comes back" {
   })
 }
 
+test "two clerks at once can't take back the same piece" {
+  with_server(() => {
+    shop = open_shop()
+    id = ship_two_pumps(shop)
+    statuses = tasks.map_index(2, _ => shop.take_back(id, [(1, "SEAL", 3)]).status())
+    expect statuses.sorted() == [201, 409] and shop.stock("SEAL") == 8
+    expect shop.ann.get("/orders/{id}/returns").int_at("items.size") == 1
+  })
+}
+
+const no_steps = `{"steps":[]}`
+
+fn second_note(quantity: Int, price: Int, route: Str) -> sql.Statement {
+  """
+    with note as (insert into return_note (id, order_id, restock) values (2, 1, true)),
+      line as (insert into return_line values (2, 1, 1, 0))
+    insert into return_piece values (2, 1, 1, 0, 'A', {quantity}, {price}::bigint, {route}::text::jsonb)
+    """
+}
+
+test "the database refuses to take back what hasn't shipped, or to change a return note" {
+  with_server(() => {
+    shop = open_shop()
+    shop.add_part("A", 10, stock: 2)
+    id = shop.order([("A", 2)])
+    _ = (shop.ship(id, [(1, "A", 2)]), shop.take_back(id, [(1, "A", 1)]))
+    statements: List<sql.Statement> = [
+      second_note(quantity: 2, price: 10, route: no_steps),
+      second_note(quantity: 1, price: 11, route: no_steps),
+      second_note(quantity: 1, price: 10, route: "[]"),
+      "update return_note set restock = false",
+      "update return_line set filled = 0",
+      "update return_piece set price = 9",
+      "delete from return_piece",
+    ]
+
+    with db.Pool = db.new_pool(), Db = test_db.of_scene() {
+      for statement in statements {
+        expect db.execute(statement) fails error.Error { status: 500, .. }
+      }
+
+      expect db.execute(second_note(quantity: 1, price: 10, route: no_steps)) == 1
+    }
+  })
+}
+
 // ## Returns and sets
 
 const changed_over: List<Text> = ["1x(A2)", "1x(B2)"]
