@@ -83,6 +83,8 @@ None.
 - Anything that a line has shipped and not yet returned may come back, however long ago, even if the
   line is filled or canceled. It's credited at the price that it shipped at. The limit on a customer's
   open lines never refuses a return. Return notes and packing lists never change.
+- An order's return notes are listed whole, oldest first. A page ends early, with a `next`, once its notes
+  have 20,000 entries in their `pieces`.
 - A return goes through a line's units, unfilled before filled, and among each the last listed first.
   First, each unit gives back all of its shipped pieces, if they're all among those still to be placed.
   Then the remaining pieces come off units in that same order. If one unit has shipped a part at two

@@ -63,6 +63,7 @@ fn take_back(warehouse: Warehouse, edit tx: Tx, id: Int, new: NewReturn) -> Crea
     )
   )
   for line in lines { save_line(edit tx, warehouse, note, line) }
+  if new.restock { restock(edit tx, lines) }
 
   backlog.replan(edit tx, lines.map(line => copy line.ordered.part))
   Created(show_note(warehouse.viewer(), edit tx, note.id))
@@ -100,10 +101,6 @@ fn save_line(edit tx: Tx, warehouse: Warehouse, note: NoteRow, line: ReturnedLin
 
   var rows = List<PieceRow>()
   for position, piece in line.pieces {
-    if note.restock {
-      tx.must_change("update part set stock = stock + {piece.quantity} where number = {piece.part}")
-    }
-
     rows.push(PieceRow {
       return_id: note.id,
       order_id: note.order_id,
@@ -117,6 +114,18 @@ fn save_line(edit tx: Tx, warehouse: Warehouse, note: NoteRow, line: ReturnedLin
   }
 
   _ = tx.insert_all(warehouse.return_pieces(), rows)
+}
+
+// Each part is updated once, since 200 lines may have it.
+fn restock(edit tx: Tx, lines: [ReturnedLine]) {
+  var counts = PartCounts()
+  for line in lines {
+    for piece in line.pieces { counts.get_or_insert(piece.part, 0) += piece.quantity }
+  }
+
+  for part, count in counts {
+    tx.must_change("update part set stock = stock + {count} where number = {part}")
+  }
 }
 
 // ## Return notes
@@ -155,10 +164,28 @@ data ReturnedRow is Row {
   filled: Int,
 }
 
+// One note may have as many entries as the largest packing list, and 100 of those wouldn't fit in a
+// reply. So a page ends early once it has this many.
+const entries_per_page = 20_000
+
 fn list_notes(viewer: Viewer, edit tx: Tx, id: Int, paging: owned.Wanted<100>) -> Page<ReturnNote> {
   order = error.found(tx.find<Heading>(viewer.orders(), id))
-  page = tx.page<NoteRow>(viewer.return_notes().where("order_id = {id}"), "id", paging.page())
-  Page { items: page.items.map(note => load_note(viewer, edit tx, order, note)), next: page.next }
+  rows = viewer.return_notes().where("order_id = {id}")
+  page = tx.page<NoteRow>(rows, "id", paging.page())
+
+  var items = List<ReturnNote>(), entry_count = 0
+  for stored in page.items {
+    if entry_count >= entries_per_page {
+      shorter = db.PageRequest { ..paging.page(), limit: items.size }
+      return Page { items, next: tx.page<NoteRow>(rows, "id", shorter).next }
+    }
+
+    note = load_note(viewer, edit tx, order, stored)
+    entry_count += note.lines.sum(line => line.pieces.size)
+    items.push(note)
+  }
+
+  Page { items, next: page.next }
 }
 
 fn show_note(viewer: Viewer, edit tx: Tx, id: Int) -> ReturnNote {
