@@ -12,10 +12,11 @@ pub data Diary {
   prices: Map<Text, ListPrice> = Map(),
   ordered: Map<Int, List<Ordered>> = Map(),
   approved: Map<(Int, Int), Money> = Map(),
+  // The packing lists, less the return notes.
   shipped: List<Shipped> = [],
   // The way to each piece that was planned for a unit, when one of its pieces may have shipped.
   committed: Map<(Int, Int), List<List<Step>>> = Map(),
-  // What the packing lists have counted as filled.
+  // What the packing lists and return notes have counted as filled.
   filled: Map<(Int, Int), Int> = Map(),
   // Where first call can go in a circle, an order may be planned with new parts beside old stock.
   may_circle: Bool = false,
@@ -23,6 +24,23 @@ pub data Diary {
 
 // A piece from a packing list.
 pub data Shipped { order_id: Int, serial: Int, line: Int, piece: Piece }
+
+// A piece on a return note has to be one that the line shipped, at that price and by that way.
+pub fn Diary.note_returned(edit self, order_id: Int, line: Int, piece: Piece) {
+  for _ in 0..piece.quantity {
+    at = @shipped.find_where(sent => {
+      sent.order_id == order_id and sent.line == line and kind_of(sent.piece) == kind_of(piece)
+    }) else panic("it has shipped, and hasn't come back")
+
+    if @shipped[at].piece.quantity > 1 {
+      @shipped[at].piece.quantity -= 1
+    } else {
+      _ = @shipped.remove(at)
+    }
+  }
+}
+
+fn kind_of(piece: Piece) -> Piece { Piece { ..piece, quantity: 1 } }
 
 // `orders` are oldest first.
 pub fn Diary.audit(self, orders: [OrderView]) {
@@ -155,11 +173,22 @@ fn Diary.audit_line(self, order_id: Int, serial: Int, line: LineView) {
     .map(sent => sent.piece)
   expect line.filled == (@filled.get((order_id, line.number)) else 0)
   expect line.filled <= @covered(ordered.part, packed, 0).0
-  expect packed.sum(piece => piece.quantity)
-    == line.supply.sum(batch => batch.units * batch.shipped.sum(piece => piece.quantity))
+
+  var unshown = Map<Piece, Int>()
+  for piece in packed { unshown.get_or_insert(kind_of(piece), 0) += piece.quantity }
+  for batch in line.supply {
+    for piece in batch.shipped {
+      unshown.get_or_insert(kind_of(piece), 0) -= batch.units * piece.quantity
+    }
+  }
+
+  expect unshown.all((_, count) => count == 0)
   expect line.filled
     == line.supply.sum(batch => batch.units * @covered(ordered.part, batch.shipped, 0).0)
-  if line.status == :canceled { return }
+  if line.status == :canceled {
+    expect line.supply.all(batch => batch.ready.is_empty() and batch.waiting.is_empty())
+    return
+  }
 
   expect line.supply.sum(batch => batch.units) == ordered.quantity
   fitting = @on_machine(serial).map(each => each.id)

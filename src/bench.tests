@@ -9,6 +9,7 @@ import ./order_view { Heading, OrderView, Pick }
 import ./planner
 import ./progress { Address, Progress }
 import ./queue { Queue }
+import ./returns { ReturnedLine }
 import ./samples
 import ./service { Service }
 import ./shipments { PackedLine }
@@ -17,10 +18,10 @@ import ./withdrawals { Records }
 
 data Stored { to: Address, lines: List<Line> = [] }
 
-// `depot` has all of the stock, and `sent` knows of no order that's partway.
+// `depot` has all of the stock. What has been sent is read from the lines, where the server goes by
+// its packing lists and return notes.
 pub type Bench {
   depot: Depot = Depot { catalog: Catalog([]), listings: Map() },
-  sent: Progress = Progress(),
   orders: List<Stored> = [],
   last_replacement: Int = 0,
 }
@@ -31,8 +32,9 @@ fn open_lines(order: Stored) -> List<Line> { order.lines.filter(line => line.is_
 
 // It does what backlog.replan does, for all families at once.
 fn Bench.replan(edit self) {
-  var progress = copy @sent
+  var progress = Progress()
   for order in @orders {
+    for part in sent_parts(order) { progress.note_sent(order.to, part) }
     progress.note_started(order.to.serial, @sets_started_by(order))
   }
 
@@ -72,10 +74,7 @@ fn Bench.ship_line(edit self, id: Int, number: Int, picks: [Pick]) -> PackedLine
   var shipping = copy @orders[id].lines[number - 1]
   filled_before = shipping.filled()
   pieces = shipments.ship_picks(edit shipping, picks) catch _ { panic("it was ready") }
-  for pick in picks {
-    @depot.listings[pick.part].free -= pick.quantity
-    @sent.note_sent(@orders[id].to, pick.part)
-  }
+  for pick in picks { @depot.listings[pick.part].free -= pick.quantity }
 
   @orders[id].lines[number - 1] = shipping
   filled = shipping.filled()
@@ -186,6 +185,23 @@ pub Bench is Service {
     packed
   }
 
+  fn take_back(edit self, id: Int, picks: [Pick], restock: Bool) -> List<ReturnedLine>? {
+    var lines = copy @orders[id].lines, returned = List<ReturnedLine>()
+    for number, on_line in picks.group_by(pick => pick.line) {
+      returned.push(returns.take_back_picks(edit lines[number - 1], on_line) catch _ {
+        return none
+      })
+    }
+
+    @orders[id].lines = lines
+    if restock {
+      for pick in picks { @depot.listings[pick.part].free += pick.quantity }
+    }
+
+    @replan()
+    returned
+  }
+
   fn view(self, id: Int) -> OrderView {
     order = @orders[id]
     heading = Heading {
@@ -240,4 +256,26 @@ test "no old part goes to the wrong order when first call goes in a circle" (see
 
 test "the rules hold in a history where a withdrawn unit waits for an old part" {
   _ = history.play(Bench(), 188_978_561_027, steps: 60)
+}
+
+// ## With returns
+
+test "the rules hold in random histories with returns" (seed: u64) {
+  _ = history.play(Bench(), seed, steps: 60, has_returns: true)
+}
+
+test "the rules hold while pieces of a random backlog come back" (seed: u64) {
+  _ = history.play_backlog(Bench(), seed, steps: 40, has_returns: true)
+}
+
+test "the rules hold while pieces come back on catalogs that are drawn at random" (seed: u64) {
+  _ = history.play_any_catalog(Bench(), seed, steps: 40, has_returns: true)
+}
+
+test "the rules hold while pieces of corrected kits come back" (seed: u64) {
+  _ = history.play_corrections(Bench(), seed, steps: 40, has_returns: true)
+}
+
+test "the rules hold while scarce old parts come back" (seed: u64) {
+  _ = history.play_scarce_old_parts(Bench(), seed, steps: 40, has_returns: true)
 }

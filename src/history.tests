@@ -32,13 +32,14 @@ pub type Seen = List<List<LineView>>
 type History<S: Service> {
   service: S,
   rng: Rng,
+  has_returns: Bool,
   diary: Diary = Diary {},
   orders: List<OrderView> = [],
   seen: Seen = [],
 }
 
-fn start<S: Service>(take service: S, seed: u64) -> History<S> {
-  var history = History { service, rng: random.new(seed) }
+fn start<S: Service>(take service: S, seed: u64, has_returns: Bool = false) -> History<S> {
+  var history = History { service, rng: random.new(seed), has_returns }
   for part in parts {
     // Newer parts cost less, so that only some replacements need approval.
     price = if part.size == 1 { 40 } else { 15 }
@@ -50,8 +51,8 @@ fn start<S: Service>(take service: S, seed: u64) -> History<S> {
   history
 }
 
-pub fn play<S: Service>(take service: S, seed: u64, steps: Int) -> Seen {
-  var history = start(service, seed)
+pub fn play<S: Service>(take service: S, seed: u64, steps: Int, has_returns: Bool = false) -> Seen {
+  var history = start(service, seed, has_returns)
   for _ in 0..steps {
     history.take_step()
     history.look()
@@ -63,8 +64,13 @@ pub fn play<S: Service>(take service: S, seed: u64, steps: Int) -> Seen {
 
 // Starts with replacements and a backlog, and mostly works on that, so that several orders for one
 // machine are under way at once.
-pub fn play_backlog<S: Service>(take service: S, seed: u64, steps: Int) -> Seen {
-  var history = start(service, seed)
+pub fn play_backlog<S: Service>(
+  take service: S,
+  seed: u64,
+  steps: Int,
+  has_returns: Bool = false,
+) -> Seen {
+  var history = start(service, seed, has_returns)
   history.record(menu[history.rng.below(2)], SerialRange {})
   for _ in 0..3 { history.record_any() }
   for part in parts { history.change_stock(part, history.rng.below(4)) }
@@ -90,8 +96,13 @@ pub fn play_two_sets<S: Service>(take service: S, seed: u64, steps: Int) -> Seen
 
 // Starts with replacements that are drawn at random, and so has shapes that the menu lacks, such as
 // sets that share a new part. Most of the older parts are out of stock.
-pub fn play_any_catalog<S: Service>(take service: S, seed: u64, steps: Int) -> Seen {
-  var history = start(service, seed)
+pub fn play_any_catalog<S: Service>(
+  take service: S,
+  seed: u64,
+  steps: Int,
+  has_returns: Bool = false,
+) -> Seen {
+  var history = start(service, seed, has_returns)
   for _ in 0..2 + history.rng.below(6) {
     history.record(any_swaps(edit history.rng), SerialRange {})
   }
@@ -112,8 +123,13 @@ pub fn play_any_catalog<S: Service>(take service: S, seed: u64, steps: Int) -> S
 }
 
 // Starts kits on two machines, and keeps withdrawing their replacements and recording like ones.
-pub fn play_corrections<S: Service>(take service: S, seed: u64, steps: Int) -> Seen {
-  var history = start(service, seed)
+pub fn play_corrections<S: Service>(
+  take service: S,
+  seed: u64,
+  steps: Int,
+  has_returns: Bool = false,
+) -> Seen {
+  var history = start(service, seed, has_returns)
   for _ in 0..5 {
     history.record(menu[history.rng.below(menu.size)], SerialRange {})
   }
@@ -145,8 +161,13 @@ const kits_of_old_parts: [Str] = [
 ]
 
 // Later orders start on old sets, and then compete with earlier ones for stock that comes and goes.
-pub fn play_scarce_old_parts<S: Service>(take service: S, seed: u64, steps: Int) -> Seen {
-  var history = start(service, seed)
+pub fn play_scarce_old_parts<S: Service>(
+  take service: S,
+  seed: u64,
+  steps: Int,
+  has_returns: Bool = false,
+) -> Seen {
+  var history = start(service, seed, has_returns)
   for swaps in kits_of_old_parts[history.rng.below(kits_of_old_parts.size)].split('|') {
     history.record(swaps, SerialRange {})
   }
@@ -249,7 +270,16 @@ fn History.work_off(edit self, steps: Int) {
   @finish()
 }
 
+// Audits the orders. In a history with returns, it may then make one and audit them again.
 fn History.look(edit self) {
+  @audit()
+  if @has_returns and @rng.below(4) == 0 {
+    @take_back_any()
+    @audit()
+  }
+}
+
+fn History.audit(edit self) {
   @orders = @orders.map(order => @service.view(order.heading.value.id))
   @diary.audit(@orders)
   @seen.push(@orders.flat_map(order => copy order.lines))
@@ -445,6 +475,44 @@ fn History.ship(edit self, id: Int, picks: [Pick]) {
   }
 }
 
+// Now and then it asks for one more than the line has kept, which has to be refused.
+fn History.take_back_any(edit self) {
+  id = @rng.choice(@diary.shipped)?.order_id else return
+  var kept = Map<(Int, Text), Int>()
+  for sent in @diary.shipped.filter(sent => sent.order_id == id) {
+    kept.get_or_insert((sent.line, sent.piece.part), 0) += sent.piece.quantity
+  }
+
+  // It's sorted, since the server and the bench list a shipment's lines in different orders.
+  all = kept.keys().sorted().map(key => Pick { line: key.0, part: key.1, quantity: kept[key] })
+  picks = if @rng.below(6) == 0 { copy all } else { any_picks(edit @rng, all) }
+  restock = @rng.below(2) == 0
+  if @rng.below(8) == 0 {
+    too_many = picks + all.filter(pick => pick.line == picks[0].line and pick.part == picks[0].part)
+    expect @service.take_back(id, too_many, restock) is none
+    return
+  }
+
+  lines = @service.take_back(id, picks, restock) else panic("they have all shipped")
+  var unlisted = Map<(Int, Text), Int>()
+  for pick in picks {
+    unlisted.get_or_insert((pick.line, pick.part), 0) += pick.quantity
+  }
+
+  for line in lines {
+    expect line.ordered == @diary.ordered[id][line.number - 1]
+    expect line.filled <= @diary.filled[(id, line.number)]
+    @diary.filled[(id, line.number)] = line.filled
+    for piece in line.pieces {
+      @diary.note_returned(id, line.number, piece)
+      unlisted[(line.number, piece.part)] -= piece.quantity
+      if restock { @diary.stock[piece.part] += piece.quantity }
+    }
+  }
+
+  expect unlisted.all((_, count) => count == 0)
+}
+
 // With enough stock and every price approved, all that's left is what can never ship.
 fn History.finish(edit self) {
   for part in parts { @change_stock(part, 10_000) }
@@ -452,7 +520,7 @@ fn History.finish(edit self) {
 
   // A partway order that can't finish puts off another's approval for good. The audit allows a
   // `partner_approval` only beside such a unit of the same set, since no other price is left.
-  @look()
+  @audit()
   for batch in @orders.flat_map(audit.batches) {
     expect batch.waiting.is_empty()
       or batch.hold is some(:withdrawn | :would_mix | :partner_approval)

@@ -1507,6 +1507,26 @@ test "the rules hold while a random backlog competes for old parts" (seed: u64) 
   })
 }
 
+test "the rules hold while pieces of a random backlog come back" (seed: u64) {
+  set_time_limit(120s)
+  with_server(() => {
+    expect history.play_backlog(Server { shop: open_shop() }, seed, steps: 30, has_returns: true)
+      == history.play_backlog(Bench(), seed, steps: 30, has_returns: true)
+  })
+}
+
+test "the rules hold while pieces of corrected kits come back" (seed: u64) {
+  set_time_limit(120s)
+  with_server(() => {
+    expect history.play_corrections(
+      Server { shop: open_shop() },
+      seed,
+      steps: 30,
+      has_returns: true,
+    ) == history.play_corrections(Bench(), seed, steps: 30, has_returns: true)
+  })
+}
+
 // A customer with a machine, an open order, a packing list and a return note, and staff who can
 // serve them.
 fn set_up_customer(name: Str) -> Customer {

@@ -3,6 +3,7 @@ import json
 import ./catalog { Money, SerialRange }
 import ./line { Verdict }
 import ./order_view { OrderView, Pick }
+import ./returns { ReturnNote, ReturnedLine }
 import ./scene { Shop }
 import ./shipments { PackedLine, PackingList }
 
@@ -19,6 +20,7 @@ pub trait Service {
   cancel(edit self, id: Int, number: Int)
   decide(edit self, id: Int, number: Int, verdict: Verdict, price: Money)
   ship(edit self, id: Int, picks: [Pick]) -> List<PackedLine>
+  take_back(edit self, id: Int, picks: [Pick], restock: Bool) -> List<ReturnedLine>?
   view(self, id: Int) -> OrderView
 }
 
@@ -71,6 +73,20 @@ pub Server is Service {
     list = json.try_decode<PackingList>(reply.body) else panic("it was ready")
     expect list.order == @view(id).heading.value
     list.lines
+  }
+
+  fn take_back(edit self, id: Int, picks: [Pick], restock: Bool) -> List<ReturnedLine>? {
+    reply = @shop.take_back(
+      id,
+      picks.map(pick => (pick.line, pick.part[..], Int(pick.quantity))),
+      restock,
+    )
+    if not is_accepted(reply.status(), 201) { return none }
+    note = json.try_decode<ReturnNote>(reply.body) else panic("it's a note")
+    cost = note.lines.sum(line => line.pieces.sum(piece => Money(piece.price) * piece.quantity))
+    expect note.credit.text() == cost.text() and note.restock == restock
+    expect note.order == @view(id).heading.value
+    note.lines
   }
 
   fn view(self, id: Int) -> OrderView { @shop.view(id) }
