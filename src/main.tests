@@ -1304,6 +1304,47 @@ test "a canceled line stays canceled, whatever comes back" {
   })
 }
 
+test "a returned piece may have a stand-in or be replaced, and is credited as it last shipped" {
+  with_server(() => {
+    shop = open_shop()
+    id = ship_two_pumps(shop)
+    _ = (shop.set_price("SEAL", 9), shop.replace(pump_kit, corrects: 1))
+    expect shop.take_back(id, [(1, "SEAL", 2)]).int_at("lines.0.pieces.0.via.0.replacement") == 1
+    expect shop.ship(id, [(1, "SEAL", 1)]).int_at("lines.0.pieces.0.via.0.replacement") == 2
+    note = shop.take_back(id, [(1, "SEAL", 1)], restock: false)
+    expect note.int_at("lines.0.pieces.0.via.0.replacement") == 2
+    expect note.json_at("credit") == "5.00"
+
+    shop.add_part("SEAL-2", 6, stock: 9)
+    _ = (shop.replace("SEAL > SEAL-2"), shop.change_stock("SEAL", -6))
+    expect shop.plan(id) == ["1x(PUMP-2!, 2 SEAL!) 1x(PUMP-2!, 2 SEAL-2?)[approval]"]
+    expect shop.view(id).lines[0].asked_price == 102
+  })
+}
+
+test "a line that opens again keeps its approved and declined prices, and its place in the queue" {
+  with_server(() => {
+    shop = open_shop()
+    for (part, price, stock) in [("V", 100, 0), ("V2", 120, 1)] {
+      shop.add_part(part, price, stock)
+    }
+
+    _ = shop.replace("V > V2")
+    id = shop.order([("V", 1)])
+    _ = (decide(shop.sales, id, "approve", 120), shop.set_price("V2", 150))
+    _ = (decide(shop.sales, id, "decline", 150), shop.set_price("V2", 120))
+    expect shop.ship(id, [(1, "V2", 1)]).int_at("lines.0.filled") == 1
+    later = shop.order([("V2", 1)])
+
+    _ = shop.take_back(id, [(1, "V2", 1)])
+    expect shop.plan(id) == ["1x(V2)"] and shop.plan(later) == ["1x(V2?)"]
+    expect shop.ann.get("/orders?having=ready_pieces").int_at("items.0.id") == id
+    _ = shop.set_price("V2", 150)
+    expect shop.plan(id) == ["1x(V?)"] and shop.view(id).lines[0].asked_price is none
+    expect shop.ann.post("/orders/{id}/lines/1/cancel", "").status() == 200
+  })
+}
+
 test "two clerks at once can't take back the same piece" {
   with_server(() => {
     shop = open_shop()
