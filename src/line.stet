@@ -52,6 +52,15 @@ pub spec fn amount(pieces: [Piece], part: Str) -> Int {
   pieces.sum(piece => if piece.part == part { piece.quantity } else { 0 })
 }
 
+// Counts only the pieces of that part that have the same price, and came by the same way.
+pub spec fn amount_like(pieces: [Piece], like: Piece) -> Int {
+  pieces.sum(piece => if is_like(piece, like) { piece.quantity } else { 0 })
+}
+
+spec fn is_like(ours: Piece, theirs: Piece) -> Bool {
+  ours.part == theirs.part and ours.price == theirs.price and ours.via == theirs.via
+}
+
 pub fn count_of(pieces: [Piece], part: Str) -> Int {
   claim result == amount(pieces, part)
 
@@ -128,7 +137,7 @@ pub data Line {
 
 // Something to count over a line's units. None depends on a plan. The units that are `unlike` a
 // part are those whose shipped and owed pieces don't weigh as much as one of it.
-pub type Fact = units | filled | shipped(Text) | unlike(Text, Weights)
+pub type Fact = units | filled | shipped(Text) | shipped_like(Piece) | unlike(Text, Weights)
 
 pub spec fn per_unit(shipped: [Piece], owed: [Piece], fact: Fact) -> Int {
   opaque
@@ -136,6 +145,7 @@ pub spec fn per_unit(shipped: [Piece], owed: [Piece], fact: Fact) -> Int {
     :units => 1
     :filled => if owed.is_empty() { 1 } else { 0 }
     :shipped(part) => amount(shipped, part)
+    :shipped_like(piece) => amount_like(shipped, piece)
     :unlike(part, weights) => if weight(shipped, weights) + weight(owed, weights)
         == weight_of(part, weights) {
       0
@@ -201,12 +211,16 @@ pub fn Line.waits_for_any(self, parts: Set<Text>) -> Bool {
 // started to ship come first, so that they're the first to get stock.
 pub fn Line.unplanned_batches(self) -> List<Batch> {
   claim every fact: Fact { tally(result, fact) == tally(@batches, fact) }
-  claim every batch in result { batch.is_unplanned() }
+  claim every batch in result { batch.is_unplanned() and has_facts_of_one(batch, @batches) }
 
   var units = UnitCounts()
   for at, batch in @batches {
     invariant every fact: Fact {
       tally_counts(units.entry_list(), fact) == tally(@batches[..at], fact)
+    }
+
+    invariant every facts, _ in units {
+      any each in @batches { facts.0 == each.shipped and facts.1 == each.owed }
     }
 
     count_units(edit units, batch)
@@ -215,6 +229,10 @@ pub fn Line.unplanned_batches(self) -> List<Batch> {
   var batches = units.map((facts, count) => Batch { units: count, shipped: facts.0, owed: facts.1 })
   batches.sort_by(batch => batch.shipped.is_empty())
   batches
+}
+
+spec fn has_facts_of_one(batch: Batch, others: [Batch]) -> Bool {
+  any other in others { batch.shipped == other.shipped and batch.owed == other.owed }
 }
 
 // How many units have each pair of shipped and owed pieces.
@@ -229,6 +247,10 @@ fn count_units(edit counts: UnitCounts, batch: Batch) {
     tally_counts(counts.entry_list(), fact)
       == tally_counts((old counts).entry_list(), fact)
         + batch.units * per_unit(batch.shipped, batch.owed, fact)
+  }
+
+  claim every facts, _ in counts {
+    (old counts).has(facts) or (facts.0 == batch.shipped and facts.1 == batch.owed)
   }
 
   facts = (batch.shipped, batch.owed)
@@ -260,6 +282,14 @@ pub fn Line.cancel(edit self) {
   claim @ordered == old @ordered and tally(@batches, :filled) <= tally(old @batches, :filled)
   claim every part: Text {
     tally(@batches, :shipped(part)) == tally(old @batches, :shipped(part))
+  }
+
+  claim every like: Piece {
+    tally(@batches, :shipped_like(like)) == tally(old @batches, :shipped_like(like))
+  }
+
+  claim every batch in @batches {
+    batch.is_unplanned() and has_facts_of_one(batch, old @batches)
   }
 
   @batches = @unplanned_batches().filter(batch => not batch.shipped.is_empty())
@@ -416,6 +446,7 @@ pub fn Line.ship(edit self, part: Str, quantity: Count) -> List<Piece> {
     }
   }
 
+  claim if succeeds { has_recorded(@batches, old @batches, result) }
   claim every weights: Weights {
     if is_whole(old self, weights) { is_whole(self, weights) }
   }
@@ -431,12 +462,21 @@ pub fn Line.ship(edit self, part: Str, quantity: Count) -> List<Piece> {
           == tally(old @batches, :shipped(other)) + amount(sent, other)
     }
 
+    invariant has_recorded(@batches, old @batches, sent)
+
     pieces = @ship_from_first_batch(part, left)
     left -= count_of(pieces, part)
     sent = joined(sent + pieces)
   }
 
   sent
+}
+
+// The batches show just these pieces more as shipped, at their prices and by their ways.
+spec fn has_recorded(now: [Batch], before: [Batch], sent: [Piece]) -> Bool {
+  every like: Piece {
+    tally(now, :shipped_like(like)) == tally(before, :shipped_like(like)) + amount_like(sent, like)
+  }
 }
 
 // Ships up to `most`, in equal shares, for units of the first batch that has the part ready.
@@ -449,6 +489,7 @@ fn Line.ship_from_first_batch(edit self, part: Str, most: Count) -> List<Piece> 
         == tally(old @batches, :shipped(other)) + amount(result, other)
   }
 
+  claim has_recorded(@batches, old @batches, result)
   claim tally(@batches, :units) == tally(old @batches, :units)
   claim every weights: Weights {
     if is_whole(old self, weights) { is_whole(self, weights) }
@@ -458,15 +499,27 @@ fn Line.ship_from_first_batch(edit self, part: Str, most: Count) -> List<Piece> 
   share = min(count_of(@batches[at].ready, part), most)
   units = min(@batches[at].units, most / share)
   @split_batch(at, units)
-  multiplied(@batches[at].ship(part, share), units)
+  spec before = @batches
+  sent = @batches[at].ship(part, share)
+  prove every other: Text {
+    tally(@batches, :shipped(other)) == tally(before, :shipped(other)) + amount(sent, other) * units
+  }
+
+  multiplied(sent, units)
 }
 
 fn multiplied(pieces: [Piece], times: Count) -> List<Piece> {
   claim every part: Text { amount(result, part) == amount(pieces, part) * times }
+  claim every like: Piece {
+    amount_like(result, like) == amount_like(pieces, like) * times
+  }
 
   var scaled = List<Piece>()
   for at, piece in pieces {
     invariant every part: Text { amount(scaled, part) == amount(pieces[..at], part) * times }
+    invariant every like: Piece {
+      amount_like(scaled, like) == amount_like(pieces[..at], like) * times
+    }
 
     scaled.push(Piece { ..piece, quantity: piece.quantity * times })
   }
@@ -489,6 +542,14 @@ fn Line.split_batch(edit self, at: Size, units: Count) {
   claim at < @batches.size and @batches[at] == (Batch { ..(old @batches)[at], units })
   claim every batch in @batches {
     any before in old @batches { batch == (Batch { ..before, units: batch.units }) }
+  }
+
+  spec rest = (old @batches)[at].units - units
+  claim @batches[..at] == (old @batches)[..at]
+  claim if rest > 0 {
+    @batches.size == (old @batches).size + 1
+      and @batches[at + 1] == (Batch { ..(old @batches)[at], units: rest })
+      and @batches[at + 2..] == (old @batches)[at + 1..]
   }
 
   others = Count.of(@batches[at].units - units) else return
@@ -514,6 +575,10 @@ fn Batch.ship(edit self, part: Str, quantity: Count) -> List<Piece> {
     every whole: Text {
       if is_one_of(old self, whole, weights) { is_one_of(self, whole, weights) }
     }
+  }
+
+  claim every like: Piece {
+    amount_like(@shipped, like) == amount_like(old @shipped, like) + amount_like(result, like)
   }
 
   claim if @is_filled() { @ready.is_empty() and @waiting.is_empty() }
@@ -576,6 +641,7 @@ pub spec fn come_from(pieces: [Piece], originals: [Piece]) -> Bool {
 pub fn joined(pieces: [Piece]) -> List<Piece> {
   claim come_from(result, pieces) and cost_in_cents(result) == cost_in_cents(pieces)
   claim every part: Text { amount(result, part) == amount(pieces, part) }
+  claim every like: Piece { amount_like(result, like) == amount_like(pieces, like) }
   claim every weights: Weights { weight(result, weights) == weight(pieces, weights) }
   claim result.is_empty() == pieces.is_empty()
 
@@ -593,6 +659,10 @@ fn add_piece(edit pieces: List<Piece>, piece: Piece) {
   claim every weights: Weights {
     weight(pieces, weights)
       == weight(old pieces, weights) + piece.quantity * weight_of(piece.part, weights)
+  }
+
+  claim every like: Piece {
+    amount_like(pieces, like) == amount_like(old pieces, like) + amount_like([piece], like)
   }
 
   claim cost_in_cents(pieces) == cost_in_cents(old pieces) + piece.price.units * piece.quantity

@@ -44,6 +44,10 @@ fn take_back(warehouse: Warehouse, edit tx: Tx, id: Int, new: NewReturn) -> Crea
 
   var lines = List<ReturnedLine>()
   for number, picks in new.pieces.group_by(pick => pick.line) {
+    invariant every Line.take_back(line, _) returned _ {
+      any each in lines { each.ordered.part == line.ordered.part }
+    }
+
     before = stored.first_where(line => line.number == number)
       else fail error.bad_request("The order has no line {number}.", code: "unknown_line")
     var after = before.line()
