@@ -12,7 +12,7 @@ None.
 4. Nothing ships at a higher price than I ordered it for, unless a sales engineer approved that price.
 5. My order always shows what I ordered, and each piece on a packing list says which line it answers.
 6. No piece is promised or shipped twice.
-7. Other customers can't see or change my machines, orders or packing lists.
+7. Other customers can't see or change my machines, orders, packing lists or return notes.
 8. While one of my orders is partway through an old set, none of my orders starts that machine on the
    new one.
 9. A unit that isn't held never waits for a part that's in stock, unless all of that stock is ready for

@@ -3,7 +3,8 @@
 An HTTP order service for a machine builder's spare parts, on Postgres. When a part is replaced by a
 newer part or a kit, it rewrites the waiting lines and keeps the original order beside them. It uses
 old stock first, holds any higher price for a sales engineer, and writes packing lists that trace each
-piece back to what was ordered. NOTES.md has the rules, and the choices made where SPEC.md is silent.
+piece back to what was ordered. A piece that comes back is credited, and owed again. NOTES.md has the
+rules, and the choices made where SPEC.md is silent.
 
 ## Running it
 Postgres 14 or later has to be installed. This builds the service, and serves it on a development
@@ -49,12 +50,16 @@ api $sales /orders/1/lines/1/decision '{"verdict":"approve","unit_price":120}'
 # The first packing list says "filled":0, and the second "filled":1.
 api $warehouse /orders/1/shipments '{"pieces":[{"line":1,"part":"PUMP-2","quantity":1}]}'
 api $warehouse /orders/1/shipments '{"pieces":[{"line":1,"part":"SEAL","quantity":2}]}'
+
+# A seal arrives broken. The note says "credit":5.00 and "filled":0, and the order has a seal ready again.
+api $warehouse /orders/1/returns '{"restock":false,"pieces":[{"line":1,"part":"SEAL","quantity":1}]}'
+api $customer /orders/1
 ```
 
 ## Routes
 Every route below takes a bearer token. A write may have an `Idempotency-Key`, and a list takes `after`
-and `limit`. A customer reaches only their own machines, orders and packing lists. `GET /healthz` needs
-no token, and doesn't ask the database.
+and `limit`. A customer reaches only their own machines, orders, packing lists and return notes.
+`GET /healthz` needs no token, and doesn't ask the database.
 
 | Route | Role | Body or query |
 |-|-|-|
@@ -71,10 +76,12 @@ no token, and doesn't ask the database.
 | `GET /approvals` | sales | |
 | `POST /orders/:id/lines/:number/decision` | sales | `verdict` (`approve` or `decline`), `unit_price` |
 | `POST /orders/:id/shipments` | warehouse | `pieces`: any of the order's `ready` list |
+| `POST /orders/:id/returns` | warehouse | `pieces`, in a shipment's form, and `restock` |
 | `GET /parts`, `/parts/:number`, `/machines` | any | |
 | `GET /replacements` | any | `part` |
 | `GET /orders`, `/orders/:id` | any | `having` (`open_lines` or `ready_pieces`) |
 | `GET /orders/:id/shipments`, `/shipments/:id` | any | |
+| `GET /orders/:id/returns`, `/returns/:id` | any | |
 
 A replacement with several `swaps` says that those parts must be changed together. Mark a successor
 `is_common` if it goes with old and new parts alike, as a standard bolt does. Without `serials`, a
@@ -94,13 +101,19 @@ change over. A group that can't ship has a `hold`:
 |-|-|-|
 | `approval` | It costs more than was ordered or approved | Sales decides |
 | `partner_approval` | A part that it's changed with waits for approval | Sales decides on that line, once it's asked |
-| `would_mix` | It would make a mix of old and new | Ship or cancel the old parts that the machine's other order still owes. Otherwise approve a declined price, or cancel and order again |
-| `withdrawn` | It has partly shipped, and still needs a withdrawn replacement that has no stand-in | An engineer records a stand-in. Otherwise cancel and order again |
+| `would_mix` | It would make a mix of old and new | Ship or cancel the old parts that the machine's other order still owes. Otherwise approve a declined price, return the parts that it would mix with, or cancel and order again |
+| `withdrawn` | It has partly shipped, and still needs a withdrawn replacement that has no stand-in | An engineer records a stand-in. Otherwise return all that the unit has shipped, so that it starts afresh, or cancel and order again |
 
 A held unit keeps no stock, so other lines may have its pieces ready until the hold ends. A line's
 `asked_price` is what its dearest unit would cost once it's approved. It's asked again if that cost
 rises, as when another line's hold begins or ends and less stock is left for this one. Rarely, the
 approval itself does that, if two sets on one order both wait for approval and need the same scarce part.
+
+A line may return anything that it has shipped and not yet returned, and more gets 409 `not_shipped`. With
+`restock`, the pieces go back into stock. The return note has each piece at the price and `via` that it
+shipped with, their `credit`, and each line's `filled` count afterward. A unit that keeps some pieces owes
+the others again at those prices, and one that keeps none starts afresh. So a filled line opens again, and
+a customer who wants nothing in exchange cancels it. NOTES.md says which units a return comes off.
 
 Stock goes to the oldest order first, but an order that's partway through an old set has *first call* on
 the rest of that set's old parts. Rarely, what it needs turns on what it has denied an earlier order, or
@@ -110,7 +123,8 @@ left. That stock still goes to any unit that waits for it and isn't held. NOTES.
 "Never a mix" has a limit, since the service can't know what's installed. It covers one order's
 shipments. It holds a machine's new parts while one of its orders has shipped an old part of the set and
 still owes one, and bars the old parts once the machine has been sent a new one. But old parts from an
-order that owes no more of them, even because a line was canceled, don't stop a later change-over.
+order that owes no more of them, even because a line was canceled, don't stop a later change-over. A
+returned piece counts as never sent.
 
 An order may have 200 lines of 10,000 units, and a customer 5,000 open lines. One part may have 100
 entries in its tree of successors, and become 100,000 pieces. Each change plans all the open lines of
@@ -119,7 +133,8 @@ sets on each order, and up to ten with a kit of 99. A common part relates every 
 that has shipped an old part of a set takes twice as long, and if earlier orders change what it needs, all
 the lines are planned again. A change that outruns the server's limits on time or memory fails, and saves
 nothing. The total backlog has no limit, and recording a kit of 99 parts for a part with 30,000 open lines
-ran out of time.
+ran out of time. Returning 200 lines of that kit took about five seconds. Shipping or returning a different
+number of units' worth of each of its parts, on 20 lines at once, ran out of memory.
 
 ## What's proved, and what isn't
 No proof sees what a SQL statement does. So each takes the rows that were loaded as given, and reading
@@ -159,9 +174,20 @@ price, quantity or shipped piece. That it's done before each plan, and that a un
   catalog of that moment. A unit's shipped and owed pieces make one ordered part, so one that counts as
   `filled` has shipped all of it. Canceling fills nothing, and forgets nothing that has shipped.
 - Only what's ready can ship, all of that can, and it's then no longer ready.
+- What it shows as shipped rises by just the pieces that shipping hands to the packing list, and falls by
+  just those that a return hands to its note, each at its price and `via`. Planning and canceling leave it
+  alone.
 - Its status is `filled` just when it isn't canceled and no unit is owed anything.
 - A decision has to name the price that's asked, or one that was declined. It moves the approved price
   only if it's an approval, and to the price that it names.
+
+**Proved of a return,** on each line. It's refused just when it asks for more of a part than the line shows
+as shipped, and the line is then unchanged. Otherwise it takes back just the quantities that were asked.
+A unit that counts as filled afterward was filled before, and has lost no piece. The ordered, approved and
+declined prices stay, and so does being canceled. A canceled line has nothing ready or waiting. Any other
+keeps its number of units, and each unit's shipped and owed pieces still make one ordered part. Adding up
+repeated entries, which units give pieces back, the prices at which they're owed again, the credit, the
+restocking, and that returned pieces count as never sent in a set, are only tested.
 
 **Proved of finding sets,** as long as no part has two replacements on the machine. Recording one is
 proved to keep that so, given that it replaces no part twice, which the route tests.
@@ -181,16 +207,17 @@ reaches every line that's affected, and that an upgrade does it too, is only tes
 
 **Checked at run time.** A line that isn't canceled is saved only if its units add up. The database refuses
 negative stock, an approved price with no recorded approval, changing or deleting an original line or a
-shipped piece, and changing a packing list's filled count.
+shipped piece, and changing a packing list's filled count. It refuses a return note that takes back more of
+a piece than its line shipped at that price and `via`, and changing or deleting a note's rows.
 
 **Only tested,** besides the above: that one approval is enough for a line; that a held unit's stock is
-shared as if it weren't there; each piece's `via` and price; packing lists; roles, and keeping customers
-apart; races and retries. A customer can still tell that there are other orders, from the gaps in ids and
-from stock that has gone to them.
+shared as if it weren't there; each piece's `via` and price; packing lists and return notes; roles, and
+keeping customers apart; races and retries. A customer can still tell that there are other orders, from the
+gaps in ids and from stock that has gone to them.
 
 Random histories are checked after each step by a separate audit of the rules. Thousands run on the
-planner alone, some with random catalogs. Fewer run on the server, whose stored plans have to match fresh
-ones. The audit doesn't ask for old stock first on a line that has a held unit or a declined price. Nor
+planner alone, some with random catalogs or returns. Fewer run on the server, whose stored plans have to
+match fresh ones. The audit doesn't ask for old stock first on a line that has a held unit or a declined price. Nor
 does it ask for a successor for a held unit, or on an order that has a declined price or has shipped an
 old part of a set. Only examples test those. In the histories that aim at first call going in a circle, it
 doesn't ask for old stock first at all.
