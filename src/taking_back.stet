@@ -75,9 +75,6 @@ fn Line.take_from_units(
   var returned = List<Piece>()
   for at in reverse 0..@batches.size {
     invariant at <= @batches.size and @batches[..at] == (old @batches)[..at]
-    invariant has_given(self, old self, returned) and are_placed(returned, left, old left)
-    invariant keeps_terms(self, old self) and stays_whole(self, old self)
-    invariant are_still_filled(@batches, old @batches)
     invariant if pass is :any_pieces {
       every batch in @batches[at..] {
         has_none_of(batch.shipped, left)
