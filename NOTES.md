@@ -1,7 +1,9 @@
 # Notes
 
 ## Open questions
-None.
+- Should a partly shipped kit leave its line's `supply` when it's given up? The ticket says that units do,
+  but that would hide pieces that have shipped, against rule 12. So it stays, with just those pieces, as it
+  does when a whole line is canceled.
 
 ## Rules that must always hold
 1. I'm only offered a replacement that fits my machine.
@@ -23,6 +25,8 @@ None.
     has no stand-in.
 12. No piece is credited or restocked more often than it shipped. What my line shows as shipped is just
     its packing lists less its return notes.
+13. My line's filled, canceled and still owed units always add up to the number that I ordered.
+14. Nothing more is ever shipped for a unit that I gave up, and no stock is kept for it.
 
 ## Other rules that a user would notice
 - A part has at most one replacement for any one machine, and replacements can't go in a circle, even
@@ -64,13 +68,22 @@ None.
 - An order is partway through an old set when it has shipped an old part of it, and still owes one on
   an open line, even as a piece of a kit that's only planned. The machine's other orders, earlier or
   later, then hold each unit with a new part of that set as `would_mix`. That ends when the old parts
-  have shipped or their lines are canceled, and any higher price is asked then.
+  have shipped or their units are canceled, and any higher price is asked then.
 - Ordering a set's new part by its own number changes the rest of that order over. A part that's
   ordered by its own number isn't checked for fit.
 - A kit may ship in parts. Its first piece commits that unit to the kit, and the pieces that are still
   owed can be replaced in their turn. A piece goes to the first listed unit that has it ready.
 - Lines can be added while an order has an open line, and take that order's place in the queue.
-  Canceling a line gives up all of its unfilled units, even one whose kit has partly shipped.
+- Canceling a line gives up all of its unfilled units, even one whose kit has partly shipped. With `units`,
+  it gives up that many of them, the last listed first. The others keep their place in the queue and the
+  line's prices, and only they count in a set, in being partway, and in the price that's asked.
+- A line whose remaining units are all filled is `filled`, and one with no unit left is `canceled`. On a
+  line that was canceled as a whole, every unit that isn't filled counts as `canceled`, so a return can
+  raise that count.
+- A partly shipped kit that's given up by `units` is listed last, so it's the first that a return comes off.
+  Its pieces count as sent until they come back, and are never owed again. It's listed until it keeps none.
+- A cancel's body is checked before its line. A `units` of null gets 400, and so does an unknown field, so
+  that a slip can't cancel the whole line.
 - A withdrawn replacement no longer binds its parts into a set. A unit that still owes pieces of it is
   held as `withdrawn`, unless or until it has a stand-in.
 - A stand-in is a replacement in force for the machine that replaces just the same parts as the withdrawn
@@ -89,11 +102,11 @@ None.
   First, each unit gives back all of its shipped pieces, if they're all among those still to be placed.
   Then the remaining pieces come off units in that same order. If one unit has shipped a part at two
   prices or by two ways, the piece that it lists first comes back first.
-- A unit that keeps some of its pieces stays committed to its kit. It owes the returned ones again at the
-  prices that they shipped at, like any other owed piece. One that keeps nothing starts afresh, and owes
-  the part that was ordered. The line keeps its ordered, approved and declined prices.
-- A return opens a filled line again, in its order's place in the queue. A canceled line stays canceled,
-  is owed nothing, and no longer lists a unit that keeps nothing.
+- Unless it was given up, a unit that keeps some of its pieces stays committed to its kit. It owes the
+  returned ones again at the prices that they shipped at, like any other owed piece. One that keeps nothing
+  starts afresh, and owes the part that was ordered. The line keeps its ordered, approved and declined prices.
+- A return that comes off a filled unit opens a filled line again, in its order's place in the queue. A
+  canceled line stays canceled, is owed nothing, and no longer lists a unit that keeps nothing.
 - A returned piece counts as never sent, whether it's restocked or not. So a return can end a machine's
   start on a new set, and can begin or end an order's being partway, with its first call. If an old part
   comes back after the machine has been sent a new one, it's held as `would_mix` for as long as its order
