@@ -185,6 +185,9 @@ fn Diary.audit_line(self, order_id: Int, serial: Int, line: LineView) {
   expect unshown.all((_, count) => count == 0)
   expect line.filled
     == line.supply.sum(batch => batch.units * @covered(ordered.part, batch.shipped, 0).0)
+
+  owed = line.supply.filter(batch => not (batch.ready + batch.waiting).is_empty())
+  expect line.filled + line.canceled + owed.sum(batch => batch.units) == ordered.quantity
   if line.status == :canceled {
     expect line.supply.all(batch => batch.ready.is_empty() and batch.waiting.is_empty())
     return

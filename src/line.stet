@@ -197,6 +197,11 @@ pub fn Line.filled(self) -> Int {
   @batches.sum(batch => if batch.is_filled() { batch.units } else { 0 })
 }
 
+// How many units have been given up. On a canceled line, that's all of those that aren't filled.
+pub fn Line.canceled(self) -> Int {
+  if @is_canceled { @ordered.quantity - @filled() } else { 0 }
+}
+
 pub fn Line.is_open(self) -> Bool {
   not @is_canceled and @batches.any(batch => not batch.is_filled())
 }

@@ -12,6 +12,7 @@ import server/two_worlds
 import ./bench { Bench }
 import ./catalog { SerialRange }
 import ./history
+import ./line { Status }
 import ./samples
 import ./scene { Shop, add_account, add_customer, admin, decide, open_shop, order }
 import ./service { Server }
@@ -923,7 +924,38 @@ test "canceling frees the stock, and doesn't fill a kit that has partly shipped"
     expect shop.ann.post("/orders/{first}/lines/1/cancel", "").int_at("lines.0.filled") == 1
     expect shop.plan(first) == ["1x(X!, Y!) 1x(X!)"] and shop.plan(second) == ["1x(Y)"]
     expect shop.ship(first, [(1, "Y", 1)]).text_at("code") == "not_ready"
+    expect tallies(shop, first) == (:canceled, 1, 2) and tallies(shop, second) == (:ready, 0, 0)
   })
+}
+
+test "a line that an earlier release canceled counts all of its unfilled units as canceled" {
+  shipped = `[{"part":"A","quantity":1,"price":10.00,"via":[]}]`
+  supply = `{"batches":[{"units":3,"shipped":SENT,"owed":[],"ready":[],"waiting":[]}],"order_with":[]}`.replace(
+    "SENT",
+    shipped,
+  )
+  inserts: List<sql.Sql> = [
+    "insert into part values ('A', 'A', 10, 0)",
+    "insert into machine values (7, 1)",
+    "insert into spare_order (serial, customer_id, reference) values (7, 1, '')",
+    "insert into order_line values (1, 1, 'A', 5, 10, {supply}::text::jsonb, false, false, 10, null, false, true)",
+    "insert into shipment (order_id) values (1)",
+    "insert into shipment_line values (1, 1, 1, 0, 3)",
+    "insert into shipment_piece values (1, 1, 1, 0, 'A', 3, 10, {no_steps}::text::jsonb)",
+  ]
+
+  test_db.run(main, database.Migrations.steps[..21], inserts: inserts, () => {
+    shop = open_shop()
+    expect tallies(shop, 1) == (:canceled, 3, 2)
+    expect shop.take_back(1, [(1, "A", 1)]).status() == 201
+    expect tallies(shop, 1) == (:canceled, 2, 3)
+  })
+}
+
+// The status of the order's first line, and its counts of filled and canceled units.
+fn tallies(shop: Shop, id: Int) -> (Status, Int, Int) {
+  first = shop.view(id).lines[0]
+  (first.status, first.filled, first.canceled)
 }
 
 // ## Withdrawing a replacement

@@ -39,6 +39,7 @@ pub data LineView is Json {
   ordered: Ordered,
   status: Status,
   filled: Int,
+  canceled: Int,
   approved_price: Money,
   asked_price: Money?,
   declined_price: Money?,
@@ -86,6 +87,7 @@ pub fn of_line(line: Line) -> LineView {
     ordered: line.ordered,
     status: line.status(),
     filled: line.filled(),
+    canceled: line.canceled(),
     approved_price: line.approved_price,
     asked_price: line.asked_price(),
     declined_price: line.declined_price,
