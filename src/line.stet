@@ -79,6 +79,10 @@ pub fn Batch.planned_parts(self) -> List<Text> { @planned().map(piece => copy pi
 
 pub fn Batch.unplanned(self) -> Batch { Batch { units: @units, shipped: @shipped, owed: @owed } }
 
+fn Batch.has_plan(self) -> Bool {
+  not @ready.is_empty() or not @waiting.is_empty() or @hold is not none
+}
+
 pub spec fn Batch.is_unplanned(self) -> Bool {
   @ready.is_empty() and @waiting.is_empty() and @hold is none
 }
@@ -119,6 +123,10 @@ pub type Quantity = Int where 1 <= it <= 10_000
 // What the customer asked for, which never changes.
 pub data Ordered is Json { part: Text, quantity: Quantity, unit_price: ListPrice }
 
+// Units that were canceled by count. They're kept apart from a line's `batches`, so that no plan or
+// shipment can reach them, and they're never filled. What they had shipped may still come back.
+pub type GivenUp = List<Batch> where it.all(batch => not batch.is_filled() and not batch.has_plan())
+
 // A unit may ship at up to `approved_price`, which starts as the ordered price. Nothing is offered
 // at `declined_price` or above.
 pub data Line {
@@ -127,6 +135,7 @@ pub data Line {
   approved_price: Money,
   declined_price: Money? = none,
   batches: List<Batch>,
+  given_up: GivenUp = [],
   // What the dearest unit would cost after an approval. That may be one that's ready now, with
   // stock that a held unit would take back.
   quoted_price: Money? = none,
@@ -199,8 +208,15 @@ pub fn Line.filled(self) -> Int {
 
 // How many units have been given up. On a canceled line, that's all of those that aren't filled.
 pub fn Line.canceled(self) -> Int {
-  if @is_canceled { @ordered.quantity - @filled() } else { 0 }
+  if @is_canceled { @ordered.quantity - @filled() } else { unit_count(@given_up) }
 }
+
+// How many units are still to be supplied.
+fn Line.owed_units(self) -> Int {
+  if @is_canceled { 0 } else { unit_count(@batches) - @filled() }
+}
+
+pub fn unit_count(batches: [Batch]) -> Int { batches.sum(batch => Int(batch.units)) }
 
 pub fn Line.is_open(self) -> Bool {
   not @is_canceled and @batches.any(batch => not batch.is_filled())
@@ -214,18 +230,18 @@ pub fn Line.waits_for_any(self, parts: Set<Text>) -> Bool {
 
 // Returns the batches without their plans, joined where their facts are the same. Units that have
 // started to ship come first, so that they're the first to get stock.
-pub fn Line.unplanned_batches(self) -> List<Batch> {
-  claim every fact: Fact { tally(result, fact) == tally(@batches, fact) }
-  claim every batch in result { batch.is_unplanned() and has_facts_of_one(batch, @batches) }
+pub fn without_plans(planned: [Batch]) -> List<Batch> {
+  claim every fact: Fact { tally(result, fact) == tally(planned, fact) }
+  claim every batch in result { batch.is_unplanned() and has_facts_of_one(batch, planned) }
 
   var units = UnitCounts()
-  for at, batch in @batches {
+  for at, batch in planned {
     invariant every fact: Fact {
-      tally_counts(units.entry_list(), fact) == tally(@batches[..at], fact)
+      tally_counts(units.entry_list(), fact) == tally(planned[..at], fact)
     }
 
     invariant every facts, _ in units {
-      any each in @batches { facts.0 == each.shipped and facts.1 == each.owed }
+      any each in planned { facts.0 == each.shipped and facts.1 == each.owed }
     }
 
     count_units(edit units, batch)
@@ -292,9 +308,40 @@ pub fn Line.cancel(edit self) {
     batch.is_unplanned() and has_facts_of_one(batch, old @batches)
   }
 
-  @batches = @unplanned_batches().filter(batch => not batch.shipped.is_empty())
+  @batches = without_plans(@batches).filter(batch => not batch.shipped.is_empty())
   @order_with = []
   @is_canceled = true
+}
+
+pub data TooManyUnits {}
+
+// Gives up this many of the unfilled units, the last listed first.
+pub fn Line.give_up(edit self, units: Count) {
+  if units > @owed_units() { fail TooManyUnits {} }
+
+  (kept, given_up) = split_unfilled(@batches, staying: @owed_units() - units)
+  @given_up = without_plans(given_up + @given_up)
+  @batches = kept
+  @order_with = []
+  @is_canceled = @batches.is_empty()
+}
+
+// Returns the filled units with this many of the first unfilled ones, and all the other units.
+fn split_unfilled(batches: [Batch], staying: Size) -> (List<Batch>, List<Batch>) {
+  var kept = List<Batch>(), others = List<Batch>(), left = Int(staying)
+  for batch in batches {
+    count = if batch.is_filled() { batch.units } else { min(batch.units, left) }
+    if count > 0 { kept.push(Batch { ..batch, units: count }) }
+    if count < batch.units { others.push(Batch { ..batch, units: batch.units - count }) }
+    if not batch.is_filled() { left -= count }
+  }
+
+  (kept, others)
+}
+
+// The units that the line shows. One that was given up is listed while it has a shipped piece.
+pub fn Line.listed_batches(self) -> List<Batch> {
+  @batches + @given_up.filter(batch => not batch.shipped.is_empty())
 }
 
 // Gives this stock of a part to the units that wait for it and aren't held, in their order.

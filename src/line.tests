@@ -161,3 +161,24 @@ test "a return comes off the same units as it does one piece at a time" (seed: u
   expect single_units(line).map(unit => (unit.shipped, in_any_order(unit.owed)))
     == units.map(unit => (unit.shipped, in_any_order(unit.owed)))
 }
+
+// ## Giving up units
+
+test "the last unfilled units are given up first, and one is listed only if a piece has shipped" {
+  var line = shipped_kits(2, 2)
+  expect describe(line) == "1x(X!, 2 Y!) 1x(X!, 2 Y) 1x(X, 2 Y)"
+  line.give_up(1)
+  expect describe(line) == "1x(X!, 2 Y!) 1x(X!, 2 Y)" and line.canceled() == 1
+  expect line.give_up(2) fails TooManyUnits {}
+
+  line.give_up(1)
+  expect describe(line) == "1x(X!, 2 Y!) 1x(X!)" and line.ship("Y", 1) fails NotReady {}
+  expect line.status() == :filled and line.filled() == 1 and line.canceled() == 2
+}
+
+test "a line with no unit left is canceled" {
+  var line = shipped_kits(1, 1)
+  line.give_up(3)
+  expect describe(line) == "1x(X!, Y!)" and line.status() == :canceled and line.canceled() == 3
+  expect line.give_up(1) fails TooManyUnits {}
+}

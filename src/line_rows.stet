@@ -2,9 +2,15 @@
 import json { Json }
 import sql { Row }
 import ./catalog { ListPrice, Money }
-import ./line { Batch, Line, Ordered, Quantity }
+import ./line { Batch, GivenUp, Line, Ordered, Quantity, unit_count }
 
-pub data Supply { batches: List<Batch>, order_with: List<Text>, quoted_price: Money? = none }
+pub data Supply {
+  batches: List<Batch>,
+  order_with: List<Text>,
+  quoted_price: Money? = none,
+  given_up: GivenUp = [],
+}
+
 pub Supply is Json { is_saved = true }
 
 // The last three flags follow from the rest, and are stored so that lists can use an index.
@@ -27,7 +33,8 @@ pub LineRow is Row { keyed_by = ["order_id", "number"] }
 
 pub fn LineRow.new(order_id: Int, line: Line) -> LineRow {
   // Every line is saved through here, so this covers any new way to change one.
-  require line.is_canceled or line.batches.sum(batch => Int(batch.units)) == line.ordered.quantity
+  require line.is_canceled
+    or unit_count(line.batches) + unit_count(line.given_up) == line.ordered.quantity
   claim result.order_id == order_id and result.line() == line
 
   LineRow {
@@ -42,6 +49,7 @@ pub fn LineRow.new(order_id: Int, line: Line) -> LineRow {
       batches: line.batches,
       order_with: line.order_with,
       quoted_price: line.quoted_price,
+      given_up: line.given_up,
     }),
     is_canceled: line.is_canceled,
     is_open: line.is_open(),
@@ -57,6 +65,7 @@ pub fn LineRow.line(self) -> Line {
     approved_price: @approved_price,
     declined_price: @declined_price,
     batches: @supply.value.batches,
+    given_up: @supply.value.given_up,
     quoted_price: @supply.value.quoted_price,
     order_with: @supply.value.order_with,
     is_canceled: @is_canceled,

@@ -92,7 +92,7 @@ pub fn of_line(line: Line) -> LineView {
     asked_price: line.asked_price(),
     declined_price: line.declined_price,
     order_with: line.order_with,
-    supply: line.batches.map(of_batch),
+    supply: line.listed_batches().map(of_batch),
   }
 }
 

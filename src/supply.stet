@@ -2,7 +2,7 @@
 import ./catalog { Catalog, ListPrice, Offer, Replacement }
 import ./line {
   Batch, Count, Fact, Line, Piece, Step, all_fit, amount, come_from, cost_in_cents, has_same_terms,
-  none_of, per_unit, ready_on, tally, total_ready,
+  none_of, per_unit, ready_on, tally, total_ready, without_plans,
 }
 import ./weights {
   Weights, all_supply_owed, is_balanced, kit_weight, planned_weight, supplies_owed, weight,
@@ -96,7 +96,7 @@ pub fn Scope.plan_line(self, line: Line, edit taken: Taken) -> Line {
   claim all_supply_owed(result.batches, @depot.catalog, @serial)
 
   var batches = List<Batch>()
-  to_plan = line.unplanned_batches()
+  to_plan = without_plans(line.batches)
   for at, unplanned in to_plan {
     var units_left = Int(unplanned.units)
     while units_left > 0 {
