@@ -122,8 +122,8 @@ fn singles(pieces: [Piece]) -> List<Piece> {
   pieces.flat_map(whole => List.filled(whole.quantity, Piece { ..whole, quantity: 1 }))
 }
 
-fn single_units(line: Line) -> List<Batch> {
-  line.batches.flat_map(batch => List.filled(batch.units, Batch {
+fn single_units(batches: [Batch]) -> List<Batch> {
+  batches.flat_map(batch => List.filled(batch.units, Batch {
     units: 1,
     shipped: singles(batch.shipped),
     owed: singles(batch.owed),
@@ -141,24 +141,35 @@ fn any_pieces(edit rng: random.Rng, most: Int) -> List<Piece> {
   })
 }
 
-test "a return comes off the same units as it does one piece at a time" (seed: u64) {
-  var rng = random.new(seed), line = line_of_kits([])
+fn any_line(edit rng: random.Rng) -> Line {
+  var line = line_of_kits([])
   line.batches = List.filled_by(1 + rng.below(4), _ => Batch {
     units: 1 + rng.below(4),
     shipped: any_pieces(edit rng, most: 3),
     owed: any_pieces(edit rng, most: 1),
   })
 
-  var units = single_units(line), wanted = PartCounts()
+  line
+}
+
+// Some of the parts that the units have shipped, one by one and as counts.
+fn any_shipped(edit rng: random.Rng, units: [Batch]) -> (List<Text>, PartCounts) {
+  var wanted = PartCounts()
   share = 1 + rng.below(4)
   parts = units
     .flat_map(unit => unit.shipped.map(single => copy single.part))
     .filter(_ => rng.below(5) < share)
   for part in parts { wanted.get_or_insert(part, 0) += 1 }
+  (parts, wanted)
+}
 
+test "a return comes off the same units as it does one piece at a time" (seed: u64) {
+  var rng = random.new(seed), line = any_line(edit rng)
+  var units = single_units(line.batches)
+  (parts, wanted) = any_shipped(edit rng, units)
   expected = take_back_slowly(edit units, line.ordered, parts)
   expect in_any_order(singles(line.take_back(wanted))) == in_any_order(expected)
-  expect single_units(line).map(unit => (unit.shipped, in_any_order(unit.owed)))
+  expect single_units(line.batches).map(unit => (unit.shipped, in_any_order(unit.owed)))
     == units.map(unit => (unit.shipped, in_any_order(unit.owed)))
 }
 
@@ -181,4 +192,54 @@ test "a line with no unit left is canceled" {
   line.give_up(3)
   expect describe(line) == "1x(X!, Y!)" and line.status() == :canceled and line.canceled() == 3
   expect line.give_up(1) fails TooManyUnits {}
+}
+
+test "a piece comes off a unit that was given up before any other, and isn't owed again" {
+  var line = shipped_kits(3, 2)
+  line.give_up(1)
+  expect line.take_back(counts([("X", 4)])) fails NotShipped {}
+  expect line.take_back(counts([("X", 1)])) == [piece("X", 1)]
+  expect describe(line) == "1x(X!, 2 Y!) 1x(X!, 2 Y)" and line.canceled() == 1
+}
+
+test "a filled line stays filled if only a unit that was given up gives back" {
+  var line = shipped_kits(1, 4)
+  line.give_up(2)
+  _ = line.take_back(counts([("Y", 1)]))
+  expect describe(line) == "1x(X!, 2 Y!) 1x(Y!)" and line.status() == :filled
+
+  _ = line.take_back(counts([("Y", 2)]))
+  expect describe(line) == "1x(X!, Y!, Y?)" and line.is_open() and line.canceled() == 2
+}
+
+fn shipped_by_unit(units: [Batch]) -> List<List<(Text, Int)>> {
+  units.map(unit => in_any_order(unit.shipped)).sorted()
+}
+
+test "units are given up, and then give back, as they do one at a time" (seed: u64) {
+  var rng = random.new(seed), line = any_line(edit rng)
+  var kept = single_units(line.batches), gone = List<Batch>()
+  for _ in 0..2 {
+    units = 1 + rng.below(4)
+    if units > kept.count(unit => not unit.owed.is_empty()) {
+      expect line.give_up(units) fails TooManyUnits {}
+      continue
+    }
+
+    line.give_up(units)
+    for _ in 0..units {
+      gone.push(kept.remove(kept.find_last_where(unit => not unit.owed.is_empty()) else break))
+    }
+  }
+
+  expect single_units(line.batches) == kept and line.is_canceled == kept.is_empty()
+  expect shipped_by_unit(single_units(line.given_up)) == shipped_by_unit(gone)
+
+  var listed = kept + single_units(line.given_up)
+  (parts, wanted) = any_shipped(edit rng, listed)
+  expected = take_back_slowly(edit listed, line.ordered, parts)
+  expect in_any_order(singles(line.take_back(wanted))) == in_any_order(expected)
+  expect single_units(line.batches).map(unit => (unit.shipped, in_any_order(unit.owed)))
+    == listed[..kept.size].map(unit => (unit.shipped, in_any_order(unit.owed)))
+  expect shipped_by_unit(single_units(line.given_up)) == shipped_by_unit(listed[kept.size..])
 }

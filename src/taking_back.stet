@@ -29,11 +29,17 @@ pub fn Line.take_back(edit self, wanted: PartCounts) -> List<Piece> {
     every batch in @batches { batch.is_unplanned() }
   }
 
-  if wanted.any((part, count) => count > @shipped_count(part)) { fail NotShipped {} }
+  if wanted.any(
+    (part, count) => count > shipped_count(@batches, part) + shipped_count(@given_up, part)
+  ) {
+    fail NotShipped {}
+  }
 
   var left = copy wanted, returned = List<Piece>()
+  returned.append(@take_from_given_up(:whole_units, edit left))
   returned.append(@take_from_units(:whole_units, of_filled: false, edit left))
   returned.append(@take_from_units(:whole_units, of_filled: true, edit left))
+  returned.append(@take_from_given_up(:any_pieces, edit left))
   returned.append(@take_from_units(:any_pieces, of_filled: false, edit left))
   returned.append(@take_from_units(:any_pieces, of_filled: true, edit left))
   prove every batch in @batches { has_none_of(batch.shipped, left) }
@@ -45,15 +51,25 @@ pub fn Line.take_back(edit self, wanted: PartCounts) -> List<Piece> {
   joined(returned)
 }
 
-fn Line.shipped_count(self, part: Str) -> Int {
-  claim result == tally(@batches, :shipped(part))
+fn shipped_count(batches: [Batch], part: Str) -> Int {
+  claim result == tally(batches, :shipped(part))
 
-  @batches.sum(batch => batch.units * count_of(batch.shipped, part))
+  batches.sum(batch => batch.units * count_of(batch.shipped, part))
 }
 
 // First the units that can give back all that they have shipped do so, and then any that has a
 // piece.
 type Pass = whole_units | any_pieces
+
+// Units that were given up are unfilled and listed last, so they come first in each pass. They give
+// back as others do, but nothing is planned for what they lose.
+fn Line.take_from_given_up(edit self, pass: Pass, edit left: PartCounts) -> List<Piece> {
+  var apart = Line(@number, @ordered)
+  apart.batches = @given_up
+  returned = apart.take_from_units(pass, of_filled: false, edit left)
+  @given_up = without_plans(apart.batches)
+  returned
+}
 
 // Goes through the filled units or the unfilled ones, the last listed first.
 fn Line.take_from_units(
