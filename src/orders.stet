@@ -10,7 +10,7 @@ import server/verbs { Verbs }
 import ./access { Buyer, Viewer }
 import ./backlog
 import ./catalog { ListPrice, PartNumber, Serial }
-import ./line { Line, Ordered, Quantity }
+import ./line { Count, Line, Ordered, Quantity, TooManyUnits }
 import ./line_rows { LineRow }
 import ./order_view { Heading, OrderView }
 
@@ -85,19 +85,38 @@ fn add_lines(buyer: Buyer, edit tx: Tx, id: Int, more: MoreLines) -> Created<Ord
   Created(show_order(buyer.viewer, edit tx, id))
 }
 
-fn cancel_line(buyer: Buyer, edit tx: Tx, id: Int, number: Int) -> OrderView {
+// Without `units`, the whole line is canceled. A null is refused, since it may be a slip.
+data Cancellation { units: Count? = none }
+Cancellation is Json { null_is_none = false }
+
+fn cancel_line(
+  buyer: Buyer,
+  edit tx: Tx,
+  id: Int,
+  number: Int,
+  body: http.Body,
+  sent: http.Later<Cancellation>,
+) -> OrderView {
   claim if succeeds { backlog.is_up_to_date() }
   claim before backlog.replan(_, parts) {
     every Line.cancel(line) returned _ { parts.has(line.ordered.part) }
+      and every Line.give_up(line, _) returned _ { parts.has(line.ordered.part) }
   }
 
+  units = if body.bytes.is_empty() { none } else { sent.read().units }
   before = error.found(
     tx.one<LineRow>("select * from {buyer.lines()} where order_id = {id} and number = {number}")
   )
   if not before.is_open { fail error.conflict("The line isn't open.", code: "closed") }
 
   var canceled = before.line()
-  canceled.cancel()
+  match units {
+    none => canceled.cancel()
+    some(count) => canceled.give_up(count) catch TooManyUnits(_) {
+      fail error.conflict("The line isn't owed that many units.", code: "too_many_units")
+    }
+  }
+
   tx.save(buyer.lines(), before, LineRow(id, canceled))
   backlog.replan(edit tx, [before.part])
   show_order(buyer.viewer, edit tx, id)

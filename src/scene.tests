@@ -86,6 +86,10 @@ pub fn Shop.add_lines(self, order_id: Int, lines: [(Str, Int)]) -> Reply {
   @ann.post("/orders/{order_id}/lines", "\{{lines_field(lines)}}")
 }
 
+pub fn Shop.give_up(self, order_id: Int, units: Int, line: Int = 1) -> Reply {
+  @ann.post("/orders/{order_id}/lines/{line}/cancel", json.object().int("units", units).finish())
+}
+
 // Places an order for ann, and returns its id.
 pub fn Shop.order(self, lines: [(Str, Int)], serial: Int = 100) -> Int {
   order(@ann, lines, serial).int_at("id")
