@@ -533,13 +533,18 @@ test "shipping a new part takes old ones off that machine's other orders" {
 
 // ## Two orders for one machine
 
-// Each order is for one A and one B, and there's old stock for just the first.
-fn two_orders_of_a_pair(shop: Shop) -> (Int, Int) {
+// There's one of each old part, and nine of each new one.
+fn stock_one_old_pair(shop: Shop) {
   for (part, price, stock) in [("A", 100, 1), ("B", 50, 1), ("A2", 100, 9), ("B2", 50, 9)] {
     shop.add_part(part, price, stock)
   }
 
   expect shop.replace("A > A2; B > B2").status() == 201
+}
+
+// Each order is for one A and one B, and there's old stock for just the first.
+fn two_orders_of_a_pair(shop: Shop) -> (Int, Int) {
+  stock_one_old_pair(shop)
   (first, second) = (shop.order([("A", 1), ("B", 1)]), shop.order([("A", 1), ("B", 1)]))
   expect shop.plan(first) == ["1x(A)", "1x(B)"] and shop.plan(second) == ["1x(A2)", "1x(B2)"]
   (first, second)
@@ -1669,15 +1674,6 @@ test "a line that gives up a unit keeps its approved and declined prices" {
   })
 }
 
-// There's one of each old part, and nine of each new one.
-fn stock_one_old_pair(shop: Shop) {
-  for (part, price, stock) in [("A", 100, 1), ("B", 50, 1), ("A2", 100, 9), ("B2", 50, 9)] {
-    shop.add_part(part, price, stock)
-  }
-
-  _ = shop.replace("A > A2; B > B2")
-}
-
 test "a set goes by the units that are left" {
   with_server(() => {
     shop = open_shop()
@@ -1688,6 +1684,75 @@ test "a set goes by the units that are left" {
     expect shop.plan(id) == ["1x(A2)", "2x(B2)"]
     _ = shop.give_up(id, 1, line: 2)
     expect shop.plan(id) == ["1x(A)", "1x(B)"]
+  })
+}
+
+test "a partly shipped kit that's given up keeps no stock, and its pieces show until they come back" {
+  with_server(() => {
+    shop = open_shop()
+    (_, id) = (ship_two_pumps(shop), shop.order([("PUMP", 2)]))
+    later = shop.order([("SEAL", 3)])
+    _ = shop.ship(id, [(1, "PUMP-2", 2)])
+    _ = shop.give_up(id, 1)
+    expect shop.plan(id) == ["1x(PUMP-2!, 2 SEAL) 1x(PUMP-2!)"] and shop.plan(later) == ["3x(SEAL)"]
+    expect shop.ship(id, [(1, "SEAL", 3)]).text_at("code") == "not_ready"
+    _ = shop.ship(id, [(1, "SEAL", 2)])
+    expect tallies(shop, id) == (:filled, 1, 1)
+
+    expect shop.take_back(id, [(1, "PUMP-2", 1)]).json_at("credit") == "90.00"
+    expect tallies(shop, id) == (:filled, 1, 1) and shop.plan(id) == ["1x(PUMP-2!, 2 SEAL!)"]
+  })
+}
+
+test "a kit that's given up isn't held, and a stand-in doesn't bring it back" {
+  with_server(() => {
+    shop = open_shop()
+    (_, id) = (ship_two_pumps(shop), shop.order([("PUMP", 2)]))
+    _ = shop.ship(id, [(1, "PUMP-2", 2)])
+    _ = (shop.engineer.post("/replacements/1/withdraw", ""), shop.give_up(id, 1))
+    expect shop.plan(id) == ["1x(PUMP-2!, 2 SEAL?)[withdrawn] 1x(PUMP-2!)"]
+    _ = shop.replace(pump_kit)
+    expect shop.plan(id) == ["1x(PUMP-2!, 2 SEAL) 1x(PUMP-2!)"]
+
+    expect shop.ann.post("/orders/{id}/lines/1/cancel", "").status() == 200
+    expect shop.take_back(id, [(1, "PUMP-2", 2)]).status() == 201
+    expect tallies(shop, id) == (:canceled, 0, 2) and shop.plan(id) == [""]
+  })
+}
+
+test "an order isn't partway for a unit that it gave up, but what that has shipped still counts" {
+  with_server(() => {
+    shop = open_shop()
+    stock_one_old_pair(shop)
+    for part in ["K", "C"] { shop.add_part(part, 150) }
+    _ = shop.replace("K > A, B")
+    id = shop.order([("K", 1), ("C", 1)])
+    _ = shop.ship(id, [(1, "A", 1)])
+    other = shop.order([("B2", 1)])
+    expect shop.plan(other) == ["1x(B2?)[would_mix]"]
+
+    _ = (shop.give_up(id, 1), shop.add_lines(id, [("B2", 1)]))
+    expect shop.plan(id) == ["1x(A!)", "1x(C?)", "1x(B2?)[would_mix]"]
+    expect shop.ship(other, [(1, "B2", 1)]).status() == 201
+  })
+}
+
+test "when several give up units while those ship, each unit goes just one way" {
+  with_server(() => {
+    shop = open_shop()
+    shop.add_part("FILTER", 10, stock: 9)
+    id = shop.order([("FILTER", 3)])
+    statuses = tasks.map_index(4, at => {
+      if at % 2 == 0 {
+        shop.give_up(id, 1).status()
+      } else {
+        shop.ship(id, [(1, "FILTER", 1)]).status()
+      }
+    })
+
+    (canceled, shipped) = (statuses.count(code => code == 200), statuses.count(code => code == 201))
+    expect canceled + shipped == 3 and statuses.has(409)
+    expect tallies(shop, id) == (:filled, shipped, canceled) and shop.stock("FILTER") == 9 - shipped
   })
 }
 
