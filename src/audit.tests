@@ -18,6 +18,8 @@ pub data Diary {
   committed: Map<(Int, Int), List<List<Step>>> = Map(),
   // What the packing lists and return notes have counted as filled.
   filled: Map<(Int, Int), Int> = Map(),
+  // How many units were canceled by count.
+  given_up: Map<(Int, Int), Int> = Map(),
   // Where first call can go in a circle, an order may be planned with new parts beside old stock.
   may_circle: Bool = false,
 }
@@ -186,16 +188,23 @@ fn Diary.audit_line(self, order_id: Int, serial: Int, line: LineView) {
   expect line.filled
     == line.supply.sum(batch => batch.units * @covered(ordered.part, batch.shipped, 0).0)
 
-  owed = line.supply.filter(batch => not (batch.ready + batch.waiting).is_empty())
-  expect line.filled + line.canceled + owed.sum(batch => batch.units) == ordered.quantity
+  expect line.filled + line.canceled + owed_units(line) == ordered.quantity
   if line.status == :canceled {
     expect line.supply.all(batch => batch.ready.is_empty() and batch.waiting.is_empty())
     return
   }
 
-  expect line.supply.sum(batch => batch.units) == ordered.quantity
+  // A unit that was given up is listed only for its shipped pieces, and has nothing more to come.
+  kept =
+    line.supply.filter(batch => is_owed(batch) or @covered(ordered.part, batch.shipped, 0).0 > 0)
+  expect line.canceled == (@given_up.get((order_id, line.number)) else 0)
+  expect kept.sum(batch => batch.units) == ordered.quantity - line.canceled
+  expect line.supply.sum(batch => batch.units) <= ordered.quantity
+  expect line.supply[kept.size..].all(batch => not batch.shipped.is_empty() and not kept.has(batch))
+  expect (line.status == :filled) == (owed_units(line) == 0)
+
   fitting = @on_machine(serial).map(each => each.id)
-  for batch in line.supply {
+  for batch in kept {
     pieces = batch.shipped + batch.ready + batch.waiting
     expect @covered(ordered.part, pieces, 0) == (1, true)
 
@@ -206,6 +215,12 @@ fn Diary.audit_line(self, order_id: Int, serial: Int, line: LineView) {
     expect price == batch.unit_price and (batch.ready.is_empty() or price <= @limit(order_id, line))
   }
 }
+
+pub fn is_owed(batch: BatchView) -> Bool {
+  not batch.ready.is_empty() or not batch.waiting.is_empty()
+}
+
+pub fn owed_units(line: LineView) -> Int { line.supply.filter(is_owed).sum(batch => batch.units) }
 
 // Returns how many whole units of `part` the pieces make up, and whether nothing is left over. The
 // pieces all came to `part` by the first `depth` steps of their way.

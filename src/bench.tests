@@ -4,7 +4,7 @@ import format
 import ./catalog { Catalog, ListPrice, Money, Replacement, SerialRange }
 import ./dispatch { Dispatch, OtherOrder }
 import ./history
-import ./line { Line, Ordered, Piece, Quantity, Verdict }
+import ./line { Count, Line, Ordered, Piece, Quantity, Verdict }
 import ./order_view { Heading, OrderView, Pick }
 import ./planner
 import ./progress { Address, Progress }
@@ -88,7 +88,7 @@ fn Bench.ship_line(edit self, id: Int, number: Int, picks: [Pick]) -> PackedLine
 }
 
 fn sent_pieces(order: Stored) -> List<Piece> {
-  order.lines.flat_map(line => line.batches.flat_map(batch => copy batch.shipped))
+  order.lines.flat_map(line => line.listed_batches().flat_map(batch => copy batch.shipped))
 }
 
 fn sent_parts(order: Stored) -> Set<Text> {
@@ -165,6 +165,12 @@ pub Bench is Service {
   fn cancel(edit self, id: Int, number: Int) {
     @orders[id].lines[number - 1].cancel()
     @replan()
+  }
+
+  fn give_up(edit self, id: Int, number: Int, units: Count) -> Bool {
+    @orders[id].lines[number - 1].give_up(units) catch _ { return false }
+    @replan()
+    true
   }
 
   fn decide(edit self, id: Int, number: Int, verdict: Verdict, price: Money) {
@@ -278,4 +284,22 @@ test "the rules hold while pieces of corrected kits come back" (seed: u64) {
 
 test "the rules hold while scarce old parts come back" (seed: u64) {
   _ = history.play_scarce_old_parts(Bench(), seed, steps: 40, has_returns: true)
+}
+
+// ## With units that are given up, and returns
+
+test "the rules hold while units of a random backlog are given up" (seed: u64) {
+  _ = history.play_backlog(Bench(), seed, steps: 40, has_returns: true, gives_up: true)
+}
+
+test "the rules hold while units are given up on catalogs that are drawn at random" (seed: u64) {
+  _ = history.play_any_catalog(Bench(), seed, steps: 40, has_returns: true, gives_up: true)
+}
+
+test "the rules hold while corrected kits are given up" (seed: u64) {
+  _ = history.play_corrections(Bench(), seed, steps: 40, has_returns: true, gives_up: true)
+}
+
+test "the rules hold while units that compete for old parts are given up" (seed: u64) {
+  _ = history.play_scarce_old_parts(Bench(), seed, steps: 40, has_returns: true, gives_up: true)
 }

@@ -2,7 +2,7 @@
 import random { Rng }
 import ./audit { Diary, Shipped }
 import ./catalog { ListPrice, Replacement, SerialRange }
-import ./line { Ordered, Quantity }
+import ./line { Count, Ordered, Quantity }
 import ./order_view { LineView, OrderView, Pick }
 import ./samples
 import ./service { Service }
@@ -33,13 +33,19 @@ type History<S: Service> {
   service: S,
   rng: Rng,
   has_returns: Bool,
+  gives_up: Bool,
   diary: Diary = Diary {},
   orders: List<OrderView> = [],
   seen: Seen = [],
 }
 
-fn start<S: Service>(take service: S, seed: u64, has_returns: Bool = false) -> History<S> {
-  var history = History { service, rng: random.new(seed), has_returns }
+fn start<S: Service>(
+  take service: S,
+  seed: u64,
+  has_returns: Bool = false,
+  gives_up: Bool = false,
+) -> History<S> {
+  var history = History { service, rng: random.new(seed), has_returns, gives_up }
   for part in parts {
     // Newer parts cost less, so that only some replacements need approval.
     price = if part.size == 1 { 40 } else { 15 }
@@ -69,8 +75,9 @@ pub fn play_backlog<S: Service>(
   seed: u64,
   steps: Int,
   has_returns: Bool = false,
+  gives_up: Bool = false,
 ) -> Seen {
-  var history = start(service, seed, has_returns)
+  var history = start(service, seed, has_returns, gives_up)
   history.record(menu[history.rng.below(2)], SerialRange {})
   for _ in 0..3 { history.record_any() }
   for part in parts { history.change_stock(part, history.rng.below(4)) }
@@ -101,8 +108,9 @@ pub fn play_any_catalog<S: Service>(
   seed: u64,
   steps: Int,
   has_returns: Bool = false,
+  gives_up: Bool = false,
 ) -> Seen {
-  var history = start(service, seed, has_returns)
+  var history = start(service, seed, has_returns, gives_up)
   for _ in 0..2 + history.rng.below(6) {
     history.record(any_swaps(edit history.rng), SerialRange {})
   }
@@ -128,8 +136,9 @@ pub fn play_corrections<S: Service>(
   seed: u64,
   steps: Int,
   has_returns: Bool = false,
+  gives_up: Bool = false,
 ) -> Seen {
-  var history = start(service, seed, has_returns)
+  var history = start(service, seed, has_returns, gives_up)
   for _ in 0..5 {
     history.record(menu[history.rng.below(menu.size)], SerialRange {})
   }
@@ -166,8 +175,9 @@ pub fn play_scarce_old_parts<S: Service>(
   seed: u64,
   steps: Int,
   has_returns: Bool = false,
+  gives_up: Bool = false,
 ) -> Seen {
-  var history = start(service, seed, has_returns)
+  var history = start(service, seed, has_returns, gives_up)
   for swaps in kits_of_old_parts[history.rng.below(kits_of_old_parts.size)].split('|') {
     history.record(swaps, SerialRange {})
   }
@@ -270,11 +280,17 @@ fn History.work_off(edit self, steps: Int) {
   @finish()
 }
 
-// Audits the orders. In a history with returns, it may then make one and audit them again.
+// Audits the orders. If the history has them, it may then make a return or give up units, and audit
+// the orders again.
 fn History.look(edit self) {
   @audit()
   if @has_returns and @rng.below(4) == 0 {
     @take_back_any()
+    @audit()
+  }
+
+  if @gives_up and @rng.below(5) == 0 {
+    @give_up_any()
     @audit()
   }
 }
@@ -511,6 +527,24 @@ fn History.take_back_any(edit self) {
   }
 
   expect unlisted.all((_, count) => count == 0)
+}
+
+// It goes for a line with a partly shipped kit if the order has one, and may ask for too many.
+fn History.give_up_any(edit self) {
+  order: OrderView = copy (@rng.choice(@orders) else return)
+  id = order.heading.value.id
+  line = order.lines.first_where(
+    each => each.supply.any(batch => audit.is_owed(batch) and not batch.shipped.is_empty())
+  ) else order.lines[@rng.below(order.lines.size)]
+  units = 1 + @rng.below(2)
+  is_allowed = units <= audit.owed_units(line)
+  expect @service.give_up(id, line.number, Count(units)) == is_allowed
+  if not is_allowed { return }
+
+  @diary.given_up.get_or_insert((id, line.number), 0) += units
+  after = @service.view(id).lines[line.number - 1]
+  expect after.approved_price == line.approved_price and after.declined_price == line.declined_price
+  expect (after.status == :canceled) == (line.canceled + units == line.ordered.quantity)
 }
 
 // With enough stock and every price approved, all that's left is what can never ship.

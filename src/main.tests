@@ -1811,6 +1811,15 @@ test "the rules hold while pieces of corrected kits come back" (seed: u64) {
   })
 }
 
+test "the rules hold while units of corrected kits are given up" (seed: u64) {
+  set_time_limit(120s)
+  with_server(() => {
+    server = Server { shop: open_shop() }
+    expect history.play_corrections(server, seed, steps: 30, has_returns: true, gives_up: true)
+      == history.play_corrections(Bench(), seed, steps: 30, has_returns: true, gives_up: true)
+  })
+}
+
 // A customer with a machine, an open order, a packing list and a return note, and staff who can
 // serve them.
 fn set_up_customer(name: Str) -> Customer {
@@ -1837,6 +1846,7 @@ fn set_up_customer(name: Str) -> Customer {
   id = shop.ann.post("/orders", "\{\"serial\":{serial},\"reference\":\"{name}\",{wanted}}")
     .int_at("id")
   _ = shop.ann.post("/orders/{id}/lines", "\{{wanted}}")
+  _ = shop.give_up(id, 1, line: 4)
   _ = shop.ann.post("/orders/{id}/lines/4/cancel", "")
   _ = sales.get("/approvals")
   _ = decide(sales, id, "approve", 20)
@@ -1890,6 +1900,7 @@ test "another customer can't tell what an order is for, even from a refusal" {
 
     _ = bo.post("/orders/{id}/lines", `{"lines":[{"part":"A","quantity":1}]}`)
     _ = bo.post("/orders/{id}/lines/2/cancel", "")
+    _ = bo.post("/orders/{id}/lines/1/cancel", `{"units":2}`)
     worlds.also_get(["/orders?having=open_lines", "/orders?having=ready_pieces"])
   })
 }

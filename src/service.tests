@@ -1,7 +1,7 @@
 // What a random history needs of the service, and how the real server does it.
 import json
 import ./catalog { Money, SerialRange }
-import ./line { Verdict }
+import ./line { Count, Verdict }
 import ./order_view { OrderView, Pick }
 import ./returns { ReturnNote, ReturnedLine }
 import ./scene { Shop }
@@ -18,6 +18,7 @@ pub trait Service {
   place(edit self, wanted: [(Str, Int)], serial: Int) -> Int
   add_lines(edit self, id: Int, wanted: [(Str, Int)]) -> Bool
   cancel(edit self, id: Int, number: Int)
+  give_up(edit self, id: Int, number: Int, units: Count) -> Bool
   decide(edit self, id: Int, number: Int, verdict: Verdict, price: Money)
   ship(edit self, id: Int, picks: [Pick]) -> List<PackedLine>
   take_back(edit self, id: Int, picks: [Pick], restock: Bool) -> List<ReturnedLine>?
@@ -61,6 +62,10 @@ pub Server is Service {
 
   fn cancel(edit self, id: Int, number: Int) {
     expect @shop.ann.post("/orders/{id}/lines/{number}/cancel", "").status() == 200
+  }
+
+  fn give_up(edit self, id: Int, number: Int, units: Count) -> Bool {
+    is_accepted(@shop.give_up(id, units, line: number).status(), 200)
   }
 
   fn decide(edit self, id: Int, number: Int, verdict: Verdict, price: Money) {
