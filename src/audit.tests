@@ -56,7 +56,8 @@ pub fn Diary.audit(self, orders: [OrderView]) {
     changed = sets.filter(set => set.is_started or set.has_new(still_to_come(order)))
     for set in changed {
       @audit_whole_set(order, set)
-      if not @may_circle { @audit_change_over(order, set, changed, left) }
+      if @may_circle { continue }
+      @audit_change_over(order, set, changed, less_circling(left, at, set, orders, first_calls))
     }
 
     var unpicked = copy left
@@ -95,6 +96,38 @@ fn Diary.stock_left_for(
       (ours, theirs) = (first_calls[at].has(pick.part), first_calls[other_at].has(pick.part))
       is_ahead = if ours == theirs { other_at < at } else { theirs }
       if is_ahead { left[pick.part] -= pick.quantity }
+    }
+  }
+
+  left
+}
+
+// First call goes in a circle if an order's change-over takes a part, and a partway order is held
+// for that part's dearer successor. The old parts that it then waits for are denied to the first
+// order.
+fn less_circling(
+  stock: Map<Text, Int>,
+  at: Int,
+  set: Sides,
+  orders: [OrderView],
+  first_calls: [Set<Text>],
+) -> Map<Text, Int> {
+  taken = batches(orders[at])
+    .flat_map(batch => copy batch.ready)
+    .filter(piece => piece.via.any(step => step.replacement == set.id))
+  var left = copy stock
+  for other_at in at + 1..orders.size {
+    held = batches(orders[other_at]).filter(batch => batch.hold is not none)
+    dear = held.filter(batch => batch.hold is some(:approval)).flat_map(coming_for)
+    steps = dear.flat_map(piece => copy piece.via)
+    if not steps.any(step => taken.any(piece => piece.part == step.replaces)) { continue }
+
+    for batch in held {
+      for piece in coming_for(batch) {
+        if first_calls[other_at].has(piece.part) {
+          left[piece.part] -= batch.units * piece.quantity
+        }
+      }
     }
   }
 

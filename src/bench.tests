@@ -303,3 +303,13 @@ test "the rules hold while corrected kits are given up" (seed: u64) {
 test "the rules hold while units that compete for old parts are given up" (seed: u64) {
   _ = history.play_scarce_old_parts(Bench(), seed, steps: 40, has_returns: true, gives_up: true)
 }
+
+test "and in such a history where first call goes in a circle" {
+  _ = history.play_scarce_old_parts(
+    Bench(),
+    9_914_588,
+    steps: 40,
+    has_returns: true,
+    gives_up: true,
+  )
+}
