@@ -168,13 +168,24 @@ pub spec fn tally(batches: [Batch], fact: Fact) -> Int {
   batches.sum(batch => batch.units * per_unit(batch.shipped, batch.owed, fact))
 }
 
-// It's the same line but for its plan. It has the same original order and price limit, and as many
-// units, filled units and shipped pieces.
+// Counts over all of the line's units, including those that were given up.
+pub spec fn total(line: Line, fact: Fact) -> Int {
+  tally(line.batches, fact) + tally(line.given_up, fact)
+}
+
+// The units that the line still has to supply.
+pub spec fn still_owed(line: Line) -> Int {
+  if line.is_canceled { 0 } else { tally(line.batches, :units) - tally(line.batches, :filled) }
+}
+
+// It's the same line but for its plan. It has the same original order, price limit and given-up
+// units, and as many units, filled units and shipped pieces.
 pub spec fn has_same_terms(ours: Line, theirs: Line) -> Bool {
   ours.number == theirs.number
     and ours.ordered == theirs.ordered
     and ours.approved_price == theirs.approved_price
     and ours.is_canceled == theirs.is_canceled
+    and ours.given_up == theirs.given_up
     and every fact: Fact { tally(ours.batches, fact) == tally(theirs.batches, fact) }
 }
 
@@ -186,6 +197,7 @@ pub fn Line.new(number: Int, ordered: Ordered) -> Line {
   claim result.ordered == ordered and result.approved_price == ordered.unit_price
   claim tally(result.batches, :units) == ordered.quantity and tally(result.batches, :filled) == 0
   claim every weights: Weights { is_whole(result, weights) }
+  claim result.given_up.is_empty()
 
   Line {
     number,
@@ -208,15 +220,23 @@ pub fn Line.filled(self) -> Int {
 
 // How many units have been given up. On a canceled line, that's all of those that aren't filled.
 pub fn Line.canceled(self) -> Int {
+  claim if not @is_canceled { result == tally(@given_up, :units) }
+
   if @is_canceled { @ordered.quantity - @filled() } else { unit_count(@given_up) }
 }
 
 // How many units are still to be supplied.
 fn Line.owed_units(self) -> Int {
+  claim result == still_owed(self)
+
   if @is_canceled { 0 } else { unit_count(@batches) - @filled() }
 }
 
-pub fn unit_count(batches: [Batch]) -> Int { batches.sum(batch => Int(batch.units)) }
+pub fn unit_count(batches: [Batch]) -> Int {
+  claim result == tally(batches, :units)
+
+  batches.sum(batch => Int(batch.units))
+}
 
 pub fn Line.is_open(self) -> Bool {
   not @is_canceled and @batches.any(batch => not batch.is_filled())
@@ -296,6 +316,7 @@ pub fn Line.status(self) -> Status {
 pub fn Line.cancel(edit self) {
   // Canceling fills nothing, and forgets nothing that has shipped.
   claim @ordered == old @ordered and tally(@batches, :filled) <= tally(old @batches, :filled)
+  claim @given_up == old @given_up
   claim every part: Text {
     tally(@batches, :shipped(part)) == tally(old @batches, :shipped(part))
   }
@@ -317,6 +338,22 @@ pub data TooManyUnits {}
 
 // Gives up this many of the unfilled units, the last listed first.
 pub fn Line.give_up(edit self, units: Count) {
+  claim fails == (units > still_owed(old self))
+  claim if fails { self == old self }
+  claim if succeeds {
+    still_owed(self) == still_owed(old self) - units
+      and tally(@given_up, :units) == tally(old @given_up, :units) + units
+      and @is_canceled == (tally(@given_up, :units) == total(self, :units))
+  }
+
+  // No unit or shipped piece is lost, and the units that stay are as they were.
+  claim every fact: Fact { total(self, fact) == total(old self, fact) }
+  claim tally(@batches, :filled) == tally(old @batches, :filled)
+  claim are_among(@batches, old @batches)
+  claim @ordered == old @ordered
+    and @approved_price == old @approved_price
+    and @declined_price == old @declined_price
+
   if units > @owed_units() { fail TooManyUnits {} }
 
   (kept, given_up) = split_unfilled(@batches, staying: @owed_units() - units)
@@ -328,8 +365,23 @@ pub fn Line.give_up(edit self, units: Count) {
 
 // Returns the filled units with this many of the first unfilled ones, and all the other units.
 fn split_unfilled(batches: [Batch], staying: Size) -> (List<Batch>, List<Batch>) {
+  claim every fact: Fact {
+    tally(result.0, fact) + tally(result.1, fact) == tally(batches, fact)
+  }
+
+  claim tally(result.0, :filled) == tally(batches, :filled) and are_among(result.0, batches)
+  claim tally(result.0, :units) == min(tally(batches, :filled) + staying, tally(batches, :units))
+
   var kept = List<Batch>(), others = List<Batch>(), left = Int(staying)
-  for batch in batches {
+  for at, batch in batches {
+    invariant every fact: Fact {
+      tally(kept, fact) + tally(others, fact) == tally(batches[..at], fact)
+    }
+
+    invariant tally(kept, :filled) == tally(batches[..at], :filled)
+    invariant left >= 0 and tally(kept, :units) + left == tally(kept, :filled) + staying
+    invariant left == 0 or others.is_empty()
+
     count = if batch.is_filled() { batch.units } else { min(batch.units, left) }
     if count > 0 { kept.push(Batch { ..batch, units: count }) }
     if count < batch.units { others.push(Batch { ..batch, units: batch.units - count }) }
@@ -339,8 +391,19 @@ fn split_unfilled(batches: [Batch], staying: Size) -> (List<Batch>, List<Batch>)
   (kept, others)
 }
 
+// Each of the batches is one of the `originals`, apart from its number of units.
+spec fn are_among(batches: [Batch], originals: [Batch]) -> Bool {
+  every batch in batches {
+    any original in originals { batch == (Batch { ..original, units: batch.units }) }
+  }
+}
+
 // The units that the line shows. One that was given up is listed while it has a shipped piece.
 pub fn Line.listed_batches(self) -> List<Batch> {
+  claim every like: Piece {
+    tally(result, :shipped_like(like)) == total(self, :shipped_like(like))
+  }
+
   @batches + @given_up.filter(batch => not batch.shipped.is_empty())
 }
 
@@ -483,6 +546,9 @@ pub fn Line.ship(edit self, part: Str, quantity: Count) -> List<Piece> {
         and total_ready(@batches, other) == total_ready(old @batches, other) - amount(result, other)
     }
   }
+
+  // Nothing ships for a unit that was given up.
+  claim @given_up == old @given_up
 
   // No unit is lost or added, and the line records each piece that was sent.
   claim @ordered == old @ordered and tally(@batches, :units) == tally(old @batches, :units)

@@ -6,7 +6,7 @@ import server/db { Tx }
 import server/row_ids
 import ./access { Viewer }
 import ./catalog { Money }
-import ./line { Batch, Count, Hold, Line, Ordered, Piece, Status, tally }
+import ./line { Batch, Count, Hold, Line, Ordered, Piece, Status, still_owed, tally, total }
 import ./line_rows { LineRow }
 
 // `reference` is the customer's own, such as a purchase order's number.
@@ -81,6 +81,11 @@ pub fn picks_of(line: Line) -> List<Pick> {
 
 pub fn of_line(line: Line) -> LineView {
   claim result.ordered == line.ordered and result.filled == tally(line.batches, :filled)
+
+  // LineRow.new lets no other line be saved.
+  claim if line.is_canceled or total(line, :units) == line.ordered.quantity {
+    result.filled + result.canceled + still_owed(line) == line.ordered.quantity
+  }
 
   LineView {
     number: line.number,

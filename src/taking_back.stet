@@ -10,7 +10,7 @@ pub data NotShipped {}
 // lose one have no plan for it until the line is planned again.
 pub fn Line.take_back(edit self, wanted: PartCounts) -> List<Piece> {
   // Only what has shipped can come back, and all of that can.
-  claim fails == any part, count in wanted { count > tally(old @batches, :shipped(part)) }
+  claim fails == any part, count in wanted { count > total(old self, :shipped(part)) }
   claim if fails { self == old self }
   claim if succeeds {
     every part: Text { amount(result, part) == count_in(wanted, part) }
@@ -19,6 +19,12 @@ pub fn Line.take_back(edit self, wanted: PartCounts) -> List<Piece> {
   // What's credited is just what the line no longer shows, at the same prices and by the same ways.
   claim if succeeds { has_given(self, old self, result) }
   claim keeps_terms(self, old self)
+
+  // The units that were given up stay so, and can only lose pieces.
+  claim tally(@given_up, :units) == tally(old @given_up, :units)
+  claim every part: Text {
+    tally(@given_up, :shipped(part)) <= tally(old @given_up, :shipped(part))
+  }
 
   // A unit that counts as filled was so before, and has lost no piece.
   claim are_still_filled(@batches, old @batches)
@@ -43,8 +49,9 @@ pub fn Line.take_back(edit self, wanted: PartCounts) -> List<Piece> {
   returned.append(@take_from_units(:any_pieces, of_filled: false, edit left))
   returned.append(@take_from_units(:any_pieces, of_filled: true, edit left))
   prove every batch in @batches { has_none_of(batch.shipped, left) }
+  prove every batch in @given_up { has_none_of(batch.shipped, left) }
   prove every part: Text {
-    count_in(left, part) == 0 or tally(@batches, :shipped(part)) == 0
+    count_in(left, part) == 0 or total(self, :shipped(part)) == 0
   }
 
   if @is_canceled { @cancel() }
@@ -64,6 +71,13 @@ type Pass = whole_units | any_pieces
 // Units that were given up are unfilled and listed last, so they come first in each pass. They give
 // back as others do, but nothing is planned for what they lose.
 fn Line.take_from_given_up(edit self, pass: Pass, edit left: PartCounts) -> List<Piece> {
+  claim has_given(self, old self, result) and are_placed(result, left, old left)
+  claim self == (Line { ..old self, given_up: @given_up })
+  claim tally(@given_up, :units) == tally(old @given_up, :units)
+  claim if pass is :any_pieces {
+    every batch in @given_up { has_none_of(batch.shipped, left) }
+  }
+
   var apart = Line(@number, @ordered)
   apart.batches = @given_up
   returned = apart.take_from_units(pass, of_filled: false, edit left)
@@ -275,12 +289,11 @@ spec fn are_split(pieces: [Piece], given: [Piece], kept: [Piece]) -> Bool {
 // The line shows just these pieces fewer as shipped.
 spec fn has_given(now: Line, before: Line, pieces: [Piece]) -> Bool {
   every part: Text {
-    tally(now.batches, :shipped(part))
-      == tally(before.batches, :shipped(part)) - amount(pieces, part)
+    total(now, :shipped(part)) == total(before, :shipped(part)) - amount(pieces, part)
   }
     and every like: Piece {
-      tally(now.batches, :shipped_like(like))
-        == tally(before.batches, :shipped_like(like)) - amount_like(pieces, like)
+      total(now, :shipped_like(like))
+        == total(before, :shipped_like(like)) - amount_like(pieces, like)
     }
 }
 
