@@ -4,6 +4,8 @@
 - Should a partly shipped kit leave its line's `supply` when it's given up? The ticket says that units do,
   but that would hide pieces that have shipped, against rule 12. So it stays, with just those pieces, as it
   does when a whole line is canceled.
+- Should a cancel ignore a field that it doesn't know? It used to ignore any body. Now such a field gets 400,
+  as on other routes, so that a slip such as `unit` can't cancel the whole line for good.
 
 ## Rules that must always hold
 1. I'm only offered a replacement that fits my machine.
@@ -82,8 +84,7 @@
   raise that count.
 - A partly shipped kit that's given up by `units` is listed last, so it's the first that a return comes off.
   Its pieces count as sent until they come back, and are never owed again. It's listed until it keeps none.
-- A cancel's body is checked before its line. A `units` of null gets 400, and so does an unknown field, so
-  that a slip can't cancel the whole line.
+- A cancel's body is checked before its line. A `units` of null gets 400, and so does an unknown field.
 - A withdrawn replacement no longer binds its parts into a set. A unit that still owes pieces of it is
   held as `withdrawn`, unless or until it has a stand-in.
 - A stand-in is a replacement in force for the machine that replaces just the same parts as the withdrawn

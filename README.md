@@ -15,7 +15,8 @@ database at http://127.0.0.1:8080:
 
 In production, set `DATABASE_URL`, and `HOST`, `PORT` and `HOSTS` as needed. Copies can share a database.
 A release that changes the planning rules plans every open line again when it first starts, before it
-serves. Stop the older copies first, or they may go on storing plans by their own rules.
+serves. Stop the older copies first, or they may go on storing plans by their own rules. A release from
+before `units` could be canceled can't plan a line that has used it.
 
 Changing `ADMIN_TOKEN` ends no token that has been handed out, even one for the built-in admin, which is
 account 1. To end an account's token, have an admin call `POST /accounts/:id/token` for it, and throw the
@@ -54,6 +55,10 @@ api $warehouse /orders/1/shipments '{"pieces":[{"line":1,"part":"SEAL","quantity
 # A seal arrives broken. The note says "credit":5.00 and "filled":0, and the order has a seal ready again.
 api $warehouse /orders/1/returns '{"restock":false,"pieces":[{"line":1,"part":"SEAL","quantity":1}]}'
 api $customer /orders/1
+
+# The customer adds five seals, and then wants only three. That line says "canceled":2.
+api $customer /orders/1/lines '{"lines":[{"part":"SEAL","quantity":5}]}'
+api $customer /orders/1/lines/2/cancel '{"units":2}'
 ```
 
 ## Routes
@@ -72,7 +77,7 @@ and `limit`. A customer reaches only their own machines, orders, packing lists a
 | `POST /replacements/:id/withdraw` | engineer | |
 | `POST /orders` | customer, sales | `serial`, `lines`, and optionally `reference` |
 | `POST /orders/:id/lines` | customer, sales | `lines` |
-| `POST /orders/:id/lines/:number/cancel` | customer, sales | |
+| `POST /orders/:id/lines/:number/cancel` | customer, sales | optionally `units` |
 | `GET /approvals` | sales | |
 | `POST /orders/:id/lines/:number/decision` | sales | `verdict` (`approve` or `decline`), `unit_price` |
 | `POST /orders/:id/shipments` | warehouse | `pieces`: any of the order's `ready` list |
@@ -92,8 +97,8 @@ replaces just the same parts, and gives the kit the same pieces.
 Quantities don't count in a set. So take care when two parts merge into one: if A and B both become AB,
 ordering both brings two.
 
-Each line of an order shows what was `ordered`, how many units are `filled`, and its `supply`: groups
-of like units, with each unit's `shipped`, `ready` and `waiting` pieces. A piece's `via` lists the
+Each line of an order shows what was `ordered`, how many units are `filled` or `canceled`, and its `supply`:
+groups of like units, with each unit's `shipped`, `ready` and `waiting` pieces. A piece's `via` lists the
 replacements that lead to it. `order_with` names parts that have to be ordered too before the line can
 change over. A group that can't ship has a `hold`:
 
@@ -112,8 +117,17 @@ approval itself does that, if two sets on one order both wait for approval and n
 A line may return anything that it has shipped and not yet returned, and more gets 409 `not_shipped`. With
 `restock`, the pieces go back into stock. The return note has each piece at the price and `via` that it
 shipped with, their `credit`, and each line's `filled` count afterward. A unit that keeps some pieces owes
-the others again at those prices, and one that keeps none starts afresh. So a filled line opens again, and
-a customer who wants nothing in exchange cancels it. NOTES.md says which units a return comes off.
+the others again at those prices, and one that keeps none starts afresh. So a filled line opens again. A
+customer who wants only the credit then cancels that many `units`, and keeps the rest of the line. NOTES.md
+says which units a return comes off.
+
+A cancel with `units` gives up that many of a line's unfilled units, the last listed first, and their stock
+goes to whoever is next. The others keep their prices and their place in the queue, and sets and the asked
+price go by them alone. The line is `filled` once they all are, or `canceled` if no unit is left. More units
+than it's still owed gets 409 `too_many_units`, and a line that isn't open gets 409 `closed`. Without `units`,
+or without a body, the whole line is canceled, and all of its unfilled units count as `canceled`. Either way,
+a unit that's given up leaves the `supply`, unless its kit has partly shipped. Then it's listed with just
+its `shipped` pieces, which may still be returned, and is owed nothing.
 
 Stock goes to the oldest order first, but an order that's partway through an old set has *first call* on
 the rest of that set's old parts. Rarely, what it needs turns on what it has denied an earlier order, or
@@ -169,25 +183,34 @@ price, quantity or shipped piece. That it's done before each plan, and that a un
 `withdrawn` just when a withdrawn step is left, are only tested.
 
 **Proved of a line.**
-- It starts with the ordered number of units, and planning and shipping keep that number.
+- It starts with the ordered number of units. Planning and shipping keep that number, and so does giving
+  up units, if those are counted.
 - Planning and shipping lose no piece and add none, counting each part as equal to its kit in the
   catalog of that moment. A unit's shipped and owed pieces make one ordered part, so one that counts as
   `filled` has shipped all of it. Canceling fills nothing, and forgets nothing that has shipped.
 - Only what's ready can ship, all of that can, and it's then no longer ready.
 - What it shows as shipped rises by just the pieces that shipping hands to the packing list, and falls by
-  just those that a return hands to its note, each at its price and `via`. Planning and canceling leave it
-  alone.
-- Its status is `filled` just when it isn't canceled and no unit is owed anything.
+  just those that a return hands to its note, each at its price and `via`. Planning and canceling, in whole or
+  in part, leave it alone.
+- Its status is `filled` just when it isn't canceled and no unit that's left is owed anything.
 - A decision has to name the price that's asked, or one that was declined. It moves the approved price
   only if it's an approval, and to the price that it names.
 
+**Proved of giving up units.** It's refused just when the line is owed fewer, and the line is then unchanged.
+Otherwise just that many are no longer owed, and count as given up. No filled unit is among them, the
+ordered, approved and declined prices stay, and the line is canceled just when no unit is left. Planning and
+shipping never touch a unit that was given up, and a return can only take pieces off it. On any line that may
+be saved, the filled, canceled and still owed units add up to the number that was ordered. That the last
+listed go first, that their stock goes to the next in the queue, and the effect on sets and on the asked
+price, are only tested.
+
 **Proved of a return,** on each line. It's refused just when it asks for more of a part than the line shows
-as shipped, and the line is then unchanged. Otherwise it takes back just the quantities that were asked.
-A unit that counts as filled afterward was filled before, and has lost no piece. The ordered, approved and
+as shipped, and the line is then unchanged. Otherwise it takes back just the quantities that were asked. A
+unit that counts as filled afterward was filled before, and has lost no piece. The ordered, approved and
 declined prices stay, and so does being canceled. A canceled line has nothing ready or waiting. Any other
-keeps its number of units, and each unit's shipped and owed pieces still make one ordered part. Adding up
-repeated entries, which units give pieces back, the prices at which they're owed again, the credit, the
-restocking, and that returned pieces count as never sent in a set, are only tested.
+keeps its number of units, and the shipped and owed pieces of each that's left still make one ordered part.
+Adding up repeated entries, which units give pieces back, the prices at which they're owed again, the
+credit, the restocking, and that returned pieces count as never sent in a set, are only tested.
 
 **Proved of finding sets,** as long as no part has two replacements on the machine. Recording one is
 proved to keep that so, given that it replaces no part twice, which the route tests.
@@ -205,20 +228,21 @@ stored. Loading its facts, and that it passes every fresh plan, are only tested.
 of those parts after its last write. Only the functions that src/main.stet lists can write. That renewing
 reaches every line that's affected, and that an upgrade does it too, is only tested.
 
-**Checked at run time.** A line that isn't canceled is saved only if its units add up. The database refuses
-negative stock, an approved price with no recorded approval, changing or deleting an original line or a
-shipped piece, and changing a packing list's filled count. It refuses a return note that takes back more of
-a piece than its line shipped at that price and `via`, and changing or deleting a note's rows.
+**Checked at run time.** A line that isn't canceled is saved only if its units add up, counting those that
+were given up. None of those can be filled, or have a piece ready or waiting. The database refuses negative
+stock, an approved price with no recorded approval, changing or deleting an original line or a shipped
+piece, and changing a packing list's filled count. It refuses a return note that takes back more of a piece
+than its line shipped at that price and `via`, and changing or deleting a note's rows.
 
 **Only tested,** besides the above: that one approval is enough for a line; that a held unit's stock is
 shared as if it weren't there; each piece's `via` and price; packing lists and return notes; roles, and
 keeping customers apart; races and retries. A customer can still tell that there are other orders, from the
 gaps in ids and from stock that has gone to them.
 
-Random histories are checked after each step by a separate audit of the rules. Thousands run on the
-planner alone, some with random catalogs or returns. Fewer run on the server, whose stored plans have to
-match fresh ones. The audit doesn't ask for old stock first on a line that has a held unit or a declined price. Nor
-does it ask for a successor for a held unit, or on an order that has a declined price or has shipped an
-old part of a set. Only examples test those. In the histories that aim at first call going in a circle, it
-doesn't ask for old stock first at all.
-The scripts in test/ run the largest inputs, and race two copies of the built program.
+Random histories are checked after each step by a separate audit of the rules. Thousands run on the planner
+alone, some with random catalogs, returns or given-up units. Fewer run on the server, whose stored plans
+have to match fresh ones. The audit doesn't ask for old stock first on a line that has a held unit or a
+declined price. Nor does it ask for a successor for a held unit, or on an order that has a declined price or
+has shipped an old part of a set. Only examples test those. In the histories that aim at first call going in
+a circle, it doesn't ask for old stock first at all, and elsewhere it allows a change-over that such a
+circle explains. The scripts in test/ run the largest inputs, and race two copies of the built program.
