@@ -152,16 +152,21 @@ number of units' worth of each of its parts, on 20 lines at once, ran out of mem
 
 ## What's proved, and what isn't
 No proof sees what a SQL statement does. So each takes the rows that were loaded as given, and reading
-and writing the right ones is only tested.
+and writing the right ones is only tested. So is reading a request, and showing a line's `supply` and an
+order's `ready` list in a reply.
+
+The proofs about sets, first call and stand-ins suppose that no part has two replacements on one machine.
+Recording a replacement is proved to keep that so, unless it names the same old part twice. That the route
+refuses such a one is only tested.
 
 **Proved of each plan that's made for an order.** The first three are checked on every call, by a last
 step that holds back any unit that would break one.
 - Every replacement that it offers lists the machine's serial number and hasn't been withdrawn. Only
   a unit that's held as `withdrawn` may still show another, and none of that unit is ready.
-- For each set of parts that was found, old and new are never ready together. No old part is ready
-  once the machine has been sent a new one, and no new part once the order has shipped an old one.
-  Nor is a new part ready while an order is known to be partway through the old set, unless the machine
-  has already been sent one. Knowing a new part that came by a withdrawn replacement is only tested.
+- In each of the order's sets, old and new are never ready together. No old part is ready once the machine
+  has been sent a new one, and no new part once the order has shipped an old one. Nor is a new part ready
+  while one of the machine's orders is known to be partway through the old set, unless the machine has
+  already been sent one. That a part still counts as new after its replacement is withdrawn is only tested.
 - No unit has a piece ready if it costs more than the line's approved price.
 - It promises no more than is free, and leaves just the rest. Passing that on from one order to the
   next is only tested.
@@ -171,38 +176,40 @@ step that holds back any unit that would break one.
 - It changes neither what was ordered nor the approved price, nor a line's count of units, of filled
   units or of shipped pieces.
 
-**Proved of first call.** A unit that isn't held waits for an old part of a set that its order has begun
-only if none is left of the stock that first calls draw on. That supposes that no part has two
-replacements on the machine. Old stock that's handed out after a plan is made goes only to units that wait
-for it and aren't held, and changes no piece or price. That other orders leave the first calls' stock
-alone, that the oldest goes first, and that the rounds of planning end, are only tested.
+**Proved of first call.** Once an order has shipped an old part of a set, its units wait for that set's old
+parts only if they're held, or if first calls have taken all the stock. Any old stock that's left over after
+planning goes only to units that wait for it and aren't held, and changes no piece or price. That other
+orders leave the first calls' stock alone, that the oldest goes first, and that planning always comes to an
+end, are only tested.
 
-**Proved of stand-ins.** Carrying an order over renames a step of an owed piece only to a stand-in. It
-renames every step that has one, as long as no part has two replacements on the machine. It changes no
-price, quantity or shipped piece. That it's done before each plan, and that a unit is then held as
-`withdrawn` just when a withdrawn step is left, are only tested.
+**Proved of stand-ins.** In an owed piece's `via`, each withdrawn replacement that has a stand-in is changed
+to that stand-in, and no other is changed. Prices, quantities and shipped pieces stay as they were. That this
+is done before each plan, and that a unit is then held as `withdrawn` just when it still needs a withdrawn
+replacement, are only tested.
 
 **Proved of a line.**
 - It starts with the ordered number of units. Planning and shipping keep that number, and so does giving
   up units, if those are counted.
 - Planning and shipping lose no piece and add none, counting each part as equal to its kit in the
   catalog of that moment. A unit's shipped and owed pieces make one ordered part, so one that counts as
-  `filled` has shipped all of it. Canceling fills nothing, and forgets nothing that has shipped.
+  `filled` has shipped all of it.
+- Canceling the whole line fills nothing, and leaves nothing ready or waiting. That the line is then closed,
+  and is never planned or given stock again, is only tested.
 - Only what's ready can ship, all of that can, and it's then no longer ready.
 - What it shows as shipped rises by just the pieces that shipping hands to the packing list, and falls by
   just those that a return hands to its note, each at its price and `via`. Planning and canceling, in whole or
   in part, leave it alone.
 - Its status is `filled` just when it isn't canceled and no unit that's left is owed anything.
-- A decision has to name the price that's asked, or one that was declined. It moves the approved price
-  only if it's an approval, and to the price that it names.
+- A decision has to name the price that's asked, or the line's `declined_price`. It moves the approved
+  price only if it's an approval, and to the price that it names. Which price is asked, and what a decline
+  does, are only tested.
 
-**Proved of giving up units.** It's refused just when the line is owed fewer, and the line is then unchanged.
-Otherwise just that many are no longer owed, and count as given up. No filled unit is among them, the
-ordered, approved and declined prices stay, and the line is canceled just when no unit is left. Planning and
-shipping never touch a unit that was given up, and a return can only take pieces off it. On any line that may
-be saved, the filled, canceled and still owed units add up to the number that was ordered. That the last
-listed go first, that their stock goes to the next in the queue, and the effect on sets and on the asked
-price, are only tested.
+**Proved of a cancel with `units`.** It's refused just when the line is owed fewer, and the line is then
+unchanged. Otherwise just that many are no longer owed, and count as canceled. No filled unit is among them,
+the ordered, approved and declined prices stay, and the line is canceled just when no unit is left. Planning
+and shipping never touch a unit that was given up this way, and a return can only take pieces off it. That
+the last listed go first, that their stock goes to the next in the queue, and the effect on sets and on the
+asked price, are only tested.
 
 **Proved of a return,** on each line. It's refused just when it asks for more of a part than the line shows
 as shipped, and the line is then unchanged. Otherwise it takes back just the quantities that were asked. A
@@ -212,27 +219,29 @@ keeps its number of units, and the shipped and owed pieces of each that's left s
 Adding up repeated entries, which units give pieces back, the prices at which they're owed again, the
 credit, the restocking, and that returned pieces count as never sent in a set, are only tested.
 
-**Proved of finding sets,** as long as no part has two replacements on the machine. Recording one is
-proved to keep that so, given that it replaces no part twice, which the route tests.
-- Every set is found in which an owed part, or anything that may replace it, is old or new. It has all
-  of its old parts, and just its new ones. That a plan uses no other parts is only tested.
-- An order that has shipped an old part of a set, and is said to owe one, is noted as partway. Going
-  through all of a machine's orders for that is only tested.
+**Proved of finding sets.**
+- Planning finds every set in which an owed part, or anything that may replace it, is old or new. It finds
+  all of the set's old parts, and just its new ones. That a plan never brings in a part of some other set is
+  only tested.
+- An order counts as partway if it has shipped an old part of a set, and one is among its owed parts.
+  Gathering the owed parts of all of a machine's orders is only tested.
 
-**Checked on every shipment.** It's proved that no line ships without passing this check in the same
-request. It's also proved that the check passes no ready piece that doesn't fit, costs more than was
-approved, or makes any of the mixes above in any of the catalog's sets. That holds whatever plan was
-stored. Loading its facts, and that it passes every fresh plan, are only tested.
+**Checked on every shipment.** A last check refuses a line with a ready piece that doesn't fit, costs more
+than was approved, or makes any of the mixes above, whatever plan was stored. It's proved that the check
+catches all of those, and that no line ships without passing it in the same request. That it never refuses
+an up-to-date plan is only tested.
 
-**Proved of the routes.** Each that changes a price, the stock, a replacement or a line renews the plans
-of those parts after its last write. Only the functions that src/main.stet lists can write. That renewing
-reaches every line that's affected, and that an upgrade does it too, is only tested.
+**Proved of the routes.** Each that changes a price, the stock, a replacement or a line asks for those parts
+to be planned again, after its last write. Only the functions that src/main.stet lists can write. That every
+affected line then gets a new plan, and that an upgrade does the same, are only tested.
 
-**Checked at run time.** A line that isn't canceled is saved only if its units add up, counting those that
-were given up. None of those can be filled, or have a piece ready or waiting. The database refuses negative
-stock, an approved price with no recorded approval, changing or deleting an original line or a shipped
-piece, and changing a packing list's filled count. It refuses a return note that takes back more of a piece
-than its line shipped at that price and `via`, and changing or deleting a note's rows.
+**Checked at run time.** A line's filled, canceled and still owed units add up to the number that was ordered.
+That's checked whenever a line is saved, unless its status is `canceled`, where `canceled` is simply all that
+isn't filled. It's also checked that a unit given up by `units` isn't filled, and has no piece ready or
+waiting. The database refuses negative stock, an approved price with no recorded approval, changing or
+deleting an original line or a shipped piece, and changing a packing list's filled count. It refuses a return
+note that takes back more of a piece than its line shipped at that price and `via`, and changing or deleting
+a note's rows.
 
 **Only tested,** besides the above: that one approval is enough for a line; that a held unit's stock is
 shared as if it weren't there; each piece's `via` and price; packing lists and return notes; roles, and
