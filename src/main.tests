@@ -1756,6 +1756,27 @@ test "when several give up units while those ship, each unit goes just one way" 
   })
 }
 
+// ## A query in a write's address
+
+test "a cancel or a replacement that has its terms in the query is refused" {
+  with_server(() => {
+    shop = open_shop()
+    for part in ["F", "G"] { shop.add_part(part, 10, stock: 5) }
+    id = shop.order([("F", 5)])
+    cancel = "/orders/{id}/lines/1/cancel"
+    for (query, body) in [("units=1", ""), ("units=1", `{"units":2}`), ("unit=1", "")] {
+      expect shop.ann.post("{cancel}?{query}", body).status() == 400
+    }
+
+    swaps = json.object().put("swaps", samples.swaps("F > G")).finish()
+    expect shop.engineer.post("/replacements?serials=7", swaps).status() == 400
+    expect shop.plan(id) == ["5x(F)"] and shop.ann.get("/replacements").int_at("items.size") == 0
+
+    expect shop.give_up(id, 1).status() == 200 and shop.plan(id) == ["4x(F)"]
+    expect shop.ann.get("/orders?having=open_lines").int_at("items.size") == 1
+  })
+}
+
 // ## Everything together
 
 // The bench plans every line afresh at each step, so a stored plan that differs wasn't renewed.
