@@ -6,7 +6,7 @@ import sql
 import tasks
 import server/access_test { Customer }
 import server/db { Db, Schema }
-import server/scenarios { anonymous }
+import server/scenarios { TestClient, anonymous }
 import server/test_db
 import server/two_worlds
 import ./bench { Bench }
@@ -1774,6 +1774,55 @@ test "a cancel or a replacement that has its terms in the query is refused" {
 
     expect shop.give_up(id, 1).status() == 200 and shop.plan(id) == ["4x(F)"]
     expect shop.ann.get("/orders?having=open_lines").int_at("items.size") == 1
+  })
+}
+
+// One good request for each route that writes, in an order in which they all succeed.
+fn every_write(shop: Shop) -> List<(TestClient, Str, Str, Str)> {
+  picks = `{"pieces":[{"line":1,"part":"A","quantity":1}]}`
+  [
+    (admin(), "POST", "/accounts", `{"name":"bo","role":"customer"}`),
+    (admin(), "POST", "/accounts/6/token", ""),
+    (shop.sales, "POST", "/machines", `{"serial":300,"customer_id":6}`),
+    (shop.engineer, "POST", "/parts", `{"number":"A","name":"A","price":10}`),
+    (shop.engineer, "POST", "/parts", `{"number":"B","name":"B","price":10}`),
+    (shop.sales, "PUT", "/parts/B/price", `{"price":20}`),
+    (shop.warehouse, "POST", "/parts/A/stock", `{"change":1}`),
+    (shop.engineer, "POST", "/replacements", `{"swaps":[{"part":"A","becomes":[{"part":"B"}]}]}`),
+    (shop.ann, "POST", "/orders", `{"serial":100,"lines":[{"part":"A","quantity":2}]}`),
+    (shop.ann, "POST", "/orders/1/lines", `{"lines":[{"part":"A","quantity":2}]}`),
+    (shop.sales, "POST", "/orders/1/lines/1/decision", `{"verdict":"approve","unit_price":20}`),
+    (shop.warehouse, "POST", "/orders/1/shipments", picks),
+    (
+      shop.warehouse,
+      "POST",
+      "/orders/1/returns",
+      `{"pieces":[{"line":1,"part":"A","quantity":1}],"restock":true}`,
+    ),
+    (shop.ann, "POST", "/orders/1/lines/2/cancel", ""),
+    (shop.engineer, "POST", "/replacements/1/withdraw", ""),
+  ]
+}
+
+// All that's in the database.
+fn every_row() -> List<List<Text?>> {
+  test_db.rows("""
+    select query_to_xml('select * from ' || tablename, true, false, '')::text
+    from pg_tables where schemaname = 'public' order by tablename
+    """)
+}
+
+test "no write takes a query, whatever is in it, and one that has a query changes nothing" {
+  with_server(() => {
+    for (caller, method, path, body) in every_write(open_shop()) {
+      before = every_row()
+      for query in ["?x=1", "?units=1&limit=1", "?dry_run", "?%", "?"] {
+        expect caller.call(method, "{path}{query}", body).status() == 400
+      }
+
+      expect every_row() == before
+      expect caller.call(method, path, body).status() is 200 | 201 and every_row() != before
+    }
   })
 }
 
