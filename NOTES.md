@@ -85,6 +85,7 @@
 - A partly shipped kit that's given up by `units` is listed last, so it's the first that a return comes off.
   Its pieces count as sent until they come back, and are never owed again. It's listed until it keeps none.
 - A cancel's body is checked before its line. A `units` of null gets 400, and so does an unknown field.
+- A write's query is refused before its caller is checked, even if it's just a `?`.
 - A withdrawn replacement no longer binds its parts into a set. A unit that still owes pieces of it is
   held as `withdrawn`, unless or until it has a stand-in.
 - A stand-in is a replacement in force for the machine that replaces just the same parts as the withdrawn

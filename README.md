@@ -63,10 +63,11 @@ api $customer /orders/1/lines/2/cancel '{"units":2}'
 
 ## Routes
 Every route below takes a bearer token. A write may have an `Idempotency-Key`, and a list takes `after`
-and `limit`. A customer reaches only their own machines, orders, packing lists and return notes.
+and `limit`. A write's fields go in its body, and one with a query in its address gets 400 and changes
+nothing. A customer reaches only their own machines, orders, packing lists and return notes.
 `GET /healthz` needs no token, and doesn't ask the database.
 
-| Route | Role | Body or query |
+| Route | Role | A write's body, or a read's query |
 |-|-|-|
 | `POST /accounts`, `POST /accounts/:id/token` | admin | `name`, `role` for an account |
 | `POST /parts` | engineer | `number`, `name`, `price` |

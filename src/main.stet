@@ -2,6 +2,7 @@
 // number of copies can share the database. NOTES.md lists the rules that must always hold.
 
 import cores
+import error
 import keys
 import settings
 import system
@@ -62,6 +63,22 @@ fn add_routes(edit router: http.Router<Text>) {
   router.health("/healthz", () => true)
 }
 
+// A write's terms are all in its path and its body. If a query were ignored, a slip such as
+// `?units=1` would do more than was meant.
+data NoQueryInWrites {}
+
+NoQueryInWrites is http.Order<Text> {
+  fn answer(self, edit arrived: http.Arrived<Text>, steps: http.OrderSteps<Text>) -> http.Response {
+    arrived.require_path()
+    route = arrived.require_route()
+    if route.writes and arrived.request().target().has('?') {
+      fail error.bad_request("A write can't have a query. Put its terms in the body.")
+    }
+
+    arrived.run(steps, route)
+  }
+}
+
 // HOSTS lists the names that the server answers to, and DATABASE_URL names the database.
 fn main() {
   system.private_file_modes()  // so that this machine's other users can't read what it saves
@@ -95,6 +112,7 @@ fn main() {
         request => access.sign_in(request, admin_token),
         http.json_errors,
         add_routes,
+        order: NoQueryInWrites {},
       )
     }
   })
