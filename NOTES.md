@@ -29,6 +29,8 @@
     its packing lists less its return notes.
 13. My line's filled, canceled and still owed units always add up to the number that I ordered.
 14. Nothing more is ever shipped for a unit that I gave up, and no stock is kept for it.
+15. A change that would succeed on a quiet service also succeeds while others are ordering. Their orders may
+    wait for it, but don't fail because of it.
 
 ## Other rules that a user would notice
 - A part has at most one replacement for any one machine, and replacements can't go in a circle, even

@@ -146,10 +146,14 @@ entries in its tree of successors, and become 100,000 pieces. Each change plans 
 related parts again: for 5,000 lines that took about a second with a kit of three parts, four with 100
 sets on each order, and up to ten with a kit of 99. A common part relates every kit that has it. An order
 that has shipped an old part of a set takes twice as long, and if earlier orders change what it needs, all
-the lines are planned again. A change that outruns the server's limits on time or memory fails, and saves
-nothing. The total backlog has no limit, and recording a kit of 99 parts for a part with 30,000 open lines
+the lines are planned again. A change that plans for over 30 s, or outruns a request's memory, fails and
+saves nothing. The total backlog has no limit, and recording a kit of 99 parts for a part with 30,000 open lines
 ran out of time. Returning 200 lines of that kit took about five seconds. Shipping or returning a different
 number of units' worth of each of its parts, on 20 lines at once, ran out of memory.
+
+Changes to prices, stock, replacements and orders take turns, across all copies of the service. So while a
+large one runs, other writes wait for it, and a client's timeout should allow for that. A request gives up
+after ten minutes in all. Reads don't wait, unless `SQL_POOL` is set below its usual 16.
 
 ## What's proved, and what isn't
 No proof sees what a SQL statement does. So each takes the rows that were loaded as given, and reading
@@ -233,7 +237,7 @@ catches all of those, and that no line ships without passing it in the same requ
 an up-to-date plan is only tested.
 
 **Proved of the routes.** Each that changes a price, the stock, a replacement or a line asks for those parts
-to be planned again, after its last write. Only the functions that src/main.stet lists can write. That every
+to be planned again, after its last write. It asks for its turn before it reads or plans anything. Only the functions that src/main.stet lists can write. That every
 affected line then gets a new plan, and that an upgrade does the same, are only tested.
 
 **Checked at run time.** A line's filled, canceled and still owed units add up to the number that was ordered.
@@ -256,3 +260,6 @@ declined price. Nor does it ask for a successor for a held unit, or on an order 
 has shipped an old part of a set. Only examples test those. In the histories that aim at first call going in
 a circle, it doesn't ask for old stock first at all, and elsewhere it allows a change-over that such a
 circle explains. The scripts in test/ run the largest inputs, and race two copies of the built program.
+Those in slow/ take minutes, so the gate leaves them out. To run one after `stet build`:
+
+    DATA=$(mktemp -d) PROGRAM=tmp/main PORT=9000 PYTHONPATH=test kit/bin/with-database slow/busy_shop.py

@@ -11,6 +11,7 @@ import ./catalog { Money }
 import ./line { Line, Verdict }
 import ./line_rows { LineRow }
 import ./order_view { LineView, OrderView }
+import ./turns
 
 pub fn add_routes(edit router: http.Router<Text>) {
   router.read("GET /approvals", list_approvals)
@@ -32,10 +33,11 @@ data Decision is Json { verdict: Verdict, unit_price: Money }
 
 fn decide(sales: Sales, edit tx: Tx, id: Int, number: Int, decision: Decision) -> OrderView {
   claim if succeeds { backlog.is_up_to_date() }
-  claim before backlog.replan(_, parts) {
+  claim before backlog.replan(_, parts, _) {
     every Line.decide(line, _, _) returned _ { parts.has(line.ordered.part) }
   }
 
+  turns.wait(edit tx)
   row = error.found(
     tx.one<LineRow>("select * from {sales.lines()} where order_id = {id} and number = {number}")
   )

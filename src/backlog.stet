@@ -1,4 +1,5 @@
 // Keeps the stored plans up to date.
+import error
 import json
 import sql { Row }
 import server/db { Tx }
@@ -12,6 +13,7 @@ import ./progress { Address, Progress }
 import ./queue { Queue, Round }
 import ./shipments { Route }
 import ./supply { Depot, Listing }
+import ./turns
 import ./withdrawals { Records }
 
 data PartRow is Row { number: Text, price: ListPrice, stock: Size }
@@ -21,7 +23,8 @@ fn OpenOrder.address(self) -> Address { Address { order_id: @id, serial: @serial
 
 // Plans every open line in these parts' families afresh. Call it at the end of
 // any change to a part, a replacement or a line, since packers go by the stored plans.
-pub fn replan(edit tx: Tx, parts: [Text]) {
+pub fn replan(edit tx: Tx, parts: [Text], time_limit: Duration = turns.planning_limit) {
+  started = Clock.monotonic()
   related = family.load(edit tx, parts)
   orders = tx.all<OpenOrder>("""
     select spare_order.id, spare_order.serial, count(*) as line_count
@@ -46,6 +49,13 @@ pub fn replan(edit tx: Tx, parts: [Text]) {
 
   queue.settle(round => {
     for page in in_pages(orders) {
+      if Clock.monotonic() - started > time_limit {
+        fail error.new(
+          503,
+          "planning took over {time_limit}, and other changes have to have their turn",
+        )
+      }
+
       for at, rows in load_lines(edit tx, page, related.parts).chunks_by(row => row.order_id) {
         replan_order(edit tx, edit round, page[at], rows)
       }
@@ -54,11 +64,13 @@ pub fn replan(edit tx: Tx, parts: [Text]) {
 }
 
 // The latest `replan` was for this part, among others.
-pub spec fn has_renewed(part: Str) -> Bool { last replan(_, parts) returned _ and parts.has(part) }
+pub spec fn has_renewed(part: Str) -> Bool {
+  last replan(_, parts, _) returned _ and parts.has(part)
+}
 
 // The plans were renewed, and nothing has been written since.
 pub spec fn is_up_to_date() -> Bool {
-  replan returned _ and after replan(_, _) returned _ { db.Db.write never called }
+  replan returned _ and after replan(_, _, _) returned _ { db.Db.write never called }
 }
 
 // Renews the plans that an earlier release made by other rules, one family in each transaction.
@@ -68,10 +80,11 @@ pub fn replan_outdated() {
 
 // Returns false if there's none left.
 fn replan_one_outdated(edit tx: Tx) -> Bool {
+  turns.wait(edit tx)
   part = tx.one<Text>("select part from part_to_replan order by part limit 1") else return false
   related = family.load(edit tx, [part])
   tx.execute("delete from part_to_replan where part = any({related.parts})")
-  replan(edit tx, [part])
+  replan(edit tx, [part], time_limit: forever)
   true
 }
 

@@ -22,6 +22,7 @@ import ./orders
 import ./replacements
 import ./returns
 import ./machines
+import ./turns
 
 // Only these write to the database. One that can change a plan claims that it renews the plans.
 claim never uses Db.write except [
@@ -40,7 +41,30 @@ claim never uses Db.write except [
   shipments.ship,
   returns.take_back,
   backlog.replan_outdated,
+  turns.wait,
 ]
+
+// A change that makes plans has waited for its turn, and read nothing before that.
+claim before backlog.replan(_, _, _) inside db.change, backlog.replan_one_outdated {
+  turns.wait called
+}
+
+claim before turns.wait(_) inside parts.set_price,
+    parts.change_stock,
+    replacements.record,
+    replacements.withdraw,
+    orders.place,
+    orders.add_lines,
+    orders.cancel_line,
+    approvals.decide,
+    shipments.ship,
+    returns.take_back,
+    backlog.replan_one_outdated {
+  Tx.one never called
+    and Tx.all never called
+    and Tx.find never called
+    and Tx.execute_one never called
+}
 
 // Nothing ships but from a line that passed the last check, in the same request.
 claim before shipments.ship_line(_, _, _, row, _) inside shipments.ship {
@@ -63,19 +87,25 @@ fn add_routes(edit router: http.Router<Text>) {
   router.health("/healthz", () => true)
 }
 
-// A write's terms are all in its path and its body. If a query were ignored, a slip such as
-// `?units=1` would do more than was meant.
-data NoQueryInWrites {}
+const max_body = 262_144
 
-NoQueryInWrites is http.Order<Text> {
+data Reception {}
+
+Reception is http.Order<Text> {
   fn answer(self, edit arrived: http.Arrived<Text>, steps: http.OrderSteps<Text>) -> http.Response {
     arrived.require_path()
     route = arrived.require_route()
-    if route.writes and arrived.request().target().has('?') {
+    if not route.writes { return arrived.run(steps, route) }
+
+    // If a query were ignored, a slip such as `?units=1` would do more than was meant.
+    if arrived.request().target().has('?') {
       fail error.bad_request("A write can't have a query. Put its terms in the body.")
     }
 
-    arrived.run(steps, route)
+    // A stranger or a slow sender shouldn't keep a place in the line.
+    arrived.require_caller()
+    arrived.read_body(steps, max_body)
+    turns.line_up(() => arrived.run(steps, route))
   }
 }
 
@@ -90,14 +120,20 @@ fn main() {
   }
 
   // A change may plan thousands of waiting lines, which takes more than the usual CPU time.
-  http_config = http.Config { max_body: 262_144, cpu: 5s, staff_role: Int(Role.warehouse) }
+  http_config = http.Config {
+    max_body,
+    cpu: 5s,
+    time_limit: turns.request_limit,
+    staff_role: Int(Role.warehouse),
+  }
 
   // Check the settings first, since a migration can't be undone.
   http_config.validate(host)
 
-  // Transactions behave as if they ran one at a time, across all copies of the server. So what a
-  // handler has checked is still true when it commits.
-  var opened = db.open_from_settings(db.all_serializable(), db.plain_of<database.Migrations>)
+  // Changes are kept apart by taking turns. At serializable, a long one would lose to every short
+  // one.
+  var opened = db.open_from_settings(db.all_read_committed(), db.plain_of<database.Migrations>)
+  opened.acquire_timeout = turns.request_limit
   opened.migrate<database.Migrations>()
   with Db = opened { backlog.replan_outdated() }
 
@@ -112,7 +148,7 @@ fn main() {
         request => access.sign_in(request, admin_token),
         http.json_errors,
         add_routes,
-        order: NoQueryInWrites {},
+        order: Reception {},
       )
     }
   })

@@ -6,7 +6,7 @@ import sql
 import tasks
 import server/access_test { Customer }
 import server/db { Db, Schema }
-import server/scenarios { TestClient, anonymous }
+import server/scenarios { TestClient, anonymous, wait }
 import server/test_db
 import server/two_worlds
 import ./bench { Bench }
@@ -1823,6 +1823,90 @@ test "no write takes a query, whatever is in it, and one that has a query change
       expect every_row() == before
       expect caller.call(method, path, body).status() is 200 | 201 and every_row() != before
     }
+  })
+}
+
+// ## Taking turns
+
+// Keeps the turn for this long, or else the lock that the statement takes.
+fn keep_lock(time: Duration, lock: sql.Statement? = none) {
+  with db.Pool = db.new_pool(), Db = test_db.of_scene() {
+    db.transaction_no_retry(tx => {
+      if lock is some(statement) { tx.execute(statement) } else { turns.wait(edit tx) }
+      for _ in 0..time.seconds() {
+        _ = tx.one<Int>("select 1")
+        wait(1s)
+      }
+    })
+  }
+}
+
+test "more orders than there are connections wait out a long turn, and reads go on meanwhile" {
+  with_server(() => {
+    shop = open_shop()
+    shop.add_part("F", 10, stock: 20)
+    first = shop.order([("F", 1)])
+    buyers = List.filled_by(20, at => add_customer(shop.sales, "buyer {at}", [300 + at]))
+    (_, statuses, _) = tasks.all(
+      () => keep_lock(50s),
+      () => {
+        wait(1s)
+        tasks.map_index(20, at => order(buyers[at], [("F", 1)], serial: 300 + at).status())
+      },
+      () => {
+        wait(5s)
+        expect shop.ann.with_timeout(1s).get("/orders/{first}").status() == 200
+        expect shop.sales.get("/orders").int_at("items.size") == 1
+      },
+    )
+
+    expect statuses == List.filled(20, 201)
+    expect shop.sales.get("/orders?having=ready_pieces").int_at("items.size") == 20
+  })
+}
+
+test "a change that plans for too long saves nothing, and lets the next one go on" {
+  with_server(() => {
+    shop = open_shop()
+    shop.add_part("F", 10)
+    id = shop.order([("F", 1)])
+    (_, status) = tasks.all(
+      () => keep_lock(40s, "lock table spare_order"),
+      () => {
+        wait(1s)
+        shop.change_stock("F", 1).status()
+      },
+    )
+
+    expect status == 503 and shop.stock("F") == 0
+    expect shop.change_stock("F", 1).status() == 200 and shop.plan(id) == ["1x(F)"]
+  })
+}
+
+test "a customer whose writes arrive slowly holds up nobody else's" {
+  (path, size) = each(("/orders", 1000), ("/orders/1/shipments", 300_000))
+  with_server(() => {
+    shop = open_shop()
+    shop.add_part("F", 10)
+    slow = add_customer(shop.sales, "bo", [300]).with_slow_body(40s)
+    _ = tasks.all(
+      () => tasks.map_index(10, _ => slow.post(path, " ".repeat(size)).status()),
+      () => {
+        wait(5s)
+        expect order(shop.ann.with_timeout(1s), [("F", 1)]).status() == 201
+      },
+    )
+  })
+}
+
+test "a shipment may still be larger than other writes" {
+  with_server(() => {
+    shop = open_shop()
+    shop.add_part("F", 10, stock: 1)
+    path = "/orders/{shop.order([("F", 1)])}/shipments"
+    body = " ".repeat(300_000) + `{"pieces":[{"line":1,"part":"F","quantity":1}]}`
+    expect shop.warehouse.post(path, body).status() == 201
+    expect shop.ann.post("/orders", body).status() == 413
   })
 }
 

@@ -13,6 +13,7 @@ import ./catalog { ListPrice, PartNumber, Serial }
 import ./line { Count, Line, Ordered, Quantity, TooManyUnits }
 import ./line_rows { LineRow }
 import ./order_view { Heading, OrderView }
+import ./turns
 
 pub fn add_routes(edit router: http.Router<Text>) {
   router.read("GET /orders", list_orders)
@@ -54,6 +55,7 @@ data NewOrder is Json { serial: Serial, reference: Reference = "", lines: NewLin
 fn place(buyer: Buyer, edit tx: Tx, new: NewOrder) -> Created<OrderView> {
   claim if succeeds { backlog.is_up_to_date() }
 
+  turns.wait(edit tx)
   customer_id = tx.one<Int>(
     "select customer_id from {buyer.viewer.machines()} where serial = {new.serial}"
   ) else fail error.not_found("There's no such machine.")
@@ -71,6 +73,7 @@ data MoreLines is Json { lines: NewLines }
 
 // This is how a customer completes a set, without losing the first lines' prices.
 fn add_lines(buyer: Buyer, edit tx: Tx, id: Int, more: MoreLines) -> Created<OrderView> {
+  turns.wait(edit tx)
   heading = error.found(tx.find<Heading>(buyer.orders(), id))
   open_flags = tx.all<Bool>("select is_open from {buyer.lines()} where order_id = {id}")
   if not open_flags.has(true) {
@@ -98,12 +101,13 @@ fn cancel_line(
   sent: http.Later<Cancellation>,
 ) -> OrderView {
   claim if succeeds { backlog.is_up_to_date() }
-  claim before backlog.replan(_, parts) {
+  claim before backlog.replan(_, parts, _) {
     every Line.cancel(line) returned _ { parts.has(line.ordered.part) }
       and every Line.give_up(line, _) returned _ { parts.has(line.ordered.part) }
   }
 
   units = if body.bytes.is_empty() { none } else { sent.read().units }
+  turns.wait(edit tx)
   before = error.found(
     tx.one<LineRow>("select * from {buyer.lines()} where order_id = {id} and number = {number}")
   )

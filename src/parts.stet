@@ -10,6 +10,7 @@ import server/verbs { Verbs }
 import ./access { Engineer, Sales, Viewer, Warehouse }
 import ./backlog
 import ./catalog { ListPrice, PartNumber }
+import ./turns
 
 pub fn add_routes(edit router: http.Router<Text>) {
   router.read("GET /parts", list_parts)
@@ -55,6 +56,7 @@ fn set_price(_: Sales, edit tx: Tx, number: PartNumber, new: NewPrice) -> Part {
     backlog.is_up_to_date() and backlog.has_renewed(result.number)
   }
 
+  turns.wait(edit tx)
   part = error.found(
     tx.execute_one<Part>("update part set price = {new.price} where number = {number} returning *")
   )
@@ -72,6 +74,7 @@ fn change_stock(_: Warehouse, edit tx: Tx, number: PartNumber, body: StockChange
     backlog.is_up_to_date() and backlog.has_renewed(result.number)
   }
 
+  turns.wait(edit tx)
   part = error.found(tx.one<Part>("select * from part where number = {number}"))
   stock = part.stock + body.change
   if stock < 0 {

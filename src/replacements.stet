@@ -12,6 +12,7 @@ import ./access { Engineer, Viewer }
 import ./backlog
 import ./catalog { PartNumber, Refusal, Replacement, SerialRange, Swap }
 import ./family
+import ./turns
 
 pub fn add_routes(edit router: http.Router<Text>) {
   router.query("GET /replacements", list_replacements)
@@ -81,13 +82,14 @@ fn record(_: Engineer, edit tx: Tx, new: NewReplacement) -> Created<ReplacementV
     backlog.is_up_to_date() and every swap in new.swaps { backlog.has_renewed(swap.part) }
   }
 
-  claim before backlog.replan(_, parts) {
+  claim before backlog.replan(_, parts, _) {
     every mark_withdrawn(_, _) returned corrected {
       every swap in corrected.1.swaps { parts.has(swap.part) }
     }
   }
 
   check_swaps(new.swaps)
+  turns.wait(edit tx)
   heading =
     row.required(tx.execute_one<Heading>("insert into replacement default values returning *"))
   replacement = Replacement { id: heading.id, serials: new.serials, swaps: new.swaps }
@@ -109,6 +111,7 @@ fn withdraw(_: Engineer, edit tx: Tx, id: Int) -> ReplacementView {
     backlog.is_up_to_date() and every swap in result.swaps { backlog.has_renewed(swap.part) }
   }
 
+  turns.wait(edit tx)
   (heading, replacement) = mark_withdrawn(edit tx, id)
   backlog.replan(edit tx, replacement.old_parts())
   heading.view(replacement)

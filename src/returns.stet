@@ -15,6 +15,7 @@ import ./line { Count, Line, NotShipped, Ordered, PartCounts, Piece, Quantity }
 import ./line_rows { LineRow }
 import ./order_view { Heading, Pick }
 import ./shipments { Picks, Route }
+import ./turns
 
 pub fn add_routes(edit router: http.Router<Text>) {
   // The body has as much room as a shipment's.
@@ -35,10 +36,11 @@ data NewReturn is Json { pieces: Picks, restock: Bool }
 
 fn take_back(warehouse: Warehouse, edit tx: Tx, id: Int, new: NewReturn) -> Created<ReturnNote> {
   claim if succeeds { backlog.is_up_to_date() }
-  claim before backlog.replan(_, parts) {
+  claim before backlog.replan(_, parts, _) {
     every Line.take_back(line, _) returned _ { parts.has(line.ordered.part) }
   }
 
+  turns.wait(edit tx)
   _ = error.found(tx.find<Heading>(warehouse.viewer().orders(), id))
   stored = tx.all<LineRow>("select * from {warehouse.lines()} where order_id = {id}")
 

@@ -16,6 +16,7 @@ import ./line { Count, Line, NotReady, Ordered, Piece, Quantity, Step }
 import ./line_rows { LineRow }
 import ./order_view { Heading, Pick }
 import ./progress { Address }
+import ./turns
 
 pub fn add_routes(edit router: http.Router<Text>) {
   // The body has room for every piece of the largest order.
@@ -38,12 +39,13 @@ data NewShipment is Json { pieces: Picks }
 
 fn ship(warehouse: Warehouse, edit tx: Tx, id: Int, new: NewShipment) -> Created<PackingList> {
   claim if succeeds { backlog.is_up_to_date() }
-  claim before backlog.replan(_, parts) {
+  claim before backlog.replan(_, parts, _) {
     any Dispatch.is_safe(checked) returned _ {
       every line in checked.lines { parts.has(line.ordered.part) }
     }
   }
 
+  turns.wait(edit tx)
   order = error.found(tx.find<Heading>(warehouse.viewer().orders(), id))
   shipment = row.required(
     tx.execute_one<Shipment>(
