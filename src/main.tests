@@ -1031,6 +1031,32 @@ test "and if the set is corrected to have another successor than the one that sh
   })
 }
 
+// There's one B, and no A or B2.
+fn stock_for_correction(shop: Shop) {
+  for (part, stock) in [("A", 0), ("A2", 9), ("A3", 9)] { shop.add_part(part, 100, stock) }
+  for (part, stock) in [("B", 1), ("B2", 0)] { shop.add_part(part, 50, stock) }
+  expect shop.replace("A > A2; B > B2").status() == 201
+}
+
+test "a corrected set stays new, whether its new part was ordered by its own number or the old one" {
+  (ordered, is_one_step) = (each("A2", "A"), each(true, false))
+  with_server(() => {
+    shop = open_shop()
+    stock_for_correction(shop)
+    id = shop.order([(ordered, 1), ("B", 1)])
+    expect shop.ship(id, [(1, "A2", 1)]).status() == 201
+    if not is_one_step { _ = shop.engineer.post("/replacements/1/withdraw", "") }
+    expect shop.replace("A > A3; B > B2", corrects: if is_one_step { 1 } else { none }).status()
+      == 201
+    expect shop.plan(id) == ["1x(A2!)", "1x(B2?)"] and shop.ship(id, [(2, "B", 1)]).status() == 409
+
+    expect shop.plan(shop.order([("B", 1)])) == ["1x(B2?)"]
+    expect shop.plan(shop.order([("B", 1)], serial: 200)) == ["1x(B)"]
+    _ = shop.change_stock("B2", 1)
+    expect shop.plan(id) == ["1x(A2!)", "1x(B2)"]
+  })
+}
+
 test "but a common part of a withdrawn kit starts no set" {
   with_server(() => {
     shop = open_shop()
