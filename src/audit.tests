@@ -14,6 +14,8 @@ pub data Diary {
   approved: Map<(Int, Int), Money> = Map(),
   // The packing lists, less the return notes.
   shipped: List<Shipped> = [],
+  // Each is forgotten once its line keeps no such piece.
+  sendings: List<Sending> = [],
   // The way to each piece that was planned for a unit, when one of its pieces may have shipped.
   committed: Map<(Int, Int), List<List<Step>>> = Map(),
   // What the packing lists and return notes have counted as filled.
@@ -26,6 +28,14 @@ pub data Diary {
 
 // A piece from a packing list.
 pub data Shipped { order_id: Int, serial: Int, line: Int, piece: Piece }
+
+// `in_force` has the machine's replacements at the time.
+pub data Sending { sent: Shipped, in_force: List<Replacement> }
+
+pub fn Diary.note_shipped(edit self, sent: Shipped) {
+  @shipped.push(sent)
+  @sendings.push(Sending { sent, in_force: @on_machine(sent.serial) })
+}
 
 // A piece on a return note has to be one that the line shipped, at that price and by that way.
 pub fn Diary.note_returned(edit self, order_id: Int, line: Int, piece: Piece) {
@@ -40,6 +50,13 @@ pub fn Diary.note_returned(edit self, order_id: Int, line: Int, piece: Piece) {
       _ = @shipped.remove(at)
     }
   }
+
+  kept = @shipped.map(source_of)
+  @sendings.retain(each => kept.has(source_of(each.sent)))
+}
+
+fn source_of(sent: Shipped) -> (Int, Int, Text, List<Step>) {
+  (sent.order_id, sent.line, sent.piece.part, sent.piece.via)
 }
 
 fn kind_of(piece: Piece) -> Piece { Piece { ..piece, quantity: 1 } }
@@ -362,7 +379,7 @@ fn Diary.sets_for(self, order: OrderView, orders: [OrderView]) -> List<Sides> {
     is_partway =
       orders.any(other => other.heading.value.serial == serial and @is_partway(other, sides))
     sides.is_started =
-      sides.has_new(on_machine) or on_machine.any(piece => @went_as_new(piece, set, sides))
+      sides.has_new(on_machine) or @sendings.any(each => each.sent.serial == serial and went_as_new(each, set, sides))
     sides.is_kept_old = sides.has_old(@sent_on(order)) or (is_partway and not sides.is_started)
     sides
   })
@@ -372,18 +389,15 @@ fn Diary.is_partway(self, order: OrderView, set: Sides) -> Bool {
   set.has_old(@sent_on(order)) and set.has_old(still_owed(order))
 }
 
-// Whether its packing list shows the piece in the place of one of the set's new parts, or as a
-// set's change-over of one of its members. That's so whatever has been withdrawn since.
-fn Diary.went_as_new(self, piece: Piece, set: Replacement, sides: Sides) -> Bool {
-  for depth, step in reverse piece.via {
-    swaps = @recorded(step.replacement).swaps
-    if not turns_into(swaps, step.replaces, part_after(piece, depth)) { return false }
-
-    is_member = set.swaps.any(member => member.part == step.replaces)
-    if sides.new_parts.has(step.replaces) or (is_member and swaps.size > 1) { return true }
-  }
-
-  false
+// Whether, when it shipped, the part took the place of one of the set's new parts, or was new for
+// one of its members in some set. That's so however it was ordered, and whatever has been withdrawn.
+fn went_as_new(sending: Sending, set: Replacement, sides: Sides) -> Bool {
+  swaps = sending.in_force.flat_map(each => copy each.swaps)
+  sending.in_force.any(earlier => earlier.swaps.any(swap => {
+    is_member = earlier.swaps.size > 1 and set.swaps.any(member => member.part == swap.part)
+    (is_member or sides.new_parts.has(swap.part))
+      and turns_into(swaps, swap.part, sending.sent.piece.part)
+  }))
 }
 
 fn Diary.recorded(self, id: Int) -> read Replacement {

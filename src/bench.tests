@@ -252,6 +252,10 @@ test "the rules hold while random kits that have partly shipped are corrected" (
   _ = history.play_corrections(Bench(), seed, steps: 25)
 }
 
+test "the rules hold while a set keeps changing, however its new parts were ordered" (seed: u64) {
+  _ = history.play_changing_set(Bench(), seed, steps: 40)
+}
+
 test "the rules hold while random orders compete for the rest of an old set" (seed: u64) {
   _ = history.play_scarce_old_parts(Bench(), seed, steps: 25)
 }

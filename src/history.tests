@@ -161,6 +161,45 @@ pub fn play_corrections<S: Service>(
   history.seen
 }
 
+// These are a set, what it may be corrected to, and successors of its new parts.
+const versions_of_a_set: [Str] = [
+  "A > A2; B > B2",
+  "A > A3; B > B2",
+  "A > A2, ~BOLT; B > B3",
+  "A > C2; B > B2; C > BOLT2",
+  "A2 > A3",
+  "B2 > B3, ~BOLT",
+]
+
+// Orders have new parts by their own numbers as often as by older ones, and the set keeps changing.
+pub fn play_changing_set<S: Service>(take service: S, seed: u64, steps: Int) -> Seen {
+  var history = start(service, seed, has_returns: true)
+  history.record(versions_of_a_set[0], SerialRange {})
+  for _ in 0..steps {
+    history.look()
+    match history.rng.below(8) {
+      0..=1 => history.record_one_of(versions_of_a_set)
+      2 => {
+        wanted = [["A", "A2", "A3"], ["B", "B", "B2"]].map(numbers => (numbers[history.rng.below(3)], 1 + history.rng.below(2)))
+        history.place(wanted, serial: 100 + 100 * history.rng.below(2))
+      }
+      3 => history.take_step()
+      else => history.work_on_any()
+    }
+  }
+
+  history.finish()
+  history.seen
+}
+
+// If a replacement of its first part is in force, this corrects that.
+fn History.record_one_of(edit self, choices: [Str]) {
+  swaps = choices[@rng.below(choices.size)]
+  part = samples.swaps(swaps)[0].part
+  corrects = @diary.live.first_where(each => each.old_parts().has(part))?.id
+  @record(swaps, serial_ranges[@rng.below(4) / 3], corrects)
+}
+
 // Each has a set, and kits that lead to its old parts. Their other pieces may be scarce or dear.
 const kits_of_old_parts: [Str] = [
   "A > A2, ~BOLT; B > B2 | K > A, ~BOLT | C > B, ~BOLT | BOLT > BOLT2",
@@ -460,7 +499,7 @@ fn History.ship(edit self, id: Int, picks: [Pick]) {
   lines = @service.ship(id, picks)
   for line in lines {
     for piece in line.pieces {
-      @diary.shipped.push(Shipped {
+      @diary.note_shipped(Shipped {
         order_id: id,
         serial: order.heading.value.serial,
         line: line.number,

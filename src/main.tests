@@ -1963,6 +1963,14 @@ test "the rules hold while a random backlog's replacements are corrected" (seed:
   })
 }
 
+test "the rules hold while a random set keeps changing" (seed: u64) {
+  set_time_limit(120s)
+  with_server(() => {
+    expect history.play_changing_set(Server { shop: open_shop() }, seed, steps: 40)
+      == history.play_changing_set(Bench(), seed, steps: 40)
+  })
+}
+
 test "the rules hold while a random backlog competes for old parts" (seed: u64) {
   set_time_limit(120s)
   with_server(() => {
