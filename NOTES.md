@@ -1,6 +1,9 @@
 # Notes
 
 ## Open questions
+- Should a part that shipped before its set was recorded still count as new once that set is corrected? It
+  counts while the set is in force. But it didn't ship as the set's new part, so the correction frees the old
+  parts. Otherwise one mistyped successor would change over every machine that was ever sent that part.
 - Should a partly shipped kit leave its line's `supply` when it's given up? The ticket says that units do,
   but that would hide pieces that have shipped, against rule 12. So it stays, with just those pieces, as it
   does when a whole line is canceled.
@@ -31,6 +34,7 @@
 14. Nothing more is ever shipped for a unit that I gave up, and no stock is kept for it.
 15. A change that would succeed on a quiet service also succeeds while others are ordering. Their orders may
     wait for it, but don't fail because of it.
+16. Whether I ordered a shipped part by its own number or an older one never decides whether I'm sent a mix.
 
 ## Other rules that a user would notice
 - A part has at most one replacement for any one machine, and replacements can't go in a circle, even
@@ -95,8 +99,9 @@
   have come by `corrects`, or later. Each withdrawn step of an owed piece's `via` needs one.
 - With a stand-in, the owed pieces keep their prices, and their `via` names it. Shipped pieces and packing
   lists don't change. The unit counts in its order's sets again, and the other holds apply as usual.
-- A piece that shipped in the place of a set's new part still counts as new after its own replacement
-  is withdrawn. So does one that changed a member over as part of a set that has since been corrected.
+- A part that shipped as a successor of a set's new part still counts as new after its own replacement is
+  withdrawn. So does one that shipped as a member's new part in a set that has since been corrected. Both go
+  by the machine's replacements when it shipped, and last until its line keeps none of that piece.
 - Anything that a line has shipped and not yet returned may come back, however long ago, even if the
   line is filled or canceled. It's credited at the price that it shipped at. The limit on a customer's
   open lines never refuses a return. Return notes and packing lists never change.

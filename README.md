@@ -139,7 +139,8 @@ left. That stock still goes to any unit that waits for it and isn't held. NOTES.
 shipments. It holds a machine's new parts while one of its orders has shipped an old part of the set and
 still owes one, and bars the old parts once the machine has been sent a new one. But old parts from an
 order that owes no more of them, even because a line was canceled, don't stop a later change-over. A
-returned piece counts as never sent.
+returned piece counts as never sent. A part that shipped as a set's new part stays new if that set is
+corrected, by whatever number it was ordered.
 
 An order may have 200 lines of 10,000 units, and a customer 5,000 open lines. One part may have 100
 entries in its tree of successors, and become 100,000 pieces. Each change plans all the open lines of

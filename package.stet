@@ -7,5 +7,5 @@ limits src/main.stet
 
   // One file says which rows a statement can reach. Plain SQL can reach any.
   only src/access may use server/tables
-  only src/backlog may use src/access.all_orders, src/access.all_lines, src/access.all_shipment_pieces, src/access.all_return_pieces
+  only src/backlog may use src/access.all_orders, src/access.all_lines, src/access.all_shipments, src/access.all_return_notes, src/access.all_shipment_pieces, src/access.all_return_pieces
   nobody may use db.unchecked

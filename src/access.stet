@@ -263,6 +263,8 @@ pub fn Warehouse.return_pieces(self) -> sql.Writable<ReturnPieces, sql.Everyone>
 // Everyone's, since one customer's order changes what's left for another's. package.stet lets only
 // backlog.stet call these.
 pub fn all_orders() -> sql.Rows<Orders> { Orders.rows().read_only() }
+pub fn all_shipments() -> sql.Rows<Shipments> { Shipments.rows().read_only() }
+pub fn all_return_notes() -> sql.Rows<ReturnNotes> { ReturnNotes.rows().read_only() }
 pub fn all_shipment_pieces() -> sql.Rows<ShipmentPieces> { ShipmentPieces.rows().read_only() }
 pub fn all_return_pieces() -> sql.Rows<ReturnPieces> { ReturnPieces.rows().read_only() }
 pub fn all_lines() -> sql.Writable<Lines, sql.Everyone> { Lines.rows() }

@@ -378,8 +378,8 @@ fn Diary.sets_for(self, order: OrderView, orders: [OrderView]) -> List<Sides> {
 
     is_partway =
       orders.any(other => other.heading.value.serial == serial and @is_partway(other, sides))
-    sides.is_started =
-      sides.has_new(on_machine) or @sendings.any(each => each.sent.serial == serial and went_as_new(each, set, sides))
+    sides.is_started = sides.has_new(on_machine)
+      or @sendings.any(each => each.sent.serial == serial and went_as_new(each, set, sides))
     sides.is_kept_old = sides.has_old(@sent_on(order)) or (is_partway and not sides.is_started)
     sides
   })
@@ -390,7 +390,8 @@ fn Diary.is_partway(self, order: OrderView, set: Sides) -> Bool {
 }
 
 // Whether, when it shipped, the part took the place of one of the set's new parts, or was new for
-// one of its members in some set. That's so however it was ordered, and whatever has been withdrawn.
+// one of its members in some set. That's so however it was ordered, and whatever has been
+// withdrawn.
 fn went_as_new(sending: Sending, set: Replacement, sides: Sides) -> Bool {
   swaps = sending.in_force.flat_map(each => copy each.swaps)
   sending.in_force.any(earlier => earlier.swaps.any(swap => {

@@ -9,12 +9,12 @@ import ./dispatch { Dispatch, OtherOrder }
 import ./family { Family }
 import ./line { Line }
 import ./line_rows { LineRow }
+import ./past { Past }
 import ./progress { Address, Progress }
 import ./queue { Queue, Round }
 import ./shipments { Route }
 import ./supply { Depot, Listing }
 import ./turns
-import ./withdrawals { Records }
 
 data PartRow is Row { number: Text, price: ListPrice, stock: Size }
 data OpenOrder is Row { id: Int, serial: Int, line_count: Int }
@@ -124,14 +124,25 @@ fn in_pages(orders: [OpenOrder]) -> List<[OpenOrder]> {
 
 // ## What has shipped
 
-data Movement is Row { order_id: Int, part: Text, via: json.AsText<Route>, quantity: Int }
+data Movement is Row {
+  order_id: Int,
+  line_number: Int,
+  part: Text,
+  via: json.AsText<Route>,
+  quantity: Int,
+  moved_at: Moment,
+}
 
 // Every piece on a packing list, and every one on a return note with its quantity negated. A piece
 // that has come back counts as never sent.
 fn movements() -> sql.Rows<Movement> {
   """
-    select order_id, part, via, quantity from {access.all_shipment_pieces()}
-    union all select order_id, part, via, -quantity from {access.all_return_pieces()}
+    select order_id, line_number, part, via, quantity,
+      (select shipment.shipped_at from {access.all_shipments()} where shipment.id = shipment_piece.shipment_id) as moved_at
+    from {access.all_shipment_pieces()}
+    union all select order_id, line_number, part, via, -quantity,
+      (select return_note.returned_at from {access.all_return_notes()} where return_note.id = return_piece.return_id)
+    from {access.all_return_pieces()}
     """
 }
 
@@ -147,23 +158,29 @@ fn load_sent(edit tx: Tx, serials: [Int], parts: [Text]) -> List<SentRow> {
     """)
 }
 
-data RouteRow is Row { serial: Int, part: Text, via: json.AsText<Route> }
+data SendingRow is Row { serial: Int, part: Text, shipped_at: Moment }
 
 // Returns the sets that each of these machines was started on, by way of a withdrawn replacement.
 fn load_started(edit tx: Tx, serials: [Int], related: Family) -> Map<Int, List<Int>> {
   var started = Map<Int, List<Int>>()
   if related.withdrawn.is_empty() { return started }
 
-  records = Records { catalog: related.catalog, withdrawn: related.withdrawn }
-  for row in tx.all<RouteRow>("""
-    select spare_order.serial, moved.part, moved.via
-    from {access.all_orders()} join {movements()} moved on moved.order_id = spare_order.id
-    where spare_order.serial = any({serials}) and exists (
-      select 1 from jsonb_array_elements(moved.via -> 'steps') as step
-      where (step ->> 'replacement')::bigint = any({related.withdrawn.keys()}))
-    group by spare_order.serial, moved.part, moved.via having sum(moved.quantity) > 0
+  // A shipment counts until its line keeps none of that piece. Of those that had the same
+  // replacements in force, one is enough.
+  past = Past(related.catalog, related.withdrawn, related.periods)
+  for row in tx.all<SendingRow>("""
+    select serial, part, min(moved_at) as shipped_at
+    from (
+      select *, min(kept) over (partition by order_id, line_number, part, via order by moved_at desc) as least_kept
+      from (
+        select spare_order.serial, moved.*,
+          sum(quantity) over (partition by order_id, line_number, part, via order by moved_at) as kept
+        from {access.all_orders()} join {movements()} moved on moved.order_id = spare_order.id
+        where spare_order.serial = any({serials}) and moved.part = any({related.parts})) so_far) since
+    where quantity > 0 and least_kept > 0
+    group by serial, part, width_bucket(moved_at, {past.changes()}::timestamptz[])
     """) {
-    sets = records.sets_started(row.serial, row.part, row.via.value.steps)
+    sets = past.sets_started(row.serial, row.part, row.shipped_at)
     started.get_or_insert(row.serial, []).append(sets)
   }
 

@@ -6,6 +6,7 @@ import ./dispatch { Dispatch, OtherOrder }
 import ./history
 import ./line { Count, Line, Ordered, Piece, Quantity, Verdict }
 import ./order_view { Heading, OrderView, Pick }
+import ./past { Past, Period }
 import ./planner
 import ./progress { Address, Progress }
 import ./queue { Queue }
@@ -14,9 +15,10 @@ import ./samples
 import ./service { Service }
 import ./shipments { PackedLine }
 import ./supply { Depot, Listing }
-import ./withdrawals { Records }
 
-data Stored { to: Address, lines: List<Line> = [] }
+data Stored { to: Address, lines: List<Line> = [], sendings: List<Sending> = [] }
+
+data Sending { line: Int, piece: Piece, at: Moment }
 
 // `depot` has all of the stock. What has been sent is read from the lines, where the server goes by
 // its packing lists and return notes.
@@ -24,6 +26,8 @@ pub type Bench {
   depot: Depot = Depot { catalog: Catalog([]), listings: Map() },
   orders: List<Stored> = [],
   last_replacement: Int = 0,
+  periods: Map<Int, Period> = Map(),
+  now: Moment = Moment.from_ms(0),
 }
 
 pub fn Bench.new() -> Bench { Bench {} }
@@ -32,6 +36,7 @@ fn open_lines(order: Stored) -> List<Line> { order.lines.filter(line => line.is_
 
 // It does what backlog.replan does, for all families at once.
 fn Bench.replan(edit self) {
+  @now += 1s
   var progress = Progress()
   for order in @orders {
     for part in sent_parts(order) { progress.note_sent(order.to, part) }
@@ -52,12 +57,18 @@ fn Bench.replan(edit self) {
 }
 
 fn Bench.sets_started_by(self, order: Stored) -> List<Int> {
-  records = Records { catalog: @depot.catalog, withdrawn: @depot.withdrawn }
-  sent_pieces(order).flat_map(piece => records.sets_started(order.to.serial, piece.part, piece.via))
+  if @depot.withdrawn.is_empty() or order.sendings.is_empty() { return [] }
+  past = Past(@depot.catalog, @depot.withdrawn, @periods)
+  order.sendings.flat_map(sent => past.sets_started(order.to.serial, sent.piece.part, sent.at))
 }
 
 fn Bench.catalog_without(self, id: Int?) -> Catalog {
   Catalog(@depot.catalog.replacements.values().filter(each => each.id != id))
+}
+
+fn Bench.mark_withdrawn(edit self, id: Int) {
+  @depot.withdrawn[id] = @depot.catalog.replacement(id)
+  @periods[id].until = @now
 }
 
 fn Bench.append_lines(edit self, id: Int, wanted: [(Str, Int)]) {
@@ -75,6 +86,10 @@ fn Bench.ship_line(edit self, id: Int, number: Int, picks: [Pick]) -> PackedLine
   filled_before = shipping.filled()
   pieces = shipments.ship_picks(edit shipping, picks) catch _ { panic("it was ready") }
   for pick in picks { @depot.listings[pick.part].free -= pick.quantity }
+
+  for piece in pieces {
+    @orders[id].sendings.push(Sending { line: number, piece, at: @now })
+  }
 
   @orders[id].lines[number - 1] = shipping
   filled = shipping.filled()
@@ -137,14 +152,15 @@ pub Bench is Service {
     new = Replacement { id: @last_replacement, serials: [range], swaps: samples.swaps(swaps) }
     var catalog = @catalog_without(corrects)
     catalog.record(new) catch _ { return none }
-    if corrects is some(id) { @depot.withdrawn[id] = @depot.catalog.replacement(id) }
+    if corrects is some(id) { @mark_withdrawn(id) }
+    @periods[new.id] = Period { from: @now }
     @depot.catalog = catalog
     @replan()
     new.id
   }
 
   fn withdraw(edit self, id: Int) {
-    @depot.withdrawn[id] = @depot.catalog.replacement(id)
+    @mark_withdrawn(id)
     @depot.catalog = @catalog_without(id)
     @replan()
   }
@@ -198,6 +214,10 @@ pub Bench is Service {
         return none
       })
     }
+
+    @orders[id].sendings.retain(sent => lines[sent.line - 1].listed_batches().any(batch => {
+      batch.shipped.any(piece => piece.part == sent.piece.part and piece.via == sent.piece.via)
+    }))
 
     @orders[id].lines = lines
     if restock {

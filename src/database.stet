@@ -257,5 +257,22 @@ pub Migrations is db.Schema {
     db_rules.on_update("returned_count_is_final", "return_line", "false"),
     db_rules.on_update("returned_piece_is_final", "return_piece", "false"),
     db_rules.on_delete("returned_piece_is_never_deleted", "return_piece", "false"),
+    // These times say what was in force when a piece shipped. `now()` is from before a change's
+    // turn.
+    db.step(
+      "date_changes_in_turn",
+      """
+        alter table replacement alter recorded_at set default clock_timestamp();
+        alter table shipment alter shipped_at set default clock_timestamp();
+        alter table return_note alter returned_at set default clock_timestamp()
+        """,
+    ),
+    db.step(
+      "replan_started_sets_and_kits",
+      """
+        insert into part_to_replan select distinct part from order_line where is_open
+        on conflict do nothing
+        """,
+    ),
   ]
 }

@@ -3,8 +3,16 @@
 import sql { Row }
 import server/db { Tx }
 import ./catalog { Catalog, PieceCount, Replacement, SerialRange, Successor, Swap }
+import ./past { Period }
 
-pub data Family { parts: List<Text>, catalog: Catalog, withdrawn: Map<Int, Replacement> }
+pub data Family {
+  parts: List<Text>,
+  catalog: Catalog,
+  withdrawn: Map<Int, Replacement>,
+  periods: Map<Int, Period>,
+}
+
+data PeriodRow is Row { id: Int, recorded_at: Moment, withdrawn_at: Moment? }
 
 // Returns the families of all these parts, as one. A withdrawn replacement isn't in the catalog,
 // but still links its parts, since a line may have shipped some of them.
@@ -28,17 +36,18 @@ pub fn load(edit tx: Tx, parts: [Text]) -> Family {
     }
   }
 
-  withdrawn_ids = Set.of(tx.all<Int>("""
-    select id from replacement
-    where id = any({replacements.map(replacement => replacement.id)}) and withdrawn_at is not null
-    """))
+  rows = tx.all<PeriodRow>(
+    "select * from replacement where id = any({replacements.map(replacement => replacement.id)})"
+  )
+  periods = Map.of(rows, row => (row.id, Period { from: row.recorded_at, until: row.withdrawn_at }))
 
-  withdrawn = replacements.filter(replacement => withdrawn_ids.has(replacement.id))
-  replacements.retain(replacement => not withdrawn_ids.has(replacement.id))
+  withdrawn = replacements.filter(replacement => periods[replacement.id].until is not none)
+  replacements.retain(replacement => periods[replacement.id].until is none)
   Family {
     parts: members.keys(),
     catalog: Catalog(replacements),
     withdrawn: Map.of(withdrawn, replacement => (replacement.id, replacement)),
+    periods,
   }
 }
 

@@ -180,7 +180,9 @@ pub fn play_changing_set<S: Service>(take service: S, seed: u64, steps: Int) -> 
     match history.rng.below(8) {
       0..=1 => history.record_one_of(versions_of_a_set)
       2 => {
-        wanted = [["A", "A2", "A3"], ["B", "B", "B2"]].map(numbers => (numbers[history.rng.below(3)], 1 + history.rng.below(2)))
+        wanted = [["A", "A2", "A3"], ["B", "B", "B2"]].map(
+          numbers => (numbers[history.rng.below(3)], 1 + history.rng.below(2))
+        )
         history.place(wanted, serial: 100 + 100 * history.rng.below(2))
       }
       3 => history.take_step()

@@ -1057,6 +1057,79 @@ test "a corrected set stays new, whether its new part was ordered by its own num
   })
 }
 
+test "so does a later successor that's ordered by its own number, if its replacement is withdrawn" {
+  with_server(() => {
+    shop = open_shop()
+    stock_for_correction(shop)
+    _ = shop.replace("A2 > A3")
+    id = shop.order([("A3", 1), ("B", 1)])
+    _ = (shop.ship(id, [(1, "A3", 1)]), shop.engineer.post("/replacements/2/withdraw", ""))
+    expect shop.plan(id) == ["1x(A3!)", "1x(B2?)"]
+  })
+}
+
+test "a part that ships once it's no longer new starts no set, and nor does one that has come back" {
+  with_server(() => {
+    shop = open_shop()
+    stock_for_correction(shop)
+    id = shop.order([("A2", 2), ("B", 1)])
+    _ = (shop.ship(id, [(1, "A2", 1)]), shop.replace("A > A3; B > B2", corrects: 1))
+    _ = (shop.ship(id, [(1, "A2", 1)]), shop.take_back(id, [(1, "A2", 1)]))
+    expect shop.plan(id) == ["1x(A2!) 1x(A2)", "1x(B2?)"]
+
+    _ = (shop.take_back(id, [(1, "A2", 1)]), shop.ship(id, [(1, "A2", 2)]))
+    expect shop.plan(id) == ["2x(A2!)", "1x(B)"] and shop.ship(id, [(2, "B", 1)]).status() == 201
+  })
+}
+
+test "a stale plan can't send an old part after a corrected set's new one" {
+  with_server(() => {
+    shop = open_shop()
+    stock_for_correction(shop)
+    (first, second) = (shop.order([("B", 1)]), shop.order([("A2", 1)]))
+    expect_stale_pick_refused(shop, first, (1, "B", 1), () => {
+      _ = (shop.ship(second, [(1, "A2", 1)]), shop.replace("A > A3; B > B2", corrects: 1))
+    })
+  })
+}
+
+test "an old part that an earlier release had ready after such a correction waits after the upgrade" {
+  old_rows: sql.Sql = """
+    insert into part values ('A', 'A', 10, 0), ('B', 'B', 10, 1), ('A2', 'A2', 10, 9), ('A3', 'A3', 10, 9), ('B2', 'B2', 10, 0);
+    insert into replacement (recorded_at, withdrawn_at) values (now() - interval '2 days', now()), (now(), null);
+    insert into replacement_serials values (1, 0, 0, 999), (2, 0, 0, 999);
+    insert into replacement_piece values
+      (1, 0, 'A', 'A2', 1, false), (1, 1, 'B', 'B2', 1, false),
+      (2, 0, 'A', 'A3', 1, false), (2, 1, 'B', 'B2', 1, false);
+    insert into machine values (7, 1);
+    insert into spare_order (serial, customer_id, reference) values (7, 1, '')
+    """
+  a2 = `[{"part":"A2","quantity":1,"price":10.00,"via":[]}]`
+  shipped = `{"batches":[{"units":1,"shipped":SENT,"owed":[],"ready":[],"waiting":[]}],"order_with":[]}`.replace(
+    "SENT",
+    a2,
+  )
+  ready = `{"batches":[{"units":1,"shipped":[],"owed":REST,"ready":REST,"waiting":[]}],"order_with":[]}`.replace(
+    "REST",
+    a2.replace("A2", "B"),
+  )
+  inserts: List<sql.Sql> = [
+    old_rows,
+    """
+      insert into order_line values
+        (1, 1, 'A2', 1, 10, {shipped}::text::jsonb, false, false, 10, null, false),
+        (1, 2, 'B', 1, 10, {ready}::text::jsonb, true, true, 10, null, false)
+      """,
+    "insert into shipment (order_id, shipped_at) values (1, now() - interval '1 day')",
+    "insert into shipment_line values (1, 1, 1, 0, 1)",
+    "insert into shipment_piece values (1, 1, 1, 0, 'A2', 1, 10, {no_steps}::text::jsonb)",
+  ]
+
+  test_db.run(main, database.Migrations.steps[..27], inserts: inserts, () => {
+    expect open_shop().plan(1) == ["1x(A2!)", "1x(B2?)"]
+  })
+}
+
 test "but a common part of a withdrawn kit starts no set" {
   with_server(() => {
     shop = open_shop()

@@ -9,7 +9,7 @@ import ./withdrawals { Records }
 
 // An order's open lines, and the parts that have shipped: on this order, and on any of the
 // machine's. `partway_sets` has the ids of the sets that one of those orders is partway through.
-// `started_sets` has those whose new part came by a replacement that has since been withdrawn.
+// `started_sets` has those that a part was new in by a replacement that has since been withdrawn.
 pub data Order {
   serial: Int,
   lines: List<Line>,

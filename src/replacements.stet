@@ -120,7 +120,8 @@ fn withdraw(_: Engineer, edit tx: Tx, id: Int) -> ReplacementView {
 fn mark_withdrawn(edit tx: Tx, id: Int) -> (Heading, Replacement) {
   replacement = error.found(family.load_replacements(edit tx, [id]).first())
   heading = tx.execute_one<Heading>("""
-    update replacement set withdrawn_at = now() where id = {id} and withdrawn_at is null returning *
+    update replacement set withdrawn_at = clock_timestamp()
+    where id = {id} and withdrawn_at is null returning *
     """)
     else fail error.conflict("Replacement {id} has been withdrawn already.", code: "withdrawn")
 
