@@ -1298,6 +1298,70 @@ test "a kit that an earlier release held goes on after the upgrade, if it has a 
   })
 }
 
+// ## What a partly shipped kit is committed to
+
+// K becomes M and A, and only M and A3 are in stock. `second` is replacement 2.
+fn stock_nested_kit(shop: Shop, second: Str, first: Str = "K > M, A") {
+  for (part, price) in [("K", 100), ("A", 30), ("A2", 30), ("X", 5), ("B", 50), ("B2", 50)] {
+    shop.add_part(part, price)
+  }
+
+  for (part, price) in [("M", 40), ("A3", 30)] { shop.add_part(part, price, stock: 9) }
+  for swaps in [first, second] { expect shop.replace(swaps).status() == 201 }
+}
+
+test "a kit isn't tied to a replacement that none of it has shipped by" {
+  with_server(() => {
+    shop = open_shop()
+    stock_nested_kit(shop, "A > A2")
+    id = shop.order([("K", 2)])
+    _ = (shop.ship(id, [(1, "M", 1)]), shop.change_stock("A", 1))
+    expect shop.ship(id, [(1, "A", 1)]).int_at("lines.0.filled") == 1
+    _ = shop.ship(id, [(1, "M", 1)])
+    expect shop.plan(id) == ["1x(M!, A!) 1x(M!, A2?)"]
+
+    _ = (shop.set_price("A3", 70), shop.replace("A > A3", corrects: 2))
+    expect shop.plan(id) == ["1x(M!, A!) 1x(M!, A3?)[approval]"]
+    expect shop.view(id).lines[0].asked_price == 110
+
+    _ = shop.change_stock("A", 1)
+    line = shop.view(id).lines[0]
+    expect shop.plan(id) == ["1x(M!, A!) 1x(M!, A)"] and line.asked_price is none
+    expect line.supply[1].ready[0].via.map(step => step.replacement) == [1]
+  })
+}
+
+test "a kit is tied to a replacement for as long as it keeps a piece by it" {
+  with_server(() => {
+    shop = open_shop()
+    stock_nested_kit(shop, "A > A2, X")
+    _ = shop.change_stock("A2", 1)
+    id = shop.order([("K", 1)])
+    _ = (shop.ship(id, [(1, "M", 1), (1, "A2", 1)]), shop.change_stock("A", 1))
+    expect shop.plan(id) == ["1x(M!, A2!, X?)"]
+    _ = shop.replace("A > A3", corrects: 2)
+    expect shop.plan(id) == ["1x(M!, A2!, X?)[withdrawn]"]
+
+    _ = shop.take_back(id, [(1, "A2", 1)])
+    expect shop.plan(id) == ["1x(M!, A)"]
+    _ = shop.change_stock("A", -1)
+    expect shop.plan(id) == ["1x(M!, A3)"]
+  })
+}
+
+test "the rest of a kit goes back to an old set, once old stock covers the order" {
+  with_server(() => {
+    shop = open_shop()
+    stock_nested_kit(shop, "A > A2; B > B2")
+    for part in ["A2", "B2"] { _ = shop.change_stock(part, 9) }
+    id = shop.order([("K", 1), ("B", 1)])
+    _ = (shop.ship(id, [(1, "M", 1)]), shop.change_stock("A", 1))
+    expect shop.plan(id) == ["1x(M!, A2)", "1x(B2)"]
+    _ = shop.change_stock("B", 1)
+    expect shop.plan(id) == ["1x(M!, A)", "1x(B)"]
+  })
+}
+
 // ## Returns
 
 // Two pumps have shipped as kits, which leaves seven PUMP-2 and five SEALs.
