@@ -192,7 +192,15 @@ fn Diary.audit_rewriting(self, order: OrderView, line: LineView, sets: [Sides]) 
   }
 }
 
-// How many of the steps to this piece the unit may have been bound to, by shipping another.
+// How many of the first steps to this piece are by replacements that the unit keeps a piece by, or by
+// their stand-ins.
+fn Diary.kept_steps(self, batch: BatchView, piece: Piece) -> Int {
+  kept = batch.shipped.flat_map(sent => sent.via.map(step => step.replacement))
+  piece.via.find_where(step => not kept.any(id => @can_stand_in(@recorded(id), step)))
+    else piece.via.size
+}
+
+// How many of those steps the unit may be bound to, since they were planned when a piece shipped.
 fn Diary.committed_steps(
   self,
   order: OrderView,
@@ -202,7 +210,7 @@ fn Diary.committed_steps(
 ) -> Int {
   if batch.shipped.is_empty() { return 0 }
   routes = @committed.get((order.heading.value.id, line.number)) else panic("the line has shipped")
-  for count in reverse 1..=piece.via.size {
+  for count in reverse 1..=@kept_steps(batch, piece) {
     way = piece.via[..count].map(step => @as_first_recorded(step))
     if routes.any(route => route.map(step => @as_first_recorded(step)) == way) { return count }
   }
@@ -337,9 +345,9 @@ fn Diary.as_first_recorded(self, step: Step) -> Step {
   Step { ..step, replacement: first }
 }
 
-// Whether a step on the piece's way has been withdrawn, and nothing on the machine stands in.
-fn Diary.is_stranded(self, piece: Piece, serial: Int) -> Bool {
-  piece.via.any(step => {
+// Whether one of the steps has been withdrawn, and nothing on the machine stands in.
+fn Diary.is_stranded(self, steps: [Step], serial: Int) -> Bool {
+  steps.any(step => {
     @withdrawn.any(each => each.id == step.replacement)
       and not @on_machine(serial).any(each => @can_stand_in(each, step))
   })
@@ -557,7 +565,7 @@ fn Diary.audit_holds(self, order: OrderView, line: LineView, sets: [Sides]) {
   for batch in line.supply {
     planned = batch.ready + batch.waiting
     expect (batch.hold is some(:withdrawn))
-      == planned.any(piece => @is_stranded(piece, order.heading.value.serial))
+      == planned.any(piece => @is_stranded(piece.via[..@kept_steps(batch, piece)], order.heading.value.serial))
 
     waits_for_partner =
       sets.any(set => not set.is_started and set.has_new(planned) and @has_dear_unit(order, set))

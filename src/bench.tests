@@ -276,6 +276,12 @@ test "the rules hold while a set keeps changing, however its new parts were orde
   _ = history.play_changing_set(Bench(), seed, steps: 40)
 }
 
+test "a partly shipped kit is tied only to what it keeps, whatever becomes of its other pieces" (
+  seed: u64,
+) {
+  _ = history.play_nested_kits(Bench(), seed, steps: 40)
+}
+
 test "the rules hold while random orders compete for the rest of an old set" (seed: u64) {
   _ = history.play_scarce_old_parts(Bench(), seed, steps: 25)
 }

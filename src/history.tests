@@ -194,6 +194,42 @@ pub fn play_changing_set<S: Service>(take service: S, seed: u64, steps: Int) -> 
   history.seen
 }
 
+const kits_in_a_kit: [Str] = [
+  "K > 2 A, B, BOLT",
+  "A > A2",
+  "A > 2 A2, C",
+  "A > A3, ~BOLT",
+  "A > A2, ~BOLT; B > B2",
+  "A > A3; B > B2",
+  "A2 > A3",
+  "A2 > 2 A3, C2",
+  "BOLT > BOLT2",
+]
+
+// Kits ship a piece at a time, while the replacements, stock and prices of their other pieces change.
+pub fn play_nested_kits<S: Service>(take service: S, seed: u64, steps: Int) -> Seen {
+  var history = start(service, seed, has_returns: true)
+  history.set_price("K", 130)
+  history.record(kits_in_a_kit[0], SerialRange {})
+  for _ in 0..3 { history.record_one_of(kits_in_a_kit) }
+  for part in parts[..2] { history.change_stock(part, -history.diary.stock[part]) }
+  for serial in [100, 100, 200] { history.place([("K", 2), ("B", 1)], serial) }
+  for _ in 0..steps {
+    history.look()
+    part = parts[1 + history.rng.below(parts.size - 1)]
+    match history.rng.below(10) {
+      0..=1 => history.record_one_of(kits_in_a_kit)
+      2..=3 => history.change_stock(part, history.rng.below(5) - 2)
+      4 => history.set_price(part, history.rng.below(70))
+      5 => history.take_step()
+      else => history.work_on_any()
+    }
+  }
+
+  history.finish()
+  history.seen
+}
+
 // If a replacement of its first part is in force, this corrects that.
 fn History.record_one_of(edit self, choices: [Str]) {
   swaps = choices[@rng.below(choices.size)]

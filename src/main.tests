@@ -2108,6 +2108,14 @@ test "the rules hold while a random set keeps changing" (seed: u64) {
   })
 }
 
+test "the rules hold while the pieces of random kits are replaced" (seed: u64) {
+  set_time_limit(120s)
+  with_server(() => {
+    expect history.play_nested_kits(Server { shop: open_shop() }, seed, steps: 30)
+      == history.play_nested_kits(Bench(), seed, steps: 30)
+  })
+}
+
 test "the rules hold while a random backlog competes for old parts" (seed: u64) {
   set_time_limit(120s)
   with_server(() => {
