@@ -26,8 +26,8 @@
    my order, an earlier one, or one with first call on it.
 10. Once my order is partway through an old set, an order that isn't can't take the old parts that mine
     needs to finish it.
-11. My partly shipped kit is held as `withdrawn` just when it still needs a withdrawn replacement that
-    has no stand-in.
+11. My partly shipped kit is tied only to the replacements by which I keep a piece, or to their stand-ins.
+    It's held as `withdrawn` just when it still needs one of those that's withdrawn and has no stand-in.
 12. No piece is credited or restocked more often than it shipped. What my line shows as shipped is just
     its packing lists less its return notes.
 13. My line's filled, canceled and still owed units always add up to the number that I ordered.
@@ -79,8 +79,14 @@
   have shipped or their units are canceled, and any higher price is asked then.
 - Ordering a set's new part by its own number changes the rest of that order over. A part that's
   ordered by its own number isn't checked for fit.
-- A kit may ship in parts. Its first piece commits that unit to the kit, and the pieces that are still
-  owed can be replaced in their turn. A piece goes to the first listed unit that has it ready.
+- A kit may ship in parts, and a piece goes to the first listed unit that has it ready. That commits the unit
+  to each replacement on the piece's `via`, for all of its pieces. So with two of A in its kit, one A2 commits
+  it to the other A2, and one member's new part commits it to the whole set. The pieces that it's committed
+  to can still be replaced in their turn, and the rest is chosen like any other need.
+- A unit's owed pieces are those that were planned when it last shipped one, and any that have come back. Each
+  keeps its price whenever it's planned again as the same part, even after a spell as another. Any other
+  piece costs its present list price, even if it's old stock.
+- If every way to finish a partly shipped kit is declined, it's held for `approval`, but isn't asked about.
 - Lines can be added while an order has an open line, and take that order's place in the queue.
 - Canceling a line gives up all of its unfilled units, even one whose kit has partly shipped. With `units`,
   it gives up that many of them, the last listed first. The others keep their place in the queue and the
@@ -92,11 +98,12 @@
   Its pieces count as sent until they come back, and are never owed again. It's listed until it keeps none.
 - A cancel's body is checked before its line. A `units` of null gets 400, and so does an unknown field.
 - A write's query is refused before its caller is checked, even if it's just a `?`.
-- A withdrawn replacement no longer binds its parts into a set. A unit that still owes pieces of it is
-  held as `withdrawn`, unless or until it has a stand-in.
+- A withdrawn replacement no longer binds its parts into a set. A unit that's committed to it and still
+  owes pieces of it is held as `withdrawn`, unless or until it has a stand-in. Meanwhile it shows its owed
+  pieces as they were.
 - A stand-in is a replacement in force for the machine that replaces just the same parts as the withdrawn
   one, and gives the unit's part the same successors, quantities and common marks, in any order. It may
-  have come by `corrects`, or later. Each withdrawn step of an owed piece's `via` needs one.
+  have come by `corrects`, or later. Each withdrawn step that the unit is committed to needs one.
 - With a stand-in, the owed pieces keep their prices, and their `via` names it. Shipped pieces and packing
   lists don't change. The unit counts in its order's sets again, and the other holds apply as usual.
 - A part that shipped as a successor of a set's new part still counts as new after its own replacement is

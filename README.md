@@ -95,6 +95,10 @@ replacement fits every machine. `corrects` withdraws an earlier replacement in t
 has partly shipped goes on if its machine has a *stand-in* for the withdrawn replacement: one that
 replaces just the same parts, and gives the kit the same pieces.
 
+A partly shipped kit is committed only to the replacements by which it keeps a piece. The rest of it gets old
+stock first, and then the successors in force. An owed piece that stays the same part keeps its price, and
+one that changes costs its present list price.
+
 Quantities don't count in a set. So take care when two parts merge into one: if A and B both become AB,
 ordering both brings two.
 
@@ -105,10 +109,10 @@ change over. A group that can't ship has a `hold`:
 
 | Hold | Why | What to do |
 |-|-|-|
-| `approval` | It costs more than was ordered or approved | Sales decides |
+| `approval` | It costs more than was ordered or approved | Sales decides. A partly shipped kit stays held after a decline if it has no cheaper way to finish, until a price falls or the `declined_price` is approved after all |
 | `partner_approval` | A part that it's changed with waits for approval | Sales decides on that line, once it's asked |
 | `would_mix` | It would make a mix of old and new | Ship or cancel the old parts that the machine's other order still owes. Otherwise approve a declined price, return the parts that it would mix with, or cancel and order again |
-| `withdrawn` | It has partly shipped, and still needs a withdrawn replacement that has no stand-in | An engineer records a stand-in. Otherwise return all that the unit has shipped, so that it starts afresh, or cancel and order again |
+| `withdrawn` | It keeps a piece by a withdrawn replacement that has no stand-in, and is owed more by it | An engineer records a stand-in. Otherwise return all that the unit has shipped, so that it starts afresh, or cancel and order again |
 
 A held unit keeps no stock, so other lines may have its pieces ready until the hold ends. A line's
 `asked_price` is what its dearest unit would cost once it's approved. It's asked again if that cost

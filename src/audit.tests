@@ -192,8 +192,8 @@ fn Diary.audit_rewriting(self, order: OrderView, line: LineView, sets: [Sides]) 
   }
 }
 
-// How many of the first steps to this piece are by replacements that the unit keeps a piece by, or by
-// their stand-ins.
+// How many of the first steps to this piece are by replacements that the unit keeps a piece by, or
+// by their stand-ins.
 fn Diary.kept_steps(self, batch: BatchView, piece: Piece) -> Int {
   kept = batch.shipped.flat_map(sent => sent.via.map(step => step.replacement))
   piece.via.find_where(step => not kept.any(id => @can_stand_in(@recorded(id), step)))
@@ -560,12 +560,14 @@ fn turns_into(swaps: [Swap], older: Str, newer: Str) -> Bool {
 // Each hold has its reason, and each reason its hold.
 fn Diary.audit_holds(self, order: OrderView, line: LineView, sets: [Sides]) {
   limit = @limit(order.heading.value.id, line)
-  expect (line.asked_price is not none) == line.supply.any(batch => batch.hold is some(:approval))
+  expect (line.asked_price is not none)
+    == line.supply.any(batch => batch.hold is some(:approval) and not is_declined(line, batch))
 
   for batch in line.supply {
     planned = batch.ready + batch.waiting
-    expect (batch.hold is some(:withdrawn))
-      == planned.any(piece => @is_stranded(piece.via[..@kept_steps(batch, piece)], order.heading.value.serial))
+    expect (batch.hold is some(:withdrawn)) == planned.any(
+      piece => @is_stranded(piece.via[..@kept_steps(batch, piece)], order.heading.value.serial)
+    )
 
     waits_for_partner =
       sets.any(set => not set.is_started and set.has_new(planned) and @has_dear_unit(order, set))
@@ -576,9 +578,11 @@ fn Diary.audit_holds(self, order: OrderView, line: LineView, sets: [Sides]) {
 
     expect batch.ready.is_empty()
     match hold {
+      // It has partly shipped, and has fallen back on just the parts that it needs.
+      :approval if is_declined(line, batch) => expect not batch.shipped.is_empty()
+        and planned.all(piece => @kept_steps(batch, piece) == piece.via.size)
       :approval => {
         expect line.asked_price is some(asked) and limit < batch.unit_price <= asked
-        if line.declined_price is some(declined) { expect batch.unit_price < declined }
       }
       :partner_approval => expect waits_for_partner and batch.unit_price <= limit
       :would_mix => expect sets.any(set => {
@@ -588,6 +592,10 @@ fn Diary.audit_holds(self, order: OrderView, line: LineView, sets: [Sides]) {
       :withdrawn => expect not batch.shipped.is_empty()
     }
   }
+}
+
+fn is_declined(line: LineView, batch: BatchView) -> Bool {
+  line.declined_price is some(declined) and batch.unit_price >= declined
 }
 
 fn Diary.limit(self, order_id: Int, line: LineView) -> Money {

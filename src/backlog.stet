@@ -217,11 +217,12 @@ pub fn load_dispatch(edit tx: Tx, to: Address, take lines: List<Line>) -> Dispat
     }
   }
 
-  // Postgres picks the parts out of the plans, which may be too many to load.
+  // Postgres picks the parts out of the plans, which may be too many to load. An owed piece that's
+  // further from the ordered part may no longer be needed, so it counts only if it's planned.
   for row in tx.all<OwedRow>("""
     select distinct order_line.order_id, piece.part
     from {open_lines(related.parts)}, jsonb_array_elements_text(
-      jsonb_path_query_array(order_line.supply, '$.batches[*].owed[*].part')
+      jsonb_path_query_array(order_line.supply, '$.batches[*].owed[*] ? (@.via.size() <= 1).part')
         || jsonb_path_query_array(order_line.supply, '$.batches[*].ready[*].part')
         || jsonb_path_query_array(order_line.supply, '$.batches[*].waiting[*].part')) as piece (part)
     where order_line.order_id = any({others.keys()})

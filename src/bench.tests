@@ -123,7 +123,9 @@ fn Bench.dispatch(self, order: Stored) -> Dispatch {
       lines = open_lines(other)
       OtherOrder {
         sent: sent_parts(other),
-        owed: Set.of(planner.owed_parts(lines) + planner.planned_parts(lines)),
+        owed: Set.of(
+          planner.needed_parts(@depot, other.to.serial, lines) + planner.planned_parts(lines)
+        ),
       }
     }),
   }
@@ -280,6 +282,10 @@ test "a partly shipped kit is tied only to what it keeps, whatever becomes of it
   seed: u64,
 ) {
   _ = history.play_nested_kits(Bench(), seed, steps: 40)
+}
+
+test "and in such a history where every way to finish a kit is declined" {
+  _ = history.play_nested_kits(Bench(), 4_497_269_681_890_927_945, steps: 40)
 }
 
 test "the rules hold while random orders compete for the rest of an old set" (seed: u64) {

@@ -36,7 +36,7 @@ fn awaited_parts(lines: [Line]) -> Set<Text> {
   var parts = Set<Text>()
   for line in lines {
     for batch in line.batches {
-      for piece in batch.waiting { _ = parts.add(piece.part) }
+      for piece in line.lacking(batch) { _ = parts.add(piece.part) }
     }
   }
 

@@ -206,7 +206,8 @@ const kits_in_a_kit: [Str] = [
   "BOLT > BOLT2",
 ]
 
-// Kits ship a piece at a time, while the replacements, stock and prices of their other pieces change.
+// Kits ship a piece at a time, while the replacements, stock and prices of their other pieces
+// change.
 pub fn play_nested_kits<S: Service>(take service: S, seed: u64, steps: Int) -> Seen {
   var history = start(service, seed, has_returns: true)
   history.set_price("K", 130)
@@ -650,6 +651,11 @@ fn History.advance_orders(edit self) -> Bool {
       order = @service.view(id)
       if order.lines.first_where(line => line.asked_price is not none) is some(line) {
         @decide(id, line, is_approved: true)
+      } else if order.lines.first_where(
+        line => line.supply.any(batch => batch.hold is some(:approval))
+      ) is some(line) {
+        // Its kit can only be finished at a price that was declined.
+        @decide(id, LineView { ..line, asked_price: line.declined_price }, is_approved: true)
       } else if not order.ready.is_empty() {
         @ship(id, order.ready)
         has_shipped = true

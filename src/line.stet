@@ -24,7 +24,8 @@ pub type Hold =
 // Ordered units that are in the same state. Each list holds the pieces of just one of those units.
 //
 // `shipped` and `owed` are the facts, and together answer one unit. Until something ships, what's
-// owed is the ordered part. `ready` and `waiting` are the present plan for supplying what's owed.
+// owed is the ordered part. `ready` and `waiting` are the present plan for supplying what's owed,
+// or the older parts that needs.stet leads it back to.
 pub data Batch {
   units: Count,
   shipped: List<Piece> = [],
@@ -72,8 +73,6 @@ pub fn Batch.is_filled(self) -> Bool { @owed.is_empty() }
 pub fn Batch.owes(self, part: Str) -> Bool { @owed.any(piece => piece.part == part) }
 
 pub fn Batch.planned(self) -> List<Piece> { @ready + @waiting }
-
-pub fn Batch.owed_parts(self) -> List<Text> { @owed.map(piece => copy piece.part) }
 
 pub fn Batch.planned_parts(self) -> List<Text> { @planned().map(piece => copy piece.part) }
 
@@ -472,12 +471,27 @@ pub fn Line.asked_price(self) -> Money? {
   @quoted_price else highest
 }
 
+// A partly shipped kit stays held if every way to finish it has been declined, but isn't asked
+// about.
 pub fn Line.highest_unapproved_price(self) -> Money? {
-  @batches.filter(batch => batch.hold is some(:approval)).map(batch => batch.unit_price()).max()
+  @batches
+    .filter(batch => batch.hold is some(:approval))
+    .map(batch => batch.unit_price())
+    .filter(price => not @has_declined(price))
+    .max()
 }
 
 pub fn Line.has_declined(self, price: Money) -> Bool {
   @declined_price is some(declined) and price >= declined
+}
+
+// The pieces that one of the line's units can't have. At a declined price, that's all of them.
+pub fn Line.lacking(self, unit: Batch) -> List<Piece> {
+  if @declined_price is not none and @has_declined(unit.unit_price()) {
+    unit.planned()
+  } else {
+    unit.waiting
+  }
 }
 
 pub type Verdict = approve | decline

@@ -1362,6 +1362,154 @@ test "the rest of a kit goes back to an old set, once old stock covers the order
   })
 }
 
+// The price of each piece that the first unit still has to come.
+fn prices_to_come(shop: Shop, id: Int) -> List<Text> {
+  unit = shop.view(id).lines[0].supply[0]
+  (unit.ready + unit.waiting).map(piece => "{piece.quantity} {piece.part} at {piece.price}")
+}
+
+// The order is for one K, and has shipped its M.
+fn begin_nested_kit(shop: Shop, second: Str) -> Int {
+  stock_nested_kit(shop, second)
+  id = shop.order([("K", 1)])
+  expect shop.ship(id, [(1, "M", 1)]).status() == 201
+  id
+}
+
+test "an owed piece keeps its price while it's the same part, and another costs its list price" {
+  with_server(() => {
+    shop = open_shop()
+    id = begin_nested_kit(shop, "A > A2")
+    _ = (shop.set_price("A2", 70), shop.set_price("A", 35))
+    expect prices_to_come(shop, id) == ["1 A2 at 30.00"]
+    _ = shop.replace("A > A2, X", corrects: 2)
+    expect prices_to_come(shop, id) == ["1 A2 at 30.00", "1 X at 5.00"]
+    _ = shop.change_stock("A", 1)
+    expect prices_to_come(shop, id) == ["1 A at 35.00"]
+    _ = shop.set_price("A", 36)
+    expect prices_to_come(shop, id) == ["1 A at 36.00"]
+    _ = (shop.change_stock("A", -1), shop.replace("A > 2 A2", corrects: 3))
+    expect prices_to_come(shop, id) == ["1 A2 at 30.00", "1 A2 at 70.00"]
+    expect shop.view(id).lines[0].asked_price == 140
+  })
+}
+
+test "of two like pieces, only the one that changes is priced again" {
+  with_server(() => {
+    shop = open_shop()
+    stock_nested_kit(shop, "A > A2", first: "K > M, 2 A")
+    id = shop.order([("K", 1)])
+    _ = (shop.change_stock("A", 1), shop.ship(id, [(1, "M", 1)]))
+    _ = (shop.set_price("A", 20), shop.set_price("A2", 10))
+    expect prices_to_come(shop, id) == ["1 A at 30.00", "1 A2 at 30.00"]
+    _ = shop.change_stock("A", 1)
+    expect prices_to_come(shop, id) == ["1 A at 30.00", "1 A at 20.00"]
+    _ = shop.change_stock("A", -2)
+    expect prices_to_come(shop, id) == ["1 A2 at 30.00", "1 A2 at 10.00"]
+  })
+}
+
+test "if dearer old stock is declined, the kit goes back to the piece that it was owed" {
+  with_server(() => {
+    shop = open_shop()
+    id = begin_nested_kit(shop, "A > A2")
+    _ = (shop.set_price("A", 70), shop.change_stock("A", 1), shop.change_stock("A2", 1))
+    expect shop.plan(id) == ["1x(M!, A?)[approval]"]
+    expect decide(shop.sales, id, "decline", 110).status() == 200
+    expect shop.plan(id) == ["1x(M!, A2)"]
+  })
+}
+
+test "and so does the rest of its set" {
+  with_server(() => {
+    shop = open_shop()
+    stock_nested_kit(shop, "A > A2; B > B2")
+    for part in ["A2", "B2", "B"] { _ = shop.change_stock(part, 1) }
+    id = shop.order([("K", 1), ("B", 1)])
+    _ = (shop.ship(id, [(1, "M", 1)]), shop.set_price("A", 70), shop.change_stock("A", 1))
+    expect shop.plan(id) == ["1x(M!, A?)[approval]", "1x(B)"]
+    expect decide(shop.sales, id, "decline", 110).status() == 200
+    expect shop.plan(id) == ["1x(M!, A2)", "1x(B2)"]
+  })
+}
+
+test "a kit that can only be finished at a declined price stays held, and isn't asked about again" {
+  with_server(() => {
+    shop = open_shop()
+    id = begin_nested_kit(shop, "A > A2")
+    _ = (shop.set_price("A", 70), shop.change_stock("A", 1))
+    _ = (shop.engineer.post("/replacements/2/withdraw", ""), decide(shop.sales, id, "decline", 110))
+    expect shop.plan(id) == ["1x(M!, A?)[approval]"] and shop.view(id).lines[0].status == :waiting
+    expect shop.sales.get("/approvals").int_at("items.size") == 0
+
+    expect decide(shop.sales, id, "approve", 110).status() == 200
+    expect shop.plan(id) == ["1x(M!, A)"]
+  })
+}
+
+test "a kit that keeps one member's new part is tied to the whole set" {
+  with_server(() => {
+    shop = open_shop()
+    stock_nested_kit(shop, "A > A2; B > B2", first: "K > A, B")
+    id = shop.order([("K", 1)])
+    _ = (shop.change_stock("A2", 1), shop.ship(id, [(1, "A2", 1)]), shop.change_stock("B", 1))
+    _ = shop.replace("A > A3; B > B2", corrects: 2)
+    expect shop.plan(id) == ["1x(A2!, B2?)"]
+    _ = shop.engineer.post("/replacements/3/withdraw", "")
+    expect shop.plan(id) == ["1x(A2!, B2?)[withdrawn]"]
+  })
+}
+
+test "an order isn't partway for an old part that its kit no longer needs" {
+  with_server(() => {
+    shop = open_shop()
+    stock_nested_kit(shop, "A > A3, ~B", first: "K > X, A")
+    for part in ["C", "C2"] { shop.add_part(part, 10, stock: 1) }
+    _ = (shop.replace("B > B2; C > C2"), shop.change_stock("X", 1))
+    (id, other) = (shop.order([("C", 1)]), shop.order([("C2", 1)]))
+    _ = (shop.change_stock("B", 1), shop.add_lines(id, [("K", 1)]))
+    expect shop.ship(id, [(1, "C", 1), (2, "X", 1)]).status() == 201
+    expect shop.plan(id)[1] == "1x(X!, A3, B)" and shop.plan(other) == ["1x(C2?)[would_mix]"]
+
+    _ = shop.change_stock("A", 1)
+    expect shop.plan(id)[1] == "1x(X!, A)" and shop.ship(other, [(1, "C2", 1)]).status() == 201
+  })
+}
+
+test "a kit that an earlier release held by a replacement that it hadn't shipped by goes on" {
+  old_rows: sql.Sql = """
+    insert into part values ('K', 'K', 100, 0), ('M', 'M', 40, 9), ('A', 'A', 30, 1), ('A2', 'A2', 30, 0);
+    insert into replacement (withdrawn_at) values (null), (now());
+    insert into replacement_serials values (1, 0, 0, 999), (2, 0, 0, 999);
+    insert into replacement_piece values
+      (1, 0, 'K', 'M', 1, false), (1, 1, 'K', 'A', 1, false), (2, 0, 'A', 'A2', 1, false);
+    insert into machine values (7, 1);
+    insert into spare_order (serial, customer_id, reference) values (7, 1, '')
+    """
+  step = `{"replacement":1,"replaces":"K","quantity":1}`
+  held = `{"batches":[{"units":1,"shipped":SENT,"owed":REST,"ready":[],"waiting":REST,"hold":"withdrawn"}],"order_with":[]}`
+    .replace("SENT", `[{"part":"M","quantity":1,"price":40.00,"via":[STEP]}]`)
+    .replace(
+      "REST",
+      `[{"part":"A2","quantity":1,"price":30.00,"via":[STEP,{"replacement":2,"replaces":"A","quantity":1}]}]`,
+    )
+    .replace("STEP", step)
+  route = "\{\"steps\":[{step}]}"
+  inserts: List<sql.Sql> = [
+    old_rows,
+    "insert into order_line values (1, 1, 'K', 1, 100, {held}::text::jsonb, true, false, 100, null, false)",
+    "insert into shipment (order_id) values (1)",
+    "insert into shipment_line values (1, 1, 1, 0, 0)",
+    "insert into shipment_piece values (1, 1, 1, 0, 'M', 1, 40, {route}::text::jsonb)",
+  ]
+
+  test_db.run(main, database.Migrations.steps[..27], inserts: inserts, () => {
+    shop = open_shop()
+    expect shop.plan(1) == ["1x(M!, A)"]
+      and shop.ship(1, [(1, "A", 1)]).int_at("lines.0.filled") == 1
+  })
+}
+
 // ## Returns
 
 // Two pumps have shipped as kits, which leaves seven PUMP-2 and five SEALs.

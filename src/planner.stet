@@ -1,7 +1,8 @@
 // Plans an order: decides which sets of parts change over, and holds back what mustn't ship.
 import ./change_over { Outlook, Proposal }
 import ./holds { fits_machine, is_held_or_within, is_within, none_can_ship, waits_only_for_stock }
-import ./line { Batch, Line }
+import ./line { Batch, Line, Piece }
+import ./needs { Needs }
 import ./part_sets { Lineage, PartSet }
 import ./supply { Depot, Scope }
 import ./weights { Weights, all_supply_owed, is_balanced, is_whole, planning_keeps_whole }
@@ -71,7 +72,7 @@ pub fn allocate(edit depot: Depot, edit order: Order) {
     order.serial,
     edit order.lines,
   )
-  sets = part_sets.find(depot.catalog, order.serial, owed_parts(order.lines))
+  sets = part_sets.find(depot.catalog, order.serial, needed_parts(depot, order.serial, order.lines))
   order.lines = plan(depot, order, sets)
   prove every weights: Weights {
     every at in 0..order.lines.size {
@@ -147,7 +148,13 @@ fn with_holds(depot: Depot, order: Order, sets: [PartSet], chosen: Draft) -> Lis
   rules.apply(chosen.lines)
 }
 
-pub fn owed_parts(lines: [Line]) -> List<Text> { all_batches(lines).flat_map(Batch.owed_parts) }
+pub fn needed_parts(depot: Depot, serial: Int, lines: [Line]) -> List<Text> {
+  needs_by_batch(depot, serial, lines).flat_map(pieces => pieces.map(piece => copy piece.part))
+}
+
+fn needs_by_batch(depot: Depot, serial: Int, lines: [Line]) -> List<List<Piece>> {
+  lines.flat_map(line => line.batches.map(batch => Needs(batch, depot, serial).pieces))
+}
 
 pub fn planned_parts(lines: [Line]) -> List<Text> {
   all_batches(lines).flat_map(Batch.planned_parts)
@@ -157,7 +164,11 @@ fn all_batches(lines: [Line]) -> List<Batch> { lines.flat_map(line => copy line.
 
 // A withdrawn unit may never ship, so it has no say in a set.
 fn is_live(batch: Batch, lineage: Lineage) -> Bool {
-  batch.owed.all(piece => piece.fits(lineage.catalog, lineage.serial))
+  are_live(batch.ready, lineage) and are_live(batch.waiting, lineage)
+}
+
+fn are_live(pieces: [Piece], lineage: Lineage) -> Bool {
+  pieces.all(piece => piece.fits(lineage.catalog, lineage.serial))
 }
 
 fn live_batches(lines: [Line], lineage: Lineage) -> List<Batch> {
@@ -222,11 +233,17 @@ fn draft(depot: Depot, order: Order, sets: [PartSet], take changed: Set<Int>) ->
 // Each set starts old, unless its new parts have been sent or asked for. Returns the ids of those
 // that start new, and the others that may yet change over.
 fn starting_sides(depot: Depot, order: Order, sets: [PartSet]) -> (Set<Int>, List<PartSet>) {
-  owed = Set.of(live_batches(order.lines, order.lineage(depot)).flat_map(Batch.owed_parts))
+  var needed = Set<Text>()
+  for pieces in needs_by_batch(depot, order.serial, order.lines) {
+    if are_live(pieces, order.lineage(depot)) {
+      needed.extend(pieces.map(piece => copy piece.part))
+    }
+  }
+
   var changed = Set<Int>(), undecided = List<PartSet>()
   for set in sets {
     if order.has_sent_old(set) { continue }
-    if order.machine_has_new(set) or owed.has_any(set.new_parts) {
+    if order.machine_has_new(set) or needed.has_any(set.new_parts) {
       _ = changed.add(set.replacement)
     } else {
       undecided.push(set)
@@ -289,8 +306,9 @@ fn Draft.outlook(self, lineage: Lineage, sets: [PartSet], undecided: [PartSet]) 
 fn helped_lines(lineage: Lineage, before: [Line], after: [Line], awaited: Set<Text>) -> List<Int> {
   var helped = List<Int>()
   for at, line in before {
-    if line.batches.any(batch => batch.waits_for_any(awaited) and is_live(batch, lineage))
-        and successor_count(after[at], awaited) > successor_count(line, awaited) {
+    if line.batches.any(
+      batch => line.lacking(batch).any(piece => awaited.has(piece.part)) and is_live(batch, lineage)
+    ) and successor_count(after[at], awaited) > successor_count(line, awaited) {
       helped.push(at)
     }
   }

@@ -9,6 +9,7 @@ import ./part_sets { Lineage }
 import ./planner
 import ./progress { Address, Progress }
 import ./supply { Depot, Listing }
+import ./withdrawals { Records }
 
 type Listings = Map<Text, Listing>
 
@@ -22,7 +23,8 @@ pub fn Queue.new(take depot: Depot, take progress: Progress) -> Queue {
 // An order that has begun an old set affects earlier orders too. So each of those is looked at
 // before any is planned, oldest first.
 pub fn Queue.look_ahead(edit self, to: Address, take lines: List<Line>) {
-  @progress.note_owed(@depot.catalog, to, planner.owed_parts(lines))
+  Records { catalog: @depot.catalog, withdrawn: @depot.withdrawn }.carry_over(to.serial, edit lines)
+  @progress.note_owed(@depot.catalog, to, planner.needed_parts(@depot, to.serial, lines))
 
   // It's supposed that the order will get all of its other parts.
   @rehearsal.usual.listings = @depot.listings

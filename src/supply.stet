@@ -4,6 +4,7 @@ import ./line {
   Batch, Count, Fact, Line, Piece, Step, all_fit, amount, come_from, cost_in_cents, has_same_terms,
   none_of, per_unit, ready_on, tally, total_ready, without_plans,
 }
+import ./needs { Needs }
 import ./weights {
   Weights, all_supply_owed, is_balanced, kit_weight, planned_weight, supplies_owed, weight,
   weight_of,
@@ -160,7 +161,7 @@ pub fn Scope.promise(self, take unit: Batch, most: Count, edit taken: Taken) -> 
 type Successors = any_generation | newest_only | no_successors
 
 // If the usual choice costs what a sales engineer has declined, the newest parts may cost less.
-// Failing that, the unit waits for just what it's owed, as does one whose replacement was
+// Failing that, the unit waits for just what it needs, as does one whose replacement was
 // withdrawn.
 pub fn Scope.plan_unit(self, line: Line, unplanned: Batch, taken: Taken) -> Batch {
   proved require unplanned.is_unplanned()
@@ -168,16 +169,31 @@ pub fn Scope.plan_unit(self, line: Line, unplanned: Batch, taken: Taken) -> Batc
   claim supplies_owed(result, @depot.catalog, @serial)
   claim result.shipped == unplanned.shipped and result.owed == unplanned.owed
 
-  if not unplanned.owed.all(piece => piece.fits(@depot.catalog, @serial)) {
-    return Batch { ..unplanned, waiting: unplanned.owed }
+  needs = Needs(unplanned, @depot, @serial)
+  if not needs.pieces.all(piece => piece.fits(@depot.catalog, @serial)) {
+    return Batch { ..unplanned, waiting: needs.pieces }
   }
 
   for successors in [Successors.any_generation, Successors.newest_only] {
-    unit = @supply_owed(unplanned, successors, taken)
+    unit = @supply_needs(unplanned, needs, successors, taken)
     if not line.has_declined(unit.unit_price()) { return unit }
   }
 
-  @supply_owed(unplanned, :no_successors, taken)
+  @supply_needs(unplanned, needs, :no_successors, taken)
+}
+
+fn Scope.supply_needs(
+  self,
+  unplanned: Batch,
+  needs: Needs,
+  successors: Successors,
+  taken: Taken,
+) -> Batch {
+  proved require unplanned.is_unplanned()
+
+  var unit = @supply_all(unplanned, needs.pieces, successors, taken)
+  needs.set_prices(edit unit, @depot)
+  unit
 }
 
 // Plans the same parts for this unit, and works out afresh which of them are ready.
@@ -192,33 +208,37 @@ pub fn Scope.restock(self, planned: Batch, taken: Taken) -> Batch {
     }
   }
 
-  unit =
-    @supply_owed(Batch { ..planned.unplanned(), owed: planned.planned() }, :no_successors, taken)
-  Batch { ..unit, owed: planned.owed }
+  @supply_all(planned.unplanned(), planned.planned(), :no_successors, taken)
 }
 
-fn Scope.supply_owed(self, unplanned: Batch, successors: Successors, taken: Taken) -> Batch {
+fn Scope.supply_all(
+  self,
+  unplanned: Batch,
+  pieces: [Piece],
+  successors: Successors,
+  taken: Taken,
+) -> Batch {
   proved require unplanned.is_unplanned()
   claim result.hold is none and @takes_all_it_can(result, taken)
   claim if successors is :no_successors {
-    come_from(result.ready, unplanned.owed)
-      and come_from(result.waiting, unplanned.owed)
-      and planned_cost(result) == cost_in_cents(unplanned.owed)
+    come_from(result.ready, pieces)
+      and come_from(result.waiting, pieces)
+      and planned_cost(result) == cost_in_cents(pieces)
   }
 
   claim result.shipped == unplanned.shipped and result.owed == unplanned.owed
 
   // No piece is lost or added: however the parts are weighed, if each replacement weighs as much as
-  // the part that it replaces, then the plan weighs as much as what's owed.
+  // the part that it replaces, then the plan weighs as much as the pieces.
   claim every weights: Weights {
     if is_balanced(@depot.catalog, @serial, weights) {
       planned_weight(result, weights)
-        == planned_weight(unplanned, weights) + weight(unplanned.owed, weights)
+        == planned_weight(unplanned, weights) + weight(pieces, weights)
     }
   }
 
   var unit = unplanned
-  for piece in unplanned.owed { @supply(edit unit, piece, successors, taken) }
+  for piece in pieces { @supply(edit unit, piece, successors, taken) }
 
   unit
 }

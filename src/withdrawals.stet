@@ -81,6 +81,28 @@ fn Records.stand_in(self, withdrawn_id: Int, part: Str, serial: Int) -> Int? {
   none
 }
 
+// Whether either of two replacements could stand in for the other, for this part.
+pub fn Records.are_alike(self, id: Int, other_id: Int, part: Str) -> Bool {
+  id == other_id
+    or (@kit(id, part) is some(ours)
+      and @kit(other_id, part) is some(theirs)
+      and is_same_kit(ours, theirs)
+      and have_same_old_parts(@recorded(id), @recorded(other_id)))
+}
+
+// What the replacement makes of this part, even if it has been withdrawn.
+pub fn Records.kit(self, id: Int, part: Str) -> [Successor]? {
+  for swap in @recorded(id).swaps {
+    if swap.part == part { return swap.becomes }
+  }
+
+  none
+}
+
+fn Records.recorded(self, id: Int) -> read Replacement {
+  @withdrawn.get(id) else @catalog.replacement(id)
+}
+
 fn have_same_old_parts(ours: Replacement, theirs: Replacement) -> Bool {
   claim result == (replaces_all_of(ours, theirs) and replaces_all_of(theirs, ours))
 
