@@ -250,14 +250,14 @@ fn Rules.replan_unit(
   pending_parts: Set<Text>,
   taken: Taken,
 ) -> Batch {
-  proved require supplies_owed(quoted, @scope.depot.catalog, @scope.serial)
+  proved require supplies_owed(quoted, @scope.depot, @scope.serial)
   claim if result.hold is none {
     @may_ship(result, line.approved_price) and @scope.takes_all_it_can(result, taken)
   } else {
     result.ready.is_empty()
   }
 
-  claim supplies_owed(result, @scope.depot.catalog, @scope.serial)
+  claim supplies_owed(result, @scope.depot, @scope.serial)
   claim result.shipped == quoted.shipped and result.owed == quoted.owed
 
   is_pending = quoted.plans_any(pending_parts)
@@ -329,7 +329,7 @@ pub spec fn none_can_ship(lines: [Line], parts: Set<Text>) -> Bool {
 }
 
 spec fn Rules.is_supplied(self, line: Line) -> Bool {
-  all_supply_owed(line.batches, @scope.depot.catalog, @scope.serial)
+  all_supply_owed(line.batches, @scope.depot, @scope.serial)
 }
 
 spec fn Rules.is_safe(self, batch: Batch, limit: Money) -> Bool {

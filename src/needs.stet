@@ -1,9 +1,12 @@
 // What a partly shipped unit still needs. It's owed all that was planned when its last piece
 // shipped, but is committed only to the replacements by which it keeps a piece, and to their
 // stand-ins.
-import ./line { Batch, Count, Piece, Step, amount, count_of, joined }
+import ./catalog { Successor }
+import ./line { Batch, Count, Piece, Step, come_from, amount, count_of, joined }
 import ./supply { Depot }
-import ./weights { Weights, kit_weight, weight, weight_of }
+import ./weights {
+  Weights, are_ways_balanced, folds_evenly, is_step_balanced, kit_weight, weight, weight_of,
+}
 import ./withdrawals { Records }
 
 // The `loose` steps lead to an owed piece, but the unit isn't committed to them. In `pieces`, all
@@ -11,6 +14,12 @@ import ./withdrawals { Records }
 pub type Needs { pub readonly pieces: List<Piece>, loose: Set<Step> }
 
 pub fn Needs.new(unit: Batch, depot: Depot, serial: Int) -> Needs {
+  claim every weights: Weights {
+    if folds_evenly(unit.owed, depot, weights) {
+      weight(result.pieces, weights) == weight(unit.owed, weights)
+    }
+  }
+
   records = Records { catalog: depot.catalog, withdrawn: depot.withdrawn }
   loose = loose_steps(unit, records)
 
@@ -20,9 +29,7 @@ pub fn Needs.new(unit: Batch, depot: Depot, serial: Int) -> Needs {
   }
 
   var pieces = copy unit.owed
-  while deepest_loose(pieces, loose) is some(at) {
-    pieces = with_kit_folded(pieces, at, records, depot)
-  }
+  while deepest_loose(pieces, loose) is some(at) { pieces = with_kit_folded(pieces, at, depot) }
 
   Needs { pieces, loose }
 }
@@ -60,22 +67,21 @@ fn deepest_loose(pieces: [Piece], loose: Set<Step>) -> Size? {
 }
 
 // Puts the part that the piece's last step replaced in the place of its whole kit.
-fn with_kit_folded(pieces: [Piece], at: Size, records: Records, depot: Depot) -> List<Piece> {
+fn with_kit_folded(pieces: [Piece], at: Size, depot: Depot) -> List<Piece> {
+  claim every weights: Weights {
+    if are_ways_balanced(pieces, depot, weights) {
+      weight(result, weights) == weight(pieces, weights)
+        and are_ways_balanced(result, depot, weights)
+    }
+  }
+
+  records = Records { catalog: depot.catalog, withdrawn: depot.withdrawn }
   piece = pieces[at]
   step = piece.via[piece.via.size - 1]
-  var kit = List<Piece>(), others = List<Piece>()
-  for each in pieces[at..] {
-    if have_same_way(each, piece, records) { kit.push(each) } else { others.push(each) }
-  }
-
-  quantity = Count(count_of(kit, piece.part) / step.quantity)
-  for successor in records.kit(step.replacement, step.replaces) else panic("it was planned") {
-    take_out(edit kit, successor.part, quantity * successor.quantity)
-  }
-
-  if not kit.is_empty() {
-    panic("the unit keeps nothing of this kit, so it's owed whole")
-  }
+  kit = records.kit(step.replacement, step.replaces) else panic("it was planned")
+  (in_kit, others) = split_by_way(pieces[at..], piece, records)
+  quantity = Count(count_of(in_kit, piece.part) / step.quantity)
+  if not are_whole_kits(in_kit, kit, quantity) { panic("the unit keeps nothing of this kit") }
 
   replaced = Piece {
     part: step.replaces,
@@ -84,7 +90,32 @@ fn with_kit_folded(pieces: [Piece], at: Size, records: Records, depot: Depot) ->
     via: piece.via[..piece.via.size - 1],
   }
 
+  prove every weights: Weights {
+    if is_step_balanced(step, depot, weights) {
+      kit_weight(kit, weights) == weight_of(step.replaces, weights)
+    }
+  }
+
   pieces[..at] + [replaced] + others
+}
+
+// Returns the pieces that came by the same way as `like`, and the others.
+fn split_by_way(pieces: [Piece], like: Piece, records: Records) -> (List<Piece>, List<Piece>) {
+  claim every piece in result.1 { pieces.has(piece) }
+  claim every weights: Weights {
+    weight(result.0, weights) + weight(result.1, weights) == weight(pieces, weights)
+  }
+
+  var same = List<Piece>(), others = List<Piece>()
+  for at, piece in pieces {
+    invariant every weights: Weights {
+      weight(same, weights) + weight(others, weights) == weight(pieces[..at], weights)
+    }
+
+    if have_same_way(piece, like, records) { same.push(piece) } else { others.push(piece) }
+  }
+
+  (same, others)
 }
 
 // A returned piece may name a replacement whose stand-in the others name.
@@ -101,12 +132,41 @@ fn have_same_way(ours: Piece, theirs: Piece, records: Records) -> Bool {
   true
 }
 
-fn take_out(edit pieces: List<Piece>, part: Str, quantity: Int) {
-  if count_of(pieces, part) != quantity {
-    panic("the unit keeps nothing of this kit, so it's owed whole")
+fn are_whole_kits(take pieces: List<Piece>, kit: [Successor], count: Count) -> Bool {
+  claim every weights: Weights {
+    if result {
+      weight(old pieces, weights) == count * kit_weight(kit, weights)
+    }
   }
 
-  pieces.retain(piece => piece.part != part)
+  for at, successor in kit {
+    invariant every weights: Weights {
+      weight(pieces, weights) + count * kit_weight(kit[..at], weights)
+        == weight(old pieces, weights)
+    }
+
+    if take_out(edit pieces, successor.part) != count * successor.quantity { return false }
+  }
+
+  pieces.is_empty()
+}
+
+// Returns how many of the part there were.
+fn take_out(edit pieces: List<Piece>, part: Str) -> Int {
+  claim every weights: Weights {
+    weight(pieces, weights) + result * weight_of(part, weights) == weight(old pieces, weights)
+  }
+
+  var count = 0
+  while pieces.find_where(piece => piece.part == part) is some(at) {
+    invariant every weights: Weights {
+      weight(pieces, weights) + count * weight_of(part, weights) == weight(old pieces, weights)
+    }
+
+    count += pieces.remove(at).quantity
+  }
+
+  count
 }
 
 // ## Prices
@@ -114,6 +174,10 @@ fn take_out(edit pieces: List<Piece>, part: Str, quantity: Int) {
 // Prices a plan for these needs. An owed piece that stays the same part keeps its price, and any
 // other costs its list price.
 pub fn Needs.set_prices(self, edit unit: Batch, depot: Depot) {
+  claim unit == (Batch { ..old unit, ready: unit.ready, waiting: unit.waiting })
+  claim are_same_but_for_price(unit.ready, (old unit).ready)
+    and are_same_but_for_price(unit.waiting, (old unit).waiting)
+
   if @loose.is_empty() { return }
 
   var unmatched = copy unit.owed
@@ -122,26 +186,54 @@ pub fn Needs.set_prices(self, edit unit: Batch, depot: Depot) {
 }
 
 fn Needs.priced(self, planned: [Piece], edit unmatched: List<Piece>, depot: Depot) -> List<Piece> {
+  claim are_same_but_for_price(result, planned)
+
   var priced = List<Piece>()
-  for piece in planned {
-    var left = Int(piece.quantity)
-    while left > 0 and unmatched.find_where(owed => @stays_same(owed, piece)) is some(at) {
-      owed = unmatched.remove(at)
-      quantity = min(left, owed.quantity)
-      if quantity < owed.quantity {
-        unmatched.insert(at, Piece { ..owed, quantity: owed.quantity - quantity })
-      }
+  for at, piece in planned {
+    invariant are_same_but_for_price(priced, planned[..at])
 
-      priced.push(Piece { ..piece, quantity, price: owed.price })
-      left -= quantity
-    }
-
-    if left > 0 {
-      priced.push(Piece { ..piece, quantity: left, price: depot.listing(piece.part).price })
-    }
+    priced.append(@priced_piece(piece, edit unmatched, depot))
   }
 
   joined(priced)
+}
+
+fn Needs.priced_piece(
+  self,
+  piece: Piece,
+  edit unmatched: List<Piece>,
+  depot: Depot,
+) -> List<Piece> {
+  claim are_same_but_for_price(result, [piece])
+
+  var priced = List<Piece>(), left = Int(piece.quantity)
+  while left > 0 {
+    invariant left >= 0
+      and every each in priced { each.part == piece.part and each.via == piece.via }
+    invariant every part: Text {
+      amount(priced, part) == if part == piece.part { piece.quantity - left } else { 0 }
+    }
+
+    invariant every weights: Weights {
+      weight(priced, weights) == (piece.quantity - left) * weight_of(piece.part, weights)
+    }
+
+    var share = Piece { ..piece, quantity: left, price: depot.listing(piece.part).price }
+    if unmatched.find_where(owed => @stays_same(owed, piece)) is some(at) {
+      share.quantity = min(left, unmatched[at].quantity)
+      share.price = unmatched[at].price
+      if share.quantity < unmatched[at].quantity {
+        unmatched[at].quantity -= share.quantity
+      } else {
+        _ = unmatched.remove(at)
+      }
+    }
+
+    left -= share.quantity
+    priced.push(share)
+  }
+
+  priced
 }
 
 // It's the same part, for the same need.
@@ -153,4 +245,12 @@ fn Needs.stays_same(self, owed: Piece, planned: Piece) -> Bool {
 
 fn parts_on_way(piece: Piece) -> List<Text> {
   piece.via.map(step => copy step.replaces) + [piece.part]
+}
+
+// ## Terms for the claims
+
+spec fn are_same_but_for_price(ours: [Piece], theirs: [Piece]) -> Bool {
+  come_from(ours, theirs)
+    and every part: Text { amount(ours, part) == amount(theirs, part) }
+    and every weights: Weights { weight(ours, weights) == weight(theirs, weights) }
 }

@@ -5,7 +5,9 @@ import ./line { Batch, Line, Piece }
 import ./needs { Needs }
 import ./part_sets { Lineage, PartSet }
 import ./supply { Depot, Scope }
-import ./weights { Weights, all_supply_owed, is_balanced, is_whole, planning_keeps_whole }
+import ./weights {
+  Weights, all_fold_evenly, all_supply_owed, is_balanced, is_whole, planning_keeps_whole,
+}
 import ./withdrawals { Records }
 
 // An order's open lines, and the parts that have shipped: on this order, and on any of the
@@ -62,6 +64,7 @@ pub fn allocate(edit depot: Depot, edit order: Order) {
   claim every weights: Weights {
     every at in 0..order.lines.size {
       if is_balanced((old depot).catalog, order.serial, weights)
+          and all_fold_evenly(order.lines[at], old depot, weights)
           and is_whole((old order).lines[at], weights) {
         is_whole(order.lines[at], weights)
       }
@@ -77,18 +80,13 @@ pub fn allocate(edit depot: Depot, edit order: Order) {
   prove every weights: Weights {
     every at in 0..order.lines.size {
       if is_balanced(depot.catalog, order.serial, weights)
+          and all_fold_evenly(order.lines[at], depot, weights)
           and is_whole((old order).lines[at], weights) {
         is_whole(order.lines[at], weights)
       }
     }
   } by {
-    planning_keeps_whole(
-      order.lines[at],
-      (old order).lines[at],
-      depot.catalog,
-      order.serial,
-      weights,
-    )
+    planning_keeps_whole(order.lines[at], (old order).lines[at], depot, order.serial, weights)
   }
 
   depot.reserve(order.lines)
@@ -344,7 +342,7 @@ fn missing_members(lineage: Lineage, sets: [PartSet], lines: [Line]) -> Map<Int,
 // The stock covers all that's ready, and each unit's plan supplies what it's owed.
 spec fn are_supplied(lines: [Line], depot: Depot, order: Order) -> Bool {
   depot.has_stock_for(lines)
-    and every line in lines { all_supply_owed(line.batches, depot.catalog, order.serial) }
+    and every line in lines { all_supply_owed(line.batches, depot, order.serial) }
 }
 
 spec fn has_started(order: Order, set: PartSet) -> Bool {

@@ -69,7 +69,7 @@ fn Scope.left(self, part: Str, taken: Taken) -> Int {
 // A barred part that can't be avoided is left waiting.
 pub fn Scope.draft(self, lines: [Line]) -> List<Line> {
   claim line.have_same_terms(result, lines)
-  claim every line in result { all_supply_owed(line.batches, @depot.catalog, @serial) }
+  claim every line in result { all_supply_owed(line.batches, @depot, @serial) }
   claim @depot.has_stock_for(result) and @uses_up_stock(result)
 
   var taken = Taken(), drafted = List<Line>()
@@ -94,7 +94,7 @@ pub fn Scope.plan_line(self, line: Line, edit taken: Taken) -> Line {
 
   claim every batch in result.batches { @waits_rightly(batch, taken) }
   claim has_same_terms(result, line)
-  claim all_supply_owed(result.batches, @depot.catalog, @serial)
+  claim all_supply_owed(result.batches, @depot, @serial)
 
   var batches = List<Batch>()
   to_plan = without_plans(line.batches)
@@ -166,7 +166,7 @@ type Successors = any_generation | newest_only | no_successors
 pub fn Scope.plan_unit(self, line: Line, unplanned: Batch, taken: Taken) -> Batch {
   proved require unplanned.is_unplanned()
   claim result.hold is none and (@is_blocked(result) or @takes_all_it_can(result, taken))
-  claim supplies_owed(result, @depot.catalog, @serial)
+  claim supplies_owed(result, @depot, @serial)
   claim result.shipped == unplanned.shipped and result.owed == unplanned.owed
 
   needs = Needs(unplanned, @depot, @serial)
@@ -190,6 +190,13 @@ fn Scope.supply_needs(
   taken: Taken,
 ) -> Batch {
   proved require unplanned.is_unplanned()
+  claim result.hold is none and @takes_all_it_can(result, taken)
+  claim result.shipped == unplanned.shipped and result.owed == unplanned.owed
+  claim every weights: Weights {
+    if is_balanced(@depot.catalog, @serial, weights) {
+      planned_weight(result, weights) == weight(needs.pieces, weights)
+    }
+  }
 
   var unit = @supply_all(unplanned, needs.pieces, successors, taken)
   needs.set_prices(edit unit, @depot)

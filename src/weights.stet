@@ -3,7 +3,8 @@
 // Give each part any weight at all, as long as every kit weighs as much as the part that it
 // replaces. If two lists of pieces always weigh the same, then they answer the same order.
 import ./catalog { Catalog, Successor }
-import ./line { Batch, Line, Piece, has_same_terms, per_unit, tally }
+import ./line { Batch, Line, Piece, Step, has_same_terms, per_unit, tally }
+import ./supply { Depot }
 
 pub type Weights = Map<Text, Int>
 
@@ -31,17 +32,46 @@ pub spec fn is_balanced(catalog: Catalog, serial: Int, weights: Weights) -> Bool
   }
 }
 
+// The step's kit weighs as much as the part that it replaced, even if it has been withdrawn.
+pub spec fn is_step_balanced(step: Step, depot: Depot, weights: Weights) -> Bool {
+  found =
+    depot.withdrawn.get(step.replacement) else depot.catalog.replacements.get(step.replacement)
+  replacement = found else return true
+  every swap in replacement.swaps {
+    if swap.part == step.replaces {
+      kit_weight(swap.becomes, weights) == weight_of(swap.part, weights)
+    }
+  }
+}
+
+pub spec fn are_ways_balanced(pieces: [Piece], depot: Depot, weights: Weights) -> Bool {
+  every piece in pieces {
+    every step in piece.via { is_step_balanced(step, depot, weights) }
+  }
+}
+
+// Owed pieces that came by several steps may be folded back into a part on their way. So the kits
+// on that way have to balance too.
+pub spec fn folds_evenly(owed: [Piece], depot: Depot, weights: Weights) -> Bool {
+  opaque
+  are_ways_balanced(owed, depot, weights) or every piece in owed { piece.via.size <= 1 }
+}
+
+pub spec fn all_fold_evenly(line: Line, depot: Depot, weights: Weights) -> Bool {
+  every batch in line.batches { folds_evenly(batch.owed, depot, weights) }
+}
+
 // The unit's plan supplies just what it's owed.
-pub spec fn supplies_owed(unit: Batch, catalog: Catalog, serial: Int) -> Bool {
+pub spec fn supplies_owed(unit: Batch, depot: Depot, serial: Int) -> Bool {
   every weights: Weights {
-    if is_balanced(catalog, serial, weights) {
+    if is_balanced(depot.catalog, serial, weights) and folds_evenly(unit.owed, depot, weights) {
       planned_weight(unit, weights) == weight(unit.owed, weights)
     }
   }
 }
 
-pub spec fn all_supply_owed(batches: [Batch], catalog: Catalog, serial: Int) -> Bool {
-  every batch in batches { supplies_owed(batch, catalog, serial) }
+pub spec fn all_supply_owed(batches: [Batch], depot: Depot, serial: Int) -> Bool {
+  every batch in batches { supplies_owed(batch, depot, serial) }
 }
 
 // What the unit has shipped and is owed make one of `part`, and its plan supplies what's owed.
@@ -79,12 +109,14 @@ pub proof fn filled_units_have_shipped(line: Line, weights: Weights) {
 pub proof fn planning_keeps_whole(
   after: Line,
   before: Line,
-  catalog: Catalog,
+  depot: Depot,
   serial: Int,
   weights: Weights,
 ) {
-  require has_same_terms(after, before), all_supply_owed(after.batches, catalog, serial)
-  claim if is_balanced(catalog, serial, weights) and is_whole(before, weights) {
+  require has_same_terms(after, before), all_supply_owed(after.batches, depot, serial)
+  claim if is_balanced(depot.catalog, serial, weights)
+      and all_fold_evenly(after, depot, weights)
+      and is_whole(before, weights) {
     is_whole(after, weights)
   }
 
