@@ -288,6 +288,11 @@ test "and in such a history where every way to finish a kit is declined" {
   _ = history.play_nested_kits(Bench(), 4_497_269_681_890_927_945, steps: 40)
 }
 
+test "and in two where a unit is committed to just the first steps of what was planned" {
+  _ = history.play_nested_kits(Bench(), 237, steps: 40)
+  _ = history.play_corrections(Bench(), 3011, steps: 40, has_returns: true, gives_up: true)
+}
+
 test "the rules hold while random orders compete for the rest of an old set" (seed: u64) {
   _ = history.play_scarce_old_parts(Bench(), seed, steps: 25)
 }
