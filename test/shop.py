@@ -33,6 +33,17 @@ def timed(what, *request, limit=60):
     return reply
 
 
+def read_order(token, id):
+    """Returns all of the order's lines, and all that it has ready."""
+    page = timed("reading an order", token, "GET", f"/orders/{id}")
+    lines, ready = page["lines"], page["ready"]
+    while "next" in page:
+        page = ok(token, "GET", f"/orders/{id}?after={page['next']}")
+        lines += page["lines"]
+        ready += page["ready"]
+    return lines, ready
+
+
 def wait_until_up(port):
     for _ in range(300):
         try:
