@@ -35,6 +35,7 @@
 15. A change that would succeed on a quiet service also succeeds while others are ordering. Their orders may
     wait for it, but don't fail because of it.
 16. Whether I ordered a shipped part by its own number or an older one never decides whether I'm sent a mix.
+17. An order that was accepted can always be read, and its open lines canceled.
 
 ## Other rules that a user would notice
 - A part has at most one replacement for any one machine, and replacements can't go in a circle, even

@@ -85,7 +85,8 @@ nothing. A customer reaches only their own machines, orders, packing lists and r
 | `POST /orders/:id/returns` | warehouse | `pieces`, in a shipment's form, and `restock` |
 | `GET /parts`, `/parts/:number`, `/machines` | any | |
 | `GET /replacements` | any | `part` |
-| `GET /orders`, `/orders/:id` | any | `having` (`open_lines` or `ready_pieces`) |
+| `GET /orders` | any | `having` (`open_lines` or `ready_pieces`) |
+| `GET /orders/:id` | any | `after` |
 | `GET /orders/:id/shipments`, `/shipments/:id` | any | |
 | `GET /orders/:id/returns`, `/returns/:id` | any | |
 
@@ -118,6 +119,12 @@ A held unit keeps no stock, so other lines may have its pieces ready until the h
 `asked_price` is what its dearest unit would cost once it's approved. It's asked again if that cost
 rises, as when another line's hold begins or ends and less stock is left for this one. Rarely, the
 approval itself does that, if two sets on one order both wait for approval and need the same scarce part.
+
+A reply shows as many of an order's lines as have 16 MB of stored plan between them, and at least one. That's
+about 100,000 entries of pieces, where 200 lines of a kit of 99 have 20,000. If the order goes on, the reply has
+a `next`, which is its last line's number, and `GET /orders/:id?after=NEXT` shows the following lines. Each
+reply's `ready` covers just its own lines. A write's reply is the first of these parts, and a page of
+`GET /approvals` ends early at the same size.
 
 A line may return anything that it has shipped and not yet returned, and more gets 409 `not_shipped`. With
 `restock`, the pieces go back into stock. The return note has each piece at the price and `via` that it
@@ -152,7 +159,7 @@ related parts again: for 5,000 lines that took about a second with a kit of thre
 sets on each order, and up to ten with a kit of 99. A common part relates every kit that has it. An order
 that has shipped an old part of a set takes twice as long, and if earlier orders change what it needs, all
 the lines are planned again. A change that plans for over 30 s, or outruns a request's memory, fails and
-saves nothing. The total backlog has no limit, and recording a kit of 99 parts for a part with 30,000 open lines
+saves nothing. Neither limit applies to a cancel. The total backlog has no limit, and recording a kit of 99 parts for a part with 30,000 open lines
 ran out of time. Returning 200 lines of that kit took about five seconds. Shipping or returning a different
 number of units' worth of each of its parts, on 20 lines at once, ran out of memory.
 

@@ -52,8 +52,6 @@ def grown_by_cancels(shop):
     for holder in holders:
         part, pieces = add_deep_kit(shop, holder)
         kits.append(part)
-        for stock, piece in enumerate(pieces, 1):
-            ok(shop.warehouse, "POST", f"/parts/{piece}/stock", {"change": stock})
         becomes = [{"part": piece, "quantity": n} for n, piece in enumerate(pieces, 1)]
         ok(shop.engineer, "POST", "/replacements",
            {"swaps": [{"part": holder, "becomes": becomes + [{"part": "ALL", "is_common": True}]}]})

@@ -1,6 +1,7 @@
 // The routes by which sales engineers decide on higher prices.
 import error
 import json { Json }
+import sql { Row }
 import server/db { Page, Tx }
 import server/http
 import server/owned
@@ -14,15 +15,29 @@ import ./order_view { LineView, OrderView }
 import ./turns
 
 pub fn add_routes(edit router: http.Router<Text>) {
-  router.read("GET /approvals", list_approvals)
+  router.query("GET /approvals", list_approvals)
   router.change("POST /orders/:id/lines/:number/decision", decide)
 }
 
 data Request is Json { order_id: Int, line: LineView }
 
-fn list_approvals(sales: Sales, paging: owned.Wanted<100>) -> Page<Request> {
+data PlanSize is Row { order_id: Int, number: Int, bytes: Int }
+
+// A page ends early where an order's reply would.
+fn list_approvals(sales: Sales, edit tx: Tx, paging: owned.Wanted<100>) -> Page<Request> {
   asking = sales.lines().where("needs_approval")
-  page = db.page<LineRow>(asking, "order_id, number", paging.page())
+  sizes: sql.Rows<PlanSize> =
+    "select order_id, number, octet_length(supply::text) as bytes from {asking}"
+  var wanted = paging.page(), bytes = 0
+  for at, size in tx.page<PlanSize>(sizes, "order_id, number", wanted).items {
+    bytes += size.bytes
+    if at > 0 and bytes > order_view.max_plan_bytes {
+      wanted.limit = at
+      break
+    }
+  }
+
+  page = tx.page<LineRow>(asking, "order_id, number", wanted)
   items =
     page.items.map(row => Request { order_id: row.order_id, line: order_view.of_line(row.line()) })
   Page { items, next: page.next }

@@ -212,7 +212,9 @@ fn Diary.committed_steps(
   routes = @committed.get((order.heading.value.id, line.number)) else panic("the line has shipped")
   for count in reverse 1..=@kept_steps(batch, piece) {
     way = piece.via[..count].map(step => @as_first_recorded(step))
-    if routes.any(route => route.first_items(count).map(step => @as_first_recorded(step)) == way) { return count }
+    if routes.any(route => route.first_items(count).map(step => @as_first_recorded(step)) == way) {
+      return count
+    }
   }
 
   0

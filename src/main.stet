@@ -134,6 +134,7 @@ fn main() {
   // one.
   var opened = db.open_from_settings(db.all_read_committed(), db.plain_of<database.Migrations>)
   opened.acquire_timeout = turns.request_limit
+  opened.idle_transaction_timeout = turns.longest_pause
   opened.migrate<database.Migrations>()
   with Db = opened { backlog.replan_outdated() }
 

@@ -2067,6 +2067,24 @@ test "when several give up units while those ship, each unit goes just one way" 
   })
 }
 
+// ## Reading an order in parts
+
+test "an ordinary order is one reply, and can also be read from any line on" {
+  with_server(() => {
+    shop = open_shop()
+    shop.add_part("F", 10, stock: 9)
+    path = "/orders/{shop.order([("F", 1), ("F", 2), ("F", 3)])}"
+    expect not shop.ann.get(path).body.contains("next")
+    expect shop.ann.get("{path}?after=0").body == shop.ann.get(path).body
+
+    rest = shop.ann.get("{path}?after=2")
+    expect rest.int_at("lines.size") == 1 and rest.int_at("lines.0.number") == 3
+    expect rest.json_at("ready") == `[{"line":3,"part":"F","quantity":3}]`
+    expect shop.ann.get("{path}?after=3").int_at("lines.size") == 0
+    expect add_customer(shop.sales, "bo", [300]).get("{path}?after=1").status() == 404
+  })
+}
+
 // ## A query in a write's address
 
 test "a cancel or a replacement that has its terms in the query is refused" {

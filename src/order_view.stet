@@ -18,10 +18,12 @@ pub data Heading is Json, Row {
   placed_at: Moment,
 }
 
+// If it has a `next`, the order goes on after that line, and `ready` covers only these lines.
 pub data OrderView is Json {
   heading: format.Flat<Heading>,
   lines: List<LineView>,
   ready: List<Pick>,
+  next: Int? = none,
 }
 
 // Something to pack. A shipment is a list of these.
@@ -57,14 +59,30 @@ pub data BatchView is Json {
   waiting: List<Piece>,
 }
 
-pub fn find(edit tx: Tx, viewer: Viewer, id: Int) -> OrderView? {
+// Plans can grow without end, a line at a time. So a reply has only as many lines as have this much
+// stored plan between them, or else just one.
+pub const max_plan_bytes = 16_000_000
+
+// Shows the first of the lines that come `after` that number.
+pub fn find(edit tx: Tx, viewer: Viewer, id: Int, after: Int = 0) -> OrderView? {
   heading = try tx.find<Heading>(viewer.orders(), id)
-  rows = tx.all<LineRow>("select * from {viewer.lines()} where order_id = {id} order by number")
+  wanted = viewer.lines().where("order_id = {id} and number > {after}")
+  next = tx.one<Int>("""
+    select number - 1 from (
+      select number, count(*) over so_far as line_count, sum(octet_length(supply::text)) over so_far as bytes
+      from {wanted} window so_far as (order by number)) sized
+    where line_count > 1 and bytes > {max_plan_bytes}::bigint order by number limit 1
+    """)
+
+  rows = tx.all<LineRow>(
+    "select * from {wanted} where number <= {next else Int.max_value()} order by number"
+  )
   lines = rows.map(LineRow.line)
   OrderView {
     heading: format.Flat(heading),
     lines: lines.map(of_line),
     ready: lines.flat_map(picks_of),
+    next,
   }
 }
 

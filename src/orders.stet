@@ -2,6 +2,7 @@
 import error
 import json { Json }
 import sql { Row }
+import system
 import server/db { Page, Tx }
 import server/http { Created }
 import server/owned
@@ -17,10 +18,19 @@ import ./turns
 
 pub fn add_routes(edit router: http.Router<Text>) {
   router.read("GET /orders", list_orders)
-  router.query("GET /orders/:id", show_order)
   router.change("POST /orders", place)
   router.change("POST /orders/:id/lines", add_lines)
-  router.change("POST /orders/:id/lines/:number/cancel", cancel_line)
+
+  // A reply has at least one line, and a cancel may have made that larger than other changes could.
+  router.with(http.Options { memory: 1 << 30, cpu: 20s }, group => {
+    group.query("GET /orders/:id", show_part_of_order)
+  })
+
+  // A cancel has to go through, however large the plans have grown, and it can make others larger.
+  // Changes take turns, so only one has this much at a time.
+  router.with(http.Options { memory: system.no_limit, cpu: turns.longest_pause }, group => {
+    group.change("POST /orders/:id/lines/:number/cancel", cancel_line)
+  })
 }
 
 type Having = open_lines | ready_pieces
@@ -38,6 +48,12 @@ fn list_orders(viewer: Viewer, filter: Filter, paging: owned.Wanted<100>) -> Pag
   }
 
   db.page<Heading>(rows, "id", paging.page())
+}
+
+data Place is http.Query { after: Size = 0 }
+
+fn show_part_of_order(viewer: Viewer, edit tx: Tx, id: Int, place: Place) -> OrderView {
+  error.found(order_view.find(edit tx, viewer, id, place.after))
 }
 
 fn show_order(viewer: Viewer, edit tx: Tx, id: Int) -> OrderView {
@@ -122,7 +138,7 @@ fn cancel_line(
   }
 
   tx.save(buyer.lines(), before, LineRow(id, canceled))
-  backlog.replan(edit tx, [before.part])
+  backlog.replan(edit tx, [before.part], time_limit: forever)
   show_order(buyer.viewer, edit tx, id)
 }
 

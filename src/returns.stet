@@ -42,10 +42,13 @@ fn take_back(warehouse: Warehouse, edit tx: Tx, id: Int, new: NewReturn) -> Crea
 
   turns.wait(edit tx)
   _ = error.found(tx.find<Heading>(warehouse.viewer().orders(), id))
-  stored = tx.all<LineRow>("select * from {warehouse.lines()} where order_id = {id}")
+  picks_by_line = new.pieces.group_by(pick => pick.line)
+  stored = tx.all<LineRow>(
+    "select * from {warehouse.lines()} where order_id = {id} and number = any({picks_by_line.keys()})"
+  )
 
   var lines = List<ReturnedLine>()
-  for number, picks in new.pieces.group_by(pick => pick.line) {
+  for number, picks in picks_by_line {
     invariant every Line.take_back(line, _) returned _ {
       any each in lines { each.ordered.part == line.ordered.part }
     }

@@ -52,10 +52,11 @@ fn ship(warehouse: Warehouse, edit tx: Tx, id: Int, new: NewShipment) -> Created
       "insert into {warehouse.shipments()} (order_id) values ({id}) returning *"
     )
   )
-  stored = tx.all<LineRow>("select * from {warehouse.lines()} where order_id = {id}")
 
   picks_by_line = new.pieces.group_by(pick => pick.line)
-  picked = stored.filter(line => picks_by_line.has(line.number))
+  picked = tx.all<LineRow>(
+    "select * from {warehouse.lines()} where order_id = {id} and number = any({picks_by_line.keys()})"
+  )
   to = Address { order_id: id, serial: order.serial }
   if not backlog.load_dispatch(edit tx, to, picked.map(LineRow.line)).is_safe() {
     fail error.other("the stored plan of order {id} breaks a rule, so nothing of it can ship")

@@ -11,6 +11,9 @@ pub const planning_limit = 30s
 // How long a request may take in all. It's enough to wait for several of the longest changes.
 pub const request_limit = 10m
 
+// How long a change may compute between two statements, before the database gives its turn away.
+pub const longest_pause = 60s
+
 // Waits for the changes that asked earlier, and has later ones wait until this transaction ends.
 // Call it before anything is read, since each statement sees whatever has been saved by then.
 pub fn wait(edit tx: Tx) {
