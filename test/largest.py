@@ -94,6 +94,24 @@ def corrected_kits(shop):
     assert len(ok(customer, "GET", f"/orders/{ids[-1]}")["ready"]) == 200 * 98
 
 
+def loose_kits(shop):
+    """Each unit has shipped just one piece, and the rest of it is a kit that it isn't committed to."""
+    customer = shop.add_customer(8)
+    pieces = [f"N{n}" for n in range(97)]
+    shop.add_parts(["NEST", "INNER"], 10_000)
+    shop.add_parts(["MAIN"] + pieces, 1, stock=1_000_000)
+    ids = [ok(customer, "POST", "/orders", order(8, ["NEST"] * 200, 1))["id"] for _ in range(5)]
+    ok(shop.engineer, "POST", "/replacements", {"swaps": [swap("NEST", ["MAIN", "INNER"])]})
+    inner = ok(shop.engineer, "POST", "/replacements", {"swaps": [swap("INNER", pieces)]})
+    for id in ids:
+        ok(shop.warehouse, "POST", f"/orders/{id}/shipments",
+           {"pieces": [{"line": n + 1, "part": "MAIN", "quantity": 1} for n in range(200)]})
+    timed("a delivery for 1,000 partly shipped kits", shop.warehouse, "POST", "/parts/N0/stock", {"change": 1})
+    timed("correcting their inner kit of 97 parts", shop.engineer, "POST", "/replacements",
+          {"swaps": [swap("INNER", pieces[1:])], "corrects": inner["id"]})
+    assert len(ok(customer, "GET", f"/orders/{ids[-1]}")["ready"]) == 200 * 96
+
+
 def scanned_pieces(shop):
     customer = shop.add_customer(3)
     shop.add_parts(["M"], 1, stock=40_000)
@@ -129,4 +147,5 @@ def races(shop):
     assert ok(customer, "GET", "/parts/R")["stock"] == 0
 
 
-run(full_backlog, widest_kit, partway_backlog, first_calls, corrected_kits, scanned_pieces, races)
+run(full_backlog, widest_kit, partway_backlog, first_calls, corrected_kits, loose_kits,
+    scanned_pieces, races)
