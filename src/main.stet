@@ -63,6 +63,7 @@ claim before turns.wait(_) inside parts.set_price,
   Tx.one never called
     and Tx.all never called
     and Tx.find never called
+    and Tx.page never called
     and Tx.execute_one never called
 }
 
@@ -89,6 +90,7 @@ fn add_routes(edit router: http.Router<Text>) {
 
 const max_body = 262_144
 
+// The steps that a request goes through before its handler.
 data Reception {}
 
 Reception is http.Order<Text> {
