@@ -4,11 +4,6 @@
 - Should a part that shipped before its set was recorded still count as new once that set is corrected? It
   counts while the set is in force. But it didn't ship as the set's new part, so the correction frees the old
   parts. Otherwise one mistyped successor would change over every machine that was ever sent that part.
-- Should a partly shipped kit leave its line's `supply` when it's given up? The ticket says that units do,
-  but that would hide pieces that have shipped, against rule 12. So it stays, with just those pieces, as it
-  does when a whole line is canceled.
-- Should a cancel ignore a field that it doesn't know? It used to ignore any body. Now such a field gets 400,
-  as on other routes, so that a slip such as `unit` can't cancel the whole line for good.
 
 ## Rules that must always hold
 1. I'm only offered a replacement that fits my machine.

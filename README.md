@@ -130,8 +130,8 @@ A line may return anything that it has shipped and not yet returned, and more ge
 `restock`, the pieces go back into stock. The return note has each piece at the price and `via` that it
 shipped with, their `credit`, and each line's `filled` count afterward. A unit that keeps some pieces owes
 the others again at those prices, and one that keeps none starts afresh. So a filled line opens again. A
-customer who wants only the credit then cancels that many `units`, and keeps the rest of the line. NOTES.md
-says which units a return comes off.
+customer who wants only the credit then cancels that many `units`, and keeps the rest of the line, but see the
+warning below. NOTES.md says which units a return comes off.
 
 A cancel with `units` gives up that many of a line's unfilled units, the last listed first, and their stock
 goes to whoever is next. The others keep their prices and their place in the queue, and sets and the asked
@@ -140,6 +140,13 @@ than it's still owed gets 409 `too_many_units`, and a line that isn't open gets 
 or without a body, the whole line is canceled, and all of its unfilled units count as `canceled`. Either way,
 a unit that's given up leaves the `supply`, unless its kit has partly shipped. Then it's listed with just
 its `shipped` pieces, which may still be returned, and is owed nothing.
+
+Three things to take care over:
+- Withdrawing a set, with none in its place, frees its old parts even after a new one has shipped. To put a
+  set right, record the new one with `corrects`.
+- Shipping only a common piece commits a unit to its kit. So its new part may go alone, if its partner in the
+  set is declined or canceled.
+- Canceling `units` gives up unshipped kits before a partly returned one, whose pieces are then still sent again.
 
 Stock goes to the oldest order first, but an order that's partway through an old set has *first call* on
 the rest of that set's old parts. Rarely, what it needs turns on what it has denied an earlier order, or
@@ -159,9 +166,10 @@ related parts again: for 5,000 lines that took about a second with a kit of thre
 sets on each order, and up to ten with a kit of 99. A common part relates every kit that has it. An order
 that has shipped an old part of a set takes twice as long, and if earlier orders change what it needs, all
 the lines are planned again. A change that plans for over 30 s, or outruns a request's memory, fails and
-saves nothing. Neither limit applies to a cancel. The total backlog has no limit, and recording a kit of 99 parts for a part with 30,000 open lines
-ran out of time. Returning 200 lines of that kit took about five seconds. Shipping or returning a different
-number of units' worth of each of its parts, on 20 lines at once, ran out of memory.
+saves nothing. Neither limit applies to a cancel. The total backlog has no limit, and recording a kit of 99
+parts for a part with 30,000 open lines ran out of time. Returning 200 lines of that kit took about five
+seconds. Shipping or returning a different number of units' worth of each of its parts, on 20 lines at once,
+ran out of memory.
 
 Changes to prices, stock, replacements and orders take turns, across all copies of the service. So while a
 large one runs, other writes wait for it, and a client's timeout should allow for that. A request gives up
@@ -183,7 +191,8 @@ step that holds back any unit that would break one.
 - In each of the order's sets, old and new are never ready together. No old part is ready once the machine
   has been sent a new one, and no new part once the order has shipped an old one. Nor is a new part ready
   while one of the machine's orders is known to be partway through the old set, unless the machine has
-  already been sent one. That a part still counts as new after its replacement is withdrawn is only tested.
+  already been sent one. That a part still counts as new after its replacement is withdrawn, however it
+  was ordered, is only tested.
 - No unit has a piece ready if it costs more than the line's approved price.
 - It promises no more than is free, and leaves just the rest. Passing that on from one order to the
   next is only tested.
@@ -201,14 +210,15 @@ end, are only tested.
 
 **Proved of stand-ins.** In an owed piece's `via`, each withdrawn replacement that has a stand-in is changed
 to that stand-in, and no other is changed. Prices, quantities and shipped pieces stay as they were. That this
-is done before each plan, and that a unit is then held as `withdrawn` just when it still needs a withdrawn
-replacement, are only tested.
+is done before each plan, which replacements a unit is committed to, and that only those hold it as
+`withdrawn`, are only tested. So are the prices of the pieces that it isn't committed to.
 
 **Proved of a line.**
 - It starts with the ordered number of units. Planning and shipping keep that number, and so does giving
   up units, if those are counted.
 - Planning and shipping lose no piece and add none, counting each part as equal to its kit in the
-  catalog of that moment. A unit's shipped and owed pieces make one ordered part, so one that counts as
+  catalog of that moment. If a unit owes a piece that came by several steps, the kits in those steps count
+  too, even withdrawn ones. A unit's shipped and owed pieces make one ordered part, so one that counts as
   `filled` has shipped all of it.
 - Canceling the whole line fills nothing, and leaves nothing ready or waiting. That the line is then closed,
   and is never planned or given stock again, is only tested.
@@ -249,8 +259,9 @@ catches all of those, and that no line ships without passing it in the same requ
 an up-to-date plan is only tested.
 
 **Proved of the routes.** Each that changes a price, the stock, a replacement or a line asks for those parts
-to be planned again, after its last write. It asks for its turn before it reads or plans anything. Only the functions that src/main.stet lists can write. That every
-affected line then gets a new plan, and that an upgrade does the same, are only tested.
+to be planned again, after its last write. It asks for its turn before it reads or plans anything. Only the
+functions that src/main.stet lists can write. That every affected line then gets a new plan, and that an
+upgrade does the same, are only tested.
 
 **Checked at run time.** A line's filled, canceled and still owed units add up to the number that was ordered.
 That's checked whenever a line is saved, unless its status is `canceled`, where `canceled` is simply all that
@@ -262,7 +273,8 @@ a note's rows.
 
 **Only tested,** besides the above: that one approval is enough for a line; that a held unit's stock is
 shared as if it weren't there; each piece's `via` and price; packing lists and return notes; roles, and
-keeping customers apart; races and retries. A customer can still tell that there are other orders, from the
+keeping customers apart; refusing a write's query; reading an order in parts; that waiting for a turn keeps
+changes apart; races and retries. A customer can still tell that there are other orders, from the
 gaps in ids and from stock that has gone to them.
 
 Random histories are checked after each step by a separate audit of the rules. Thousands run on the planner
