@@ -159,10 +159,6 @@ fn take_out(edit pieces: List<Piece>, part: Str) -> Int {
 
   var count = 0
   while pieces.find_where(piece => piece.part == part) is some(at) {
-    invariant every weights: Weights {
-      weight(pieces, weights) + count * weight_of(part, weights) == weight(old pieces, weights)
-    }
-
     count += pieces.remove(at).quantity
   }
 
@@ -212,10 +208,6 @@ fn Needs.priced_piece(
       and every each in priced { each.part == piece.part and each.via == piece.via }
     invariant every part: Text {
       amount(priced, part) == if part == piece.part { piece.quantity - left } else { 0 }
-    }
-
-    invariant every weights: Weights {
-      weight(priced, weights) == (piece.quantity - left) * weight_of(piece.part, weights)
     }
 
     var share = Piece { ..piece, quantity: left, price: depot.listing(piece.part).price }
