@@ -1,10 +1,5 @@
 # Notes
 
-## Open questions
-- Should a part that shipped before its set was recorded still count as new once that set is corrected? It
-  counts while the set is in force. But it didn't ship as the set's new part, so the correction frees the old
-  parts. Otherwise one mistyped successor would change over every machine that was ever sent that part.
-
 ## Rules that must always hold
 1. I'm only offered a replacement that fits my machine.
 2. Parts that must be changed together never reach me as a mix of old and new. I'm never sent a part that
@@ -105,6 +100,7 @@
 - A part that shipped as a successor of a set's new part still counts as new after its own replacement is
   withdrawn. So does one that shipped as a member's new part in a set that has since been corrected. Both go
   by the machine's replacements when it shipped, and last until its line keeps none of that piece.
+  A part that shipped before its set was recorded counts as new only until that set is corrected to leave it out.
 - Anything that a line has shipped and not yet returned may come back, however long ago, even if the
   line is filled or canceled. It's credited at the price that it shipped at. The limit on a customer's
   open lines never refuses a return. Return notes and packing lists never change.
