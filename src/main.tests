@@ -7,8 +7,12 @@ import server/db { Db, Schema }
 import server/scenarios
 import server/test_db
 import ./catalog { SerialRange }
-import ./line { Status }
 import ./scene { Shop, add_customer, admin, decide, open_shop, order }
+import ./scenes/setups {
+  held_pair, order_with_dearer_successor, partway_pair, pump_kit, ready_via, record_pump_kit,
+  seals_held, ship_two_pumps, start_pair_with, stock_for_correction, stock_one_old_pair, stock_pair,
+  tallies, two_orders_of_a_pair,
+}
 
 with scenarios
 with Keys, KeyChecks = scene.fake_keys()
@@ -105,15 +109,6 @@ test "the stock that one page of orders is promised isn't promised to the next" 
 
 // ## Approvals
 
-// Two of A were ordered at 100, and its successor B costs 150.
-fn order_with_dearer_successor(shop: Shop) -> Int {
-  shop.add_part("A", 100)
-  shop.add_part("B", 150, stock: 5)
-  id = shop.order([("A", 2)])
-  expect shop.replace("A > B").status() == 201
-  id
-}
-
 test "a higher price waits for a sales engineer, and so does each further rise" {
   with_server(() => {
     shop = open_shop()
@@ -209,11 +204,7 @@ test "the database refuses to lose a line or a shipped piece, or to recount a pa
 
 // The pump's dearer kit would take both of the seals, which the second line wants too.
 fn order_pump_and_seals(shop: Shop) -> Int {
-  for (part, price, stock) in [("PUMP", 100, 0), ("PUMP-2", 110, 9), ("SEAL", 5, 2)] {
-    shop.add_part(part, price, stock)
-  }
-
-  expect shop.replace("PUMP > PUMP-2, 2 ~SEAL").status() == 201
+  record_pump_kit(shop, successor_price: 110, seal_stock: 2)
   shop.order([("PUMP", 1), ("SEAL", 2)])
 }
 
@@ -343,11 +334,6 @@ test "two packers at once can't ship the same piece" {
   })
 }
 
-// One A is in stock, and no B.
-fn stock_pair(shop: Shop) {
-  for (part, stock) in [("A", 1), ("B", 0), ("A2", 5), ("B2", 5)] { shop.add_part(part, 10, stock) }
-}
-
 test "a shipment that races with a new set can't start a mix" {
   with_server(() => {
     shop = open_shop()
@@ -395,25 +381,6 @@ test "shipping a new part takes old ones off that machine's other orders" {
 }
 
 // ## Two orders for one machine
-
-// There's one of each old part, and nine of each new one.
-fn stock_one_old_pair(shop: Shop) {
-  for (part, price, stock) in [("A", 100, 1), ("B", 50, 1), ("A2", 100, 9), ("B2", 50, 9)] {
-    shop.add_part(part, price, stock)
-  }
-
-  expect shop.replace("A > A2; B > B2").status() == 201
-}
-
-// Each order is for one A and one B, and there's old stock for just the first.
-fn two_orders_of_a_pair(shop: Shop) -> (Int, Int) {
-  stock_one_old_pair(shop)
-  (first, second) = (shop.order([("A", 1), ("B", 1)]), shop.order([("A", 1), ("B", 1)]))
-  expect shop.plan(first) == ["1x(A)", "1x(B)"] and shop.plan(second) == ["1x(A2)", "1x(B2)"]
-  (first, second)
-}
-
-const held_pair: List<Text> = ["1x(A2?)[would_mix]", "1x(B2?)[would_mix]"]
 
 test "a machine gets no new part until the order that's partway through the old set has shipped it" {
   with_server(() => {
@@ -563,18 +530,8 @@ test "a plan that an earlier release stored is renewed before anything ships" {
 
 // ## First call
 
-// There's one of each old part.
-fn stock_last_pair(shop: Shop) {
-  for (part, price, stock) in [("A", 100, 1), ("B", 50, 1), ("A2", 100, 9), ("B2", 50, 9)] {
-    shop.add_part(part, price, stock)
-  }
-
-  expect shop.replace("A > A2; B > B2").status() == 201
-}
-
 const new_pair: List<Text> = ["2x(A2)", "1x(B2)"]
 const old_pair: List<Text> = ["2x(A)", "1x(B)"]
-const partway_pair: List<Text> = ["1x(A!)", "1x(B)"]
 
 // The first order has new parts ready. The second is for these, and has shipped the last A.
 fn start_behind_an_order(shop: Shop, wanted: [(Str, Int)]) -> (Int, Int) {
@@ -586,7 +543,7 @@ fn start_behind_an_order(shop: Shop, wanted: [(Str, Int)]) -> (Int, Int) {
 test "an earlier order can't take the rest of an old set, until it's no longer needed" {
   with_server(() => {
     shop = open_shop()
-    stock_last_pair(shop)
+    stock_one_old_pair(shop)
     (first, second) = start_behind_an_order(shop, [("A", 1), ("B", 1)])
     _ = shop.change_stock("A", 2)
     expect shop.plan(second) == partway_pair and shop.plan(first) == new_pair
@@ -599,7 +556,7 @@ test "an earlier order can't take the rest of an old set, until it's no longer n
 test "first call covers an old part that was ordered by an older number" {
   with_server(() => {
     shop = open_shop()
-    stock_last_pair(shop)
+    stock_one_old_pair(shop)
     for (part, price) in [("A0", 100), ("B0", 50)] { shop.add_part(part, price) }
     for swaps in ["A0 > A", "B0 > B"] { _ = shop.replace(swaps) }
     (first, second) = start_behind_an_order(shop, [("A0", 1), ("B0", 1)])
@@ -614,7 +571,7 @@ test "first call covers an old part that was ordered by an older number" {
 test "first call doesn't cover an order's other parts" {
   with_server(() => {
     shop = open_shop()
-    stock_last_pair(shop)
+    stock_one_old_pair(shop)
     for (part, stock) in [("BOLT", 1), ("X", 0)] { shop.add_part(part, 1, stock) }
     first = shop.order([("X", 1)])
     second = shop.order([("A", 1), ("B", 1), ("BOLT", 1)], serial: 200)
@@ -628,7 +585,7 @@ test "first call doesn't cover an order's other parts" {
 test "among partway orders the oldest goes first, whichever shipped first" {
   with_server(() => {
     shop = open_shop()
-    stock_last_pair(shop)
+    stock_one_old_pair(shop)
     shop.add_part("X", 1)
     for part in ["A", "B"] { _ = shop.change_stock(part, 1) }
     bo = add_customer(shop.sales, "bo", [300])
@@ -650,7 +607,7 @@ test "the rest of an old set ships, even if a delivery is booked at the same tim
   packer = each(0, 1)
   with_server(() => {
     shop = open_shop()
-    stock_last_pair(shop)
+    stock_one_old_pair(shop)
     (first, second) = start_behind_an_order(shop, [("A", 1), ("B", 1)])
     statuses = tasks.map_index(2, i => if i == packer {
       shop.ship(second, [(2, "B", 1)]).status()
@@ -820,12 +777,6 @@ test "a line that an earlier release canceled counts all of its unfilled units a
   })
 }
 
-// The status of the order's first line, and its counts of filled and canceled units.
-fn tallies(shop: Shop, id: Int) -> (Status, Int, Int) {
-  first = shop.view(id).lines[0]
-  (first.status, first.filled, first.canceled)
-}
-
 // ## Withdrawing a replacement
 
 test "a withdrawn replacement is no longer offered, and a kit that it started goes no further" {
@@ -862,18 +813,6 @@ test "a correction takes a replacement's place in one step, or not at all" {
   })
 }
 
-// Orders A and B, and ships this part in A's place. There's old stock of B, but none of A or A2.
-fn start_pair_with(shop: Shop, part: Str, replacements: [Str]) -> Int {
-  for (each_part, stock) in [("A", 0), ("A2", 0), ("A3", 5), ("B", 5), ("B2", 5), ("BOLT", 5)] {
-    shop.add_part(each_part, if each_part == "A" { 100 } else { 10 }, stock)
-  }
-
-  for swaps in replacements { expect shop.replace(swaps).status() == 201 }
-  id = shop.order([("A", 1), ("B", 1)])
-  expect shop.ship(id, [(1, part, 1)]).status() == 201
-  id
-}
-
 test "a set stays new if the later replacement by which its first part shipped is withdrawn" {
   with_server(() => {
     shop = open_shop()
@@ -892,13 +831,6 @@ test "and if the set is corrected to have another successor than the one that sh
     _ = shop.replace("A > A2; B > B2", corrects: 1)
     expect shop.plan(id) == ["1x(A3!)", "1x(B2)"]
   })
-}
-
-// There's one B, and no A or B2.
-fn stock_for_correction(shop: Shop) {
-  for (part, stock) in [("A", 0), ("A2", 9), ("A3", 9)] { shop.add_part(part, 100, stock) }
-  for (part, stock) in [("B", 1), ("B2", 0)] { shop.add_part(part, 50, stock) }
-  expect shop.replace("A > A2; B > B2").status() == 201
 }
 
 test "a corrected set stays new, whether its new part was ordered by its own number or the old one" {
@@ -1004,25 +936,14 @@ test "but a common part of a withdrawn kit starts no set" {
 
 // ## Stand-ins
 
-const pump_kit = "PUMP > PUMP-2, 2 ~SEAL"
 const seals_ready: List<Text> = ["1x(PUMP-2!, 2 SEAL)"]
-const seals_held: List<Text> = ["1x(PUMP-2!, 2 SEAL?)[withdrawn]"]
 
 // Each order is for one pump, on a machine of its own, and has shipped its PUMP-2.
 fn start_two_pumps(shop: Shop) -> (Int, Int) {
-  for (part, price, stock) in [("PUMP", 100, 0), ("PUMP-2", 90, 9), ("SEAL", 5, 9)] {
-    shop.add_part(part, price, stock)
-  }
-
-  expect shop.replace(pump_kit, [SerialRange { from: 100, to: 200 }]).status() == 201
+  record_pump_kit(shop, serials: [SerialRange { from: 100, to: 200 }])
   (first, second) = (shop.order([("PUMP", 1)], serial: 100), shop.order([("PUMP", 1)], serial: 200))
   for id in [first, second] { expect shop.ship(id, [(1, "PUMP-2", 1)]).status() == 201 }
   (first, second)
-}
-
-// The replacements that lead to the first piece that's ready.
-fn ready_via(shop: Shop, id: Int) -> List<Int> {
-  shop.view(id).lines[0].supply[0].ready[0].via.map(step => step.replacement)
 }
 
 test "a partly shipped kit goes on after a correction, if its machine still has that kit" {
@@ -1375,18 +1296,6 @@ test "a kit that an earlier release held by a replacement that it hadn't shipped
 
 // ## Returns
 
-// Two pumps have shipped as kits, which leaves seven PUMP-2 and five SEALs.
-fn ship_two_pumps(shop: Shop) -> Int {
-  for (part, price, stock) in [("PUMP", 100, 0), ("PUMP-2", 90, 9), ("SEAL", 5, 9)] {
-    shop.add_part(part, price, stock)
-  }
-
-  expect shop.replace(pump_kit).status() == 201
-  id = shop.order([("PUMP", 2)])
-  expect shop.ship(id, [(1, "PUMP-2", 2), (1, "SEAL", 4)]).int_at("lines.0.filled") == 2
-  id
-}
-
 test "a broken piece is credited and owed again at the price that it shipped at" {
   with_server(() => {
     shop = open_shop()
@@ -1638,7 +1547,7 @@ test "a return can leave a finished order partway through an old set, and anothe
 test "a machine may have old parts again once all of its new ones have come back" {
   with_server(() => {
     shop = open_shop()
-    stock_last_pair(shop)
+    stock_one_old_pair(shop)
     id = shop.order([("A", 1), ("B", 1)])
     _ = shop.change_stock("B", -1)
     _ = (shop.ship(id, [(1, "A2", 1), (2, "B2", 1)]), shop.change_stock("B", 1))
@@ -1676,7 +1585,7 @@ test "a part still counts as sent while one of it is kept" {
 test "a return gives an order first call on the rest of its old set, and another takes that away" {
   with_server(() => {
     shop = open_shop()
-    stock_last_pair(shop)
+    stock_one_old_pair(shop)
     shop.add_part("C", 1)
     (earlier, id) = (shop.order([("C", 1)], serial: 200), shop.order([("A", 1), ("B", 1)]))
     _ = (shop.ship(id, [(1, "A", 1), (2, "B", 1)]), shop.add_lines(earlier, [("B", 1)]))
