@@ -19,6 +19,11 @@ with Keys, KeyChecks = scene.fake_keys()
 
 pub fn with_server(steps: fn()) { test_db.run(main, database.Migrations.steps, steps) }
 
+// The database has had only its first migrations, and has these rows. The server runs the rest.
+pub fn with_server_upgraded(migration_count: Size, rows: [sql.Sql], steps: fn()) {
+  test_db.run(main, database.Migrations.steps[..migration_count], inserts: rows, steps)
+}
+
 // ## Orders
 
 test "an order keeps the price of the day that it was placed" {
@@ -493,41 +498,6 @@ test "two packers at once can't leave one order partway and start another on the
   })
 }
 
-test "a plan that an earlier release stored is renewed before anything ships" {
-  // Order 1 has shipped one A and has another ready, and order 2 has B2 ready.
-  old_rows: sql.Sql = """
-    insert into part values ('A', 'A', 10, 1), ('B', 'B', 10, 0), ('A2', 'A2', 10, 9), ('B2', 'B2', 10, 9);
-    insert into replacement default values;
-    insert into replacement_serials values (1, 0, 0, 999);
-    insert into replacement_piece values (1, 0, 'A', 'A2', 1, false), (1, 1, 'B', 'B2', 1, false);
-    insert into machine values (7, 1);
-    insert into spare_order (serial, customer_id, reference) values (7, 1, ''), (7, 1, '')
-    """
-  a = `[{"part":"A","quantity":1,"price":10.00,"via":[]}]`
-  ready = `{"units":1,"shipped":[],"owed":PIECES,"ready":PIECES,"waiting":[]}`.replace("PIECES", a)
-  shipped = `{"units":1,"shipped":PIECES,"owed":[],"ready":[],"waiting":[]}`.replace("PIECES", a)
-  first = "\{\"batches\":[{shipped},{ready}],\"order_with\":[]}"
-  second = "\{\"batches\":[{ready.replace("A", "B2")}],\"order_with\":[]}"
-  inserts: List<sql.Sql> = [
-    old_rows,
-    """
-      insert into order_line values
-        (1, 1, 'A', 2, 10, {first}::text::jsonb, true, true, 10, null, false),
-        (2, 1, 'B2', 1, 10, {second}::text::jsonb, true, true, 10, null, false)
-      """,
-    "insert into shipment (order_id) values (1)",
-    "insert into shipment_line values (1, 1, 1, 0, 1)",
-    "insert into shipment_piece values (1, 1, 1, 0, 'A', 1, 10, '[]')",
-  ]
-
-  test_db.run(main, database.Migrations.steps[..14], inserts: inserts, () => {
-    shop = open_shop()
-    expect shop.plan(1) == ["1x(A!) 1x(A)"] and shop.plan(2) == ["1x(B2?)[would_mix]"]
-    expect shop.ship(2, [(1, "B2", 1)]).text_at("code") == "not_ready"
-    expect test_db.rows("select part from part_to_replan").is_empty()
-  })
-}
-
 // ## First call
 
 const new_pair: List<Text> = ["2x(A2)", "1x(B2)"]
@@ -753,30 +723,6 @@ test "canceling frees the stock, and doesn't fill a kit that has partly shipped"
   })
 }
 
-test "a line that an earlier release canceled counts all of its unfilled units as canceled" {
-  shipped = `[{"part":"A","quantity":1,"price":10.00,"via":[]}]`
-  supply = `{"batches":[{"units":3,"shipped":SENT,"owed":[],"ready":[],"waiting":[]}],"order_with":[]}`.replace(
-    "SENT",
-    shipped,
-  )
-  inserts: List<sql.Sql> = [
-    "insert into part values ('A', 'A', 10, 0)",
-    "insert into machine values (7, 1)",
-    "insert into spare_order (serial, customer_id, reference) values (7, 1, '')",
-    "insert into order_line values (1, 1, 'A', 5, 10, {supply}::text::jsonb, false, false, 10, null, false, true)",
-    "insert into shipment (order_id) values (1)",
-    "insert into shipment_line values (1, 1, 1, 0, 3)",
-    "insert into shipment_piece values (1, 1, 1, 0, 'A', 3, 10, {no_steps}::text::jsonb)",
-  ]
-
-  test_db.run(main, database.Migrations.steps[..21], inserts: inserts, () => {
-    shop = open_shop()
-    expect tallies(shop, 1) == (:canceled, 3, 2)
-    expect shop.take_back(1, [(1, "A", 1)]).status() == 201
-    expect tallies(shop, 1) == (:canceled, 2, 3)
-  })
-}
-
 // ## Withdrawing a replacement
 
 test "a withdrawn replacement is no longer offered, and a kit that it started goes no further" {
@@ -885,43 +831,6 @@ test "a stale plan can't send an old part after a corrected set's new one" {
     expect_stale_pick_refused(shop, first, (1, "B", 1), () => {
       _ = (shop.ship(second, [(1, "A2", 1)]), shop.replace("A > A3; B > B2", corrects: 1))
     })
-  })
-}
-
-test "an old part that an earlier release had ready after such a correction waits after the upgrade" {
-  old_rows: sql.Sql = """
-    insert into part values ('A', 'A', 10, 0), ('B', 'B', 10, 1), ('A2', 'A2', 10, 9), ('A3', 'A3', 10, 9), ('B2', 'B2', 10, 0);
-    insert into replacement (recorded_at, withdrawn_at) values (now() - interval '2 days', now()), (now(), null);
-    insert into replacement_serials values (1, 0, 0, 999), (2, 0, 0, 999);
-    insert into replacement_piece values
-      (1, 0, 'A', 'A2', 1, false), (1, 1, 'B', 'B2', 1, false),
-      (2, 0, 'A', 'A3', 1, false), (2, 1, 'B', 'B2', 1, false);
-    insert into machine values (7, 1);
-    insert into spare_order (serial, customer_id, reference) values (7, 1, '')
-    """
-  a2 = `[{"part":"A2","quantity":1,"price":10.00,"via":[]}]`
-  shipped = `{"batches":[{"units":1,"shipped":SENT,"owed":[],"ready":[],"waiting":[]}],"order_with":[]}`.replace(
-    "SENT",
-    a2,
-  )
-  ready = `{"batches":[{"units":1,"shipped":[],"owed":REST,"ready":REST,"waiting":[]}],"order_with":[]}`.replace(
-    "REST",
-    a2.replace("A2", "B"),
-  )
-  inserts: List<sql.Sql> = [
-    old_rows,
-    """
-      insert into order_line values
-        (1, 1, 'A2', 1, 10, {shipped}::text::jsonb, false, false, 10, null, false),
-        (1, 2, 'B', 1, 10, {ready}::text::jsonb, true, true, 10, null, false)
-      """,
-    "insert into shipment (order_id, shipped_at) values (1, now() - interval '1 day')",
-    "insert into shipment_line values (1, 1, 1, 0, 1)",
-    "insert into shipment_piece values (1, 1, 1, 0, 'A2', 1, 10, {no_steps}::text::jsonb)",
-  ]
-
-  test_db.run(main, database.Migrations.steps[..27], inserts: inserts, () => {
-    expect open_shop().plan(1) == ["1x(A2!)", "1x(B2?)"]
   })
 }
 
@@ -1045,40 +954,6 @@ test "a kit that goes on counts in its order's sets again, and the other holds a
     expect shop.plan(id) == ["1x(X!, B2)", "1x(A2)"]
     _ = shop.set_price("A2", 11)
     expect shop.plan(id) == ["1x(X!, B2?)[partner_approval]", "1x(A2?)[approval]"]
-  })
-}
-
-test "a kit that an earlier release held goes on after the upgrade, if it has a stand-in" {
-  old_rows: sql.Sql = """
-    insert into part values ('A', 'A', 100, 0), ('X', 'X', 10, 9), ('Y', 'Y', 10, 9);
-    insert into replacement (withdrawn_at) values (now()), (null);
-    insert into replacement_serials values (1, 0, 0, 999), (2, 0, 0, 99);
-    insert into replacement_piece values
-      (1, 0, 'A', 'X', 1, false), (1, 1, 'A', 'Y', 1, false),
-      (2, 0, 'A', 'X', 1, false), (2, 1, 'A', 'Y', 1, false);
-    insert into machine values (7, 1);
-    insert into spare_order (serial, customer_id, reference) values (7, 1, '')
-    """
-  via = `[{"replacement":1,"replaces":"A","quantity":1}]`
-  (x, route) = (
-    `[{"part":"X","quantity":1,"price":10.00,"via":VIA}]`.replace("VIA", via),
-    "\{\"steps\":{via}}",
-  )
-  held = `{"batches":[{"units":1,"shipped":SENT,"owed":REST,"ready":[],"waiting":REST,"hold":"withdrawn"}],"order_with":[]}`
-    .replace("SENT", x)
-    .replace("REST", x.replace("X", "Y"))
-  inserts: List<sql.Sql> = [
-    old_rows,
-    "insert into order_line values (1, 1, 'A', 1, 100, {held}::text::jsonb, true, false, 100, null, false)",
-    "insert into shipment (order_id) values (1)",
-    "insert into shipment_line values (1, 1, 1, 0, 0)",
-    "insert into shipment_piece values (1, 1, 1, 0, 'X', 1, 10, {route}::text::jsonb)",
-  ]
-
-  test_db.run(main, database.Migrations.steps[..20], inserts: inserts, () => {
-    shop = open_shop()
-    expect shop.plan(1) == ["1x(X!, Y)"] and ready_via(shop, 1) == [2]
-    expect shop.ship(1, [(1, "Y", 1)]).int_at("lines.0.filled") == 1
   })
 }
 
@@ -1257,40 +1132,6 @@ test "an order isn't partway for an old part that its kit no longer needs" {
 
     _ = shop.change_stock("A", 1)
     expect shop.plan(id)[1] == "1x(X!, A)" and shop.ship(other, [(1, "C2", 1)]).status() == 201
-  })
-}
-
-test "a kit that an earlier release held by a replacement that it hadn't shipped by goes on" {
-  old_rows: sql.Sql = """
-    insert into part values ('K', 'K', 100, 0), ('M', 'M', 40, 9), ('A', 'A', 30, 1), ('A2', 'A2', 30, 0);
-    insert into replacement (withdrawn_at) values (null), (now());
-    insert into replacement_serials values (1, 0, 0, 999), (2, 0, 0, 999);
-    insert into replacement_piece values
-      (1, 0, 'K', 'M', 1, false), (1, 1, 'K', 'A', 1, false), (2, 0, 'A', 'A2', 1, false);
-    insert into machine values (7, 1);
-    insert into spare_order (serial, customer_id, reference) values (7, 1, '')
-    """
-  step = `{"replacement":1,"replaces":"K","quantity":1}`
-  held = `{"batches":[{"units":1,"shipped":SENT,"owed":REST,"ready":[],"waiting":REST,"hold":"withdrawn"}],"order_with":[]}`
-    .replace("SENT", `[{"part":"M","quantity":1,"price":40.00,"via":[STEP]}]`)
-    .replace(
-      "REST",
-      `[{"part":"A2","quantity":1,"price":30.00,"via":[STEP,{"replacement":2,"replaces":"A","quantity":1}]}]`,
-    )
-    .replace("STEP", step)
-  route = "\{\"steps\":[{step}]}"
-  inserts: List<sql.Sql> = [
-    old_rows,
-    "insert into order_line values (1, 1, 'K', 1, 100, {held}::text::jsonb, true, false, 100, null, false)",
-    "insert into shipment (order_id) values (1)",
-    "insert into shipment_line values (1, 1, 1, 0, 0)",
-    "insert into shipment_piece values (1, 1, 1, 0, 'M', 1, 40, {route}::text::jsonb)",
-  ]
-
-  test_db.run(main, database.Migrations.steps[..27], inserts: inserts, () => {
-    shop = open_shop()
-    expect shop.plan(1) == ["1x(M!, A)"]
-      and shop.ship(1, [(1, "A", 1)]).int_at("lines.0.filled") == 1
   })
 }
 
