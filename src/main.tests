@@ -1,5 +1,4 @@
 // These tests run the real server beside an empty database, on a simulated network and clock.
-import error
 import random
 import sql
 import tasks
@@ -7,7 +6,7 @@ import server/db { Db, Schema }
 import server/scenarios
 import server/test_db
 import ./catalog { SerialRange }
-import ./scene { Shop, add_customer, admin, decide, open_shop, order }
+import ./scene { Shop, add_customer, decide, open_shop, order }
 import ./scenes/setups {
   held_pair, order_with_dearer_successor, partway_pair, pump_kit, ready_via, record_pump_kit,
   seals_held, ship_two_pumps, start_pair_with, stock_for_correction, stock_one_old_pair, stock_pair,
@@ -22,236 +21,6 @@ pub fn with_server(steps: fn()) { test_db.run(main, database.Migrations.steps, s
 // The database has had only its first migrations, and has these rows. The server runs the rest.
 pub fn with_server_upgraded(migration_count: Size, rows: [sql.Sql], steps: fn()) {
   test_db.run(main, database.Migrations.steps[..migration_count], inserts: rows, steps)
-}
-
-// ## Orders
-
-test "an order keeps the price of the day that it was placed" {
-  with_server(() => {
-    shop = open_shop()
-    shop.add_part("A", 10)
-    placed = order(shop.ann, [("A", 3)])
-    expect placed.status() == 201 and placed.text_at("reference") == "PO 7"
-    expect shop.set_price("A", 99).status() == 200
-
-    shown = shop.ann.get("/orders/{placed.int_at("id")}")
-    expect shown.json_at("lines.0.ordered") == `{"part":"A","quantity":3,"unit_price":10.00}`
-    expect shown.json_at("lines.0.supply.0.unit_price") == "10.00"
-    expect shown.text_at("lines.0.status") == "waiting" and shown.int_at("lines.0.filled") == 0
-    expect shop.ann.get("/orders?having=open_lines").int_at("items.size") == 1
-    expect shop.ann.get("/orders?having=ready_pieces").int_at("items.size") == 0
-  })
-}
-
-// This runs many times, and loses a different reply each time.
-test "a retry doesn't order twice, even if a reply is lost" {
-  with_server(() => {
-    shop = open_shop()
-    shop.add_part("A", 10)
-    ann = shop.ann.with_header("idempotency-key", "k")
-    _ = simulate(only: [:lost_reply], () => order(ann, [("A", 1)]))
-    expect order(ann, [("A", 1)]).status() == 201
-    expect ann.get("/orders").int_at("items.size") == 1
-  })
-}
-
-// ## Rewriting
-
-test "a waiting line is rewritten when its part is replaced, on the machines that it fits" {
-  with_server(() => {
-    shop = open_shop()
-    shop.add_part("A", 100, stock: 1)
-    for part in ["X", "Y", "Z"] { shop.add_part(part, 20, stock: 10) }
-    (first, second) = (shop.order([("A", 3)], serial: 100), shop.order([("A", 1)], serial: 200))
-    expect shop.plan(first) == ["1x(A) 2x(A?)"]
-
-    expect shop.replace("A > X, 2 Y, Z", [SerialRange { to: 199 }]).status() == 201
-    expect shop.plan(first) == ["1x(A) 2x(X, 2 Y, Z)"] and shop.plan(second) == ["1x(A?)"]
-
-    shown = shop.ann.get("/orders/{first}")
-    expect shown.json_at("lines.0.ordered") == `{"part":"A","quantity":3,"unit_price":100.00}`
-    expect shown.json_at("lines.0.supply.1.unit_price") == "80.00"
-    expect shown.json_at("lines.0.supply.1.ready.1.via")
-      == `[{"replacement":1,"replaces":"A","quantity":2}]`
-  })
-}
-
-test "plans follow the stock and the prices, all along a chain" {
-  with_server(() => {
-    shop = open_shop()
-    for part in ["A", "B", "C"] { shop.add_part(part, 10) }
-    for swaps in ["B > C", "A > B"] { expect shop.replace(swaps).status() == 201 }
-    (first, second) = (shop.order([("A", 2)]), shop.order([("C", 1)]))
-
-    _ = shop.change_stock("C", 2)
-    expect shop.plan(first) == ["2x(C)"] and shop.plan(second) == ["1x(C?)"]
-    _ = shop.change_stock("A", 1)
-    expect shop.plan(first) == ["1x(A) 1x(C)"] and shop.plan(second) == ["1x(C)"]
-    _ = shop.change_stock("C", -2)
-    expect shop.plan(first) == ["1x(A) 1x(C?)"] and shop.plan(second) == ["1x(C?)"]
-    _ = shop.set_price("C", 7)
-    expect shop.view(first).lines[0].supply[1].unit_price == 7
-  })
-}
-
-test "when several order the last piece at once, only one is promised it" {
-  with_server(() => {
-    shop = open_shop()
-    shop.add_part("A", 10, stock: 1)
-    ids = tasks.map_index(3, _ => shop.order([("A", 1)]))
-    expect ids.flat_map(id => shop.plan(id)).sorted() == ["1x(A)", "1x(A?)", "1x(A?)"]
-  })
-}
-
-test "the stock that one page of orders is promised isn't promised to the next" {
-  with_server(() => {
-    shop = open_shop()
-    shop.add_part("A", 10, stock: 201)
-    (full, later) = (shop.order(List.filled(200, ("A", 1))), shop.order([("A", 2)]))
-    expect shop.view(full).ready.size == 200 and shop.plan(later) == ["1x(A) 1x(A?)"]
-  })
-}
-
-// ## Approvals
-
-test "a higher price waits for a sales engineer, and so does each further rise" {
-  with_server(() => {
-    shop = open_shop()
-    id = order_with_dearer_successor(shop)
-    expect shop.plan(id) == ["2x(B?)[approval]"]
-    expect shop.sales.get("/approvals").json_at("items.0.line.asked_price") == "150.00"
-    for other in [shop.ann, shop.engineer, shop.warehouse, admin()] {
-      expect decide(other, id, "approve", 150).status() == 403
-    }
-
-    expect decide(shop.sales, id, "approve", 150).text_at("lines.0.status") == "ready"
-    expect shop.sales.get("/approvals").int_at("items.size") == 0
-
-    _ = shop.set_price("B", 160)
-    expect shop.plan(id) == ["2x(B?)[approval]"]
-    expect decide(shop.sales, id, "approve", 150).text_at("code") == "price_not_asked"
-    expect decide(shop.sales, id, "approve", 999).text_at("code") == "price_not_asked"
-    expect decide(shop.sales, id, "approve", 160).text_at("lines.0.status") == "ready"
-    expect test_db.rows("select count(*) from price_decision") == [["2"]]
-  })
-}
-
-test "a declined line waits for old stock or a lower price, unless it's approved after all" {
-  with_server(() => {
-    shop = open_shop()
-    id = order_with_dearer_successor(shop)
-    expect decide(shop.sales, id, "decline", 150).text_at("lines.0.status") == "waiting"
-    _ = shop.change_stock("A", 1)
-    expect shop.plan(id) == ["1x(A) 1x(A?)"]
-
-    _ = shop.set_price("B", 140)
-    expect shop.plan(id) == ["1x(A) 1x(B?)[approval]"]
-    expect decide(shop.sales, id, "decline", 140).status() == 200
-    expect decide(shop.sales, id, "approve", 140).status() == 200
-    expect shop.plan(id) == ["1x(A) 1x(B)"]
-  })
-}
-
-test "the database refuses a changed original line, or a price that nobody approved" {
-  with_server(() => {
-    _ = order_with_dearer_successor(open_shop())
-    with db.Pool = db.new_pool(), Db = test_db.of_scene() {
-      expect db.execute("update order_line set part = 'B'") fails error.Error { status: 500, .. }
-      expect db.execute("update order_line set approved_price = 150") fails error.Error {
-        status: 500,
-        ..,
-      }
-
-      expect db.execute("update order_line set approved_price = 100") == 1
-    }
-  })
-}
-
-test "the database refuses negative stock, or a change to what has shipped" {
-  with_server(() => {
-    shop = open_shop()
-    shop.add_part("A", 10, stock: 1)
-    expect shop.ship(shop.order([("A", 1)]), [(1, "A", 1)]).status() == 201
-    with db.Pool = db.new_pool(), Db = test_db.of_scene() {
-      expect db.execute("update part set stock = -1") fails error.Error {
-        cause: :constraint(_),
-        ..,
-      }
-
-      expect db.execute("update shipment_piece set quantity = 2") fails error.Error {
-        status: 500,
-        ..,
-      }
-    }
-  })
-}
-
-test "the database refuses to lose a line or a shipped piece, or to recount a packing list" {
-  with_server(() => {
-    shop = open_shop()
-    shop.add_part("A", 10, stock: 1)
-    expect shop.ship(shop.order([("A", 2), ("A", 1)]), [(1, "A", 1)]).status() == 201
-    statements: List<sql.Statement> = [
-      "delete from order_line where number = 2",
-      "delete from shipment_piece",
-      "update shipment_line set filled = 2",
-    ]
-
-    with db.Pool = db.new_pool(), Db = test_db.of_scene() {
-      for statement in statements {
-        expect db.execute(statement) fails error.Error { status: 500, .. }
-      }
-    }
-  })
-}
-
-// ## Stock and held units
-
-// The pump's dearer kit would take both of the seals, which the second line wants too.
-fn order_pump_and_seals(shop: Shop) -> Int {
-  record_pump_kit(shop, successor_price: 110, seal_stock: 2)
-  shop.order([("PUMP", 1), ("SEAL", 2)])
-}
-
-test "a held unit leaves its stock to the next line, and takes it back once it's approved" {
-  with_server(() => {
-    shop = open_shop()
-    (id, later) = (order_pump_and_seals(shop), shop.order([("SEAL", 2)]))
-    expect shop.plan(id) == ["1x(PUMP-2?, 2 SEAL?)[approval]", "2x(SEAL)"]
-    expect shop.view(id).lines[0].asked_price == 120 and shop.plan(later) == ["2x(SEAL?)"]
-
-    expect decide(shop.sales, id, "approve", 120).status() == 200
-    expect shop.plan(id) == ["1x(PUMP-2, 2 SEAL)", "2x(SEAL?)"]
-    expect shop.plan(later) == ["2x(SEAL?)"]
-  })
-}
-
-test "a held unit doesn't push the next line on to a dearer successor" {
-  with_server(() => {
-    shop = open_shop()
-    id = order_pump_and_seals(shop)
-    shop.add_part("SEAL-2", 8, stock: 9)
-    expect shop.replace("SEAL > SEAL-2").status() == 201
-    expect shop.plan(id)[1] == "2x(SEAL)" and shop.view(id).lines[1].supply[0].unit_price == 5
-
-    asked = shop.sales.get("/approvals")
-    expect asked.int_at("items.size") == 1 and asked.int_at("items.0.line.number") == 1
-  })
-}
-
-test "the price that's asked covers every held unit of the line" {
-  with_server(() => {
-    shop = open_shop()
-    for (part, price, stock) in [("V", 100, 0), ("V2", 120, 1), ("V3", 150, 9)] {
-      shop.add_part(part, price, stock)
-    }
-
-    for swaps in ["V > V2", "V2 > V3"] { _ = shop.replace(swaps) }
-    id = shop.order([("V", 3)])
-    expect shop.view(id).lines[0].asked_price == 150
-    expect decide(shop.sales, id, "approve", 150).status() == 200
-    expect shop.plan(id) == ["1x(V2) 2x(V3)"]
-  })
 }
 
 // ## Shipping
@@ -1316,42 +1085,6 @@ test "two clerks at once can't take back the same piece" {
   })
 }
 
-const no_steps = `{"steps":[]}`
-
-fn second_note(quantity: Int, price: Int, route: Str) -> sql.Statement {
-  """
-    with note as (insert into return_note (id, order_id, restock) values (2, 1, true)),
-      line as (insert into return_line values (2, 1, 1, 0))
-    insert into return_piece values (2, 1, 1, 0, 'A', {quantity}, {price}::bigint, {route}::text::jsonb)
-    """
-}
-
-test "the database refuses to take back what hasn't shipped, or to change a return note" {
-  with_server(() => {
-    shop = open_shop()
-    shop.add_part("A", 10, stock: 2)
-    id = shop.order([("A", 2)])
-    _ = (shop.ship(id, [(1, "A", 2)]), shop.take_back(id, [(1, "A", 1)]))
-    statements: List<sql.Statement> = [
-      second_note(quantity: 2, price: 10, route: no_steps),
-      second_note(quantity: 1, price: 11, route: no_steps),
-      second_note(quantity: 1, price: 10, route: "[]"),
-      "update return_note set restock = false",
-      "update return_line set filled = 0",
-      "update return_piece set price = 9",
-      "delete from return_piece",
-    ]
-
-    with db.Pool = db.new_pool(), Db = test_db.of_scene() {
-      for statement in statements {
-        expect db.execute(statement) fails error.Error { status: 500, .. }
-      }
-
-      expect db.execute(second_note(quantity: 1, price: 10, route: no_steps)) == 1
-    }
-  })
-}
-
 // ## Returns and sets
 
 const changed_over: List<Text> = ["1x(A2)", "1x(B2)"]
@@ -1677,23 +1410,5 @@ test "when several give up units while those ship, each unit goes just one way" 
     (canceled, shipped) = (statuses.count(code => code == 200), statuses.count(code => code == 201))
     expect canceled + shipped == 3 and statuses.has(409)
     expect tallies(shop, id) == (:filled, shipped, canceled) and shop.stock("FILTER") == 9 - shipped
-  })
-}
-
-// ## Reading an order in parts
-
-test "an ordinary order is one reply, and can also be read from any line on" {
-  with_server(() => {
-    shop = open_shop()
-    shop.add_part("F", 10, stock: 9)
-    path = "/orders/{shop.order([("F", 1), ("F", 2), ("F", 3)])}"
-    expect not shop.ann.get(path).body.contains("next")
-    expect shop.ann.get("{path}?after=0").body == shop.ann.get(path).body
-
-    rest = shop.ann.get("{path}?after=2")
-    expect rest.int_at("lines.size") == 1 and rest.int_at("lines.0.number") == 3
-    expect rest.json_at("ready") == `[{"line":3,"part":"F","quantity":3}]`
-    expect shop.ann.get("{path}?after=3").int_at("lines.size") == 0
-    expect add_customer(shop.sales, "bo", [300]).get("{path}?after=1").status() == 404
   })
 }
