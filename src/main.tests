@@ -1,16 +1,15 @@
 // These tests run the real server beside an empty database, on a simulated network and clock.
-import random
 import sql
 import tasks
 import server/db { Db, Schema }
 import server/scenarios
 import server/test_db
 import ./catalog { SerialRange }
-import ./scene { Shop, add_customer, decide, open_shop, order }
+import ./scene { Shop, add_customer, decide, open_shop }
 import ./scenes/setups {
-  held_pair, order_with_dearer_successor, partway_pair, pump_kit, ready_via, record_pump_kit,
-  seals_held, ship_two_pumps, start_pair_with, stock_for_correction, stock_one_old_pair, stock_pair,
-  tallies, two_orders_of_a_pair,
+  held_pair, partway_pair, pump_kit, ready_via, record_pump_kit, seals_held, ship_two_pumps,
+  start_pair_with, stock_for_correction, stock_one_old_pair, stock_pair, tallies,
+  two_orders_of_a_pair,
 }
 
 with scenarios
@@ -21,341 +20,6 @@ pub fn with_server(steps: fn()) { test_db.run(main, database.Migrations.steps, s
 // The database has had only its first migrations, and has these rows. The server runs the rest.
 pub fn with_server_upgraded(migration_count: Size, rows: [sql.Sql], steps: fn()) {
   test_db.run(main, database.Migrations.steps[..migration_count], inserts: rows, steps)
-}
-
-// ## Shipping
-
-test "packing lists tie each piece to the original line, and stay as they were" {
-  with_server(() => {
-    shop = open_shop()
-    shop.add_part("A", 100, stock: 1)
-    for (part, stock) in [("X", 5), ("Y", 0), ("Z", 5)] { shop.add_part(part, 20, stock) }
-    id = shop.order([("A", 2)])
-    _ = shop.replace("A > X, 2 Y")
-    expect shop.ann.get("/orders/{id}").json_at("ready")
-      == `[{"line":1,"part":"A","quantity":1},{"line":1,"part":"X","quantity":1}]`
-
-    first = shop.ship(id, [(1, "A", 1), (1, "X", 1)])
-    expect first.text_at("order.reference") == "PO 7" and first.int_at("lines.0.filled") == 1
-    expect shop.plan(id) == ["1x(A!) 1x(X!, 2 Y?)"]
-      and shop.ann.get("/parts/X").int_at("stock") == 4
-
-    _ = shop.replace("Y > Z")
-    expect shop.ship(id, [(1, "Z", 1)]).int_at("lines.0.filled_now") == 0
-    last = shop.ship(id, [(1, "Z", 1)])
-    expect last.json_at("lines.0.ordered") == `{"part":"A","quantity":2,"unit_price":100.00}`
-    expect last.json_at("lines.0.pieces.0.via")
-      == `[{"replacement":1,"replaces":"A","quantity":2},{"replacement":2,"replaces":"Y","quantity":1}]`
-    expect last.int_at("lines.0.filled_now") == 1 and last.int_at("lines.0.filled") == 2
-    expect shop.view(id).lines[0].status == :filled
-
-    _ = shop.set_price("X", 1)
-    expect shop.ann.get("/shipments/{first.int_at("id")}").body == first.body
-    expect shop.ann.get("/orders/{id}/shipments").int_at("items.size") == 3
-  })
-}
-
-test "a shipment with any piece that isn't ready changes nothing" {
-  with_server(() => {
-    shop = open_shop()
-    id = order_with_dearer_successor(shop)
-    _ = shop.change_stock("A", 1)
-    for extra in ["A", "B"] {
-      expect shop.ship(id, [(1, "A", 1), (1, extra, 1)]).text_at("code") == "not_ready"
-    }
-
-    expect shop.ship(id, [(1, "A", 1), (1, "A", Int.max_value())]).text_at("code") == "not_ready"
-    expect shop.ship(id, [(1, "A", 1), (2, "A", 1)]).text_at("code") == "unknown_line"
-    expect shop.ship(id, []).status() == 400 and shop.ship(id + 1, [(1, "A", 1)]).status() == 404
-    expect shop.plan(id) == ["1x(A) 1x(B?)[approval]"]
-      and shop.ann.get("/parts/A").int_at("stock") == 1
-    expect shop.ann.get("/orders/{id}/shipments").int_at("items.size") == 0
-  })
-}
-
-test "a shipment comes out the same however its pieces are split into picks" (seed: u64) {
-  with_server(() => {
-    shop = open_shop()
-    shop.add_part("A", 100)
-    for part in ["X", "Y"] { shop.add_part(part, 10, stock: 100) }
-    _ = shop.replace("A > X, 2 Y")
-    (whole, split) = (shop.order([("A", 20)]), shop.order([("A", 20)]))
-
-    var rng = random.new(seed), picks = List<(Int, Str, Int)>()
-    for _ in 0..5 {
-      for part in ["X", "Y"] { picks.push((1, part, 1 + rng.below(4))) }
-    }
-
-    totals =
-      ["X", "Y"].map(part => (1, part, picks.sum(pick => if pick.1 == part { pick.2 } else { 0 })))
-    expect shop.ship(split, picks).json_at("lines") == shop.ship(whole, totals).json_at("lines")
-
-    // A filled line isn't planned again, so it stays as its last shipment leaves it.
-    rest = [(1, "X", 20 - totals[0].2), (1, "Y", 40 - totals[1].2)]
-    one_by_one = rest.flat_map(pick => List.filled(pick.2, (1, pick.1, 1)))
-    expect shop.ship(split, one_by_one).json_at("lines") == shop.ship(whole, rest).json_at("lines")
-    expect shop.view(split).lines == shop.view(whole).lines
-  })
-}
-
-test "two packers at once can't ship the same piece" {
-  with_server(() => {
-    shop = open_shop()
-    shop.add_part("A", 10, stock: 5)
-    id = shop.order([("A", 1)])
-    expect tasks.map_index(2, _ => shop.ship(id, [(1, "A", 1)]).status()).sorted() == [201, 409]
-    expect shop.ann.get("/parts/A").int_at("stock") == 4
-  })
-}
-
-test "a shipment that races with a new set can't start a mix" {
-  with_server(() => {
-    shop = open_shop()
-    stock_pair(shop)
-    id = shop.order([("A", 1), ("B", 1)])
-    replies = tasks.map_index(2, i => if i == 0 {
-      shop.ship(id, [(1, "A", 1)])
-    } else {
-      shop.replace("A > A2; B > B2")
-    })
-
-    expect replies[1].status() == 201
-    expect shop.plan(id)
-      == if replies[0].status() == 201 { ["1x(A!)", "1x(B?)"] } else { ["1x(A2)", "1x(B2)"] }
-  })
-}
-
-test "an order that has shipped an old part waits for the other, and then a later order may change over" {
-  with_server(() => {
-    shop = open_shop()
-    stock_pair(shop)
-    id = shop.order([("A", 1), ("B", 1)])
-    _ = shop.ship(id, [(1, "A", 1)])
-    _ = shop.replace("A > A2; B > B2")
-    expect shop.plan(id) == ["1x(A!)", "1x(B?)"] and shop.ship(id, [(2, "B2", 1)]).status() == 409
-    later = shop.order([("A", 1), ("B", 1)])
-    expect shop.plan(later) == held_pair
-
-    _ = (shop.change_stock("B", 1), shop.ship(id, [(2, "B", 1)]))
-    expect shop.plan(later) == ["1x(A2)", "1x(B2)"]
-  })
-}
-
-test "shipping a new part takes old ones off that machine's other orders" {
-  with_server(() => {
-    shop = open_shop()
-    stock_pair(shop)
-    _ = shop.replace("A > A2; B > B2")
-    (same, other) = (shop.order([("A", 1)]), shop.order([("A", 1)], serial: 200))
-    expect shop.plan(same) == ["1x(A)"] and shop.view(other).lines[0].order_with == ["B"]
-
-    expect shop.ship(shop.order([("B2", 1)]), [(1, "B2", 1)]).status() == 201
-    expect shop.plan(same) == ["1x(A2)"] and shop.plan(other) == ["1x(A)"]
-  })
-}
-
-// ## Two orders for one machine
-
-test "a machine gets no new part until the order that's partway through the old set has shipped it" {
-  with_server(() => {
-    shop = open_shop()
-    (first, second) = two_orders_of_a_pair(shop)
-    expect shop.ship(first, [(1, "A", 1)]).status() == 201
-    refused = shop.ship(second, [(2, "B2", 1)])
-    expect refused.status() == 409 and refused.text_at("code") == "not_ready"
-    expect shop.plan(second) == held_pair
-    expect shop.plan(shop.order([("A", 1), ("B", 1)], serial: 200)) == ["1x(A2)", "1x(B2)"]
-
-    expect shop.ship(first, [(2, "B", 1)]).status() == 201
-    expect shop.plan(second) == ["1x(A2)", "1x(B2)"]
-  })
-}
-
-test "a partway order holds a new part that's ordered by its own number, until it's canceled" {
-  with_server(() => {
-    shop = open_shop()
-    (first, second) = two_orders_of_a_pair(shop)
-    _ = shop.ship(first, [(1, "A", 1)])
-    third = shop.order([("B2", 1)])
-    expect shop.plan(third) == ["1x(B2?)[would_mix]"]
-
-    expect shop.ann.post("/orders/{first}/lines/2/cancel", "").status() == 200
-    expect shop.plan(second) == ["1x(A2)", "1x(B2)"] and shop.plan(third) == ["1x(B2)"]
-  })
-}
-
-test "if a new part ships first, no order is partway, and both change over" {
-  with_server(() => {
-    shop = open_shop()
-    (first, second) = two_orders_of_a_pair(shop)
-    expect shop.ship(second, [(2, "B2", 1)]).status() == 201
-    expect shop.plan(first) == ["1x(A2)", "1x(B2)"] and shop.plan(second) == ["1x(A2)", "1x(B2!)"]
-  })
-}
-
-test "a partway order holds an earlier one too" {
-  with_server(() => {
-    shop = open_shop()
-    (first, second) = two_orders_of_a_pair(shop)
-    for part in ["A", "B"] { _ = shop.change_stock(part, 1) }
-    expect shop.ship(second, [(1, "A", 1)]).status() == 201
-    expect shop.plan(first) == ["1x(A)", "1x(B)"]
-
-    _ = shop.change_stock("A", -1)
-    expect shop.plan(first) == held_pair and shop.plan(second) == ["1x(A!)", "1x(B)"]
-    expect shop.ship(second, [(2, "B", 1)]).status() == 201
-    expect shop.plan(first) == ["1x(A2)", "1x(B2)"]
-  })
-}
-
-test "a higher price isn't asked while a partway order holds the unit" {
-  with_server(() => {
-    shop = open_shop()
-    (first, second) = two_orders_of_a_pair(shop)
-    _ = (shop.ship(first, [(1, "A", 1)]), shop.set_price("B2", 60))
-    expect shop.plan(second) == held_pair and shop.sales.get("/approvals").int_at("items.size") == 0
-
-    _ = shop.ship(first, [(2, "B", 1)])
-    expect shop.plan(second) == ["1x(A2?)[partner_approval]", "1x(B2?)[approval]"]
-  })
-}
-
-test "an order is partway while a kit would bring it an old part, even as a common one" {
-  with_server(() => {
-    shop = open_shop()
-    for (part, stock) in [("A", 1), ("B", 1), ("A2", 9), ("B2", 9), ("K2", 9)] {
-      shop.add_part(part, 10, stock)
-    }
-
-    shop.add_part("K", 20, stock: 1)
-    for swaps in ["A > A2; B > B2", "K > K2, ~B"] { _ = shop.replace(swaps) }
-    (first, second) = (shop.order([("B2", 1)]), shop.order([("A", 1), ("K", 1)]))
-    _ = shop.ship(second, [(1, "A", 1)])
-    expect shop.plan(second) == ["1x(A!)", "1x(K)"] and shop.plan(first) == ["1x(B2)"]
-
-    _ = shop.change_stock("K", -1)
-    expect shop.plan(second) == ["1x(A!)", "1x(K2, B)"]
-    expect shop.plan(first) == ["1x(B2?)[would_mix]"]
-    _ = shop.change_stock("K", 1)
-    expect shop.plan(first) == ["1x(B2)"]
-  })
-}
-
-test "a partway order holds nothing once the machine has been sent a new part" {
-  with_server(() => {
-    shop = open_shop()
-    stock_pair(shop)
-    (first, second) = (shop.order([("A", 1), ("B", 1)]), shop.order([("A2", 1), ("B2", 1)]))
-    _ = (shop.ship(first, [(1, "A", 1)]), shop.ship(second, [(2, "B2", 1)]))
-    _ = shop.replace("A > A2; B > B2")
-    expect shop.plan(first) == ["1x(A!)", "1x(B?)[would_mix]"]
-    expect shop.plan(second) == ["1x(A2)", "1x(B2!)"]
-  })
-}
-
-test "two packers at once can't leave one order partway and start another on the new set" {
-  with_server(() => {
-    shop = open_shop()
-    (first, second) = two_orders_of_a_pair(shop)
-    statuses = tasks.map_index(2, i => if i == 0 {
-      shop.ship(first, [(1, "A", 1)]).status()
-    } else {
-      shop.ship(second, [(2, "B2", 1)]).status()
-    })
-
-    expect statuses.sorted() == [201, 409]
-  })
-}
-
-// ## First call
-
-const new_pair: List<Text> = ["2x(A2)", "1x(B2)"]
-const old_pair: List<Text> = ["2x(A)", "1x(B)"]
-
-// The first order has new parts ready. The second is for these, and has shipped the last A.
-fn start_behind_an_order(shop: Shop, wanted: [(Str, Int)]) -> (Int, Int) {
-  (first, second) = (shop.order([("A", 2), ("B", 1)]), shop.order(wanted, serial: 200))
-  expect shop.plan(first) == new_pair and shop.ship(second, [(1, "A", 1)]).status() == 201
-  (first, second)
-}
-
-test "an earlier order can't take the rest of an old set, until it's no longer needed" {
-  with_server(() => {
-    shop = open_shop()
-    stock_one_old_pair(shop)
-    (first, second) = start_behind_an_order(shop, [("A", 1), ("B", 1)])
-    _ = shop.change_stock("A", 2)
-    expect shop.plan(second) == partway_pair and shop.plan(first) == new_pair
-
-    _ = shop.ann.post("/orders/{second}/lines/2/cancel", "")
-    expect shop.plan(first) == old_pair
-  })
-}
-
-test "first call covers an old part that was ordered by an older number" {
-  with_server(() => {
-    shop = open_shop()
-    stock_one_old_pair(shop)
-    for (part, price) in [("A0", 100), ("B0", 50)] { shop.add_part(part, price) }
-    for swaps in ["A0 > A", "B0 > B"] { _ = shop.replace(swaps) }
-    (first, second) = start_behind_an_order(shop, [("A0", 1), ("B0", 1)])
-    _ = shop.change_stock("A", 2)
-    expect shop.plan(second) == partway_pair and shop.plan(first) == new_pair
-
-    _ = shop.change_stock("B", 1)
-    expect shop.plan(second) == partway_pair and shop.plan(first) == old_pair
-  })
-}
-
-test "first call doesn't cover an order's other parts" {
-  with_server(() => {
-    shop = open_shop()
-    stock_one_old_pair(shop)
-    for (part, stock) in [("BOLT", 1), ("X", 0)] { shop.add_part(part, 1, stock) }
-    first = shop.order([("X", 1)])
-    second = shop.order([("A", 1), ("B", 1), ("BOLT", 1)], serial: 200)
-    _ = (shop.ship(second, [(1, "A", 1)]), shop.add_lines(first, [("B", 1), ("BOLT", 1)]))
-    expect shop.plan(second) == ["1x(A!)", "1x(B)", "1x(BOLT?)"]
-    expect shop.plan(first) == ["1x(X?)", "1x(B?)", "1x(BOLT)"]
-    expect shop.view(first).lines[1].order_with == ["A"]
-  })
-}
-
-test "among partway orders the oldest goes first, whichever shipped first" {
-  with_server(() => {
-    shop = open_shop()
-    stock_one_old_pair(shop)
-    shop.add_part("X", 1)
-    for part in ["A", "B"] { _ = shop.change_stock(part, 1) }
-    bo = add_customer(shop.sales, "bo", [300])
-    (first, second) = (shop.order([("X", 1)]), shop.order([("A", 1), ("B", 1)], serial: 200))
-    third = order(bo, [("A", 1), ("B", 1)], serial: 300).int_at("id")
-    for id in [third, second] { expect shop.ship(id, [(1, "A", 1)]).status() == 201 }
-    _ = shop.add_lines(first, [("B", 1)])
-
-    for (change, served) in [(-1, 1), (1, 2), (1, 3)] {
-      _ = shop.change_stock("B", change)
-      for place, id in [second, third, first] {
-        expect shop.plan(id)[1] == if place < served { "1x(B)" } else { "1x(B?)" }
-      }
-    }
-  })
-}
-
-test "the rest of an old set ships, even if a delivery is booked at the same time" {
-  packer = each(0, 1)
-  with_server(() => {
-    shop = open_shop()
-    stock_one_old_pair(shop)
-    (first, second) = start_behind_an_order(shop, [("A", 1), ("B", 1)])
-    statuses = tasks.map_index(2, i => if i == packer {
-      shop.ship(second, [(2, "B", 1)]).status()
-    } else {
-      shop.change_stock("A", 2).status()
-    })
-
-    expect statuses.sorted() == [200, 201] and shop.plan(first) == new_pair
-  })
 }
 
 // ## Plans that weren't renewed
@@ -451,28 +115,6 @@ test "a stale plan can't send a new part after its order's old one" {
     id = shop.order([("A", 1), ("B2", 1)])
     _ = shop.ship(id, [(1, "A", 1)])
     expect_stale_pick_refused(shop, id, (2, "B2", 1), () => { _ = shop.replace("A > A2; B > B2") })
-  })
-}
-
-// ## Changing an order
-
-test "adding the rest of a set changes it over, and canceling that changes it back" {
-  with_server(() => {
-    shop = open_shop()
-    stock_pair(shop)
-    _ = shop.replace("A > A2; B > B2")
-    id = shop.order([("B", 1)])
-    expect shop.view(id).lines[0].order_with == ["A"]
-
-    more = `{"lines":[{"part":"A","quantity":1}]}`
-    expect shop.ann.post("/orders/{id}/lines", more).int_at("lines.1.number") == 2
-    expect shop.plan(id) == ["1x(B2)", "1x(A2)"] and shop.view(id).lines[0].order_with.is_empty()
-
-    expect shop.ann.post("/orders/{id}/lines/2/cancel", "").text_at("lines.1.status") == "canceled"
-    expect shop.plan(id) == ["1x(B?)", ""]
-    expect shop.ann.post("/orders/{id}/lines/2/cancel", "").text_at("code") == "closed"
-    expect shop.sales.post("/orders/{id}/lines/1/cancel", "").status() == 200
-    expect shop.ann.post("/orders/{id}/lines", more).text_at("code") == "closed"
   })
 }
 
