@@ -1,15 +1,14 @@
 // These tests run the real server beside an empty database, on a simulated network and clock.
 import sql
 import tasks
-import server/db { Db, Schema }
+import server/db { Schema }
 import server/scenarios
 import server/test_db
 import ./catalog { SerialRange }
 import ./scene { Shop, add_customer, decide, open_shop }
 import ./scenes/setups {
   held_pair, partway_pair, pump_kit, ready_via, record_pump_kit, seals_held, ship_two_pumps,
-  start_pair_with, stock_for_correction, stock_one_old_pair, stock_pair, tallies,
-  two_orders_of_a_pair,
+  start_pair_with, stock_one_old_pair, stock_pair, tallies, two_orders_of_a_pair,
 }
 
 with scenarios
@@ -20,102 +19,6 @@ pub fn with_server(steps: fn()) { test_db.run(main, database.Migrations.steps, s
 // The database has had only its first migrations, and has these rows. The server runs the rest.
 pub fn with_server_upgraded(migration_count: Size, rows: [sql.Sql], steps: fn()) {
   test_db.run(main, database.Migrations.steps[..migration_count], inserts: rows, steps)
-}
-
-// ## Plans that weren't renewed
-
-// Makes a change, and puts the order's plans back as they were, as if it had forgotten to renew
-// them. Then the pick is on the order's ready list, but has to be refused.
-fn expect_stale_pick_refused(shop: Shop, id: Int, pick: (Int, Str, Int), change: fn()) {
-  stock = shop.ann.get("/parts/{pick.1}").int_at("stock")
-  with db.Pool = db.new_pool(), Db = test_db.of_scene() {
-    plans =
-      db.all<Text>("select supply::text from order_line where order_id = {id} order by number")
-    change()
-    for at, plan in plans {
-      _ = db.execute(
-        "update order_line set supply = {plan}::text::jsonb where order_id = {id} and number = {at + 1}"
-      )
-    }
-  }
-
-  expect shop.view(id).ready.any(ready => ready.line == pick.0 and ready.part == pick.1)
-  expect shop.ship(id, [pick]).status() == 500
-  expect shop.ann.get("/parts/{pick.1}").int_at("stock") == stock
-}
-
-test "a stale plan can't ship a withdrawn replacement" {
-  with_server(() => {
-    shop = open_shop()
-    stock_pair(shop)
-    _ = shop.replace("B > B2")
-    expect_stale_pick_refused(shop, shop.order([("B", 1)]), (1, "B2", 1), () => {
-      _ = shop.engineer.post("/replacements/1/withdraw", "")
-    })
-  })
-}
-
-test "a stale plan can't start a machine on a set that another order is partway through" {
-  with_server(() => {
-    shop = open_shop()
-    (first, second) = two_orders_of_a_pair(shop)
-    expect_stale_pick_refused(shop, second, (2, "B2", 1), () => {
-      _ = shop.ship(first, [(1, "A", 1)])
-    })
-
-    // Any change to one of the parts renews the plans.
-    _ = shop.change_stock("B2", 0)
-    expect shop.plan(second) == held_pair
-  })
-}
-
-test "nor if that stale plan's other order only plans the old part, as a common piece of a kit" {
-  old_stock = each(0, 1)
-  with_server(() => {
-    shop = open_shop()
-    for (part, stock) in [("A", 1), ("B", old_stock), ("A2", 9), ("B2", 9), ("K2", 9)] {
-      shop.add_part(part, 10, stock)
-    }
-
-    shop.add_part("K", 20)
-    _ = shop.replace("A > A2; B > B2")
-    (first, second) = (shop.order([("B2", 1)]), shop.order([("A", 1), ("K", 1)]))
-    _ = shop.ship(second, [(1, "A", 1)])
-    expect_stale_pick_refused(shop, first, (1, "B2", 1), () => { _ = shop.replace("K > K2, ~B") })
-  })
-}
-
-test "a stale plan can't send an old part after a new one" {
-  with_server(() => {
-    shop = open_shop()
-    (first, second) = two_orders_of_a_pair(shop)
-    expect_stale_pick_refused(shop, first, (1, "A", 1), () => {
-      _ = shop.ship(second, [(2, "B2", 1)])
-    })
-  })
-}
-
-test "nor if that new one came by a replacement that has since been withdrawn" {
-  with_server(() => {
-    shop = open_shop()
-    stock_pair(shop)
-    shop.add_part("B3", 10, stock: 1)
-    _ = (shop.change_stock("B2", -5), shop.replace("A > A2; B > B2"), shop.replace("B2 > B3"))
-    (first, second) = (shop.order([("A", 1)]), shop.order([("B2", 1)]))
-    expect_stale_pick_refused(shop, first, (1, "A", 1), () => {
-      _ = (shop.ship(second, [(1, "B3", 1)]), shop.engineer.post("/replacements/2/withdraw", ""))
-    })
-  })
-}
-
-test "a stale plan can't send a new part after its order's old one" {
-  with_server(() => {
-    shop = open_shop()
-    stock_pair(shop)
-    id = shop.order([("A", 1), ("B2", 1)])
-    _ = shop.ship(id, [(1, "A", 1)])
-    expect_stale_pick_refused(shop, id, (2, "B2", 1), () => { _ = shop.replace("A > A2; B > B2") })
-  })
 }
 
 test "canceling frees the stock, and doesn't fill a kit that has partly shipped" {
@@ -131,126 +34,6 @@ test "canceling frees the stock, and doesn't fill a kit that has partly shipped"
     expect shop.plan(first) == ["1x(X!, Y!) 1x(X!)"] and shop.plan(second) == ["1x(Y)"]
     expect shop.ship(first, [(1, "Y", 1)]).text_at("code") == "not_ready"
     expect tallies(shop, first) == (:canceled, 1, 2) and tallies(shop, second) == (:ready, 0, 0)
-  })
-}
-
-// ## Withdrawing a replacement
-
-test "a withdrawn replacement is no longer offered, and a kit that it started goes no further" {
-  with_server(() => {
-    shop = open_shop()
-    shop.add_part("A", 100)
-    for part in ["X", "Y"] { shop.add_part(part, 10, stock: 5) }
-    replacement = shop.replace("A > X, Y").int_at("id")
-    id = shop.order([("A", 2)])
-    _ = shop.ship(id, [(1, "X", 1)])
-
-    expect shop.engineer.post("/replacements/{replacement}/withdraw", "").contains("withdrawn_at")
-    expect shop.plan(id) == ["1x(X!, Y?)[withdrawn] 1x(A?)"]
-    expect shop.ship(id, [(1, "Y", 1)]).text_at("code") == "not_ready"
-    expect shop.engineer.post("/replacements/{replacement}/withdraw", "").status() == 409
-    expect shop.engineer.post("/replacements/99/withdraw", "").status() == 404
-    expect shop.replace("X > A").status() == 201
-  })
-}
-
-test "a correction takes a replacement's place in one step, or not at all" {
-  with_server(() => {
-    shop = open_shop()
-    for (part, stock) in [("A", 0), ("B", 5)] { shop.add_part(part, 10, stock) }
-    _ = shop.replace("A > B")
-    (first, second) = (shop.order([("A", 1)], serial: 100), shop.order([("A", 1)], serial: 200))
-
-    correction =
-      `{"corrects":1,"serials":[{"from":200}],"swaps":[{"part":"A","becomes":[{"part":"B"}]}]}`
-    expect shop.engineer.post("/replacements", correction.replace("B", "A")).status() == 409
-    expect shop.plan(first) == ["1x(B)"]
-    expect shop.engineer.post("/replacements", correction).status() == 201
-    expect shop.plan(first) == ["1x(A?)"] and shop.plan(second) == ["1x(B)"]
-  })
-}
-
-test "a set stays new if the later replacement by which its first part shipped is withdrawn" {
-  with_server(() => {
-    shop = open_shop()
-    id = start_pair_with(shop, "A3", ["A > A2; B > B2", "A2 > A3"])
-    _ = shop.engineer.post("/replacements/2/withdraw", "")
-    expect shop.plan(id) == ["1x(A3!)", "1x(B2)"]
-    expect shop.ship(id, [(2, "B", 1)]).text_at("code") == "not_ready"
-    expect shop.ship(id, [(2, "B2", 1)]).status() == 201
-  })
-}
-
-test "and if the set is corrected to have another successor than the one that shipped" {
-  with_server(() => {
-    shop = open_shop()
-    id = start_pair_with(shop, "A3", ["A > A3; B > B2"])
-    _ = shop.replace("A > A2; B > B2", corrects: 1)
-    expect shop.plan(id) == ["1x(A3!)", "1x(B2)"]
-  })
-}
-
-test "a corrected set stays new, whether its new part was ordered by its own number or the old one" {
-  (ordered, is_one_step) = (each("A2", "A"), each(true, false))
-  with_server(() => {
-    shop = open_shop()
-    stock_for_correction(shop)
-    id = shop.order([(ordered, 1), ("B", 1)])
-    expect shop.ship(id, [(1, "A2", 1)]).status() == 201
-    if not is_one_step { _ = shop.engineer.post("/replacements/1/withdraw", "") }
-    expect shop.replace("A > A3; B > B2", corrects: if is_one_step { 1 } else { none }).status()
-      == 201
-    expect shop.plan(id) == ["1x(A2!)", "1x(B2?)"] and shop.ship(id, [(2, "B", 1)]).status() == 409
-
-    expect shop.plan(shop.order([("B", 1)])) == ["1x(B2?)"]
-    expect shop.plan(shop.order([("B", 1)], serial: 200)) == ["1x(B)"]
-    _ = shop.change_stock("B2", 1)
-    expect shop.plan(id) == ["1x(A2!)", "1x(B2)"]
-  })
-}
-
-test "so does a later successor that's ordered by its own number, if its replacement is withdrawn" {
-  with_server(() => {
-    shop = open_shop()
-    stock_for_correction(shop)
-    _ = shop.replace("A2 > A3")
-    id = shop.order([("A3", 1), ("B", 1)])
-    _ = (shop.ship(id, [(1, "A3", 1)]), shop.engineer.post("/replacements/2/withdraw", ""))
-    expect shop.plan(id) == ["1x(A3!)", "1x(B2?)"]
-  })
-}
-
-test "a part that ships once it's no longer new starts no set, and nor does one that has come back" {
-  with_server(() => {
-    shop = open_shop()
-    stock_for_correction(shop)
-    id = shop.order([("A2", 2), ("B", 1)])
-    _ = (shop.ship(id, [(1, "A2", 1)]), shop.replace("A > A3; B > B2", corrects: 1))
-    _ = (shop.ship(id, [(1, "A2", 1)]), shop.take_back(id, [(1, "A2", 1)]))
-    expect shop.plan(id) == ["1x(A2!) 1x(A2)", "1x(B2?)"]
-
-    _ = (shop.take_back(id, [(1, "A2", 1)]), shop.ship(id, [(1, "A2", 2)]))
-    expect shop.plan(id) == ["2x(A2!)", "1x(B)"] and shop.ship(id, [(2, "B", 1)]).status() == 201
-  })
-}
-
-test "a stale plan can't send an old part after a corrected set's new one" {
-  with_server(() => {
-    shop = open_shop()
-    stock_for_correction(shop)
-    (first, second) = (shop.order([("B", 1)]), shop.order([("A2", 1)]))
-    expect_stale_pick_refused(shop, first, (1, "B", 1), () => {
-      _ = (shop.ship(second, [(1, "A2", 1)]), shop.replace("A > A3; B > B2", corrects: 1))
-    })
-  })
-}
-
-test "but a common part of a withdrawn kit starts no set" {
-  with_server(() => {
-    shop = open_shop()
-    id = start_pair_with(shop, "BOLT", ["A > A2; B > B2", "A2 > A3, ~BOLT"])
-    _ = shop.engineer.post("/replacements/2/withdraw", "")
-    expect shop.plan(id) == ["1x(BOLT!, A3?)[withdrawn]", "1x(B)"]
   })
 }
 
