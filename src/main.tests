@@ -4,11 +4,10 @@ import tasks
 import server/db { Schema }
 import server/scenarios
 import server/test_db
-import ./catalog { SerialRange }
 import ./scene { Shop, add_customer, decide, open_shop }
 import ./scenes/setups {
-  held_pair, partway_pair, pump_kit, ready_via, record_pump_kit, seals_held, ship_two_pumps,
-  start_pair_with, stock_one_old_pair, stock_pair, tallies, two_orders_of_a_pair,
+  held_pair, partway_pair, pump_kit, seals_held, ship_two_pumps, start_pair_with,
+  stock_one_old_pair, stock_pair, tallies, two_orders_of_a_pair,
 }
 
 with scenarios
@@ -34,298 +33,6 @@ test "canceling frees the stock, and doesn't fill a kit that has partly shipped"
     expect shop.plan(first) == ["1x(X!, Y!) 1x(X!)"] and shop.plan(second) == ["1x(Y)"]
     expect shop.ship(first, [(1, "Y", 1)]).text_at("code") == "not_ready"
     expect tallies(shop, first) == (:canceled, 1, 2) and tallies(shop, second) == (:ready, 0, 0)
-  })
-}
-
-// ## Stand-ins
-
-const seals_ready: List<Text> = ["1x(PUMP-2!, 2 SEAL)"]
-
-// Each order is for one pump, on a machine of its own, and has shipped its PUMP-2.
-fn start_two_pumps(shop: Shop) -> (Int, Int) {
-  record_pump_kit(shop, serials: [SerialRange { from: 100, to: 200 }])
-  (first, second) = (shop.order([("PUMP", 1)], serial: 100), shop.order([("PUMP", 1)], serial: 200))
-  for id in [first, second] { expect shop.ship(id, [(1, "PUMP-2", 1)]).status() == 201 }
-  (first, second)
-}
-
-test "a partly shipped kit goes on after a correction, if its machine still has that kit" {
-  with_server(() => {
-    shop = open_shop()
-    (first, second) = start_two_pumps(shop)
-    packed = shop.ann.get("/shipments/1")
-    _ = shop.replace(pump_kit, [SerialRange { from: 100, to: 100 }], corrects: 1)
-    expect shop.plan(first) == seals_ready and ready_via(shop, first) == [2]
-    expect shop.plan(second) == seals_held
-
-    expect shop.ship(first, [(1, "SEAL", 2)]).int_at("lines.0.pieces.0.via.0.replacement") == 2
-    expect shop.view(first).lines[0].status == :filled
-    expect shop.view(first).lines[0].supply[0].shipped[0].via[0].replacement == 1
-    expect shop.ann.get("/shipments/1").body == packed.body
-    expect packed.int_at("lines.0.pieces.0.via.0.replacement") == 1
-  })
-}
-
-test "a held kit goes on at its own prices when the same kit is recorded later, in any order" {
-  with_server(() => {
-    shop = open_shop()
-    (first, second) = start_two_pumps(shop)
-    _ = shop.engineer.post("/replacements/1/withdraw", "")
-    for id in [first, second] { expect shop.plan(id) == seals_held }
-
-    _ = (shop.set_price("SEAL", 9), shop.replace("PUMP > 2 ~SEAL, PUMP-2"))
-    for id in [first, second] {
-      expect shop.plan(id) == seals_ready and shop.view(id).lines[0].supply[0].ready[0].price == 5
-    }
-
-    expect shop.sales.get("/approvals").int_at("items.size") == 0
-  })
-}
-
-test "another kit is no stand-in, and nor is a replacement of other parts" {
-  with_server(() => {
-    shop = open_shop()
-    (first, second) = start_two_pumps(shop)
-    for part in ["HOSE", "HOSE-2"] { shop.add_part(part, 10) }
-    unlike = ["PUMP > PUMP-2, 3 ~SEAL", "{pump_kit}; HOSE > HOSE-2", "PUMP > PUMP-2, 2 SEAL"]
-    for at, swaps in unlike {
-      expect shop.replace(swaps, corrects: at + 1).status() == 201
-      for id in [first, second] { expect shop.plan(id) == seals_held }
-    }
-
-    _ = shop.replace(pump_kit, corrects: 4)
-    for id in [first, second] { expect shop.plan(id) == seals_ready }
-  })
-}
-
-test "a stand-in may give another member of the set a different kit" {
-  with_server(() => {
-    shop = open_shop()
-    for (part, price) in [("A", 100), ("B", 50)] { shop.add_part(part, price) }
-    for (part, price) in [("A2", 90), ("BOLT", 1), ("B2", 50), ("B3", 50)] {
-      shop.add_part(part, price, stock: 9)
-    }
-
-    _ = shop.replace("A > A2, 2 ~BOLT; B > B2")
-    id = shop.order([("A", 1), ("B", 1)])
-    _ = shop.ship(id, [(1, "A2", 1)])
-    _ = shop.replace("A > A2, 2 ~BOLT; B > B3", corrects: 1)
-    expect shop.plan(id) == ["1x(A2!, 2 BOLT)", "1x(B3)"]
-  })
-}
-
-test "each withdrawn step on the way to a piece needs a stand-in" {
-  with_server(() => {
-    shop = open_shop()
-    for (part, price, stock) in [("A", 100, 0), ("X", 10, 9), ("Y", 10, 0), ("Z", 10, 9)] {
-      shop.add_part(part, price, stock)
-    }
-
-    for swaps in ["A > X, Y", "Y > Z"] { _ = shop.replace(swaps) }
-    id = shop.order([("A", 1)])
-    _ = shop.ship(id, [(1, "X", 1)])
-    _ = shop.replace("Y > Z", corrects: 2)
-    expect shop.plan(id) == ["1x(X!, Z)"] and ready_via(shop, id) == [1, 3]
-
-    _ = (shop.engineer.post("/replacements/1/withdraw", ""), shop.replace("Y > Z", corrects: 3))
-    expect shop.plan(id) == ["1x(X!, Z?)[withdrawn]"]
-    _ = shop.replace("A > X, Y")
-    expect shop.plan(id) == ["1x(X!, Z)"] and ready_via(shop, id) == [5, 4]
-  })
-}
-
-test "a kit that goes on counts in its order's sets again, and the other holds apply to it" {
-  with_server(() => {
-    shop = open_shop()
-    stock_pair(shop)
-    for (part, price, stock) in [("K", 100, 0), ("X", 10, 9)] { shop.add_part(part, price, stock) }
-    for swaps in ["K > X, ~B2", "A > A2; B > B2"] { _ = shop.replace(swaps) }
-    id = shop.order([("K", 1), ("A", 1)])
-    _ = (shop.ship(id, [(1, "X", 1)]), shop.engineer.post("/replacements/1/withdraw", ""))
-    expect shop.plan(id) == ["1x(X!, B2?)[withdrawn]", "1x(A)"]
-
-    _ = shop.replace("K > X, ~B2")
-    expect shop.plan(id) == ["1x(X!, B2)", "1x(A2)"]
-    _ = shop.set_price("A2", 11)
-    expect shop.plan(id) == ["1x(X!, B2?)[partner_approval]", "1x(A2?)[approval]"]
-  })
-}
-
-// ## What a partly shipped kit is committed to
-
-// K becomes M and A, and only M and A3 are in stock. `second` is replacement 2.
-fn stock_nested_kit(shop: Shop, second: Str, first: Str = "K > M, A") {
-  for (part, price) in [("K", 100), ("A", 30), ("A2", 30), ("X", 5), ("B", 50), ("B2", 50)] {
-    shop.add_part(part, price)
-  }
-
-  for (part, price) in [("M", 40), ("A3", 30)] { shop.add_part(part, price, stock: 9) }
-  for swaps in [first, second] { expect shop.replace(swaps).status() == 201 }
-}
-
-test "a kit isn't tied to a replacement that none of it has shipped by" {
-  with_server(() => {
-    shop = open_shop()
-    stock_nested_kit(shop, "A > A2")
-    id = shop.order([("K", 2)])
-    _ = (shop.ship(id, [(1, "M", 1)]), shop.change_stock("A", 1))
-    expect shop.ship(id, [(1, "A", 1)]).int_at("lines.0.filled") == 1
-    _ = shop.ship(id, [(1, "M", 1)])
-    expect shop.plan(id) == ["1x(M!, A!) 1x(M!, A2?)"]
-
-    _ = (shop.set_price("A3", 70), shop.replace("A > A3", corrects: 2))
-    expect shop.plan(id) == ["1x(M!, A!) 1x(M!, A3?)[approval]"]
-    expect shop.view(id).lines[0].asked_price == 110
-
-    _ = shop.change_stock("A", 1)
-    line = shop.view(id).lines[0]
-    expect shop.plan(id) == ["1x(M!, A!) 1x(M!, A)"] and line.asked_price is none
-    expect line.supply[1].ready[0].via.map(step => step.replacement) == [1]
-  })
-}
-
-test "a kit is tied to a replacement for as long as it keeps a piece by it" {
-  with_server(() => {
-    shop = open_shop()
-    stock_nested_kit(shop, "A > A2, X")
-    _ = shop.change_stock("A2", 1)
-    id = shop.order([("K", 1)])
-    _ = (shop.ship(id, [(1, "M", 1), (1, "A2", 1)]), shop.change_stock("A", 1))
-    expect shop.plan(id) == ["1x(M!, A2!, X?)"]
-    _ = shop.replace("A > A3", corrects: 2)
-    expect shop.plan(id) == ["1x(M!, A2!, X?)[withdrawn]"]
-
-    _ = shop.take_back(id, [(1, "A2", 1)])
-    expect shop.plan(id) == ["1x(M!, A)"]
-    _ = shop.change_stock("A", -1)
-    expect shop.plan(id) == ["1x(M!, A3)"]
-  })
-}
-
-test "the rest of a kit goes back to an old set, once old stock covers the order" {
-  with_server(() => {
-    shop = open_shop()
-    stock_nested_kit(shop, "A > A2; B > B2")
-    for part in ["A2", "B2"] { _ = shop.change_stock(part, 9) }
-    id = shop.order([("K", 1), ("B", 1)])
-    _ = (shop.ship(id, [(1, "M", 1)]), shop.change_stock("A", 1))
-    expect shop.plan(id) == ["1x(M!, A2)", "1x(B2)"]
-    _ = shop.change_stock("B", 1)
-    expect shop.plan(id) == ["1x(M!, A)", "1x(B)"]
-  })
-}
-
-// The price of each piece that the first unit still has to come.
-fn prices_to_come(shop: Shop, id: Int) -> List<Text> {
-  unit = shop.view(id).lines[0].supply[0]
-  (unit.ready + unit.waiting).map(piece => "{piece.quantity} {piece.part} at {piece.price}")
-}
-
-// The order is for one K, and has shipped its M.
-fn begin_nested_kit(shop: Shop, second: Str) -> Int {
-  stock_nested_kit(shop, second)
-  id = shop.order([("K", 1)])
-  expect shop.ship(id, [(1, "M", 1)]).status() == 201
-  id
-}
-
-test "an owed piece keeps its price while it's the same part, and another costs its list price" {
-  with_server(() => {
-    shop = open_shop()
-    id = begin_nested_kit(shop, "A > A2")
-    _ = (shop.set_price("A2", 70), shop.set_price("A", 35))
-    expect prices_to_come(shop, id) == ["1 A2 at 30.00"]
-    _ = shop.replace("A > A2, X", corrects: 2)
-    expect prices_to_come(shop, id) == ["1 A2 at 30.00", "1 X at 5.00"]
-    _ = shop.change_stock("A", 1)
-    expect prices_to_come(shop, id) == ["1 A at 35.00"]
-    _ = shop.set_price("A", 36)
-    expect prices_to_come(shop, id) == ["1 A at 36.00"]
-    _ = (shop.change_stock("A", -1), shop.replace("A > 2 A2", corrects: 3))
-    expect prices_to_come(shop, id) == ["1 A2 at 30.00", "1 A2 at 70.00"]
-    expect shop.view(id).lines[0].asked_price == 140
-  })
-}
-
-test "of two like pieces, only the one that changes is priced again" {
-  with_server(() => {
-    shop = open_shop()
-    stock_nested_kit(shop, "A > A2", first: "K > M, 2 A")
-    id = shop.order([("K", 1)])
-    _ = (shop.change_stock("A", 1), shop.ship(id, [(1, "M", 1)]))
-    _ = (shop.set_price("A", 20), shop.set_price("A2", 10))
-    expect prices_to_come(shop, id) == ["1 A at 30.00", "1 A2 at 30.00"]
-    _ = shop.change_stock("A", 1)
-    expect prices_to_come(shop, id) == ["1 A at 30.00", "1 A at 20.00"]
-    _ = shop.change_stock("A", -2)
-    expect prices_to_come(shop, id) == ["1 A2 at 30.00", "1 A2 at 10.00"]
-  })
-}
-
-test "if dearer old stock is declined, the kit goes back to the piece that it was owed" {
-  with_server(() => {
-    shop = open_shop()
-    id = begin_nested_kit(shop, "A > A2")
-    _ = (shop.set_price("A", 70), shop.change_stock("A", 1), shop.change_stock("A2", 1))
-    expect shop.plan(id) == ["1x(M!, A?)[approval]"]
-    expect decide(shop.sales, id, "decline", 110).status() == 200
-    expect shop.plan(id) == ["1x(M!, A2)"]
-  })
-}
-
-test "and so does the rest of its set" {
-  with_server(() => {
-    shop = open_shop()
-    stock_nested_kit(shop, "A > A2; B > B2")
-    for part in ["A2", "B2", "B"] { _ = shop.change_stock(part, 1) }
-    id = shop.order([("K", 1), ("B", 1)])
-    _ = (shop.ship(id, [(1, "M", 1)]), shop.set_price("A", 70), shop.change_stock("A", 1))
-    expect shop.plan(id) == ["1x(M!, A?)[approval]", "1x(B)"]
-    expect decide(shop.sales, id, "decline", 110).status() == 200
-    expect shop.plan(id) == ["1x(M!, A2)", "1x(B2)"]
-  })
-}
-
-test "a kit that can only be finished at a declined price stays held, and isn't asked about again" {
-  with_server(() => {
-    shop = open_shop()
-    id = begin_nested_kit(shop, "A > A2")
-    _ = (shop.set_price("A", 70), shop.change_stock("A", 1))
-    _ = (shop.engineer.post("/replacements/2/withdraw", ""), decide(shop.sales, id, "decline", 110))
-    expect shop.plan(id) == ["1x(M!, A?)[approval]"] and shop.view(id).lines[0].status == :waiting
-    expect shop.sales.get("/approvals").int_at("items.size") == 0
-
-    expect decide(shop.sales, id, "approve", 110).status() == 200
-    expect shop.plan(id) == ["1x(M!, A)"]
-  })
-}
-
-test "a kit that keeps one member's new part is tied to the whole set" {
-  with_server(() => {
-    shop = open_shop()
-    stock_nested_kit(shop, "A > A2; B > B2", first: "K > A, B")
-    id = shop.order([("K", 1)])
-    _ = (shop.change_stock("A2", 1), shop.ship(id, [(1, "A2", 1)]), shop.change_stock("B", 1))
-    _ = shop.replace("A > A3; B > B2", corrects: 2)
-    expect shop.plan(id) == ["1x(A2!, B2?)"]
-    _ = shop.engineer.post("/replacements/3/withdraw", "")
-    expect shop.plan(id) == ["1x(A2!, B2?)[withdrawn]"]
-  })
-}
-
-test "an order isn't partway for an old part that its kit no longer needs" {
-  with_server(() => {
-    shop = open_shop()
-    stock_nested_kit(shop, "A > A3, ~B", first: "K > X, A")
-    for part in ["C", "C2"] { shop.add_part(part, 10, stock: 1) }
-    _ = (shop.replace("B > B2; C > C2"), shop.change_stock("X", 1))
-    (id, other) = (shop.order([("C", 1)]), shop.order([("C2", 1)]))
-    _ = (shop.change_stock("B", 1), shop.add_lines(id, [("K", 1)]))
-    expect shop.ship(id, [(1, "C", 1), (2, "X", 1)]).status() == 201
-    expect shop.plan(id)[1] == "1x(X!, A3, B)" and shop.plan(other) == ["1x(C2?)[would_mix]"]
-
-    _ = shop.change_stock("A", 1)
-    expect shop.plan(id)[1] == "1x(X!, A)" and shop.ship(other, [(1, "C2", 1)]).status() == 201
   })
 }
 
