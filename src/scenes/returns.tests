@@ -5,10 +5,7 @@ import server/scenarios
 import /src/line
 import /src/main { with_server }
 import /src/scene { Shop, add_customer, decide, open_shop }
-import ./setups {
-  held_pair, partway_pair, pump_kit, seals_held, ship_two_pumps, start_pair_with,
-  stock_one_old_pair, stock_pair, two_orders_of_a_pair,
-}
+import ./setups { held_pair, partway_pair, pump_kit, seals_held, ship_two_pumps, start_pair_with, stock_one_old_pair, stock_pair, two_orders_of_a_pair }
 
 with scenarios
 with Keys, KeyChecks = scene.fake_keys()
