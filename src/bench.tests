@@ -264,7 +264,7 @@ test "the rules hold on catalogs that are drawn at random" (seed: u64) {
   _ = history.play_any_catalog(Bench(), seed, steps: 25)
 }
 
-test "and on some where a set changes over for the need of a held unit, or a declined one" {
+test "the rules hold where a set changes over for the need of a held unit, or a declined one" {
   seed: u64 =
     each(16_078_450_868_357_169_626, 17_189_214_208_500_083_263, 4_067_390_531_556_987_396)
   _ = history.play_any_catalog(Bench(), seed, steps: 25)
@@ -284,11 +284,11 @@ test "a partly shipped kit is tied only to what it keeps, whatever becomes of it
   _ = history.play_nested_kits(Bench(), seed, steps: 40)
 }
 
-test "and in such a history where every way to finish a kit is declined" {
+test "the rules hold in a history where every way to finish a nested kit is declined" {
   _ = history.play_nested_kits(Bench(), 4_497_269_681_890_927_945, steps: 40)
 }
 
-test "and in two where a unit is committed to just the first steps of what was planned" {
+test "the rules hold where a unit is committed to just the first steps of what was planned" {
   _ = history.play_nested_kits(Bench(), 237, steps: 40)
   _ = history.play_corrections(Bench(), 3011, steps: 40, has_returns: true, gives_up: true)
 }
@@ -345,7 +345,7 @@ test "the rules hold while units that compete for old parts are given up" (seed:
   _ = history.play_scarce_old_parts(Bench(), seed, steps: 40, has_returns: true, gives_up: true)
 }
 
-test "and in such a history where first call goes in a circle" {
+test "the rules hold where units are given up while first call goes in a circle" {
   _ = history.play_scarce_old_parts(
     Bench(),
     9_914_588,

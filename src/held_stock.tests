@@ -98,7 +98,7 @@ test "a line isn't asked about again once its price is approved" (seed: u64) {
   check_plans(seed, menu, expect_one_approval_is_enough)
 }
 
-test "nor is it when two sets that share a new part both wait for approval" {
+test "one approval is enough when two sets that share a new part both wait for approval" {
   check_plans(each(1219, 6795, 403_497), menu, expect_one_approval_is_enough)
 }
 

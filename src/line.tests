@@ -80,7 +80,8 @@ test "a canceled line is owed nothing for what comes back" {
   expect describe(line) == "1x(2 Y!)" and line.filled() == 0 and line.status() == :canceled
 }
 
-// The ticket's words, one unit and one piece at a time. Returns what came back.
+// NOTES.md's rule on which units a return comes off, one unit and one piece at a time. Returns what
+// came back.
 fn take_back_slowly(
   edit units: List<Batch>,
   ordered: Ordered,

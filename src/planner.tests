@@ -104,7 +104,7 @@ test "half a set isn't changed over, and the line names what's missing" {
   expect order.lines.map(line => line.order_with.join(" ")) == ["B", ""]
 }
 
-test "nor is it when both members' kits have the same new part" {
+test "half a set isn't changed over when both members' kits have the same new part" {
   var depot = depot_with([replacement(1, "A > A2, X; B > B2, X")], new_stock + [("X", 9)])
   var order = order_of([("A", 1)])
   allocate(edit depot, edit order)
@@ -112,12 +112,12 @@ test "nor is it when both members' kits have the same new part" {
   expect planned(edit depot, order_of([("A", 1), ("B", 1)])) == ["1x(A2, X)", "1x(B2, X)"]
 }
 
-test "ordering one new part by its own number changes the rest over" {
+test "ordering one new part by its own number changes the rest of its set over" {
   var depot = depot_with(pair(), new_stock + [("A", 9)])
   expect planned(edit depot, order_of([("A", 1), ("B2", 1)])) == ["1x(A2, BOLT)", "1x(B2)"]
 }
 
-test "a new part that's reached by another replacement changes the rest over too" {
+test "a new part that's reached by another replacement changes the rest of its set over" {
   var depot = depot_with(pair() + [replacement(2, "X > B2")], new_stock + [("A", 9)])
   expect planned(edit depot, order_of([("X", 1)])) == ["1x(B2)"]
   expect planned(edit depot, order_of([("A", 1), ("X", 1)])) == ["1x(A2, BOLT)", "1x(B2)"]
@@ -237,13 +237,13 @@ test "a unit that's held as withdrawn doesn't change half a set over" {
     == ["1x(X!, B2?)[withdrawn]", "1x(A)"]
 }
 
-test "nor does it keep a set old" {
+test "a unit that's held as withdrawn doesn't keep a set old" {
   var depot = depot_with(pair(), new_stock)
   expect planned(edit depot, beside_withdrawn_kit("B", [("A", 1), ("B", 1)]))
     == ["1x(X!, B?)[withdrawn]", "1x(A2, BOLT)", "1x(B2)"]
 }
 
-test "nor does it change a set over for another unit of its line, which has old stock" {
+test "a unit that's held as withdrawn changes no set over for another unit that has old stock" {
   var depot = depot_with([replacement(9, "K > X, A")], [("X", 1)]), order = order_of([("K", 2)])
   allocate(edit depot, edit order)
   _ = order.lines[0].ship("X", 1)

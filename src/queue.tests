@@ -1,4 +1,4 @@
-// First call where it turns on other stock. The ticket's own cases are in main.tests.
+// First call where it turns on other stock. The simpler cases are in scenes/first_call.tests.
 import ./bench { Bench }
 import ./catalog { SerialRange }
 import ./order_view { Pick }
@@ -40,7 +40,7 @@ test "a held unit has no first call, and takes its part back once it's approved"
   expect plan(bench, second) == ["1x(A!)", "1x(B)"] and plan(bench, first) == ["1x(B?)"]
 }
 
-test "nor has one that's held because an earlier order has its cheaper piece" {
+test "a unit that's held because an earlier order has its cheaper piece has no first call" {
   listed = [("A", 10, 1), ("B", 10, 1), ("K", 20, 1), ("BOLT", 10, 1), ("BOLT2", 11, 9)]
   var bench = bench_with([pair, "K > B, ~BOLT", "BOLT > BOLT2"], listed)
   first = bench.place([("B", 1), ("BOLT", 1)], serial: 100)

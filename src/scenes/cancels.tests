@@ -39,7 +39,7 @@ fn ship_three_filters(shop: Shop) -> Int {
   id
 }
 
-test "the units that are left keep their price and their place in the queue" {
+test "the units that a cancel leaves keep their price and their place in the queue" {
   with_server(() => {
     shop = open_shop()
     id = ship_three_filters(shop)
@@ -126,7 +126,7 @@ fn order_three_valves(shop: Shop) -> Int {
   shop.order([("VALVE", 3)])
 }
 
-test "the price that's asked goes by the units that are left" {
+test "the price that's asked goes by the units that a cancel leaves" {
   with_server(() => {
     shop = open_shop()
     id = order_three_valves(shop)
@@ -149,7 +149,7 @@ test "a line that gives up a unit keeps its approved and declined prices" {
   })
 }
 
-test "a set goes by the units that are left" {
+test "a set goes by the units that a cancel leaves" {
   with_server(() => {
     shop = open_shop()
     stock_one_old_pair(shop)

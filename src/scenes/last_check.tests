@@ -55,7 +55,7 @@ test "a stale plan can't start a machine on a set that another order is partway 
   })
 }
 
-test "nor if that stale plan's other order only plans the old part, as a common piece of a kit" {
+test "a stale plan can't send a new part while another order plans an old one as a common piece" {
   old_stock = each(0, 1)
   with_server(() => {
     shop = open_shop()
@@ -81,7 +81,7 @@ test "a stale plan can't send an old part after a new one" {
   })
 }
 
-test "nor if that new one came by a replacement that has since been withdrawn" {
+test "a stale plan can't send an old part after a new one whose replacement has been withdrawn" {
   with_server(() => {
     shop = open_shop()
     stock_pair(shop)

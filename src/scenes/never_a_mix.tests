@@ -105,7 +105,7 @@ test "a partway order holds a new part that's ordered by its own number, until i
   })
 }
 
-test "if a new part ships first, no order is partway, and both change over" {
+test "if a new part ships first, both of a machine's orders change over" {
   with_server(() => {
     shop = open_shop()
     (first, second) = two_orders_of_a_pair(shop)
@@ -114,7 +114,7 @@ test "if a new part ships first, no order is partway, and both change over" {
   })
 }
 
-test "a partway order holds an earlier one too" {
+test "a partway order holds the new parts of an earlier order for its machine" {
   with_server(() => {
     shop = open_shop()
     (first, second) = two_orders_of_a_pair(shop)

@@ -128,7 +128,7 @@ test "if dearer old stock is declined, the kit goes back to the piece that it wa
   })
 }
 
-test "and so does the rest of its set" {
+test "if a kit's dearer old stock is declined, the rest of its set goes back to new parts too" {
   with_server(() => {
     shop = open_shop()
     stock_nested_kit(shop, "A > A2; B > B2")

@@ -5,7 +5,10 @@ import server/scenarios
 import /src/line
 import /src/main { with_server }
 import /src/scene { Shop, add_customer, decide, open_shop }
-import ./setups { held_pair, partway_pair, pump_kit, seals_held, ship_two_pumps, start_pair_with, stock_one_old_pair, stock_pair, two_orders_of_a_pair }
+import ./setups {
+  held_pair, partway_pair, pump_kit, seals_held, ship_two_pumps, start_pair_with,
+  stock_one_old_pair, stock_pair, two_orders_of_a_pair,
+}
 
 with scenarios
 with Keys, KeyChecks = scene.fake_keys()
@@ -237,7 +240,7 @@ test "a machine may have old parts again once all of its new ones have come back
   })
 }
 
-test "and that's so of a new part that came by a replacement that has since been withdrawn" {
+test "a machine may have old parts again once a withdrawn replacement's new one has come back" {
   with_server(() => {
     shop = open_shop()
     id = start_pair_with(shop, "A3", ["A > A2; B > B2", "A2 > A3"])

@@ -55,7 +55,7 @@ test "a set stays new if the later replacement by which its first part shipped i
   })
 }
 
-test "and if the set is corrected to have another successor than the one that shipped" {
+test "a set stays new if it's corrected to have another successor than the one that shipped" {
   with_server(() => {
     shop = open_shop()
     id = start_pair_with(shop, "A3", ["A > A3; B > B2"])
@@ -83,7 +83,7 @@ test "a corrected set stays new, whether its new part was ordered by its own num
   })
 }
 
-test "so does a later successor that's ordered by its own number, if its replacement is withdrawn" {
+test "a later successor that's ordered by its own number stays new if its replacement is withdrawn" {
   with_server(() => {
     shop = open_shop()
     stock_for_correction(shop)
@@ -108,7 +108,7 @@ test "a part that ships once it's no longer new starts no set, and nor does one 
   })
 }
 
-test "but a common part of a withdrawn kit starts no set" {
+test "a common part of a withdrawn kit doesn't count as a set's new part" {
   with_server(() => {
     shop = open_shop()
     id = start_pair_with(shop, "BOLT", ["A > A2; B > B2", "A2 > A3, ~BOLT"])

@@ -157,7 +157,7 @@ test "a customer whose writes arrive slowly holds up nobody else's" {
   })
 }
 
-test "a shipment may still be larger than other writes" {
+test "a shipment's body may be larger than other writes' bodies" {
   with_server(() => {
     shop = open_shop()
     shop.add_part("F", 10, stock: 1)
