@@ -230,3 +230,12 @@ test "when several give up units while those ship, each unit goes just one way" 
     expect tallies(shop, id) == (:filled, shipped, canceled) and shop.stock("FILTER") == 9 - shipped
   })
 }
+
+test "a cancel's body is checked before its line" {
+  with_server(() => {
+    shop = open_shop()
+    id = order_five_filters(shop)
+    expect shop.give_up(id, 0, line: 9).status() == 400
+    expect shop.give_up(id, 1, line: 9).status() == 404
+  })
+}

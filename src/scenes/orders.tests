@@ -112,3 +112,14 @@ test "an ordinary order is one reply, and can also be read from any line on" {
     expect add_customer(shop.sales, "bo", [300]).get("{path}?after=1").status() == 404
   })
 }
+
+test "an order can't be read after anything but a line's number" {
+  with_server(() => {
+    shop = open_shop()
+    shop.add_part("F", 10)
+    id = shop.order([("F", 1)])
+    for after in ["-1", "x"] {
+      expect shop.ann.get("/orders/{id}?after={after}").status() == 400
+    }
+  })
+}

@@ -183,3 +183,18 @@ test "an order isn't partway for an old part that its kit no longer needs" {
     expect shop.plan(id)[1] == "1x(X!, A)" and shop.ship(other, [(1, "C2", 1)]).status() == 201
   })
 }
+
+test "one A2 that has shipped commits a kit to its other A2, until that one comes back" {
+  with_server(() => {
+    shop = open_shop()
+    stock_nested_kit(shop, "A > A2", first: "K > M, 2 A")
+    _ = shop.change_stock("A2", 1)
+    id = shop.order([("K", 1)])
+    expect shop.ship(id, [(1, "A2", 1)]).status() == 201
+    _ = shop.change_stock("A", 5)
+    expect shop.plan(id) == ["1x(A2!, M, A2?)"]
+
+    expect shop.take_back(id, [(1, "A2", 1)], restock: false).status() == 201
+    expect shop.plan(id) == ["1x(M, 2 A)"]
+  })
+}

@@ -60,9 +60,13 @@ pub fn start_pair_with(shop: Shop, part: Str, replacements: [Str]) -> Int {
 }
 
 // There's one B, and no A or B2.
-pub fn stock_for_correction(shop: Shop) {
+pub fn add_parts_for_correction(shop: Shop) {
   for (part, stock) in [("A", 0), ("A2", 9), ("A3", 9)] { shop.add_part(part, 100, stock) }
   for (part, stock) in [("B", 1), ("B2", 0)] { shop.add_part(part, 50, stock) }
+}
+
+pub fn stock_for_correction(shop: Shop) {
+  add_parts_for_correction(shop)
   expect shop.replace("A > A2; B > B2").status() == 201
 }
 

@@ -3,7 +3,7 @@ import keys { KeyChecks }
 import server/scenarios
 import /src/main { with_server }
 import /src/scene { open_shop }
-import ./setups { start_pair_with, stock_for_correction }
+import ./setups { add_parts_for_correction, start_pair_with, stock_for_correction }
 
 with scenarios
 with Keys, KeyChecks = scene.fake_keys()
@@ -114,5 +114,33 @@ test "a common part of a withdrawn kit doesn't count as a set's new part" {
     id = start_pair_with(shop, "BOLT", ["A > A2; B > B2", "A2 > A3, ~BOLT"])
     _ = shop.engineer.post("/replacements/2/withdraw", "")
     expect shop.plan(id) == ["1x(BOLT!, A3?)[withdrawn]", "1x(B)"]
+  })
+}
+
+test "a part that shipped before its set was recorded isn't new once a correction leaves it out" {
+  with_server(() => {
+    shop = open_shop()
+    add_parts_for_correction(shop)
+    expect shop.ship(shop.order([("A2", 1)]), [(1, "A2", 1)]).status() == 201
+    expect shop.replace("A > A2; B > B2").status() == 201
+    id = shop.order([("B", 1)])
+    expect shop.plan(id) == ["1x(B2?)"]
+
+    expect shop.replace("A > A3; B > B2", corrects: 1).status() == 201
+    expect shop.plan(id) == ["1x(B)"]
+  })
+}
+
+test "withdrawing a set frees its old parts after a new one has shipped, until it's recorded again" {
+  with_server(() => {
+    shop = open_shop()
+    stock_for_correction(shop)
+    id = shop.order([("A", 1), ("B", 1)])
+    expect shop.ship(id, [(1, "A2", 1)]).status() == 201 and shop.plan(id)[1] == "1x(B2?)"
+
+    expect shop.engineer.post("/replacements/1/withdraw", "").status() == 200
+    expect shop.plan(id)[1] == "1x(B)"
+    expect shop.replace("A > A2; B > B2").status() == 201
+    expect shop.plan(id)[1] == "1x(B2?)" and shop.view(id).ready.is_empty()
   })
 }

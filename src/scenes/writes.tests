@@ -4,7 +4,7 @@ import keys { KeyChecks }
 import sql
 import tasks
 import server/db { Db }
-import server/scenarios { TestClient, wait }
+import server/scenarios { TestClient, anonymous, wait }
 import server/test_db
 import /src/main { with_server }
 import /src/samples
@@ -81,6 +81,14 @@ test "no write takes a query, whatever is in it, and one that has a query change
       expect every_row() == before
       expect caller.call(method, path, body).status() is 200 | 201 and every_row() != before
     }
+  })
+}
+
+test "a write's query is refused before its caller is checked" {
+  with_server(() => {
+    stranger = anonymous().with_header("authorization", "Bearer nobody's token")
+    expect stranger.post("/parts?x=1", "").status() == 400
+    expect stranger.post("/parts", "").status() == 401
   })
 }
 
