@@ -9,10 +9,10 @@ import ./dispatch { Dispatch, OtherOrder }
 import ./family { Family }
 import ./line { Line }
 import ./line_rows { LineRow }
+import ./movements { StoredVia }
 import ./past { Past }
 import ./progress { Address, Progress }
 import ./queue { Queue, Round }
-import ./shipments { Route }
 import ./supply { Depot, Listing }
 import ./turns
 
@@ -128,7 +128,7 @@ data Movement is Row {
   order_id: Int,
   line_number: Int,
   part: Text,
-  via: json.AsText<Route>,
+  via: json.AsText<StoredVia>,
   quantity: Int,
   moved_at: Moment,
 }

@@ -5,12 +5,13 @@ import ./catalog { Catalog, ListPrice, Money, Replacement, SerialRange }
 import ./dispatch { Dispatch, OtherOrder }
 import ./history
 import ./line { Count, Line, Ordered, Piece, Quantity, Verdict }
+import ./movements { MovedLine }
 import ./order_view { Heading, OrderView, Pick }
 import ./past { Past, Period }
 import ./planner
 import ./progress { Address, Progress }
 import ./queue { Queue }
-import ./returns { ReturnedLine }
+import ./returns
 import ./samples
 import ./service { Service }
 import ./shipments { PackedLine }
@@ -209,8 +210,8 @@ pub Bench is Service {
     packed
   }
 
-  fn take_back(edit self, id: Int, picks: [Pick], restock: Bool) -> List<ReturnedLine>? {
-    var lines = copy @orders[id].lines, returned = List<ReturnedLine>()
+  fn take_back(edit self, id: Int, picks: [Pick], restock: Bool) -> List<MovedLine>? {
+    var lines = copy @orders[id].lines, returned = List<MovedLine>()
     for number, on_line in picks.group_by(pick => pick.line) {
       returned.push(returns.take_back_picks(edit lines[number - 1], on_line) catch _ {
         return none

@@ -10,16 +10,14 @@ import server/row_ids
 import server/verbs { Verbs }
 import ./access { Viewer, Warehouse }
 import ./backlog
-import ./catalog { ListPrice }
 import ./line { Count, Line, NotShipped, Ordered, PartCounts, Piece, Quantity }
 import ./line_rows { LineRow }
+import ./movements { MovedLine, MovedRow, Picks, PieceRow }
 import ./order_view { Heading, Pick }
-import ./shipments { Picks, Route }
 import ./turns
 
 pub fn add_routes(edit router: http.Router<Text>) {
-  // The body has as much room as a shipment's.
-  router.with(http.Options { max_body: 2_000_000 }, group => {
+  router.with(http.Options { max_body: movements.max_body }, group => {
     group.change("POST /orders/:id/returns", take_back)
   })
 
@@ -43,18 +41,15 @@ fn take_back(warehouse: Warehouse, edit tx: Tx, id: Int, new: NewReturn) -> Crea
   turns.wait(edit tx)
   _ = error.found(tx.find<Heading>(warehouse.viewer().orders(), id))
   picks_by_line = new.pieces.group_by(pick => pick.line)
-  stored = tx.all<LineRow>(
-    "select * from {warehouse.lines()} where order_id = {id} and number = any({picks_by_line.keys()})"
-  )
+  stored = movements.load_lines(edit tx, warehouse, id, picks_by_line.keys())
 
-  var lines = List<ReturnedLine>()
+  var lines = List<MovedLine>()
   for number, picks in picks_by_line {
     invariant every Line.take_back(line, _) returned _ {
       any each in lines { each.ordered.part == line.ordered.part }
     }
 
-    before = stored.first_where(line => line.number == number)
-      else fail error.bad_request("The order has no line {number}.", code: "unknown_line")
+    before = movements.picked_line(stored, number)
     var after = before.line()
     lines.push(take_back_picks(edit after, picks) catch NotShipped(_) {
       fail error.conflict(
@@ -79,54 +74,27 @@ fn take_back(warehouse: Warehouse, edit tx: Tx, id: Int, new: NewReturn) -> Crea
 }
 
 // A line's picks come back as one, since together they may make up whole units.
-pub fn take_back_picks(edit line: Line, picks: [Pick]) -> ReturnedLine {
-  var wanted = PartCounts()
-  for pick in picks {
-    edit total = wanted.get_or_insert(pick.part, 0)
-    sum = total.checked_add(pick.quantity) else fail NotShipped {}
-    total = Size.of(sum) else fail NotShipped {}
-  }
-
+pub fn take_back_picks(edit line: Line, picks: [Pick]) -> MovedLine {
+  wanted = movements.add_up(picks) else fail NotShipped {}
   pieces = line.take_back(wanted)
-  ReturnedLine { number: line.number, ordered: line.ordered, pieces, filled: line.filled() }
+  MovedLine { number: line.number, ordered: line.ordered, pieces, filled: line.filled() }
 }
 
-data PieceRow is Row {
-  return_id: Int,
-  order_id: Int,
-  line_number: Int,
-  position: Int,
-  part: Text,
-  quantity: Count,
-  price: ListPrice,
-  via: json.AsText<Route>,
-}
+data ReturnedPieceRow is Row { return_id: Int, piece: PieceRow }
 
-fn save_line(edit tx: Tx, warehouse: Warehouse, note: NoteRow, line: ReturnedLine) {
+fn save_line(edit tx: Tx, warehouse: Warehouse, note: NoteRow, line: MovedLine) {
   tx.execute("""
     insert into {warehouse.return_lines()} (return_id, order_id, line_number, filled)
     values ({note.id}, {note.order_id}, {line.number}, {line.filled})
     """)
 
-  var rows = List<PieceRow>()
-  for position, piece in line.pieces {
-    rows.push(PieceRow {
-      return_id: note.id,
-      order_id: note.order_id,
-      line_number: line.number,
-      position,
-      part: piece.part,
-      quantity: piece.quantity,
-      price: piece.price,
-      via: json.AsText(Route { steps: piece.via }),
-    })
-  }
-
+  rows = movements.piece_rows(note.order_id, line.number, line.pieces)
+    .map(piece => ReturnedPieceRow { return_id: note.id, piece })
   _ = tx.insert_all(warehouse.return_pieces(), rows)
 }
 
 // Each part is updated once, since 200 lines may have it.
-fn restock(edit tx: Tx, lines: [ReturnedLine]) {
+fn restock(edit tx: Tx, lines: [MovedLine]) {
   var counts = PartCounts()
   for line in lines {
     for piece in line.pieces { counts.get_or_insert(piece.part, 0) += piece.quantity }
@@ -146,7 +114,7 @@ pub data ReturnNote is Json {
   order: Heading,
   restock: Bool,
   credit: RawJson,
-  lines: List<ReturnedLine>,
+  lines: List<MovedLine>,
 }
 
 // A note is never deleted, so a repeated request may always be shown its first reply.
@@ -156,21 +124,10 @@ ReturnNote is row_ids.Searchable {
   skip lines
 }
 
-// `filled` counts the ordered units that were still filled after the return.
-pub data ReturnedLine is Json { number: Int, ordered: Ordered, pieces: List<Piece>, filled: Int }
-
 // It's written as Money is, but the largest order costs more than that can hold.
-fn credit_for(lines: [ReturnedLine]) -> RawJson {
+fn credit_for(lines: [MovedLine]) -> RawJson {
   cents = lines.sum(line => line.pieces.sum(piece => i128(piece.price.units) * piece.quantity))
   RawJson.read_json("{cents / 100}.{Int(cents % 100).zero_pad(2)}") else panic("it's a number")
-}
-
-data ReturnedRow is Row {
-  line_number: Int,
-  part: Text,
-  quantity: Quantity,
-  ordered_price: ListPrice,
-  filled: Int,
 }
 
 // One note may have as many entries as the largest packing list, and 100 of those wouldn't fit in a
@@ -206,14 +163,14 @@ fn load_note(viewer: Viewer, edit tx: Tx, order: Heading, note: NoteRow) -> Retu
   pieces = tx.all<PieceRow>(
     "select * from {viewer.return_pieces()} where return_id = {note.id} order by position"
   )
-  returned = tx.all<ReturnedRow>("""
+  returned = tx.all<MovedRow>("""
     select return_line.*, order_line.part, order_line.quantity, order_line.ordered_price
     from {viewer.return_lines()} join {viewer.lines()}
       on order_line.order_id = return_line.order_id and order_line.number = return_line.line_number
     where return_line.return_id = {note.id} order by return_line.line_number
     """)
 
-  lines = returned.map(line => returned_line(line, pieces))
+  lines = returned.map(moved => moved.line(pieces))
   ReturnNote {
     id: note.id,
     returned_at: note.returned_at,
@@ -222,21 +179,4 @@ fn load_note(viewer: Viewer, edit tx: Tx, order: Heading, note: NoteRow) -> Retu
     credit: credit_for(lines),
     lines,
   }
-}
-
-fn returned_line(returned: ReturnedRow, pieces: [PieceRow]) -> ReturnedLine {
-  ReturnedLine {
-    number: returned.line_number,
-    ordered: Ordered {
-      part: returned.part,
-      quantity: returned.quantity,
-      unit_price: returned.ordered_price,
-    },
-    pieces: pieces.filter(piece => piece.line_number == returned.line_number).map(PieceRow.piece),
-    filled: returned.filled,
-  }
-}
-
-fn PieceRow.piece(self) -> Piece {
-  Piece { part: @part, quantity: @quantity, price: @price, via: @via.value.steps }
 }

@@ -2,8 +2,9 @@
 import json
 import ./catalog { Money, SerialRange }
 import ./line { Count, Verdict }
+import ./movements { MovedLine }
 import ./order_view { OrderView, Pick }
-import ./returns { ReturnNote, ReturnedLine }
+import ./returns { ReturnNote }
 import ./scene { Shop }
 import ./shipments { PackedLine, PackingList }
 
@@ -21,7 +22,7 @@ pub trait Service {
   give_up(edit self, id: Int, number: Int, units: Count) -> Bool
   decide(edit self, id: Int, number: Int, verdict: Verdict, price: Money)
   ship(edit self, id: Int, picks: [Pick]) -> List<PackedLine>
-  take_back(edit self, id: Int, picks: [Pick], restock: Bool) -> List<ReturnedLine>?
+  take_back(edit self, id: Int, picks: [Pick], restock: Bool) -> List<MovedLine>?
   view(self, id: Int) -> OrderView
 }
 
@@ -80,7 +81,7 @@ pub Server is Service {
     list.lines
   }
 
-  fn take_back(edit self, id: Int, picks: [Pick], restock: Bool) -> List<ReturnedLine>? {
+  fn take_back(edit self, id: Int, picks: [Pick], restock: Bool) -> List<MovedLine>? {
     reply = @shop.take_back(
       id,
       picks.map(pick => (pick.line, pick.part[..], Int(pick.quantity))),

@@ -10,17 +10,16 @@ import server/row_ids
 import server/verbs { Verbs }
 import ./access { Viewer, Warehouse }
 import ./backlog
-import ./catalog { ListPrice }
 import ./dispatch { Dispatch }
 import ./line { Count, Line, NotReady, Ordered, Piece, Quantity, Step }
 import ./line_rows { LineRow }
+import ./movements { MovedLine, MovedRow, Picks, PieceRow }
 import ./order_view { Heading, Pick }
 import ./progress { Address }
 import ./turns
 
 pub fn add_routes(edit router: http.Router<Text>) {
-  // The body has room for every piece of the largest order.
-  router.with(http.Options { max_body: 2_000_000 }, group => {
+  router.with(http.Options { max_body: movements.max_body }, group => {
     group.change("POST /orders/:id/shipments", ship)
   })
 
@@ -31,8 +30,6 @@ pub fn add_routes(edit router: http.Router<Text>) {
 data Shipment is Json, Row { id: Int, order_id: Int, shipped_at: Moment }
 
 // ## Shipping
-
-pub type Picks = List<Pick> where not it.is_empty(), "can't be empty"
 
 // The warehouse says what it packed, since the plan may have changed after it was read.
 data NewShipment is Json { pieces: Picks }
@@ -54,37 +51,21 @@ fn ship(warehouse: Warehouse, edit tx: Tx, id: Int, new: NewShipment) -> Created
   )
 
   picks_by_line = new.pieces.group_by(pick => pick.line)
-  picked = tx.all<LineRow>(
-    "select * from {warehouse.lines()} where order_id = {id} and number = any({picks_by_line.keys()})"
-  )
+  picked = movements.load_lines(edit tx, warehouse, id, picks_by_line.keys())
   to = Address { order_id: id, serial: order.serial }
   if not backlog.load_dispatch(edit tx, to, picked.map(LineRow.line)).is_safe() {
     fail error.other("the stored plan of order {id} breaks a rule, so nothing of it can ship")
   }
 
   for number, picks in picks_by_line {
-    before = picked.first_where(line => line.number == number)
-      else fail error.bad_request("The order has no line {number}.", code: "unknown_line")
-    ship_line(edit tx, warehouse, shipment, before, picks)
+    ship_line(edit tx, warehouse, shipment, movements.picked_line(picked, number), picks)
   }
 
   backlog.replan(edit tx, picked.map(line => copy line.part))
   Created(show_packing_list(warehouse.viewer(), edit tx, shipment.id))
 }
 
-pub data Route { steps: List<Step> }
-pub Route is Json { is_saved = true }
-
-data PieceRow is Row {
-  shipment_id: Int,
-  order_id: Int,
-  line_number: Int,
-  position: Int,
-  part: Text,
-  quantity: Count,
-  price: ListPrice,
-  via: json.AsText<Route>,
-}
+data ShippedPieceRow is Row { shipment_id: Int, piece: PieceRow }
 
 fn ship_line(
   edit tx: Tx,
@@ -109,34 +90,16 @@ fn ship_line(
     values ({shipment.id}, {before.order_id}, {before.number}, {filled_before}, {shipping.filled()})
     """)
 
-  var rows = List<PieceRow>()
-  for position, piece in sent {
-    rows.push(PieceRow {
-      shipment_id: shipment.id,
-      order_id: before.order_id,
-      line_number: before.number,
-      position,
-      part: piece.part,
-      quantity: piece.quantity,
-      price: piece.price,
-      via: json.AsText(Route { steps: piece.via }),
-    })
-  }
-
+  rows = movements.piece_rows(before.order_id, before.number, sent)
+    .map(piece => ShippedPieceRow { shipment_id: shipment.id, piece })
   _ = tx.insert_all(warehouse.shipment_pieces(), rows)
 }
 
 // A part's picks ship as one, since each would split the line's units further.
 pub fn ship_picks(edit line: Line, picks: [Pick]) -> List<Piece> {
+  counts = movements.add_up(picks) else fail NotReady {}
   var sent = List<Piece>()
-  for part, of_part in picks.group_by(pick => copy pick.part) {
-    var total = 0
-    for pick in of_part {
-      total = total.checked_add(pick.quantity) else fail NotReady {}
-    }
-
-    sent.append(line.ship(part, Count(total)))
-  }
+  for part, count in counts { sent.append(line.ship(part, Count(count))) }
 
   sent
 }
@@ -166,14 +129,7 @@ pub data PackedLine is Json {
   filled: Int,
 }
 
-data PackedRow is Row {
-  line_number: Int,
-  part: Text,
-  quantity: Quantity,
-  ordered_price: ListPrice,
-  filled_before: Int,
-  filled: Int,
-}
+data PackedRow is Row { moved: MovedRow, filled_before: Int }
 
 fn list_shipments(
   viewer: Viewer,
@@ -206,20 +162,7 @@ fn show_packing_list(viewer: Viewer, edit tx: Tx, id: Int) -> PackingList {
   }
 }
 
-fn packed_line(packed: PackedRow, pieces: [PieceRow]) -> PackedLine {
-  PackedLine {
-    number: packed.line_number,
-    ordered: Ordered {
-      part: packed.part,
-      quantity: packed.quantity,
-      unit_price: packed.ordered_price,
-    },
-    pieces: pieces.filter(piece => piece.line_number == packed.line_number).map(PieceRow.piece),
-    filled_now: packed.filled - packed.filled_before,
-    filled: packed.filled,
-  }
-}
-
-fn PieceRow.piece(self) -> Piece {
-  Piece { part: @part, quantity: @quantity, price: @price, via: @via.value.steps }
+fn packed_line(packed: PackedRow, all_pieces: [PieceRow]) -> PackedLine {
+  MovedLine { number, ordered, pieces, filled } = packed.moved.line(all_pieces)
+  PackedLine { number, ordered, pieces, filled_now: filled - packed.filled_before, filled }
 }
