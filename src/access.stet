@@ -161,6 +161,15 @@ pub fn Viewer.orders(self) -> sql.Rows<Orders> { @reachable_orders().read_only()
 
 pub fn Buyer.orders(self) -> sql.Writable<Orders, sql.Everyone> { @viewer.reachable_orders() }
 
+// Narrows a table that has an `order_id` to the rows of the orders that the viewer may see.
+fn Viewer.of_reachable_orders<T: sql.Named>(
+  self,
+  take rows: sql.Writable<T, sql.Everyone>,
+) -> sql.Writable<T, sql.Everyone> {
+  if @customer_id is none { return rows }
+  rows.where("order_id in (select spare_order.id from {@orders()})")
+}
+
 pub type Lines {}
 
 Lines is tables.Shared {
@@ -168,14 +177,11 @@ Lines is tables.Shared {
   fixed = ["order_id", "number", "part", "quantity", "ordered_price"]
 }
 
-fn Viewer.reachable_lines(self) -> sql.Writable<Lines, sql.Everyone> {
-  if @customer_id is none { return Lines.rows() }
-  Lines.rows().where("order_id in (select spare_order.id from {@orders()})")
+pub fn Viewer.lines(self) -> sql.Rows<Lines> { @of_reachable_orders(Lines.rows()).read_only() }
+
+pub fn Buyer.lines(self) -> sql.Writable<Lines, sql.Everyone> {
+  @viewer.of_reachable_orders(Lines.rows())
 }
-
-pub fn Viewer.lines(self) -> sql.Rows<Lines> { @reachable_lines().read_only() }
-
-pub fn Buyer.lines(self) -> sql.Writable<Lines, sql.Everyone> { @viewer.reachable_lines() }
 
 pub fn Sales.viewer(self) -> Viewer { Viewer { customer_id: none } }
 
@@ -194,8 +200,7 @@ pub type Shipments {}
 Shipments is tables.Shared { name = "shipment" }
 
 pub fn Viewer.shipments(self) -> sql.Rows<Shipments> {
-  if @customer_id is none { return Shipments.rows().read_only() }
-  Shipments.rows().where("order_id in (select spare_order.id from {@orders()})").read_only()
+  @of_reachable_orders(Shipments.rows()).read_only()
 }
 
 pub fn Warehouse.shipments(self) -> sql.Writable<Shipments, sql.Everyone> { Shipments.rows() }
@@ -204,8 +209,7 @@ pub type ShipmentLines {}
 ShipmentLines is tables.Shared { name = "shipment_line" }
 
 pub fn Viewer.shipment_lines(self) -> sql.Rows<ShipmentLines> {
-  if @customer_id is none { return ShipmentLines.rows().read_only() }
-  ShipmentLines.rows().where("order_id in (select spare_order.id from {@orders()})").read_only()
+  @of_reachable_orders(ShipmentLines.rows()).read_only()
 }
 
 pub fn Warehouse.shipment_lines(self) -> sql.Writable<ShipmentLines, sql.Everyone> {
@@ -216,8 +220,7 @@ pub type ShipmentPieces {}
 ShipmentPieces is tables.Shared { name = "shipment_piece" }
 
 pub fn Viewer.shipment_pieces(self) -> sql.Rows<ShipmentPieces> {
-  if @customer_id is none { return ShipmentPieces.rows().read_only() }
-  ShipmentPieces.rows().where("order_id in (select spare_order.id from {@orders()})").read_only()
+  @of_reachable_orders(ShipmentPieces.rows()).read_only()
 }
 
 pub fn Warehouse.shipment_pieces(self) -> sql.Writable<ShipmentPieces, sql.Everyone> {
@@ -228,8 +231,7 @@ pub type ReturnNotes {}
 ReturnNotes is tables.Shared { name = "return_note" }
 
 pub fn Viewer.return_notes(self) -> sql.Rows<ReturnNotes> {
-  if @customer_id is none { return ReturnNotes.rows().read_only() }
-  ReturnNotes.rows().where("order_id in (select spare_order.id from {@orders()})").read_only()
+  @of_reachable_orders(ReturnNotes.rows()).read_only()
 }
 
 pub fn Warehouse.return_notes(self) -> sql.Writable<ReturnNotes, sql.Everyone> {
@@ -240,8 +242,7 @@ pub type ReturnLines {}
 ReturnLines is tables.Shared { name = "return_line" }
 
 pub fn Viewer.return_lines(self) -> sql.Rows<ReturnLines> {
-  if @customer_id is none { return ReturnLines.rows().read_only() }
-  ReturnLines.rows().where("order_id in (select spare_order.id from {@orders()})").read_only()
+  @of_reachable_orders(ReturnLines.rows()).read_only()
 }
 
 pub fn Warehouse.return_lines(self) -> sql.Writable<ReturnLines, sql.Everyone> {
@@ -252,8 +253,7 @@ pub type ReturnPieces {}
 ReturnPieces is tables.Shared { name = "return_piece" }
 
 pub fn Viewer.return_pieces(self) -> sql.Rows<ReturnPieces> {
-  if @customer_id is none { return ReturnPieces.rows().read_only() }
-  ReturnPieces.rows().where("order_id in (select spare_order.id from {@orders()})").read_only()
+  @of_reachable_orders(ReturnPieces.rows()).read_only()
 }
 
 pub fn Warehouse.return_pieces(self) -> sql.Writable<ReturnPieces, sql.Everyone> {
