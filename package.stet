@@ -7,5 +7,8 @@ limits src/main.stet
 
   // One file says which rows a statement can reach. Plain SQL can reach any.
   only src/access may use server/tables
-  only src/backlog may use src/access.all_orders, src/access.all_lines, src/access.all_shipments, src/access.all_return_notes, src/access.all_shipment_pieces, src/access.all_return_pieces
+  only src/backlog may use src/access.all_lines
+  only src/backlog, src/dispatch_facts may use src/access.all_open_lines, src/shipping_history.stet
+  only src/backlog, src/shipping_history may use src/access.all_orders
+  only src/shipping_history may use src/access.all_shipments, src/access.all_return_notes, src/access.all_shipment_pieces, src/access.all_return_pieces
   nobody may use db.unchecked

@@ -260,14 +260,18 @@ pub fn Warehouse.return_pieces(self) -> sql.Writable<ReturnPieces, sql.Everyone>
   ReturnPieces.rows()
 }
 
-// Everyone's, since one customer's order changes what's left for another's. package.stet lets only
-// backlog.stet call these.
+// Everyone's, since one customer's order changes what's left for another's. package.stet lists the
+// few modules that may call these.
 pub fn all_orders() -> sql.Rows<Orders> { Orders.rows().read_only() }
 pub fn all_shipments() -> sql.Rows<Shipments> { Shipments.rows().read_only() }
 pub fn all_return_notes() -> sql.Rows<ReturnNotes> { ReturnNotes.rows().read_only() }
 pub fn all_shipment_pieces() -> sql.Rows<ShipmentPieces> { ShipmentPieces.rows().read_only() }
 pub fn all_return_pieces() -> sql.Rows<ReturnPieces> { ReturnPieces.rows().read_only() }
 pub fn all_lines() -> sql.Writable<Lines, sql.Everyone> { Lines.rows() }
+
+pub fn all_open_lines(parts: [Text]) -> sql.Rows<Lines> {
+  Lines.rows().where("is_open and part = any({parts})").read_only()
+}
 
 pub const catalog_tables = tables.plain([
   "part", "part_to_replan", "replacement", "replacement_piece", "replacement_serials",

@@ -1,8 +1,8 @@
 // Holds back the units that mustn't ship, and gives their stock to the rest of the order.
 import ./catalog { Catalog, Money }
 import ./line {
-  Batch, Fact, Hold, Line, Piece, all_fit, amount, cost_in_cents, has_same_terms, joined, none_of,
-  per_unit, ready_on, tally, total_ready,
+  Batch, Fact, Hold, Line, Piece, all_fit, cost_in_cents, has_same_terms, joined, none_of, per_unit,
+  ready_on, tally, total_ready,
 }
 import ./part_sets { PartSet }
 import ./supply { Depot, Scope, Taken, promised }

@@ -1,5 +1,5 @@
 // Plans an order: decides which sets of parts change over, and holds back what mustn't ship.
-import ./change_over { Outlook, Proposal }
+import ./change_over { Outlook }
 import ./holds { fits_machine, is_held_or_within, is_within, none_can_ship, waits_only_for_stock }
 import ./line { Batch, Line, Piece }
 import ./needs { Needs }

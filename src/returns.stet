@@ -10,7 +10,7 @@ import server/row_ids
 import server/verbs { Verbs }
 import ./access { Viewer, Warehouse }
 import ./backlog
-import ./line { Count, Line, NotShipped, Ordered, PartCounts, Piece, Quantity }
+import ./line { Line, NotShipped, PartCounts }
 import ./line_rows { LineRow }
 import ./movements { MovedLine, MovedRow, Picks, PieceRow }
 import ./order_view { Heading, Pick }

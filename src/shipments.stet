@@ -11,7 +11,8 @@ import server/verbs { Verbs }
 import ./access { Viewer, Warehouse }
 import ./backlog
 import ./dispatch { Dispatch }
-import ./line { Count, Line, NotReady, Ordered, Piece, Quantity, Step }
+import ./dispatch_facts
+import ./line { Count, Line, NotReady, Ordered, Piece }
 import ./line_rows { LineRow }
 import ./movements { MovedLine, MovedRow, Picks, PieceRow }
 import ./order_view { Heading, Pick }
@@ -53,7 +54,7 @@ fn ship(warehouse: Warehouse, edit tx: Tx, id: Int, new: NewShipment) -> Created
   picks_by_line = new.pieces.group_by(pick => pick.line)
   picked = movements.load_lines(edit tx, warehouse, id, picks_by_line.keys())
   to = Address { order_id: id, serial: order.serial }
-  if not backlog.load_dispatch(edit tx, to, picked.map(LineRow.line)).is_safe() {
+  if not dispatch_facts.load(edit tx, to, picked.map(LineRow.line)).is_safe() {
     fail error.other("the stored plan of order {id} breaks a rule, so nothing of it can ship")
   }
 
