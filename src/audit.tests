@@ -70,7 +70,7 @@ pub fn Diary.audit(self, orders: [OrderView]) {
     expect @ordered.get(id) == order.lines.map(line => copy line.ordered)
     sets = @sets_for(order, orders)
     audit_sets(order, sets)
-    changed = sets.filter(set => set.is_started or set.has_new(still_to_come(order)))
+    changed = sets.filter(set => set.was_sent_new or set.has_new(still_to_come(order)))
     for set in changed {
       @audit_whole_set(order, set)
       if @may_circle { continue }
@@ -362,7 +362,7 @@ data Sides {
   id: Int,
   old_parts: Set<Text>,
   new_parts: Set<Text>,
-  is_started: Bool,
+  was_sent_new: Bool,
   is_kept_old: Bool,
 }
 
@@ -382,15 +382,15 @@ fn Diary.sets_for(self, order: OrderView, orders: [OrderView]) -> List<Sides> {
       id: set.id,
       old_parts: Set.of(parts.filter(part => is_old(swaps, set, part))),
       new_parts: Set.of(parts.filter(part => is_new(swaps, set, part))),
-      is_started: false,
+      was_sent_new: false,
       is_kept_old: false,
     }
 
     is_partway =
       orders.any(other => other.heading.value.serial == serial and @is_partway(other, sides))
-    sides.is_started = sides.has_new(on_machine)
+    sides.was_sent_new = sides.has_new(on_machine)
       or @sendings.any(each => each.sent.serial == serial and went_as_new(each, set, sides))
-    sides.is_kept_old = sides.has_old(@sent_on(order)) or (is_partway and not sides.is_started)
+    sides.is_kept_old = sides.has_old(@sent_on(order)) or (is_partway and not sides.was_sent_new)
     sides
   })
 }
@@ -421,7 +421,7 @@ fn audit_sets(order: OrderView, sets: [Sides]) {
   ready = batches(order).flat_map(batch => copy batch.ready)
   for set in sets {
     if set.is_kept_old { expect not set.has_new(ready) }
-    if set.has_old(ready) { expect not set.has_new(ready) and not set.is_started }
+    if set.has_old(ready) { expect not set.has_new(ready) and not set.was_sent_new }
   }
 }
 
@@ -429,7 +429,7 @@ fn audit_sets(order: OrderView, sets: [Sides]) {
 fn Diary.audit_whole_set(self, order: OrderView, set: Sides) {
   coming = still_to_come(order)
   is_used = coming.any(piece => piece.via.any(step => step.replacement == set.id))
-  if set.is_started or not is_used or @is_bound_to(order, set) { return }
+  if set.was_sent_new or not is_used or @is_bound_to(order, set) { return }
 
   swaps = @swaps_for(order)
   expect @recorded(set.id).swaps.all(member => brings_kit(swaps, member.part, coming))
@@ -462,7 +462,7 @@ fn Diary.audit_change_over(
   changed: [Sides],
   stock: Map<Text, Int>,
 ) {
-  if set.is_started or @will_want_new(order, set, stock) or @has_declined_need(order, set) {
+  if set.was_sent_new or @will_want_new(order, set, stock) or @has_declined_need(order, set) {
     return
   }
 
@@ -572,7 +572,7 @@ fn Diary.audit_holds(self, order: OrderView, line: LineView, sets: [Sides]) {
     )
 
     waits_for_partner =
-      sets.any(set => not set.is_started and set.has_new(planned) and @has_dear_unit(order, set))
+      sets.any(set => not set.was_sent_new and set.has_new(planned) and @has_dear_unit(order, set))
     hold = batch.hold else {
       expect not waits_for_partner and (planned.is_empty() or batch.unit_price <= limit)
       continue
@@ -589,7 +589,7 @@ fn Diary.audit_holds(self, order: OrderView, line: LineView, sets: [Sides]) {
       :partner_approval => expect waits_for_partner and batch.unit_price <= limit
       :would_mix => expect sets.any(set => {
         (set.has_new(planned) and set.is_kept_old)
-          or (set.has_old(planned) and (set.is_started or set.has_new(still_to_come(order))))
+          or (set.has_old(planned) and (set.was_sent_new or set.has_new(still_to_come(order))))
       })
       :withdrawn => expect not batch.shipped.is_empty()
     }

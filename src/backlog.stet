@@ -21,7 +21,7 @@ fn OpenOrder.address(self) -> Address { Address { order_id: @id, serial: @serial
 // Plans every open line in these parts' families afresh. Call it at the end of
 // any change to a part, a replacement or a line, since packers go by the stored plans.
 pub fn replan(edit tx: Tx, parts: [Text], time_limit: Duration = turns.planning_limit) {
-  started = Clock.monotonic()
+  start_time = Clock.monotonic()
   related = family.load(edit tx, parts)
   orders = tx.all<OpenOrder>("""
     select spare_order.id, spare_order.serial, count(*) as line_count
@@ -39,10 +39,11 @@ pub fn replan(edit tx: Tx, parts: [Text], time_limit: Duration = turns.planning_
     Set.of(orders.map(order => order.serial)).keys(),
     related,
   )
-  begun = orders.filter(open => not progress.begun_sets(depot.catalog, open.address()).is_empty())
+  with_old_sent =
+    orders.filter(open => not progress.sets_sent_old(depot.catalog, open.address()).is_empty())
 
   var queue = Queue(depot, progress)
-  for page in in_pages(begun) {
+  for page in in_pages(with_old_sent) {
     for at, rows in load_lines(edit tx, page, related.parts).chunks_by(row => row.order_id) {
       queue.look_ahead(page[at].address(), rows.map(LineRow.line))
     }
@@ -50,7 +51,7 @@ pub fn replan(edit tx: Tx, parts: [Text], time_limit: Duration = turns.planning_
 
   queue.settle(round => {
     for page in in_pages(orders) {
-      if Clock.monotonic() - started > time_limit {
+      if Clock.monotonic() - start_time > time_limit {
         fail error.new(
           503,
           "planning took over {time_limit}, and other changes have to have their turn",

@@ -41,12 +41,12 @@ fn Bench.replan(edit self) {
   var progress = Progress()
   for order in @orders {
     for part in sent_parts(order) { progress.note_sent(order.to, part) }
-    progress.note_started(order.to.serial, @sets_started_by(order))
+    progress.note_sent_new(order.to.serial, @sets_sent_new_by(order))
   }
 
   var queue = Queue(@depot, progress)
   for order in @orders {
-    if progress.begun_sets(@depot.catalog, order.to).is_empty() { continue }
+    if progress.sets_sent_old(@depot.catalog, order.to).is_empty() { continue }
     queue.look_ahead(order.to, open_lines(order))
   }
 
@@ -57,10 +57,10 @@ fn Bench.replan(edit self) {
   })
 }
 
-fn Bench.sets_started_by(self, order: Stored) -> List<Int> {
+fn Bench.sets_sent_new_by(self, order: Stored) -> List<Int> {
   if @depot.withdrawn.is_empty() or order.sendings.is_empty() { return [] }
   past = Past(@depot.catalog, @depot.withdrawn, @periods)
-  order.sendings.flat_map(sent => past.sets_started(order.to.serial, sent.piece.part, sent.at))
+  order.sendings.flat_map(sent => past.sets_sent_new(order.to.serial, sent.piece.part, sent.at))
 }
 
 fn Bench.catalog_without(self, id: Int?) -> Catalog {
@@ -119,7 +119,7 @@ fn Bench.dispatch(self, order: Stored) -> Dispatch {
     serial: order.to.serial,
     lines: order.lines,
     sent_on_order: sent_parts(order),
-    started_sets: Set.of((others + [order]).flat_map(each => @sets_started_by(each))),
+    sets_sent_new: Set.of((others + [order]).flat_map(each => @sets_sent_new_by(each))),
     other_orders: others.map(other => {
       lines = open_lines(other)
       OtherOrder {

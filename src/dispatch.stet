@@ -8,14 +8,14 @@ import ./part_sets { Lineage, PartSet }
 // Another order for the same machine: the parts that it has shipped, and those that are to come.
 pub data OtherOrder { sent: Set<Text>, owed: Set<Text> }
 
-// `lines` are those of one order that are about to ship. `started_sets` is as in planner.Order.
+// `lines` are those of one order that are about to ship. `sets_sent_new` is as in planner.Order.
 pub data Dispatch {
   catalog: Catalog,
   serial: Int,
   lines: List<Line>,
   sent_on_order: Set<Text>,
   other_orders: List<OtherOrder>,
-  started_sets: Set<Int>,
+  sets_sent_new: Set<Int>,
 }
 
 // Whether all that the lines have ready may ship.
@@ -67,12 +67,12 @@ fn Dispatch.mixes(self, ready: Set<Text>, set: PartSet) -> Bool {
     if @lineage().describes(set, replacement) and @would_mix(replacement) { result }
   }
 
-  has_started = @sent_on_order.has_any(set.new_parts)
+  was_sent_new = @sent_on_order.has_any(set.new_parts)
     or @other_orders.any(other => other.sent.has_any(set.new_parts))
-    or @started_sets.has(set.replacement)
-  if ready.has_any(set.old_parts) and (has_started or ready.has_any(set.new_parts)) { return true }
+    or @sets_sent_new.has(set.replacement)
+  if ready.has_any(set.old_parts) and (was_sent_new or ready.has_any(set.new_parts)) { return true }
 
-  is_awaited = not has_started
+  is_awaited = not was_sent_new
     and @other_orders.any(
       other => other.sent.has_any(set.old_parts) and other.owed.has_any(set.old_parts)
     )
@@ -116,15 +116,15 @@ spec fn Dispatch.has_new_ready(self, set: Replacement) -> Bool {
 spec fn Dispatch.would_mix(self, set: Replacement) -> Bool {
   opaque
   lineage = @lineage()
-  has_started = lineage.has_new(set, @sent_on_order)
+  was_sent_new = lineage.has_new(set, @sent_on_order)
     or any other in @other_orders { lineage.has_new(set, other.sent) }
-    or @started_sets.has(set.id)
+    or @sets_sent_new.has(set.id)
   is_partway = any other in @other_orders {
     lineage.has_old(set, other.sent) and lineage.has_old(set, other.owed)
   }
 
   (@has_old_ready(set) and @has_new_ready(set))
-    or (@has_old_ready(set) and has_started)
+    or (@has_old_ready(set) and was_sent_new)
     or (@has_new_ready(set) and lineage.has_old(set, @sent_on_order))
-    or (@has_new_ready(set) and is_partway and not has_started)
+    or (@has_new_ready(set) and is_partway and not was_sent_new)
 }

@@ -13,7 +13,7 @@ fn dispatch_of(piece: Piece, serial: Int = 100) -> Dispatch {
     lines: [line],
     sent_on_order: Set(),
     other_orders: [],
-    started_sets: Set(),
+    sets_sent_new: Set(),
   }
 }
 

@@ -38,13 +38,13 @@ pub fn load(edit tx: Tx, to: Address, take lines: List<Line>) -> Dispatch {
     _ = others[row.order_id].owed.add(row.part)
   }
 
-  started = shipping_history.load_started(edit tx, [to.serial], related)
+  sent_new = shipping_history.load_sets_sent_new(edit tx, [to.serial], related)
   Dispatch {
     catalog: related.catalog,
     serial: to.serial,
     lines,
     sent_on_order,
     other_orders: others.values(),
-    started_sets: Set.of(started.get(to.serial) else []),
+    sets_sent_new: Set.of(sent_new.get(to.serial) else []),
   }
 }

@@ -9,8 +9,8 @@ import ./supply { Depot, Scope, Taken, promised }
 import ./weights { all_supply_owed, supplies_owed }
 
 // The `paused` parts may be planned, but can't be ready yet. The machine has been sent no new part
-// of the `unstarted_sets`, so those can still stay old.
-pub data Rules { scope: Scope, paused: Set<Text>, unstarted_sets: List<PartSet> }
+// of the `sets_not_sent_new`, so those can still stay old.
+pub data Rules { scope: Scope, paused: Set<Text>, sets_not_sent_new: List<PartSet> }
 
 // Turns a draft, in which every unit has its stock, into a plan.
 pub fn Rules.apply(self, draft: [Line]) -> List<Line> {
@@ -104,7 +104,7 @@ fn Rules.share_stock(self, draft: [Line]) -> List<Line> {
 
   var lines = copy draft, pending = List<PartSet>()
   @replan(edit lines, pending)
-  @hold_sets(@unstarted_sets, edit lines, edit pending)
+  @hold_sets(@sets_not_sent_new, edit lines, edit pending)
 
   // A set may have needed approval only for want of stock that another has since given up. So each
   // is tried again, for as long as that leaves fewer pending.
@@ -114,7 +114,7 @@ fn Rules.share_stock(self, draft: [Line]) -> List<Line> {
       pending.retain(other => other.replacement != set.replacement)
       @replan(edit lines, pending)
       @hold_sets(tried[at..at + 1], edit lines, edit pending)
-      @hold_sets(@unstarted_sets, edit lines, edit pending)
+      @hold_sets(@sets_not_sent_new, edit lines, edit pending)
     }
 
     if pending.size >= tried.size { break }
@@ -223,7 +223,7 @@ fn Rules.replan_line(self, edit line: Line, pending_parts: Set<Text>, edit taken
 
   line.batches = batches
   if line.order_with.is_empty() { return }
-  if not @unstarted_sets.any(set => line.waits_for_any(set.sources)) { line.order_with = [] }
+  if not @sets_not_sent_new.any(set => line.waits_for_any(set.sources)) { line.order_with = [] }
 }
 
 fn is_held_with(batch: Batch, parts: Set<Text>) -> Bool {

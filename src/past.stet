@@ -20,11 +20,11 @@ pub fn Past.new(
   Past { catalog, periods, ever: Catalog(catalog.replacements.values() + withdrawn.values()) }
 }
 
-// Returns the ids of the catalog's sets that a machine was started on when it was sent this part,
-// by a replacement that has since been withdrawn. The part then took the place of one of their new
+// Returns the ids of the catalog's sets in which this part was new when the machine was sent it, by
+// a replacement that has since been withdrawn. The part then took the place of one of their new
 // parts, or was new for one of their members in an earlier set. It doesn't matter how it was
 // ordered.
-pub fn Past.sets_started(self, serial: Int, part: Str, shipped_at: Moment) -> List<Int> {
+pub fn Past.sets_sent_new(self, serial: Int, part: Str, shipped_at: Moment) -> List<Int> {
   var ids = List<Int>(), found = Set<Text>(), to_visit: List<Text> = [part]
   while to_visit.pop() is some(successor) {
     for origin in @ever.origins(successor) {

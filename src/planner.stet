@@ -12,20 +12,21 @@ import ./withdrawals { Records }
 
 // An order's open lines, and the parts that have shipped: on this order, and on any of the
 // machine's. `partway_sets` has the ids of the sets that one of those orders is partway through.
-// `started_sets` has those that a part was new in by a replacement that has since been withdrawn.
+// `sets_sent_new` has those of which the machine was sent a new part, by a replacement that has
+// since been withdrawn.
 pub data Order {
   serial: Int,
   lines: List<Line>,
   sent_on_order: Set<Text> = Set(),
   sent_to_machine: Set<Text> = Set(),
   partway_sets: Set<Int> = Set(),
-  started_sets: Set<Int> = Set(),
+  sets_sent_new: Set<Int> = Set(),
 }
 
 fn Order.has_sent_old(self, set: PartSet) -> Bool { @sent_on_order.has_any(set.old_parts) }
 
 fn Order.machine_has_new(self, set: PartSet) -> Bool {
-  @sent_to_machine.has_any(set.new_parts) or @started_sets.has(set.replacement)
+  @sent_to_machine.has_any(set.new_parts) or @sets_sent_new.has(set.replacement)
 }
 
 fn Order.lineage(self, depot: Depot) -> Lineage {
@@ -107,14 +108,14 @@ fn plan(depot: Depot, order: Order, sets: [PartSet]) -> List<Line> {
   // ready after the order shipped an old one.
   claim every set in sets {
     (none_can_ship(result, set.old_parts) or none_can_ship(result, set.new_parts))
-      and (none_can_ship(result, set.old_parts) or not has_started(order, set))
+      and (none_can_ship(result, set.old_parts) or not was_sent_new(order, set))
       and (none_can_ship(result, set.new_parts) or not order.sent_on_order.has_any(set.old_parts))
   }
 
-  // No machine is started on a new set while one of its orders is partway through the old one.
+  // No machine gets its first new part of a set while an order is partway through the old ones.
   claim every set in sets {
     if order.partway_sets.has(set.replacement) {
-      none_can_ship(result, set.new_parts) or has_started(order, set)
+      none_can_ship(result, set.new_parts) or was_sent_new(order, set)
     }
   }
 
@@ -140,7 +141,7 @@ fn with_holds(depot: Depot, order: Order, sets: [PartSet], chosen: Draft) -> Lis
   rules = holds.Rules {
     scope: Scope { depot, serial: order.serial, barred: chosen.barred },
     paused: paused_parts(order, sets),
-    unstarted_sets: sets.filter(set => not order.machine_has_new(set)),
+    sets_not_sent_new: sets.filter(set => not order.machine_has_new(set)),
   }
 
   rules.apply(chosen.lines)
@@ -200,7 +201,7 @@ fn barred_parts(order: Order, sets: [PartSet], changed: Set<Int>) -> Set<Text> {
 fn paused_parts(order: Order, sets: [PartSet]) -> Set<Text> {
   claim every set in sets {
     if order.partway_sets.has(set.replacement) {
-      result.has_all(set.new_parts) or has_started(order, set)
+      result.has_all(set.new_parts) or was_sent_new(order, set)
     }
   }
 
@@ -345,14 +346,14 @@ spec fn are_supplied(lines: [Line], depot: Depot, order: Order) -> Bool {
     and every line in lines { all_supply_owed(line.batches, depot, order.serial) }
 }
 
-spec fn has_started(order: Order, set: PartSet) -> Bool {
-  order.sent_to_machine.has_any(set.new_parts) or order.started_sets.has(set.replacement)
+spec fn was_sent_new(order: Order, set: PartSet) -> Bool {
+  order.sent_to_machine.has_any(set.new_parts) or order.sets_sent_new.has(set.replacement)
 }
 
 spec fn bars_a_mix(barred: Set<Text>, order: Order, sets: [PartSet]) -> Bool {
   every set in sets {
     (barred.has_all(set.old_parts) or barred.has_all(set.new_parts))
-      and (barred.has_all(set.old_parts) or not has_started(order, set))
+      and (barred.has_all(set.old_parts) or not was_sent_new(order, set))
       and (barred.has_all(set.new_parts) or not order.sent_on_order.has_any(set.old_parts))
   }
 }

@@ -183,9 +183,9 @@ test "a kit that needs two sets changes both over, or neither" {
   expect planned(edit depot, order_of([("K", 1), ("A", 1), ("B", 1), ("C", 1), ("D", 1)]))
     == ["1x(X, A2, C2)", "1x(A2, BOLT)", "1x(B2)", "1x(C2)", "1x(Y)"]
 
-  var begun = order_of([("K", 1), ("A", 1), ("B", 1)])
-  _ = begun.sent_on_order.add("C")
-  expect planned(edit depot, begun) == ["1x(K?)", "1x(A)", "1x(B)"]
+  var partway = order_of([("K", 1), ("A", 1), ("B", 1)])
+  _ = partway.sent_on_order.add("C")
+  expect planned(edit depot, partway) == ["1x(K?)", "1x(A)", "1x(B)"]
 }
 
 test "once an order has shipped an old part, it gets no new one" {

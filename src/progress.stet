@@ -11,7 +11,8 @@ pub data Address { order_id: Int, serial: Int }
 pub type Progress {
   by_order: Map<Int, Set<Text>> = Map(),
   by_machine: Map<Int, Set<Text>> = Map(),
-  started_sets: Map<Int, Set<Int>> = Map(),
+  // For each machine, the ids of the sets that `note_sent_new` was given.
+  sets_sent_new: Map<Int, Set<Int>> = Map(),
   // For each machine, the ids of the sets that one of its orders is partway through.
   pub readonly partway_sets: Map<Int, Set<Int>> = Map(),
 }
@@ -24,14 +25,14 @@ pub fn Progress.note_sent(edit self, to: Address, part: Str) {
 }
 
 // For the sets that the catalog alone no longer shows the machine to have a new part of.
-pub fn Progress.note_started(edit self, serial: Int, sets: [Int]) {
-  @started_sets.get_or_insert(serial, Set()).extend(sets)
+pub fn Progress.note_sent_new(edit self, serial: Int, sets: [Int]) {
+  @sets_sent_new.get_or_insert(serial, Set()).extend(sets)
 }
 
 // Returns the sets of which this order has shipped an old part.
-pub fn Progress.begun_sets(self, catalog: Catalog, to: Address) -> List<PartSet> {
+pub fn Progress.sets_sent_old(self, catalog: Catalog, to: Address) -> List<PartSet> {
   claim every id, replacement in catalog.replacements {
-    if @has_begun(catalog, to, id) {
+    if @has_sent_old(catalog, to, id) {
       any set in result {
         Lineage { catalog, serial: to.serial }.describes(set, replacement)
       }
@@ -42,10 +43,10 @@ pub fn Progress.begun_sets(self, catalog: Catalog, to: Address) -> List<PartSet>
   part_sets.around(catalog, to.serial, parts).filter(set => parts.has_any(set.old_parts))
 }
 
-// An order is partway through a set that it has begun, for as long as it owes an old part of it.
+// An order that has sent an old part of a set is partway through it, for as long as it owes one.
 pub fn Progress.note_owed(edit self, catalog: Catalog, to: Address, owed: [Text]) {
   claim every id, replacement in catalog.replacements {
-    if (old self).has_begun(catalog, to, id) and any part in owed {
+    if (old self).has_sent_old(catalog, to, id) and any part in owed {
       Lineage { catalog, serial: to.serial }.is_old(replacement, part)
     } {
       @is_partway(to.serial, id)
@@ -58,15 +59,15 @@ pub fn Progress.note_owed(edit self, catalog: Catalog, to: Address, owed: [Text]
     }
   }
 
-  begun = @begun_sets(catalog, to)
-  for at, set in begun {
+  sets = @sets_sent_old(catalog, to)
+  for at, set in sets {
     invariant every serial: Int {
       every id: Int {
         if (old self).is_partway(serial, id) { @is_partway(serial, id) }
       }
     }
 
-    invariant every done in begun[..at] {
+    invariant every done in sets[..at] {
       if any part in owed { done.old_parts.has(part) } { @is_partway(to.serial, done.replacement) }
     }
 
@@ -97,7 +98,7 @@ pub fn Progress.plan(
     sent_on_order: @by_order.get(to.order_id) else Set(),
     sent_to_machine: @by_machine.get(to.serial) else Set(),
     partway_sets: @partway_sets.get(to.serial) else Set(),
-    started_sets: @started_sets.get(to.serial) else Set(),
+    sets_sent_new: @sets_sent_new.get(to.serial) else Set(),
   }
 
   planner.allocate(edit depot, edit order)
@@ -110,7 +111,7 @@ pub fn Progress.plan(
 
 // ## Terms for the claims
 
-pub spec fn Progress.has_begun(self, catalog: Catalog, to: Address, id: Int) -> Bool {
+pub spec fn Progress.has_sent_old(self, catalog: Catalog, to: Address, id: Int) -> Bool {
   lineage = Lineage { catalog, serial: to.serial }
   catalog.is_unambiguous(to.serial)
     and lineage.is_set(id)

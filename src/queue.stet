@@ -20,8 +20,8 @@ pub fn Queue.new(take depot: Depot, take progress: Progress) -> Queue {
   Queue { rehearsal: Round(depot, progress, depot.listings, Map()), depot, progress }
 }
 
-// An order that has begun an old set affects earlier orders too. So each of those is looked at
-// before any is planned, oldest first.
+// An order that has sent an old part of a set affects earlier orders too. So each of those is
+// looked at before any is planned, oldest first.
 pub fn Queue.look_ahead(edit self, to: Address, take lines: List<Line>) {
   Records { catalog: @depot.catalog, withdrawn: @depot.withdrawn }.carry_over(to.serial, edit lines)
   @progress.note_owed(@depot.catalog, to, planner.needed_parts(@depot, to.serial, lines))
@@ -94,10 +94,11 @@ pub fn Round.plan(edit self, to: Address, take lines: List<Line>) -> List<Line> 
 }
 
 fn Round.plan_in_turn(edit self, to: Address, take lines: List<Line>) -> List<Line> {
-  // An order waits for an old part of a set that it has begun only if first calls have all of it.
+  // Once an order has sent an old part of a set, it waits for another only if first calls have all
+  // of that.
   claim every id, set in (old @usual).catalog.replacements {
     every part: Text {
-      if (old @progress).has_begun((old @usual).catalog, to, id)
+      if (old @progress).has_sent_old((old @usual).catalog, to, id)
           and Lineage { catalog: (old @usual).catalog, serial: to.serial }.is_old(set, part)
           and is_awaited(result, part) {
         free(@uncalled, part) == 0
@@ -118,11 +119,12 @@ fn Round.plan_in_turn(edit self, to: Address, take lines: List<Line>) -> List<Li
   planned
 }
 
-// Returns the old parts of the sets that the order has begun. If its plan has one, it's partway.
+// Returns the old parts of each set of which the order has sent one. If its plan has another, it's
+// partway.
 fn Round.called_parts(self, to: Address) -> Set<Text> {
   claim every id, set in @usual.catalog.replacements {
     every part: Text {
-      if @progress.has_begun(@usual.catalog, to, id)
+      if @progress.has_sent_old(@usual.catalog, to, id)
           and Lineage { catalog: @usual.catalog, serial: to.serial }.is_old(set, part) {
         result.has(part)
       }
@@ -130,7 +132,7 @@ fn Round.called_parts(self, to: Address) -> Set<Text> {
   }
 
   var parts = Set<Text>()
-  for set in @progress.begun_sets(@usual.catalog, to) { parts.add_all(set.old_parts) }
+  for set in @progress.sets_sent_old(@usual.catalog, to) { parts.add_all(set.old_parts) }
   parts
 }
 

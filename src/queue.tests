@@ -20,7 +20,7 @@ fn bench_with(replacements: [Str], listed: [(Str, Int, Int)]) -> Bench {
 fn plan(bench: Bench, id: Int) -> List<Text> { bench.view(id).lines.map(samples.describe_view) }
 
 // Places an order for one of each part on a machine of its own, and ships its first line.
-fn begin(edit bench: Bench, parts: [Str], serial: Int = 200) -> Int {
+fn order_and_ship_first(edit bench: Bench, parts: [Str], serial: Int = 200) -> Int {
   id = bench.place(parts.map(part => (part, 1)), serial)
   _ = bench.ship(id, [Pick { line: 1, part: parts[0], quantity: 1 }])
   id
@@ -32,7 +32,7 @@ test "a held unit has no first call, and takes its part back once it's approved"
   var bench = bench_with([pair, "K > B"], [("A", 10, 1), ("B", 20, 1)])
   first = bench.place([("B", 1)], serial: 100)
   expect bench.change_stock("K", 1)
-  second = begin(edit bench, ["A", "K"])
+  second = order_and_ship_first(edit bench, ["A", "K"])
   expect bench.change_stock("K", -1)
   expect plan(bench, second) == ["1x(A!)", "1x(B?)[approval]"] and plan(bench, first) == ["1x(B)"]
 
@@ -44,7 +44,7 @@ test "a unit that's held because an earlier order has its cheaper piece has no f
   listed = [("A", 10, 1), ("B", 10, 1), ("K", 20, 1), ("BOLT", 10, 1), ("BOLT2", 11, 9)]
   var bench = bench_with([pair, "K > B, ~BOLT", "BOLT > BOLT2"], listed)
   first = bench.place([("B", 1), ("BOLT", 1)], serial: 100)
-  second = begin(edit bench, ["A", "K"])
+  second = order_and_ship_first(edit bench, ["A", "K"])
   expect bench.change_stock("K", -1)
   expect plan(bench, second)[1] == "1x(B?, BOLT2?)[approval]"
   expect plan(bench, first) == ["1x(B)", "1x(BOLT)"]
@@ -57,7 +57,7 @@ test "first call covers a kit's common piece, if an earlier order has the part t
   var bench =
     bench_with([pair, "K > K2, ~B"], [("A", 10, 1), ("B", 10, 1), ("K", 20, 2), ("K2", 10, 9)])
   first = bench.place([("K", 1), ("B", 1)], serial: 100)
-  second = begin(edit bench, ["A", "K"])
+  second = order_and_ship_first(edit bench, ["A", "K"])
   expect plan(bench, second)[1] == "1x(K)" and plan(bench, first) == ["1x(K)", "1x(B)"]
 
   expect bench.change_stock("K", -1)
@@ -67,8 +67,8 @@ test "first call covers a kit's common piece, if an earlier order has the part t
 test "an order that's partway through one set has no first call in another" {
   var bench =
     bench_with([pair, "C > C2; D > D2"], [("A", 10, 1), ("B", 10, 1), ("C", 10, 1), ("D", 10, 1)])
-  first = begin(edit bench, ["A", "B"], serial: 100)
-  second = begin(edit bench, ["C", "D", "B"])
+  first = order_and_ship_first(edit bench, ["A", "B"], serial: 100)
+  second = order_and_ship_first(edit bench, ["C", "D", "B"])
   expect bench.add_lines(first, [("D", 1)])
   expect plan(bench, first) == ["1x(A!)", "1x(B)", "1x(D?)"]
   expect plan(bench, second) == ["1x(C!)", "1x(D)", "1x(B?)"]
@@ -90,7 +90,7 @@ test "if first call goes in a circle, the old part goes only to a unit that woul
   var bench = bench_with(["A > A2; B > B2, ~BOLT", "K > B, ~BOLT", "BOLT > BOLT2"], listed)
   first = bench.place([("A", 1), ("B", 1)], serial: 100)
   waiting = bench.place([(if with_waiting_order { "B" } else { "X" }, 2)], serial: 300)
-  last = begin(edit bench, ["A", "K"])
+  last = order_and_ship_first(edit bench, ["A", "K"])
   expect bench.change_stock("K", -1)
   expect plan(bench, last)[1] == "1x(B?, BOLT2?)[approval]"
   expect plan(bench, first) == ["1x(A2)", "1x(B2, BOLT)"]

@@ -10,8 +10,8 @@ import ./progress { Address, Progress }
 
 pub fn load_progress(edit tx: Tx, serials: [Int], related: Family) -> Progress {
   var progress = Progress()
-  for serial, sets in load_started(edit tx, serials, related) {
-    progress.note_started(serial, sets)
+  for serial, sets in load_sets_sent_new(edit tx, serials, related) {
+    progress.note_sent_new(serial, sets)
   }
 
   for row in load_sent(edit tx, serials, related.parts) {
@@ -98,16 +98,17 @@ fn load_sendings(
     """)
 }
 
-// Returns the sets that each of these machines was started on, by way of a withdrawn replacement.
-pub fn load_started(edit tx: Tx, serials: [Int], related: Family) -> Map<Int, List<Int>> {
-  var started = Map<Int, List<Int>>()
-  if related.withdrawn.is_empty() { return started }
+// Returns the sets of which each machine was sent a new part, by a replacement that has since been
+// withdrawn.
+pub fn load_sets_sent_new(edit tx: Tx, serials: [Int], related: Family) -> Map<Int, List<Int>> {
+  var by_machine = Map<Int, List<Int>>()
+  if related.withdrawn.is_empty() { return by_machine }
 
   past = Past(related.catalog, related.withdrawn, related.periods)
   for row in load_sendings(edit tx, serials, related.parts, past.changes()) {
-    sets = past.sets_started(row.serial, row.part, row.shipped_at)
-    started.get_or_insert(row.serial, []).append(sets)
+    sets = past.sets_sent_new(row.serial, row.part, row.shipped_at)
+    by_machine.get_or_insert(row.serial, []).append(sets)
   }
 
-  started
+  by_machine
 }
