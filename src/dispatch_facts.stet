@@ -5,6 +5,7 @@ import ./access
 import ./dispatch { Dispatch, OtherOrder }
 import ./family
 import ./line { Line }
+import ./needs
 import ./progress { Address }
 import ./shipping_history
 
@@ -25,12 +26,13 @@ pub fn load(edit tx: Tx, to: Address, take lines: List<Line>) -> Dispatch {
     }
   }
 
-  // Postgres picks the parts out of the plans, which may be too many to load. An owed piece that's
-  // further from the ordered part may no longer be needed, so it counts only if it's planned.
+  // Postgres picks the parts out of the plans, which may be too many to load. An owed piece with
+  // more than the sure steps may no longer be needed, so it counts only if it's planned.
   for row in tx.all<OwedRow>("""
     select distinct order_line.order_id, piece.part
     from {access.all_open_lines(related.parts)}, jsonb_array_elements_text(
-      jsonb_path_query_array(order_line.supply, '$.batches[*].owed[*] ? (@.via.size() <= 1).part')
+      jsonb_path_query_array(order_line.supply, '$.batches[*].owed[*] ? (@.via.size() <= $sure_steps).part',
+          jsonb_build_object('sure_steps', {needs.sure_steps}::bigint))
         || jsonb_path_query_array(order_line.supply, '$.batches[*].ready[*].part')
         || jsonb_path_query_array(order_line.supply, '$.batches[*].waiting[*].part')) as piece (part)
     where order_line.order_id = any({others.keys()})

@@ -5,9 +5,17 @@ import ./catalog { Successor }
 import ./line { Batch, Count, Piece, Step, come_from, amount, count_of, joined }
 import ./supply { Depot }
 import ./weights {
-  Weights, are_ways_balanced, folds_evenly, is_step_balanced, kit_weight, weight, weight_of,
+  Weights, are_ways_balanced, folds_evenly, is_never_folded, is_step_balanced, kit_weight, weight,
+  weight_of,
 }
 import ./withdrawals { Records }
+
+// Whatever a unit keeps came by the same first step as all that it's owed. So an owed piece with no
+// more steps than this is never folded back, and is needed whatever the plan.
+pub const sure_steps = 1
+
+// The claims have a term of their own for that, so that one slip can't change both.
+claim every piece: Piece { (piece.via.size <= sure_steps) == is_never_folded(piece) }
 
 // The `loose` steps lead to an owed piece, but the unit isn't committed to them. In `pieces`, all
 // that came by such a step is folded back into the part that it replaced.
@@ -35,8 +43,7 @@ pub fn Needs.new(unit: Batch, depot: Depot, serial: Int) -> Needs {
 }
 
 fn loose_steps(unit: Batch, records: Records) -> Set<Step> {
-  // Whatever the unit keeps came by its first step.
-  if unit.owed.all(piece => piece.via.size <= 1) { return Set() }
+  if unit.owed.all(piece => piece.via.size <= sure_steps) { return Set() }
 
   kept = Set.of(unit.shipped.flat_map(piece => piece.via.map(step => step.replacement)))
   var loose =

@@ -54,8 +54,11 @@ pub spec fn are_ways_balanced(pieces: [Piece], depot: Depot, weights: Weights) -
 // on that way have to balance too.
 pub spec fn folds_evenly(owed: [Piece], depot: Depot, weights: Weights) -> Bool {
   opaque
-  are_ways_balanced(owed, depot, weights) or every piece in owed { piece.via.size <= 1 }
+  are_ways_balanced(owed, depot, weights) or every piece in owed { is_never_folded(piece) }
 }
+
+// It's proved to agree with needs.sure_steps, which planning and the last check go by.
+pub spec fn is_never_folded(piece: Piece) -> Bool { piece.via.size <= 1 }
 
 pub spec fn all_fold_evenly(line: Line, depot: Depot, weights: Weights) -> Bool {
   every batch in line.batches { folds_evenly(batch.owed, depot, weights) }
