@@ -1,8 +1,9 @@
 // Checks the rules against what callers are shown. It's written from SPEC.md, is slow and plain,
 // and calls none of the code that it checks.
 import ./catalog { ListPrice, Money, Replacement, Swap }
-import ./line { Ordered, Piece, Step }
+import ./line { Ordered }
 import ./order_view { BatchView, LineView, OrderView }
+import ./piece { Piece, Step }
 
 // What a test has done, by its own account. Lines are known by their order's id and their number.
 pub data Diary {

@@ -4,10 +4,11 @@ import format
 import ./catalog { Catalog, ListPrice, Money, Replacement, SerialRange }
 import ./dispatch { Dispatch, OtherOrder }
 import ./history
-import ./line { Count, Line, Ordered, Piece, Quantity, Verdict }
+import ./line { Line, Ordered, Quantity, Verdict }
 import ./movements { MovedLine }
 import ./order_view { Heading, OrderView, Pick }
 import ./past { Past, Period }
+import ./piece { Count, Piece }
 import ./planner
 import ./progress { Address, Progress }
 import ./queue { Queue }

@@ -2,8 +2,9 @@
 // a plan that wasn't renewed can't send the wrong parts.
 import ./catalog { Catalog, Money, Replacement }
 import ./holds { is_within }
-import ./line { Batch, Line, all_fit }
+import ./line { Batch, Line }
 import ./part_sets { Lineage, PartSet }
+import ./piece { all_fit }
 
 // Another order for the same machine: the parts that it has shipped, and those that are to come.
 pub data OtherOrder { sent: Set<Text>, owed: Set<Text> }

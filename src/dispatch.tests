@@ -1,4 +1,5 @@
-import ./line { Ordered, Piece, Step }
+import ./line { Ordered }
+import ./piece { Piece, Step }
 import ./samples { replacement }
 
 // One unit was ordered at 100, and has this piece ready.

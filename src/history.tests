@@ -2,8 +2,9 @@
 import random { Rng }
 import ./audit { Diary, Shipped }
 import ./catalog { ListPrice, Replacement, SerialRange }
-import ./line { Count, Ordered, Quantity }
+import ./line { Ordered, Quantity }
 import ./order_view { LineView, OrderView, Pick }
+import ./piece { Count }
 import ./samples
 import ./service { Service }
 

@@ -1,10 +1,8 @@
 // Holds back the units that mustn't ship, and gives their stock to the rest of the order.
 import ./catalog { Catalog, Money }
-import ./line {
-  Batch, Fact, Hold, Line, Piece, all_fit, cost_in_cents, has_same_terms, joined, none_of, per_unit,
-  ready_on, tally, total_ready,
-}
+import ./line { Batch, Fact, Hold, Line, has_same_terms, per_unit, ready_on, tally, total_ready }
 import ./part_sets { PartSet }
+import ./piece { Piece, all_fit, cost_in_cents, joined, none_of }
 import ./supply { Depot, Scope, Taken, promised }
 import ./weights { all_supply_owed, supplies_owed }
 

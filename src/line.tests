@@ -1,4 +1,5 @@
 import random
+import ./piece { Step }
 import ./samples { describe }
 
 fn piece(part: Str, quantity: Count) -> Piece { Piece { part, quantity, price: 10, via: [] } }

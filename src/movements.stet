@@ -6,9 +6,10 @@ import sql { Row }
 import server/db { Tx }
 import ./access { Warehouse }
 import ./catalog { ListPrice }
-import ./line { Count, Ordered, PartCounts, Piece, Quantity, Step }
+import ./line { Ordered, PartCounts, Quantity }
 import ./line_rows { LineRow }
 import ./order_view { Pick }
+import ./piece { Count, Piece, Step }
 
 // ## Picks
 

@@ -2,7 +2,8 @@
 // shipped, but is committed only to the replacements by which it keeps a piece, and to their
 // stand-ins.
 import ./catalog { Successor }
-import ./line { Batch, Count, Piece, Step, come_from, amount, count_of, joined }
+import ./line { Batch }
+import ./piece { Count, Piece, Step, amount, come_from, count_of, joined }
 import ./supply { Depot }
 import ./weights {
   Weights, are_ways_balanced, folds_evenly, is_never_folded, is_step_balanced, kit_weight, weight,

@@ -6,8 +6,9 @@ import server/db { Tx }
 import server/row_ids
 import ./access { Viewer }
 import ./catalog { Money }
-import ./line { Batch, Count, Hold, Line, Ordered, Piece, Status, still_owed, tally, total }
+import ./line { Batch, Hold, Line, Ordered, Status, still_owed, tally, total }
 import ./line_rows { LineRow }
+import ./piece { Count, Piece }
 
 // `reference` is the customer's own, such as a purchase order's number.
 pub data Heading is Json, Row {

@@ -11,9 +11,10 @@ import server/verbs { Verbs }
 import ./access { Buyer, Viewer }
 import ./backlog
 import ./catalog { ListPrice, PartNumber, Serial }
-import ./line { Count, Line, Ordered, Quantity, TooManyUnits }
+import ./line { Line, Ordered, Quantity, TooManyUnits }
 import ./line_rows { LineRow }
 import ./order_view { Heading, OrderView }
+import ./piece { Count }
 import ./turns
 
 pub fn add_routes(edit router: http.Router<Text>) {

@@ -1,9 +1,10 @@
 // Plans an order: decides which sets of parts change over, and holds back what mustn't ship.
 import ./change_over { Outlook }
 import ./holds { fits_machine, is_held_or_within, is_within, none_can_ship, waits_only_for_stock }
-import ./line { Batch, Line, Piece }
+import ./line { Batch, Line }
 import ./needs { Needs }
 import ./part_sets { Lineage, PartSet }
+import ./piece { Piece }
 import ./supply { Depot, Scope }
 import ./weights {
   Weights, all_fold_evenly, all_supply_owed, is_balanced, is_whole, planning_keeps_whole,

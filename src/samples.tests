@@ -1,7 +1,8 @@
 // A short way to write replacements and lines in tests.
 import ./catalog { PieceCount, Replacement, Serial, SerialRange, Successor, Swap }
-import ./line { Line, Piece }
+import ./line { Line }
 import ./order_view { BatchView, LineView }
+import ./piece { Piece }
 
 // Reads swaps such as "A > X, 2 Y, ~BOLT; B > Z", where ~ marks a common part.
 pub fn swaps(text: Str) -> List<Swap> {

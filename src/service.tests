@@ -1,9 +1,10 @@
 // What a random history needs of the service, and how the real server does it.
 import json
 import ./catalog { Money, SerialRange }
-import ./line { Count, Verdict }
+import ./line { Verdict }
 import ./movements { MovedLine }
 import ./order_view { OrderView, Pick }
+import ./piece { Count }
 import ./returns { ReturnNote }
 import ./scene { Shop }
 import ./shipments { PackedLine, PackingList }

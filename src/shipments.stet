@@ -12,10 +12,11 @@ import ./access { Viewer, Warehouse }
 import ./backlog
 import ./dispatch { Dispatch }
 import ./dispatch_facts
-import ./line { Count, Line, NotReady, Ordered, Piece }
+import ./line { Line, NotReady, Ordered }
 import ./line_rows { LineRow }
 import ./movements { MovedLine, MovedRow, Picks, PieceRow }
 import ./order_view { Heading, Pick }
+import ./piece { Count, Piece }
 import ./progress { Address }
 import ./turns
 

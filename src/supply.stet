@@ -1,10 +1,10 @@
 // Chooses old stock or successors for each unit of an order's lines.
 import ./catalog { Catalog, ListPrice, Offer, Replacement }
 import ./line {
-  Batch, Count, Fact, Line, Piece, Step, all_fit, amount, come_from, cost_in_cents, has_same_terms,
-  none_of, per_unit, ready_on, tally, total_ready, without_plans,
+  Batch, Fact, Line, has_same_terms, per_unit, ready_on, tally, total_ready, without_plans,
 }
 import ./needs { Needs }
+import ./piece { Count, Piece, Step, all_fit, amount, come_from, cost_in_cents, count_of, none_of }
 import ./weights {
   Weights, all_supply_owed, is_balanced, kit_weight, planned_weight, supplies_owed, weight,
   weight_of,
@@ -138,7 +138,7 @@ pub fn Scope.promise(self, take unit: Batch, most: Count, edit taken: Taken) -> 
       }
     }
 
-    units = min(units, @left(piece.part, taken) / line.count_of(unit.ready, piece.part))
+    units = min(units, @left(piece.part, taken) / count_of(unit.ready, piece.part))
   }
 
   unit.units = Count.of(units) else panic("there's stock for the unit that was planned")
@@ -271,7 +271,7 @@ fn Scope.supply(self, edit unit: Batch, piece: Piece, successors: Successors, ta
 
   found = if successors is :no_successors { none } else { @usable_offer(piece.part) }
   is_passed_over = successors is :newest_only and found is not none and not unit.owes(piece.part)
-  available = Size(@left(piece.part, taken) - line.count_of(unit.ready, piece.part))
+  available = Size(@left(piece.part, taken) - count_of(unit.ready, piece.part))
   in_stock = if is_passed_over or @barred.has(piece.part) {
     0
   } else {

@@ -3,7 +3,8 @@
 // Give each part any weight at all, as long as every kit weighs as much as the part that it
 // replaces. If two lists of pieces always weigh the same, then they answer the same order.
 import ./catalog { Catalog, Successor }
-import ./line { Batch, Line, Piece, Step, has_same_terms, per_unit, tally }
+import ./line { Batch, Line, has_same_terms, per_unit, tally }
+import ./piece { Piece, Step }
 import ./supply { Depot }
 
 pub type Weights = Map<Text, Int>

@@ -1,6 +1,7 @@
 // A withdrawal takes a replacement out of the catalog, but can't take back what has shipped by it.
 import ./catalog { Catalog, Replacement, Successor }
-import ./line { Batch, Fact, Line, Piece, Step, has_same_terms, per_unit }
+import ./line { Batch, Fact, Line, has_same_terms, per_unit }
+import ./piece { Piece, Step }
 import ./weights { Weights, is_whole, weight }
 
 pub data Records { catalog: read Catalog, withdrawn: read Map<Int, Replacement> }
