@@ -1,5 +1,5 @@
 // An order line: what was ordered, and how each of its units is being supplied.
-part taking_back
+part canceling, pricing, shipping, taking_back
 
 import json { Json }
 import sql { Row }
@@ -266,92 +266,6 @@ pub fn Line.status(self) -> Status {
   if @has_ready() { :ready } else { :waiting }
 }
 
-// Gives up every unit that isn't filled. One that has partly shipped stays on record, still owed.
-pub fn Line.cancel(edit self) {
-  // Canceling fills nothing, and forgets nothing that has shipped.
-  claim @ordered == old @ordered and tally(@batches, :filled) <= tally(old @batches, :filled)
-  claim @given_up == old @given_up
-  claim every part: Text {
-    tally(@batches, :shipped(part)) == tally(old @batches, :shipped(part))
-  }
-
-  claim every like: Piece {
-    tally(@batches, :shipped_like(like)) == tally(old @batches, :shipped_like(like))
-  }
-
-  claim every batch in @batches {
-    batch.is_unplanned() and has_facts_of_one(batch, old @batches)
-  }
-
-  @batches = without_plans(@batches).filter(batch => not batch.shipped.is_empty())
-  @order_with = []
-  @is_canceled = true
-}
-
-pub data TooManyUnits {}
-
-// Gives up this many of the unfilled units, the last listed first.
-pub fn Line.give_up(edit self, units: Count) {
-  claim fails == (units > still_owed(old self))
-  claim if fails { self == old self }
-  claim if succeeds {
-    still_owed(self) == still_owed(old self) - units
-      and tally(@given_up, :units) == tally(old @given_up, :units) + units
-      and @is_canceled == (tally(@given_up, :units) == total(self, :units))
-  }
-
-  // No unit or shipped piece is lost, and the units that stay are as they were.
-  claim every fact: Fact { total(self, fact) == total(old self, fact) }
-  claim tally(@batches, :filled) == tally(old @batches, :filled)
-  claim are_among(@batches, old @batches)
-  claim @ordered == old @ordered
-    and @approved_price == old @approved_price
-    and @declined_price == old @declined_price
-
-  if units > @owed_units() { fail TooManyUnits {} }
-
-  (kept, given_up) = split_unfilled(@batches, staying: @owed_units() - units)
-  @given_up = without_plans(given_up + @given_up)
-  @batches = kept
-  @order_with = []
-  @is_canceled = @batches.is_empty()
-}
-
-// Returns the filled units with this many of the first unfilled ones, and all the other units.
-fn split_unfilled(batches: [Batch], staying: Size) -> (List<Batch>, List<Batch>) {
-  claim every fact: Fact {
-    tally(result.0, fact) + tally(result.1, fact) == tally(batches, fact)
-  }
-
-  claim tally(result.0, :filled) == tally(batches, :filled) and are_among(result.0, batches)
-  claim tally(result.0, :units) == min(tally(batches, :filled) + staying, tally(batches, :units))
-
-  var kept = List<Batch>(), others = List<Batch>(), left = Int(staying)
-  for at, batch in batches {
-    invariant every fact: Fact {
-      tally(kept, fact) + tally(others, fact) == tally(batches[..at], fact)
-    }
-
-    invariant tally(kept, :filled) == tally(batches[..at], :filled)
-    invariant left >= 0 and tally(kept, :units) + left == tally(kept, :filled) + staying
-    invariant left == 0 or others.is_empty()
-
-    count = if batch.is_filled() { batch.units } else { min(batch.units, left) }
-    if count > 0 { kept.push(Batch { ..batch, units: count }) }
-    if count < batch.units { others.push(Batch { ..batch, units: batch.units - count }) }
-    if not batch.is_filled() { left -= count }
-  }
-
-  (kept, others)
-}
-
-// Each of the batches is one of the `originals`, apart from its number of units.
-spec fn are_among(batches: [Batch], originals: [Batch]) -> Bool {
-  every batch in batches {
-    any original in originals { batch == (Batch { ..original, units: batch.units }) }
-  }
-}
-
 // The units that the line shows. One that was given up is listed while it has a shipped piece.
 pub fn Line.listed_batches(self) -> List<Batch> {
   claim every like: Piece {
@@ -418,66 +332,6 @@ fn Batch.make_ready(edit self, part: Str, quantity: Count) {
   @waiting = still_waiting
 }
 
-// ## Prices
-
-// The unit price that a sales engineer is being asked to approve.
-pub fn Line.asked_price(self) -> Money? {
-  highest = try @highest_unapproved_price()
-  @quoted_price else highest
-}
-
-// A partly shipped kit stays held if every way to finish it has been declined, but isn't asked
-// about.
-pub fn Line.highest_unapproved_price(self) -> Money? {
-  @batches
-    .filter(batch => batch.hold is some(:approval))
-    .map(batch => batch.unit_price())
-    .filter(price => not @has_declined(price))
-    .max()
-}
-
-pub fn Line.has_declined(self, price: Money) -> Bool {
-  @declined_price is some(declined) and price >= declined
-}
-
-// The pieces that one of the line's units can't have. At a declined price, that's all of them.
-pub fn Line.lacking(self, unit: Batch) -> List<Piece> {
-  if @declined_price is not none and @has_declined(unit.unit_price()) {
-    unit.planned()
-  } else {
-    unit.waiting
-  }
-}
-
-pub type Verdict = approve | decline
-pub Verdict is Json
-pub Verdict is Row
-
-// Returns false unless this price is being asked, or is the declined one and is approved after all.
-pub fn Line.decide(edit self, verdict: Verdict, price: Money) -> Bool {
-  // Only an approval moves the limit, and only to the price that it names.
-  claim @approved_price == if result and verdict is :approve { price } else { old @approved_price }
-  claim if result {
-    (old self).asked_price() == price or old @declined_price == price
-  }
-
-  claim if (old self).is_open() and (old self).asked_price() == price { result }
-  claim @ordered == old @ordered and @batches == old @batches
-
-  is_reversal = verdict is :approve and @declined_price == price
-  if not @is_open() or not (@asked_price() == price or is_reversal) { return false }
-
-  match verdict {
-    :approve => @approved_price = price
-    :decline => @declined_price = price
-  }
-
-  if is_reversal { @declined_price = none }
-  true
-}
-
-// ## Shipping
-
 pub spec fn total_ready(batches: [Batch], part: Str) -> Int {
   batches.sum(batch => batch.units * amount(batch.ready, part))
 }
@@ -493,99 +347,6 @@ pub spec fn is_awaited(lines: [Line], part: Str) -> Bool {
       batch.hold is none and any piece in batch.waiting { piece.part == part }
     }
   }
-}
-
-fn Line.ready_count(self, part: Str) -> Int {
-  claim result == total_ready(@batches, part)
-
-  @batches.sum(batch => batch.units * count_of(batch.ready, part))
-}
-
-pub data NotReady {}
-
-// Ships this many of a part, giving each unit all that it has ready before the next gets any.
-// Returns the pieces that were sent, with their quantities over all of the units.
-pub fn Line.ship(edit self, part: Str, quantity: Count) -> List<Piece> {
-  // Only what's ready can ship, and then it's no longer ready.
-  claim fails == (quantity > total_ready(old @batches, part))
-  claim if fails { self == old self }
-  claim if succeeds {
-    every other: Text {
-      amount(result, other) == (if other == part { quantity } else { 0 })
-        and total_ready(@batches, other) == total_ready(old @batches, other) - amount(result, other)
-    }
-  }
-
-  // Nothing ships for a unit that was given up.
-  claim @given_up == old @given_up
-
-  // No unit is lost or added, and the line records each piece that was sent.
-  claim @ordered == old @ordered and tally(@batches, :units) == tally(old @batches, :units)
-  claim if succeeds {
-    every other: Text {
-      tally(@batches, :shipped(other))
-        == tally(old @batches, :shipped(other)) + amount(result, other)
-    }
-  }
-
-  claim if succeeds { has_recorded(@batches, old @batches, result) }
-  claim every weights: Weights {
-    if is_whole(old self, weights) { is_whole(self, weights) }
-  }
-
-  if quantity > @ready_count(part) { fail NotReady {} }
-
-  var left = Int(quantity), sent = List<Piece>()
-  while left > 0 {
-    invariant every other: Text {
-      amount(sent, other) == (if other == part { quantity - left } else { 0 })
-        and total_ready(@batches, other) == total_ready(old @batches, other) - amount(sent, other)
-        and tally(@batches, :shipped(other))
-          == tally(old @batches, :shipped(other)) + amount(sent, other)
-    }
-
-    pieces = @ship_from_first_batch(part, left)
-    left -= count_of(pieces, part)
-    sent = joined(sent + pieces)
-  }
-
-  sent
-}
-
-// The batches show just these pieces more as shipped, at their prices and by their ways.
-spec fn has_recorded(now: [Batch], before: [Batch], sent: [Piece]) -> Bool {
-  every like: Piece {
-    tally(now, :shipped_like(like)) == tally(before, :shipped_like(like)) + amount_like(sent, like)
-  }
-}
-
-// Ships up to `most`, in equal shares, for units of the first batch that has the part ready.
-fn Line.ship_from_first_batch(edit self, part: Str, most: Count) -> List<Piece> {
-  claim amount(result, part) <= most and @ordered == old @ordered
-  claim every other: Text {
-    (other == part or amount(result, other) == 0)
-      and total_ready(@batches, other) == total_ready(old @batches, other) - amount(result, other)
-      and tally(@batches, :shipped(other))
-        == tally(old @batches, :shipped(other)) + amount(result, other)
-  }
-
-  claim has_recorded(@batches, old @batches, result)
-  claim tally(@batches, :units) == tally(old @batches, :units)
-  claim every weights: Weights {
-    if is_whole(old self, weights) { is_whole(self, weights) }
-  }
-
-  at = @batches.find_where(batch => count_of(batch.ready, part) > 0) else panic("enough are ready")
-  share = min(count_of(@batches[at].ready, part), most)
-  units = min(@batches[at].units, most / share)
-  @split_batch(at, units)
-  spec before = @batches
-  sent = @batches[at].ship(part, share)
-  prove every other: Text {
-    tally(@batches, :shipped(other)) == tally(before, :shipped(other)) + amount(sent, other) * units
-  }
-
-  multiplied(sent, units)
 }
 
 // Leaves this many units in the batch, and puts any others just after it.
@@ -616,38 +377,4 @@ fn Line.split_batch(edit self, at: Size, units: Count) {
   others = Count.of(@batches[at].units - units) else return
   @batches[at].units = units
   @batches.insert(at + 1, Batch { ..copy @batches[at], units: others })
-}
-
-// Ships this many for each unit. That commits the units to their plan, so the rest of it is owed.
-fn Batch.ship(edit self, part: Str, quantity: Count) -> List<Piece> {
-  proved require quantity <= amount(@ready, part)
-
-  // Whatever was planned, and hasn't just shipped, is still owed. So a unit is filled only by
-  // shipping the last of its pieces.
-  claim every other: Text {
-    amount(@owed, other)
-        == amount(old @ready, other) + amount(old @waiting, other) - amount(result, other)
-      and amount(@shipped, other) == amount(old @shipped, other) + amount(result, other)
-      and amount(@ready, other) == amount(old @ready, other) - amount(result, other)
-      and amount(result, other) == if other == part { quantity } else { 0 }
-  }
-
-  claim every weights: Weights {
-    every whole: Text {
-      if is_one_of(old self, whole, weights) { is_one_of(self, whole, weights) }
-    }
-  }
-
-  claim every like: Piece {
-    amount_like(@shipped, like) == amount_like(old @shipped, like) + amount_like(result, like)
-  }
-
-  claim if @is_filled() { @ready.is_empty() and @waiting.is_empty() }
-  claim @units == old @units and @waiting == old @waiting
-
-  (sent, kept) = split_off(@ready, part, quantity)
-  @ready = kept
-  @shipped = joined(@shipped + sent)
-  @owed = joined(@planned())
-  sent
 }

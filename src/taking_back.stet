@@ -16,7 +16,7 @@ pub fn Line.take_back(edit self, wanted: PartCounts) -> List<Piece> {
     every part: Text { amount(result, part) == count_in(wanted, part) }
   }
 
-  // What's credited is just what the line no longer shows, at the same prices and by the same ways.
+  // What's credited is just what the line no longer shows, each at its price and `via`.
   claim if succeeds { has_given(self, old self, result) }
   claim keeps_terms(self, old self)
 
