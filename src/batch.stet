@@ -116,33 +116,33 @@ fn count_units(edit counts: UnitCounts, batch: Batch) {
 }
 
 // Leaves this many units in the batch, and puts any others just after it.
-fn Line.split_batch(edit self, at: Size, units: Count) {
-  require at < @batches.size and units <= @batches[at].units
-  claim every part: Text {
-    total_ready(@batches, part) == total_ready(old @batches, part)
-  }
+fn split_batch(edit batches: List<Batch>, at: Size, units: Count) {
+  require at < batches.size and units <= batches[at].units
+  claim every part: Text { total_ready(batches, part) == total_ready(old batches, part) }
 
-  claim every fact: Fact { tally(@batches, fact) == tally(old @batches, fact) }
+  claim every fact: Fact { tally(batches, fact) == tally(old batches, fact) }
   claim every weights: Weights {
-    if is_whole(old self, weights) { is_whole(self, weights) }
+    every part: Text {
+      if are_whole(old batches, part, weights) { are_whole(batches, part, weights) }
+    }
   }
 
-  claim at < @batches.size and @batches[at] == (Batch { ..(old @batches)[at], units })
-  claim every batch in @batches {
-    any before in old @batches { batch == (Batch { ..before, units: batch.units }) }
+  claim at < batches.size and batches[at] == (Batch { ..(old batches)[at], units })
+  claim every batch in batches {
+    any before in old batches { batch == (Batch { ..before, units: batch.units }) }
   }
 
-  spec rest = (old @batches)[at].units - units
-  claim @batches[..at] == (old @batches)[..at]
+  spec rest = (old batches)[at].units - units
+  claim batches[..at] == (old batches)[..at]
   claim if rest > 0 {
-    @batches.size == (old @batches).size + 1
-      and @batches[at + 1] == (Batch { ..(old @batches)[at], units: rest })
-      and @batches[at + 2..] == (old @batches)[at + 1..]
+    batches.size == (old batches).size + 1
+      and batches[at + 1] == (Batch { ..(old batches)[at], units: rest })
+      and batches[at + 2..] == (old batches)[at + 1..]
   }
 
-  others = Count.of(@batches[at].units - units) else return
-  @batches[at].units = units
-  @batches.insert(at + 1, Batch { ..copy @batches[at], units: others })
+  others = Count.of(batches[at].units - units) else return
+  batches[at].units = units
+  batches.insert(at + 1, Batch { ..copy batches[at], units: others })
 }
 
 // ## Terms for the claims

@@ -8,7 +8,7 @@ import ./piece {
   Count, Piece, amount, amount_like, come_from, cost_in_cents, count_of, joined, multiplied,
   none_of, split_off,
 }
-import ./weights { Weights, is_one_of, is_whole, weight, weight_of }
+import ./weights { Weights, are_whole, is_one_of, is_whole, weight, weight_of }
 
 pub type Quantity = Int where 1 <= it <= 10_000
 

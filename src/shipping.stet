@@ -77,7 +77,7 @@ fn Line.ship_from_first_batch(edit self, part: Str, most: Count) -> List<Piece> 
   at = @batches.find_where(batch => count_of(batch.ready, part) > 0) else panic("enough are ready")
   share = min(count_of(@batches[at].ready, part), most)
   units = min(@batches[at].units, most / share)
-  @split_batch(at, units)
+  split_batch(edit @batches, at, units)
   spec before = @batches
   sent = @batches[at].ship(part, share)
   prove every other: Text {

@@ -17,7 +17,7 @@ pub fn Line.take_back(edit self, wanted: PartCounts) -> List<Piece> {
   }
 
   // What's credited is just what the line no longer shows, each at its price and `via`.
-  claim if succeeds { has_given(self, old self, result) }
+  claim if succeeds { line_has_given(self, old self, result) }
   claim keeps_terms(self, old self)
 
   // The units that were given up stay so, and can only lose pieces.
@@ -30,7 +30,7 @@ pub fn Line.take_back(edit self, wanted: PartCounts) -> List<Piece> {
   claim are_still_filled(@batches, old @batches)
 
   // An open line is owed all that it gave back, and a canceled one has no plan.
-  claim if not @is_canceled { stays_whole(self, old self) }
+  claim if not @is_canceled { stay_whole(@batches, old @batches, @ordered.part) }
   claim if succeeds and @is_canceled {
     every batch in @batches { batch.is_unplanned() }
   }
@@ -43,11 +43,17 @@ pub fn Line.take_back(edit self, wanted: PartCounts) -> List<Piece> {
 
   var left = copy wanted, returned = List<Piece>()
   returned.append(@take_from_given_up(:whole_units, edit left))
-  returned.append(@take_from_units(:whole_units, of_filled: false, edit left))
-  returned.append(@take_from_units(:whole_units, of_filled: true, edit left))
+  returned.append(
+    take_from_units(edit @batches, @ordered, :whole_units, of_filled: false, edit left)
+  )
+  returned.append(
+    take_from_units(edit @batches, @ordered, :whole_units, of_filled: true, edit left)
+  )
   returned.append(@take_from_given_up(:any_pieces, edit left))
-  returned.append(@take_from_units(:any_pieces, of_filled: false, edit left))
-  returned.append(@take_from_units(:any_pieces, of_filled: true, edit left))
+  returned.append(
+    take_from_units(edit @batches, @ordered, :any_pieces, of_filled: false, edit left)
+  )
+  returned.append(take_from_units(edit @batches, @ordered, :any_pieces, of_filled: true, edit left))
   prove every batch in @batches { has_none_of(batch.shipped, left) }
   prove every batch in @given_up { has_none_of(batch.shipped, left) }
   prove every part: Text {
@@ -71,49 +77,49 @@ type Pass = whole_units | any_pieces
 // Units that were given up are unfilled and listed last, so they come first in each pass. They give
 // back as others do, but nothing is planned for what they lose.
 fn Line.take_from_given_up(edit self, pass: Pass, edit left: PartCounts) -> List<Piece> {
-  claim has_given(self, old self, result) and are_placed(result, left, old left)
+  claim line_has_given(self, old self, result) and are_placed(result, left, old left)
   claim self == (Line { ..old self, given_up: @given_up })
   claim tally(@given_up, :units) == tally(old @given_up, :units)
   claim if pass is :any_pieces {
     every batch in @given_up { has_none_of(batch.shipped, left) }
   }
 
-  var apart = Line(@number, @ordered)
-  apart.batches = @given_up
-  returned = apart.take_from_units(pass, of_filled: false, edit left)
-  @given_up = without_plans(apart.batches)
+  var batches: List<Batch> = copy @given_up
+  returned = take_from_units(edit batches, @ordered, pass, of_filled: false, edit left)
+  @given_up = without_plans(batches)
   returned
 }
 
 // Goes through the filled units or the unfilled ones, the last listed first.
-fn Line.take_from_units(
-  edit self,
+fn take_from_units(
+  edit batches: List<Batch>,
+  ordered: Ordered,
   pass: Pass,
   of_filled: Bool,
   edit left: PartCounts,
 ) -> List<Piece> {
-  claim has_given(self, old self, result) and are_placed(result, left, old left)
-  claim keeps_terms(self, old self) and stays_whole(self, old self)
-  claim are_still_filled(@batches, old @batches)
+  claim batches_have_given(batches, old batches, result) and are_placed(result, left, old left)
+  claim stay_whole(batches, old batches, ordered.part)
+  claim are_still_filled(batches, old batches)
   claim if pass is :any_pieces {
-    every batch in @batches {
+    every batch in batches {
       has_none_of(batch.shipped, left)
-        or ((old @batches).has(batch) and batch.is_filled() != of_filled)
+        or ((old batches).has(batch) and batch.is_filled() != of_filled)
     }
   }
 
   var returned = List<Piece>()
-  for at in reverse 0..@batches.size {
-    invariant at <= @batches.size and @batches[..at] == (old @batches)[..at]
+  for at in reverse 0..batches.size {
+    invariant at <= batches.size and batches[..at] == (old batches)[..at]
     invariant if pass is :any_pieces {
-      every batch in @batches[at..] {
+      every batch in batches[at..] {
         has_none_of(batch.shipped, left)
-          or ((old @batches).has(batch) and batch.is_filled() != of_filled)
+          or ((old batches).has(batch) and batch.is_filled() != of_filled)
       }
     }
 
-    if @batches[at].is_filled() == of_filled {
-      returned.append(@take_from_batch(at, pass, edit left))
+    if batches[at].is_filled() == of_filled {
+      returned.append(take_from_batch(edit batches, ordered, at, pass, edit left))
     }
   }
 
@@ -122,77 +128,91 @@ fn Line.take_from_units(
 
 // The batch's last units give first. Any that give nothing stay at `at`, and the others follow
 // them.
-fn Line.take_from_batch(edit self, at: Size, pass: Pass, edit left: PartCounts) -> List<Piece> {
-  require at < @batches.size
-  claim has_given(self, old self, result) and are_placed(result, left, old left)
-  claim keeps_terms(self, old self) and stays_whole(self, old self)
-  claim are_still_filled(@batches, old @batches)
-  claim at < @batches.size and @batches[..at] == (old @batches)[..at]
+fn take_from_batch(
+  edit batches: List<Batch>,
+  ordered: Ordered,
+  at: Size,
+  pass: Pass,
+  edit left: PartCounts,
+) -> List<Piece> {
+  require at < batches.size
+  claim batches_have_given(batches, old batches, result) and are_placed(result, left, old left)
+  claim stay_whole(batches, old batches, ordered.part)
+  claim are_still_filled(batches, old batches)
+  claim at < batches.size and batches[..at] == (old batches)[..at]
   claim if pass is :any_pieces {
-    every batch in @batches[at..] {
-      has_none_of(batch.shipped, left) or (old @batches)[at + 1..].has(batch)
+    every batch in batches[at..] {
+      has_none_of(batch.shipped, left) or (old batches)[at + 1..].has(batch)
     }
   }
 
   var returned = List<Piece>()
   loop {
-    invariant at < @batches.size and @batches[..at] == (old @batches)[..at]
-    invariant has_given(self, old self, returned) and are_placed(returned, left, old left)
-    invariant keeps_terms(self, old self) and stays_whole(self, old self)
-    invariant are_still_filled(@batches, old @batches)
-    invariant every batch in @batches[at + 1..] {
-      has_none_of(batch.shipped, left) or (old @batches)[at + 1..].has(batch)
+    invariant at < batches.size and batches[..at] == (old batches)[..at]
+    invariant batches_have_given(batches, old batches, returned)
+      and are_placed(returned, left, old left)
+    invariant stay_whole(batches, old batches, ordered.part)
+    invariant are_still_filled(batches, old batches)
+    invariant every batch in batches[at + 1..] {
+      has_none_of(batch.shipped, left) or (old batches)[at + 1..].has(batch)
     }
 
-    (given, kept) = split_by_counts(@batches[at].shipped, left)
+    (given, kept) = split_by_counts(batches[at].shipped, left)
     if given.is_empty() or (pass is :whole_units and not kept.is_empty()) { return returned }
 
-    units = take_shares(edit left, given, most: @batches[at].units)
-    is_last = units == @batches[at].units
-    returned.append(@take_from_last_units(at, units, given, kept))
+    units = take_shares(edit left, given, most: batches[at].units)
+    is_last = units == batches[at].units
+    returned.append(take_from_last_units(edit batches, ordered, at, units, given, kept))
     if is_last { return returned }
   }
 }
 
 // The last `units` of the batch each give back the same pieces, as a batch of their own.
-fn Line.take_from_last_units(
-  edit self,
+fn take_from_last_units(
+  edit batches: List<Batch>,
+  ordered: Ordered,
   at: Size,
   units: Count,
   given: [Piece],
   kept: [Piece],
 ) -> List<Piece> {
-  proved require at < @batches.size and units <= @batches[at].units
-  proved require are_split(@batches[at].shipped, given, kept) and not given.is_empty()
+  proved require at < batches.size and units <= batches[at].units
+  proved require are_split(batches[at].shipped, given, kept) and not given.is_empty()
   claim every part: Text { amount(result, part) == amount(given, part) * units }
-  claim has_given(self, old self, result)
-  claim keeps_terms(self, old self) and stays_whole(self, old self)
-  claim are_still_filled(@batches, old @batches)
+  claim batches_have_given(batches, old batches, result)
+  claim stay_whole(batches, old batches, ordered.part)
+  claim are_still_filled(batches, old batches)
 
-  spec giver = if units < (old @batches)[at].units { at + 1 } else { at }
-  claim giver < @batches.size and @batches[giver].shipped == kept
-  claim @batches[..at] == (old @batches)[..at] and @batches[giver + 1..] == (old @batches)[at + 1..]
+  spec giver = if units < (old batches)[at].units { at + 1 } else { at }
+  claim giver < batches.size and batches[giver].shipped == kept
+  claim batches[..at] == (old batches)[..at] and batches[giver + 1..] == (old batches)[at + 1..]
 
-  others = @batches[at].units - units
-  if others > 0 { @split_batch(at, others) }
-  @take_from_each_unit(if others > 0 { at + 1 } else { at }, given, kept)
+  others = batches[at].units - units
+  if others > 0 { split_batch(edit batches, at, others) }
+  take_from_each_unit(edit batches, ordered, if others > 0 { at + 1 } else { at }, given, kept)
 }
 
-fn Line.take_from_each_unit(edit self, at: Size, given: [Piece], kept: [Piece]) -> List<Piece> {
-  proved require at < @batches.size
-  proved require are_split(@batches[at].shipped, given, kept) and not given.is_empty()
+fn take_from_each_unit(
+  edit batches: List<Batch>,
+  ordered: Ordered,
+  at: Size,
+  given: [Piece],
+  kept: [Piece],
+) -> List<Piece> {
+  proved require at < batches.size
+  proved require are_split(batches[at].shipped, given, kept) and not given.is_empty()
   claim every part: Text {
-    amount(result, part) == amount(given, part) * (old @batches)[at].units
+    amount(result, part) == amount(given, part) * (old batches)[at].units
   }
 
-  claim has_given(self, old self, result)
-  claim keeps_terms(self, old self) and stays_whole(self, old self)
-  claim are_still_filled(@batches, old @batches)
-  claim @batches.size == (old @batches).size and @batches[at].shipped == kept
-  claim @batches[..at] == (old @batches)[..at] and @batches[at + 1..] == (old @batches)[at + 1..]
+  claim batches_have_given(batches, old batches, result)
+  claim stay_whole(batches, old batches, ordered.part)
+  claim are_still_filled(batches, old batches)
+  claim batches.size == (old batches).size and batches[at].shipped == kept
+  claim batches[..at] == (old batches)[..at] and batches[at + 1..] == (old batches)[at + 1..]
 
-  @batches[at].give_back(given, kept, @ordered)
-  multiplied(given, @batches[at].units)
+  batches[at].give_back(given, kept, ordered)
+  multiplied(given, batches[at].units)
 }
 
 // Returns up to these counts of each part, and all the other pieces.
@@ -287,13 +307,24 @@ spec fn are_split(pieces: [Piece], given: [Piece], kept: [Piece]) -> Bool {
 }
 
 // The line shows just these pieces fewer as shipped.
-spec fn has_given(now: Line, before: Line, pieces: [Piece]) -> Bool {
+spec fn line_has_given(now: Line, before: Line, pieces: [Piece]) -> Bool {
   every part: Text {
     total(now, :shipped(part)) == total(before, :shipped(part)) - amount(pieces, part)
   }
     and every like: Piece {
       total(now, :shipped_like(like))
         == total(before, :shipped_like(like)) - amount_like(pieces, like)
+    }
+}
+
+// These batches show just those pieces fewer as shipped.
+spec fn batches_have_given(now: [Batch], before: [Batch], pieces: [Piece]) -> Bool {
+  every part: Text {
+    tally(now, :shipped(part)) == tally(before, :shipped(part)) - amount(pieces, part)
+  }
+    and every like: Piece {
+      tally(now, :shipped_like(like))
+        == tally(before, :shipped_like(like)) - amount_like(pieces, like)
     }
 }
 
@@ -304,9 +335,10 @@ spec fn keeps_terms(now: Line, before: Line) -> Bool {
     and now.is_canceled == before.is_canceled
 }
 
-spec fn stays_whole(now: Line, before: Line) -> Bool {
-  tally(now.batches, :units) == tally(before.batches, :units) and every weights: Weights {
-    if is_whole(before, weights) { is_whole(now, weights) }
+// There are as many units, and the pieces of each still make one of the ordered part.
+spec fn stay_whole(now: [Batch], before: [Batch], part: Str) -> Bool {
+  tally(now, :units) == tally(before, :units) and every weights: Weights {
+    if are_whole(before, part, weights) { are_whole(now, part, weights) }
   }
 }
 

@@ -25,7 +25,7 @@ pub fn Line.top_up(edit self, part: Str, edit stock: Size) {
       else break
     share = min(count_of(@batches[at].waiting, part), stock)
     units = min(@batches[at].units, stock / share)
-    @split_batch(at, units)
+    split_batch(edit @batches, at, units)
     @batches[at].make_ready(part, share)
     stock -= units * share
   }

@@ -84,9 +84,13 @@ pub spec fn is_one_of(unit: Batch, part: Str, weights: Weights) -> Bool {
     and planned_weight(unit, weights) == weight(unit.owed, weights)
 }
 
+pub spec fn are_whole(batches: [Batch], part: Str, weights: Weights) -> Bool {
+  every batch in batches { is_one_of(batch, part, weights) }
+}
+
 // A new line is whole, and stays so as it's planned and shipped.
 pub spec fn is_whole(line: Line, weights: Weights) -> Bool {
-  every batch in line.batches { is_one_of(batch, line.ordered.part, weights) }
+  are_whole(line.batches, line.ordered.part, weights)
 }
 
 // The units that count as filled never outweigh all that has shipped.
