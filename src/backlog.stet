@@ -33,7 +33,7 @@ pub fn replan(edit tx: Tx, parts: [Text], time_limit: Duration = turns.planning_
 
   stocked = tx.all<PartRow>("select * from part where number = any({related.parts})")
   listings = Map.of(stocked, part => (part.number, Listing { price: part.price, free: part.stock }))
-  depot = Depot { catalog: related.catalog, withdrawn: related.withdrawn, listings }
+  depot = Depot { catalog: related.catalog, listings }
   progress = shipping_history.load_progress(
     edit tx,
     Set.of(orders.map(order => order.serial)).keys(),

@@ -59,18 +59,17 @@ fn Bench.replan(edit self) {
 }
 
 fn Bench.sets_sent_new_by(self, order: Stored) -> List<Int> {
-  if @depot.withdrawn.is_empty() or order.sendings.is_empty() { return [] }
-  past = Past(@depot.catalog, @depot.withdrawn, @periods)
+  if @depot.catalog.withdrawn.is_empty() or order.sendings.is_empty() { return [] }
+  past = Past(@depot.catalog, @periods)
   order.sendings.flat_map(sent => past.sets_sent_new(order.to.serial, sent.piece.part, sent.at))
 }
 
-fn Bench.catalog_without(self, id: Int?) -> Catalog {
-  Catalog(@depot.catalog.replacements.values().filter(each => each.id != id))
-}
-
-fn Bench.mark_withdrawn(edit self, id: Int) {
-  @depot.withdrawn[id] = @depot.catalog.replacement(id)
-  @periods[id].until = @now
+fn Bench.catalog_withdrawing(self, id: Int?) -> Catalog {
+  in_force = @depot.catalog.replacements.values()
+  Catalog(
+    in_force.filter(each => each.id != id),
+    withdrawn: @depot.catalog.withdrawn.values() + in_force.filter(each => each.id == id),
+  )
 }
 
 fn Bench.append_lines(edit self, id: Int, wanted: [(Str, Int)]) {
@@ -154,9 +153,9 @@ pub Bench is Service {
   fn record(edit self, swaps: Str, range: SerialRange, corrects: Int?) -> Int? {
     @last_replacement += 1
     new = Replacement { id: @last_replacement, serials: [range], swaps: samples.swaps(swaps) }
-    var catalog = @catalog_without(corrects)
+    var catalog = @catalog_withdrawing(corrects)
     catalog.record(new) catch _ { return none }
-    if corrects is some(id) { @mark_withdrawn(id) }
+    if corrects is some(id) { @periods[id].until = @now }
     @periods[new.id] = Period { from: @now }
     @depot.catalog = catalog
     @replan()
@@ -164,8 +163,8 @@ pub Bench is Service {
   }
 
   fn withdraw(edit self, id: Int) {
-    @mark_withdrawn(id)
-    @depot.catalog = @catalog_without(id)
+    @periods[id].until = @now
+    @depot.catalog = @catalog_withdrawing(id)
     @replan()
   }
 

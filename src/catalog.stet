@@ -60,8 +60,11 @@ fn Replacement.shares_a_machine_with(self, other: Replacement) -> Bool {
 // In this replacement, `part` has the successor that was looked up.
 pub data Origin { replacement: Int, part: Text, is_common: Bool }
 
+// `replacements` are those in force. The `withdrawn` ones are in no index and are never offered,
+// but a line may have shipped pieces by them.
 pub type Catalog {
   pub readonly replacements: Map<Int, Replacement> = Map(),
+  pub readonly withdrawn: Map<Int, Replacement> = Map(),
   ids_by_old_part: Map<Text, List<Int>> = Map(),
   origins_by_new_part: Map<Text, List<Origin>> = Map(),
 }
@@ -98,8 +101,8 @@ spec fn has_origins(index: Map<Text, List<Origin>>, id: Int, swap: Swap) -> Bool
   }
 }
 
-pub fn Catalog.new(replacements: [Replacement]) -> Catalog {
-  var catalog = Catalog {}
+pub fn Catalog.new(replacements: [Replacement], withdrawn: [Replacement] = []) -> Catalog {
+  var catalog = Catalog { withdrawn: Map.of(withdrawn, each => (each.id, each)) }
   for replacement in replacements { catalog.add(replacement) }
   catalog
 }
@@ -148,6 +151,20 @@ pub fn Catalog.replacement(self, id: Int) -> read Replacement {
   @replacements.get(id) else panic("only the catalog's own ids are indexed")
 }
 
+// It may have been withdrawn.
+pub fn Catalog.recorded(self, id: Int) -> read Replacement {
+  @withdrawn.get(id) else @replacement(id)
+}
+
+// What the replacement makes of this part, even if it has been withdrawn.
+pub fn Catalog.kit(self, id: Int, part: Str) -> [Successor]? {
+  for swap in @recorded(id).swaps {
+    if swap.part == part { return swap.becomes }
+  }
+
+  none
+}
+
 fn Catalog.ids_replacing(self, part: Str) -> [Int] { @ids_by_old_part.get(part) else [] }
 
 pub fn Catalog.origins(self, part: Str) -> [Origin] { @origins_by_new_part.get(part) else [] }
@@ -158,7 +175,7 @@ pub spec fn Catalog.lists_machine(self, id: Int, serial: Int) -> Bool {
     and any range in replacement.serials { range.from <= serial and serial <= range.to }
 }
 
-// It's false if the replacement isn't in the catalog, as when it has been withdrawn.
+// It's false if the replacement isn't in force, as when it has been withdrawn.
 pub fn Catalog.fits(self, id: Int, serial: Int) -> Bool {
   claim result == @lists_machine(id, serial)
 

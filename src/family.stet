@@ -5,17 +5,12 @@ import server/db { Tx }
 import ./catalog { Catalog, PieceCount, Replacement, SerialRange, Successor, Swap }
 import ./past { Period }
 
-pub data Family {
-  parts: List<Text>,
-  catalog: Catalog,
-  withdrawn: Map<Int, Replacement>,
-  periods: Map<Int, Period>,
-}
+pub data Family { parts: List<Text>, catalog: Catalog, periods: Map<Int, Period> }
 
 data PeriodRow is Row { id: Int, recorded_at: Moment, withdrawn_at: Moment? }
 
-// Returns the families of all these parts, as one. A withdrawn replacement isn't in the catalog,
-// but still links its parts, since a line may have shipped some of them.
+// Returns the families of all these parts, as one. A withdrawn replacement still links its parts,
+// since a line may have shipped some of them.
 pub fn load(edit tx: Tx, parts: [Text]) -> Family {
   var members = Set.of(parts), replacements = List<Replacement>()
   var newest = members.keys()
@@ -43,12 +38,7 @@ pub fn load(edit tx: Tx, parts: [Text]) -> Family {
 
   withdrawn = replacements.filter(replacement => periods[replacement.id].until is not none)
   replacements.retain(replacement => periods[replacement.id].until is none)
-  Family {
-    parts: members.keys(),
-    catalog: Catalog(replacements),
-    withdrawn: Map.of(withdrawn, replacement => (replacement.id, replacement)),
-    periods,
-  }
+  Family { parts: members.keys(), catalog: Catalog(replacements, withdrawn), periods }
 }
 
 data PieceRow is Row {

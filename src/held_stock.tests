@@ -138,8 +138,8 @@ test "the other units are planned as if those that are held as withdrawn weren't
       if order_view.picks_of(line).last() is some(pick) { _ = line.ship(pick.part, 1) }
     }
 
-    later.depot.withdrawn = later.depot.catalog.replacements
-    later.depot.catalog = any_catalog(edit later.rng, menu, first_id: 11)
+    in_force = any_catalog(edit later.rng, menu, first_id: 11).replacements.values()
+    later.depot.catalog = Catalog(in_force, withdrawn: trial.depot.catalog.replacements.values())
     for part in parts[4..] { later.depot.listings[part].free += 9 }
     later.plan()
 

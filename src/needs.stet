@@ -1,7 +1,7 @@
 // What a partly shipped unit still needs. It's owed all that was planned when its last piece
 // shipped, but is committed only to the replacements by which it keeps a piece, and to their
 // stand-ins.
-import ./catalog { Successor }
+import ./catalog { Catalog, Successor }
 import ./line { Batch }
 import ./piece { Count, Piece, Step, amount, come_from, count_of, joined }
 import ./supply { Depot }
@@ -9,7 +9,7 @@ import ./weights {
   Weights, are_ways_balanced, folds_evenly, is_never_folded, is_step_balanced, kit_weight, weight,
   weight_of,
 }
-import ./withdrawals { Records }
+import ./withdrawals { are_alike }
 
 // Whatever a unit keeps came by the same first step as all that it's owed. So an owed piece with no
 // more steps than this is never folded back, and is needed whatever the plan.
@@ -29,8 +29,7 @@ pub fn Needs.new(unit: Batch, depot: Depot, serial: Int) -> Needs {
     }
   }
 
-  records = Records { catalog: depot.catalog, withdrawn: depot.withdrawn }
-  loose = loose_steps(unit, records)
+  loose = loose_steps(unit, depot.catalog)
 
   // A unit that's held as withdrawn isn't planned, and shows what it's owed.
   if loose.is_empty() or unit.owed.any(piece => is_stranded(piece, loose, depot, serial)) {
@@ -43,13 +42,13 @@ pub fn Needs.new(unit: Batch, depot: Depot, serial: Int) -> Needs {
   Needs { pieces, loose }
 }
 
-fn loose_steps(unit: Batch, records: Records) -> Set<Step> {
+fn loose_steps(unit: Batch, catalog: Catalog) -> Set<Step> {
   if unit.owed.all(piece => piece.via.size <= sure_steps) { return Set() }
 
   kept = Set.of(unit.shipped.flat_map(piece => piece.via.map(step => step.replacement)))
   var loose =
     Set.of(unit.owed.flat_map(piece => piece.via.filter(step => not kept.has(step.replacement))))
-  loose.retain(step => not kept.any(id => records.are_alike(id, step.replacement, step.replaces)))
+  loose.retain(step => not kept.any(id => are_alike(catalog, id, step.replacement, step.replaces)))
   loose
 }
 
@@ -83,11 +82,10 @@ fn with_kit_folded(pieces: [Piece], at: Size, depot: Depot) -> List<Piece> {
     }
   }
 
-  records = Records { catalog: depot.catalog, withdrawn: depot.withdrawn }
   piece = pieces[at]
   step = piece.via[piece.via.size - 1]
-  kit = records.kit(step.replacement, step.replaces) else panic("it was planned")
-  (in_kit, others) = split_by_way(pieces[at..], piece, records)
+  kit = depot.catalog.kit(step.replacement, step.replaces) else panic("it was planned")
+  (in_kit, others) = split_by_way(pieces[at..], piece, depot.catalog)
   quantity = Count(count_of(in_kit, piece.part) / step.quantity)
   if not are_whole_kits(in_kit, kit, quantity) { panic("the unit keeps nothing of this kit") }
 
@@ -108,7 +106,7 @@ fn with_kit_folded(pieces: [Piece], at: Size, depot: Depot) -> List<Piece> {
 }
 
 // Returns the pieces that came by the same way as `like`, and the others.
-fn split_by_way(pieces: [Piece], like: Piece, records: Records) -> (List<Piece>, List<Piece>) {
+fn split_by_way(pieces: [Piece], like: Piece, catalog: Catalog) -> (List<Piece>, List<Piece>) {
   claim every piece in result.1 { pieces.has(piece) }
   claim every weights: Weights {
     weight(result.0, weights) + weight(result.1, weights) == weight(pieces, weights)
@@ -120,19 +118,19 @@ fn split_by_way(pieces: [Piece], like: Piece, records: Records) -> (List<Piece>,
       weight(same, weights) + weight(others, weights) == weight(pieces[..at], weights)
     }
 
-    if have_same_way(piece, like, records) { same.push(piece) } else { others.push(piece) }
+    if have_same_way(piece, like, catalog) { same.push(piece) } else { others.push(piece) }
   }
 
   (same, others)
 }
 
 // A returned piece may name a replacement whose stand-in the others name.
-fn have_same_way(ours: Piece, theirs: Piece, records: Records) -> Bool {
+fn have_same_way(ours: Piece, theirs: Piece, catalog: Catalog) -> Bool {
   if ours.via.size != theirs.via.size { return false }
   for at, step in ours.via {
     other = theirs.via[at]
     if step.replaces != other.replaces
-        or not records.are_alike(step.replacement, other.replacement, step.replaces) {
+        or not are_alike(catalog, step.replacement, other.replacement, step.replaces) {
       return false
     }
   }

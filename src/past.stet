@@ -1,5 +1,5 @@
 // What a part counted as when it shipped, by the replacements that were in force then.
-import ./catalog { Catalog, Replacement }
+import ./catalog { Catalog }
 import ./part_sets
 
 // When a replacement was recorded, and when it was withdrawn.
@@ -9,15 +9,15 @@ fn Period.covers(self, at: Moment) -> Bool {
   @from <= at and not (@until is some(end) and end <= at)
 }
 
-// `ever` has the withdrawn replacements as well as those in `catalog`.
+// `ever` is the catalog as if nothing had been withdrawn.
 pub type Past { catalog: read Catalog, periods: read Map<Int, Period>, ever: Catalog }
 
-pub fn Past.new(
-  catalog: Catalog,
-  withdrawn: Map<Int, Replacement>,
-  periods: Map<Int, Period>,
-) -> Past {
-  Past { catalog, periods, ever: Catalog(catalog.replacements.values() + withdrawn.values()) }
+pub fn Past.new(catalog: Catalog, periods: Map<Int, Period>) -> Past {
+  Past {
+    catalog,
+    periods,
+    ever: Catalog(catalog.replacements.values() + catalog.withdrawn.values()),
+  }
 }
 
 // Returns the ids of the catalog's sets in which this part was new when the machine was sent it, by

@@ -9,7 +9,7 @@ import ./supply { Depot, Scope }
 import ./weights {
   Weights, all_fold_evenly, all_supply_owed, is_balanced, is_whole, planning_keeps_whole,
 }
-import ./withdrawals { Records }
+import ./withdrawals
 
 // An order's open lines, and the parts that have shipped: on this order, and on any of the
 // machine's. `partway_sets` has the ids of the sets that one of those orders is partway through.
@@ -73,10 +73,7 @@ pub fn allocate(edit depot: Depot, edit order: Order) {
     }
   }
 
-  Records { catalog: depot.catalog, withdrawn: depot.withdrawn }.carry_over(
-    order.serial,
-    edit order.lines,
-  )
+  withdrawals.carry_over(depot.catalog, order.serial, edit order.lines)
   sets = part_sets.find(depot.catalog, order.serial, needed_parts(depot, order.serial, order.lines))
   order.lines = plan(depot, order, sets)
   prove every weights: Weights {

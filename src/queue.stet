@@ -9,7 +9,7 @@ import ./part_sets { Lineage }
 import ./planner
 import ./progress { Address, Progress }
 import ./supply { Depot, Listing }
-import ./withdrawals { Records }
+import ./withdrawals
 
 type Listings = Map<Text, Listing>
 
@@ -23,7 +23,7 @@ pub fn Queue.new(take depot: Depot, take progress: Progress) -> Queue {
 // An order that has sent an old part of a set affects earlier orders too. So each of those is
 // looked at before any is planned, oldest first.
 pub fn Queue.look_ahead(edit self, to: Address, take lines: List<Line>) {
-  Records { catalog: @depot.catalog, withdrawn: @depot.withdrawn }.carry_over(to.serial, edit lines)
+  withdrawals.carry_over(@depot.catalog, to.serial, edit lines)
   @progress.note_owed(@depot.catalog, to, planner.needed_parts(@depot, to.serial, lines))
 
   // It's supposed that the order will get all of its other parts.

@@ -102,9 +102,9 @@ fn load_sendings(
 // withdrawn.
 pub fn load_sets_sent_new(edit tx: Tx, serials: [Int], related: Family) -> Map<Int, List<Int>> {
   var by_machine = Map<Int, List<Int>>()
-  if related.withdrawn.is_empty() { return by_machine }
+  if related.catalog.withdrawn.is_empty() { return by_machine }
 
-  past = Past(related.catalog, related.withdrawn, related.periods)
+  past = Past(related.catalog, related.periods)
   for row in load_sendings(edit tx, serials, related.parts, past.changes()) {
     sets = past.sets_sent_new(row.serial, row.part, row.shipped_at)
     by_machine.get_or_insert(row.serial, []).append(sets)

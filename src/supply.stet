@@ -1,5 +1,5 @@
 // Chooses old stock or successors for each unit of an order's lines.
-import ./catalog { Catalog, ListPrice, Offer, Replacement }
+import ./catalog { Catalog, ListPrice, Offer }
 import ./line {
   Batch, Fact, Line, has_same_terms, per_unit, ready_on, tally, total_ready, without_plans,
 }
@@ -14,11 +14,7 @@ import ./weights {
 pub data Listing { price: ListPrice, free: Size }
 
 // It has a listing for every part that its orders and its catalog name.
-pub data Depot {
-  catalog: Catalog,
-  withdrawn: Map<Int, Replacement> = Map(),
-  listings: Map<Text, Listing>,
-}
+pub data Depot { catalog: Catalog, listings: Map<Text, Listing> }
 
 pub fn Depot.listing(self, part: Str) -> Listing {
   @listings.get(part) else panic("a family is loaded whole")

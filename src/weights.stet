@@ -35,8 +35,8 @@ pub spec fn is_balanced(catalog: Catalog, serial: Int, weights: Weights) -> Bool
 
 // The step's kit weighs as much as the part that it replaced, even if it has been withdrawn.
 pub spec fn is_step_balanced(step: Step, depot: Depot, weights: Weights) -> Bool {
-  found =
-    depot.withdrawn.get(step.replacement) else depot.catalog.replacements.get(step.replacement)
+  found = depot.catalog.withdrawn.get(step.replacement)
+    else depot.catalog.replacements.get(step.replacement)
   replacement = found else return true
   every swap in replacement.swaps {
     if swap.part == step.replaces {

@@ -1,16 +1,13 @@
-// A withdrawal takes a replacement out of the catalog, but can't take back what has shipped by it.
+// A withdrawal ends a replacement's offers, but can't take back what has shipped by it. A kit that
+// has partly shipped goes on by a stand-in, if it has one.
 import ./catalog { Catalog, Replacement, Successor }
 import ./line { Batch, Fact, Line, has_same_terms, per_unit }
 import ./piece { Piece, Step }
 import ./weights { Weights, is_whole, weight }
 
-pub data Records { catalog: read Catalog, withdrawn: read Map<Int, Replacement> }
-
-// ## Stand-ins
-
-// Has the pieces that are still owed name the stand-in of each withdrawn replacement on their way.
-// A step that has none stays as it is, and so keeps its unit held.
-pub fn Records.carry_over(self, serial: Int, edit lines: List<Line>) {
+// Has the pieces that are still owed name the stand-in of each withdrawn replacement in their
+// `via`. A step that has none stays as it is, and so keeps its unit held.
+pub fn carry_over(catalog: Catalog, serial: Int, edit lines: List<Line>) {
   claim line.have_same_terms(lines, old lines)
   claim every weights: Weights {
     every at in 0..lines.size {
@@ -18,30 +15,32 @@ pub fn Records.carry_over(self, serial: Int, edit lines: List<Line>) {
     }
   }
 
-  claim every at in 0..lines.size { @is_line_carried(lines[at], (old lines)[at], serial) }
+  claim every at in 0..lines.size { is_line_carried(catalog, lines[at], (old lines)[at], serial) }
 
   var known = StandIns()
-  for at in 0..lines.size { @carry_line(serial, edit lines[at], edit known) }
+  for at in 0..lines.size { carry_line(catalog, serial, edit lines[at], edit known) }
 }
 
 // A wide kit has the same step on each of its pieces, so each replacement and part is looked up
 // once.
 type StandIns = Map<(Int, Text), Int?>
 
-fn Records.carry_line(self, serial: Int, edit line: Line, edit known: StandIns) {
-  proved require @are_right(known, serial)
-  claim @are_right(known, serial) and @is_line_carried(line, old line, serial)
+fn carry_line(catalog: Catalog, serial: Int, edit line: Line, edit known: StandIns) {
+  proved require are_right(catalog, known, serial)
+  claim are_right(catalog, known, serial) and is_line_carried(catalog, line, old line, serial)
   claim has_same_terms(line, old line)
   claim every weights: Weights {
     if is_whole(old line, weights) { is_whole(line, weights) }
   }
 
-  for at in 0..line.batches.size { @carry_batch(serial, edit line.batches[at], edit known) }
+  for at in 0..line.batches.size {
+    carry_batch(catalog, serial, edit line.batches[at], edit known)
+  }
 }
 
-fn Records.carry_batch(self, serial: Int, edit batch: Batch, edit known: StandIns) {
-  proved require @are_right(known, serial)
-  claim @are_right(known, serial) and @is_batch_carried(batch, old batch, serial)
+fn carry_batch(catalog: Catalog, serial: Int, edit batch: Batch, edit known: StandIns) {
+  proved require are_right(catalog, known, serial)
+  claim are_right(catalog, known, serial) and is_batch_carried(catalog, batch, old batch, serial)
   claim every weights: Weights {
     weight(batch.owed, weights) == weight((old batch).owed, weights)
   }
@@ -50,29 +49,31 @@ fn Records.carry_batch(self, serial: Int, edit batch: Batch, edit known: StandIn
     per_unit(batch.shipped, batch.owed, fact) == per_unit(batch.shipped, (old batch).owed, fact)
   }
 
-  for at in 0..batch.owed.size { @carry_piece(serial, edit batch.owed[at], edit known) }
+  for at in 0..batch.owed.size {
+    carry_piece(catalog, serial, edit batch.owed[at], edit known)
+  }
 }
 
-fn Records.carry_piece(self, serial: Int, edit piece: Piece, edit known: StandIns) {
-  proved require @are_right(known, serial)
-  claim @are_right(known, serial) and @is_piece_carried(piece, old piece, serial)
+fn carry_piece(catalog: Catalog, serial: Int, edit piece: Piece, edit known: StandIns) {
+  proved require are_right(catalog, known, serial)
+  claim are_right(catalog, known, serial) and is_piece_carried(catalog, piece, old piece, serial)
 
   for edit step in piece.via {
-    if not @withdrawn.has(step.replacement) { continue }
+    if not catalog.withdrawn.has(step.replacement) { continue }
     found = known.get_or_insert_by(
       (step.replacement, step.replaces),
-      () => @stand_in(step.replacement, step.replaces, serial),
+      () => stand_in(catalog, step.replacement, step.replaces, serial),
     )
     if found is some(id) { step.replacement = id }
   }
 }
 
-fn Records.stand_in(self, withdrawn_id: Int, part: Str, serial: Int) -> Int? {
-  claim @is_stand_in_or_none(result, withdrawn_id, part, serial)
+fn stand_in(catalog: Catalog, withdrawn_id: Int, part: Str, serial: Int) -> Int? {
+  claim is_stand_in_or_none(catalog, result, withdrawn_id, part, serial)
 
-  original = try @withdrawn.get(withdrawn_id)
-  offer = try @catalog.offer(part, serial)
-  in_force = @catalog.replacement(offer.replacement)
+  original = try catalog.withdrawn.get(withdrawn_id)
+  offer = try catalog.offer(part, serial)
+  in_force = catalog.replacement(offer.replacement)
   if not have_same_old_parts(original, in_force) { return none }
 
   for swap in original.swaps {
@@ -83,25 +84,12 @@ fn Records.stand_in(self, withdrawn_id: Int, part: Str, serial: Int) -> Int? {
 }
 
 // Whether either of two replacements could stand in for the other, for this part.
-pub fn Records.are_alike(self, id: Int, other_id: Int, part: Str) -> Bool {
+pub fn are_alike(catalog: Catalog, id: Int, other_id: Int, part: Str) -> Bool {
   id == other_id
-    or (@kit(id, part) is some(ours)
-      and @kit(other_id, part) is some(theirs)
+    or (catalog.kit(id, part) is some(ours)
+      and catalog.kit(other_id, part) is some(theirs)
       and is_same_kit(ours, theirs)
-      and have_same_old_parts(@recorded(id), @recorded(other_id)))
-}
-
-// What the replacement makes of this part, even if it has been withdrawn.
-pub fn Records.kit(self, id: Int, part: Str) -> [Successor]? {
-  for swap in @recorded(id).swaps {
-    if swap.part == part { return swap.becomes }
-  }
-
-  none
-}
-
-fn Records.recorded(self, id: Int) -> read Replacement {
-  @withdrawn.get(id) else @catalog.replacement(id)
+      and have_same_old_parts(catalog.recorded(id), catalog.recorded(other_id)))
 }
 
 fn have_same_old_parts(ours: Replacement, theirs: Replacement) -> Bool {
@@ -120,10 +108,10 @@ fn is_same_kit(ours: [Successor], theirs: [Successor]) -> Bool {
 // ## Terms for the claims
 
 // It's in force for the machine, replaces just the same parts, and gives this one the same kit.
-spec fn Records.stands_in(self, id: Int, withdrawn_id: Int, part: Str, serial: Int) -> Bool {
-  @catalog.lists_machine(id, serial)
-    and @catalog.replacements.get(id) is some(in_force)
-    and @withdrawn.get(withdrawn_id) is some(original)
+spec fn stands_in(catalog: Catalog, id: Int, withdrawn_id: Int, part: Str, serial: Int) -> Bool {
+  catalog.lists_machine(id, serial)
+    and catalog.replacements.get(id) is some(in_force)
+    and catalog.withdrawn.get(withdrawn_id) is some(original)
     and replaces_all_of(in_force, original)
     and replaces_all_of(original, in_force)
     and any ours in in_force.swaps {
@@ -141,8 +129,8 @@ spec fn replaces_all_of(ours: Replacement, theirs: Replacement) -> Bool {
   }
 }
 
-spec fn Records.is_stand_in_or_none(
-  self,
+spec fn is_stand_in_or_none(
+  catalog: Catalog,
   found: Int?,
   withdrawn_id: Int,
   part: Str,
@@ -150,38 +138,42 @@ spec fn Records.is_stand_in_or_none(
 ) -> Bool {
   opaque
   match found {
-    some(id) => @stands_in(id, withdrawn_id, part, serial)
-    none => not @catalog.is_unambiguous(serial)
-      or every id: Int { not @stands_in(id, withdrawn_id, part, serial) }
+    some(id) => stands_in(catalog, id, withdrawn_id, part, serial)
+    none => not catalog.is_unambiguous(serial)
+      or every id: Int { not stands_in(catalog, id, withdrawn_id, part, serial) }
   }
 }
 
-spec fn Records.are_right(self, known: StandIns, serial: Int) -> Bool {
-  every key, found in known { @is_stand_in_or_none(found, key.0, key.1, serial) }
+spec fn are_right(catalog: Catalog, known: StandIns, serial: Int) -> Bool {
+  every key, found in known { is_stand_in_or_none(catalog, found, key.0, key.1, serial) }
 }
 
 // The step names its stand-in, or it has none and is as it was.
-spec fn Records.is_step_carried(self, now: Step, before: Step, serial: Int) -> Bool {
+spec fn is_step_carried(catalog: Catalog, now: Step, before: Step, serial: Int) -> Bool {
   now == (Step { ..before, replacement: now.replacement })
-    and (@is_stand_in_or_none(now.replacement, before.replacement, before.replaces, serial)
+    and (is_stand_in_or_none(catalog, now.replacement, before.replacement, before.replaces, serial)
       or (now == before
-        and @is_stand_in_or_none(none, before.replacement, before.replaces, serial)))
+        and is_stand_in_or_none(catalog, none, before.replacement, before.replaces, serial)))
 }
 
-spec fn Records.is_piece_carried(self, now: Piece, before: Piece, serial: Int) -> Bool {
+spec fn is_piece_carried(catalog: Catalog, now: Piece, before: Piece, serial: Int) -> Bool {
   now == (Piece { ..before, via: now.via })
     and now.via.size == before.via.size
-    and every at in 0..now.via.size { @is_step_carried(now.via[at], before.via[at], serial) }
+    and every at in 0..now.via.size {
+      is_step_carried(catalog, now.via[at], before.via[at], serial)
+    }
 }
 
-spec fn Records.is_batch_carried(self, now: Batch, before: Batch, serial: Int) -> Bool {
+spec fn is_batch_carried(catalog: Catalog, now: Batch, before: Batch, serial: Int) -> Bool {
   now == (Batch { ..before, owed: now.owed })
     and now.owed.size == before.owed.size
-    and every at in 0..now.owed.size { @is_piece_carried(now.owed[at], before.owed[at], serial) }
+    and every at in 0..now.owed.size {
+      is_piece_carried(catalog, now.owed[at], before.owed[at], serial)
+    }
 }
 
-spec fn Records.is_line_carried(self, now: Line, before: Line, serial: Int) -> Bool {
+spec fn is_line_carried(catalog: Catalog, now: Line, before: Line, serial: Int) -> Bool {
   now.batches.size == before.batches.size and every at in 0..now.batches.size {
-    @is_batch_carried(now.batches[at], before.batches[at], serial)
+    is_batch_carried(catalog, now.batches[at], before.batches[at], serial)
   }
 }
