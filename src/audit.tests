@@ -17,7 +17,7 @@ pub data Diary {
   shipped: List<Shipped> = [],
   // Each is forgotten once its line keeps no such piece.
   sendings: List<Sending> = [],
-  // The way to each piece that was planned for a unit, when one of its pieces may have shipped.
+  // The `via` of each piece that was planned for a unit, when one of its pieces may have shipped.
   committed: Map<(Int, Int), List<List<Step>>> = Map(),
   // What the packing lists and return notes have counted as filled.
   filled: Map<(Int, Int), Int> = Map(),
@@ -38,7 +38,7 @@ pub fn Diary.note_shipped(edit self, sent: Shipped) {
   @sendings.push(Sending { sent, in_force: @on_machine(sent.serial) })
 }
 
-// A piece on a return note has to be one that the line shipped, at that price and by that way.
+// A piece on a return note has to be one that the line shipped, at that price and `via`.
 pub fn Diary.note_returned(edit self, order_id: Int, line: Int, piece: Piece) {
   for _ in 0..piece.quantity {
     at = @shipped.find_where(sent => {
@@ -210,10 +210,10 @@ fn Diary.committed_steps(
   piece: Piece,
 ) -> Int {
   if batch.shipped.is_empty() { return 0 }
-  routes = @committed.get((order.heading.value.id, line.number)) else panic("the line has shipped")
+  vias = @committed.get((order.heading.value.id, line.number)) else panic("the line has shipped")
   for count in reverse 1..=@kept_steps(batch, piece) {
-    way = piece.via[..count].map(step => @as_first_recorded(step))
-    if routes.any(route => route.first_items(count).map(step => @as_first_recorded(step)) == way) {
+    steps = piece.via[..count].map(step => @as_first_recorded(step))
+    if vias.any(via => via.first_items(count).map(step => @as_first_recorded(step)) == steps) {
       return count
     }
   }
@@ -284,7 +284,7 @@ pub fn is_owed(batch: BatchView) -> Bool {
 pub fn owed_units(line: LineView) -> Int { line.supply.filter(is_owed).sum(batch => batch.units) }
 
 // Returns how many whole units of `part` the pieces make up, and whether nothing is left over. The
-// pieces all came to `part` by the first `depth` steps of their way.
+// pieces all came to `part` by the first `depth` steps of their `via`.
 fn Diary.covered(self, part: Str, pieces: [Piece], depth: Int) -> (Int, Bool) {
   direct = pieces.filter(piece => piece.via.size == depth)
   var units = direct.sum(piece => piece.quantity), explained = direct.size, is_exact = true
@@ -440,8 +440,8 @@ fn Diary.audit_whole_set(self, order: OrderView, set: Sides) {
 // shipped.
 fn Diary.is_bound_to(self, order: OrderView, set: Sides) -> Bool {
   order.lines.any(line => line.supply.any(batch => coming_for(batch).any(piece => {
-    way = piece.via.map(step => copy step.replaces) + [piece.part]
-    way[..@committed_steps(order, line, batch, piece) + 1].any(part => set.new_parts.has(part))
+    parts = piece.via.map(step => copy step.replaces) + [piece.part]
+    parts[..@committed_steps(order, line, batch, piece) + 1].any(part => set.new_parts.has(part))
   })))
 }
 

@@ -18,8 +18,8 @@ data OpenOrder is Row { id: Int, serial: Int, line_count: Int }
 
 fn OpenOrder.address(self) -> Address { Address { order_id: @id, serial: @serial } }
 
-// Plans every open line in these parts' families afresh. Call it at the end of
-// any change to a part, a replacement or a line, since packers go by the stored plans.
+// Plans every open line in these parts' families afresh. Call it at the end of any change to a
+// part, a replacement or a line, since packers go by the stored plans.
 pub fn replan(edit tx: Tx, parts: [Text], time_limit: Duration = turns.planning_limit) {
   start_time = Clock.monotonic()
   related = family.load(edit tx, parts)

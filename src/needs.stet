@@ -6,7 +6,7 @@ import ./line { Batch }
 import ./piece { Count, Piece, Step, amount, come_from, count_of, joined }
 import ./supply { Depot }
 import ./weights {
-  Weights, are_ways_balanced, folds_evenly, is_never_folded, is_step_balanced, kit_weight, weight,
+  Weights, are_vias_balanced, folds_evenly, is_never_folded, is_step_balanced, kit_weight, weight,
   weight_of,
 }
 import ./withdrawals { are_alike }
@@ -76,16 +76,16 @@ fn deepest_loose(pieces: [Piece], loose: Set<Step>) -> Size? {
 // Puts the part that the piece's last step replaced in the place of its whole kit.
 fn with_kit_folded(pieces: [Piece], at: Size, depot: Depot) -> List<Piece> {
   claim every weights: Weights {
-    if are_ways_balanced(pieces, depot, weights) {
+    if are_vias_balanced(pieces, depot, weights) {
       weight(result, weights) == weight(pieces, weights)
-        and are_ways_balanced(result, depot, weights)
+        and are_vias_balanced(result, depot, weights)
     }
   }
 
   piece = pieces[at]
   step = piece.via[piece.via.size - 1]
   kit = depot.catalog.kit(step.replacement, step.replaces) else panic("it was planned")
-  (in_kit, others) = split_by_way(pieces[at..], piece, depot.catalog)
+  (in_kit, others) = split_by_via(pieces[at..], piece, depot.catalog)
   quantity = Count(count_of(in_kit, piece.part) / step.quantity)
   if not are_whole_kits(in_kit, kit, quantity) { panic("the unit keeps nothing of this kit") }
 
@@ -105,8 +105,8 @@ fn with_kit_folded(pieces: [Piece], at: Size, depot: Depot) -> List<Piece> {
   pieces[..at] + [replaced] + others
 }
 
-// Returns the pieces that came by the same way as `like`, and the others.
-fn split_by_way(pieces: [Piece], like: Piece, catalog: Catalog) -> (List<Piece>, List<Piece>) {
+// Returns the pieces that have the same `via` as `like`, and the others.
+fn split_by_via(pieces: [Piece], like: Piece, catalog: Catalog) -> (List<Piece>, List<Piece>) {
   claim every piece in result.1 { pieces.has(piece) }
   claim every weights: Weights {
     weight(result.0, weights) + weight(result.1, weights) == weight(pieces, weights)
@@ -118,14 +118,14 @@ fn split_by_way(pieces: [Piece], like: Piece, catalog: Catalog) -> (List<Piece>,
       weight(same, weights) + weight(others, weights) == weight(pieces[..at], weights)
     }
 
-    if have_same_way(piece, like, catalog) { same.push(piece) } else { others.push(piece) }
+    if have_same_via(piece, like, catalog) { same.push(piece) } else { others.push(piece) }
   }
 
   (same, others)
 }
 
 // A returned piece may name a replacement whose stand-in the others name.
-fn have_same_way(ours: Piece, theirs: Piece, catalog: Catalog) -> Bool {
+fn have_same_via(ours: Piece, theirs: Piece, catalog: Catalog) -> Bool {
   if ours.via.size != theirs.via.size { return false }
   for at, step in ours.via {
     other = theirs.via[at]
@@ -238,10 +238,10 @@ fn Needs.priced_piece(
 fn Needs.stays_same(self, owed: Piece, planned: Piece) -> Bool {
   if owed.part != planned.part { return false }
   count = committed_steps(owed, @loose) + 1
-  parts_on_way(planned).first_items(count) == parts_on_way(owed).first_items(count)
+  parts_along_via(planned).first_items(count) == parts_along_via(owed).first_items(count)
 }
 
-fn parts_on_way(piece: Piece) -> List<Text> {
+fn parts_along_via(piece: Piece) -> List<Text> {
   piece.via.map(step => copy step.replaces) + [piece.part]
 }
 

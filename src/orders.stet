@@ -51,10 +51,11 @@ fn list_orders(viewer: Viewer, filter: Filter, paging: owned.Wanted<100>) -> Pag
   db.page<Heading>(rows, "id", paging.page())
 }
 
-data Place is http.Query { after: Size = 0 }
+// The reply starts after the line that has this number.
+data LineCursor is http.Query { after: Size = 0 }
 
-fn show_part_of_order(viewer: Viewer, edit tx: Tx, id: Int, place: Place) -> OrderView {
-  error.found(order_view.find(edit tx, viewer, id, place.after))
+fn show_part_of_order(viewer: Viewer, edit tx: Tx, id: Int, cursor: LineCursor) -> OrderView {
+  error.found(order_view.find(edit tx, viewer, id, cursor.after))
 }
 
 fn show_order(viewer: Viewer, edit tx: Tx, id: Int) -> OrderView {

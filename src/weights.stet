@@ -45,17 +45,17 @@ pub spec fn is_step_balanced(step: Step, depot: Depot, weights: Weights) -> Bool
   }
 }
 
-pub spec fn are_ways_balanced(pieces: [Piece], depot: Depot, weights: Weights) -> Bool {
+pub spec fn are_vias_balanced(pieces: [Piece], depot: Depot, weights: Weights) -> Bool {
   every piece in pieces {
     every step in piece.via { is_step_balanced(step, depot, weights) }
   }
 }
 
-// Owed pieces that came by several steps may be folded back into a part on their way. So the kits
-// on that way have to balance too.
+// Owed pieces that came by several steps may be folded back into a part in their `via`. So the
+// kits of those steps have to balance too.
 pub spec fn folds_evenly(owed: [Piece], depot: Depot, weights: Weights) -> Bool {
   opaque
-  are_ways_balanced(owed, depot, weights) or every piece in owed { is_never_folded(piece) }
+  are_vias_balanced(owed, depot, weights) or every piece in owed { is_never_folded(piece) }
 }
 
 // It's proved to agree with needs.sure_steps, which planning and the last check go by.

@@ -67,11 +67,11 @@ test "the database refuses to lose a line or a shipped piece, or to recount a pa
 
 const no_steps = `{"steps":[]}`
 
-fn second_note(quantity: Int, price: Int, route: Str) -> sql.Statement {
+fn second_note(quantity: Int, price: Int, via: Str) -> sql.Statement {
   """
     with note as (insert into return_note (id, order_id, restock) values (2, 1, true)),
       line as (insert into return_line values (2, 1, 1, 0))
-    insert into return_piece values (2, 1, 1, 0, 'A', {quantity}, {price}::bigint, {route}::text::jsonb)
+    insert into return_piece values (2, 1, 1, 0, 'A', {quantity}, {price}::bigint, {via}::text::jsonb)
     """
 }
 
@@ -82,9 +82,9 @@ test "the database refuses to take back what hasn't shipped, or to change a retu
     id = shop.order([("A", 2)])
     _ = (shop.ship(id, [(1, "A", 2)]), shop.take_back(id, [(1, "A", 1)]))
     statements: List<sql.Statement> = [
-      second_note(quantity: 2, price: 10, route: no_steps),
-      second_note(quantity: 1, price: 11, route: no_steps),
-      second_note(quantity: 1, price: 10, route: "[]"),
+      second_note(quantity: 2, price: 10, via: no_steps),
+      second_note(quantity: 1, price: 11, via: no_steps),
+      second_note(quantity: 1, price: 10, via: "[]"),
       "update return_note set restock = false",
       "update return_line set filled = 0",
       "update return_piece set price = 9",
@@ -96,7 +96,7 @@ test "the database refuses to take back what hasn't shipped, or to change a retu
         expect db.execute(statement) fails error.Error { status: 500, .. }
       }
 
-      expect db.execute(second_note(quantity: 1, price: 10, route: no_steps)) == 1
+      expect db.execute(second_note(quantity: 1, price: 10, via: no_steps)) == 1
     }
   })
 }

@@ -84,7 +84,7 @@ test "a stand-in may give another member of the set a different kit" {
   })
 }
 
-test "each withdrawn step on the way to a piece needs a stand-in" {
+test "each withdrawn step in a piece's via needs a stand-in" {
   with_server(() => {
     shop = open_shop()
     for (part, price, stock) in [("A", 100, 0), ("X", 10, 9), ("Y", 10, 0), ("Z", 10, 9)] {
