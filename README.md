@@ -286,4 +286,4 @@ a circle, it doesn't ask for old stock first at all, and elsewhere it allows a c
 circle explains. The scripts in test/ run the largest inputs, and race two copies of the built program.
 Those in slow/ take minutes, so the gate leaves them out. To run one after `stet build`:
 
-    DATA=$(mktemp -d) PROGRAM=tmp/main PORT=9000 PYTHONPATH=test kit/bin/with-database slow/busy_shop.py
+    DATA=$(mktemp -d) PROGRAM=tmp/main PORT=9000 PYTHONPATH=test kit/bin/with-database slow/growing_orders.py

@@ -1,7 +1,7 @@
 #!/usr/bin/env -S python3 -B
 """Grows an order far past what one reply can hold, and then works on it through the built program."""
-from huge import add_deep_kit, check_reachable
-from shop import ok, order, run, swap, timed
+from helpers.kits import add_deep_kit
+from helpers.shop import check_reachable, ok, order, run, swap, timed
 
 
 def many_families(shop):

@@ -1,8 +1,8 @@
 #!/usr/bin/env -S python3 -B
 """Runs the largest backlogs through the built program, and races two copies of it."""
 import time
-from concurrent.futures import ThreadPoolExecutor
-from shop import PORTS, ok, order, run, send, swap, timed
+from helpers.kits import add_wide_parts
+from helpers.shop import ok, order, race, run, send, swap, timed
 
 
 def full_backlog(shop):
@@ -31,15 +31,10 @@ def full_backlog(shop):
 
 def widest_kit(shop):
     customer = shop.add_customer(2)
-    pieces = [f"W{n}" for n in range(99)]
-    shop.add_parts(["WIDE"], 10_000_000)
-    shop.add_parts(pieces, 100, stock=1_000_000_000)
-    for piece in pieces:
-        ok(shop.warehouse, "POST", f"/parts/{piece}/stock", {"change": 1_000_000_000})
-    full = order(2, ["WIDE"] * 200, 10_000)
+    _, replacement = add_wide_parts(shop, "W")
+    full = order(2, ["W"] * 200, 10_000)
     id, *_ = [ok(customer, "POST", "/orders", full)["id"] for _ in range(25)]
-    timed("a kit of 99 parts on 5,000 lines", shop.engineer, "POST", "/replacements",
-          {"swaps": [swap("WIDE", pieces, 1000)]})
+    timed("a kit of 99 parts on 5,000 lines", shop.engineer, "POST", "/replacements", replacement)
     ready = timed("showing it", customer, "GET", f"/orders/{id}")["ready"]
     shipped = timed("shipping 200 of those lines", shop.warehouse, "POST", f"/orders/{id}/shipments",
                     {"pieces": ready})
@@ -126,22 +121,15 @@ def races(shop):
     customer = shop.add_customer(4)
     shop.add_parts(["R"], 10, stock=25)
 
-    # Sends a write to either copy, and again for as long as that says it's too busy.
-    def insist(n, token, path, body):
-        while True:
-            status, reply = send(token, "POST", path, body, PORTS[n % 2], f"{path} {n}")
-            if status != 503:
-                return status, reply
-            time.sleep(0.05)
-
     start = time.monotonic()
-    with ThreadPoolExecutor(8) as pool:
-        ids = list(pool.map(
-            lambda n: insist(n, customer, "/orders", order(4, ["R"], 1))[1]["id"], range(40)))
-        pieces = {"pieces": [{"line": 1, "part": "R", "quantity": 1}]}
-        statuses = list(pool.map(
-            lambda n: insist(n, shop.warehouse, f"/orders/{ids[n // 2]}/shipments", pieces)[0],
-            range(80)))
+    placed = race([(customer, "/orders", order(4, ["R"], 1))] * 40)
+    assert [status for status, _ in placed] == [201] * 40, placed
+
+    # Each order's shipment goes to both copies.
+    pieces = {"pieces": [{"line": 1, "part": "R", "quantity": 1}]}
+    shipments = [(shop.warehouse, f"/orders/{reply['id']}/shipments", pieces)
+                 for _, reply in placed for _ in range(2)]
+    statuses = [status for status, _ in race(shipments)]
     print(f"{time.monotonic() - start:6.2f} s  120 racing writes")
     assert sorted(statuses) == [201] * 25 + [409] * 55, statuses
     assert ok(customer, "GET", "/parts/R")["stock"] == 0

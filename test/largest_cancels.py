@@ -1,8 +1,7 @@
 #!/usr/bin/env -S python3 -B
 """Gives up units of the largest orders through the built program, and races two copies of it."""
-import time
-from concurrent.futures import ThreadPoolExecutor
-from shop import PORTS, ok, order, run, send, swap, timed
+from helpers.kits import add_wide_kit
+from helpers.shop import ok, order, race, run, timed
 
 
 def full_backlog(shop):
@@ -18,10 +17,7 @@ def full_backlog(shop):
 def widest_kit(shop):
     """On the first line, each part has shipped for a different number of units."""
     customer = shop.add_customer(2)
-    parts = [f"W{n}" for n in range(99)]
-    shop.add_parts(["W"], 10_000_000)
-    shop.add_parts(parts, 100, stock=1_000_000_000)
-    ok(shop.engineer, "POST", "/replacements", {"swaps": [swap("W", parts, 1000)]})
+    parts = add_wide_kit(shop, "W", deliveries=1)
     id = ok(customer, "POST", "/orders", order(2, ["W"] * 200, 10_000))["id"]
     pieces = [{"line": 1, "part": part, "quantity": (n + 1) * 100_000} for n, part in enumerate(parts)]
     ok(shop.warehouse, "POST", f"/orders/{id}/shipments", {"pieces": pieces})
@@ -40,20 +36,11 @@ def races(shop):
     customer = shop.add_customer(3)
     shop.add_parts(["R"], 10, stock=40)
     id = ok(customer, "POST", "/orders", order(3, ["R"], 25))["id"]
-    requests = [(customer, "POST", f"/orders/{id}/lines/1/cancel", {"units": 1}),
-                (shop.warehouse, "POST", f"/orders/{id}/shipments",
-                 {"pieces": [{"line": 1, "part": "R", "quantity": 1}]})]
+    cancel = (customer, f"/orders/{id}/lines/1/cancel", {"units": 1})
+    ship = (shop.warehouse, f"/orders/{id}/shipments", {"pieces": [{"line": 1, "part": "R", "quantity": 1}]})
 
-    # Sends either request to either copy, and again for as long as that says it's too busy.
-    def insist(n):
-        while True:
-            status, _ = send(*requests[n // 2 % 2], PORTS[n % 2], f"try {n}")
-            if status != 503:
-                return status
-            time.sleep(0.05)
-
-    with ThreadPoolExecutor(8) as pool:
-        statuses = list(pool.map(insist, range(40)))
+    # Each copy gets both kinds.
+    statuses = [status for status, _ in race([cancel, cancel, ship, ship] * 10)]
     line = ok(customer, "GET", f"/orders/{id}")["lines"][0]
     assert (line["canceled"], line["filled"]) == (statuses.count(200), statuses.count(201)), statuses
     assert line["canceled"] + line["filled"] == 25 and statuses.count(409) == 15, statuses

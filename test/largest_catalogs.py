@@ -1,6 +1,6 @@
 #!/usr/bin/env -S python3 -B
 """Runs the orders with the most sets, and the longest chain, through the built program."""
-from shop import ok, order, run, swap, timed
+from helpers.shop import ok, order, run, swap, timed
 
 
 def record_pairs(shop, old):

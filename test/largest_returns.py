@@ -1,18 +1,7 @@
 #!/usr/bin/env -S python3 -B
 """Runs the largest returns through the built program, and races two copies of it."""
-import time
-from concurrent.futures import ThreadPoolExecutor
-from shop import PORTS, ok, order, run, send, swap, timed
-
-
-def add_kit(shop, kit, kit_price, piece_price):
-    """The kit is 1,000 each of 99 parts, and there's stock for 200 lines of 10,000."""
-    parts = [f"{kit}{n}" for n in range(99)]
-    shop.add_parts([kit], kit_price)
-    shop.add_parts(parts, piece_price, stock=1_000_000_000)
-    for part in parts:
-        ok(shop.warehouse, "POST", f"/parts/{part}/stock", {"change": 1_000_000_000})
-    ok(shop.engineer, "POST", "/replacements", {"swaps": [swap(kit, parts, 1000)]})
+from helpers.kits import add_wide_kit
+from helpers.shop import ok, order, race, run, send, swap, timed
 
 
 def ship_all(shop, id):
@@ -23,7 +12,7 @@ def ship_all(shop, id):
 
 def widest_kit(shop):
     customer = shop.add_customer(1)
-    add_kit(shop, "W", 10_000_000, 100)
+    add_wide_kit(shop, "W")
     id = ok(customer, "POST", "/orders", order(1, ["W"] * 200, 10_000))["id"]
     shipped, path = ship_all(shop, id), f"/orders/{id}/returns"
     small = ok(shop.warehouse, "POST", path, {"pieces": shipped[:3], "restock": True})
@@ -45,7 +34,7 @@ def widest_kit(shop):
 def dearest_credit(shop):
     """It's more cents than 64 bits hold."""
     customer = shop.add_customer(2)
-    add_kit(shop, "D", 1, 10_000_000)
+    add_wide_kit(shop, "D", kit_price=1, piece_price=10_000_000)
     id = ok(customer, "POST", "/orders", order(2, ["D"] * 10, 10_000))["id"]
     for line in range(1, 11):
         ok(shop.sales, "POST", f"/orders/{id}/lines/{line}/decision",
@@ -90,17 +79,7 @@ def races(shop):
     shop.add_parts(["R"], 10, stock=25)
     id = ok(customer, "POST", "/orders", order(5, ["R"], 25))["id"]
     body = {"pieces": [dict(ship_all(shop, id)[0], quantity=1)], "restock": True}
-
-    # Sends it to either copy, and again for as long as that says it's too busy.
-    def insist(n):
-        while True:
-            status, _ = send(shop.warehouse, "POST", f"/orders/{id}/returns", body, PORTS[n % 2], f"box {n}")
-            if status != 503:
-                return status
-            time.sleep(0.05)
-
-    with ThreadPoolExecutor(8) as pool:
-        statuses = sorted(pool.map(insist, range(40)))
+    statuses = sorted(status for status, _ in race([(shop.warehouse, f"/orders/{id}/returns", body)] * 40))
     assert statuses == [201] * 25 + [409] * 15, statuses
     assert ok(customer, "GET", "/parts/R")["stock"] == 25
     assert len(ok(customer, "GET", f"/orders/{id}/returns")["items"]) == 25

@@ -1,5 +1,6 @@
 """What the scripts share: two copies of the built program on one database, and a client for them."""
 import json, os, subprocess, time, urllib.error, urllib.request
+from concurrent.futures import ThreadPoolExecutor
 
 ADMIN = "a token for this script only"
 PORTS = [int(os.environ["PORT"]), int(os.environ["PORT"]) + 1]
@@ -42,6 +43,28 @@ def read_order(token, id):
         lines += page["lines"]
         ready += page["ready"]
     return lines, ready
+
+
+def check_reachable(customer, id, count, to_cancel):
+    """The order's lines can all be read, and these can be canceled."""
+    lines, _ = read_order(customer, id)
+    assert [line["number"] for line in lines] == list(range(1, count + 1))
+    for number in to_cancel:
+        path = f"/orders/{id}/lines/{number}/cancel"
+        timed("giving up a unit", customer, "POST", path, {"units": 1})
+        timed("canceling the line", customer, "POST", path)
+        assert send(customer, "POST", path)[1]["code"] == "closed"
+
+
+def race(writes):
+    """Posts each (token, path, body) to either copy, eight at a time, and returns each status and
+    reply. None is sent again, since a write should wait for its turn rather than fail."""
+    def post(n):
+        token, path, body = writes[n]
+        return send(token, "POST", path, body, PORTS[n % 2], key=f"{path} {n}")
+
+    with ThreadPoolExecutor(8) as pool:
+        return list(pool.map(post, range(len(writes))))
 
 
 def wait_until_up(port):

@@ -1,7 +1,7 @@
 #!/usr/bin/env -S python3 -B
 """Grows orders in each way that they can grow, and then reads them and cancels from them."""
-from huge import add_deep_kit, check_reachable
-from shop import ok, order, read_order, run, send, swap, timed
+from helpers.kits import add_deep_kit
+from helpers.shop import check_reachable, ok, order, read_order, run, send, swap, timed
 
 
 def ninety_scarce_kits(shop):

@@ -1,8 +1,8 @@
 #!/usr/bin/env -S python3 -B
 """Makes each kind of change to a large backlog, while another customer keeps ordering."""
 from concurrent.futures import ThreadPoolExecutor
-from busy import add_backlog, change_backlog, ordering_every_second
-from shop import ok, order, run, swap, timed
+from helpers.backlogs import add_backlog, change_backlog, ordering_every_second
+from helpers.shop import ok, order, run, swap, timed
 
 
 def every_change(shop):

@@ -1,8 +1,8 @@
-"""What the scripts on a busy shop share."""
+"""Builds and changes large backlogs, while another customer keeps ordering."""
 import time
 from concurrent.futures import ThreadPoolExecutor
 from contextlib import contextmanager
-from shop import PORTS, ok, order, send, swap, timed
+from .shop import PORTS, ok, order, send, swap, timed
 
 
 @contextmanager
