@@ -113,7 +113,7 @@ spec fn Dispatch.has_new_ready(self, set: Replacement) -> Bool {
   any part: Text { is_ready(@lines, part) and @lineage().is_new(set, part) }
 }
 
-// Rules 2 and 8 in NOTES.md, broken in each of the ways that they can be.
+// Rule 2 in NOTES.md, broken in each of the ways that it can be.
 spec fn Dispatch.would_mix(self, set: Replacement) -> Bool {
   opaque
   lineage = @lineage()
